@@ -1,0 +1,59 @@
+// The five things that the kernel counts for a process, and arithmetic on all of them at once.
+
+pub type Count = Int where 0 <= it
+
+pub data Counts {
+  read_calls: Count = 0,
+  read_bytes: Count = 0,
+  write_calls: Count = 0,
+  write_bytes: Count = 0,
+  kernel_ms: Count = 0,
+}
+
+// Lets a claim speak of every field of a Counts.
+pub type Measure = read_calls | read_bytes | write_calls | write_bytes | kernel_ms
+
+pub fn Counts.of(self, measure: Measure) -> Count {
+  match measure {
+    :read_calls => @read_calls
+    :read_bytes => @read_bytes
+    :write_calls => @write_calls
+    :write_bytes => @write_bytes
+    :kernel_ms => @kernel_ms
+  }
+}
+
+inline fn combine(a: Counts, b: Counts, f: fn(Count, Count) -> Count) -> Counts {
+  Counts {
+    read_calls: f(a.read_calls, b.read_calls),
+    read_bytes: f(a.read_bytes, b.read_bytes),
+    write_calls: f(a.write_calls, b.write_calls),
+    write_bytes: f(a.write_bytes, b.write_bytes),
+    kernel_ms: f(a.kernel_ms, b.kernel_ms),
+  }
+}
+
+pub fn Counts.plus(self, other: Counts) -> Counts {
+  claim every m: Measure { result.of(m) == @of(m) + other.of(m) }
+
+  combine(self, other, (a, b) => a + b)
+}
+
+// Returns how far each count is above the other's, which is 0 where it isn't above it.
+pub fn Counts.beyond(self, other: Counts) -> Counts {
+  claim every m: Measure { result.of(m) == max(@of(m) - other.of(m), 0) }
+
+  combine(self, other, (a, b) => max(a - b, 0))
+}
+
+pub fn Counts.at_least(self, other: Counts) -> Counts {
+  claim every m: Measure { result.of(m) == max(@of(m), other.of(m)) }
+
+  combine(self, other, (a, b) => max(a, b))
+}
+
+pub fn Counts.at_most(self, other: Counts) -> Counts {
+  claim every m: Measure { result.of(m) == min(@of(m), other.of(m)) }
+
+  combine(self, other, (a, b) => min(a, b))
+}

@@ -1,0 +1,35 @@
+// What can be asked about a running process. The job runs on between any two questions, so every
+// answer may be "it's gone".
+import io
+import ./counts { Count, Counts }
+
+pub data Status {
+  name: Text,
+  parent: Int,
+  start_time: Int,  // With the pid, this tells a process from a later one that has the same pid.
+  is_exiting: Bool = false,
+  kernel_ms: Count = 0,
+  children_kernel_ms: Count = 0,
+  children_faults: Count = 0,  // This rises whenever the process reaps a child.
+}
+
+// The kernel time in these is always 0, since that's in the Status.
+pub type Counters = counted(Counts) | denied | gone
+
+pub trait Kernel {
+  // Returns none once the process has been reaped.
+  status(edit self, pid: Int) -> Status? fails io.Error
+
+  // Includes the threads that have ended and the children that the process has reaped.
+  whole_counters(edit self, pid: Int) -> Counters fails io.Error
+
+  // Includes only what this thread did itself.
+  thread_counters(edit self, pid: Int, thread: Int) -> Counters fails io.Error
+  threads(edit self, pid: Int) -> List<Int> fails io.Error
+
+  // May leave out a child while others are exiting.
+  children(edit self, pid: Int, thread: Int) -> List<Int> fails io.Error
+
+  // Is empty while the process is exiting.
+  command(edit self, pid: Int) -> List<Text> fails io.Error
+}

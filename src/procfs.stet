@@ -1,0 +1,145 @@
+// Answers the Kernel's questions from /proc. The formats are in proc(5).
+import io
+import ./counts { Count, Counts }
+import ./kernel { Counters, Kernel, Status }
+
+pub data Procfs {}
+
+const ms_per_tick = 10  // Linux fixes USER_HZ at 100, whatever its own timer's rate.
+const exiting_flag = 4  // PF_EXITING
+
+pub Procfs is Kernel {
+  fn status(edit self, pid: Int) -> Status? {
+    path: Path = "/proc/{pid}/stat"
+    :found(text) = look(() => io.read(path)) else return none
+    (state, status) = parse_status(text) else fail io.error(path, :invalid)
+
+    // In state X, its counts may already have been added to its parent's.
+    if state == 'X' { none } else { status }
+  }
+
+  fn whole_counters(edit self, pid: Int) -> Counters { read_counters("/proc/{pid}/io") }
+
+  fn thread_counters(edit self, pid: Int, thread: Int) -> Counters {
+    read_counters("/proc/{pid}/task/{thread}/io")
+  }
+
+  fn threads(edit self, pid: Int) -> List<Int> { list_numbers("/proc/{pid}/task") }
+
+  fn children(edit self, pid: Int, thread: Int) -> List<Int> {
+    :found(text) = look(() => io.read("/proc/{pid}/task/{thread}/children")) else return []
+    text.words().filter_map(word => word.to_int())
+  }
+
+  fn command(edit self, pid: Int) -> List<Text> {
+    :found(text) = look(() => io.read("/proc/{pid}/cmdline")) else return []
+    parse_command(text)
+  }
+}
+
+// Fails if this kernel was built without I/O accounting or without lists of children. Later, a
+// missing file could only be taken for a process that has gone.
+pub fn check_support(own_pid: Int) {
+  _ = io.read("/proc/{own_pid}/task/{own_pid}/io")
+  _ = io.read("/proc/{own_pid}/task/{own_pid}/children")
+}
+
+type Answer<T> = found(T) | denied | gone
+
+// A process that ends between an open and a read gives an error that looks like any other, so a
+// failure is only believed the second time. By then that process's files are plainly missing.
+fn look<T: Owned>(fetch: fn() -> T fails io.Error) -> Answer<T> {
+  var is_retry = false
+  loop {
+    return :found(fetch() catch e {
+      if e.reason is :missing { return :gone }
+      if e.reason is :denied { return :denied }
+      if is_retry { fail e }
+      is_retry = true
+      continue
+    })
+  }
+}
+
+fn list_numbers(folder: Path) -> List<Int> {
+  :found(names) = look(() => io.list_names(folder)) else return []
+  names.filter_map(name => name.to_int())
+}
+
+fn read_counters(path: Path) -> Counters {
+  match look(() => io.read(path)) {
+    :found(text) => :counted(parse_counters(text) else fail io.error(path, :invalid))
+    :denied => :denied
+    :gone => :gone
+  }
+}
+
+fn parse_count(digits: [u8]) -> Count? { Count.of(try digits.to_int()) }
+
+// Finds the value on a line such as "rchar: 12".
+fn field(text: [u8], name: Str) -> [u8]? {
+  for line in text.split('\n') {
+    if line.cut(':') is (key, some(value)) and key == name.bytes { return value.trim() }
+  }
+
+  none
+}
+
+fn parse_counters(text: [u8]) -> Counts? {
+  Counts {
+    read_calls: try parse_count(try field(text, "syscr")),
+    read_bytes: try parse_count(try field(text, "rchar")),
+    write_calls: try parse_count(try field(text, "syscw")),
+    write_bytes: try parse_count(try field(text, "wchar")),
+  }
+}
+
+// Returns the state's letter too. A process chooses its own name, which may hold spaces and
+// parentheses, so the name runs to the last ")".
+fn parse_status(text: [u8]) -> (u8, Status)? {
+  (head, some(tail)) = text.cut_last(')') else return none
+  (_, some(name)) = head.cut('(') else return none
+  [
+    [state],
+    parent,
+    _,
+    _,
+    _,
+    _,
+    flags,
+    _,
+    faults,
+    _,
+    _,
+    _,
+    own,
+    _,
+    children,
+    _,
+    _,
+    _,
+    _,
+    start,
+    ..,
+  ] = tail.words().list() else return none
+  status = Status {
+    name: name.utf8_lossy(),
+    parent: try parse_count(parent),
+    start_time: try parse_count(start),
+    is_exiting: ((try parse_count(flags)) & exiting_flag) != 0,
+    kernel_ms: try parse_ticks(own),
+    children_kernel_ms: try parse_ticks(children),
+    children_faults: try parse_count(faults),
+  }
+
+  (state, status)
+}
+
+fn parse_ticks(digits: [u8]) -> Count? {
+  Count.of(try (try parse_count(digits)).checked_mul(ms_per_tick))
+}
+
+fn parse_command(text: [u8]) -> List<Text> {
+  if text.is_empty() { return [] }
+  (text.strip_suffix([0]) else text).split(0).map(word => word.utf8_lossy())
+}

@@ -1,0 +1,48 @@
+const zombie = "2325 (sh) Z 2322 2314 1421 0 -1 4227084 66 77 0 1 5 6 7 8 20 0 1 0 36189 0 0\n"
+
+test "reads a status" {
+  expected = Status {
+    name: "sh",
+    parent: 2322,
+    start_time: 36189,
+    is_exiting: true,
+    kernel_ms: 60,
+    children_kernel_ms: 80,
+    children_faults: 77,
+  }
+
+  expect parse_status(zombie) == ('Z', expected)
+}
+
+test "a process's name can't pass for its other fields" (name: Text) {
+  for hostile in [name, "a) R 1 (b"] {
+    text = "7 ({hostile}) S 3 7 7 0 -1 4194304 1 2 3 4 5 6 7 8 20 0 1 0 99 0 0\n"
+    (state, status) = parse_status(text) else panic("it wasn't read")
+    expect state == 'S' and status.name == hostile and status.parent == 3 and not status.is_exiting
+  }
+}
+
+test "reads the calls and their bytes, and not the disk's traffic" {
+  text = "rchar: 1\nwchar: 2\nsyscr: 3\nsyscw: 4\nread_bytes: 5\nwrite_bytes: 6\n"
+  expect parse_counters(text)
+    == Counts { read_bytes: 1, write_bytes: 2, read_calls: 3, write_calls: 4 }
+}
+
+expect parse_status("2325 (sh) S 2322") is none
+expect parse_counters("rchar: 1\nwchar: 2\nsyscr: 3\n") is none
+expect parse_counters("rchar: -1\nwchar: 2\nsyscr: 3\nsyscw: 4\n") is none
+expect parse_command("sh\0-c\0\0") == ["sh", "-c", ""]
+expect parse_command("nginx: worker") == ["nginx: worker"]
+expect parse_command("").is_empty()
+
+test "an odd failure is tried again, and believed the second time" {
+  var tries = 0
+  answer = look<Int>(() => {
+    tries += 1
+    fail io.error("stat", if tries == 1 { :other } else { :missing })
+  })
+
+  expect answer is :gone
+  expect look<Int>(() => fail io.error("stat", :denied)) is :denied
+  expect look<Int>(() => fail io.error("stat", :too_many)) fails io.Error { reason: :too_many, .. }
+}
