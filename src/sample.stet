@@ -1,0 +1,74 @@
+// Takes one sample of a tree of processes. The job doesn't stand still for it, so the order of the
+// questions here is what keeps a call from being seen in two places.
+import ./counts { Counts }
+import ./kernel { Kernel, Status }
+
+pub data ProcessId { pid: Int, start_time: Int }
+
+pub data Reading {
+  id: ProcessId,
+  status: Status,
+  command: List<Text> = [],
+  threads: Map<Int, Counts> = Map(),
+  // This is none unless every thread was read too, since the two are only useful side by side.
+  whole: Counts? = none,
+  is_denied: Bool = false,
+}
+
+// Reads the `known` processes that still exist, in their order, and then their new descendants.
+//
+// Counts only ever move up the tree, and each process comes after its ancestors. So a child that's
+// reaped partway through may be missed until the next sample, but it's never seen both by itself
+// and in its parent. The known processes are asked for by name, because a list of children can skip
+// one, which would then look finished.
+pub fn take_sample<K: Kernel>(edit system: K, known: [ProcessId]) -> List<Reading> {
+  var readings = List<Reading>(), pids = Set<Int>(), listed = Deque<Int>()
+  for id in known {
+    reading = read_process(edit system, id, edit listed) else continue
+    pids.add(id.pid)
+    readings.push(reading)
+  }
+
+  while listed.pop_front() is some(pid) {
+    if pids.has(pid) { continue }
+    status = system.status(pid) else continue
+    if not pids.has(status.parent) { continue }  // Another process has taken the pid.
+    id = ProcessId { pid, start_time: status.start_time }
+    reading = read_process(edit system, id, edit listed) else continue
+    pids.add(pid)
+    readings.push(reading)
+  }
+
+  readings
+}
+
+// Adds the process's children to `listed`. Returns none if it has been reaped.
+fn read_process<K: Kernel>(edit system: K, id: ProcessId, edit listed: Deque<Int>) -> Reading? {
+  // The whole comes before the threads, so that what it has beyond them is never their later work.
+  whole = system.whole_counters(id.pid)
+
+  // The main thread comes first, because another one that calls exec takes its place.
+  thread_ids = system.threads(id.pid).sorted_by(thread => thread != id.pid)
+  var threads = Map<Int, Counts>()
+  for thread in thread_ids {
+    if system.thread_counters(id.pid, thread) is :counted(counts) { threads[thread] = counts }
+    for child in system.children(id.pid, thread) { listed.push_back(child) }
+  }
+
+  command = system.command(id.pid)
+
+  // The status comes last, to show that all of the above was about this same, unreaped process.
+  status = try system.status(id.pid)
+  if status.start_time != id.start_time { return none }
+
+  has_every_thread = threads.size == thread_ids.size
+  Reading {
+    id,
+    command,
+    threads,
+    whole: if whole is :counted(counts) and has_every_thread { counts } else { none },
+    // Only root may read an exiting process's counters, but its parent is about to show them.
+    is_denied: whole is :denied and not status.is_exiting,
+    status,
+  }
+}

@@ -1,0 +1,39 @@
+import ./model { Event, Model, watcher }
+
+test "finds every descendant, each after its parent" {
+  var system = Model.new()
+  system.apply([:fork(0), :fork(1), :fork(0)])
+  expect take_sample(edit system, [watcher]).map(reading => reading.id.pid) == [1, 2, 3, 5, 4]
+}
+
+test "a known process is read even if its parent's list skips it" {
+  var system = Model.new()
+  known = take_sample(edit system, [watcher]).map(reading => reading.id)
+  system.apply([:skip_a_child])
+  expect take_sample(edit system, known).map(reading => reading.id) == known
+}
+
+test "a pid that's used again is another process" {
+  var system = Model.new()
+  system.apply([:fork(0)])
+  known = take_sample(edit system, [watcher]).map(reading => reading.id)
+  system.apply([:exit(1), :reap(0), :fork(0)])
+  after = take_sample(edit system, known).map(reading => reading.id)
+  expect after.size == 3 and after[2].pid == known[2].pid and after[2] != known[2]
+}
+
+test "a process that can't be read is reported, unless it's only exiting" {
+  var system = Model.new()
+  system.apply([:fork(0), :toggle_denied(0), :exit(1)])
+  readings = take_sample(edit system, [watcher])
+  expect readings.map(reading => reading.is_denied) == [false, true, false]
+}
+
+test "one sample never shows more calls than were made" (script: List<Event>) {
+  var system = Model.new(script), known: List<ProcessId> = [watcher]
+  while not system.is_done() {
+    readings = take_sample(edit system, known)
+    expect readings.sum(reading => reading.whole?.read_calls else 0) <= system.works
+    known = readings.map(reading => reading.id)
+  }
+}
