@@ -1,0 +1,87 @@
+// Turns samples into charges, so that each call is charged once.
+//
+// When a parent reaps a child, Linux adds all the child's counts to the parent's. Some of those
+// were charged while the child ran. The rest are news: the child's last moments, and children that
+// came and went between two samples. So a finished process leaves its parent a credit for what it
+// was charged, and a parent is charged only for what it inherits beyond its credit.
+import ./counts { Counts, Measure }
+import ./sample { ProcessId, Reading }
+import ./tally { Tally }
+
+// What one process is charged for the time since the last sample.
+pub data Charge { own: Counts, inherited: Counts }
+
+data Account {
+  id: ProcessId,
+  parent: Int,
+  tally: Tally = Tally.new(),
+  credit: Counts = Counts {},  // The part of what it inherits that has been charged already.
+}
+
+// The first account is the watcher's, which outlives the others.
+pub type Ledger { accounts: List<Account> } where accounts.size > 0
+
+pub fn Ledger.new(watcher: ProcessId) -> Ledger {
+  Ledger { accounts: [Account { id: watcher, parent: 0 }] }
+}
+
+pub fn Ledger.processes(self) -> List<ProcessId> { @accounts.map(account => account.id) }
+
+// Takes a sample of `processes()`, and returns a charge for each of its readings.
+pub fn Ledger.record(edit self, readings: [Reading]) -> List<Charge> {
+  close_finished(edit @accounts, Set.of(readings.map(reading => reading.id)))
+  own = charge_own(edit @accounts, readings)
+  inherited = charge_inherited(edit @accounts)
+  List.filled_by(readings.size, at => Charge { own: own[at], inherited: inherited[at] })
+}
+
+// Descendants go first, so that a credit passes up through a whole line that has finished.
+fn close_finished(edit accounts: List<Account>, living: Set<ProcessId>) {
+  var at = accounts.size
+  while at > 1 {
+    at -= 1
+    if living.has(accounts[at].id) { continue }
+    closed = accounts.remove(at)
+    heir = accounts[..at].find_last_where(account => account.id.pid == closed.parent) else 0
+    accounts[heir].credit = accounts[heir].credit.plus(closed.tally.own.plus(closed.credit))
+  }
+}
+
+fn charge_own(edit accounts: List<Account>, readings: [Reading]) -> List<Counts> {
+  require accounts.size <= readings.size
+
+  var charges = List<Counts>()
+  for at, reading in readings {
+    if at == accounts.size { accounts.push(Account { id: reading.id, parent: 0 }) }
+    edit account = accounts[at]
+    if account.id != reading.id { panic("a sample keeps the order of the known processes") }
+    before = account.tally.own
+    account.tally.update(reading)
+    account.parent = reading.status.parent
+    charges.push(account.tally.own.beyond(before))
+  }
+
+  charges
+}
+
+// A credit can be with the wrong process, if an orphan was adopted and reaped between two samples.
+// So besides each account's own limit, the job as a whole is held to what it has inherited beyond
+// all its credits.
+fn charge_inherited(edit accounts: List<Account>) -> List<Counts> {
+  var inherited = Counts {}, credit = Counts {}
+  for account in accounts {
+    inherited = inherited.plus(account.tally.inherited)
+    credit = credit.plus(account.credit)
+  }
+
+  var uncharged = inherited.beyond(credit), charges = List.filled(accounts.size, Counts {})
+  for at in reverse 0..accounts.size {
+    edit account = accounts[at]
+    charge = account.tally.inherited.beyond(account.credit).at_most(uncharged)
+    account.credit = account.credit.plus(charge)
+    uncharged = uncharged.beyond(charge)
+    charges[at] = charge
+  }
+
+  charges
+}

@@ -1,0 +1,105 @@
+import random
+import ./model { Event, Model, watcher, work_of }
+import ./sample { take_sample }
+
+data Run { system: Model, ledger: Ledger = Ledger.new(watcher), total: Counts = Counts {} }
+
+fn Run.sample(edit self) -> List<Charge> {
+  charges = @ledger.record(take_sample(edit @system, @ledger.processes()))
+  for charge in charges { @total = @total.plus(charge.own).plus(charge.inherited) }
+  charges
+}
+
+// Takes a sample after each list of events, and returns the last one's charges.
+fn Run.play(edit self, scenes: [List<Event>]) -> List<Charge> {
+  var charges = List<Charge>()
+  for events in scenes {
+    @system.apply(events)
+    charges = @sample()
+  }
+
+  charges
+}
+
+test "a parent is charged only for what its child did after the child's last sample" {
+  var run = Run { system: Model.new() }
+  charges = run.play([
+    [:fork(0), :work(1, 0), :work(1, 0), :work(1, 0)],
+    [:work(1, 0), :exit(1), :reap(0), :work(0, 0), :work(0, 0)],
+  ])
+
+  expect charges[1] == Charge { own: work_of(2), inherited: work_of(1) }
+  expect run.total == work_of(6)
+}
+
+test "a child that was never sampled is charged through its parent" {
+  var run = Run { system: Model.new() }
+  charges = run.play([[], [:fork(0), :work(1, 0), :exit(1), :reap(0)]])
+  expect charges[1] == Charge { own: work_of(0), inherited: work_of(1) }
+}
+
+test "a child and a grandchild that finish together are charged once" {
+  var run = Run { system: Model.new() }
+  _ = run.play([
+    [:fork(0), :fork(1), :work(1, 0), :work(2, 0)],
+    [:exit(2), :reap(0), :exit(1), :reap(0)],
+  ])
+
+  expect run.total == work_of(2)
+}
+
+test "an orphan that's adopted and reaped between samples is charged once" {
+  var run = Run { system: Model.new() }
+  _ = run.play([
+    [:become_subreaper(0), :fork(0), :fork(1), :fork(2), :work(3, 0)],
+    [:exit(2), :reap(0), :exit(2), :reap(0)],
+  ])
+
+  expect run.total == work_of(1)
+}
+
+test "a thread that takes the main one's place is charged once" {
+  var run = Run { system: Model.new() }
+  _ = run.play([[:start_thread(0), :work(0, 1), :work(0, 1)], [:exec(0, 1), :work(0, 0)]])
+  expect run.total == work_of(3)
+}
+
+fn check_charged_once(script: [Event]) {
+  var run = Run { system: Model.new(script) }
+  while not run.system.is_done() {
+    _ = run.sample()
+    expect run.total.beyond(work_of(run.system.works)) == Counts {}
+  }
+
+  run.system.finish()
+  _ = run.sample()
+  expect run.total.beyond(work_of(run.system.works)) == Counts {}
+  if not run.system.has_dropped_counts { expect run.total == work_of(run.system.works) }
+}
+
+test "every call is charged once, whenever things happen" (script: List<Event>) {
+  check_charged_once(script)
+}
+
+// Generated lists are mostly too short to grow a deep tree and then tear it down mid-sample.
+test "every call of a long, busy job is charged once" (seed: u32) {
+  var rng = random.new(u64(seed)), script = List<Event>()
+  for _ in 0..300 {
+    (a, b): (model.Pick, model.Pick) = (rng.below(6), rng.below(6))
+    script.push(match rng.below(40) {
+      0..=5 => :fork(a)
+      6..=15 => :work(a, b)
+      16..=17 => :start_thread(a)
+      18 => :end_thread(a, b)
+      19 => :exec(a, b)
+      20..=22 => :exit(max(a, 1))
+      23..=26 => :reap(a)
+      27 => :become_subreaper(a)
+      28 => :toggle_denied(a)
+      29 => :skip_a_child
+      else => :pause(b)
+    })
+  }
+
+  check_charged_once(script)
+}

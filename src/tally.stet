@@ -1,0 +1,56 @@
+// Splits one process's counters into what its threads were seen to do and what it has inherited
+// from children and threads that have ended.
+import ./counts { Counts }
+import ./sample { Reading }
+
+pub type Tally {
+  pub readonly own: Counts = Counts {},
+  pub readonly inherited: Counts = Counts {},
+  threads: Map<Int, Counts> = Map(),
+}
+
+pub fn Tally.new() -> Tally { Tally {} }
+
+pub fn Tally.update(edit self, reading: Reading) {
+  claim every m: counts.Measure { @own.of(m) >= (old self).own.of(m) }
+
+  worked = @work_of_threads(reading)
+  @own = Counts { ..@own.plus(worked), kernel_ms: max(@own.kernel_ms, reading.status.kernel_ms) }
+
+  // The threads were read after the whole, so this can fall a little short. The highest is nearest.
+  beyond_own = (reading.whole else Counts {}).beyond(@own)
+  @inherited =
+    @inherited.at_least(Counts { ..beyond_own, kernel_ms: reading.status.children_kernel_ms })
+
+  // A thread that's missing from a partial reading may still be there.
+  if reading.whole is not none { @threads.clear() }
+  for thread, counts in reading.threads { @threads[thread] = counts }
+}
+
+fn Tally.work_of_threads(self, reading: Reading) -> Counts {
+  var worked = Counts {}
+  for thread, counts in reading.threads {
+    before = if thread == reading.id.pid {
+      @main_thread_baseline(reading)
+    } else {
+      @threads.get(thread) else Counts {}
+    }
+
+    worked = worked.plus(counts.beyond(before))
+  }
+
+  worked
+}
+
+// A thread that calls exec takes the main thread's id, and brings its counters along. So if any
+// thread has gone, the main one may be it. What this leaves out turns up as inherited.
+fn Tally.main_thread_baseline(self, reading: Reading) -> Counts {
+  var baseline = Counts {}
+  for thread, counts in @threads {
+    if thread == reading.id.pid or not reading.threads.has(thread) {
+      baseline = baseline.at_least(counts)
+    }
+  }
+
+  baseline
+}
