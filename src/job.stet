@@ -1,0 +1,113 @@
+// Runs the job, and samples it until its first process ends.
+import exec
+import io
+import sockets
+import tasks
+import unix
+import ./counts { Counts }
+import ./ledger { Charge, Ledger }
+import ./procfs { Procfs }
+import ./sample { ProcessId, Reading, take_sample }
+
+pub type Ending = exited(Int) | killed(Int)
+
+pub type Failure = not_found | not_started(Text) | cannot_watch(Text)
+
+pub data Sample {
+  time: Duration,  // since the job started
+  processes: List<(Reading, Charge)>,
+  unsampled: Counts = Counts {},  // What this program has inherited and hadn't yet charged.
+}
+
+type Sampler {
+  system: Procfs = Procfs {},
+  ledger: Ledger,
+  began: MonotonicTime,
+  bystanders: Set<ProcessId> = Set(),
+}
+
+// A shell that becomes this program by exec leaves it counts, and perhaps children, that aren't the
+// job's. A first sample sets those aside.
+fn Sampler.new() -> Sampler {
+  pid = Process.pid()
+  procfs.check_support(pid)
+  var system = Procfs {}
+  status = system.status(pid) else fail io.error("/proc/{pid}", :missing)
+  var ledger = Ledger.new(ProcessId { pid, start_time: status.start_time })
+  _ = ledger.record(take_sample(edit system, ledger.processes()))
+  Sampler { bystanders: Set.of(ledger.processes()), ledger, began: Clock.monotonic() }
+}
+
+fn Sampler.next(edit self) -> Sample {
+  readings = take_sample(edit @system, @ledger.processes())
+  charges = @ledger.record(readings)
+  var processes = List<(Reading, Charge)>()
+  for at, reading in take readings {
+    if not @bystanders.has(reading.id) { processes.push((reading, charges[at])) }
+  }
+
+  Sample { time: Clock.monotonic() - @began, processes, unsampled: charges[0].inherited }
+}
+
+pub fn watch(command: exec.Command, interval: Duration, record: fn(Sample)) -> Ending {
+  // Orphans would otherwise leave the tree, and take their counts with them.
+  if Exec.adopt_orphans() is :failed(reason) { fail Failure.cannot_watch("{reason}") }
+  var sampler = Sampler.new() catch e { fail Failure.cannot_watch("{e}") }
+
+  sockets.receive_signals([:int, :quit, :term, :hup], signals => {
+    child = start(command)
+
+    // If sampling fails, the job still runs to its end.
+    var trouble: io.Error? = none
+    loop {
+      pause(child, signals, interval)
+      ending = if Exec.has_ended(child) { reap(child) } else { none }
+      while Exec.reap() is :exited(_, _) | :killed(_, _) {}
+      if trouble is none {
+        record(sampler.next()) catch e { trouble = e }
+      }
+
+      if ending is some(ended) {
+        if trouble is some(e) { fail Failure.cannot_watch("{e}") }
+        return ended
+      }
+    }
+  })
+}
+
+fn start(command: exec.Command) -> exec.Child {
+  options = exec.Start {
+    input: :inherit,
+    output: :inherit,
+    error: :inherit,
+    group: :inherit,
+    passes_inherited_fds: true,
+  }
+
+  match take exec.start(command, options) {
+    :started(child) => child
+    :not_runnable => fail Failure.not_started("it isn't a program that can be run")
+    :failed(:missing) => fail Failure.not_found
+    :failed(reason) => fail Failure.not_started("{reason}")
+  }
+}
+
+// Waits for the next sample's time, or for the job to end. The terminal sends Ctrl-C and Ctrl-\ to
+// the job itself, so those only have to be survived.
+fn pause(child: exec.Child, signals: sockets.SignalQueue, interval: Duration) {
+  (signal, _) =
+    tasks.race(() => signals.next(wait: interval), () => Exec.wait_without_reaping(child))
+  if signal is some(kind)
+      and kind is :term | :hup
+      and Exec.signal(child, kind, false) is :failed(reason) {
+    Log.line("fewbytes: couldn't pass a signal on to the job: {reason}")
+  }
+}
+
+fn reap(child: exec.Child) -> Ending {
+  match exec.wait_for_end(child) {
+    :exited(code) => :exited(code)
+    :killed(signal) => :killed(signal)
+    :gone | :timed_out => panic("the job has ended, and nothing else waits for it")
+  }
+}

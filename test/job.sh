@@ -1,0 +1,51 @@
+#!/bin/sh
+# A watched job behaves as it would alone.
+set -e
+
+expect_exit() {
+  wanted=$1
+  shift
+  code=0
+  "$@" 2>report || code=$?
+  [ "$code" = "$wanted" ] || { echo "exit $code, not $wanted: $*"; cat report; exit 1; }
+}
+
+wait_for() {
+  for _ in $(seq 300); do
+    [ -e "$1" ] && return
+    sleep 0.1
+  done
+  echo "$1 never appeared"
+  exit 1
+}
+
+# It keeps its input, output, arguments, environment and other descriptors.
+[ "$(echo manuscript | "$PROGRAM" cat 2>report)" = manuscript ]
+[ "$("$PROGRAM" printf '%s|' -i --help '' 'a b' 2>report)" = '-i|--help||a b|' ]
+[ "$(GENRE=crime "$PROGRAM" sh -c 'echo $GENRE' 2>report)" = crime ]
+"$PROGRAM" sh -c 'echo extra >&7' 7>seven 2>report
+[ "$(cat seven)" = extra ]
+
+expect_exit 0 "$PROGRAM" true
+expect_exit 42 "$PROGRAM" sh -c 'exit 42'
+expect_exit 137 "$PROGRAM" sh -c 'kill -KILL $$'
+expect_exit 126 "$PROGRAM" ./seven
+expect_exit 127 "$PROGRAM" ./no-such-program
+expect_exit 2 "$PROGRAM"
+expect_exit 2 "$PROGRAM" --interval 0s true
+
+# The end of the job is noticed at once, however long the interval.
+expect_exit 0 timeout 60 "$PROGRAM" --interval 1h sleep 0.1
+
+# SIGTERM reaches the job, and there's still a report.
+"$PROGRAM" sh -c ': >ready; exec sleep 60' 2>stopped &
+wait_for ready
+kill -TERM $!
+expect_exit 143 wait $!
+grep -q reads stopped
+
+# A process that the job leaves behind is neither waited for nor killed.
+expect_exit 0 "$PROGRAM" sh -c '(timeout 30 sh -c "until [ -e go ]; do sleep 0.1; done"; : >done) &'
+[ ! -e done ]
+: >go
+wait_for done
