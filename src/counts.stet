@@ -57,3 +57,30 @@ pub fn Counts.at_most(self, other: Counts) -> Counts {
 
   combine(self, other, (a, b) => min(a, b))
 }
+
+pub table Direction | noun: Str {
+  reading           | "read"
+  writing           | "write"
+}
+
+// The calls in one direction, and the bytes that they moved.
+pub data Transfers { calls: Count = 0, bytes: Count = 0 }
+
+pub fn Counts.transfers(self, direction: Direction) -> Transfers {
+  match direction {
+    :reading => Transfers { calls: @read_calls, bytes: @read_bytes }
+    :writing => Transfers { calls: @write_calls, bytes: @write_bytes }
+  }
+}
+
+pub fn Transfers.plus(self, other: Transfers) -> Transfers {
+  Transfers { calls: @calls + other.calls, bytes: @bytes + other.bytes }
+}
+
+// Returns the bytes for each call, in tenths of a byte and rounded to the nearest.
+pub fn Transfers.average_tenths(self) -> Count {
+  require @calls > 0
+  claim 2 * (result * @calls - 10 * @bytes).abs() <= @calls
+
+  (20 * @bytes + @calls) / (2 * @calls)
+}

@@ -3,8 +3,8 @@ import cli
 import exec
 import io
 import system
-import ./counts { Counts }
 import ./job
+import ./profile { Profile }
 
 // Runs a job, and reports the steps that waste effort on tiny reads and writes or on rereading.
 data Options {
@@ -38,11 +38,8 @@ fn exit_code(ending: job.Ending) -> u8 {
 fn main() -> u8 {
   options = cli.read<Options>("fewbytes") catch e { return cli.report(e) }
   command = exec.any_program(options.program.setting(), options.arguments.texts())
-  var total = Counts {}
-  ending = job.watch(command, options.interval, sample => {
-    total = total.plus(sample.unsampled)
-    for (_, charge) in sample.processes { total = total.plus(charge.own).plus(charge.inherited) }
-  }) catch failure {
+  var profile = Profile.new()
+  ending = job.watch(command, options.interval, sample => profile.add(sample)) catch failure {
     return match failure {
       :not_found => complain(not_found, "{options.program.text()}: no such program")
       :not_started(reason) => complain(not_started, "{options.program.text()}: {reason}")
@@ -50,6 +47,7 @@ fn main() -> u8 {
     }
   }
 
+  total = profile.total()
   io.print_error("{total.read_calls} reads and {total.write_calls} writes")
   exit_code(ending)
 }

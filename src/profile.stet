@@ -1,0 +1,133 @@
+// Gathers the job's samples into steps.
+import ./counts { Count, Counts, Direction }
+import ./job { Sample }
+import ./ledger { Charge }
+import ./sample { ProcessId, Reading }
+import ./stretches { Span, Stretch, Track }
+
+pub type StepName =
+  | program(Text)
+  | children_of(Text)  // what a program's children did after their last sample, or before any
+  | last_moments       // the same, for the job's first process and for orphans
+
+// One process, for as long as it runs one program.
+pub data Run {
+  step: StepName,
+  counts: Counts = Counts {},
+  reads: Track = Track.new(),
+  writes: Track = Track.new(),
+}
+
+pub data Step { name: StepName, runs: List<Run> }
+
+// What has to be remembered about a process from one sample to the next.
+data Followed {
+  program: Text,
+  own_run: Size,
+  children_run: Size? = none,
+  children_faults: Count = 0,
+  had_reaped: Bool = false,
+}
+
+pub type Profile {
+  runs: List<Run> = [Run { step: :last_moments }],
+  followed: Map<ProcessId, Followed> = Map(),
+  pub readonly denied: Set<Text> = Set(),  // the programs whose counters couldn't be read
+  pub readonly still_running: Size = 0,
+  pub readonly elapsed: Duration = 0s,
+  pub readonly samples: Size = 0,
+}
+
+pub fn Profile.new() -> Profile { Profile {} }
+
+pub fn Profile.add(edit self, sample: Sample) {
+  span = Span { from: @elapsed, to: sample.time }
+  var followed = Map<ProcessId, Followed>()
+  for (reading, charge) in sample.processes {
+    var process = @follow(reading)
+    @charge(edit process, span, reading, charge)
+    if reading.is_denied { @denied.add(process.program) }
+    followed[reading.id] = process
+  }
+
+  @runs[0].add(span, sample.unsampled)
+  @followed = followed
+  @still_running = sample.processes.count(((reading, _)) => not reading.status.is_exiting)
+  @elapsed = sample.time
+  @samples += 1
+}
+
+// Begins a run if the process is new, or has become another program.
+fn Profile.follow(edit self, reading: Reading) -> Followed {
+  named = program_name(reading.command)
+  known = @followed.swap_remove(reading.id)
+  if known is some(process) and (named is none or named == process.program) { return process }
+  program = named else reading.status.name
+  Followed { own_run: @begin_run(:program(program)), program }
+}
+
+fn Profile.begin_run(edit self, take step: StepName) -> Size {
+  @runs.push(Run { step })
+  @runs.size - 1
+}
+
+// What a process inherits without reaping a child is from its own threads. A child's counts can
+// show one sample after its reaping does.
+fn Profile.charge(edit self, edit process: Followed, span: Span, reading: Reading, charge: Charge) {
+  has_reaped = reading.status.children_faults != process.children_faults
+  if has_reaped or process.had_reaped {
+    children_run = process.children_run else @begin_run(:children_of(process.program))
+    process.children_run = children_run
+    @runs[children_run].add(span, charge.inherited)
+    @runs[process.own_run].add(span, charge.own)
+  } else {
+    @runs[process.own_run].add(span, charge.own.plus(charge.inherited))
+  }
+
+  process.children_faults = reading.status.children_faults
+  process.had_reaped = has_reaped
+}
+
+fn Run.add(edit self, span: Span, counts: Counts) {
+  @counts = @counts.plus(counts)
+  @reads.add(span, counts.transfers(:reading))
+  @writes.add(span, counts.transfers(:writing))
+}
+
+const interpreters: List<Text> = [
+  "awk", "bash", "dash", "gawk", "java", "ksh", "lua", "mawk", "node", "perl", "php", "python",
+  "ruby", "sh", "tclsh", "zsh",
+]
+
+// An interpreter goes by its script too, since two scripts are two things to mend.
+fn program_name(command: [Text]) -> Text? {
+  path = try command.first()
+  program = path.cut_last('/').1 else path
+  is_interpreter = interpreters.any(name => {
+    program.strip_prefix(name) is some(version) and version.bytes.all(c => c.is_digit() or c == '.')
+  })
+
+  script = command[1..].first_where(word => not word.starts_with("-"))
+  if is_interpreter and script is some(word) { "{program} {word}" } else { program }
+}
+
+pub fn Profile.total(self) -> Counts { total_of(@runs) }
+
+pub fn Profile.steps(self) -> List<Step> {
+  @runs.group_by(run => run.step).map((name, runs) => Step { name, runs })
+}
+
+pub fn Step.total(self) -> Counts { total_of(@runs) }
+
+fn total_of(runs: [Run]) -> Counts {
+  var total = Counts {}
+  for run in runs { total = total.plus(run.counts) }
+  total
+}
+
+pub fn Step.stretches(self, direction: Direction) -> List<Stretch> {
+  @runs.flat_map(run => match direction {
+    :reading => run.reads.stretches
+    :writing => run.writes.stretches
+  })
+}

@@ -1,0 +1,51 @@
+// Helpers that make up samples, for the tests of all that comes after the ledger.
+import ./counts { Count, Counts }
+import ./job { Sample }
+import ./kernel { Status }
+import ./ledger { Charge }
+import ./profile { Profile }
+import ./sample { ProcessId, Reading }
+
+// One process in one sample.
+pub data Seen {
+  command: Text = "convert",
+  pid: Int = 2,
+  own: Counts = Counts {},
+  inherited: Counts = Counts {},
+  children_faults: Count = 0,
+  is_denied: Bool = false,
+}
+
+pub fn reads(calls: Count, each_of: Count, kernel_ms: Count = 0) -> Counts {
+  Counts { read_calls: calls, read_bytes: calls * each_of, kernel_ms }
+}
+
+pub fn writes(calls: Count, each_of: Count, kernel_ms: Count = 0) -> Counts {
+  Counts { write_calls: calls, write_bytes: calls * each_of, kernel_ms }
+}
+
+fn Seen.process(self) -> (Reading, Charge) {
+  reading = Reading {
+    id: ProcessId { pid: @pid, start_time: 0 },
+    status: Status {
+      name: "short-name",
+      parent: 1,
+      start_time: 0,
+      children_faults: @children_faults,
+    },
+    command: @command.words().map(word => copy word),
+    is_denied: @is_denied,
+  }
+
+  (reading, Charge { own: @own, inherited: @inherited })
+}
+
+// The samples are a second apart.
+pub fn profile_of(samples: [List<Seen>]) -> Profile {
+  var profile = Profile.new()
+  for at, seen in samples {
+    profile.add(Sample { time: 1s * (at + 1), processes: seen.map(one => one.process()) })
+  }
+
+  profile
+}
