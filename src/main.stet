@@ -4,11 +4,13 @@ import exec
 import io
 import system
 import ./job
+import ./prices
 import ./profile { Profile }
 
 // Runs a job, and reports the steps that waste effort on tiny reads and writes or on rereading.
 data Options {
   interval: Interval = 10ms,  // the time between samples
+  scratch: cli.File?,         // the folder to measure prices in, in place of $TMPDIR
   program: cli.Setting,
   arguments: cli.Rest,
 }
@@ -16,7 +18,10 @@ data Options {
 type Interval = Duration where it > 0s, "has to be more than 0"
 
 Options is cli.Cli {
-  interval as "-i --interval", program as "PROGRAM", arguments as "ARGUMENT"
+  interval as "-i --interval",
+  scratch as "--scratch FOLDER",
+  program as "PROGRAM",
+  arguments as "ARGUMENT"
 }
 
 // These are the codes that `env` and `timeout` use, since the lower ones are the job's.
@@ -37,6 +42,12 @@ fn exit_code(ending: job.Ending) -> u8 {
 
 fn main() -> u8 {
   options = cli.read<Options>("fewbytes") catch e { return cli.report(e) }
+
+  // This comes first, so that neither it nor the job slows the other.
+  measured = prices.measure(options.scratch?.path() else io.temp_folder()) catch e {
+    return complain(own_failure, "can't measure the price of a call: {e}")
+  }
+
   command = exec.any_program(options.program.setting(), options.arguments.texts())
   var profile = Profile.new()
   ending = job.watch(command, options.interval, sample => profile.add(sample)) catch failure {
@@ -49,5 +60,6 @@ fn main() -> u8 {
 
   total = profile.total()
   io.print_error("{total.read_calls} reads and {total.write_calls} writes")
+  io.print_error("a read costs {measured.read_ns} ns, and a write {measured.write_ns} ns")
   exit_code(ending)
 }

@@ -34,6 +34,13 @@ expect_exit 127 "$PROGRAM" ./no-such-program
 expect_exit 2 "$PROGRAM"
 expect_exit 2 "$PROGRAM" --interval 0s true
 
+# No scratch file is left, and the job isn't started if none can be made.
+mkdir scratch
+expect_exit 0 "$PROGRAM" --scratch scratch true
+rmdir scratch
+expect_exit 125 "$PROGRAM" --scratch scratch touch started
+[ ! -e started ]
+
 # The end of the job is noticed at once, however long the interval.
 expect_exit 0 timeout 60 "$PROGRAM" --interval 1h sleep 0.1
 
