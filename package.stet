@@ -4,5 +4,5 @@ stet 55 sha384:26ddffcae810c9e652173bd82c143449b901fbec22662ef3d37be99e9c436ea6b
 limits src/main.stet
   may run $1 *
   may read /proc
-  may edit $--scratch, $TMPDIR, /tmp
+  may edit $--scratch, $TMPDIR, /tmp, $--out
   only src/main may use exec.any_program

@@ -6,11 +6,13 @@ import system
 import ./job
 import ./prices
 import ./profile { Profile }
+import ./report { report }
 
 // Runs a job, and reports the steps that waste effort on tiny reads and writes or on rereading.
 data Options {
   interval: Interval = 10ms,  // the time between samples
   scratch: cli.File?,         // the folder to measure prices in, in place of $TMPDIR
+  out: cli.File?,             // where to write the report, in place of standard error
   program: cli.Setting,
   arguments: cli.Rest,
 }
@@ -20,6 +22,7 @@ type Interval = Duration where it > 0s, "has to be more than 0"
 Options is cli.Cli {
   interval as "-i --interval",
   scratch as "--scratch FOLDER",
+  out as "-o --out FILE",
   program as "PROGRAM",
   arguments as "ARGUMENT"
 }
@@ -58,8 +61,16 @@ fn main() -> u8 {
     }
   }
 
-  total = profile.total()
-  io.print_error("{total.read_calls} reads and {total.write_calls} writes")
-  io.print_error("a read costs {measured.read_ns} ns, and a write {measured.write_ns} ns")
+  // Standard output is the job's.
+  text = report(profile, measured)
+  if options.out is some(file) {
+    io.save_or_print(file.path(), add => add(text)) catch e {
+      io.print_error(text.trim_end())
+      return complain(own_failure, "can't save the report: {e}")
+    }
+  } else {
+    io.print_error(text.trim_end())
+  }
+
   exit_code(ending)
 }

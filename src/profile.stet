@@ -107,8 +107,12 @@ fn program_name(command: [Text]) -> Text? {
     program.strip_prefix(name) is some(version) and version.bytes.all(c => c.is_digit() or c == '.')
   })
 
-  script = command[1..].first_where(word => not word.starts_with("-"))
-  if is_interpreter and script is some(word) { "{program} {word}" } else { program }
+  arguments = command[1..]
+  if is_interpreter and arguments.find_where(word => not word.starts_with("-")) is some(script) {
+    "{program} {arguments[..script + 1].join(" ")}"
+  } else {
+    program
+  }
 }
 
 pub fn Profile.total(self) -> Counts { total_of(@runs) }

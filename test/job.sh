@@ -41,6 +41,13 @@ rmdir scratch
 expect_exit 125 "$PROGRAM" --scratch scratch touch started
 [ ! -e started ]
 
+# A report that can't be saved isn't lost.
+expect_exit 0 "$PROGRAM" --out saved true
+grep -q 'The job ran' saved
+[ ! -s report ]
+expect_exit 125 "$PROGRAM" --out nowhere/saved true
+grep -q 'The job ran' report
+
 # The end of the job is noticed at once, however long the interval.
 expect_exit 0 timeout 60 "$PROGRAM" --interval 1h sleep 0.1
 
@@ -49,7 +56,7 @@ expect_exit 0 timeout 60 "$PROGRAM" --interval 1h sleep 0.1
 wait_for ready
 kill -TERM $!
 expect_exit 143 wait $!
-grep -q reads stopped
+grep -q 'The job ran' stopped
 
 # A process that the job leaves behind is neither waited for nor killed.
 expect_exit 0 "$PROGRAM" sh -c '(timeout 30 sh -c "until [ -e go ]; do sleep 0.1; done"; : >done) &'

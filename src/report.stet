@@ -1,0 +1,125 @@
+// Words the findings for a person.
+import printf
+import ./counts { Count, Transfers }
+import ./prices { Prices }
+import ./profile { Profile, StepName }
+import ./savings { Finding, Offender, Tiny }
+import ./stretches { Span }
+
+const listed = 3  // A longer list is cut to its largest items.
+const longest_name = 60
+
+pub fn report(profile: Profile, prices: Prices) -> Text {
+  total = profile.total()
+  offenders = savings.rank(profile.steps(), prices)
+  var lines: List<Text> = [
+    "The job ran for {time(profile.elapsed.micros())} and used {time(total.kernel_ms * 1000)} of "
+      + "kernel time ({profile.samples.with_noun("sample", "samples")}).",
+    "  reads   {amount(total.transfers(:reading))}",
+    "  writes  {amount(total.transfers(:writing))}",
+    "On this machine a read costs {prices.read_ns} ns, a write {prices.write_ns} ns, "
+      + "and reading a MiB {time(prices.mebibyte_ns / 1000)}.",
+    "",
+    if offenders.is_empty() {
+      "No tiny transfers or rereading to speak of were found."
+    } else {
+      "Buffering could save about {time(offenders.sum(offender => offender.saving_us()))} in all."
+    },
+  ]
+
+  for at, offender in offenders { lines.append(offender_lines(at + 1, offender)) }
+  lines.append(caveats(profile))
+  lines.map(line => printf.replace_control_chars(line) + "\n").join("")
+}
+
+fn offender_lines(place: Int, offender: Offender) -> List<Text> {
+  runs = if offender.runs > 1 and offender.name is :program(_) {
+    " ({offender.runs.with_commas()} processes)"
+  } else {
+    ""
+  }
+
+  kernel_time = time(offender.kernel_ms * 1000)
+  saving = if offender.is_capped {
+    "could save up to all {kernel_time} of its kernel time"
+  } else {
+    "could save about {time(offender.saving_us())} of its {kernel_time} of kernel time"
+  }
+
+  heading: List<Text> = ["", "{place}. {title(offender.name)}{runs}: {saving}"]
+  heading + offender.findings.flat_map(finding_lines)
+}
+
+fn finding_lines(finding: Finding) -> List<Text> {
+  (summary, details) = match finding.waste {
+    :tiny(tiny) => tiny_lines(tiny)
+  }
+
+  var lines: List<Text> = ["   {summary} (save {time(finding.saving_us)})"]
+  for detail in details { lines.push("     {detail}") }
+  lines
+}
+
+fn tiny_lines(tiny: Tiny) -> (Text, List<Text>) {
+  largest = tiny.stretches.sorted_by(stretch => -stretch.transfers.calls).first_items(listed)
+  var details = largest
+    .sorted_by(stretch => stretch.span.from)
+    .map(stretch => { "{during(stretch.span)}: {amount(stretch.transfers)}" })
+
+  if tiny.stretches.size > listed {
+    details.push("and {(tiny.stretches.size - listed).with_noun("more stretch", "more stretches")}")
+  }
+
+  ("Tiny {tiny.direction.noun}s: {amount(tiny.transfers)}", details)
+}
+
+fn caveats(profile: Profile) -> List<Text> {
+  var lines = List<Text>()
+  for program in profile.denied {
+    lines.push("Linux wouldn't show the counts of {shortened(program)} while it ran.")
+  }
+
+  if profile.still_running > 0 {
+    processes = profile.still_running.with_noun("process", "processes")
+    lines.push("The job left {processes} running, whose later work isn't counted.")
+  }
+
+  if not lines.is_empty() { lines.insert(0, "") }
+  lines
+}
+
+fn title(name: StepName) -> Text {
+  match name {
+    :program(program) => shortened(program)
+    :children_of(program) => "unsampled work by the children of {shortened(program)}"
+    :last_moments => "unsampled work as the job or its orphans ended"
+  }
+}
+
+// A script that's given on the command line can be pages long.
+fn shortened(program: Str) -> Text {
+  line = program.words().list().join(" ")
+  if line.size <= longest_name { line } else { "{line.first_bytes(longest_name - 3)}..." }
+}
+
+fn amount(transfers: Transfers) -> Text {
+  if transfers.calls == 0 { return "none" }
+  tenths = transfers.average_tenths()
+  average = if tenths < 10_240 { "{tenths / 10}.{tenths % 10} B" } else { size(tenths / 10) }
+  calls = if transfers.calls == 1 { "call" } else { "calls" }
+  "{transfers.calls.with_commas()} {calls} averaging {average}"
+}
+
+fn size(bytes: Count) -> Text { printf.format_size(bytes, :binary) }
+
+fn during(span: Span) -> Text {
+  "{span.from.float_seconds().to_fixed(2)} to {span.to.float_seconds().to_fixed(2)} s"
+}
+
+// This rounds down, so that no saving is printed as more than the kernel time that it's within.
+fn time(us: Int) -> Text {
+  if us == 0 { return "0 ms" }
+  if us < 1000 { return "{us} µs" }
+  if us < 1_000_000 { return "{us / 1000} ms" }
+  "{us / 1_000_000}.{(us / 10_000 % 100).zero_pad(2)} s"
+}

@@ -1,0 +1,67 @@
+import ./scenes { Seen, profile_of, reads, writes }
+
+const machine = Prices { read_ns: 300, write_ns: 400, mebibyte_ns: 90_000 }
+
+test "a job with nothing to mend" {
+  profile = profile_of([[Seen { own: reads(50, 1 << 16, kernel_ms: 10) }], []])
+  expect report(profile, machine) == """
+    The job ran for 2.00 s and used 10 ms of kernel time (2 samples).
+      reads   50 calls averaging 64.0 KiB
+      writes  none
+    On this machine a read costs 300 ns, a write 400 ns, and reading a MiB 90 µs.
+
+    No tiny transfers or rereading to speak of were found.
+
+    """
+}
+
+test "a job with two wasteful steps" {
+  profile = profile_of([
+    [Seen { command: "perl split.pl", own: reads(3_000_000, 1, kernel_ms: 1500) }],
+    [Seen { command: "perl split.pl", own: reads(10, 1 << 16) }],
+    [Seen { command: "perl split.pl", own: reads(1_000_000, 3, kernel_ms: 500) }],
+    [Seen { command: "typeset", pid: 3, own: writes(200_000, 72, kernel_ms: 50) }],
+    [Seen { command: "sudo", pid: 4, is_denied: true }],
+  ])
+
+  expect report(profile, machine) == """
+    The job ran for 5.00 s and used 2.05 s of kernel time (5 samples).
+      reads   4,000,010 calls averaging 1.7 B
+      writes  200,000 calls averaging 72.0 B
+    On this machine a read costs 300 ns, a write 400 ns, and reading a MiB 90 µs.
+
+    Buffering could save about 1.24 s in all.
+
+    1. perl split.pl: could save about 1.19 s of its 2.00 s of kernel time
+       Tiny reads: 4,000,000 calls averaging 1.5 B (save 1.19 s)
+         0.00 to 1.00 s: 3,000,000 calls averaging 1.0 B
+         2.00 to 3.00 s: 1,000,000 calls averaging 3.0 B
+
+    2. typeset: could save up to all 50 ms of its kernel time
+       Tiny writes: 200,000 calls averaging 72.0 B (save 50 ms)
+         3.00 to 4.00 s: 200,000 calls averaging 72.0 B
+
+    Linux wouldn't show the counts of sudo while it ran.
+    The job left 1 process running, whose later work isn't counted.
+
+    """
+}
+
+test "a long list of stretches is cut to the largest" {
+  samples = [1000, 5000, 2000, 4000, 3000].map(calls => {
+    seen: List<Seen> = [Seen { pid: calls, own: reads(calls, 1) }]
+    seen
+  })
+
+  text = report(profile_of(samples), machine)
+  expect text.contains("convert (5 processes)") and text.contains("and 2 more stretches")
+  expect text.contains("5,000 calls") and not text.contains("2,000 calls")
+}
+
+test "a program's name can't take over the terminal" {
+  text = report(profile_of([[Seen { command: "a\u{1b}[2J", own: reads(5000, 1) }]]), machine)
+  expect text.contains("1. a\u{fffd}[2J:")
+}
+
+expect shortened("sh for x\n  do") == "sh for x do"
+expect shortened("é".repeat(40)) == "é".repeat(28) + "..."

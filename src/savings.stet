@@ -1,0 +1,89 @@
+// Finds the waste in each step, puts a price on it, and ranks the steps.
+import ./counts { Count, Direction, Transfers }
+import ./prices { Prices, buffer_bytes }
+import ./profile { Step, StepName }
+import ./stretches { Stretch, is_tiny }
+
+// Fewer than this are what any program makes as it starts.
+const least_tiny_calls = 1000
+
+pub data Tiny { direction: Direction, transfers: Transfers, stretches: List<Stretch> }
+
+pub type Waste = tiny(Tiny)
+
+pub data Finding { waste: Waste, saving_us: Count }
+
+pub data Offender {
+  name: StepName,
+  runs: Size,
+  kernel_ms: Count,
+  findings: List<Finding>,
+  is_capped: Bool,  // The prices alone would have promised more than the kernel time.
+}
+
+pub fn Offender.saving_us(self) -> Count { @findings.sum(finding => finding.saving_us) }
+
+// Returns the steps that waste something, with the largest saving first.
+pub fn rank(steps: [Step], prices: Prices) -> List<Offender> {
+  var offenders = List<Offender>()
+  for step in steps {
+    offender = assess(step, prices)
+    if not offender.findings.is_empty() { offenders.push(offender) }
+  }
+
+  offenders.sorted_by(offender => -offender.saving_us())
+}
+
+fn assess(step: Step, prices: Prices) -> Offender {
+  kernel_ms = step.total().kernel_ms
+  estimates = wastes(step).map(waste => Finding { saving_us: estimate_us(waste, prices), waste })
+  Offender {
+    name: step.name,
+    runs: step.runs.size,
+    kernel_ms,
+    is_capped: estimates.sum(finding => finding.saving_us) > kernel_ms * 1000,
+    findings: scaled_to_fit(estimates, kernel_ms * 1000).sorted_by(finding => -finding.saving_us),
+  }
+}
+
+fn wastes(step: Step) -> List<Waste> {
+  var found = List<Waste>()
+  for direction in Direction.all {
+    stretches = step.stretches(direction).filter(stretch => is_tiny(stretch.transfers))
+    var transfers = Transfers {}
+    for stretch in stretches { transfers = transfers.plus(stretch.transfers) }
+    if transfers.calls >= least_tiny_calls {
+      found.push(:tiny(Tiny { direction, transfers, stretches }))
+    }
+  }
+
+  found
+}
+
+fn estimate_us(waste: Waste, prices: Prices) -> Count {
+  match waste {
+    :tiny(tiny) => {
+      call_ns = match tiny.direction {
+        :reading => prices.read_ns
+        :writing => prices.write_ns
+      }
+
+      tiny.stretches.sum(stretch => needless_calls(stretch.transfers)) * call_ns / 1000
+    }
+  }
+}
+
+// A buffer would still have to be filled or emptied now and then.
+fn needless_calls(transfers: Transfers) -> Count {
+  max(transfers.calls - transfers.bytes.ceil_div(buffer_bytes), 0)
+}
+
+// If the savings add up to more than the limit, shrinks them all in proportion.
+fn scaled_to_fit(findings: [Finding], limit_us: Count) -> List<Finding> {
+  total = findings.sum(finding => finding.saving_us)
+  if total <= limit_us { return copy findings }
+  findings.map(finding => Finding {
+    ..finding,
+    saving_us: finding.saving_us.mul_div(limit_us, total, :floor) else never,
+  })
+}

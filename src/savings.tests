@@ -1,0 +1,43 @@
+import ./scenes { Seen, profile_of, reads, writes }
+
+const machine = Prices { read_ns: 1000, write_ns: 2000, mebibyte_ns: 100_000 }
+
+// Returns each offender's name, and the savings of its findings.
+fn savings(samples: [List<Seen>]) -> List<(StepName, List<Int>)> {
+  rank(profile_of(samples).steps(), machine).map(offender => {
+    (offender.name, offender.findings.map(finding => Int(finding.saving_us)))
+  })
+}
+
+test "a buffer saves every call but those that it would make itself" {
+  expect savings([[Seen { own: reads(65_537, 1, kernel_ms: 900) }]])
+    == [(:program("convert"), [65_535])]
+  expect savings([[Seen { own: writes(1024, 64, kernel_ms: 900) }]])
+    == [(:program("convert"), [2046])]
+}
+
+test "large transfers and a handful of tiny ones are no offense" {
+  expect savings([[Seen { own: reads(1_000_000, 1024, kernel_ms: 900) }]]).is_empty()
+  expect savings([[Seen { own: reads(999, 1, kernel_ms: 900) }]]).is_empty()
+}
+
+test "large transfers don't hide a tiny stretch between them" {
+  bulk = Seen { own: reads(10_000, 1 << 20, kernel_ms: 900) }
+  expect savings([[bulk], [Seen { own: reads(5001, 1) }], [bulk]])
+    == [(:program("convert"), [5000])]
+}
+
+test "steps are ranked by what they'd save, and not by their calls" {
+  expect savings([
+    [
+      Seen { command: "many", pid: 2, own: reads(900_000, 1, kernel_ms: 10) },
+      Seen { command: "dear", pid: 3, own: writes(20_001, 1, kernel_ms: 900) },
+    ],
+  ]) == [(:program("dear"), [40_000]), (:program("many"), [10_000])]
+}
+
+test "findings share the kernel time when there isn't enough for both" {
+  both = reads(50_001, 1, kernel_ms: 30).plus(writes(50_001, 1))
+  expect savings([[Seen { own: both }]]) == [(:program("convert"), [20_000, 10_000])]
+  expect savings([[Seen { own: reads(50_001, 1) }]]) == [(:program("convert"), [0])]
+}
