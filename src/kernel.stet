@@ -1,6 +1,7 @@
 // What can be asked about a running process. The job runs on between any two questions, so every
 // answer may be "it's gone".
 import io
+import system { FileTime }
 import ./counts { Count, Counts }
 
 pub data Status {
@@ -15,6 +16,21 @@ pub data Status {
 
 // The kernel time in these is always 0, since that's in the Status.
 pub type Counters = counted(Counts) | denied | gone
+
+pub data FileId { device: Int, inode: Int }
+
+// If two of these are equal, the file is taken to hold the same data.
+pub data Version { size: Count, modified: FileTime }
+
+// A regular file. It has no path once it has been deleted.
+pub data File { id: FileId, path: Text?, version: Version }
+
+pub type Access = read_only | write_only | read_write
+
+pub data Descriptor { file: File, access: Access, offset: Count }
+
+// What a process has open, by each descriptor's number.
+pub data OpenFiles { regular: Map<Int, Descriptor> = Map() }
 
 pub trait Kernel {
   // Returns none once the process has been reaped.
@@ -32,4 +48,6 @@ pub trait Kernel {
 
   // Is empty while the process is exiting.
   command(edit self, pid: Int) -> List<Text> fails io.Error
+
+  open_files(edit self, pid: Int) -> OpenFiles fails io.Error
 }

@@ -1,7 +1,7 @@
 // A model of how Linux keeps its counters, written from wait(2), proc(5) and ptrace(2)'s account of
 // exec. It plays a script of events in between the questions that it's asked.
 import ./counts { Counts }
-import ./kernel { Counters, Kernel, Status }
+import ./kernel { Counters, Kernel, OpenFiles, Status }
 import ./sample { ProcessId }
 
 // Picks one of the processes or threads that there are, counting round.
@@ -220,4 +220,5 @@ pub Model is Kernel {
   }
 
   fn command(edit self, _pid: Int) -> List<Text> { [] }
+  fn open_files(edit self, _pid: Int) -> OpenFiles { OpenFiles {} }
 }

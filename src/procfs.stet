@@ -1,7 +1,7 @@
 // Answers the Kernel's questions from /proc. The formats are in proc(5).
 import io
 import ./counts { Count, Counts }
-import ./kernel { Counters, Kernel, Status }
+import ./kernel { Access, Counters, Descriptor, File, FileId, Kernel, OpenFiles, Status, Version }
 
 pub data Procfs {}
 
@@ -34,6 +34,17 @@ pub Procfs is Kernel {
   fn command(edit self, pid: Int) -> List<Text> {
     :found(text) = look(() => io.read("/proc/{pid}/cmdline")) else return []
     parse_command(text)
+  }
+
+  fn open_files(edit self, pid: Int) -> OpenFiles {
+    var open = OpenFiles {}
+    for number in list_numbers("/proc/{pid}/fd") {
+      // One that was just closed, or is on a mount that has gone stale, is no evidence either way.
+      found = read_descriptor(pid, number) catch _ { continue }
+      if found is some(descriptor) { open.regular[number] = descriptor }
+    }
+
+    open
   }
 }
 
@@ -72,6 +83,39 @@ fn read_counters(path: Path) -> Counters {
     :denied => :denied
     :gone => :gone
   }
+}
+
+// Returns none unless it's a regular file. The file itself is never read.
+fn read_descriptor(pid: Int, number: Int) -> Descriptor? {
+  name: Path = "/proc/{pid}/fd/{number}"
+  link = name.any_links()
+  before = try io.stat(link)
+  if before.kind != :file { return none }
+  (access, offset) = try parse_position(io.read("/proc/{pid}/fdinfo/{number}"))
+  path: Text? = io.real_path(link) catch io.Error { reason: :missing, .. } { none }
+
+  // The number may have been given to another file meanwhile.
+  stat = try io.stat(link)
+  if not stat.is_same_file(before) { return none }
+  file = File {
+    id: FileId { device: stat.device, inode: stat.inode },
+    path,
+    version: Version { size: try Count.of(stat.size), modified: stat.modified },
+  }
+
+  Descriptor { file, access, offset }
+}
+
+fn parse_position(text: [u8]) -> (Access, Count)? {
+  flags = try (try field(text, "flags")).parse_digits(8)
+  access: Access = match flags & 3 {  // O_ACCMODE
+    0 => :read_only
+    1 => :write_only
+    2 => :read_write
+    else => return none
+  }
+
+  (access, try parse_count(try field(text, "pos")))
 }
 
 fn parse_count(digits: [u8]) -> Count? { Count.of(try digits.to_int()) }

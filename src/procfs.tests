@@ -31,6 +31,9 @@ test "reads the calls and their bytes, and not the disk's traffic" {
 expect parse_status("2325 (sh) S 2322") is none
 expect parse_counters("rchar: 1\nwchar: 2\nsyscr: 3\n") is none
 expect parse_counters("rchar: -1\nwchar: 2\nsyscr: 3\nsyscw: 4\n") is none
+expect parse_position("pos:\t12\nflags:\t0100000\nmnt_id:\t32\n") == (:read_only, 12)
+expect parse_position("pos:\t0\nflags:\t02102001\n") == (:write_only, 0)
+expect parse_position("pos:\t-4096\nflags:\t02\n") is none
 expect parse_command("sh\0-c\0\0") == ["sh", "-c", ""]
 expect parse_command("nginx: worker") == ["nginx: worker"]
 expect parse_command("").is_empty()

@@ -1,7 +1,7 @@
 // Takes one sample of a tree of processes. The job doesn't stand still for it, so the order of the
 // questions here is what keeps a call from being seen in two places.
 import ./counts { Counts }
-import ./kernel { Kernel, Status }
+import ./kernel { Kernel, OpenFiles, Status }
 
 pub data ProcessId { pid: Int, start_time: Int }
 
@@ -9,6 +9,7 @@ pub data Reading {
   id: ProcessId,
   status: Status,
   command: List<Text> = [],
+  open: OpenFiles = OpenFiles {},
   threads: Map<Int, Counts> = Map(),
   // This is none unless every thread was read too, since the two are only useful side by side.
   whole: Counts? = none,
@@ -55,6 +56,7 @@ fn read_process<K: Kernel>(edit system: K, id: ProcessId, edit listed: Deque<Int
     for child in system.children(id.pid, thread) { listed.push_back(child) }
   }
 
+  open = system.open_files(id.pid)
   command = system.command(id.pid)
 
   // The status comes last, to show that all of the above was about this same, unreaped process.
@@ -65,6 +67,7 @@ fn read_process<K: Kernel>(edit system: K, id: ProcessId, edit listed: Deque<Int
   Reading {
     id,
     command,
+    open,
     threads,
     whole: if whole is :counted(counts) and has_every_thread { counts } else { none },
     // Only root may read an exiting process's counters, but its parent is about to show them.

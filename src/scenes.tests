@@ -1,7 +1,8 @@
 // Helpers that make up samples, for the tests of all that comes after the ledger.
+import system { FileTime }
 import ./counts { Count, Counts }
 import ./job { Sample }
-import ./kernel { Status }
+import ./kernel { Access, Descriptor, File, FileId, OpenFiles, Status, Version }
 import ./ledger { Charge }
 import ./profile { Profile }
 import ./sample { ProcessId, Reading }
@@ -12,6 +13,7 @@ pub data Seen {
   pid: Int = 2,
   own: Counts = Counts {},
   inherited: Counts = Counts {},
+  open: List<Descriptor> = [],
   children_faults: Count = 0,
   is_denied: Bool = false,
 }
@@ -24,6 +26,25 @@ pub fn writes(calls: Count, each_of: Count, kernel_ms: Count = 0) -> Counts {
   Counts { write_calls: calls, write_bytes: calls * each_of, kernel_ms }
 }
 
+// A descriptor on /books/1, or on the book with another number.
+pub fn at(
+  offset: Count,
+  file: Int = 1,
+  size: Count = 1 << 20,
+  access: Access = :read_only,
+  modified: Int = 0,
+) -> Descriptor {
+  id = FileId { device: 1, inode: file }
+  version = Version { size, modified: FileTime.from_seconds(modified) }
+  Descriptor { file: File { id, path: "/books/{file}", version }, access, offset }
+}
+
+pub fn opened(descriptors: [Descriptor]) -> OpenFiles {
+  var open = OpenFiles {}
+  for number, descriptor in descriptors { open.regular[number] = descriptor }
+  open
+}
+
 fn Seen.process(self) -> (Reading, Charge) {
   reading = Reading {
     id: ProcessId { pid: @pid, start_time: 0 },
@@ -34,6 +55,7 @@ fn Seen.process(self) -> (Reading, Charge) {
       children_faults: @children_faults,
     },
     command: @command.words().map(word => copy word),
+    open: opened(@open),
     is_denied: @is_denied,
   }
 
@@ -43,8 +65,8 @@ fn Seen.process(self) -> (Reading, Charge) {
 // The samples are a second apart.
 pub fn profile_of(samples: [List<Seen>]) -> Profile {
   var profile = Profile.new()
-  for at, seen in samples {
-    profile.add(Sample { time: 1s * (at + 1), processes: seen.map(one => one.process()) })
+  for index, seen in samples {
+    profile.add(Sample { time: 1s * (index + 1), processes: seen.map(one => one.process()) })
   }
 
   profile

@@ -1,0 +1,61 @@
+// Works out which files a process's calls went to, from how its offsets moved between two samples.
+import ./counts { Count, Direction }
+import ./kernel { Descriptor, File, OpenFiles }
+
+// A file whose offset moved, and how many of the sample's bytes that accounts for.
+pub data Move { file: File, bytes: Count }
+
+// Returns at most one move for each file. `bytes` is what the process moved in that direction.
+pub fn moves(
+  before: OpenFiles,
+  after: OpenFiles,
+  direction: Direction,
+  bytes: Count,
+) -> List<Move> {
+  var found = List<Move>(), unexplained = bytes
+  for number, now in after.regular {
+    // Standard output and standard error often share one offset.
+    if found.any(move => move.file.id == now.file.id) { continue }
+    distance = travel(earlier(before, number, now), now, direction, bytes) else continue
+    explained = min(distance, unexplained)
+    unexplained -= explained
+    found.push(Move { file: now.file, bytes: explained })
+  }
+
+  found
+}
+
+fn earlier(before: OpenFiles, number: Int, now: Descriptor) -> Descriptor? {
+  then = try before.regular.get(number)
+  if then.file.id == now.file.id { then } else { none }
+}
+
+// Returns how far the calls carried the offset, or none if it gives no sign of them. An offset that
+// went back shows that the file is in use, even where it doesn't show how much.
+fn travel(then: Descriptor?, now: Descriptor, direction: Direction, bytes: Count) -> Count? {
+  from = then?.offset else 0
+  if bytes == 0 or now.offset == from or not can_carry(then, now, direction) { return none }
+  if now.offset > from {
+    return if fits(now.offset - from, bytes) { now.offset - from } else { none }
+  }
+
+  to_the_end = max(now.file.version.size - from, 0)
+  around = to_the_end.checked_add(now.offset)
+  if around is some(distance) and fits(distance, bytes) { distance } else { 0 }
+}
+
+// An offset is read a moment after the counters, so it may be a little ahead of them. One that's
+// far ahead was moved by a seek, or by another process that shares it.
+fn fits(distance: Count, bytes: Count) -> Bool { distance / 2 <= bytes }
+
+// Where a descriptor allows both, it was writing if the file changed, and otherwise reading.
+fn can_carry(then: Descriptor?, now: Descriptor, direction: Direction) -> Bool {
+  match now.access {
+    :read_only => direction == :reading
+    :write_only => direction == :writing
+    :read_write => {
+      earlier_version = then?.file.version else return false
+      (direction == :writing) == (earlier_version != now.file.version)
+    }
+  }
+}
