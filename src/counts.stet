@@ -58,9 +58,9 @@ pub fn Counts.at_most(self, other: Counts) -> Counts {
   combine(self, other, (a, b) => min(a, b))
 }
 
-pub table Direction | noun: Str {
-  reading           | "read"
-  writing           | "write"
+pub table Direction | noun: Str | preposition: Str {
+  reading           | "read"    | "from"
+  writing           | "write"   | "to"
 }
 
 // The calls in one direction, and the bytes that they moved.
@@ -75,6 +75,16 @@ pub fn Counts.transfers(self, direction: Direction) -> Transfers {
 
 pub fn Transfers.plus(self, other: Transfers) -> Transfers {
   Transfers { calls: @calls + other.calls, bytes: @bytes + other.bytes }
+}
+
+// Returns this fraction of the calls and of the bytes.
+pub fn Transfers.part(self, numerator: Count, denominator: Count) -> Transfers {
+  require numerator <= denominator, denominator > 0
+
+  Transfers {
+    calls: @calls.mul_div(numerator, denominator, :floor) else never,
+    bytes: @bytes.mul_div(numerator, denominator, :floor) else never,
+  }
 }
 
 // Returns the bytes for each call, in tenths of a byte and rounded to the nearest.

@@ -1,7 +1,9 @@
 // Gathers the job's samples into steps.
 import ./counts { Count, Counts, Direction }
 import ./job { Sample }
+import ./kernel { OpenFiles }
 import ./ledger { Charge }
+import ./offsets { moves }
 import ./sample { ProcessId, Reading }
 import ./stretches { Span, Stretch, Track }
 
@@ -27,6 +29,7 @@ data Followed {
   children_run: Size? = none,
   children_faults: Count = 0,
   had_reaped: Bool = false,
+  open: OpenFiles = OpenFiles {},
 }
 
 pub type Profile {
@@ -60,10 +63,18 @@ pub fn Profile.add(edit self, sample: Sample) {
 // Begins a run if the process is new, or has become another program.
 fn Profile.follow(edit self, reading: Reading) -> Followed {
   named = program_name(reading.command)
-  known = @followed.swap_remove(reading.id)
-  if known is some(process) and (named is none or named == process.program) { return process }
-  program = named else reading.status.name
-  Followed { own_run: @begin_run(:program(program)), program }
+  var process = @followed.swap_remove(reading.id) else {
+    program = named else reading.status.name
+    return Followed { own_run: @begin_run(:program(program)), program }
+  }
+
+  if named is some(program) and program != process.program {
+    process.own_run = @begin_run(:program(program))
+    process.children_run = none
+    process.program = program
+  }
+
+  process
 }
 
 fn Profile.begin_run(edit self, take step: StepName) -> Size {
@@ -75,23 +86,31 @@ fn Profile.begin_run(edit self, take step: StepName) -> Size {
 // show one sample after its reaping does.
 fn Profile.charge(edit self, edit process: Followed, span: Span, reading: Reading, charge: Charge) {
   has_reaped = reading.status.children_faults != process.children_faults
+  var own = charge.own
   if has_reaped or process.had_reaped {
     children_run = process.children_run else @begin_run(:children_of(process.program))
     process.children_run = children_run
     @runs[children_run].add(span, charge.inherited)
-    @runs[process.own_run].add(span, charge.own)
   } else {
-    @runs[process.own_run].add(span, charge.own.plus(charge.inherited))
+    own = own.plus(charge.inherited)
   }
 
+  @runs[process.own_run].add(span, own, process.open, reading.open)
+  process.open = reading.open
   process.children_faults = reading.status.children_faults
   process.had_reaped = has_reaped
 }
 
-fn Run.add(edit self, span: Span, counts: Counts) {
+fn Run.add(
+  edit self,
+  span: Span,
+  counts: Counts,
+  before: OpenFiles = OpenFiles {},
+  after: OpenFiles = OpenFiles {},
+) {
   @counts = @counts.plus(counts)
-  @reads.add(span, counts.transfers(:reading))
-  @writes.add(span, counts.transfers(:writing))
+  @reads.add(span, counts.transfers(:reading), moves(before, after, :reading, counts.read_bytes))
+  @writes.add(span, counts.transfers(:writing), moves(before, after, :writing, counts.write_bytes))
 }
 
 const interpreters: List<Text> = [

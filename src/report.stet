@@ -1,6 +1,7 @@
 // Words the findings for a person.
 import printf
 import ./counts { Count, Transfers }
+import ./kernel { File }
 import ./prices { Prices }
 import ./profile { Profile, StepName }
 import ./savings { Finding, Offender, Tiny }
@@ -70,6 +71,15 @@ fn tiny_lines(tiny: Tiny) -> (Text, List<Text>) {
     details.push("and {(tiny.stretches.size - listed).with_noun("more stretch", "more stretches")}")
   }
 
+  for file in tiny.files.first_items(listed) {
+    details.push("probably {tiny.direction.preposition} {file_name(file)}")
+  }
+
+  if tiny.files.size > listed {
+    details.push("and {(tiny.files.size - listed).with_noun("more file", "more files")}")
+  }
+
+  if tiny.files.is_empty() { details.push("no file's offset accounts for these") }
   ("Tiny {tiny.direction.noun}s: {amount(tiny.transfers)}", details)
 }
 
@@ -95,6 +105,8 @@ fn title(name: StepName) -> Text {
     :last_moments => "unsampled work as the job or its orphans ended"
   }
 }
+
+fn file_name(file: File) -> Text { file.path else "a deleted file (inode {file.id.inode})" }
 
 // A script that's given on the command line can be pages long.
 fn shortened(program: Str) -> Text {

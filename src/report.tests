@@ -1,4 +1,4 @@
-import ./scenes { Seen, profile_of, reads, writes }
+import ./scenes { Seen, at, profile_of, reads, writes }
 
 const machine = Prices { read_ns: 300, write_ns: 400, mebibyte_ns: 90_000 }
 
@@ -17,7 +17,13 @@ test "a job with nothing to mend" {
 
 test "a job with two wasteful steps" {
   profile = profile_of([
-    [Seen { command: "perl split.pl", own: reads(3_000_000, 1, kernel_ms: 1500) }],
+    [
+      Seen {
+        command: "perl split.pl",
+        own: reads(3_000_000, 1, kernel_ms: 1500),
+        open: [at(3_000_000)],
+      },
+    ],
     [Seen { command: "perl split.pl", own: reads(10, 1 << 16) }],
     [Seen { command: "perl split.pl", own: reads(1_000_000, 3, kernel_ms: 500) }],
     [Seen { command: "typeset", pid: 3, own: writes(200_000, 72, kernel_ms: 50) }],
@@ -36,10 +42,12 @@ test "a job with two wasteful steps" {
        Tiny reads: 4,000,000 calls averaging 1.5 B (save 1.19 s)
          0.00 to 1.00 s: 3,000,000 calls averaging 1.0 B
          2.00 to 3.00 s: 1,000,000 calls averaging 3.0 B
+         probably from /books/1
 
     2. typeset: could save up to all 50 ms of its kernel time
        Tiny writes: 200,000 calls averaging 72.0 B (save 50 ms)
          3.00 to 4.00 s: 200,000 calls averaging 72.0 B
+         no file's offset accounts for these
 
     Linux wouldn't show the counts of sudo while it ran.
     The job left 1 process running, whose later work isn't counted.

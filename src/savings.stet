@@ -1,13 +1,20 @@
 // Finds the waste in each step, puts a price on it, and ranks the steps.
 import ./counts { Count, Direction, Transfers }
+import ./kernel { File }
 import ./prices { Prices, buffer_bytes }
 import ./profile { Step, StepName }
+import ./shares { Shares }
 import ./stretches { Stretch, is_tiny }
 
 // Fewer than this are what any program makes as it starts.
 const least_tiny_calls = 1000
 
-pub data Tiny { direction: Direction, transfers: Transfers, stretches: List<Stretch> }
+pub data Tiny {
+  direction: Direction,
+  transfers: Transfers,
+  stretches: List<Stretch>,
+  files: List<File>,
+}
 
 pub type Waste = tiny(Tiny)
 
@@ -50,10 +57,14 @@ fn wastes(step: Step) -> List<Waste> {
   var found = List<Waste>()
   for direction in Direction.all {
     stretches = step.stretches(direction).filter(stretch => is_tiny(stretch.transfers))
-    var transfers = Transfers {}
-    for stretch in stretches { transfers = transfers.plus(stretch.transfers) }
+    var transfers = Transfers {}, shares = Shares.new()
+    for stretch in stretches {
+      transfers = transfers.plus(stretch.transfers)
+      shares.merge(stretch.shares)
+    }
+
     if transfers.calls >= least_tiny_calls {
-      found.push(:tiny(Tiny { direction, transfers, stretches }))
+      found.push(:tiny(Tiny { direction, transfers, stretches, files: shares.involved(transfers) }))
     }
   }
 

@@ -1,4 +1,4 @@
-import ./scenes { Seen, profile_of, reads, writes }
+import ./scenes { Seen, at, profile_of, reads, writes }
 
 const machine = Prices { read_ns: 1000, write_ns: 2000, mebibyte_ns: 100_000 }
 
@@ -40,4 +40,41 @@ test "findings share the kernel time when there isn't enough for both" {
   both = reads(50_001, 1, kernel_ms: 30).plus(writes(50_001, 1))
   expect savings([[Seen { own: both }]]) == [(:program("convert"), [20_000, 10_000])]
   expect savings([[Seen { own: reads(50_001, 1) }]]) == [(:program("convert"), [0])]
+}
+
+// Returns the inodes of the files that are named for tiny transfers.
+fn named(samples: [List<Seen>]) -> List<Int> {
+  findings = rank(profile_of(samples).steps(), machine).flat_map(offender => offender.findings)
+  findings.flat_map(finding => match finding.waste {
+    :tiny(tiny) => tiny.files.map(file => file.id.inode)
+  })
+}
+
+test "the busy files are named, and not an idle or a creeping one" {
+  open = [at(3000, file: 1), at(0, file: 2), at(20, file: 3), at(6000, file: 4)]
+  expect named([[Seen { own: reads(10_000, 1), open }]]) == [4, 1]
+  expect named([[Seen { own: reads(10_000, 1), open: [at(20)] }]]).is_empty()
+}
+
+test "many small files are named if together they account for the calls" {
+  samples = List.filled_by(20, file => {
+    seen: List<Seen> = [Seen { own: reads(500, 1), open: [at(400, file: file)] }]
+    seen
+  })
+
+  expect named(samples).size == 20
+}
+
+test "a file that was read in large pieces isn't named for the tiny reads that follow" {
+  expect named([
+    [Seen { own: reads(2, 4096), open: [at(8192)] }],
+    [Seen { own: reads(10_000, 1), open: [at(8192)] }],
+  ]).is_empty()
+}
+
+test "an offset isn't counted again when its process becomes another program" {
+  expect named([
+    [Seen { command: "first", own: reads(2, 4096), open: [at(8192)] }],
+    [Seen { command: "second", own: reads(10_000, 1), open: [at(8192)] }],
+  ]).is_empty()
 }

@@ -1,0 +1,45 @@
+#!/bin/sh
+# Real processes that make tiny reads and writes.
+set -e
+trap '[ $? = 0 ] || cat report' EXIT
+here=$(pwd -P)
+
+has() { grep -q -- "$1" report || { echo "missing: $1"; return 1; }; }
+lacks() { if grep -q -- "$1" report; then echo "unwanted: $1"; return 1; fi; }
+
+head -c 1000000 /dev/zero >manuscript
+echo notes >notes
+
+# The files are named, and one that's merely open isn't.
+"$PROGRAM" -o report sh -c 'dd if=manuscript of=proof bs=1 status=none 5<notes; true'
+has '^1\. dd: '
+has "probably from $here/manuscript\$"
+has "probably to $here/proof\$"
+lacks "$here/notes"
+
+# Nor is a log that creeps along while the calls go elsewhere.
+"$PROGRAM" -o report python3 -c '
+import os
+log = os.open("log", os.O_WRONLY | os.O_CREAT)
+sink = os.open("/dev/null", os.O_WRONLY)
+for call in range(1000000):
+    os.write(log if call % 1000 == 0 else sink, b"x")'
+has 'Tiny writes: '
+lacks 'probably'
+
+# Nor a file that's read without moving its offset.
+"$PROGRAM" -o report python3 -c '
+import os
+book = os.open("manuscript", os.O_RDONLY)
+for at in range(1000000):
+    os.pread(book, 1, at)'
+has 'Tiny reads: '
+lacks "$here/manuscript"
+
+# A temporary file that has already been deleted is still accounted for.
+"$PROGRAM" -o report sh -c 'exec >gone; rm gone; dd if=manuscript bs=1 status=none'
+has 'probably to a deleted file'
+
+# The same copy with a buffer is no offense.
+"$PROGRAM" -o report dd if=manuscript of=proof bs=64k status=none
+has 'No tiny transfers or rereading'
