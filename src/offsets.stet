@@ -3,7 +3,7 @@ import ./counts { Count, Direction }
 import ./kernel { Descriptor, File, OpenFiles }
 
 // A file whose offset moved, and how many of the sample's bytes that accounts for.
-pub data Move { file: File, bytes: Count }
+pub data Move { file: File, bytes: Count, begins_pass: Bool }
 
 // Returns at most one move for each file. `bytes` is what the process moved in that direction.
 pub fn moves(
@@ -16,10 +16,11 @@ pub fn moves(
   for number, now in after.regular {
     // Standard output and standard error often share one offset.
     if found.any(move => move.file.id == now.file.id) { continue }
-    distance = travel(earlier(before, number, now), now, direction, bytes) else continue
+    then = earlier(before, number, now)
+    distance = travel(then, now, direction, bytes) else continue
     explained = min(distance, unexplained)
     unexplained -= explained
-    found.push(Move { file: now.file, bytes: explained })
+    found.push(Move { file: now.file, bytes: explained, begins_pass: begins_pass(then, now) })
   }
 
   found
@@ -42,6 +43,12 @@ fn travel(then: Descriptor?, now: Descriptor, direction: Direction, bytes: Count
   to_the_end = max(now.file.version.size - from, 0)
   around = to_the_end.checked_add(now.offset)
   if around is some(distance) and fits(distance, bytes) { distance } else { 0 }
+}
+
+// A pass is counted when it's first seen under way, so going back to 0 doesn't yet begin one.
+fn begins_pass(then: Descriptor?, now: Descriptor) -> Bool {
+  from = then?.offset else 0
+  now.offset > 0 and (from == 0 or now.offset < from)
 }
 
 // An offset is read a moment after the counters, so it may be a little ahead of them. One that's

@@ -4,6 +4,7 @@ import ./counts { Count, Transfers }
 import ./kernel { File }
 import ./prices { Prices }
 import ./profile { Profile, StepName }
+import ./rereading { Rereading }
 import ./savings { Finding, Offender, Tiny }
 import ./stretches { Span }
 
@@ -54,6 +55,7 @@ fn offender_lines(place: Int, offender: Offender) -> List<Text> {
 fn finding_lines(finding: Finding) -> List<Text> {
   (summary, details) = match finding.waste {
     :tiny(tiny) => tiny_lines(tiny)
+    :rereading(rereading) => rereading_lines(rereading)
   }
 
   var lines: List<Text> = ["   {summary} (save {time(finding.saving_us)})"]
@@ -81,6 +83,16 @@ fn tiny_lines(tiny: Tiny) -> (Text, List<Text>) {
 
   if tiny.files.is_empty() { details.push("no file's offset accounts for these") }
   ("Tiny {tiny.direction.noun}s: {amount(tiny.transfers)}", details)
+}
+
+fn rereading_lines(rereading: Rereading) -> (Text, List<Text>) {
+  passes = (1.0 + F64(rereading.repeated_bytes) / F64(rereading.size)).to_fixed(0)
+  details: List<Text> = [
+    "{during(rereading.span)}: about {passes} passes over {size(rereading.size)}",
+    "probably from {file_name(rereading.file)}",
+  ]
+
+  ("Rereading: {size(rereading.repeated_bytes)} that had been read before", details)
 }
 
 fn caveats(profile: Profile) -> List<Text> {

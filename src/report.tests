@@ -73,3 +73,21 @@ test "a program's name can't take over the terminal" {
 
 expect shortened("sh for x\n  do") == "sh for x do"
 expect shortened("é".repeat(40)) == "é".repeat(28) + "..."
+
+test "rereading is told apart from the tiny reads before it" {
+  passes = [700_000, 300_000, 900_000, 100_000, 50_000].map(offset => {
+    seen: List<Seen> = [Seen { own: reads(1600, 1 << 16, kernel_ms: 100), open: [at(offset)] }]
+    seen
+  })
+
+  tiny: List<List<Seen>> = [[Seen { own: reads(5000, 1), open: [at(5000, file: 2)] }]]
+  expect report(profile_of(tiny + passes), machine).contains("""
+    1. convert: could save about 48 ms of its 500 ms of kernel time
+       Rereading: 499.0 MiB that had been read before (save 47 ms)
+         1.00 to 6.00 s: about 500 passes over 1.0 MiB
+         probably from /books/1
+       Tiny reads: 5,000 calls averaging 1.0 B (save 1 ms)
+         0.00 to 1.00 s: 5,000 calls averaging 1.0 B
+         probably from /books/2
+    """)
+}

@@ -3,6 +3,7 @@ import ./counts { Count, Direction, Transfers }
 import ./kernel { File }
 import ./prices { Prices, buffer_bytes }
 import ./profile { Step, StepName }
+import ./rereading { Rereading, rereadings }
 import ./shares { Shares }
 import ./stretches { Stretch, is_tiny }
 
@@ -16,7 +17,7 @@ pub data Tiny {
   files: List<File>,
 }
 
-pub type Waste = tiny(Tiny)
+pub type Waste = tiny(Tiny) | rereading(Rereading)
 
 pub data Finding { waste: Waste, saving_us: Count }
 
@@ -68,6 +69,7 @@ fn wastes(step: Step) -> List<Waste> {
     }
   }
 
+  for rereading in rereadings(step.stretches(:reading)) { found.push(:rereading(rereading)) }
   found
 }
 
@@ -80,6 +82,10 @@ fn estimate_us(waste: Waste, prices: Prices) -> Count {
       }
 
       tiny.stretches.sum(stretch => needless_calls(stretch.transfers)) * call_ns / 1000
+    }
+    :rereading(rereading) => {
+      copying_ns = rereading.repeated_bytes / 1024 * prices.mebibyte_ns / 1024
+      (copying_ns + rereading.repeated_calls * prices.read_ns) / 1000
     }
   }
 }

@@ -47,6 +47,7 @@ fn named(samples: [List<Seen>]) -> List<Int> {
   findings = rank(profile_of(samples).steps(), machine).flat_map(offender => offender.findings)
   findings.flat_map(finding => match finding.waste {
     :tiny(tiny) => tiny.files.map(file => file.id.inode)
+    :rereading(_) => []
   })
 }
 
@@ -77,4 +78,21 @@ test "an offset isn't counted again when its process becomes another program" {
     [Seen { command: "first", own: reads(2, 4096), open: [at(8192)] }],
     [Seen { command: "second", own: reads(10_000, 1), open: [at(8192)] }],
   ]).is_empty()
+}
+
+// Three whole passes over a file of 1 MiB, in calls of this size.
+fn three_passes(each_of: Count) -> List<List<Seen>> {
+  List.filled_by(3, run => {
+    own = reads((1 << 20) / each_of, each_of, kernel_ms: 9000)
+    seen: List<Seen> = [Seen { pid: 2 + run, own, open: [at(1 << 20)] }]
+    seen
+  })
+}
+
+test "not rereading saves the copying and the calls of every pass but one" {
+  expect savings(three_passes(4096)) == [(:program("convert"), [2 * 100 + 2 * 256])]
+}
+
+test "a tiny call that rereads is only saved once" {
+  expect savings(three_passes(1024 / 2)) == [(:program("convert"), [3 * (2048 - 16), 2 * 100])]
 }

@@ -1,18 +1,51 @@
 // Adds up, for each file, the transfers that its offset accounts for.
+//
+// A cached file can be read many times over between two samples. Its offset then jumps about, and
+// shows only a sliver of the bytes. So a file that's seen to do that is also given the transfers
+// that no offset accounted for while it was going on.
 import ./counts { Transfers }
 import ./kernel { File, FileId }
 import ./offsets { Move }
 
-pub data Share { file: File, shown: Transfers = Transfers {} }
+// By chance, a busy file's offset may be in the same place for this many samples running.
+const longest_lull = 20
 
-pub type Shares { by_file: Map<FileId, Share> = Map() }
+pub data Share {
+  file: File,
+  shown: Transfers = Transfers {},   // what its offset accounted for
+  nearby: Transfers = Transfers {},  // what no offset accounted for, while this one was moving
+  moves: Size = 0,
+  passes: Size = 0,
+  has_changed: Bool = false,
+}
+
+// The samples since any offset last moved, and whose offsets those were.
+data Lull { after: List<FileId> = [], samples: Size = 0, transfers: Transfers = Transfers {} }
+
+pub type Shares { by_file: Map<FileId, Share> = Map(), lull: Lull = Lull {} }
 
 pub fn Shares.new() -> Shares { Shares {} }
 
 // Adds one sample. A file's part of the calls is taken to be its part of the bytes.
 pub fn Shares.add(edit self, transfers: Transfers, moves: [Move]) {
+  if moves.is_empty() {
+    @lull.samples += 1
+    @lull.transfers = @lull.transfers.plus(transfers)
+    return
+  }
+
+  unexplained = transfers.part(transfers.bytes - moves.sum(move => move.bytes), transfers.bytes)
+  lull = replace(edit @lull, Lull { after: moves.map(move => move.file.id) })
   for move in moves {
-    @absorb(Share { file: move.file, shown: transfers.part(move.bytes, transfers.bytes) })
+    has_resumed = lull.samples <= longest_lull and lull.after.has(move.file.id)
+    nearby = if has_resumed { unexplained.plus(lull.transfers) } else { unexplained }
+    @absorb(Share {
+      file: move.file,
+      shown: transfers.part(move.bytes, transfers.bytes),
+      nearby: nearby.part(1, moves.size),
+      moves: 1,
+      passes: if move.begins_pass { 1 } else { 0 },
+    })
   }
 }
 
@@ -23,16 +56,32 @@ pub fn Shares.merge(edit self, other: Shares) {
 fn Shares.absorb(edit self, later: Share) {
   edit share = @by_file.get_or_insert(later.file.id, Share { file: later.file })
   share.shown = share.shown.plus(later.shown)
+  share.nearby = share.nearby.plus(later.nearby)
+  share.moves += later.moves
+  share.passes += later.passes
+  if later.has_changed or later.file.version != share.file.version { share.has_changed = true }
 
   // An inode is used again once its file is deleted, so the latest name is the best one.
   if later.file.path is not none { share.file.path = later.file.path }
 }
 
+pub fn Shares.all(self) -> List<Share> { @by_file.values() }
+
+pub fn Shares.of(self, id: FileId) -> read Share? { @by_file.get(id) }
+
+// An offset that's sampled at random in a quick loop goes back about every second time. One that
+// mostly creeps forward is being followed closely enough to speak for itself.
+pub fn Share.is_racing(self) -> Bool { @passes >= 3 and @passes >= @moves / 4 }
+
+pub fn Share.likely(self) -> Transfers {
+  if @is_racing() { @shown.plus(@nearby) } else { @shown }
+}
+
 // Returns the files that many of these calls probably went to, the busiest first. A log that creeps
 // along beside a busy pipe or a busy file isn't one of them.
 pub fn Shares.involved(self, transfers: Transfers) -> List<File> {
-  shares = @by_file.values().sorted_by(share => -share.shown.calls)
-  busiest = shares.first()?.shown.calls else return []
-  if shares.sum(share => share.shown.calls) <= transfers.calls / 10 { return [] }
-  shares.filter(share => share.shown.calls > busiest / 10).map(share => share.file)
+  shares = @by_file.values().sorted_by(share => -share.likely().calls)
+  busiest = shares.first()?.likely().calls else return []
+  if shares.sum(share => share.likely().calls) <= transfers.calls / 10 { return [] }
+  shares.filter(share => share.likely().calls > busiest / 10).map(share => share.file)
 }

@@ -10,6 +10,10 @@ pub fn is_tiny(transfers: Transfers) -> Bool { transfers.bytes / tiny_bytes < tr
 // Times since the job started.
 pub data Span { from: Duration, to: Duration }
 
+pub fn Span.joined(self, other: Span) -> Span {
+  Span { from: min(@from, other.from), to: max(@to, other.to) }
+}
+
 pub data Stretch { span: Span, transfers: Transfers = Transfers {}, shares: Shares = Shares.new() }
 
 // A process's reads or its writes. It keeps only totals, and never a sample's own average.

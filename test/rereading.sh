@@ -1,0 +1,39 @@
+#!/bin/sh
+# Real processes that read the same data again, and others that only read a lot.
+set -e
+trap '[ $? = 0 ] || cat report' EXIT
+here=$(pwd -P)
+
+has() { grep -q -- "$1" report || { echo "missing: $1"; return 1; }; }
+lacks() { if grep -q -- "$1" report; then echo "unwanted: $1"; return 1; fi; }
+
+head -c 4000000 /dev/urandom >manuscript
+
+# One process rewinds, in calls that aren't tiny.
+"$PROGRAM" -o report python3 -c '
+import os
+book = os.open("manuscript", os.O_RDONLY)
+for _ in range(1000):
+    os.lseek(book, 0, os.SEEK_SET)
+    while os.read(book, 8192):
+        pass'
+has 'Rereading: '
+has 'passes over 3.8 MiB'
+has "probably from $here/manuscript\$"
+passes=$(sed -n 's/.*about \([0-9]*\) passes.*/\1/p' report)
+[ "$passes" -gt 700 ] && [ "$passes" -le 1010 ] || { echo "$passes passes, not 1000"; exit 1; }
+
+# A loop starts a new process for each pass.
+"$PROGRAM" -i 2ms -o report sh -c 'for _ in $(seq 100); do sha256sum manuscript; done >/dev/null'
+has '\. sha256sum ([0-9]* processes)'
+has "probably from $here/manuscript\$"
+
+# As much is read from a pipe, with the manuscript open but idle.
+"$PROGRAM" -o report sh -c 'head -c 2000000000 /dev/zero | cat 5<manuscript >/dev/null'
+lacks 'Rereading'
+lacks "$here/manuscript"
+
+# One pass over a large file.
+truncate -s 300M archive
+"$PROGRAM" -i 2ms -o report dd if=archive of=/dev/null bs=8k status=none
+lacks 'Rereading'
