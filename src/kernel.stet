@@ -29,8 +29,10 @@ pub type Access = read_only | write_only | read_write
 
 pub data Descriptor { file: File, access: Access, offset: Count }
 
-// What a process has open, by each descriptor's number.
-pub data OpenFiles { regular: Map<Int, Descriptor> = Map() }
+pub data OpenFiles {
+  regular: Map<Int, Descriptor> = Map(),  // by each descriptor's number
+  has_stream: Bool = false,  // It can read from a pipe, a socket or a device that gives data.
+}
 
 pub trait Kernel {
   // Returns none once the process has been reaped.

@@ -2,13 +2,17 @@
 import file_changes
 import io
 import unix
-import ./counts { Count }
+import ./counts { Count, Transfers }
 
 // The size of the buffer that would replace tiny transfers.
 pub const buffer_bytes = 64 << 10
 
 // Each is processor time, with the data in the page cache.
 pub data Prices { read_ns: Count, write_ns: Count, mebibyte_ns: Count }
+
+pub fn Prices.reading_us(self, transfers: Transfers) -> Count {
+  (transfers.calls * @read_ns + transfers.bytes / 1024 * @mebibyte_ns / 1024) / 1000
+}
 
 const rounds = 9
 const tiny_calls = 2048

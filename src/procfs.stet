@@ -40,8 +40,11 @@ pub Procfs is Kernel {
     var open = OpenFiles {}
     for number in list_numbers("/proc/{pid}/fd") {
       // One that was just closed, or is on a mount that has gone stale, is no evidence either way.
-      found = read_descriptor(pid, number) catch _ { continue }
-      if found is some(descriptor) { open.regular[number] = descriptor }
+      match (read_descriptor(pid, number) catch _ { continue }) {
+        :regular(descriptor) => open.regular[number] = descriptor
+        :stream => open.has_stream = true
+        :other => {}
+      }
     }
 
     open
@@ -85,25 +88,35 @@ fn read_counters(path: Path) -> Counters {
   }
 }
 
-// Returns none unless it's a regular file. The file itself is never read.
-fn read_descriptor(pid: Int, number: Int) -> Descriptor? {
+type Opened = regular(Descriptor) | stream | other
+
+// The file itself is never read.
+fn read_descriptor(pid: Int, number: Int) -> Opened {
   name: Path = "/proc/{pid}/fd/{number}"
   link = name.any_links()
-  before = try io.stat(link)
-  if before.kind != :file { return none }
-  (access, offset) = try parse_position(io.read("/proc/{pid}/fdinfo/{number}"))
+  before = io.stat(link) else return :other
+  (access, offset) = parse_position(io.read("/proc/{pid}/fdinfo/{number}")) else return :other
   path: Text? = io.real_path(link) catch io.Error { reason: :missing, .. } { none }
+  if before.kind != :file {
+    is_silent = before.kind == :folder or (path is some(device) and is_silent_device(device))
+    return if access == :write_only or is_silent { :other } else { :stream }
+  }
 
   // The number may have been given to another file meanwhile.
-  stat = try io.stat(link)
-  if not stat.is_same_file(before) { return none }
+  stat = io.stat(link) else return :other
+  if not stat.is_same_file(before) { return :other }
   file = File {
     id: FileId { device: stat.device, inode: stat.inode },
     path,
-    version: Version { size: try Count.of(stat.size), modified: stat.modified },
+    version: Version { size: Count.of(stat.size) else return :other, modified: stat.modified },
   }
 
-  Descriptor { file, access, offset }
+  :regular(Descriptor { file, access, offset })
+}
+
+// Most jobs have one of these as their input, and nobody types megabytes.
+fn is_silent_device(path: Str) -> Bool {
+  path == "/dev/null" or path.starts_with("/dev/tty") or path.starts_with("/dev/pts/")
 }
 
 fn parse_position(text: [u8]) -> (Access, Count)? {

@@ -109,7 +109,12 @@ fn Run.add(
   after: OpenFiles = OpenFiles {},
 ) {
   @counts = @counts.plus(counts)
-  @reads.add(span, counts.transfers(:reading), moves(before, after, :reading, counts.read_bytes))
+  @reads.add(
+    span,
+    counts.transfers(:reading),
+    moves(before, after, :reading, counts.read_bytes),
+    after,
+  )
   @writes.add(span, counts.transfers(:writing), moves(before, after, :writing, counts.write_bytes))
 }
 

@@ -10,6 +10,7 @@ import ./stretches { Span }
 
 const listed = 3  // A longer list is cut to its largest items.
 const longest_name = 60
+const unnamed = "no file's offset accounts for these"
 
 pub fn report(profile: Profile, prices: Prices) -> Text {
   total = profile.total()
@@ -81,18 +82,22 @@ fn tiny_lines(tiny: Tiny) -> (Text, List<Text>) {
     details.push("and {(tiny.files.size - listed).with_noun("more file", "more files")}")
   }
 
-  if tiny.files.is_empty() { details.push("no file's offset accounts for these") }
+  if tiny.files.is_empty() { details.push(unnamed) }
   ("Tiny {tiny.direction.noun}s: {amount(tiny.transfers)}", details)
 }
 
 fn rereading_lines(rereading: Rereading) -> (Text, List<Text>) {
-  passes = (1.0 + F64(rereading.repeated_bytes) / F64(rereading.size)).to_fixed(0)
+  summary = "Rereading: {size(rereading.repeated.bytes)} that had been read before"
+  file = rereading.file
+    else return (summary, ["{during(rereading.span)}: far more than its open files hold", unnamed])
+
+  passes = (1.0 + F64(rereading.repeated.bytes) / F64(file.version.size)).to_fixed(0)
   details: List<Text> = [
-    "{during(rereading.span)}: about {passes} passes over {size(rereading.size)}",
-    "probably from {file_name(rereading.file)}",
+    "{during(rereading.span)}: about {passes} passes over {size(file.version.size)}",
+    "probably from {file_name(file)}",
   ]
 
-  ("Rereading: {size(rereading.repeated_bytes)} that had been read before", details)
+  (summary, details)
 }
 
 fn caveats(profile: Profile) -> List<Text> {

@@ -1,51 +1,83 @@
 // Finds the data that a step read more than once.
 import ./counts { Count, Transfers }
 import ./kernel { File }
+import ./prices { Prices }
 import ./shares { Share, Shares }
 import ./stretches { Span, Stretch, is_tiny }
 
 const least_repeated_bytes = 1 << 20
 
 pub data Rereading {
-  file: File,
+  file: File?,  // This is none if no offset shows which file it was.
   span: Span,
-  size: Count,
-  repeated_bytes: Count,
-  repeated_calls: Count,  // This leaves out tiny calls, which are a finding of their own.
+  repeated: Transfers,  // This leaves out tiny calls, which are a finding of their own.
 }
 
 // Takes all of one step's stretches of reads.
-pub fn rereadings(stretches: [Stretch]) -> List<Rereading> {
+pub fn rereadings(stretches: [Stretch], prices: Prices) -> List<Rereading> {
   var shares = Shares.new()
   for stretch in stretches { shares.merge(stretch.shares) }
-  shares.all().filter_map(share => rereading_of(share, stretches))
+  var found = shares.all().filter_map(share => rereading_of(share, stretches))
+  named = found.filter_map(rereading => shares.of(try rereading.file?.id))
+
+  var unnamed: Rereading? = none
+  for stretch in stretches {
+    // Where offsets account for most of a stretch, the rest is only what they happened to miss.
+    claimed = named.sum(share => part_in(stretch, share).bytes)
+    if claimed > stretch.transfers.bytes / 2 { continue }
+    repeated = beyond_supply(stretch, claimed, prices) else continue
+    so_far = unnamed else Rereading { file: none, span: stretch.span, repeated: Transfers {} }
+    unnamed = Rereading {
+      file: none,
+      span: so_far.span.joined(stretch.span),
+      repeated: so_far.repeated.plus(repeated),
+    }
+  }
+
+  if unnamed is some(rereading) { found.push(rereading) }
+  found
 }
 
-// A file only holds so much, so whatever was read from it beyond its size was read before. But that
-// isn't so of one that changes, or of one in /proc, whose size is given as 0.
-fn repeated_bytes(share: Share) -> Count? {
-  size = share.file.version.size
-  if share.passes < 2 or share.has_changed or size == 0 { return none }
-  repeated = share.likely().bytes - size
-  if repeated >= max(least_repeated_bytes, size / 2) { repeated } else { none }
+// Data only goes so far, so whatever was read beyond its size was read before. This returns none
+// unless that's enough to matter.
+fn excess(bytes: Count, size: Count) -> Count? {
+  if bytes - size >= max(least_repeated_bytes, size / 2) { bytes - size } else { none }
 }
 
 fn rereading_of(share: Share, stretches: [Stretch]) -> Rereading? {
-  repeated = try repeated_bytes(share)
+  // A file that changes holds new data, and so does one in /proc, whose size is given as 0.
+  size = share.file.version.size
+  if share.passes < 2 or share.has_changed or size == 0 { return none }
+  bytes = try excess(share.likely().bytes, size)
+
   var span: Span? = none, large = Transfers {}
   for stretch in stretches {
-    part = stretch.shares.of(share.file.id) else continue
-    span = if span is some(so_far) { so_far.joined(stretch.span) } else { stretch.span }
-    if is_tiny(stretch.transfers) { continue }
-    large = large.plus(part.shown)
-    if share.is_racing() { large = large.plus(part.nearby) }
+    if stretch.shares.of(share.file.id) is none { continue }
+    span = (span else stretch.span).joined(stretch.span)
+    if not is_tiny(stretch.transfers) { large = large.plus(part_in(stretch, share)) }
   }
 
   Rereading {
     file: share.file,
     span: span else panic("the share came from these stretches"),
-    size: share.file.version.size,
-    repeated_bytes: repeated,
-    repeated_calls: large.part(repeated, share.likely().bytes).calls,
+    repeated: Transfers { calls: large.part(bytes, share.likely().bytes).calls, bytes },
   }
+}
+
+// Returns the part of a file's likely transfers that fell in this stretch.
+fn part_in(stretch: Stretch, share: Share) -> Transfers {
+  part = stretch.shares.of(share.file.id) else return Transfers {}
+  if share.is_racing() { part.shown.plus(part.nearby) } else { part.shown }
+}
+
+// Returns what a stretch read beyond all the data that it had to read from, leaving out the bytes
+// that another finding has `claimed`.
+fn beyond_supply(stretch: Stretch, claimed: Count, prices: Prices) -> Transfers? {
+  length_us = (stretch.span.to - stretch.span.from).micros()
+  if length_us <= 0 { return none }
+  busy_us = min(prices.reading_us(stretch.transfers), length_us)
+  chances = stretch.census.samples.mul_div(busy_us, length_us, :floor) else never
+  bytes = try excess(stretch.transfers.bytes - claimed, try stretch.census.supply(chances))
+  calls = stretch.transfers.part(bytes, stretch.transfers.bytes).calls
+  Transfers { calls: if is_tiny(stretch.transfers) { 0 } else { calls }, bytes }
 }

@@ -3,16 +3,25 @@ import ./scenes { Seen, at, profile_of, reads }
 
 const mebibyte = 1 << 20
 
-// Each sample is the mebibytes that were read, and the descriptor after that. Returns each
-// finding's mebibytes, to the nearest.
+// Reading 100 MiB takes all of a sample's second.
+const machine = Prices { read_ns: 0, write_ns: 0, mebibyte_ns: 10_000_000 }
+
+// Returns the inode that each finding names, and its mebibytes, to the nearest.
+fn findings(samples: [Seen]) -> List<(Int?, Int)> {
+  steps = profile_of(samples.chunks(1).map(seen => copy seen)).steps()
+  found = steps.flat_map(step => rereadings(step.stretches(:reading), machine))
+  found.map(it => (it.file?.id.inode, (it.repeated.bytes + mebibyte / 2) / mebibyte))
+}
+
+// Each sample is the mebibytes that were read, and the descriptor after that. A pipe is open too,
+// so only the offsets can show anything.
 fn repeated(samples: [(Count, Descriptor)]) -> List<Int> {
-  profile = profile_of(samples.map(((mebibytes, descriptor)) => {
-    seen: List<Seen> = [Seen { own: reads(mebibytes, mebibyte), open: [descriptor] }]
-    seen
+  found = findings(samples.map(((mebibytes, descriptor)) => {
+    Seen { own: reads(mebibytes, mebibyte), open: [descriptor], has_stream: true }
   }))
 
-  found = profile.steps().flat_map(step => rereadings(step.stretches(:reading)))
-  found.map(rereading => (rereading.repeated_bytes + mebibyte / 2) / mebibyte)
+  expect found.all(finding => finding.0 == 1)
+  found.map(finding => finding.1)
 }
 
 // A descriptor this many mebibytes into a file of ten.
@@ -72,4 +81,38 @@ test "a file that's rewritten between passes holds new data" {
 
 test "a file in /proc holds new data" {
   expect repeated([9, 8, 7, 6].map(place => (99, at(place, size: 0)))).is_empty()
+}
+
+const busy = reads(100, mebibyte)
+
+test "reading far more than the open files hold is rereading, but names none of them" {
+  seen = Seen { own: busy, open: [in_ten(0), at(0, file: 2)] }
+  expect findings(List.filled(20, seen)) == [(none, 2000 - 11)]
+}
+
+test "it isn't, if the data could have come from anywhere else" {
+  expect findings(List.filled(20, Seen { own: busy, open: [in_ten(0)], has_stream: true })) == []
+  expect findings(List.filled(20, Seen { own: busy })) == []
+  expect findings(List.filled(20, Seen { own: busy, open: [at(0, size: 0)] })) == []
+  expect findings(List.filled_by(20, n => Seen { own: busy, open: [in_ten(0, modified: n)] })) == []
+}
+
+test "it isn't, if new files keep turning up beside an idle one" {
+  samples = List.filled_by(20, n => Seen { own: busy, open: [in_ten(0), at(0, file: 2 + n)] })
+  expect findings(samples) == []
+}
+
+test "it isn't, if other files were unlikely to be caught open" {
+  expect findings(List.filled(20, Seen { own: reads(9, mebibyte), open: [in_ten(0)] })) == []
+}
+
+test "rereading that an offset shows isn't found a second time by its bytes" {
+  samples = List.filled_by(20, n => Seen { own: busy, open: [in_ten(9 - n % 9)] })
+  expect findings(samples) == [(1, 2000 - 10)]
+}
+
+test "two passes that an offset shows don't hide the many that it doesn't" {
+  samples =
+    List.filled_by(20, n => Seen { own: busy, open: [in_ten(if n % 10 == 5 { 10 } else { 0 })] })
+  expect findings(samples) == [(1, 10), (none, 2000 - 20 - 10)]
 }

@@ -44,7 +44,8 @@ pub fn rank(steps: [Step], prices: Prices) -> List<Offender> {
 
 fn assess(step: Step, prices: Prices) -> Offender {
   kernel_ms = step.total().kernel_ms
-  estimates = wastes(step).map(waste => Finding { saving_us: estimate_us(waste, prices), waste })
+  estimates =
+    wastes(step, prices).map(waste => Finding { saving_us: estimate_us(waste, prices), waste })
   Offender {
     name: step.name,
     runs: step.runs.size,
@@ -54,7 +55,7 @@ fn assess(step: Step, prices: Prices) -> Offender {
   }
 }
 
-fn wastes(step: Step) -> List<Waste> {
+fn wastes(step: Step, prices: Prices) -> List<Waste> {
   var found = List<Waste>()
   for direction in Direction.all {
     stretches = step.stretches(direction).filter(stretch => is_tiny(stretch.transfers))
@@ -69,7 +70,10 @@ fn wastes(step: Step) -> List<Waste> {
     }
   }
 
-  for rereading in rereadings(step.stretches(:reading)) { found.push(:rereading(rereading)) }
+  for rereading in rereadings(step.stretches(:reading), prices) {
+    found.push(:rereading(rereading))
+  }
+
   found
 }
 
@@ -83,10 +87,7 @@ fn estimate_us(waste: Waste, prices: Prices) -> Count {
 
       tiny.stretches.sum(stretch => needless_calls(stretch.transfers)) * call_ns / 1000
     }
-    :rereading(rereading) => {
-      copying_ns = rereading.repeated_bytes / 1024 * prices.mebibyte_ns / 1024
-      (copying_ns + rereading.repeated_calls * prices.read_ns) / 1000
-    }
+    :rereading(rereading) => prices.reading_us(rereading.repeated)
   }
 }
 

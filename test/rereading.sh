@@ -28,6 +28,16 @@ passes=$(sed -n 's/.*about \([0-9]*\) passes.*/\1/p' report)
 has '\. sha256sum ([0-9]* processes)'
 has "probably from $here/manuscript\$"
 
+# No offset moves, so no file is named.
+"$PROGRAM" -i 2ms -o report python3 -c '
+import os
+os.closerange(3, 1024)  # An inherited pipe could be where the bytes come from.
+book = os.open("manuscript", os.O_RDONLY)
+for _ in range(2000):
+    os.pread(book, 4000000, 0)' </dev/null >/dev/null 2>&1
+has 'far more than its open files hold'
+lacks "$here/manuscript"
+
 # As much is read from a pipe, with the manuscript open but idle.
 "$PROGRAM" -o report sh -c 'head -c 2000000000 /dev/zero | cat 5<manuscript >/dev/null'
 lacks 'Rereading'

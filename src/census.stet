@@ -1,0 +1,48 @@
+// Keeps track of what a process had open for reading during a stretch.
+//
+// Some rereading never shows in an offset: `pread` doesn't move one, and a file that's read whole
+// by one call is nearly always caught at 0. It still shows as more bytes than the open files hold.
+import ./counts { Count }
+import ./kernel { FileId, OpenFiles, Version }
+
+// With fewer chances than this, a run of other files could easily have gone unseen.
+const least_chances = 8
+
+data Sighted { version: Version, times: Size = 0 }
+
+pub type Census {
+  pub readonly samples: Size = 0,
+  files: Map<FileId, Sighted> = Map(),
+  has_endless_source: Bool = false,  // one that could give any amount of new data
+}
+
+pub fn Census.new() -> Census { Census {} }
+
+pub fn Census.add(edit self, open: OpenFiles) {
+  @samples += 1
+  if open.has_stream { @has_endless_source = true }
+  var counted = Set<FileId>()
+  for _, descriptor in open.regular {
+    file = descriptor.file
+    if descriptor.access == :write_only or counted.has(file.id) { continue }
+    counted.add(file.id)
+    edit sighted = @files.get_or_insert(file.id, Sighted { version: file.version })
+    sighted.times += 1
+
+    // A file in /proc gives its size as 0.
+    if sighted.version != file.version or file.version.size == 0 { @has_endless_source = true }
+  }
+}
+
+// Returns how much data the process had to read from, or none if there may have been more.
+// `chances` is how many samples must have caught it in the middle of a read, with that read's file
+// open. If those kept finding new files, there were probably others that they missed.
+pub fn Census.supply(self, chances: Count) -> Count? {
+  if @has_endless_source or chances < least_chances { return none }
+  files = @files.values()
+  if files.count(file => file.times == 1) > chances / least_chances { return none }
+  if files.sum(file => file.times) < chances / 2 { return none }
+  var total: Count = 0
+  for file in files { total = try total.checked_add(file.version.size) }
+  total
+}
