@@ -141,6 +141,10 @@ fn program_name(command: [Text]) -> Text? {
 
 pub fn Profile.total(self) -> Counts { total_of(@runs) }
 
+pub fn Profile.unsampled(self) -> Counts {
+  total_of(@runs.filter(run => run.step is not :program(_)))
+}
+
 pub fn Profile.steps(self) -> List<Step> {
   @runs.group_by(run => run.step).map((name, runs) => Step { name, runs })
 }

@@ -9,6 +9,8 @@ import ./savings { Finding, Offender, Tiny }
 import ./stretches { Span }
 
 const listed = 3  // A longer list is cut to its largest items.
+const listed_findings = 5
+const least_unsampled_ms = 100
 const longest_name = 60
 const unnamed = "no file's offset accounts for these"
 
@@ -49,8 +51,14 @@ fn offender_lines(place: Int, offender: Offender) -> List<Text> {
     "could save about {time(offender.saving_us())} of its {kernel_time} of kernel time"
   }
 
-  heading: List<Text> = ["", "{place}. {title(offender.name)}{runs}: {saving}"]
-  heading + offender.findings.flat_map(finding_lines)
+  var lines: List<Text> = ["", "{place}. {title(offender.name)}{runs}: {saving}"]
+  lines.append(offender.findings.first_items(listed_findings).flat_map(finding_lines))
+  more = offender.findings.size - listed_findings
+  if more > 0 {
+    lines.push("   and {more.with_noun("smaller finding", "smaller findings")}")
+  }
+
+  lines
 }
 
 fn finding_lines(finding: Finding) -> List<Text> {
@@ -102,6 +110,16 @@ fn rereading_lines(rereading: Rereading) -> (Text, List<Text>) {
 
 fn caveats(profile: Profile) -> List<Text> {
   var lines = List<Text>()
+
+  // The kernel reports its time in ticks of 10 ms, so a brief process shows none while it lasts.
+  unsampled_ms = profile.unsampled().kernel_ms
+  if unsampled_ms >= least_unsampled_ms and unsampled_ms > profile.total().kernel_ms / 4 {
+    lines.push(
+      "{time(unsampled_ms * 1000)} of the kernel time only showed after its processes had ended,"
+    )
+    lines.push("so programs that ran briefly may have more to save than is shown.")
+  }
+
   for program in profile.denied {
     lines.push("Linux wouldn't show the counts of {shortened(program)} while it ran.")
   }

@@ -91,3 +91,22 @@ test "rereading is told apart from the tiny reads before it" {
          probably from /books/2
     """)
 }
+
+test "a step that rereads many files is cut to its largest findings" {
+  open = List.filled_by(7, file => at(1 << 20, file: file))
+  samples = List.filled_by(2, run => {
+    seen: List<Seen> = [Seen { pid: 2 + run, own: reads(7, 1 << 20), open }]
+    seen
+  })
+
+  text = report(profile_of(samples), machine)
+  expect text.count("Rereading") == 5 and text.contains("and 2 smaller findings")
+}
+
+test "it's said when much of the kernel time can't be put down to a program" {
+  brief = Seen { inherited: reads(10, 1 << 20, kernel_ms: 500), children_faults: 1 }
+  expect report(profile_of([[brief]]), machine).contains("500 ms of the kernel time only showed")
+
+  long = Seen { pid: 3, own: reads(10, 1 << 20, kernel_ms: 5000) }
+  expect not report(profile_of([[brief, long]]), machine).contains("only showed")
+}
