@@ -27,8 +27,32 @@ pub fn Ledger.new(watcher: ProcessId) -> Ledger {
 
 pub fn Ledger.processes(self) -> List<ProcessId> { @accounts.map(account => account.id) }
 
+// All that the job has been charged so far, including its finished processes.
+spec fn charged(accounts: [Account], m: Measure) -> Int {
+  accounts.sum(account => account.tally.own.of(m) + account.credit.of(m))
+}
+
+// All that the counters of the processes that are left have shown.
+spec fn shown(accounts: [Account], m: Measure) -> Int {
+  accounts.sum(account => account.tally.own.of(m) + account.tally.inherited.of(m))
+}
+
 // Takes a sample of `processes()`, and returns a charge for each of its readings.
 pub fn Ledger.record(edit self, readings: [Reading]) -> List<Charge> {
+  // No charge is forgotten, even once its process has finished.
+  claim every m: Measure {
+    charged(@accounts, m)
+      == charged(old @accounts, m) + result.sum(charge => charge.own.of(m) + charge.inherited.of(m))
+  }
+
+  // Inherited counts are charged only as far as the counters show more than all the charges so far.
+  claim every m: Measure {
+    result.sum(charge => charge.inherited.of(m)) == max(
+      0,
+      shown(@accounts, m) - charged(old @accounts, m) - result.sum(charge => charge.own.of(m)),
+    )
+  }
+
   close_finished(edit @accounts, Set.of(readings.map(reading => reading.id)))
   own = charge_own(edit @accounts, readings)
   inherited = charge_inherited(edit @accounts)
@@ -37,8 +61,13 @@ pub fn Ledger.record(edit self, readings: [Reading]) -> List<Charge> {
 
 // Descendants go first, so that a credit passes up through a whole line that has finished.
 fn close_finished(edit accounts: List<Account>, living: Set<ProcessId>) {
+  claim every m: Measure { charged(accounts, m) == charged(old accounts, m) }
+  claim min(old accounts.size, 1) <= accounts.size
+
   var at = accounts.size
   while at > 1 {
+    invariant every m: Measure { charged(accounts, m) == charged(old accounts, m) }
+
     at -= 1
     if living.has(accounts[at].id) { continue }
     closed = accounts.remove(at)
@@ -49,9 +78,17 @@ fn close_finished(edit accounts: List<Account>, living: Set<ProcessId>) {
 
 fn charge_own(edit accounts: List<Account>, readings: [Reading]) -> List<Counts> {
   require accounts.size <= readings.size
+  claim result.size == accounts.size == readings.size
+  claim every m: Measure {
+    charged(accounts, m) == charged(old accounts, m) + result.sum(it => it.of(m))
+  }
 
   var charges = List<Counts>()
   for at, reading in readings {
+    invariant every m: Measure {
+      charged(accounts, m) == charged(old accounts, m) + charges.sum(it => it.of(m))
+    }
+
     if at == accounts.size { accounts.push(Account { id: reading.id, parent: 0 }) }
     edit account = accounts[at]
     if account.id != reading.id { panic("a sample keeps the order of the known processes") }
@@ -68,14 +105,43 @@ fn charge_own(edit accounts: List<Account>, readings: [Reading]) -> List<Counts>
 // So besides each account's own limit, the job as a whole is held to what it has inherited beyond
 // all its credits.
 fn charge_inherited(edit accounts: List<Account>) -> List<Counts> {
+  claim result.size == accounts.size == old accounts.size
+  claim every m: Measure { shown(accounts, m) == shown(old accounts, m) }
+  claim every m: Measure {
+    charged(accounts, m) == charged(old accounts, m) + result.sum(it => it.of(m))
+  }
+
+  claim every m: Measure {
+    result.sum(it => it.of(m)) == max(0, shown(accounts, m) - charged(old accounts, m))
+  }
+
   var inherited = Counts {}, credit = Counts {}
-  for account in accounts {
+  for at, account in accounts {
+    invariant every m: Measure {
+      inherited.of(m) - credit.of(m) == shown(accounts[..at], m) - charged(accounts[..at], m)
+    }
+
     inherited = inherited.plus(account.tally.inherited)
     credit = credit.plus(account.credit)
   }
 
   var uncharged = inherited.beyond(credit), charges = List.filled(accounts.size, Counts {})
   for at in reverse 0..accounts.size {
+    invariant every m: Measure { shown(accounts, m) == shown(old accounts, m) }
+    invariant every m: Measure {
+      charged(accounts, m) == charged(old accounts, m) + charges.sum(it => it.of(m))
+    }
+
+    invariant every m: Measure {
+      charges.sum(it => it.of(m)) + uncharged.of(m) == inherited.beyond(credit).of(m)
+    }
+
+    invariant every m: Measure {
+      uncharged.of(m) <= max(0, shown(accounts[..at], m) - charged(accounts[..at], m))
+    }
+
+    invariant every i in 0..at { charges[i] == Counts {} }
+
     edit account = accounts[at]
     charge = account.tally.inherited.beyond(account.credit).at_most(uncharged)
     account.credit = account.credit.plus(charge)

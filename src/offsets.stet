@@ -1,9 +1,16 @@
 // Works out which files a process's calls went to, from how its offsets moved between two samples.
 import ./counts { Count, Direction }
-import ./kernel { Descriptor, File, OpenFiles }
+import ./kernel { Access, Descriptor, File, OpenFiles }
 
 // A file whose offset moved, and how many of the sample's bytes that accounts for.
 pub data Move { file: File, bytes: Count, begins_pass: Bool }
+
+// The descriptor is open in this direction, and its offset has moved, but not far beyond the bytes.
+spec fn supports(then: Descriptor?, now: Descriptor, direction: Direction, bytes: Int) -> Bool {
+  start = if then is some(same) and same.file.id == now.file.id { same.offset } else { 0 }
+  forbidden: Access = if direction == :reading { :write_only } else { :read_only }
+  now.access != forbidden and now.offset != start and now.offset - start <= 2 * bytes + 1
+}
 
 // Returns at most one move for each file. `bytes` is what the process moved in that direction.
 pub fn moves(
@@ -12,6 +19,14 @@ pub fn moves(
   direction: Direction,
   bytes: Count,
 ) -> List<Move> {
+  claim result.sum(move => move.bytes) <= bytes
+  claim if bytes == 0 { result.is_empty() }
+  claim every move in result {
+    any number, now in after.regular {
+      now.file == move.file and supports(before.regular.get(number), now, direction, bytes)
+    }
+  }
+
   var found = List<Move>(), unexplained = bytes
   for number, now in after.regular {
     // Standard output and standard error often share one offset.

@@ -45,6 +45,16 @@ fn excess(bytes: Count, size: Count) -> Count? {
 }
 
 fn rereading_of(share: Share, stretches: [Stretch]) -> Rereading? {
+  // A file is never said to be reread unless its offset began two passes and more was read from it
+  // than it holds.
+  claim if result is some(rereading) {
+    share.passes >= 2
+      and not share.has_changed
+      and 0
+        < rereading.repeated.bytes
+        <= share.shown.bytes + share.nearby.bytes - share.file.version.size
+  }
+
   // A file that changes holds new data, and so does one in /proc, whose size is given as 0.
   size = share.file.version.size
   if share.passes < 2 or share.has_changed or size == 0 { return none }

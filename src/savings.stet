@@ -33,6 +33,16 @@ pub fn Offender.saving_us(self) -> Count { @findings.sum(finding => finding.savi
 
 // Returns the steps that waste something, with the largest saving first.
 pub fn rank(steps: [Step], prices: Prices) -> List<Offender> {
+  claim every offender in result {
+    any step in steps {
+      step.name == offender.name and offender.saving_us() <= 1000 * step.total().kernel_ms
+    }
+  }
+
+  claim result.sum(offender => offender.findings.sum(finding => finding.saving_us))
+    <= 1000 * steps.sum(step => step.total().kernel_ms)
+  claim every i in 1..result.size { result[i - 1].saving_us() >= result[i].saving_us() }
+
   var offenders = List<Offender>()
   for step in steps {
     offender = assess(step, prices)
@@ -43,6 +53,9 @@ pub fn rank(steps: [Step], prices: Prices) -> List<Offender> {
 }
 
 fn assess(step: Step, prices: Prices) -> Offender {
+  claim result.name == step.name and result.kernel_ms == step.total().kernel_ms
+  claim result.findings.sum(finding => finding.saving_us) <= 1000 * result.kernel_ms
+
   kernel_ms = step.total().kernel_ms
   estimates =
     wastes(step, prices).map(waste => Finding { saving_us: estimate_us(waste, prices), waste })
@@ -98,10 +111,18 @@ fn needless_calls(transfers: Transfers) -> Count {
 
 // If the savings add up to more than the limit, shrinks them all in proportion.
 fn scaled_to_fit(findings: [Finding], limit_us: Count) -> List<Finding> {
+  claim result.sum(finding => finding.saving_us) <= limit_us
+
   total = findings.sum(finding => finding.saving_us)
   if total <= limit_us { return copy findings }
-  findings.map(finding => Finding {
-    ..finding,
-    saving_us: finding.saving_us.mul_div(limit_us, total, :floor) else never,
-  })
+  var scaled = List<Finding>()
+  for at, finding in findings {
+    invariant scaled.sum(it => it.saving_us) * total
+      <= findings[..at].sum(it => it.saving_us) * limit_us
+
+    saving_us = finding.saving_us.mul_div(limit_us, total, :floor) else never
+    scaled.push(Finding { ..finding, saving_us })
+  }
+
+  scaled
 }

@@ -7,7 +7,11 @@ import ./shares { Shares }
 
 const tiny_bytes = 1024
 
-pub fn is_tiny(transfers: Transfers) -> Bool { transfers.bytes / tiny_bytes < transfers.calls }
+pub fn is_tiny(transfers: Transfers) -> Bool {
+  claim result == (transfers.bytes < 1024 * transfers.calls)
+
+  transfers.bytes / tiny_bytes < transfers.calls
+}
 
 // Times since the job started.
 pub data Span { from: Duration, to: Duration }
@@ -28,6 +32,14 @@ pub type Track { pub readonly stretches: List<Stretch> = [] }
 
 pub fn Track.new() -> Track { Track {} }
 
+spec fn tiny_calls(stretches: [Stretch]) -> Int {
+  stretches.sum(it => if it.transfers.bytes < 1024 * it.transfers.calls {
+    it.transfers.calls
+  } else {
+    0
+  })
+}
+
 // Adds one sample. A pause doesn't end a stretch, but transfers of the other size do.
 pub fn Track.add(
   edit self,
@@ -36,6 +48,15 @@ pub fn Track.add(
   moves: [Move] = [],
   open: OpenFiles = OpenFiles {},
 ) {
+  claim @stretches.sum(it => it.transfers.calls)
+    == (old @stretches).sum(it => it.transfers.calls) + transfers.calls
+  claim @stretches.sum(it => it.transfers.bytes)
+    == (old @stretches).sum(it => it.transfers.bytes) + transfers.bytes
+
+  // Large transfers never add to the tiny stretches, nor tiny ones to the others.
+  claim tiny_calls(@stretches)
+    == tiny_calls(old @stretches) + if is_tiny(transfers) { transfers.calls } else { 0 }
+
   if transfers == Transfers {} { return }
   if not (@stretches.last() is some(last) and is_tiny(last.transfers) == is_tiny(transfers)) {
     @stretches.push(Stretch { span })
