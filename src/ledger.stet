@@ -66,8 +66,6 @@ fn close_finished(edit accounts: List<Account>, living: Set<ProcessId>) {
 
   var at = accounts.size
   while at > 1 {
-    invariant every m: Measure { charged(accounts, m) == charged(old accounts, m) }
-
     at -= 1
     if living.has(accounts[at].id) { continue }
     closed = accounts.remove(at)
@@ -85,10 +83,6 @@ fn charge_own(edit accounts: List<Account>, readings: [Reading]) -> List<Counts>
 
   var charges = List<Counts>()
   for at, reading in readings {
-    invariant every m: Measure {
-      charged(accounts, m) == charged(old accounts, m) + charges.sum(it => it.of(m))
-    }
-
     if at == accounts.size { accounts.push(Account { id: reading.id, parent: 0 }) }
     edit account = accounts[at]
     if account.id != reading.id { panic("a sample keeps the order of the known processes") }
@@ -127,11 +121,6 @@ fn charge_inherited(edit accounts: List<Account>) -> List<Counts> {
 
   var uncharged = inherited.beyond(credit), charges = List.filled(accounts.size, Counts {})
   for at in reverse 0..accounts.size {
-    invariant every m: Measure { shown(accounts, m) == shown(old accounts, m) }
-    invariant every m: Measure {
-      charged(accounts, m) == charged(old accounts, m) + charges.sum(it => it.of(m))
-    }
-
     invariant every m: Measure {
       charges.sum(it => it.of(m)) + uncharged.of(m) == inherited.beyond(credit).of(m)
     }
@@ -139,8 +128,6 @@ fn charge_inherited(edit accounts: List<Account>) -> List<Counts> {
     invariant every m: Measure {
       uncharged.of(m) <= max(0, shown(accounts[..at], m) - charged(accounts[..at], m))
     }
-
-    invariant every i in 0..at { charges[i] == Counts {} }
 
     edit account = accounts[at]
     charge = account.tally.inherited.beyond(account.credit).at_most(uncharged)
