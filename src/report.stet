@@ -45,7 +45,9 @@ fn offender_lines(place: Int, offender: Offender) -> List<Text> {
   }
 
   kernel_time = time(offender.kernel_ms * 1000)
-  saving = if offender.is_capped {
+  saving = if offender.kernel_ms == 0 {
+    "too brief to show any kernel time, so no saving is claimed"
+  } else if offender.is_capped {
     "could save up to all {kernel_time} of its kernel time"
   } else {
     "could save about {time(offender.saving_us())} of its {kernel_time} of kernel time"

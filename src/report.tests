@@ -110,3 +110,9 @@ test "it's said when much of the kernel time can't be put down to a program" {
   long = Seen { pid: 3, own: reads(10, 1 << 20, kernel_ms: 5000) }
   expect not report(profile_of([[brief, long]]), machine).contains("only showed")
 }
+
+test "no saving is claimed for a step that showed no kernel time" {
+  text = report(profile_of([[Seen { own: reads(5000, 1) }]]), machine)
+  expect text.contains("1. convert: too brief to show any kernel time")
+    and text.contains("(save 0 ms)")
+}

@@ -7,8 +7,9 @@ import ./rereading { Rereading, rereadings }
 import ./shares { Shares }
 import ./stretches { Stretch, is_tiny }
 
-// Fewer than this are what any program makes as it starts.
+// Any program makes some tiny calls as it starts, and no buffer of its own would spare it those.
 const least_tiny_calls = 1000
+const least_tiny_calls_per_run = 100
 
 pub data Tiny {
   direction: Direction,
@@ -78,7 +79,7 @@ fn wastes(step: Step, prices: Prices) -> List<Waste> {
       shares.merge(stretch.shares)
     }
 
-    if transfers.calls >= least_tiny_calls {
+    if transfers.calls >= max(least_tiny_calls, least_tiny_calls_per_run * step.runs.size) {
       found.push(:tiny(Tiny { direction, transfers, stretches, files: shares.involved(transfers) }))
     }
   }

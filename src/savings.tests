@@ -21,6 +21,11 @@ test "large transfers and a handful of tiny ones are no offense" {
   expect savings([[Seen { own: reads(999, 1, kernel_ms: 900) }]]).is_empty()
 }
 
+test "many processes that only start up are no offense" {
+  expect savings([List.filled_by(500, run => Seen { pid: 2 + run, own: reads(10, 700) })])
+    .is_empty()
+}
+
 test "large transfers don't hide a tiny stretch between them" {
   bulk = Seen { own: reads(10_000, 1 << 20, kernel_ms: 900) }
   expect savings([[bulk], [Seen { own: reads(5001, 1) }], [bulk]])
