@@ -81,10 +81,21 @@ test "every call is charged once, whenever things happen" (script: List<Event>) 
   check_charged_once(script)
 }
 
+test "a thread that can't be read for a moment is charged once" {
+  var script: List<Event> = [:work(0, 0)]
+  script.append(List.filled(each(0..30), :pause(1)))
+  script.append([:toggle_denied(0), :pause(3), :toggle_denied(0)])
+  script.append(List.filled(10, :pause(5)))
+  check_charged_once(script)
+}
+
 // Generated lists are mostly too short to grow a deep tree and then tear it down mid-sample.
 test "every call of a long, busy job is charged once" (seed: u32) {
   var rng = random.new(u64(seed)), script = List<Event>()
+  calm = rng.below(4)
   for _ in 0..300 {
+    // A calmer job lasts for more samples.
+    for _ in 0..calm { script.push(:pause(rng.below(6))) }
     (a, b): (model.Pick, model.Pick) = (rng.below(6), rng.below(6))
     script.push(match rng.below(40) {
       0..=5 => :fork(a)
