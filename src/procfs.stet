@@ -96,11 +96,13 @@ fn read_descriptor(pid: Int, number: Int) -> Opened {
   link = name.any_links()
   before = io.stat(link) else return :other
   (access, offset) = parse_position(io.read("/proc/{pid}/fdinfo/{number}")) else return :other
-  path: Text? = io.real_path(link) catch io.Error { reason: :missing, .. } { none }
   if before.kind != :file {
-    is_silent = before.kind == :folder or (path is some(device) and is_silent_device(device))
-    return if access == :write_only or is_silent { :other } else { :stream }
+    if access == :write_only or before.kind == :folder { return :other }
+    is_silent = before.kind == :char_device and is_silent_device(io.real_path(link))
+    return if is_silent { :other } else { :stream }
   }
+
+  path: Text? = io.real_path(link) catch io.Error { reason: :missing, .. } { none }
 
   // The number may have been given to another file meanwhile.
   stat = io.stat(link) else return :other
