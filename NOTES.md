@@ -15,3 +15,22 @@
 4. A file is named only when its offset moved in a way that fits the calls.
 5. Reading a lot of data once isn't called rereading, and large transfers aren't called tiny.
 6. Watching a job doesn't change it: it keeps its input, its output and its exit code.
+
+## Other rules that a user would notice
+- A step has a tiny finding only with 1,000 such calls, and 100 for each of its processes.
+- A pause doesn't end a stretch. Within one sample, tiny and large transfers can't be told apart.
+- Files are named for tiny calls only if their offsets account for over a tenth of those calls, and
+  each for over a tenth of the busiest file's.
+- Rereading is reported only if it comes to 1 MiB and to half the data's size. It's looked for within
+  a step, so two programs that each read a file once aren't rereading.
+- A file that changes while a step reads it is never said to be reread.
+- Rereading that no offset shows is reported without a file. That's only done if the process has no
+  pipe, socket or device to read from, and it spent about 8 samples' time on the reads.
+- A tiny call that also rereads is priced once, as a tiny call.
+- Watching ends when the job's first process does. What it leaves running is neither waited for nor
+  killed, and the report says so.
+- SIGTERM and SIGHUP are passed on to the job. SIGINT and SIGQUIT aren't, since a terminal sends them
+  to the job itself.
+- If sampling fails, the job still runs to its end, and then there's an error in place of a report.
+- Linux discards the counts of a child whose parent ignores SIGCHLD. Such a job's unsampled work
+  comes out too low.

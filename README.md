@@ -1,4 +1,77 @@
 # A Few Bytes at a Time
 
 `fewbytes` runs a job on Linux, finds the steps that waste effort on tiny reads and writes or on
-rereading, and estimates what buffering would save on this machine.
+rereading, and estimates what buffering would save on this machine. It samples /proc, so the job
+isn't traced or changed, and it doesn't call for root.
+
+Build it with `stet release -o out/fewbytes`, and put it in front of any command:
+
+    $ seq 600000 >manuscript.txt
+    $ out/fewbytes dd if=manuscript.txt of=proof.txt bs=1 status=none
+
+Here's its report on a conversion with two wasteful steps:
+
+    The job ran for 2.38 s and used 980 ms of kernel time (208 samples).
+      reads   3,848,847 calls averaging 316.7 B
+      writes  50,000 calls averaging 81.0 B
+    On this machine a read costs 296 ns, a write 365 ns, and reading a MiB 58 µs.
+
+    Buffering could save about 830 ms in all.
+
+    1. sh convert.sh: could save up to all 720 ms of its kernel time
+       Tiny reads: 3,700,010 calls averaging 1.0 B (save 708 ms)
+         0.00 to 0.94 s: 3,700,010 calls averaging 1.0 B
+         probably from /agency/manuscript.txt
+       Tiny writes: 50,000 calls averaging 81.0 B (save 11 ms)
+         0.00 to 0.94 s: 50,000 calls averaging 81.0 B
+         probably to /agency/book.html
+
+    2. python3 index.py: could save about 110 ms of its 260 ms of kernel time
+       Rereading: 1.1 GiB that had been read before (save 110 ms)
+         0.93 to 2.38 s: about 297 passes over 3.9 MiB
+         probably from /agency/book.html
+
+| Option | |
+|-|-|
+| `-i`, `--interval TIME` | The time between samples, 10ms by default. At that rate, watching a small job takes about a tenth of one core. |
+| `--scratch FOLDER` | Where to measure the price of a call, in place of $TMPDIR. Choose a folder on the job's own disk. |
+| `-o`, `--out FILE` | Where to write the report, in place of standard error. |
+
+It exits with the job's code, or 128 plus the signal that killed the job. Its own codes are 2 for a
+wrong option, 125 if it couldn't do its work, 126 if the job couldn't be started and 127 if there's
+no such program. Ctrl-C stops the job and still gives a report.
+
+## Reading a report
+- **Savings are kernel time,** added up over all cores. What a program does between its calls isn't
+  in them. "Up to all" means that the prices promised more than was measured, so the saving was cut.
+- **Prices come from a cached regular file,** by calls that name their own offset. Those cost
+  somewhat more than a plain `read`, and pipes and network disks have other prices.
+- **"Unsampled work"** is what processes did after their last sample, or in a life too short for
+  one. It's counted, but can't be put down to a program or a file.
+- **Only the `read` and `write` families are counted,** and not `mmap`, `send`, `recv` or io_uring.
+- **Linux counts bytes by the process and not by the file.** So a process that races through one
+  file while it also reads a pipe is said to reread more than it does. And reading many small files
+  once each looks like tiny reads, though no buffer would help.
+
+## What's proved and what's tested
+Proved:
+- No charge is forgotten when its process finishes, and inherited counts are charged only as far as
+  the counters show more than all that's been charged already.
+- A stretch's totals gain exactly each sample's calls and bytes, and an average is total bytes over
+  total calls, to the nearest tenth. A sample that averages 1 KiB or more never counts as tiny.
+- No step's saving exceeds the kernel time charged to it, nor does their sum exceed the steps'
+  total, and the largest saving comes first.
+- A sample is evidence for a file only if one of its descriptors allows that direction, and its
+  offset moved, but not far beyond the bytes that were transferred.
+- A named file is said to be reread only if it was seen to begin two passes, wasn't seen to change,
+  and had more bytes put down to it than it holds.
+
+Only tested:
+- That a job's charges add up to exactly what it did. That depends on how the counters are read, and
+  is tried on a model kernel that forks, execs, reaps and reuses pids in the middle of a sample, and
+  on real processes.
+- Reading /proc, sorting charges into steps, counting passes, choosing which files to name from the
+  evidence, rereading that names no file, the prices, and the wording of the report.
+- That the job keeps its input, output and exit code.
+
+The real processes were all run as root. What Linux hides from other users is only tried on the model.
