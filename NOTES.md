@@ -27,6 +27,7 @@
 - Rereading that no offset shows is reported without a file. That's only done if the process has no
   pipe, socket or device to read from, and it spent about 8 samples' time on the reads.
 - A tiny call that also rereads is priced once, as a tiny call.
+- Unsampled work isn't listed if it would save less than a twentieth of the whole.
 - Watching ends when the job's first process does. What it leaves running is neither waited for nor
   killed, and the report says so.
 - SIGTERM and SIGHUP are passed on to the job. SIGINT and SIGQUIT aren't, since a terminal sends them

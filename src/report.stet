@@ -16,7 +16,7 @@ const unnamed = "no file's offset accounts for these"
 
 pub fn report(profile: Profile, prices: Prices) -> Text {
   total = profile.total()
-  offenders = savings.rank(profile.steps(), prices)
+  offenders = worth_listing(savings.rank(profile.steps(), prices))
   var lines: List<Text> = [
     "The job ran for {time(profile.elapsed.micros())} and used {time(total.kernel_ms * 1000)} of "
       + "kernel time ({profile.samples.with_noun("sample", "samples")}).",
@@ -35,6 +35,12 @@ pub fn report(profile: Profile, prices: Prices) -> Text {
   for at, offender in offenders { lines.append(offender_lines(at + 1, offender)) }
   lines.append(caveats(profile))
   lines.map(line => printf.replace_control_chars(line) + "\n").join("")
+}
+
+// Every wasteful step leaves a sliver of unsampled work as it ends, which tells the reader nothing.
+fn worth_listing(offenders: [Offender]) -> List<Offender> {
+  sliver_us = offenders.sum(offender => offender.saving_us()) / 20
+  offenders.filter(offender => offender.name is :program(_) or offender.saving_us() >= sliver_us)
 }
 
 fn offender_lines(place: Int, offender: Offender) -> List<Text> {

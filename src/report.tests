@@ -116,3 +116,12 @@ test "no saving is claimed for a step that showed no kernel time" {
   expect text.contains("1. convert: too brief to show any kernel time")
     and text.contains("(save 0 ms)")
 }
+
+test "unsampled work is listed unless it's a sliver of the whole" {
+  tail = Seen { inherited: reads(5000, 1, kernel_ms: 10), children_faults: 1 }
+  expect report(profile_of([[tail]]), machine)
+    .contains("1. unsampled work by the children of convert")
+
+  long = Seen { pid: 3, own: reads(500_000, 1, kernel_ms: 900) }
+  expect not report(profile_of([[tail, long]]), machine).contains("unsampled")
+}
