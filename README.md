@@ -57,8 +57,8 @@ no such program. Ctrl-C stops the job and still gives a report.
 Proved:
 - No charge is forgotten when its process finishes, and inherited counts are charged only as far as
   the counters show more than all that's been charged already.
-- A stretch's totals gain exactly each sample's calls and bytes, and an average is total bytes over
-  total calls, to the nearest tenth. A sample that averages 1 KiB or more never counts as tiny.
+- A process's stretches gain exactly each sample's calls and bytes, and an average is total bytes
+  over total calls, to the nearest tenth. A sample that averages 1 KiB or more is never tiny.
 - No step's saving exceeds the kernel time charged to it, nor does their sum exceed the steps'
   total, and the largest saving comes first.
 - A sample is evidence for a file only if one of its descriptors allows that direction, and its

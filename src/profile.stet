@@ -1,5 +1,5 @@
 // Gathers the job's samples into steps.
-import ./counts { Count, Counts, Direction }
+import ./counts { Count, Counts, Direction, Measure }
 import ./job { Sample }
 import ./kernel { OpenFiles }
 import ./ledger { Charge }
@@ -149,7 +149,11 @@ pub fn Profile.steps(self) -> List<Step> {
   @runs.group_by(run => run.step).map((name, runs) => Step { name, runs })
 }
 
-pub fn Step.total(self) -> Counts { total_of(@runs) }
+pub fn Step.total(self) -> Counts {
+  claim every m: Measure { result.of(m) == @runs.sum(run => run.counts.of(m)) }
+
+  total_of(@runs)
+}
 
 fn total_of(runs: [Run]) -> Counts {
   var total = Counts {}
