@@ -1,3 +1,4 @@
+import ./kernel { Descriptor }
 import ./scenes { Seen, at, profile_of, reads, writes }
 
 const machine = Prices { read_ns: 1000, write_ns: 2000, mebibyte_ns: 100_000 }
@@ -83,6 +84,27 @@ test "an offset isn't counted again when its process becomes another program" {
     [Seen { command: "first", own: reads(2, 4096), open: [at(8192)] }],
     [Seen { command: "second", own: reads(10_000, 1), open: [at(8192)] }],
   ]).is_empty()
+}
+
+test "a log that the shell keeps moving to another descriptor isn't named" {
+  log = at(19, size: 19, access: :write_only)
+  samples = List.filled_by(40, n => {
+    open: List<Descriptor> = if n % 2 == 0 { [log] } else { [at(0, file: 2), log] }
+    seen: List<Seen> = [Seen { own: writes(1000, 13), open }]
+    seen
+  })
+
+  expect named(samples).is_empty()
+}
+
+test "a log that brief processes inherit isn't named" {
+  log = at(18_893, size: 18_893, access: :write_only)
+  samples = List.filled_by(40, run => {
+    seen: List<Seen> = [Seen { pid: 2 + run, own: writes(20_000, 1), open: [log] }]
+    seen
+  })
+
+  expect named(samples).is_empty()
 }
 
 // Three whole passes over a file of 1 MiB, in calls of this size.

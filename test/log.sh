@@ -1,0 +1,45 @@
+#!/bin/sh
+# Real jobs with a log, which is named only for a step that writes to it.
+set -e
+trap '[ $? = 0 ] || cat report' EXIT
+here=$(pwd -P)
+
+has() { grep -q -- "$1" report || { echo "missing: $1"; return 1; }; }
+lacks() { if grep -q -- "$1" report; then echo "unwanted: $1"; return 1; fi; }
+
+cat >night.sh <<'END'
+seq 200000 >manuscript.txt
+{ echo "Conversion started"; bash tag.sh; } >night.log
+wc -c <night.log
+END
+cat >tag.sh <<'END'
+while IFS= read -r line; do echo "<p>$line</p>" >>book.html; done <manuscript.txt
+END
+cat >parts.sh <<'END'
+seq 6000 >chapter.txt
+{
+  seq 4000
+  for part in $(seq 40); do dd if=chapter.txt of=/dev/null bs=1 status=none; done
+} >night.log 2>&1
+wc -c <night.log
+END
+
+# What the samples catch varies from run to run.
+for _ in 1 2 3; do
+  # The shell moves the log to another descriptor and back for each line.
+  output=$("$PROGRAM" -o report sh night.sh)
+  [ "$output" = 19 ]
+  has 'Tiny writes'
+  lacks 'probably.*night.log'
+
+  # Each brief copy inherits a log that already has some text.
+  output=$("$PROGRAM" -o report sh parts.sh)
+  [ "$output" = 18893 ]
+  has 'Tiny writes'
+  lacks 'probably.*night.log'
+done
+
+# A log that a step does work through is named.
+"$PROGRAM" -o report sh -c '
+  { echo started; dd if=manuscript.txt bs=1 status=none; } >night.log 2>&1'
+has "probably to $here/night.log\$"
