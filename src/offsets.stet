@@ -5,11 +5,15 @@ import ./kernel { Access, Descriptor, File, OpenFiles }
 // A file whose offset moved, and how many of the sample's bytes that accounts for.
 pub data Move { file: File, bytes: Count, begins_pass: Bool }
 
-// The descriptor is open in this direction, and its offset has moved, but not far beyond the bytes.
+// The descriptor is open in this direction, and was seen on the same file at another offset, from
+// which it hasn't gone far beyond the bytes.
 spec fn supports(then: Descriptor?, now: Descriptor, direction: Direction, bytes: Int) -> Bool {
-  start = if then is some(same) and same.file.id == now.file.id { same.offset } else { 0 }
   forbidden: Access = if direction == :reading { :write_only } else { :read_only }
-  now.access != forbidden and now.offset != start and now.offset - start <= 2 * bytes + 1
+  then is some(start)
+    and start.file.id == now.file.id
+    and now.access != forbidden
+    and now.offset != start.offset
+    and now.offset - start.offset <= 2 * bytes + 1
 }
 
 // Returns at most one move for each file. `bytes` is what the process moved in that direction.

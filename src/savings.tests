@@ -1,4 +1,4 @@
-import ./kernel { Descriptor }
+import ./kernel { Access, Descriptor }
 import ./scenes { Seen, at, profile_of, reads, writes }
 
 const machine = Prices { read_ns: 1000, write_ns: 2000, mebibyte_ns: 100_000 }
@@ -48,12 +48,12 @@ test "findings share the kernel time when there isn't enough for both" {
   expect savings([[Seen { own: reads(50_001, 1) }]]) == [(:program("convert"), [0])]
 }
 
-// Returns the inodes of the files that are named for tiny transfers.
+// Returns the inodes of the files that are named in any finding.
 fn named(samples: [List<Seen>]) -> List<Int> {
   findings = rank(profile_of(samples).steps(), machine).flat_map(offender => offender.findings)
   findings.flat_map(finding => match finding.waste {
     :tiny(tiny) => tiny.files.map(file => file.id.inode)
-    :rereading(_) => []
+    :rereading(rereading) => if rereading.file is some(file) { [file.id.inode] } else { [] }
   })
 }
 
@@ -105,6 +105,47 @@ test "a log that brief processes inherit isn't named" {
   })
 
   expect named(samples).is_empty()
+}
+
+// What one of a process's descriptors is open on, in one sample.
+type Slot = idle_file | other_file
+
+// One program's time in one process. Whoever had the idle file before left it at this offset.
+data Stay { is_new_process: Bool, offset: u16, access: Access, samples: List<List<Slot>> }
+
+test "a file whose offset stands still isn't named, however a step came by it" (stays: List<Stay>) {
+  var samples = List<List<Seen>>(), pid = 2
+  for number, stay in stays {
+    if stay.is_new_process { pid += 1 }
+    for slots in stay.samples {
+      open = slots.map(slot => match slot {
+        :idle_file => at(stay.offset, size: 1 << 16, access: stay.access, modified: samples.size)
+        :other_file => at(0, file: 2)
+      })
+
+      command = if stay.is_new_process { "copy" } else { "program{number}" }
+      samples.push([Seen { command, pid, own: reads(2000, 900).plus(writes(2000, 20)), open }])
+    }
+  }
+
+  expect named(samples).is_empty()
+}
+
+test "a file that a step works through is named, whenever it was opened" (
+  samples_before: u8,
+  first_offset: u32,
+  is_written: Bool,
+) {
+  own = if is_written { writes(1000, 1) } else { reads(1000, 1) }
+  access: Access = if is_written { :write_only } else { :read_only }
+  var samples = List<List<Seen>>()
+  for _ in 0..samples_before { samples.push([Seen {}]) }
+  for n in 0..2 {
+    offset = Int(first_offset) + 1000 * n
+    samples.push([Seen { own, open: [at(offset, access: access, modified: n)] }])
+  }
+
+  expect named(samples) == [1]
 }
 
 // Three whole passes over a file of 1 MiB, in calls of this size.
