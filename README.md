@@ -48,6 +48,9 @@ no such program. Ctrl-C stops the job and still gives a report.
   somewhat more than a plain `read`, and pipes and network disks have other prices.
 - **"Unsampled work"** is what processes did after their last sample, or in a life too short for
   one. It's counted, but can't be put down to a program or a file.
+- **A file is named only if one run of the step was seen with it at two different offsets,** on the
+  same descriptor. One sighting can't show that an offset moved, so a file that each process has for
+  less than two samples isn't named, nor found to be reread. A shorter `--interval` helps.
 - **Only the `read` and `write` families are counted,** and not `mmap`, `send`, `recv` or io_uring.
 - **Linux counts bytes by the process and not by the file.** So a process that races through one
   file while it also reads a pipe is said to reread more than it does. And reading many small files
@@ -61,8 +64,8 @@ Proved:
   over total calls, to the nearest tenth. A sample that averages 1 KiB or more is never tiny.
 - No step's saving exceeds the kernel time charged to it, nor does their sum exceed the steps'
   total, and the largest saving comes first.
-- A sample is evidence for a file only if one of its descriptors allows that direction, and its
-  offset moved, but not far beyond the bytes that were transferred.
+- A sample is evidence for a file only if one of its descriptors was last seen on that file at
+  another offset, allows that direction, and hasn't gone far beyond the bytes that were transferred.
 - A named file is said to be reread only if it was seen to begin two passes, wasn't seen to change,
   and had more bytes put down to it than it holds.
 

@@ -1,73 +1,100 @@
 // Works out which files a process's calls went to, from how its offsets moved between two samples.
-import ./counts { Count, Direction }
-import ./kernel { Access, Descriptor, File, OpenFiles }
+import ./counts { Count, Direction, Transfers }
+import ./kernel { Access, Descriptor, FileId, OpenFiles }
 
-// A file whose offset moved, and how many of the sample's bytes that accounts for.
-pub data Move { file: File, bytes: Count, begins_pass: Bool }
+// Two sightings of one descriptor. One alone shows nothing, since the descriptor may have been
+// inherited or duplicated with its offset already there.
+pub data Shift { then: Descriptor, now: Descriptor, head_start: Transfers = Transfers {} }
 
-// The descriptor is open in this direction, and was seen on the same file at another offset, from
-// which it hasn't gone far beyond the bytes.
-spec fn supports(then: Descriptor?, now: Descriptor, direction: Direction, bytes: Int) -> Bool {
-  forbidden: Access = if direction == :reading { :write_only } else { :read_only }
-  then is some(start)
-    and start.file.id == now.file.id
-    and now.access != forbidden
-    and now.offset != start.offset
-    and now.offset - start.offset <= 2 * bytes + 1
-}
+// `head_start` is the reads that may have brought a new descriptor to where it was first seen.
+// They're held back until it's seen to move.
+data Sighting { descriptor: Descriptor, head_start: Transfers }
 
-// Returns at most one move for each file. `bytes` is what the process moved in that direction.
-pub fn moves(
-  before: OpenFiles,
-  after: OpenFiles,
-  direction: Direction,
-  bytes: Count,
-) -> List<Move> {
-  claim result.sum(move => move.bytes) <= bytes
-  claim if bytes == 0 { result.is_empty() }
-  claim every move in result {
-    any number, now in after.regular {
-      now.file == move.file and supports(before.regular.get(number), now, direction, bytes)
+// Where one run's descriptors were last seen, by their numbers and files. Closed ones are kept,
+// since a loop that opens a file again and again is only now and then caught with it.
+pub type Sightings { last: Map<(Int, FileId), Sighting> = Map() }
+
+pub fn Sightings.new() -> Sightings { Sightings {} }
+
+// Returns a shift for each descriptor that was last seen on the same file at another offset.
+pub fn Sightings.shifts(self, open: OpenFiles) -> List<Shift> {
+  claim every shift in result {
+    shift.then.offset != shift.now.offset and any number, now in open.regular {
+      now == shift.now and @last.get((number, now.file.id))?.descriptor == shift.then
     }
   }
 
+  var shifts = List<Shift>()
+  for number, now in open.regular {
+    last = @last.get((number, now.file.id)) else continue
+    if last.descriptor.offset != now.offset {
+      shifts.push(Shift { then: last.descriptor, now, head_start: last.head_start })
+    }
+  }
+
+  shifts
+}
+
+// `reads` is what the process read in this sample.
+pub fn Sightings.add(edit self, open: OpenFiles, reads: Transfers) {
+  for number, now in open.regular {
+    first = Sighting { descriptor: now, head_start: head_start(now, reads) }
+    edit last = @last.get_or_insert((number, now.file.id), first)
+    if last.descriptor.offset != now.offset { last.head_start = Transfers {} }
+    last.descriptor = now
+  }
+}
+
+fn head_start(first: Descriptor, reads: Transfers) -> Transfers {
+  if first.access != :read_only or reads.bytes == 0 or not fits(first.offset, reads.bytes) {
+    return Transfers {}
+  }
+
+  reads.part(min(first.offset, reads.bytes), reads.bytes)
+}
+
+// A shift that fits the calls, and how many of the sample's bytes it accounts for.
+pub data Move { shift: Shift, bytes: Count }
+
+// The descriptor is open in this direction, and its offset hasn't gone far beyond the bytes.
+spec fn supports(shift: Shift, direction: Direction, bytes: Int) -> Bool {
+  forbidden: Access = if direction == :reading { :write_only } else { :read_only }
+  shift.now.access != forbidden and shift.now.offset - shift.then.offset <= 2 * bytes + 1
+}
+
+// Returns at most one move for each file. `bytes` is what the process moved in that direction.
+pub fn moves(shifts: [Shift], direction: Direction, bytes: Count) -> List<Move> {
+  claim result.sum(move => move.bytes) <= bytes
+  claim if bytes == 0 { result.is_empty() }
+  claim every move in result {
+    shifts.has(move.shift) and supports(move.shift, direction, bytes)
+  }
+
   var found = List<Move>(), unexplained = bytes
-  for number, now in after.regular {
+  for shift in shifts {
     // Standard output and standard error often share one offset.
-    if found.any(move => move.file.id == now.file.id) { continue }
-    then = earlier(before, number, now)
-    distance = travel(then, now, direction, bytes) else continue
+    if found.any(move => move.shift.now.file.id == shift.now.file.id) { continue }
+    distance = shift.travel(direction, bytes) else continue
     explained = min(distance, unexplained)
     unexplained -= explained
-    found.push(Move { file: now.file, bytes: explained, begins_pass: begins_pass(then, now) })
+    found.push(Move { shift, bytes: explained })
   }
 
   found
 }
 
-fn earlier(before: OpenFiles, number: Int, now: Descriptor) -> Descriptor? {
-  then = try before.regular.get(number)
-  if then.file.id == now.file.id { then } else { none }
-}
-
 // Returns how far the calls carried the offset, or none if it gives no sign of them. An offset that
 // went back shows that the file is in use, even where it doesn't show how much.
-fn travel(then: Descriptor?, now: Descriptor, direction: Direction, bytes: Count) -> Count? {
-  from = then?.offset else 0
-  if bytes == 0 or now.offset == from or not can_carry(then, now, direction) { return none }
-  if now.offset > from {
-    return if fits(now.offset - from, bytes) { now.offset - from } else { none }
+fn Shift.travel(self, direction: Direction, bytes: Count) -> Count? {
+  (from, to) = (@then.offset, @now.offset)
+  if bytes == 0 or not @can_carry(direction) { return none }
+  if to > from {
+    return if fits(to - from, bytes) { to - from } else { none }
   }
 
-  to_the_end = max(now.file.version.size - from, 0)
-  around = to_the_end.checked_add(now.offset)
+  to_the_end = max(@now.file.version.size - from, 0)
+  around = to_the_end.checked_add(to)
   if around is some(distance) and fits(distance, bytes) { distance } else { 0 }
-}
-
-// A pass is counted when it's first seen under way, so going back to 0 doesn't yet begin one.
-fn begins_pass(then: Descriptor?, now: Descriptor) -> Bool {
-  from = then?.offset else 0
-  now.offset > 0 and (from == 0 or now.offset < from)
 }
 
 // An offset is read a moment after the counters, so it may be a little ahead of them. One that's
@@ -75,13 +102,10 @@ fn begins_pass(then: Descriptor?, now: Descriptor) -> Bool {
 fn fits(distance: Count, bytes: Count) -> Bool { distance / 2 <= bytes }
 
 // Where a descriptor allows both, it was writing if the file changed, and otherwise reading.
-fn can_carry(then: Descriptor?, now: Descriptor, direction: Direction) -> Bool {
-  match now.access {
+fn Shift.can_carry(self, direction: Direction) -> Bool {
+  match @now.access {
     :read_only => direction == :reading
     :write_only => direction == :writing
-    :read_write => {
-      earlier_version = then?.file.version else return false
-      (direction == :writing) == (earlier_version != now.file.version)
-    }
+    :read_write => (direction == :writing) == (@then.file.version != @now.file.version)
   }
 }

@@ -7,13 +7,14 @@ fn moved(
   bytes: Count,
   direction: Direction = :reading,
 ) -> List<(Int, Int)> {
-  found = moves(opened(before), opened(after), direction, bytes)
-  found.map(move => (move.file.id.inode, Int(move.bytes)))
+  var sightings = Sightings.new()
+  sightings.add(opened(before), Transfers {})
+  found = moves(sightings.shifts(opened(after)), direction, bytes)
+  found.map(move => (move.shift.now.file.id.inode, Int(move.bytes)))
 }
 
 test "an offset that keeps pace with the bytes accounts for them" {
   expect moved([at(100)], [at(600)], 500) == [(1, 500)]
-  expect moved([], [at(500)], 500) == [(1, 500)]
   expect moved([at(0), at(0, file: 2)], [at(100), at(400, file: 2)], 500) == [(1, 100), (2, 400)]
 }
 
@@ -28,8 +29,31 @@ test "an offset that stands still or leaps ahead accounts for nothing" {
   expect moved([at(100)], [at(101)], 0).is_empty()
 }
 
-test "a descriptor's number may be given to another file" {
-  expect moved([at(400)], [at(500, file: 2)], 500) == [(2, 500)]
+test "a descriptor that's new, or new to its file, accounts for nothing yet" {
+  expect moved([], [at(500)], 500).is_empty()
+  expect moved([at(400)], [at(500, file: 2)], 500).is_empty()
+}
+
+test "a descriptor is compared with its last sighting, whatever its number held in between" {
+  var sightings = Sightings.new()
+  for descriptor in [at(50), at(100), at(7, file: 2)] {
+    sightings.add(opened([descriptor]), Transfers {})
+  }
+
+  expect sightings.shifts(opened([at(600)])) == [Shift { then: at(100), now: at(600) }]
+  expect sightings.shifts(opened([at(100)])).is_empty()
+}
+
+test "the reads up to a first sighting count once it's seen to move, if they fit" {
+  var sightings = Sightings.new()
+  reads = Transfers { calls: 50, bytes: 500 }
+  first = opened([at(100), at(90_000, file: 2), at(100, file: 3, access: :write_only)])
+  for _ in 0..2 { sightings.add(first, reads) }
+
+  second = opened([at(200), at(90_100, file: 2), at(200, file: 3, access: :write_only)])
+  expect sightings.shifts(second).map(shift => shift.head_start.calls) == [10, 0, 0]
+  sightings.add(second, reads)
+  expect sightings.shifts(opened([at(300)])).map(shift => shift.head_start.calls) == [0]
 }
 
 test "an offset that went back may have gone round by the end of the file" {
@@ -43,7 +67,7 @@ test "two descriptors that share an offset count once" {
 
 test "a file isn't blamed for calls in the other direction" {
   expect moved([at(0)], [at(500)], 500, :writing).is_empty()
-  expect moved([], [at(500, access: :write_only)], 500).is_empty()
+  expect moved([at(0, access: :write_only)], [at(500, access: :write_only)], 500).is_empty()
 
   start = at(0, access: :read_write)
   same = at(500, access: :read_write)

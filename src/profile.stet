@@ -3,7 +3,7 @@ import ./counts { Count, Counts, Direction, Measure }
 import ./job { Sample }
 import ./kernel { OpenFiles }
 import ./ledger { Charge }
-import ./offsets { moves }
+import ./offsets { Shift, Sightings, moves }
 import ./sample { ProcessId, Reading }
 import ./stretches { Span, Stretch, Track }
 
@@ -29,7 +29,7 @@ data Followed {
   children_run: Size? = none,
   children_faults: Count = 0,
   had_reaped: Bool = false,
-  open: OpenFiles = OpenFiles {},
+  sightings: Sightings = Sightings.new(),
 }
 
 pub type Profile {
@@ -72,6 +72,7 @@ fn Profile.follow(edit self, reading: Reading) -> Followed {
     process.own_run = @begin_run(:program(program))
     process.children_run = none
     process.program = program
+    process.sightings = Sightings.new()  // What has moved since may be the old program's doing.
   }
 
   process
@@ -95,8 +96,8 @@ fn Profile.charge(edit self, edit process: Followed, span: Span, reading: Readin
     own = own.plus(charge.inherited)
   }
 
-  @runs[process.own_run].add(span, own, process.open, reading.open)
-  process.open = reading.open
+  @runs[process.own_run].add(span, own, process.sightings.shifts(reading.open), reading.open)
+  process.sightings.add(reading.open, own.transfers(:reading))
   process.children_faults = reading.status.children_faults
   process.had_reaped = has_reaped
 }
@@ -105,17 +106,12 @@ fn Run.add(
   edit self,
   span: Span,
   counts: Counts,
-  before: OpenFiles = OpenFiles {},
-  after: OpenFiles = OpenFiles {},
+  shifts: [Shift] = [],
+  open: OpenFiles = OpenFiles {},
 ) {
   @counts = @counts.plus(counts)
-  @reads.add(
-    span,
-    counts.transfers(:reading),
-    moves(before, after, :reading, counts.read_bytes),
-    after,
-  )
-  @writes.add(span, counts.transfers(:writing), moves(before, after, :writing, counts.write_bytes))
+  @reads.add(span, counts.transfers(:reading), moves(shifts, :reading, counts.read_bytes), open)
+  @writes.add(span, counts.transfers(:writing), moves(shifts, :writing, counts.write_bytes))
 }
 
 const interpreters: List<Text> = [

@@ -25,7 +25,13 @@ test "a job with two wasteful steps" {
       },
     ],
     [Seen { command: "perl split.pl", own: reads(10, 1 << 16) }],
-    [Seen { command: "perl split.pl", own: reads(1_000_000, 3, kernel_ms: 500) }],
+    [
+      Seen {
+        command: "perl split.pl",
+        own: reads(1_000_000, 3, kernel_ms: 500),
+        open: [at(6_000_000)],
+      },
+    ],
     [Seen { command: "typeset", pid: 3, own: writes(200_000, 72, kernel_ms: 50) }],
     [Seen { command: "sudo", pid: 4, is_denied: true }],
   ])
@@ -80,25 +86,26 @@ test "rereading is told apart from the tiny reads before it" {
     seen
   })
 
-  tiny: List<List<Seen>> = [[Seen { own: reads(5000, 1), open: [at(5000, file: 2)] }]]
+  tiny: List<List<Seen>> = [
+    [Seen { open: [at(0, file: 2)] }],
+    [Seen { own: reads(5000, 1), open: [at(5000, file: 2)] }],
+    [Seen { open: [at(0)] }],
+  ]
+
   expect report(profile_of(tiny + passes), machine).contains("""
     1. convert: could save about 48 ms of its 500 ms of kernel time
        Rereading: 499.0 MiB that had been read before (save 47 ms)
-         1.00 to 6.00 s: about 500 passes over 1.0 MiB
+         3.00 to 8.00 s: about 500 passes over 1.0 MiB
          probably from /books/1
        Tiny reads: 5,000 calls averaging 1.0 B (save 1 ms)
-         0.00 to 1.00 s: 5,000 calls averaging 1.0 B
+         1.00 to 2.00 s: 5,000 calls averaging 1.0 B
          probably from /books/2
     """)
 }
 
 test "a step that rereads many files is cut to its largest findings" {
   open = List.filled_by(7, file => at(1 << 20, file: file))
-  samples = List.filled_by(2, run => {
-    seen: List<Seen> = [Seen { pid: 2 + run, own: reads(7, 1 << 20), open }]
-    seen
-  })
-
+  samples = [2, 3].flat_map(pid => Seen { pid, own: reads(7, 1 << 20), open }.from_start())
   text = report(profile_of(samples), machine)
   expect text.count("Rereading") == 5 and text.contains("and 2 smaller findings")
 }

@@ -48,7 +48,7 @@ fn rereading_of(share: Share, stretches: [Stretch]) -> Rereading? {
   // A file is never said to be reread unless its offset began two passes and more was read from it
   // than it holds.
   claim if result is some(rereading) {
-    share.passes >= 2
+    share.passes() >= 2
       and not share.has_changed
       and 0
         < rereading.repeated.bytes
@@ -57,7 +57,7 @@ fn rereading_of(share: Share, stretches: [Stretch]) -> Rereading? {
 
   // A file that changes holds new data, and so does one in /proc, whose size is given as 0.
   size = share.file.version.size
-  if share.passes < 2 or share.has_changed or size == 0 { return none }
+  if share.passes() < 2 or share.has_changed or size == 0 { return none }
   bytes = try excess(share.likely().bytes, size)
 
   var span: Span? = none, large = Transfers {}

@@ -6,9 +6,11 @@ const mebibyte = 1 << 20
 // Reading 100 MiB takes all of a sample's second.
 const machine = Prices { read_ns: 0, write_ns: 0, mebibyte_ns: 10_000_000 }
 
-// Returns the inode that each finding names, and its mebibytes, to the nearest.
+// Returns the inode that each finding names, and its mebibytes, to the nearest. The process is
+// first seen with its files just opened.
 fn findings(samples: [Seen]) -> List<(Int?, Int)> {
-  steps = profile_of(samples.chunks(1).map(seen => copy seen)).steps()
+  first = samples.first() else return []
+  steps = profile_of(first.from_start() + samples[1..].chunks(1).map(seen => copy seen)).steps()
   found = steps.flat_map(step => rereadings(step.stretches(:reading), machine))
   found.map(it => (it.file?.id.inode, (it.repeated.bytes + mebibyte / 2) / mebibyte))
 }
@@ -69,6 +71,27 @@ test "one pass isn't rereading, however much else is read meanwhile" (steps: Lis
 test "two slow passes beside a busy pipe are only two" {
   samples = List.filled_by(20, step => (101, in_ten(step % 10 + 1)))
   expect repeated(samples.map(((mebibytes, descriptor)) => (Count(mebibytes), descriptor))) == [10]
+}
+
+// Each process reads from one of these mebibytes to the other, and is seen there and halfway.
+fn repeated_by_processes(ranges: [(Count, Count)]) -> List<Int> {
+  var samples = List<Seen>()
+  for number, (from, to) in ranges {
+    own = reads((to - from) / 2, mebibyte)
+    for offset in [(from + to) / 2, to] {
+      samples.push(Seen { pid: 3 + number, own, open: [in_ten(offset)], has_stream: true })
+    }
+  }
+
+  findings([Seen {}] + samples).map(finding => finding.1)
+}
+
+test "a pass that's first seen under way counts whole" {
+  expect repeated_by_processes([(0, 10), (0, 10), (0, 10)]) == [20]
+}
+
+test "processes that each carry on from the last make one pass" {
+  expect repeated_by_processes([(0, 2), (2, 4), (4, 6), (6, 8), (8, 10)]).is_empty()
 }
 
 test "jumping about in a large file isn't rereading" {

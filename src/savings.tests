@@ -59,17 +59,13 @@ fn named(samples: [List<Seen>]) -> List<Int> {
 
 test "the busy files are named, and not an idle or a creeping one" {
   open = [at(3000, file: 1), at(0, file: 2), at(20, file: 3), at(6000, file: 4)]
-  expect named([[Seen { own: reads(10_000, 1), open }]]) == [4, 1]
-  expect named([[Seen { own: reads(10_000, 1), open: [at(20)] }]]).is_empty()
+  expect named(Seen { own: reads(10_000, 1), open }.from_start()) == [4, 1]
+  expect named(Seen { own: reads(10_000, 1), open: [at(20)] }.from_start()).is_empty()
 }
 
 test "many small files are named if together they account for the calls" {
-  samples = List.filled_by(20, file => {
-    seen: List<Seen> = [Seen { own: reads(500, 1), open: [at(400, file: file)] }]
-    seen
-  })
-
-  expect named(samples).size == 20
+  samples = List.filled_by(20, file => Seen { own: reads(500, 1), open: [at(400, file: file)] })
+  expect named(samples.flat_map(seen => seen.from_start())).size == 20
 }
 
 test "a file that was read in large pieces isn't named for the tiny reads that follow" {
@@ -150,11 +146,8 @@ test "a file that a step works through is named, whenever it was opened" (
 
 // Three whole passes over a file of 1 MiB, in calls of this size.
 fn three_passes(each_of: Count) -> List<List<Seen>> {
-  List.filled_by(3, run => {
-    own = reads((1 << 20) / each_of, each_of, kernel_ms: 9000)
-    seen: List<Seen> = [Seen { pid: 2 + run, own, open: [at(1 << 20)] }]
-    seen
-  })
+  own = reads((1 << 20) / each_of, each_of, kernel_ms: 9000)
+  [2, 3, 4].flat_map(pid => Seen { pid, own, open: [at(1 << 20)] }.from_start())
 }
 
 test "not rereading saves the copying and the calls of every pass but one" {

@@ -46,6 +46,12 @@ pub fn opened(descriptors: [Descriptor]) -> OpenFiles {
   open
 }
 
+// Two samples: one of the process when it had only just opened its files, and then this one.
+pub fn Seen.from_start(self) -> List<List<Seen>> {
+  open = @open.map(descriptor => Descriptor { ..descriptor, offset: 0 })
+  [[Seen { command: @command, pid: @pid, open }], [self]]
+}
+
 fn Seen.process(self) -> (Reading, Charge) {
   reading = Reading {
     id: ProcessId { pid: @pid, start_time: 0 },

@@ -3,7 +3,7 @@
 // A cached file can be read many times over between two samples. Its offset then jumps about, and
 // shows only a sliver of the bytes. So a file that's seen to do that is also given the transfers
 // that no offset accounted for while it was going on.
-import ./counts { Transfers }
+import ./counts { Count, Transfers }
 import ./kernel { File, FileId }
 import ./offsets { Move }
 
@@ -15,7 +15,9 @@ pub data Share {
   shown: Transfers = Transfers {},   // what its offset accounted for
   nearby: Transfers = Transfers {},  // what no offset accounted for, while this one was moving
   moves: Size = 0,
-  passes: Size = 0,
+  first_offset: Count,
+  last_offset: Count,
+  returns: Size = 0,  // how often its offset was seen further back than before
   has_changed: Bool = false,
 }
 
@@ -35,16 +37,19 @@ pub fn Shares.add(edit self, transfers: Transfers, moves: [Move]) {
   }
 
   unexplained = transfers.part(transfers.bytes - moves.sum(move => move.bytes), transfers.bytes)
-  lull = replace(edit @lull, Lull { after: moves.map(move => move.file.id) })
+  lull = replace(edit @lull, Lull { after: moves.map(move => move.shift.now.file.id) })
   for move in moves {
-    has_resumed = lull.samples <= longest_lull and lull.after.has(move.file.id)
+    (then, now) = (move.shift.then, move.shift.now)
+    has_resumed = lull.samples <= longest_lull and lull.after.has(now.file.id)
     nearby = if has_resumed { unexplained.plus(lull.transfers) } else { unexplained }
     @absorb(Share {
-      file: move.file,
-      shown: transfers.part(move.bytes, transfers.bytes),
+      file: now.file,
+      shown: transfers.part(move.bytes, transfers.bytes).plus(move.shift.head_start),
       nearby: nearby.part(1, moves.size),
       moves: 1,
-      passes: if move.begins_pass { 1 } else { 0 },
+      first_offset: then.offset,
+      last_offset: now.offset,
+      returns: if now.offset < then.offset { 1 } else { 0 },
     })
   }
 }
@@ -54,11 +59,16 @@ pub fn Shares.merge(edit self, other: Shares) {
 }
 
 fn Shares.absorb(edit self, later: Share) {
-  edit share = @by_file.get_or_insert(later.file.id, Share { file: later.file })
+  edit share = @by_file.get(later.file.id) else {
+    @by_file[later.file.id] = later
+    return
+  }
+
   share.shown = share.shown.plus(later.shown)
   share.nearby = share.nearby.plus(later.nearby)
   share.moves += later.moves
-  share.passes += later.passes
+  share.returns += later.returns + if later.first_offset < share.last_offset { 1 } else { 0 }
+  share.last_offset = later.last_offset
   if later.has_changed or later.file.version != share.file.version { share.has_changed = true }
 
   // An inode is used again once its file is deleted, so the latest name is the best one.
@@ -69,9 +79,14 @@ pub fn Shares.all(self) -> List<Share> { @by_file.values() }
 
 pub fn Shares.of(self, id: FileId) -> read Share? { @by_file.get(id) }
 
+// A pass is counted when it's first seen under way, so going back to 0 doesn't yet begin one.
+pub fn Share.passes(self) -> Count {
+  @returns + if @last_offset > 0 { 1 } else { 0 }
+}
+
 // An offset that's sampled at random in a quick loop goes back about every second time. One that
 // mostly creeps forward is being followed closely enough to speak for itself.
-pub fn Share.is_racing(self) -> Bool { @passes >= 3 and @passes >= @moves / 4 }
+pub fn Share.is_racing(self) -> Bool { @passes() >= 3 and @passes() >= @moves / 4 }
 
 pub fn Share.likely(self) -> Transfers {
   if @is_racing() { @shown.plus(@nearby) } else { @shown }
