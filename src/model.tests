@@ -3,6 +3,7 @@
 import ./counts { Counts }
 import ./kernel { Counters, Kernel, OpenFiles, Status }
 import ./sample { ProcessId }
+import ./scenes
 
 // Picks one of the processes or threads that there are, counting round.
 pub type Pick = Int where 0 <= it <= 5
@@ -29,6 +30,7 @@ data Process {
   is_subreaper: Bool = false,
   ignores_children: Bool = false,
   is_denied: Bool = false,
+  execs: Size = 0,
 }
 
 pub const watcher = ProcessId { pid: 1, start_time: 0 }
@@ -168,6 +170,7 @@ fn Model.apply_one(edit self, event: Event) {
       edit process = @processes[@pick(pick) else return]
       process.end_threads_but(process.thread(thread_pick))
       process.threads = Map.of_pairs([(process.pid, process.threads.values()[0])])
+      process.execs += 1
     }
     :exit(pick) => @exit(@pick(pick) else return)
     :reap(pick) => @reap(@pick(pick, is_zombie: true) else return)
@@ -219,6 +222,14 @@ pub Model is Kernel {
     children
   }
 
-  fn command(edit self, _pid: Int) -> List<Text> { [] }
-  fn open_files(edit self, _pid: Int) -> OpenFiles { OpenFiles {} }
+  // A process's programs are numbered, and each has a file open at the offset of its own number.
+  fn command(edit self, pid: Int) -> List<Text> {
+    process = @ask(pid) else return []
+    ["{process.execs}"]
+  }
+
+  fn open_files(edit self, pid: Int) -> OpenFiles {
+    process = @ask(pid) else return OpenFiles {}
+    scenes.opened([scenes.at(process.execs)])
+  }
 }

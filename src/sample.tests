@@ -37,3 +37,10 @@ test "one sample never shows more calls than were made" (script: List<Event>) {
     known = readings.map(reading => reading.id)
   }
 }
+
+test "the offsets in a reading are its own program's, wherever in the sample an exec falls" {
+  var system = Model.new(List.filled(each(0..30), Event.pause(1)) + [Event.exec(0, 0)])
+  for reading in take_sample(edit system, [watcher]) {
+    expect reading.open.regular.all((_, it) => reading.command == ["{it.offset}"])
+  }
+}

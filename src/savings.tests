@@ -127,6 +127,16 @@ test "a file whose offset stands still isn't named, however a step came by it" (
   expect named(samples).is_empty()
 }
 
+// A shell that opens the log again for one command has it at 0 for that long.
+test "a file that never changes isn't named for writes" (offsets: List<u8>, access: Access) {
+  samples = offsets.map(offset => {
+    seen: List<Seen> = [Seen { own: writes(1000, 1), open: [at(offset, access: access)] }]
+    seen
+  })
+
+  expect named(samples).is_empty()
+}
+
 test "a file that a step works through is named, whenever it was opened" (
   samples_before: u8,
   first_offset: u32,

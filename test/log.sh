@@ -43,3 +43,26 @@ done
 "$PROGRAM" -o report sh -c '
   { echo started; dd if=manuscript.txt bs=1 status=none; } >night.log 2>&1'
 has "probably to $here/night.log\$"
+
+# A descriptor flits between a busy file and an idle one, in each direction, and so changes files
+# while it's being sampled. The idle ones take neither the busy ones' offsets nor their place.
+echo idle >notes
+"$PROGRAM" -i 5ms -o report python3 -c '
+import os
+book, notes = os.open("manuscript.txt", os.O_RDONLY), os.open("notes", os.O_RDONLY)
+proof, log = os.open("proof", os.O_WRONLY | os.O_CREAT), os.open("night.log", os.O_WRONLY)
+source, sink = 30, 31
+for call in range(500000):
+    os.dup2(book, source)
+    os.dup2(proof, sink)
+    if call % 100 == 0:
+        os.lseek(source, 0, os.SEEK_SET)
+        os.lseek(sink, 0, os.SEEK_SET)
+    os.write(sink, os.read(source, 1))
+    os.dup2(notes, source)
+    os.dup2(log, sink)
+    sum(range(60))'
+lacks "$here/notes"
+lacks "$here/night.log"
+has "probably from $here/manuscript.txt\$"
+has "probably to $here/proof\$"
