@@ -21,6 +21,7 @@
 - A pause doesn't end a stretch. Within one sample, tiny and large transfers can't be told apart.
 - Files are named for tiny calls only if their offsets account for over a tenth of those calls, and
   each for over a tenth of the busiest file's.
+- A file is named for writes only if its size or its time of change is seen to differ too.
 - Rereading is reported only if it comes to 1 MiB and to half the data's size. It's looked for within
   a step, so two programs that each read a file once aren't rereading.
 - A file that changes while a step reads it is never said to be reread.

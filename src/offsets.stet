@@ -56,10 +56,13 @@ fn head_start(first: Descriptor, reads: Transfers) -> Transfers {
 // A shift that fits the calls, and how many of the sample's bytes it accounts for.
 pub data Move { shift: Shift, bytes: Count }
 
-// The descriptor is open in this direction, and its offset hasn't gone far beyond the bytes.
+// The descriptor is open in this direction, its offset hasn't gone far beyond the bytes, and if
+// those were written, the file has changed.
 spec fn supports(shift: Shift, direction: Direction, bytes: Int) -> Bool {
   forbidden: Access = if direction == :reading { :write_only } else { :read_only }
-  shift.now.access != forbidden and shift.now.offset - shift.then.offset <= 2 * bytes + 1
+  shift.now.access != forbidden
+    and shift.now.offset - shift.then.offset <= 2 * bytes + 1
+    and (direction == :reading or shift.now.file.version != shift.then.file.version)
 }
 
 // Returns at most one move for each file. `bytes` is what the process moved in that direction.
@@ -101,11 +104,12 @@ fn Shift.travel(self, direction: Direction, bytes: Count) -> Count? {
 // far ahead was moved by a seek, or by another process that shares it.
 fn fits(distance: Count, bytes: Count) -> Bool { distance / 2 <= bytes }
 
-// Where a descriptor allows both, it was writing if the file changed, and otherwise reading.
+// Writing changes a file. Where a descriptor allows both, it was otherwise reading.
 fn Shift.can_carry(self, direction: Direction) -> Bool {
+  has_changed = @then.file.version != @now.file.version
   match @now.access {
     :read_only => direction == :reading
-    :write_only => direction == :writing
-    :read_write => (direction == :writing) == (@then.file.version != @now.file.version)
+    :write_only => direction == :writing and has_changed
+    :read_write => (direction == :writing) == has_changed
   }
 }

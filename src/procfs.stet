@@ -90,12 +90,14 @@ fn read_counters(path: Path) -> Counters {
 
 type Opened = regular(Descriptor) | stream | other
 
-// The file itself is never read.
+// The file itself is never read. A shell can give the number to another file and back between any
+// two of these calls, so the offset and the name each have to show whose they are.
 fn read_descriptor(pid: Int, number: Int) -> Opened {
   name: Path = "/proc/{pid}/fd/{number}"
   link = name.any_links()
   before = io.stat(link) else return :other
-  (access, offset) = parse_position(io.read("/proc/{pid}/fdinfo/{number}")) else return :other
+  info = io.read("/proc/{pid}/fdinfo/{number}")
+  (access, offset) = parse_position(info) else return :other
   if before.kind != :file {
     if access == :write_only or before.kind == :folder { return :other }
     is_silent = before.kind == :char_device and is_silent_device(io.real_path(link))
@@ -103,10 +105,9 @@ fn read_descriptor(pid: Int, number: Int) -> Opened {
   }
 
   path: Text? = io.real_path(link) catch io.Error { reason: :missing, .. } { none }
-
-  // The number may have been given to another file meanwhile.
-  stat = io.stat(link) else return :other
-  if not stat.is_same_file(before) { return :other }
+  stat = io.stat(if path is some(found) { from_root(found) else return :other } else { link })
+    else return :other
+  if not stat.is_same_file(before) or is_about_another(info, stat.inode) { return :other }
   file = File {
     id: FileId { device: stat.device, inode: stat.inode },
     path,
@@ -114,6 +115,16 @@ fn read_descriptor(pid: Int, number: Int) -> Opened {
   }
 
   :regular(Descriptor { file, access, offset })
+}
+
+fn from_root(path: Str) -> Path? {
+  root: Path = "/"
+  root.inside(path.trim_prefix("/"))
+}
+
+// Linux gives the inode from 5.14 on.
+fn is_about_another(info: [u8], inode: Int) -> Bool {
+  field(info, "ino") is some(digits) and digits.to_u64() != u64.wrap(inode)
 }
 
 // Most jobs have one of these as their input, and nobody types megabytes.

@@ -34,6 +34,10 @@ expect parse_counters("rchar: -1\nwchar: 2\nsyscr: 3\nsyscw: 4\n") is none
 expect parse_position("pos:\t12\nflags:\t0100000\nmnt_id:\t32\n") == (:read_only, 12)
 expect parse_position("pos:\t0\nflags:\t02102001\n") == (:write_only, 0)
 expect parse_position("pos:\t-4096\nflags:\t02\n") is none
+expect is_about_another("pos:\t12\nino:\t7\n", 8)
+expect not is_about_another("pos:\t12\nino:\t7\n", 7)
+expect not is_about_another("pos:\t12\nino:\t18446744073709551615\n", -1)
+expect not is_about_another("pos:\t12\n", 7)
 expect parse_command("sh\0-c\0\0") == ["sh", "-c", ""]
 expect parse_command("nginx: worker") == ["nginx: worker"]
 expect parse_command("").is_empty()

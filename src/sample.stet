@@ -56,8 +56,10 @@ fn read_process<K: Kernel>(edit system: K, id: ProcessId, edit listed: Deque<Int
     for child in system.children(id.pid, thread) { listed.push_back(child) }
   }
 
-  open = system.open_files(id.pid)
+  // If it calls exec meanwhile, there's no telling which program the offsets belong to.
   command = system.command(id.pid)
+  var open = system.open_files(id.pid)
+  if system.command(id.pid) != command { open.regular.clear() }
 
   // The status comes last, to show that all of the above was about this same, unreaped process.
   status = try system.status(id.pid)
