@@ -154,6 +154,54 @@ test "a file that a step works through is named, whenever it was opened" (
   expect named(samples) == [1]
 }
 
+// In each sample, a step makes tiny calls to something else, while another makes large ones on a
+// file whose offset they share.
+test "a file isn't named for a step when another step moved its offset" (
+  samples: List<(u16, u8)>,
+  is_written: Bool,
+  is_mover_first: Bool,
+) {
+  access: Access = if is_written { :write_only } else { :read_only }
+  var scene = List<List<Seen>>(), offset = 0
+  for (tiny_calls, large_calls) in samples {
+    offset += 4096 * Int(large_calls)
+    open: List<Descriptor> = [
+      at(offset, size: 1 << 40, access: access, modified: if is_written { offset } else { 0 }),
+    ]
+
+    (tiny, large) = if is_written {
+      (writes(tiny_calls, 20), writes(large_calls, 4096))
+    } else {
+      (reads(tiny_calls, 20), reads(large_calls, 4096))
+    }
+
+    both: List<Seen> = [Seen { own: tiny, open }, Seen { command: "tr", pid: 3, own: large, open }]
+    scene.push(if is_mover_first { both.reversed() } else { both })
+  }
+
+  expect named(scene).is_empty()
+}
+
+test "a file is still named beside a waiting shell, its own step's processes and another reader" {
+  beside = each(
+    Seen { command: "sh", pid: 3, own: reads(1, 80) },
+    Seen { pid: 3, own: reads(5000, 1) },
+    Seen { command: "tr", pid: 3, own: reads(100, 4096) },
+  )
+
+  samples = List.filled_by(3, n => {
+    other = at(if beside.command == "tr" { 409_600 * n } else { 5000 * n })
+    seen: List<Seen> = [
+      Seen { own: reads(5000, 1), open: [at(5000 * n)] },
+      Seen { ..beside, open: [other] },
+    ]
+
+    seen
+  })
+
+  expect named(samples) == [1]
+}
+
 // Three whole passes over a file of 1 MiB, in calls of this size.
 fn three_passes(each_of: Count) -> List<List<Seen>> {
   own = reads((1 << 20) / each_of, each_of, kernel_ms: 9000)

@@ -66,3 +66,10 @@ lacks "$here/notes"
 lacks "$here/night.log"
 has "probably from $here/manuscript.txt\$"
 has "probably to $here/proof\$"
+
+# Two steps share the log, and the one whose tiny writes go to a pipe keeps pace with its offset.
+"$PROGRAM" -o report sh -c '
+  { dd if=manuscript.txt bs=1 status=none | tr 1 2; } >night.log 2>&1'
+has 'Tiny writes'
+has "probably from $here/manuscript.txt\$"
+lacks 'probably.*night.log'
