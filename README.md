@@ -51,6 +51,10 @@ no such program. Ctrl-C stops the job and still gives a report.
 - **A file is named only if one run of the step was seen with it at two different offsets,** on the
   same descriptor. One sighting can't show that an offset moved, so a file that each process has for
   less than two samples isn't named, nor found to be reread. A shorter `--interval` helps.
+- **Samples show that an offset moved, and not who moved it.** If two steps share one, as with a
+  pipeline's log, and either's transfers could account for the move, it counts for neither. A move by
+  a process that's too brief to be sampled twice, or that's outside the job, can still be put down
+  to a step that has the same file open and transfers as much.
 - **Only the `read` and `write` families are counted,** and not `mmap`, `send`, `recv` or io_uring.
 - **Linux counts bytes by the process and not by the file.** So a process that races through one
   file while it also reads a pipe is said to reread more than it does. And reading many small files

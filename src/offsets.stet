@@ -1,5 +1,5 @@
 // Works out which files a process's calls went to, from how its offsets moved between two samples.
-import ./counts { Count, Direction, Transfers }
+import ./counts { Count, Counts, Direction, Transfers }
 import ./kernel { Access, Descriptor, FileId, OpenFiles }
 
 // Two sightings of one descriptor. One alone shows nothing, since the descriptor may have been
@@ -51,6 +51,31 @@ fn head_start(first: Descriptor, reads: Transfers) -> Transfers {
   }
 
   reads.part(min(first.offset, reads.bytes), reads.bytes)
+}
+
+// What one process was seen to do in a sample.
+pub data Activity { program: Text, counts: Counts, shifts: List<Shift> }
+
+// Processes that inherit a descriptor share its offset, and all see it move. So this leaves out a
+// shift that other steps saw too, if their transfers could account for it.
+pub fn Activity.own_shifts(self, everyone: [Activity]) -> List<Shift> {
+  @shifts.filter(shift => not Direction.all.any(direction => {
+    by_others = everyone.sum(other => {
+      is_sharing = other.program != @program and other.shifts.any(it => shift.is_like(it))
+      if is_sharing { other.counts.transfers(direction).bytes } else { 0 }
+    })
+
+    by_others > 0 and shift.can_carry(direction) and fits(shift.length(), by_others)
+  }))
+}
+
+fn Shift.length(self) -> Count { (@now.offset - @then.offset).abs() }
+
+// Two processes are sampled a moment apart, so they don't see quite the same offsets.
+fn Shift.is_like(self, other: Shift) -> Bool {
+  other.now.file.id == @now.file.id
+    and (other.then.offset - @then.offset).abs() < @length()
+    and (other.now.offset - @now.offset).abs() < @length()
 }
 
 // A shift that fits the calls, and how many of the sample's bytes it accounts for.

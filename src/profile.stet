@@ -3,7 +3,7 @@ import ./counts { Count, Counts, Direction, Measure }
 import ./job { Sample }
 import ./kernel { OpenFiles }
 import ./ledger { Charge }
-import ./offsets { Shift, Sightings, moves }
+import ./offsets { Activity, Shift, Sightings, moves }
 import ./sample { ProcessId, Reading }
 import ./stretches { Span, Stretch, Track }
 
@@ -45,10 +45,19 @@ pub fn Profile.new() -> Profile { Profile {} }
 
 pub fn Profile.add(edit self, sample: Sample) {
   span = Span { from: @elapsed, to: sample.time }
-  var followed = Map<ProcessId, Followed>()
+  var processes = List<Followed>(), activities = List<Activity>()
   for (reading, charge) in sample.processes {
-    var process = @follow(reading)
-    @charge(edit process, span, reading, charge)
+    process = @follow(reading)
+    shifts = process.sightings.shifts(reading.open)
+    activities.push(Activity { program: process.program, counts: charge.own, shifts })
+    processes.push(process)
+  }
+
+  var followed = Map<ProcessId, Followed>()
+  for at, one in take processes {
+    var process = one
+    (reading, charge) = sample.processes[at]
+    @charge(edit process, span, reading, charge, activities[at].own_shifts(activities))
     if reading.is_denied { @denied.add(process.program) }
     followed[reading.id] = process
   }
@@ -85,7 +94,14 @@ fn Profile.begin_run(edit self, take step: StepName) -> Size {
 
 // What a process inherits without reaping a child is from its own threads. A child's counts can
 // show one sample after its reaping does.
-fn Profile.charge(edit self, edit process: Followed, span: Span, reading: Reading, charge: Charge) {
+fn Profile.charge(
+  edit self,
+  edit process: Followed,
+  span: Span,
+  reading: Reading,
+  charge: Charge,
+  shifts: [Shift],
+) {
   has_reaped = reading.status.children_faults != process.children_faults
   var own = charge.own
   if has_reaped or process.had_reaped {
@@ -96,7 +112,7 @@ fn Profile.charge(edit self, edit process: Followed, span: Span, reading: Readin
     own = own.plus(charge.inherited)
   }
 
-  @runs[process.own_run].add(span, own, process.sightings.shifts(reading.open), reading.open)
+  @runs[process.own_run].add(span, own, shifts, reading.open)
   process.sightings.add(reading.open, own.transfers(:reading))
   process.children_faults = reading.status.children_faults
   process.had_reaped = has_reaped
