@@ -14,7 +14,8 @@
 3. No step is said to save more than the kernel time that was measured for it.
 4. A file is never named for a step that didn't move its offset, and only if the move fits the calls.
 5. Reading a lot of data once isn't called rereading, and large transfers aren't called tiny.
-6. Watching a job doesn't change it: it keeps its input, its output and its exit code.
+6. Watching a job doesn't change it: it runs wherever its program is, and keeps its input, its output
+   and its exit code.
 
 ## Other rules that a user would notice
 - A step has a tiny finding only with 1,000 such calls, and 100 for each of its processes.

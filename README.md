@@ -34,7 +34,7 @@ Here's its report on a conversion with two wasteful steps:
 | Option | |
 |-|-|
 | `-i`, `--interval TIME` | The time between samples, 10ms by default. At that rate, watching a small job takes about a tenth of one core. |
-| `--scratch FOLDER` | Where to measure the price of a call, in place of $TMPDIR. Choose a folder on the job's own disk. |
+| `--scratch FOLDER` | Where to measure the price of a call, in place of $TMPDIR. Choose a folder on the job's own disk, such as the job's own. |
 | `-o`, `--out FILE` | Where to write the report, in place of standard error. |
 
 It exits with the job's code, or 128 plus the signal that killed the job. Its own codes are 2 for a

@@ -2,9 +2,12 @@ stet 55 sha384:26ddffcae810c9e652173bd82c143449b901fbec22662ef3d37be99e9c436ea6b
 
 // All that this program may access. If its code needs more, stet check says what to add.
 limits src/main.stet
-  may run $1 *
+  // The job is whatever the user names. With `$1 *` here, the runtime would refuse one that's in a
+  // place on the `may edit` line. The `only` lines and the claims on `job.watch` keep it to the job.
+  may run anything
   // The links in /proc/PID/fd lead to the job's files, wherever those are. Only their names and
   // sizes are read.
   may read anything
   may edit $--scratch, $TMPDIR, /tmp, $--out
   only src/main may use exec.any_program
+  only src/job may use programs

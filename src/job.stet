@@ -50,6 +50,10 @@ fn Sampler.next(edit self) -> Sample {
 }
 
 pub fn watch(command: exec.Command, interval: Duration, record: fn(Sample)) -> Ending {
+  // Nothing is started but the job.
+  claim before exec.start(started, _) { started == command }
+  claim exec.start.calls.size <= 1
+
   // Orphans would otherwise leave the tree, and take their counts with them.
   if Exec.adopt_orphans() is :failed(reason) { fail Failure.cannot_watch("{reason}") }
   var sampler = Sampler.new() catch e { fail Failure.cannot_watch("{e}") }
