@@ -129,6 +129,16 @@ test "it isn't, if other files were unlikely to be caught open" {
   expect findings(List.filled(20, Seen { own: reads(9, mebibyte), open: [in_ten(0)] })) == []
 }
 
+test "a burst from a file that no sample caught isn't rereading of the one before" {
+  var samples = List.filled_by(20, n => Seen {
+    own: busy,
+    open: [at(100 * mebibyte * (n + 1), size: 2000 * mebibyte)],
+  })
+
+  samples.push(Seen { own: reads(8000, mebibyte) })
+  expect findings(samples) == []
+}
+
 test "rereading that an offset shows isn't found a second time by its bytes" {
   samples = List.filled_by(20, n => Seen { own: busy, open: [in_ten(9 - n % 9)] })
   expect findings(samples) == [(1, 2000 - 10)]

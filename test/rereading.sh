@@ -47,3 +47,22 @@ lacks "$here/manuscript"
 truncate -s 300M archive
 "$PROGRAM" -i 2ms -o report dd if=archive of=/dev/null bs=8k status=none
 lacks 'Rereading'
+
+# One pass in tiny reads, and then one over another file that's too quick for any sample to catch.
+seq 200000 >manuscript.txt
+head -c 8000000 /dev/zero >cover.bin
+cat >once.pl <<'END'
+open TEXT, "manuscript.txt" or die; 1 while sysread TEXT, $byte, 1; close TEXT;
+open COVER, "cover.bin" or die; $size += $got while $got = sysread COVER, $piece, 65536; close COVER;
+select undef, undef, undef, 0.1;
+print "$size\n";
+END
+for _ in 1 2 3 4 5; do
+  python3 -c '
+import subprocess, sys
+subprocess.run(sys.argv[1:], check=True)  # This closes any inherited pipe, which would hide the fault.
+' "$PROGRAM" -o report sh -c 'perl once.pl </dev/null' >size 2>&1
+  [ "$(cat size)" = 8000000 ]
+  has "probably from $here/manuscript.txt\$"
+  lacks 'Rereading'
+done
