@@ -139,6 +139,49 @@ test "a burst from a file that no sample caught isn't rereading of the one befor
   expect findings(samples) == []
 }
 
+type BurstLength = Int where 1 <= it <= 7
+
+// After this many more samples of the steady pass, it also reads files that no sample catches.
+data Burst { after: u8, samples: BurstLength, mebibytes: u16, is_paused_for: Bool }
+
+test "bursts of under 8 samples are never rereading, whatever comes before and after" (
+  bursts: List<Burst>,
+  pace: u8,
+  moves_offset: Bool,
+) {
+  // Each sample is the mebibytes that are read from the open file, and from the others.
+  var amounts = List<(Int, Int)>()
+  for burst in bursts {
+    amounts.append(List.filled(Int(burst.after), (Int(pace), 0)))
+    amounts.append(List.filled(burst.samples, (Int(pace), 100 * Int(burst.mebibytes))))
+    amounts.push((if burst.is_paused_for { 0 } else { Int(pace) }, 0))
+  }
+
+  size = (amounts.sum(amount => amount.0) + 1) * mebibyte
+  var samples = List<Seen>(), offset = 0
+  for (from_file, from_others) in amounts {
+    if moves_offset { offset += from_file * mebibyte }
+    own = reads(16 * (from_file + from_others), mebibyte / 16)
+    samples.push(Seen { own, open: [at(offset, size: size)] })
+  }
+
+  expect findings(samples) == []
+}
+
+test "an excess is reported from its eighth sample on, wherever it comes" (
+  before: u8,
+  after: u8,
+  is_pausing: Bool,
+) {
+  length = each(6..=10)
+  calm = Seen { own: reads(if is_pausing { 0 } else { 1 }, 1024), open: [in_ten(0)] }
+  samples = List.filled(Int(before), calm)
+    + List.filled(length, Seen { own: reads(1000, mebibyte), open: [in_ten(0)] })
+    + List.filled(Int(after), calm)
+  expected: List<(Int?, Int)> = if length < 8 { [] } else { [(none, 1000 * length - 10)] }
+  expect findings(samples) == expected
+}
+
 test "rereading that an offset shows isn't found a second time by its bytes" {
   samples = List.filled_by(20, n => Seen { own: busy, open: [in_ten(9 - n % 9)] })
   expect findings(samples) == [(1, 2000 - 10)]
