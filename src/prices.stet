@@ -11,7 +11,9 @@ pub const buffer_bytes = 64 << 10
 pub data Prices { read_ns: Count, write_ns: Count, mebibyte_ns: Count }
 
 pub fn Prices.reading_us(self, transfers: Transfers) -> Count {
-  (transfers.calls * @read_ns + transfers.bytes / 1024 * @mebibyte_ns / 1024) / 1000
+  copying_ns = (transfers.bytes / 1024).mul_div(@mebibyte_ns, 1024, :floor)
+    else panic("no job reads for centuries")
+  (transfers.calls * @read_ns + copying_ns) / 1000
 }
 
 const rounds = 9
