@@ -13,7 +13,7 @@
 2. An average is total bytes over total calls, however long or short the samples were.
 3. No step is said to save more than the kernel time that was measured for it.
 4. A file is never named for a step that didn't move its offset, and only if the move fits the calls.
-5. Reading a lot of data once isn't called rereading, and large transfers aren't called tiny.
+5. Data that's read once is never called rereading, and large transfers aren't called tiny.
 6. Watching a job doesn't change it: it runs wherever its program is, and keeps its input, its output
    and its exit code.
 
@@ -28,6 +28,8 @@
 - A file that changes while a step reads it is never said to be reread.
 - Rereading that no offset shows is reported without a file. That's only done if the process has no
   pipe, socket or device to read from, and it spent about 8 samples' time on the reads.
+- A sample with no reads ends a run of 8, unless it may be the middle of one long call, at up to
+  2 ms for each MiB.
 - A tiny call that also rereads is priced once, as a tiny call.
 - Unsampled work isn't listed if it would save less than a twentieth of the whole.
 - Watching ends when the job's first process does. What it leaves running is neither waited for nor

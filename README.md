@@ -55,6 +55,9 @@ no such program. Ctrl-C stops the job and still gives a report.
   pipeline's log, and either's transfers could account for the move, it counts for neither. A move by
   a process that's too brief to be sampled twice, or that's outside the job, can still be put down
   to a step that has the same file open and transfers as much.
+- **Rereading that names no file is reported only if the excess goes on through 8 samples in a
+  row.** Samples can't tell what a shorter burst read, so it never counts, however often it comes.
+  A steady run of files that no sample catches open can still look like rereading of one that is.
 - **Only the `read` and `write` families are counted,** and not `mmap`, `send`, `recv` or io_uring.
 - **Linux counts bytes by the process and not by the file.** So a process that races through one
   file while it also reads a pipe is said to reread more than it does. And reading many small files

@@ -80,14 +80,17 @@ fn part_in(stretch: Stretch, share: Share) -> Transfers {
   if share.is_racing() { part.shown.plus(part.nearby) } else { part.shown }
 }
 
-// Returns what a stretch read beyond all the data that it had to read from, leaving out the bytes
-// that another finding has `claimed`.
+// Returns what a stretch read beyond all the data that it had to read from, leaving out its bursts
+// and the bytes that another finding has `claimed`.
 fn beyond_supply(stretch: Stretch, claimed: Count, prices: Prices) -> Transfers? {
   length_us = (stretch.span.to - stretch.span.from).micros()
   if length_us <= 0 { return none }
   busy_us = min(prices.reading_us(stretch.transfers), length_us)
   chances = stretch.census.samples.mul_div(busy_us, length_us, :floor) else never
-  bytes = try excess(stretch.transfers.bytes - claimed, try stretch.census.supply(chances))
+  supply = try stretch.census.supply(chances)
+  sustained = stretch.pace.sustained()
+  if not sustained.stays_beyond(supply + claimed) { return none }
+  bytes = try excess(sustained.bytes - claimed, supply)
   calls = stretch.transfers.part(bytes, stretch.transfers.bytes).calls
   Transfers { calls: if is_tiny(stretch.transfers) { 0 } else { calls }, bytes }
 }

@@ -3,6 +3,7 @@ import ./census { Census }
 import ./counts { Transfers }
 import ./kernel { OpenFiles }
 import ./offsets { Move }
+import ./pace { Pace }
 import ./shares { Shares }
 
 const tiny_bytes = 1024
@@ -25,6 +26,7 @@ pub data Stretch {
   transfers: Transfers = Transfers {},
   shares: Shares = Shares.new(),
   census: Census = Census.new(),
+  pace: Pace = Pace.new(),
 }
 
 // A process's reads or its writes. It keeps only totals, and never a sample's own average.
@@ -63,6 +65,7 @@ pub fn Track.add(
   }
 
   edit stretch = @stretches[@stretches.size - 1]
+  stretch.pace.add(span.from - stretch.span.to, transfers)
   stretch.span.to = span.to
   stretch.transfers = stretch.transfers.plus(transfers)
   stretch.shares.add(transfers, moves)

@@ -38,6 +38,17 @@ for _ in range(2000):
 has 'far more than its open files hold'
 lacks "$here/manuscript"
 
+# Each call lasts several samples, so most samples show none.
+truncate -s 100M large
+"$PROGRAM" -i 2ms -o report python3 -c '
+import os
+os.closerange(3, 1024)
+book = os.open("large", os.O_RDONLY)
+whole = bytearray(100 << 20)
+for _ in range(150):
+    os.preadv(book, [whole], 0)' </dev/null >/dev/null 2>&1
+has 'far more than its open files hold'
+
 # As much is read from a pipe, with the manuscript open but idle.
 "$PROGRAM" -o report sh -c 'head -c 2000000000 /dev/zero | cat 5<manuscript >/dev/null'
 lacks 'Rereading'
