@@ -1,12 +1,10 @@
 # Notes
 
 ## Open questions about the spec
-- **What is a "step"?** The spec doesn't say. Here it's all the runs of one program, or of one
-  script if the program is an interpreter, since that's the thing that somebody would go and mend.
-- **How small is "tiny"?** Here, under 1 KiB a call on average. The buffer that would replace such
-  calls is taken to be 64 KiB.
-- **How is the job named?** The tool starts it, as `time` does. It doesn't attach to a job that's
-  already running.
+- **Should a script with no `#!` line run?** A shell would hand it to `sh`. Here it counts as a file
+  that can't be run, and gives 126. `fewbytes sh script` runs it.
+- **Should a job get variables whose names begin with `STET_`?** Stet's runtime keeps them from any
+  child, so here it doesn't.
 
 ## Rules that must always hold
 1. What a finished child did is never charged twice, though Linux adds it to its parent's counts.
@@ -18,6 +16,9 @@
    and its exit code.
 
 ## Other rules that a user would notice
+- A step is all the runs of one program, or of one script if the program is an interpreter.
+- Tiny is under 1 KiB a call on average. The buffer that would replace such calls is 64 KiB.
+- The tool starts the job, as `time` does. It doesn't attach to one that's already running.
 - A step has a tiny finding only with 1,000 such calls, and 100 for each of its processes.
 - A pause doesn't end a stretch. Within one sample, tiny and large transfers can't be told apart.
 - Files are named for tiny calls only if their offsets account for over a tenth of those calls, and

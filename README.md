@@ -34,7 +34,7 @@ Here's its report on a conversion with two wasteful steps:
 | Option | |
 |-|-|
 | `-i`, `--interval TIME` | The time between samples, 10ms by default. At that rate, watching a small job takes about a tenth of one core. |
-| `--scratch FOLDER` | Where to measure the price of a call, in place of $TMPDIR. Choose a folder on the job's own disk, such as the job's own. |
+| `--scratch FOLDER` | Where to measure the price of a call, in place of $TMPDIR. Choose a folder on the job's own disk. The job's own folder will do. |
 | `-o`, `--out FILE` | Where to write the report, in place of standard error. |
 
 It exits with the job's code, or 128 plus the signal that killed the job. Its own codes are 2 for a
@@ -54,7 +54,8 @@ no such program. Ctrl-C stops the job and still gives a report.
 - **Samples show that an offset moved, and not who moved it.** If two steps share one, as with a
   pipeline's log, and either's transfers could account for the move, it counts for neither. A move by
   a process that's too brief to be sampled twice, or that's outside the job, can still be put down
-  to a step that has the same file open and transfers as much.
+  to a step that has the same file open and transfers as much. Before Linux 5.14, a descriptor that
+  keeps changing files can also be read with the other file's offset.
 - **Rereading that names no file is reported only if the excess goes on through 8 samples in a
   row.** Samples can't tell what a shorter burst read, so it never counts, however often it comes.
   A steady run of files that no sample catches open can still look like rereading of one that is.
@@ -73,15 +74,18 @@ Proved:
   total, and the largest saving comes first.
 - A sample is evidence for a file only if one of its descriptors was last seen on that file at
   another offset, allows that direction, and hasn't gone far beyond the bytes that were transferred.
-- A named file is said to be reread only if it was seen to begin two passes, wasn't seen to change,
-  and had more bytes put down to it than it holds.
+  For writes, the file has to have changed too.
+- A named file is said to be reread only if two passes were counted for it, it wasn't seen to
+  change, and it had more bytes put down to it than it holds.
+- Watching starts only the command that it's given, and at most once.
 
 Only tested:
 - That a job's charges add up to exactly what it did. That depends on how the counters are read, and
   is tried on a model kernel that forks, execs, reaps and reuses pids in the middle of a sample, and
   on real processes.
-- Reading /proc, sorting charges into steps, counting passes, choosing which files to name from the
-  evidence, rereading that names no file, the prices, and the wording of the report.
-- That the job keeps its input, output and exit code.
+- Reading /proc, sorting charges into steps, keeping each run's sightings, setting aside other
+  steps' moves, counting passes, choosing which files to name from the evidence, rereading that names
+  no file and its 8 samples, the prices, and the wording of the report.
+- That the job runs wherever its program is, and keeps its input, output and exit code.
 
 The real processes were all run as root. What Linux hides from other users is only tried on the model.
