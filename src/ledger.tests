@@ -114,3 +114,50 @@ test "every call of a long, busy job is charged once" (seed: u32) {
 
   check_charged_once(script)
 }
+
+test "a child and its parent that both reuse a pid within one sample are charged once" {
+  check_charged_once([
+    :pause(2),
+    :pause(4),
+    :fork(0),
+    :fork(0),
+    :pause(5),
+    :pause(3),
+    :fork(0),
+    :exit(2),
+    :reap(0),
+    :exit(0),
+    :pause(4),
+    :reap(0),
+    :fork(0),
+    :pause(2),
+    :pause(2),
+    :exit(0),
+    :fork(1),
+    :pause(4),
+    :fork(0),
+    :fork(0),
+    :exit(0),
+    :exit(2),
+    :pause(5),
+    :reap(0),
+    :exit(2),
+    :work(5, 0),
+    :reap(0),
+    :pause(2),
+    :pause(1),
+    :pause(5),
+    :pause(1),
+    :fork(0),
+    :pause(5),
+    :fork(0),
+    :pause(5),
+    :pause(2),
+    :pause(3),
+    :exit(5),
+    :pause(4),
+    :pause(4),
+    :pause(4),
+    :reap(0),
+  ])
+}

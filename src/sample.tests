@@ -44,3 +44,12 @@ test "the offsets in a reading are its own program's, wherever in the sample an 
     expect reading.open.regular.all((_, it) => reading.command == ["{it.offset}"])
   }
 }
+
+test "a child comes after its parent, even if both take their pids in the middle of the sample" {
+  replacing: List<Event> = [:exit(2), :reap(0), :exit(1), :reap(0), :fork(0), :fork(1)]
+  var system = Model.new(List.filled(each(0..40), Event.pause(1)) + replacing)
+  system.apply([:fork(0), :fork(1)])
+  found = take_sample(edit system, [watcher]).map(reading => reading.id)
+  (parent, child) = (ProcessId { pid: 3, start_time: 4 }, ProcessId { pid: 4, start_time: 5 })
+  if found.find(child) is some(at) { expect found[..at].has(parent) }
+}
