@@ -23,20 +23,23 @@ pub data Reading {
 // and in its parent. The known processes are asked for by name, because a list of children can skip
 // one, which would then look finished.
 pub fn take_sample<K: Kernel>(edit system: K, known: [ProcessId]) -> List<Reading> {
-  var readings = List<Reading>(), pids = Set<Int>(), listed = Deque<Int>()
+  var readings = List<Reading>(), start_times = Map<Int, Int>(), listed = Deque<Int>()
   for id in known {
     reading = read_process(edit system, id, edit listed) else continue
-    pids.add(id.pid)
+    start_times[id.pid] = id.start_time
     readings.push(reading)
   }
 
   while listed.pop_front() is some(pid) {
-    if pids.has(pid) { continue }
+    if start_times.has(pid) { continue }
     status = system.status(pid) else continue
-    if not pids.has(status.parent) { continue }  // Another process has taken the pid.
+
+    // Another process may have taken the pid, or the parent's.
+    parent_start_time = start_times.get(status.parent) else continue
+    if system.status(status.parent)?.start_time != parent_start_time { continue }
     id = ProcessId { pid, start_time: status.start_time }
     reading = read_process(edit system, id, edit listed) else continue
-    pids.add(pid)
+    start_times[pid] = id.start_time
     readings.push(reading)
   }
 
