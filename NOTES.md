@@ -10,7 +10,7 @@
 1. What a finished child did is never charged twice, though Linux adds it to its parent's counts.
 2. An average is total bytes over total calls, however long or short the samples were.
 3. No step is said to save more than the kernel time that was measured for it.
-4. A file is never named for a step that didn't move its offset, and only if the move fits the calls.
+4. A file is never named for a step that didn't move its offset in a way that fits its calls.
 5. Data that's read once is never called rereading, and large transfers aren't called tiny.
 6. Watching a job doesn't change it: it runs wherever its program is, and keeps its input, its output
    and its exit code.

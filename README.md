@@ -54,7 +54,7 @@ no such program. Ctrl-C stops the job and still gives a report.
 - **Samples show that an offset moved, and not who moved it.** If two steps share one, as with a
   pipeline's log, and either's transfers could account for the move, it counts for neither. A move by
   a process that's too brief to be sampled twice, or that's outside the job, can still be put down
-  to a step that has the same file open and transfers as much. Before Linux 5.14, a descriptor that
+  to a step that shares the offset and whose calls fit it. Before Linux 5.14, a descriptor that
   keeps changing files can also be read with the other file's offset.
 - **Rereading that names no file is reported only if the excess goes on through 8 samples in a
   row.** Samples can't tell what a shorter burst read, so it never counts, however often it comes.
