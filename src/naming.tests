@@ -1,0 +1,42 @@
+// Jobs whose calls to each file are known, and the files that are named for their tiny calls.
+import ./counts { Count, Counts, Direction }
+import ./kernel { Descriptor }
+import ./prices { Prices }
+import ./savings { rank }
+import ./scenes { Seen, at, profile_of, reads, writes }
+
+const log = 1
+
+// Returns the inodes of the files that are named for tiny calls.
+fn named(samples: [List<Seen>]) -> List<Int> {
+  offenders = rank(profile_of(samples).steps(), Prices { read_ns: 1, write_ns: 1, mebibyte_ns: 1 })
+  offenders.flat_map(offender => offender.findings).flat_map(finding => match finding.waste {
+    :tiny(tiny) => tiny.files.map(file => file.id.inode)
+    :rereading(_) => []
+  })
+}
+
+fn calls(direction: Direction, number: Count, each_of: Count) -> Counts {
+  if direction == :reading { reads(number, each_of) } else { writes(number, each_of) }
+}
+
+// A descriptor that reads, or that has written its file up to this offset.
+fn reached(direction: Direction, offset: Count, file: Int = log) -> Descriptor {
+  match direction {
+    :reading => at(offset, file: file, size: 1 << 30)
+    :writing => at(offset, file: file, size: offset, access: :write_only, modified: offset)
+  }
+}
+
+const idle = at(0, file: 99)
+
+test "a progress log isn't named when the shell has it on several descriptors" {
+  samples = List.filled_by(80, n => {
+    progress = reached(:writing, 11 * (n / 4))
+    open = if n % 2 == 0 { [idle, idle, progress] } else { [progress, idle, progress] }
+    seen: List<Seen> = [Seen { own: writes(2500, 13), open: copy open }]
+    seen
+  })
+
+  expect named(samples).is_empty()
+}

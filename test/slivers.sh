@@ -1,0 +1,58 @@
+#!/bin/sh
+# Real jobs in which one file has only a sliver of a step's tiny calls.
+set -e
+trap '[ $? = 0 ] || cat report' EXIT
+here=$(pwd -P)
+
+has() { grep -q -- "$1" report || { echo "missing: $1"; return 1; }; }
+lacks() { if grep -q -- "$1" report; then echo "unwanted: $1"; return 1; fi; }
+
+# Runs a shell line, whose tiny writes have to be found and not put down to its log.
+spares_log() {
+  rm -f book.html night.log
+  "$PROGRAM" -o report sh -c "$1"
+  has 'Tiny writes'
+  lacks 'probably.*night.log'
+}
+
+seq 200000 >manuscript.txt
+for chapter in $(seq 30); do seq 4000 >chapter$chapter.txt; done
+
+cat >tag.sh <<'END'
+n=0
+while read -r line; do
+  echo "<p>$line</p>" >>book.html
+  n=$((n + 1))
+  if [ $((n % 10000)) = 0 ]; then echo "done $n"; fi
+done <manuscript.txt
+END
+cat >chapters.sh <<'END'
+for chapter in $(seq 30); do
+  echo "Converting chapter $chapter"
+  while read -r line; do echo "<p>$line</p>" >>book.html; done <chapter$chapter.txt
+done
+END
+
+# The shell has the log on several descriptors in turn. What the samples catch varies.
+for _ in 1 2 3; do
+  spares_log 'sh tag.sh >night.log 2>&1'
+  has "probably from $here/manuscript.txt\$"
+  [ "$(wc -l <night.log) $(wc -c <night.log) $(wc -l <book.html)" = '20 231 200000' ]
+
+  spares_log 'bash chapters.sh >>night.log 2>&1'
+  [ "$(wc -l <night.log) $(wc -l <book.html)" = '30 120000' ]
+done
+
+# A log that really gets the writes is named.
+cat >check.sh <<'END'
+n=0
+while read -r line; do
+  echo "line $line is fine"
+  n=$((n + 1))
+  if [ $((n % 10000)) = 0 ]; then echo "$n" >>milestones.txt; fi
+done <manuscript.txt
+END
+"$PROGRAM" -o report sh -c 'sh check.sh >night.log 2>&1'
+has "probably to $here/night.log\$"
+lacks milestones
+[ "$(wc -l <night.log)" = 200000 ]
