@@ -40,3 +40,25 @@ test "a progress log isn't named when the shell has it on several descriptors" {
 
   expect named(samples).is_empty()
 }
+
+type UpToATenth = Int where 0 <= it <= 100
+
+// One sample of 1,000 calls: how many were the log's, and which descriptors it was then on.
+data Turn { to_log: UpToATenth, is_on: [Bool; 3] }
+
+test "a file with a tenth of the calls at most isn't named, whichever descriptors it's on" (
+  direction: Direction,
+  turns: List<Turn>,
+  laps: u8,
+) {
+  var samples = List<List<Seen>>(), offset = 0
+  for _ in 0..=laps % 8 {
+    for turn in turns {
+      offset += 10 * turn.to_log
+      open = turn.is_on.map(is_on => if is_on { reached(direction, offset) } else { idle })
+      samples.push([Seen { own: calls(direction, 1000, 10), open }])
+    }
+  }
+
+  expect named(samples).is_empty()
+}
