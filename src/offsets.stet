@@ -8,15 +8,22 @@ pub data Shift { then: Descriptor, now: Descriptor, head_start: Transfers = Tran
 
 // `head_start` is the reads that may have brought a new descriptor to where it was first seen.
 // They're held back until it's seen to move.
-data Sighting { descriptor: Descriptor, head_start: Transfers }
+data Sighting { descriptor: Descriptor, sample: Size, head_start: Transfers }
 
 // Where one run's descriptors were last seen, by their numbers and files. Closed ones are kept,
 // since a loop that opens a file again and again is only now and then caught with it.
-pub type Sightings { last: Map<(Int, FileId), Sighting> = Map() }
+pub type Sightings {
+  last: Map<(Int, FileId), Sighting> = Map(),
+  last_shifted: Map<FileId, Size> = Map(),  // in which sample, on any descriptor
+  samples: Size = 0,
+}
 
 pub fn Sightings.new() -> Sightings { Sightings {} }
 
 // Returns a shift for each descriptor that was last seen on the same file at another offset.
+//
+// A shell keeps moving a file from one descriptor to another. So a sighting from before the file's
+// last shift is out of date: it would show the same bytes again, and look like another pass.
 pub fn Sightings.shifts(self, open: OpenFiles) -> List<Shift> {
   claim every shift in result {
     shift.then.offset != shift.now.offset and any number, now in open.regular {
@@ -27,8 +34,10 @@ pub fn Sightings.shifts(self, open: OpenFiles) -> List<Shift> {
   var shifts = List<Shift>()
   for number, now in open.regular {
     last = @last.get((number, now.file.id)) else continue
-    if last.descriptor.offset != now.offset {
-      shifts.push(Shift { then: last.descriptor, now, head_start: last.head_start })
+    shifted = @last_shifted.get(now.file.id)
+    if last.descriptor.offset != now.offset and last.sample >= (shifted else 0) {
+      head_start = if shifted is none { last.head_start } else { Transfers {} }
+      shifts.push(Shift { then: last.descriptor, now, head_start })
     }
   }
 
@@ -37,11 +46,13 @@ pub fn Sightings.shifts(self, open: OpenFiles) -> List<Shift> {
 
 // `reads` is what the process read in this sample.
 pub fn Sightings.add(edit self, open: OpenFiles, reads: Transfers) {
+  @samples += 1
+  for shift in @shifts(open) { @last_shifted[shift.now.file.id] = @samples }
   for number, now in open.regular {
-    first = Sighting { descriptor: now, head_start: head_start(now, reads) }
+    first = Sighting { descriptor: now, sample: @samples, head_start: head_start(now, reads) }
     edit last = @last.get_or_insert((number, now.file.id), first)
-    if last.descriptor.offset != now.offset { last.head_start = Transfers {} }
     last.descriptor = now
+    last.sample = @samples
   }
 }
 

@@ -44,6 +44,14 @@ test "a descriptor is compared with its last sighting, whatever its number held 
   expect sightings.shifts(opened([at(100)])).is_empty()
 }
 
+test "a move that one descriptor has shown isn't shown again by another" {
+  var sightings = Sightings.new()
+  sightings.add(opened([at(100), at(100)]), Transfers {})
+  sightings.add(opened([at(200)]), Transfers {})
+  expect sightings.shifts(opened([at(200), at(200)])).is_empty()
+  expect sightings.shifts(opened([at(300), at(300)])) == [Shift { then: at(200), now: at(300) }]
+}
+
 test "the reads up to a first sighting count once it's seen to move, if they fit" {
   var sightings = Sightings.new()
   reads = Transfers { calls: 50, bytes: 500 }
