@@ -62,3 +62,11 @@ test "a file with a tenth of the calls at most isn't named, whichever descriptor
 
   expect named(samples).is_empty()
 }
+
+test "a log isn't named when a step's processes share it" {
+  samples = List.filled_by(20, n => List.filled_by(8, worker => {
+    Seen { pid: 2 + worker, own: writes(1000, 10), open: [reached(:writing, 80 * (n / 5))] }
+  }))
+
+  expect named(samples).is_empty()
+}

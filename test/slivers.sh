@@ -43,6 +43,18 @@ for _ in 1 2 3; do
   [ "$(wc -l <night.log) $(wc -l <book.html)" = '30 120000' ]
 done
 
+# Several processes of one step all see the log move.
+cat >workers.sh <<'END'
+for worker in 1 2 3 4 5 6 7 8; do
+  for line in $(seq 60000); do
+    echo "<p>$line</p>" >&3
+    if [ $worker = 1 ] && [ $((line % 15000)) = 0 ]; then echo "done $line"; fi
+  done &
+done 3>/dev/null
+wait
+END
+spares_log 'sh workers.sh >night.log 2>&1'
+
 # A log that really gets the writes is named.
 cat >check.sh <<'END'
 n=0
