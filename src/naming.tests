@@ -70,3 +70,28 @@ test "a log isn't named when a step's processes share it" {
 
   expect named(samples).is_empty()
 }
+
+type Workers = Int where 1 <= it <= 50
+
+// In each sample, each process makes 1,000 calls, and the step as a whole makes these to the log.
+test "a file with a tenth of the calls at most isn't named, however many processes have it" (
+  direction: Direction,
+  workers: Workers,
+  to_log: List<UpToATenth>,
+) {
+  is_shared = each(true, false)
+  var samples = List<List<Seen>>(), offset = 0
+  for number in to_log {
+    offset += 10 * number * if is_shared { min(workers, 5) } else { 1 }
+    open: List<Descriptor> = [reached(direction, offset)]
+    own = calls(direction, 1000, 10)
+    samples.push(List.filled_by(workers, worker => Seen { pid: 2 + worker, own, open }))
+  }
+
+  // Without a shared offset, they take turns, and each begins the file again.
+  if not is_shared {
+    samples = samples.flat_map(seen => seen).sorted_by(one => one.pid).map(one => [one])
+  }
+
+  expect named(samples).is_empty()
+}
