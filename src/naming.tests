@@ -95,3 +95,39 @@ test "a file with a tenth of the calls at most isn't named, however many process
 
   expect named(samples).is_empty()
 }
+
+// The calls go round and round a file of 1,000 bytes, which is caught anywhere in a pass.
+fn racing(direction: Direction, sample: Size) -> Descriptor {
+  offset = 1 + sample * 618 % 1000
+  match direction {
+    :reading => at(offset, file: 2, size: 1000)
+    :writing => at(offset, file: 2, size: 1000, access: :write_only, modified: sample)
+  }
+}
+
+test "a small file that's gone through many times in each sample is named, and its log isn't" (
+  direction: Direction,
+  workers: Workers,
+) {
+  samples = List.filled_by(20, n => List.filled_by(workers, worker => {
+    open: List<Descriptor> = [reached(direction, 20 * n), racing(direction, n + worker)]
+    Seen { pid: 2 + worker, own: calls(direction, 50_000, 1), open }
+  }))
+
+  expect named(samples) == [2]
+}
+
+test "a file that a step's processes each work through, side by side, is named" (
+  direction: Direction,
+  workers: Workers,
+) {
+  samples = List.filled_by(5, n => List.filled_by(workers, worker => {
+    Seen {
+      pid: 2 + worker,
+      own: calls(direction, 1000, 10),
+      open: [reached(direction, 10_000 * n)],
+    }
+  }))
+
+  expect named(samples) == [1]
+}

@@ -65,20 +65,44 @@ fn head_start(first: Descriptor, reads: Transfers) -> Transfers {
 }
 
 // What one process was seen to do in a sample.
-pub data Activity { program: Text, counts: Counts, shifts: List<Shift> }
+pub data Activity { pid: Int, program: Text, counts: Counts, shifts: List<Shift> }
 
-// Processes that inherit a descriptor share its offset, and all see it move. So this leaves out a
-// shift that other steps saw too, if their transfers could account for it.
+// Processes that inherit a descriptor share its offset, and all see it move. So this leaves out the
+// shifts that count for another process.
 pub fn Activity.own_shifts(self, everyone: [Activity]) -> List<Shift> {
   @shifts.filter(shift => not Direction.all.any(direction => {
-    by_others = everyone.sum(other => {
-      is_sharing = other.program != @program and other.shifts.any(it => shift.is_like(it))
-      if is_sharing { other.counts.transfers(direction).bytes } else { 0 }
-    })
-
-    by_others > 0 and shift.can_carry(direction) and fits(shift.length(), by_others)
+    shift.can_carry(direction)
+      and (@is_another_steps(shift, direction, everyone) or @is_a_peers(shift, direction, everyone))
   }))
 }
+
+// Other steps saw it too, and their transfers could account for it.
+fn Activity.is_another_steps(
+  self,
+  shift: Shift,
+  direction: Direction,
+  everyone: [Activity],
+) -> Bool {
+  by_others = everyone.sum(other => {
+    if other.program != @program and other.saw(shift) { other.bytes(direction) } else { 0 }
+  })
+
+  by_others > 0 and fits(shift.length(), by_others)
+}
+
+// Within a step, an offset that creeps along counts once, for the busiest process that saw it. Ones
+// that keep up with the bytes or jump back may be separate passes, which only happen to be alike.
+fn Activity.is_a_peers(self, shift: Shift, direction: Direction, everyone: [Activity]) -> Bool {
+  is_creeping = 0 < shift.now.offset - shift.then.offset <= @bytes(direction) / 2
+  is_creeping and everyone.any(other => {
+    is_busier = (other.bytes(direction), other.pid) > (@bytes(direction), @pid)
+    is_busier and other.program == @program and other.saw(shift)
+  })
+}
+
+fn Activity.bytes(self, direction: Direction) -> Count { @counts.transfers(direction).bytes }
+
+fn Activity.saw(self, shift: Shift) -> Bool { @shifts.any(it => shift.is_like(it)) }
 
 fn Shift.length(self) -> Count { (@now.offset - @then.offset).abs() }
 

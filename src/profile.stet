@@ -49,7 +49,8 @@ pub fn Profile.add(edit self, sample: Sample) {
   for (reading, charge) in sample.processes {
     process = @follow(reading)
     shifts = process.sightings.shifts(reading.open)
-    activities.push(Activity { program: process.program, counts: charge.own, shifts })
+    pid = reading.id.pid
+    activities.push(Activity { pid, program: process.program, counts: charge.own, shifts })
     processes.push(process)
   }
 

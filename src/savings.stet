@@ -4,8 +4,8 @@ import ./kernel { File }
 import ./prices { Prices, buffer_bytes }
 import ./profile { Step, StepName }
 import ./rereading { Rereading, rereadings }
-import ./shares { Shares }
 import ./stretches { Stretch, is_tiny }
+import ./suspects { Suspects }
 
 // Any program makes some tiny calls as it starts, and no buffer of its own would spare it those.
 const least_tiny_calls = 1000
@@ -73,14 +73,15 @@ fn wastes(step: Step, prices: Prices) -> List<Waste> {
   var found = List<Waste>()
   for direction in Direction.all {
     stretches = step.stretches(direction).filter(stretch => is_tiny(stretch.transfers))
-    var transfers = Transfers {}, shares = Shares.new()
+    var transfers = Transfers {}, suspects = Suspects.new()
     for stretch in stretches {
       transfers = transfers.plus(stretch.transfers)
-      shares.merge(stretch.shares)
+      suspects.merge(stretch.suspects)
     }
 
     if transfers.calls >= max(least_tiny_calls, least_tiny_calls_per_run * step.runs.size) {
-      found.push(:tiny(Tiny { direction, transfers, stretches, files: shares.involved(transfers) }))
+      files = suspects.involved(transfers)
+      found.push(:tiny(Tiny { direction, transfers, stretches, files }))
     }
   }
 

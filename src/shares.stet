@@ -91,12 +91,3 @@ pub fn Share.is_racing(self) -> Bool { @passes() >= 3 and @passes() >= @moves / 
 pub fn Share.likely(self) -> Transfers {
   if @is_racing() { @shown.plus(@nearby) } else { @shown }
 }
-
-// Returns the files that many of these calls probably went to, the busiest first. A log that creeps
-// along beside a busy pipe or a busy file isn't one of them.
-pub fn Shares.involved(self, transfers: Transfers) -> List<File> {
-  shares = @by_file.values().sorted_by(share => -share.likely().calls)
-  busiest = shares.first()?.likely().calls else return []
-  if shares.sum(share => share.likely().calls) <= transfers.calls / 10 { return [] }
-  shares.filter(share => share.likely().calls > busiest / 10).map(share => share.file)
-}

@@ -5,6 +5,7 @@ import ./kernel { OpenFiles }
 import ./offsets { Move }
 import ./pace { Pace }
 import ./shares { Shares }
+import ./suspects { Suspects }
 
 const tiny_bytes = 1024
 
@@ -25,6 +26,7 @@ pub data Stretch {
   span: Span,
   transfers: Transfers = Transfers {},
   shares: Shares = Shares.new(),
+  suspects: Suspects = Suspects.new(),  // only in a tiny stretch
   census: Census = Census.new(),
   pace: Pace = Pace.new(),
 }
@@ -69,5 +71,6 @@ pub fn Track.add(
   stretch.span.to = span.to
   stretch.transfers = stretch.transfers.plus(transfers)
   stretch.shares.add(transfers, moves)
+  if is_tiny(transfers) { stretch.suspects.add(transfers, moves) }
   stretch.census.add(open)
 }

@@ -1,0 +1,80 @@
+// Works out which files a step's tiny calls went to.
+//
+// Linux counts calls by the process, and an offset only shows bytes. So a file's part of a sample's
+// calls is taken to be its part of the bytes.
+import ./counts { Count, Transfers }
+import ./kernel { File, FileId }
+import ./offsets { Move }
+
+// What the samples have shown of one file.
+data Evidence {
+  shown_calls: Count = 0,   // those that its offset accounted for
+  nearby_calls: Count = 0,  // those that no offset accounted for, in the samples in which it moved
+  moves: Size = 0,
+  rewinds: Size = 0,  // the moves that went back
+}
+
+fn Evidence.plus(self, other: Evidence) -> Evidence {
+  Evidence {
+    shown_calls: @shown_calls + other.shown_calls,
+    nearby_calls: @nearby_calls + other.nearby_calls,
+    moves: @moves + other.moves,
+    rewinds: @rewinds + other.rewinds,
+  }
+}
+
+// A small file can be gone through many times between two samples. Its offset then shows few of its
+// calls, and goes back about every second time.
+fn Evidence.calls(self) -> Count {
+  is_racing = @rewinds >= max(2, @moves / 4)
+  @shown_calls + if is_racing { @nearby_calls } else { 0 }
+}
+
+data Suspect { file: File, evidence: Evidence = Evidence {} }
+
+pub type Suspects { by_file: Map<FileId, Suspect> = Map() }
+
+pub fn Suspects.new() -> Suspects { Suspects {} }
+
+// Adds one sample.
+pub fn Suspects.add(edit self, transfers: Transfers, moves: [Move]) {
+  unexplained = transfers.bytes - moves.sum(move => move.bytes)
+  for move in moves {
+    (then, now) = (move.shift.then, move.shift.now)
+    calls = transfers.part(move.bytes, transfers.bytes).calls
+    @absorb(now.file, Evidence {
+      // Where a descriptor was first seen may be where another process left it.
+      shown_calls: calls + min(move.shift.head_start.calls, calls),
+      nearby_calls: transfers.part(unexplained, transfers.bytes).calls / moves.size,
+      moves: 1,
+      rewinds: if now.offset < then.offset { 1 } else { 0 },
+    })
+  }
+}
+
+pub fn Suspects.merge(edit self, other: Suspects) {
+  for _, suspect in other.by_file { @absorb(suspect.file, suspect.evidence) }
+}
+
+fn Suspects.absorb(edit self, file: File, evidence: Evidence) {
+  edit suspect = @by_file.get_or_insert(file.id, Suspect { file })
+  suspect.evidence = suspect.evidence.plus(evidence)
+
+  // An inode is used again once its file is deleted, so the latest name is the best one.
+  if file.path is not none { suspect.file.path = file.path }
+}
+
+data Estimate { file: File, calls: Count }
+
+// Returns the files that many of these calls probably went to, the busiest first.
+pub fn Suspects.involved(self, transfers: Transfers) -> List<File> {
+  estimates = @by_file.map((_, it) => Estimate { file: it.file, calls: it.evidence.calls() })
+  worth_naming(estimates, transfers.calls).sorted_by(it => -it.calls).map(it => it.file)
+}
+
+// A log that creeps along beside a busy pipe or a busy file isn't worth naming.
+fn worth_naming(estimates: [Estimate], all_calls: Count) -> List<Estimate> {
+  busiest = estimates.map(it => it.calls).max() else return []
+  if estimates.sum(it => it.calls) <= all_calls / 10 { return [] }
+  estimates.filter(it => it.calls > busiest / 10)
+}
