@@ -55,6 +55,18 @@ wait
 END
 spares_log 'sh workers.sh >night.log 2>&1'
 
+# Each part opens the log again, and writes to it between the book's lines.
+cat >parts.sh <<'END'
+tag() {
+  line=0
+  while [ $((line += 1)) -le "$1" ]; do echo "<p>$line</p>" >>book.html; done
+}
+END
+
+# Its offset leaps from 0 over all that's there already.
+spares_log '. ./parts.sh; seq 3000 >night.log
+  for part in $(seq 150); do { tag 500; echo halfway; tag 500; } >>night.log; done'
+
 # A log that really gets the writes is named.
 cat >check.sh <<'END'
 n=0
