@@ -27,7 +27,12 @@ pub data File { id: FileId, path: Text?, version: Version }
 
 pub type Access = read_only | write_only | read_write
 
-pub data Descriptor { file: File, access: Access, offset: Count }
+pub data Descriptor {
+  file: File,
+  access: Access,
+  offset: Count,
+  is_appending: Bool = false,  // Each write first takes the offset to the end of the file.
+}
 
 pub data OpenFiles {
   regular: Map<Int, Descriptor> = Map(),  // by each descriptor's number

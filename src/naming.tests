@@ -131,3 +131,32 @@ test "a file that a step's processes each work through, side by side, is named" 
 
   expect named(samples) == [1]
 }
+
+// A descriptor that `>>` has opened on a file of this size. It's at 0 until it has written.
+fn appending(size: Count, has_written: Bool, file: Int = log) -> Descriptor {
+  offset = if has_written { size } else { 0 }
+  Descriptor { ..reached(:writing, size, file), offset, is_appending: true }
+}
+
+test "a file that's appended to isn't named for more than it gained, however often it's opened" (
+  first_size: u16,
+  turns: List<(UpToATenth, Bool)>,
+) {
+  var samples = List<List<Seen>>(), size = Int(first_size)
+  for (to_log, has_written) in turns {
+    size += 10 * to_log
+    samples.push([Seen { own: writes(1000, 10), open: [appending(size, has_written)] }])
+  }
+
+  expect named(samples).is_empty()
+}
+
+test "a file that's kept open for appending, and gets the writes, is named" (first_size: u32) {
+  samples = List.filled_by(3, n => {
+    open: List<Descriptor> = [appending(Int(first_size) + 10_000 * n, has_written: n > 0)]
+    seen: List<Seen> = [Seen { own: writes(1000, 10), open }]
+    seen
+  })
+
+  expect named(samples) == [1]
+}

@@ -5,8 +5,9 @@ import ./kernel { Access, Counters, Descriptor, File, FileId, Kernel, OpenFiles,
 
 pub data Procfs {}
 
-const ms_per_tick = 10  // Linux fixes USER_HZ at 100, whatever its own timer's rate.
-const exiting_flag = 4  // PF_EXITING
+const ms_per_tick = 10      // Linux fixes USER_HZ at 100, whatever its own timer's rate.
+const exiting_flag = 4      // PF_EXITING
+const append_flag = 0o2000  // O_APPEND
 
 pub Procfs is Kernel {
   fn status(edit self, pid: Int) -> Status? {
@@ -97,7 +98,7 @@ fn read_descriptor(pid: Int, number: Int) -> Opened {
   link = name.any_links()
   before = io.stat(link) else return :other
   info = io.read("/proc/{pid}/fdinfo/{number}")
-  (access, offset) = parse_position(info) else return :other
+  (access, offset, is_appending) = parse_position(info) else return :other
   if before.kind != :file {
     if access == :write_only or before.kind == :folder { return :other }
     is_silent = before.kind == :char_device and is_silent_device(io.real_path(link))
@@ -114,7 +115,7 @@ fn read_descriptor(pid: Int, number: Int) -> Opened {
     version: Version { size: Count.of(stat.size) else return :other, modified: stat.modified },
   }
 
-  :regular(Descriptor { file, access, offset })
+  :regular(Descriptor { file, access, offset, is_appending })
 }
 
 fn from_root(path: Str) -> Path? {
@@ -132,7 +133,8 @@ fn is_silent_device(path: Str) -> Bool {
   path == "/dev/null" or path.starts_with("/dev/tty") or path.starts_with("/dev/pts/")
 }
 
-fn parse_position(text: [u8]) -> (Access, Count)? {
+// Also returns whether the descriptor appends.
+fn parse_position(text: [u8]) -> (Access, Count, Bool)? {
   flags = try (try field(text, "flags")).parse_digits(8)
   access: Access = match flags & 3 {  // O_ACCMODE
     0 => :read_only
@@ -141,7 +143,7 @@ fn parse_position(text: [u8]) -> (Access, Count)? {
     else => return none
   }
 
-  (access, try parse_count(try field(text, "pos")))
+  (access, try parse_count(try field(text, "pos")), (flags & append_flag) != 0)
 }
 
 fn parse_count(digits: [u8]) -> Count? { Count.of(try digits.to_int()) }

@@ -31,8 +31,8 @@ test "reads the calls and their bytes, and not the disk's traffic" {
 expect parse_status("2325 (sh) S 2322") is none
 expect parse_counters("rchar: 1\nwchar: 2\nsyscr: 3\n") is none
 expect parse_counters("rchar: -1\nwchar: 2\nsyscr: 3\nsyscw: 4\n") is none
-expect parse_position("pos:\t12\nflags:\t0100000\nmnt_id:\t32\n") == (:read_only, 12)
-expect parse_position("pos:\t0\nflags:\t02102001\n") == (:write_only, 0)
+expect parse_position("pos:\t12\nflags:\t0100000\nmnt_id:\t32\n") == (:read_only, 12, false)
+expect parse_position("pos:\t0\nflags:\t02102001\n") == (:write_only, 0, true)
 expect parse_position("pos:\t-4096\nflags:\t02\n") is none
 expect is_about_another("pos:\t12\nino:\t7\n", 8)
 expect not is_about_another("pos:\t12\nino:\t7\n", 7)
