@@ -25,6 +25,10 @@ pub data Version { size: Count, modified: FileTime }
 // A regular file. It has no path once it has been deleted.
 pub data File { id: FileId, path: Text?, version: Version }
 
+pub fn File.growth_since(self, earlier: File) -> Count {
+  max(@version.size - earlier.version.size, 0)
+}
+
 pub type Access = read_only | write_only | read_write
 
 pub data Descriptor {

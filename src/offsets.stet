@@ -138,7 +138,13 @@ pub fn moves(shifts: [Shift], direction: Direction, bytes: Count) -> List<Move> 
     // Standard output and standard error often share one offset.
     if found.any(move => move.shift.now.file.id == shift.now.file.id) { continue }
     distance = shift.travel(direction, bytes) else continue
-    explained = min(distance, unexplained)
+    var explained = min(distance, unexplained)
+
+    // An appending offset leaps over what the file held already.
+    if direction == :writing and shift.now.is_appending {
+      explained = min(explained, shift.now.file.growth_since(shift.then.file))
+    }
+
     unexplained -= explained
     found.push(Move { shift, bytes: explained })
   }

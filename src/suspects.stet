@@ -11,7 +11,7 @@ data Evidence {
   shown_calls: Count = 0,   // those that its offset accounted for
   nearby_calls: Count = 0,  // those that no offset accounted for, in the samples in which it moved
   moves: Size = 0,
-  rewinds: Size = 0,  // the moves that went back
+  rewinds: Size = 0,  // the moves that went back, other than to append
 }
 
 fn Evidence.plus(self, other: Evidence) -> Evidence {
@@ -47,7 +47,7 @@ pub fn Suspects.add(edit self, transfers: Transfers, moves: [Move]) {
       shown_calls: calls + min(move.shift.head_start.calls, calls),
       nearby_calls: transfers.part(unexplained, transfers.bytes).calls / moves.size,
       moves: 1,
-      rewinds: if now.offset < then.offset { 1 } else { 0 },
+      rewinds: if now.offset < then.offset and not now.is_appending { 1 } else { 0 },
     })
   }
 }
