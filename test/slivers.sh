@@ -67,6 +67,41 @@ END
 spares_log '. ./parts.sh; seq 3000 >night.log
   for part in $(seq 150); do { tag 500; echo halfway; tag 500; } >>night.log; done'
 
+# It's begun again each time, so its offset really does go back.
+spares_log '. ./parts.sh
+  for part in $(seq 15); do { echo begun; tag 9000; echo halfway; tag 9000; } >night.log; done'
+
+# It has a large part of the bytes, in a few calls: now and then, and through a buffer.
+cat >bursts.pl <<'END'
+open BOOK, ">book.html" or die;
+for (1 .. 2000000) { syswrite BOOK, "x"; syswrite STDOUT, "y" x 900001 unless $_ % 125000 }
+END
+spares_log 'perl bursts.pl >night.log'
+has "probably to $here/book.html\$"
+
+cat >buffered.pl <<'END'
+open BOOK, ">book.html" or die;
+for (1 .. 2000000) { syswrite BOOK, "x"; print "line $_ is fine\n" }
+END
+spares_log 'perl buffered.pl >night.log'
+has "probably to $here/book.html\$"
+
+# The same for reads.
+cat >compare.pl <<'END'
+open LOG, "night.log" or die; open TEXT, "manuscript.txt" or die;
+sysread TEXT, $byte, 1 while <LOG> and $. < 1000000;
+END
+"$PROGRAM" -o report perl compare.pl
+has "probably from $here/manuscript.txt\$"
+lacks 'probably.*night.log'
+
+# A small file that's gone through many times in each sample is still named.
+"$PROGRAM" -o report perl -e 'open BOOK, "+>book.html" or die;
+  for (1 .. 2000) { sysseek BOOK, 0, 0; syswrite BOOK, "x" for 1 .. 500 }
+  for (1 .. 2000) { sysseek BOOK, 0, 0; 1 while sysread BOOK, $byte, 1 }'
+grep -A2 'Tiny writes' report | grep -q "probably to $here/book.html\$"
+grep -A2 'Tiny reads' report | grep -q "probably from $here/book.html\$"
+
 # A log that really gets the writes is named.
 cat >check.sh <<'END'
 n=0
