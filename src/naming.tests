@@ -160,3 +160,75 @@ test "a file that's kept open for appending, and gets the writes, is named" (fir
 
   expect named(samples) == [1]
 }
+
+type Rest = Int where 2 <= it <= 30
+
+// After this many samples, one call takes the offset anywhere, and may have moved all the bytes.
+data Touch { rest: Rest, offset: u16, is_seek: Bool }
+
+test "a file that gets a call now and then isn't named, wherever that takes its offset" (
+  direction: Direction,
+  first_offset: u16,
+  touches: List<Touch>,
+) {
+  own = calls(direction, 1000, 10)
+  var last = reached(direction, first_offset)
+  var samples: List<List<Seen>> = [[Seen { own, open: [last] }]]
+  for touch in touches {
+    for _ in 0..touch.rest { samples.push([Seen { own, open: [last] }]) }
+    bytes = if touch.is_seek { 1 } else { (touch.offset - last.offset).abs() }
+    last = reached(direction, touch.offset)
+    samples.push([Seen { own: own.plus(calls(direction, 1, bytes)), open: [last] }])
+  }
+
+  expect named(samples).is_empty()
+}
+
+test "a buffered file isn't named for the tiny calls beside it, and their own file is" (
+  direction: Direction,
+  blocks: [u8; 10],
+) {
+  each_of = each(1, 13, 81)
+  var samples: List<List<Seen>> = [
+    [Seen { open: [reached(direction, 0), reached(direction, 0, 2)] }],
+  ]
+  var in_log = 0, in_book = 0
+  for number in blocks {
+    in_log += 4096 * Int(number)
+    in_book += 5000 * each_of
+    own = calls(direction, 5000, each_of).plus(calls(direction, number, 4096))
+    samples.push([Seen { own, open: [reached(direction, in_log), reached(direction, in_book, 2)] }])
+  }
+
+  expect named(samples) == [2]
+}
+
+test "tiny calls that happen to come in whole blocks still get their file named" {
+  (direction, each_of) = (each(Direction.all), each(1, 16, 512))
+  samples = List.filled_by(10, n => {
+    own = calls(direction, 4096, each_of).plus(calls(direction, 1, 40))
+    open: List<Descriptor> = [reached(direction, 40 * n), reached(direction, 4096 * each_of * n, 2)]
+    seen: List<Seen> = [Seen { own, open }]
+    seen
+  })
+
+  expect named(samples) == [2]
+}
+
+// Each turn is a sample's hundreds of calls to the file, and to a pipe.
+test "a file that's kept open and has most of the calls is named, however they take turns" (
+  direction: Direction,
+  drawn: List<(u8, u8)>,
+) {
+  in_pipe = drawn.sum(turn => Int(turn.1))
+  turns = drawn.map(turn => (Int(turn.0), Int(turn.1)))
+    + List.filled(max(in_pipe - drawn.sum(turn => Int(turn.0)), 0) + 10, (1, 0))
+  var samples: List<List<Seen>> = [[Seen { open: [reached(direction, 0)] }]], offset = 0
+  for (to_file, to_pipe) in turns {
+    offset += 1300 * to_file
+    own = calls(direction, 100 * (to_file + to_pipe), 13)
+    samples.push([Seen { own, open: [reached(direction, offset)] }])
+  }
+
+  expect named(samples) == [log]
+}
