@@ -128,7 +128,7 @@ fn Run.add(
 ) {
   @counts = @counts.plus(counts)
   @reads.add(span, counts.transfers(:reading), moves(shifts, :reading, counts.read_bytes), open)
-  @writes.add(span, counts.transfers(:writing), moves(shifts, :writing, counts.write_bytes))
+  @writes.add(span, counts.transfers(:writing), moves(shifts, :writing, counts.write_bytes), open)
 }
 
 const interpreters: List<Text> = [

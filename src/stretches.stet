@@ -71,6 +71,6 @@ pub fn Track.add(
   stretch.span.to = span.to
   stretch.transfers = stretch.transfers.plus(transfers)
   stretch.shares.add(transfers, moves)
-  if is_tiny(transfers) { stretch.suspects.add(transfers, moves) }
+  if is_tiny(transfers) { stretch.suspects.add(transfers, moves, open) }
   stretch.census.add(open)
 }

@@ -1,15 +1,16 @@
 // Works out which files a step's tiny calls went to.
 //
 // Linux counts calls by the process, and an offset only shows bytes. So a file's part of a sample's
-// calls is taken to be its part of the bytes.
+// calls is taken to be its part of the bytes, unless there's a sign that it had far fewer.
 import ./counts { Count, Transfers }
-import ./kernel { File, FileId }
+import ./kernel { Descriptor, File, FileId, OpenFiles }
 import ./offsets { Move }
 
 // What the samples have shown of one file.
 data Evidence {
-  shown_calls: Count = 0,   // those that its offset accounted for
-  nearby_calls: Count = 0,  // those that no offset accounted for, in the samples in which it moved
+  shown_calls: Count = 0,    // those that its offset accounted for
+  nearby_calls: Count = 0,   // those that no offset accounted for, in the samples in which it moved
+  calls_at_rest: Count = 0,  // those of each sample in which it last stood still before a move
   moves: Size = 0,
   rewinds: Size = 0,  // the moves that went back, other than to append
 }
@@ -18,6 +19,7 @@ fn Evidence.plus(self, other: Evidence) -> Evidence {
   Evidence {
     shown_calls: @shown_calls + other.shown_calls,
     nearby_calls: @nearby_calls + other.nearby_calls,
+    calls_at_rest: @calls_at_rest + other.calls_at_rest,
     moves: @moves + other.moves,
     rewinds: @rewinds + other.rewinds,
   }
@@ -25,31 +27,57 @@ fn Evidence.plus(self, other: Evidence) -> Evidence {
 
 // A small file can be gone through many times between two samples. Its offset then shows few of its
 // calls, and goes back about every second time.
+//
+// One call can move an offset as far as thousands do. So if the calls went on while a file stood
+// still, its next move hardly counts. Taking off only four fifths leaves a file that had over half
+// of the calls with over a tenth.
 fn Evidence.calls(self) -> Count {
   is_racing = @rewinds >= max(2, @moves / 4)
-  @shown_calls + if is_racing { @nearby_calls } else { 0 }
+  calls = @shown_calls + if is_racing { @nearby_calls } else { 0 }
+  max(calls - @calls_at_rest * 4 / 5, 0)
 }
 
 data Suspect { file: File, evidence: Evidence = Evidence {} }
 
-pub type Suspects { by_file: Map<FileId, Suspect> = Map() }
+pub type Suspects {
+  by_file: Map<FileId, Suspect> = Map(),
+  last_seen: Map<FileId, Descriptor> = Map(),
+  resting: Map<FileId, Count> = Map(),  // the calls while it last stood still, until it moves
+}
 
 pub fn Suspects.new() -> Suspects { Suspects {} }
 
 // Adds one sample.
-pub fn Suspects.add(edit self, transfers: Transfers, moves: [Move]) {
+pub fn Suspects.add(edit self, transfers: Transfers, moves: [Move], open: OpenFiles) {
   unexplained = transfers.bytes - moves.sum(move => move.bytes)
   for move in moves {
     (then, now) = (move.shift.then, move.shift.now)
     calls = transfers.part(move.bytes, transfers.bytes).calls
+    calls_at_rest = @resting.swap_remove(now.file.id) else 0
+
+    // Where a descriptor was first seen may be where another process left it.
+    head_start = if calls_at_rest == 0 { min(move.shift.head_start.calls, calls) } else { 0 }
     @absorb(now.file, Evidence {
-      // Where a descriptor was first seen may be where another process left it.
-      shown_calls: calls + min(move.shift.head_start.calls, calls),
+      shown_calls: calls + head_start,
       nearby_calls: transfers.part(unexplained, transfers.bytes).calls / moves.size,
+      calls_at_rest,
       moves: 1,
       rewinds: if now.offset < then.offset and not now.is_appending { 1 } else { 0 },
     })
   }
+
+  @note_rests(transfers.calls, moves, open)
+}
+
+fn Suspects.note_rests(edit self, calls: Count, moves: [Move], open: OpenFiles) {
+  for _, now in open.regular {
+    id = now.file.id
+    if @last_seen.get(id) == now and not moves.any(move => move.shift.now.file.id == id) {
+      @resting[id] = calls
+    }
+  }
+
+  for _, now in open.regular { @last_seen[now.file.id] = now }
 }
 
 pub fn Suspects.merge(edit self, other: Suspects) {
