@@ -106,6 +106,10 @@ fn Activity.saw(self, shift: Shift) -> Bool { @shifts.any(it => shift.is_like(it
 
 fn Shift.length(self) -> Count { (@now.offset - @then.offset).abs() }
 
+const block_bytes = 4096  // Most libraries' buffers are a multiple of this.
+
+pub fn Shift.is_in_blocks(self) -> Bool { @length() % block_bytes == 0 }
+
 // Two processes are sampled a moment apart, so they don't see quite the same offsets.
 fn Shift.is_like(self, other: Shift) -> Bool {
   other.now.file.id == @now.file.id

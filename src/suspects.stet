@@ -42,17 +42,38 @@ data Suspect { file: File, evidence: Evidence = Evidence {} }
 pub type Suspects {
   by_file: Map<FileId, Suspect> = Map(),
   last_seen: Map<FileId, Descriptor> = Map(),
-  resting: Map<FileId, Count> = Map(),  // the calls while it last stood still, until it moves
+  resting: Map<FileId, Count> = Map(),      // the calls while it last stood still, until it moves
+  beside_blocks: Transfers = Transfers {},  // the rest of each sample that moved whole blocks
 }
 
 pub fn Suspects.new() -> Suspects { Suspects {} }
 
 // Adds one sample.
 pub fn Suspects.add(edit self, transfers: Transfers, moves: [Move], open: OpenFiles) {
+  (unbuffered, their_moves) = @without_buffers(transfers, moves)
+  if unbuffered.bytes > 0 { @share_out(unbuffered, their_moves) }
+  @note_rests(transfers.calls, moves, open)
+}
+
+// Moves of whole blocks are taken to be a buffer's few calls, if there are enough other bytes for
+// half of the calls to have moved one. Offsets are read a little late, so that's judged on totals.
+fn Suspects.without_buffers(
+  edit self,
+  transfers: Transfers,
+  moves: [Move],
+) -> (Transfers, List<Move>) {
+  blocks = moves.filter(move => move.shift.is_in_blocks())
+  rest = Transfers { ..transfers, bytes: transfers.bytes - blocks.sum(move => move.bytes) }
+  if not blocks.is_empty() { @beside_blocks = @beside_blocks.plus(rest) }
+  if @beside_blocks.bytes < @beside_blocks.calls / 2 { return (transfers, copy moves) }
+  (rest, moves.filter(move => not move.shift.is_in_blocks()))
+}
+
+fn Suspects.share_out(edit self, transfers: Transfers, moves: [Move]) {
   unexplained = transfers.bytes - moves.sum(move => move.bytes)
   for move in moves {
     (then, now) = (move.shift.then, move.shift.now)
-    calls = transfers.part(move.bytes, transfers.bytes).calls
+    calls = min(transfers.part(move.bytes, transfers.bytes).calls, move.bytes)
     calls_at_rest = @resting.swap_remove(now.file.id) else 0
 
     // Where a descriptor was first seen may be where another process left it.
@@ -65,8 +86,6 @@ pub fn Suspects.add(edit self, transfers: Transfers, moves: [Move], open: OpenFi
       rewinds: if now.offset < then.offset and not now.is_appending { 1 } else { 0 },
     })
   }
-
-  @note_rests(transfers.calls, moves, open)
 }
 
 fn Suspects.note_rests(edit self, calls: Count, moves: [Move], open: OpenFiles) {
