@@ -40,6 +40,7 @@ pub data Descriptor {
 
 pub data OpenFiles {
   regular: Map<Int, Descriptor> = Map(),  // by each descriptor's number
+  glimpsed: List<File> = [],  // Each had gone from its descriptor before an offset could be read.
   has_stream: Bool = false,  // It can read from a pipe, a socket or a device that gives data.
 }
 

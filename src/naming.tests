@@ -1,6 +1,6 @@
 // Jobs whose calls to each file are known, and the files that are named for their tiny calls.
 import ./counts { Count, Counts, Direction }
-import ./kernel { Descriptor }
+import ./kernel { Descriptor, File }
 import ./prices { Prices }
 import ./savings { rank }
 import ./scenes { Seen, at, profile_of, reads, writes }
@@ -231,4 +231,20 @@ test "a file that's kept open and has most of the calls is named, however they t
   }
 
   expect named(samples) == [log]
+}
+
+test "a log that's often begun again isn't named while a file that's only glimpsed gets the bytes" (
+  log_sizes: [u8; 30],
+  is_glimpsed: [Bool; 30],
+) {
+  samples = List.filled_by(30, n => {
+    book = reached(:writing, 10_000 * n, file: 2).file
+    glimpsed: List<File> = if is_glimpsed[n] or n % 10 == 5 { [book] } else { [] }
+    seen: List<Seen> = [
+      Seen { own: writes(1000, 10), open: [reached(:writing, log_sizes[n])], glimpsed },
+    ]
+    seen
+  })
+
+  expect named(samples).is_empty()
 }

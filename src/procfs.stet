@@ -1,5 +1,6 @@
 // Answers the Kernel's questions from /proc. The formats are in proc(5).
 import io
+import system
 import ./counts { Count, Counts }
 import ./kernel { Access, Counters, Descriptor, File, FileId, Kernel, OpenFiles, Status, Version }
 
@@ -43,6 +44,7 @@ pub Procfs is Kernel {
       // One that was just closed, or is on a mount that has gone stale, is no evidence either way.
       match (read_descriptor(pid, number) catch _ { continue }) {
         :regular(descriptor) => open.regular[number] = descriptor
+        :glimpsed(file) => open.glimpsed.push(file)
         :stream => open.has_stream = true
         :other => {}
       }
@@ -89,7 +91,7 @@ fn read_counters(path: Path) -> Counters {
   }
 }
 
-type Opened = regular(Descriptor) | stream | other
+type Opened = regular(Descriptor) | glimpsed(File) | stream | other
 
 // The file itself is never read. A shell can give the number to another file and back between any
 // two of these calls, so the offset and the name each have to show whose they are.
@@ -106,16 +108,21 @@ fn read_descriptor(pid: Int, number: Int) -> Opened {
   }
 
   path: Text? = io.real_path(link) catch io.Error { reason: :missing, .. } { none }
-  stat = io.stat(if path is some(found) { from_root(found) else return :other } else { link })
-    else return :other
-  if not stat.is_same_file(before) or is_about_another(info, stat.inode) { return :other }
-  file = File {
-    id: FileId { device: stat.device, inode: stat.inode },
-    path,
-    version: Version { size: Count.of(stat.size) else return :other, modified: stat.modified },
+  after = io.stat(if path is some(found) { from_root(found) else return :other } else { link })
+  if after is some(stat) and stat.is_same_file(before) and not is_about_another(info, stat.inode) {
+    file = file_of(stat, path) else return :other
+    return :regular(Descriptor { file, access, offset, is_appending })
   }
 
-  :regular(Descriptor { file, access, offset, is_appending })
+  :glimpsed(file_of(before, none) else return :other)
+}
+
+fn file_of(stat: system.Stat, path: Text?) -> File? {
+  File {
+    id: FileId { device: stat.device, inode: stat.inode },
+    path,
+    version: Version { size: try Count.of(stat.size), modified: stat.modified },
+  }
 }
 
 fn from_root(path: Str) -> Path? {

@@ -14,6 +14,7 @@ pub data Seen {
   own: Counts = Counts {},
   inherited: Counts = Counts {},
   open: List<Descriptor> = [],
+  glimpsed: List<File> = [],
   has_stream: Bool = false,
   children_faults: Count = 0,
   is_denied: Bool = false,
@@ -62,7 +63,7 @@ fn Seen.process(self) -> (Reading, Charge) {
       children_faults: @children_faults,
     },
     command: @command.words().map(word => copy word),
-    open: OpenFiles { ..opened(@open), has_stream: @has_stream },
+    open: OpenFiles { ..opened(@open), glimpsed: @glimpsed, has_stream: @has_stream },
     is_denied: @is_denied,
   }
 
