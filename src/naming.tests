@@ -1,6 +1,6 @@
 // Jobs whose calls to each file are known, and the files that are named for their tiny calls.
 import ./counts { Count, Counts, Direction }
-import ./kernel { Descriptor, File }
+import ./kernel { Descriptor }
 import ./prices { Prices }
 import ./savings { rank }
 import ./scenes { Seen, at, profile_of, reads, writes }
@@ -236,14 +236,16 @@ test "a file that's kept open and has most of the calls is named, however they t
 test "a log that's often begun again isn't named while a file that's only glimpsed gets the bytes" (
   log_sizes: [u8; 30],
   is_glimpsed: [Bool; 30],
+  is_caught_open: Bool,
 ) {
   samples = List.filled_by(30, n => {
-    book = reached(:writing, 10_000 * n, file: 2).file
-    glimpsed: List<File> = if is_glimpsed[n] or n % 10 == 5 { [book] } else { [] }
-    seen: List<Seen> = [
-      Seen { own: writes(1000, 10), open: [reached(:writing, log_sizes[n])], glimpsed },
-    ]
-    seen
+    var seen = Seen { own: writes(1000, 10), open: [reached(:writing, log_sizes[n])] }
+    book = appending(10_000 * n, has_written: false, file: 2)
+    if is_glimpsed[n] or n % 10 == 5 {
+      if is_caught_open { seen.open.push(book) } else { seen.glimpsed.push(book.file) }
+    }
+
+    List.filled(1, seen)
   })
 
   expect named(samples).is_empty()

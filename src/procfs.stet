@@ -10,6 +10,10 @@ const ms_per_tick = 10      // Linux fixes USER_HZ at 100, whatever its own time
 const exiting_flag = 4      // PF_EXITING
 const append_flag = 0o2000  // O_APPEND
 
+// A descriptor that changes while it's read is read again, to catch the files that it flits
+// between.
+const looks = 4
+
 pub Procfs is Kernel {
   fn status(edit self, pid: Int) -> Status? {
     path: Path = "/proc/{pid}/stat"
@@ -41,12 +45,20 @@ pub Procfs is Kernel {
   fn open_files(edit self, pid: Int) -> OpenFiles {
     var open = OpenFiles {}
     for number in list_numbers("/proc/{pid}/fd") {
-      // One that was just closed, or is on a mount that has gone stale, is no evidence either way.
-      match (read_descriptor(pid, number) catch _ { continue }) {
-        :regular(descriptor) => open.regular[number] = descriptor
-        :glimpsed(file) => open.glimpsed.push(file)
-        :stream => open.has_stream = true
-        :other => {}
+      for _ in 0..looks {
+        // One that was just closed, or is on a mount that has gone stale, is no evidence either
+        // way.
+        match (read_descriptor(pid, number) catch _ { continue }) {
+          :regular(descriptor) => open.regular[number] = descriptor
+          :glimpsed(file) => {
+            open.glimpsed.push(file)
+            continue
+          }
+          :stream => open.has_stream = true
+          :other => {}
+        }
+
+        break
       }
     }
 
@@ -98,7 +110,7 @@ type Opened = regular(Descriptor) | glimpsed(File) | stream | other
 fn read_descriptor(pid: Int, number: Int) -> Opened {
   name: Path = "/proc/{pid}/fd/{number}"
   link = name.any_links()
-  before = io.stat(link) else return :other
+  before = io.stat(link) else fail io.error(link, :missing)
   info = io.read("/proc/{pid}/fdinfo/{number}")
   (access, offset, is_appending) = parse_position(info) else return :other
   if before.kind != :file {

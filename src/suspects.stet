@@ -26,14 +26,15 @@ fn Evidence.plus(self, other: Evidence) -> Evidence {
 }
 
 // A small file can be gone through many times between two samples. Its offset then shows few of its
-// calls, and goes back about every second time.
+// calls, and goes back about every second time. It's given the nearby calls too, unless there's a
+// rival that they may have gone to.
 //
 // One call can move an offset as far as thousands do. So if the calls went on while a file stood
 // still, its next move hardly counts. Taking off only four fifths leaves a file that had over half
 // of the calls with over a tenth.
-fn Evidence.calls(self) -> Count {
+fn Evidence.calls(self, has_rival: Bool) -> Count {
   is_racing = @rewinds >= max(2, @moves / 4)
-  calls = @shown_calls + if is_racing { @nearby_calls } else { 0 }
+  calls = @shown_calls + if is_racing and not has_rival { @nearby_calls } else { 0 }
   max(calls - @calls_at_rest * 4 / 5, 0)
 }
 
@@ -44,6 +45,8 @@ pub type Suspects {
   last_seen: Map<FileId, Descriptor> = Map(),
   resting: Map<FileId, Count> = Map(),      // the calls while it last stood still, until it moves
   beside_blocks: Transfers = Transfers {},  // the rest of each sample that moved whole blocks
+  last_glimpsed: Map<FileId, File> = Map(),
+  glimpsed_growth: Count = 0,
 }
 
 pub fn Suspects.new() -> Suspects { Suspects {} }
@@ -53,6 +56,7 @@ pub fn Suspects.add(edit self, transfers: Transfers, moves: [Move], open: OpenFi
   (unbuffered, their_moves) = @without_buffers(transfers, moves)
   if unbuffered.bytes > 0 { @share_out(unbuffered, their_moves) }
   @note_rests(transfers.calls, moves, open)
+  @note_glimpses(open)
 }
 
 // Moves of whole blocks are taken to be a buffer's few calls, if there are enough other bytes for
@@ -99,7 +103,18 @@ fn Suspects.note_rests(edit self, calls: Count, moves: [Move], open: OpenFiles) 
   for _, now in open.regular { @last_seen[now.file.id] = now }
 }
 
+// A file that `>>` opens for each line is caught too briefly for an offset, or else at 0. But it
+// can be seen to grow.
+fn Suspects.note_glimpses(edit self, open: OpenFiles) {
+  just_opened = open.regular.values().filter(it => it.is_appending and it.offset == 0)
+  for file in open.glimpsed + just_opened.map(it => it.file) {
+    @glimpsed_growth += file.growth_since(@last_glimpsed.get(file.id) else file)
+    @last_glimpsed[file.id] = file
+  }
+}
+
 pub fn Suspects.merge(edit self, other: Suspects) {
+  @glimpsed_growth += other.glimpsed_growth
   for _, suspect in other.by_file { @absorb(suspect.file, suspect.evidence) }
 }
 
@@ -115,7 +130,9 @@ data Estimate { file: File, calls: Count }
 
 // Returns the files that many of these calls probably went to, the busiest first.
 pub fn Suspects.involved(self, transfers: Transfers) -> List<File> {
-  estimates = @by_file.map((_, it) => Estimate { file: it.file, calls: it.evidence.calls() })
+  has_rival = @glimpsed_growth > transfers.bytes / 10
+  estimates =
+    @by_file.map((_, it) => Estimate { file: it.file, calls: it.evidence.calls(has_rival) })
   worth_naming(estimates, transfers.calls).sorted_by(it => -it.calls).map(it => it.file)
 }
 
