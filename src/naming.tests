@@ -250,3 +250,18 @@ test "a log that's often begun again isn't named while a file that's only glimps
 
   expect named(samples).is_empty()
 }
+
+// A step makes 100,000 calls, of which each file gets this many, and a pipe the rest.
+fn named_of(parts: [Count]) -> List<Int> {
+  open = List.filled_by(parts.size, file => at(parts[file], file: file))
+  named(Seen { own: reads(100_000, 1), open }.from_start())
+}
+
+test "a sliver isn't named beside a file that has just over a tenth, nor in a crowd" {
+  expect named_of([1500, 11_000]) == [1]
+  expect named_of(List.filled(500, 190)).is_empty()
+}
+
+test "files that are left out don't help another to its tenth" {
+  expect named_of([3000] + List.filled(100, 290)).is_empty()
+}
