@@ -136,16 +136,20 @@ pub fn Suspects.involved(self, transfers: Transfers) -> List<File> {
   worth_naming(estimates, transfers.calls).sorted_by(it => -it.calls).map(it => it.file)
 }
 
-// A log that creeps along beside a busy pipe or a busy file isn't worth naming.
+// Where no one file has over a tenth of the calls, a book's chapters may have that between them.
 fn worth_naming(estimates: [Estimate], all_calls: Count) -> List<Estimate> {
   claim every it in result { estimates.has(it) and 100 * it.calls > all_calls }
   claim result.is_empty() or 10 * result.sum(it => it.calls) > all_calls
-  claim every it in estimates { if 10 * it.calls > all_calls { result.has(it) } }
+  claim every it in estimates {
+    if 10 * it.calls > all_calls { result.has(it) }
+  }
+
   claim if estimates.any(it => 10 * it.calls > all_calls) {
     every it in result { 10 * it.calls > all_calls }
   }
 
-  busiest = estimates.map(it => it.calls).max() else return []
-  if estimates.sum(it => it.calls) <= all_calls / 10 { return [] }
-  estimates.filter(it => it.calls > busiest / 10)
+  busy = estimates.filter(it => it.calls > all_calls / 10)
+  if not busy.is_empty() { return busy }
+  crowd = estimates.filter(it => it.calls > all_calls / 100)
+  if crowd.sum(it => it.calls) > all_calls / 10 { crowd } else { [] }
 }
