@@ -1,8 +1,6 @@
 # Notes
 
 ## Open questions about the spec
-- **Should a script with no `#!` line run?** A shell would hand it to `sh`. Here it counts as a file
-  that can't be run, and gives 126. `fewbytes sh script` runs it.
 - **Should a job get variables whose names begin with `STET_`?** Stet's runtime keeps them from any
   child, so here it doesn't.
 

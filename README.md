@@ -39,7 +39,8 @@ Here's its report on a conversion with two wasteful steps:
 
 It exits with the job's code, or 128 plus the signal that killed the job. Its own codes are 2 for a
 wrong option, 125 if it couldn't do its work, 126 if the job couldn't be started and 127 if there's
-no such program. Ctrl-C stops the job and still gives a report.
+no such program. Ctrl-C stops the job and still gives a report. A script with no `#!` line gives 126,
+so add one, or put its shell in front of it.
 
 ## Reading a report
 - **Savings are kernel time,** added up over all cores. What a program does between its calls isn't

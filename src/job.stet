@@ -90,7 +90,9 @@ fn start(command: exec.Command) -> exec.Child {
 
   match take exec.start(command, options) {
     :started(child) => child
-    :not_runnable => fail Failure.not_started("it isn't a program that can be run")
+    :not_runnable => fail Failure.not_started(
+      "it isn't a program that can be run. A script needs a #! line, or its shell in front of it"
+    )
     :failed(:missing) => fail Failure.not_found
     :failed(reason) => fail Failure.not_started("{reason}")
   }

@@ -34,6 +34,16 @@ expect_exit 127 "$PROGRAM" ./no-such-program
 expect_exit 2 "$PROGRAM"
 expect_exit 2 "$PROGRAM" --interval 0s true
 
+# A script with no #! line is refused, since there's no telling which shell it's for.
+printf 'echo converted\nexit 3\n' >plain.sh
+chmod +x plain.sh
+expect_exit 126 "$PROGRAM" ./plain.sh >output
+grep -q 'A script needs a #! line, or its shell in front of it' report
+[ ! -s output ]
+expect_exit 3 "$PROGRAM" sh ./plain.sh >output
+grep -q 'kernel time' report
+[ "$(cat output)" = converted ]
+
 # No scratch file is left, and the job isn't started if none can be made.
 mkdir scratch
 expect_exit 0 "$PROGRAM" --scratch scratch true
