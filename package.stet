@@ -3,7 +3,7 @@ stet 55 sha384:26ddffcae810c9e652173bd82c143449b901fbec22662ef3d37be99e9c436ea6b
 // All that this program may access. If its code needs more, stet check says what to add.
 limits src/main.stet
   // The job is whatever the user names. With `$1 *` here, the runtime would refuse one that's in a
-  // place on the `may edit` line. The `only` lines and the claims on `job.watch` keep it to the job.
+  // place on the `may edit` line. The claims at the top of src/main.stet keep it to the job.
   may run anything
   // The links in /proc/PID/fd lead to the job's files, wherever those are. Only their names and
   // sizes are read.
@@ -11,3 +11,5 @@ limits src/main.stet
   may edit $--scratch, $TMPDIR, /tmp, $--out
   only src/main may use exec.any_program
   only src/job may use programs
+  // The command line that those claims speak of is the real one.
+  nobody may use Env.implement

@@ -27,6 +27,26 @@ Options is cli.Cli {
   arguments as "ARGUMENT"
 }
 
+// All that's ever started is the program on the command line, with the arguments that follow it.
+claim before exec.start(started, _) {
+  any cli.read<Options>(_, _, _, _, _) returned options {
+    started == exec.any_program(options.program.setting(), options.arguments.texts())
+  }
+}
+
+// No other folder, PATH or name can make those words mean another program.
+claim before exec.start(_, how) {
+  how.folder is none
+    and how.open_folder is none
+    and how.argv0 is none
+    and how.inherits
+    and how.env.is_empty()
+    and how.settings.is_empty()
+}
+
+claim before exec.start(_, _) { not exec.start called }
+claim never uses Exec.spawn except [exec.start]
+
 // These are the codes that `env` and `timeout` use, since the lower ones are the job's.
 const own_failure: u8 = 125
 const not_started: u8 = 126

@@ -22,6 +22,8 @@ wait_for() {
 # It keeps its input, output, arguments, environment and other descriptors.
 [ "$(echo manuscript | "$PROGRAM" cat 2>report)" = manuscript ]
 [ "$("$PROGRAM" printf '%s|' -i --help '' 'a b' 2>report)" = '-i|--help||a b|' ]
+[ "$("$PROGRAM" -- printf '%s|' -- -o '*' '$HOME' 2>report)" = '--|-o|*|$HOME|' ]
+[ "$("$PROGRAM" printf %s "$(printf '\377\nx')" 2>report)" = "$(printf '\377\nx')" ]
 [ "$(GENRE=crime "$PROGRAM" sh -c 'echo $GENRE' 2>report)" = crime ]
 "$PROGRAM" sh -c 'echo extra >&7' 7>seven 2>report
 [ "$(cat seven)" = extra ]
