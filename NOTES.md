@@ -1,8 +1,12 @@
 # Notes
 
 ## Open questions about the spec
-- **Should a job get variables whose names begin with `STET_`?** Stet's runtime keeps them from any
-  child, so here it doesn't.
+- **Is the tenth asked of each file, or of the named files together?** Here a book's chapters are
+  still named if they have over a tenth between them, and each has over a hundredth. That's only
+  done where no one file has a tenth.
+- **Which comes first, rule 7 or rule 8, where samples can't tell?** A small file whose offset jumps
+  about in every sample is named, though a log that's begun again that often looks the same.
+  README.md lists such cases.
 
 ## Rules that must always hold
 1. What a finished child did is never charged twice, though Linux adds it to its parent's counts.
@@ -12,6 +16,9 @@
 5. Data that's read once is never called rereading, and large transfers aren't called tiny.
 6. Watching a job doesn't change it: it runs wherever its program is, and keeps its input, its output
    and its exit code.
+7. A file that had only a sliver of a step's tiny calls is never named for them.
+8. A file that one step alone keeps open, and works through with most of its tiny calls, is named.
+9. The tool starts only the program that the user named, with the user's arguments.
 
 ## Other rules that a user would notice
 - A step is all the runs of one program, or of one script if the program is an interpreter.
@@ -19,8 +26,8 @@
 - The tool starts the job, as `time` does. It doesn't attach to one that's already running.
 - A step has a tiny finding only with 1,000 such calls, and 100 for each of its processes.
 - A pause doesn't end a stretch. Within one sample, tiny and large transfers can't be told apart.
-- Files are named for tiny calls only if their offsets account for over a tenth of those calls, and
-  each for over a tenth of the busiest file's.
+- Files are named for tiny calls only if they account for over a tenth of those calls, for reads and
+  writes, however the job redirects its files. A sliver is a hundredth or less.
 - A file is named for writes only if its size or its time of change is seen to differ too.
 - Rereading is reported only if it comes to 1 MiB and to half the data's size. It's looked for within
   a step, so two programs that each read a file once aren't rereading.

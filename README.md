@@ -42,6 +42,10 @@ wrong option, 125 if it couldn't do its work, 126 if the job couldn't be started
 no such program. Ctrl-C stops the job and still gives a report. A script with no `#!` line gives 126,
 so add one, or put its shell in front of it.
 
+The job gets the tool's environment, except for the variables whose names begin with `STET_`, such
+as `STET_ROOT`. Of those, only `STET_TREAT_AS_PRIVATE` is passed on. To give the job one, put `env`
+in front of it, as in `fewbytes env STET_ROOT="$STET_ROOT" make`.
+
 ## Reading a report
 - **Savings are kernel time,** added up over all cores. What a program does between its calls isn't
   in them. "Up to all" means that the prices promised more than was measured, so the saving was cut.
@@ -57,6 +61,15 @@ so add one, or put its shell in front of it.
   a process that's too brief to be sampled twice, or that's outside the job, can still be put down
   to a step that shares the offset and whose calls fit it. Before Linux 5.14, a descriptor that
   keeps changing files can also be read with the other file's offset.
+- **A file's part of the tiny calls is estimated,** since an offset only shows bytes. It's taken to
+  be its part of the bytes, but not where it moves by whole blocks of 4 KiB, as a buffered file does,
+  or just after a sample in which it stood still. Samples can still be misled:
+  - A file with few calls can be named if it's used in most samples, and either takes much of the
+    bytes in odd sizes, as Python's buffered text does, or keeps going back to its start.
+  - A file with most of the calls can be missed if it has under a tenth of the bytes, or if it's
+    only ever caught between batches of whole blocks, beside other traffic.
+- **A file that's opened for each line, as by `>>`, is seldom named.** It's gone before its offset
+  can be read, so the report says that no file's offset accounts for the calls.
 - **Rereading that names no file is reported only if the excess goes on through 8 samples in a
   row.** Samples can't tell what a shorter burst read, so it never counts, however often it comes.
   A steady run of files that no sample catches open can still look like rereading of one that is.
@@ -78,15 +91,22 @@ Proved:
   For writes, the file has to have changed too.
 - A named file is said to be reread only if two passes were counted for it, it wasn't seen to
   change, and it had more bytes put down to it than it holds.
-- Watching starts only the command that it's given, and at most once.
+- Each file that's named for tiny calls is estimated to have over a hundredth of them, and together
+  they have over a tenth. Any that's estimated to have over a tenth is chosen, and then no smaller one
+  is. The estimates themselves are only tested.
+- The whole tool starts a program at most once, and by no other route. It's the PROGRAM that was read
+  from the command line, with exactly its ARGUMENTs, from the tool's own folder and with its PATH.
+  That's a proof about this code. The runtime's own limit is `may run anything`, since a narrower one
+  refuses jobs in the places that the tool may write to.
 
 Only tested:
 - That a job's charges add up to exactly what it did. That depends on how the counters are read, and
   is tried on a model kernel that forks, execs, reaps and reuses pids in the middle of a sample, and
   on real processes.
 - Reading /proc, sorting charges into steps, keeping each run's sightings, setting aside other
-  steps' moves, counting passes, choosing which files to name from the evidence, rereading that names
-  no file and its 8 samples, the prices, and the wording of the report.
-- That the job runs wherever its program is, and keeps its input, output and exit code.
+  processes' moves, counting passes, estimating each file's calls, rereading that names no file and
+  its 8 samples, the prices, and the wording of the report.
+- That the command line is split into options, PROGRAM and ARGUMENTs as it was typed.
+- That the job runs wherever its program is, and keeps its input, output, variables and exit code.
 
 The real processes were all run as root. What Linux hides from other users is only tried on the model.

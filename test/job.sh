@@ -25,6 +25,8 @@ wait_for() {
 [ "$("$PROGRAM" -- printf '%s|' -- -o '*' '$HOME' 2>report)" = '--|-o|*|$HOME|' ]
 [ "$("$PROGRAM" printf %s "$(printf '\377\nx')" 2>report)" = "$(printf '\377\nx')" ]
 [ "$(GENRE=crime "$PROGRAM" sh -c 'echo $GENRE' 2>report)" = crime ]
+[ "$(STET_GENRE=crime "$PROGRAM" sh -c 'echo ${STET_GENRE-unset}' 2>report)" = unset ]
+[ "$("$PROGRAM" env STET_GENRE=crime sh -c 'echo $STET_GENRE' 2>report)" = crime ]
 "$PROGRAM" sh -c 'echo extra >&7' 7>seven 2>report
 [ "$(cat seven)" = extra ]
 
