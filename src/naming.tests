@@ -251,6 +251,17 @@ test "a log that's often begun again isn't named while a file that's only glimps
   expect named(samples).is_empty()
 }
 
+test "a log that's begun again isn't named if the writes often go on without it" (
+  log_sizes: [u8; 30],
+) {
+  samples = List.filled_by(30, n => {
+    size = log_sizes[if n % 3 == 2 { n - 1 } else { n }]
+    List.filled(1, Seen { own: writes(1000, 10), open: [reached(:writing, size)] })
+  })
+
+  expect named(samples).is_empty()
+}
+
 // A step makes 100,000 calls, of which each file gets this many, and a pipe the rest.
 fn named_of(parts: [Count]) -> List<Int> {
   open = List.filled_by(parts.size, file => at(parts[file], file: file))
