@@ -80,7 +80,7 @@ fn wastes(step: Step, prices: Prices) -> List<Waste> {
     }
 
     if transfers.calls >= max(least_tiny_calls, least_tiny_calls_per_run * step.runs.size) {
-      files = suspects.involved(transfers)
+      files = suspects.involved(direction, transfers)
       found.push(:tiny(Tiny { direction, transfers, stretches, files }))
     }
   }

@@ -2,7 +2,7 @@
 //
 // Linux counts calls by the process, and an offset only shows bytes. So a file's part of a sample's
 // calls is taken to be its part of the bytes, unless there's a sign that it had far fewer.
-import ./counts { Count, Transfers }
+import ./counts { Count, Direction, Transfers }
 import ./kernel { Descriptor, File, FileId, OpenFiles }
 import ./offsets { Move }
 
@@ -27,13 +27,15 @@ fn Evidence.plus(self, other: Evidence) -> Evidence {
 
 // A small file can be gone through many times between two samples. Its offset then shows few of its
 // calls, and goes back about every second time. It's given the nearby calls too, unless there's a
-// rival that they may have gone to.
+// rival that they may have gone to. A file that's written that fast is never seen unchanged, though
+// one that's read may be, by chance.
 //
 // One call can move an offset as far as thousands do. So if the calls went on while a file stood
 // still, its next move hardly counts. Taking off only four fifths leaves a file that had over half
 // of the calls with over a tenth.
-fn Evidence.calls(self, has_rival: Bool) -> Count {
+fn Evidence.calls(self, direction: Direction, has_rival: Bool) -> Count {
   is_racing = @rewinds >= max(2, @moves / 4)
+    and (direction == :reading or @calls_at_rest <= @nearby_calls / 5)
   calls = @shown_calls + if is_racing and not has_rival { @nearby_calls } else { 0 }
   max(calls - @calls_at_rest * 4 / 5, 0)
 }
@@ -129,10 +131,13 @@ fn Suspects.absorb(edit self, file: File, evidence: Evidence) {
 data Estimate { file: File, calls: Count }
 
 // Returns the files that many of these calls probably went to, the busiest first.
-pub fn Suspects.involved(self, transfers: Transfers) -> List<File> {
+pub fn Suspects.involved(self, direction: Direction, transfers: Transfers) -> List<File> {
   has_rival = @glimpsed_growth > transfers.bytes / 10
-  estimates =
-    @by_file.map((_, it) => Estimate { file: it.file, calls: it.evidence.calls(has_rival) })
+  estimates = @by_file.map((_, it) => Estimate {
+    file: it.file,
+    calls: it.evidence.calls(direction, has_rival),
+  })
+
   worth_naming(estimates, transfers.calls).sorted_by(it => -it.calls).map(it => it.file)
 }
 
