@@ -64,8 +64,8 @@ in front of it, as in `fewbytes env STET_ROOT="$STET_ROOT" make`.
 - **A file's part of the tiny calls is estimated,** since an offset only shows bytes. It's taken to
   be its part of the bytes, but not where it moves by whole blocks of 4 KiB, as a buffered file does,
   or just after a sample in which it stood still. Samples can still be misled:
-  - A file with few calls can be named if it's used in most samples, and either takes much of the
-    bytes in odd sizes, as Python's buffered text does, or keeps going back to its start.
+  - A file with few calls can be named if it's used in over half of the samples, and either takes
+    much of the bytes in odd sizes, as Python's buffered text does, or keeps going back to its start.
   - A file with most of the calls can be missed if it has under a tenth of the bytes, or if it's
     only ever caught between batches of whole blocks, beside other traffic.
 - **A file that's opened for each line, as by `>>`, is seldom named.** It's gone before its offset

@@ -262,6 +262,15 @@ test "a log that's begun again isn't named if the writes often go on without it"
   expect named(samples).is_empty()
 }
 
+test "a small file that's read again and again is named, though another grows meanwhile" {
+  samples = List.filled_by(20, n => {
+    book = appending(50_000 * n, has_written: false, file: 3).file
+    List.filled(1, Seen { own: reads(50_000, 1), open: [racing(:reading, n)], glimpsed: [book] })
+  })
+
+  expect named(samples) == [2]
+}
+
 // A step makes 100,000 calls, of which each file gets this many, and a pipe the rest.
 fn named_of(parts: [Count]) -> List<Int> {
   open = List.filled_by(parts.size, file => at(parts[file], file: file))

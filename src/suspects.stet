@@ -26,17 +26,18 @@ fn Evidence.plus(self, other: Evidence) -> Evidence {
 }
 
 // A small file can be gone through many times between two samples. Its offset then shows few of its
-// calls, and goes back about every second time. It's given the nearby calls too, unless there's a
-// rival that they may have gone to. A file that's written that fast is never seen unchanged, though
-// one that's read may be, by chance.
-//
+// calls, and goes back about every second time. Writes leave more signs: such a file is hardly ever
+// seen unchanged, and there's no rival that grows by their bytes.
+fn Evidence.is_racing(self, direction: Direction, has_rival: Bool) -> Bool {
+  @rewinds >= max(2, @moves / 4)
+    and (direction == :reading or (@calls_at_rest <= @nearby_calls / 5 and not has_rival))
+}
+
 // One call can move an offset as far as thousands do. So if the calls went on while a file stood
 // still, its next move hardly counts. Taking off only four fifths leaves a file that had over half
 // of the calls with over a tenth.
 fn Evidence.calls(self, direction: Direction, has_rival: Bool) -> Count {
-  is_racing = @rewinds >= max(2, @moves / 4)
-    and (direction == :reading or @calls_at_rest <= @nearby_calls / 5)
-  calls = @shown_calls + if is_racing and not has_rival { @nearby_calls } else { 0 }
+  calls = @shown_calls + if @is_racing(direction, has_rival) { @nearby_calls } else { 0 }
   max(calls - @calls_at_rest * 4 / 5, 0)
 }
 
