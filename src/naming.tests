@@ -82,7 +82,9 @@ test "a file with a tenth of the calls at most isn't named, however many process
   is_shared = each(true, false)
   var samples = List<List<Seen>>(), offset = 0
   for number in to_log {
-    offset += 10 * number * if is_shared { min(workers, 5) } else { 1 }
+    // Many readers that keep up with one offset look just like many that each read the whole file.
+    sharers = if direction == :reading { min(workers, 5) } else { workers }
+    offset += 10 * number * if is_shared { sharers } else { 1 }
     open: List<Descriptor> = [reached(direction, offset)]
     own = calls(direction, 1000, 10)
     samples.push(List.filled_by(workers, worker => Seen { pid: 2 + worker, own, open }))
