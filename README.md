@@ -66,6 +66,7 @@ in front of it, as in `fewbytes env STET_ROOT="$STET_ROOT" make`.
   or just after a sample in which it stood still. Samples can still be misled:
   - A file with few calls can be named if it's used in over half of the samples, and either takes
     much of the bytes in odd sizes, as Python's buffered text does, or keeps going back to its start.
+  - So can one that dozens of a step's processes read through one shared offset.
   - A file with most of the calls can be missed if it has under a tenth of the bytes, or if it's
     only ever caught between batches of whole blocks, beside other traffic.
 - **A file that's opened for each line, as by `>>`, is seldom named.** It's gone before its offset

@@ -124,11 +124,9 @@ test "a file that a step's processes each work through, side by side, is named" 
   workers: Workers,
 ) {
   samples = List.filled_by(5, n => List.filled_by(workers, worker => {
-    Seen {
-      pid: 2 + worker,
-      own: calls(direction, 1000, 10),
-      open: [reached(direction, 10_000 * n)],
-    }
+    start = if direction == :writing { 100_000 * worker } else { 0 }
+    open: List<Descriptor> = [reached(direction, start + 10_000 * n)]
+    Seen { pid: 2 + worker, own: calls(direction, 1000, 10), open }
   }))
 
   expect named(samples) == [1]

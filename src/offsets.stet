@@ -90,11 +90,13 @@ fn Activity.is_another_steps(
   by_others > 0 and fits(shift.length(), by_others)
 }
 
-// Within a step, an offset that creeps along counts once, for the busiest process that saw it. Ones
-// that keep up with the bytes or jump back may be separate passes, which only happen to be alike.
+// Within a step, a shift counts once, for the busiest process that saw it. But shifts that jump
+// back may be separate passes that only happen to be alike, and so may reads that keep up with the
+// bytes.
 fn Activity.is_a_peers(self, shift: Shift, direction: Direction, everyone: [Activity]) -> Bool {
-  is_creeping = 0 < shift.now.offset - shift.then.offset <= @bytes(direction) / 2
-  is_creeping and everyone.any(other => {
+  if shift.now.offset < shift.then.offset { return false }
+  if direction == :reading and shift.length() > @bytes(direction) / 2 { return false }
+  everyone.any(other => {
     is_busier = (other.bytes(direction), other.pid) > (@bytes(direction), @pid)
     is_busier and other.program == @program and other.saw(shift)
   })
