@@ -65,10 +65,11 @@ in front of it, as in `fewbytes env STET_ROOT="$STET_ROOT" make`.
   be its part of the bytes, but not where it moves by whole blocks of 4 KiB, as a buffered file does,
   or just after a sample in which it stood still. Samples can still be misled:
   - A file with few calls can be named if it's used in over half of the samples, and either takes
-    much of the bytes in odd sizes, as Python's buffered text does, or keeps going back to its start.
-  - So can one that dozens of a step's processes read through one shared offset.
-  - A file with most of the calls can be missed if it has under a tenth of the bytes, or if it's
-    only ever caught between batches of whole blocks, beside other traffic.
+    much of the bytes in odd sizes, as Python's buffered text does, or keeps going back to its
+    start. So can one that dozens of a step's processes read through one shared offset.
+  - A file with most of the calls can be missed if it has under a tenth of the bytes, if three or
+    more processes share its offset and its calls, or if it's only ever caught between batches of
+    whole blocks, beside other traffic.
 - **A file that's opened for each line, as by `>>`, is seldom named.** It's gone before its offset
   can be read, so the report says that no file's offset accounts for the calls.
 - **Rereading that names no file is reported only if the excess goes on through 8 samples in a
@@ -93,8 +94,8 @@ Proved:
 - A named file is said to be reread only if two passes were counted for it, it wasn't seen to
   change, and it had more bytes put down to it than it holds.
 - Each file that's named for tiny calls is estimated to have over a hundredth of them, and together
-  they have over a tenth. Any that's estimated to have over a tenth is chosen, and then no smaller one
-  is. The estimates themselves are only tested.
+  they have over a tenth. Any that's estimated to have over a tenth is chosen, and then none that
+  has less is. The estimates themselves are only tested.
 - The whole tool starts a program at most once, and by no other route. It's the PROGRAM that was read
   from the command line, with exactly its ARGUMENTs, from the tool's own folder and with its PATH.
   That's a proof about this code. The runtime's own limit is `may run anything`, since a narrower one
