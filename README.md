@@ -69,7 +69,7 @@ in front of it, as in `fewbytes env STET_ROOT="$STET_ROOT" make`.
     start. So can one that dozens of a step's processes read through one shared offset.
   - A file with most of the calls can be missed if it has under a tenth of the bytes, if three or
     more processes share its offset and its calls, or if it's only ever caught between batches of
-    whole blocks, beside other traffic.
+    whole blocks, beside other traffic. So, now and then, is one that each call reads whole.
 - **A file that's opened for each line, as by `>>`, is seldom named.** It's gone before its offset
   can be read, so the report says that no file's offset accounts for the calls.
 - **Rereading that names no file is reported only if the excess goes on through 8 samples in a
@@ -93,9 +93,9 @@ Proved:
   For writes, the file has to have changed too.
 - A named file is said to be reread only if two passes were counted for it, it wasn't seen to
   change, and it had more bytes put down to it than it holds.
-- Each file that's named for tiny calls is estimated to have over a hundredth of them, and together
-  they have over a tenth. Any that's estimated to have over a tenth is chosen, and then none that
-  has less is. The estimates themselves are only tested.
+- Given an estimate of each file's tiny calls, the files that are chosen for naming each have over a
+  hundredth of the calls, and over a tenth together. Any that has over a tenth is chosen, and then
+  none with less is. Making the estimates is only tested.
 - The whole tool starts a program at most once, and by no other route. It's the PROGRAM that was read
   from the command line, with exactly its ARGUMENTs, from the tool's own folder and with its PATH.
   That's a proof about this code. The runtime's own limit is `may run anything`, since a narrower one
