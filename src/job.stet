@@ -8,6 +8,7 @@ import ./counts { Counts }
 import ./ledger { Charge, Ledger }
 import ./procfs { Procfs }
 import ./sample { ProcessId, Reading, take_sample }
+import ./watcher { Snapshot }
 
 pub type Ending = exited(Int) | killed(Int)
 
@@ -19,27 +20,34 @@ pub data Sample {
   unsampled: Counts = Counts {},  // What this program has inherited and hadn't yet charged.
 }
 
-type Sampler {
-  system: Procfs = Procfs {},
-  ledger: Ledger,
-  began: MonotonicTime,
-  bystanders: Set<ProcessId> = Set(),
-}
+type Sampler { ledger: Ledger, began: MonotonicTime, bystanders: Set<ProcessId> = Set() }
 
 // A shell that becomes this program by exec leaves it counts, and perhaps children, that aren't the
 // job's. A first sample sets those aside.
 fn Sampler.new() -> Sampler {
   pid = Process.pid()
   procfs.check_support(pid)
-  var system = Procfs {}
+  var system = Procfs { own_pid: pid }
   status = system.status(pid) else fail io.error("/proc/{pid}", :missing)
   var ledger = Ledger.new(ProcessId { pid, start_time: status.start_time })
-  _ = ledger.record(take_sample(edit system, ledger.processes()))
+  _ = ledger.record(read_processes(ledger.processes()))
   Sampler { bystanders: Set.of(ledger.processes()), ledger, began: Clock.monotonic() }
 }
 
+// The first reading is this program's, whose counters are changed by being read.
+fn read_processes(known: [ProcessId]) -> List<Reading> {
+  pid = known[0].pid
+  var system = Procfs { own_pid: pid }, own = procfs.Own { pid }
+  Snapshot { whole, threads } = watcher.snapshot(edit own)
+  var readings = take_sample(edit system, known)
+  if readings.first()?.id != known[0] { fail io.error("/proc/{pid}", :missing) }
+  readings[0].whole = whole
+  readings[0].threads = threads
+  readings
+}
+
 fn Sampler.next(edit self) -> Sample {
-  readings = take_sample(edit @system, @ledger.processes())
+  readings = read_processes(@ledger.processes())
   charges = @ledger.record(readings)
   var processes = List<(Reading, Charge)>()
   for at, reading in take readings {

@@ -3,8 +3,9 @@ import io
 import system
 import ./counts { Count, Counts }
 import ./kernel { Access, Counters, Descriptor, File, FileId, Kernel, OpenFiles, Status, Version }
+import ./watcher { Look, OwnCounters }
 
-pub data Procfs {}
+pub data Procfs { own_pid: Int }
 
 const ms_per_tick = 10      // Linux fixes USER_HZ at 100, whatever its own timer's rate.
 const exiting_flag = 4      // PF_EXITING
@@ -44,6 +45,7 @@ pub Procfs is Kernel {
 
   fn open_files(edit self, pid: Int) -> OpenFiles {
     var open = OpenFiles {}
+    if pid == @own_pid { return open }  // Its own files are never the job's.
     for number in list_numbers("/proc/{pid}/fd") {
       for _ in 0..looks {
         // One that was just closed, or is on a mount that has gone stale, is no evidence either
@@ -63,6 +65,31 @@ pub Procfs is Kernel {
     }
 
     open
+  }
+}
+
+// This program's own part of /proc.
+pub data Own { pid: Int }
+
+pub Own is OwnCounters {
+  fn whole(edit self) -> Look {
+    path: Path = "/proc/{@pid}/io"
+    look_at_counters(path) else fail io.error(path, :missing)
+  }
+
+  fn thread(edit self, thread: Int) -> Look? { look_at_counters("/proc/{@pid}/task/{thread}/io") }
+
+  fn threads(edit self) -> List<Int> {
+    list_numbers("/proc/{@pid}/task").sorted_by(thread => thread != @pid)
+  }
+}
+
+// It takes one call to get the text, and another to find its end.
+fn look_at_counters(path: Path) -> Look? {
+  :found(text) = look(() => io.read(path)) else return none
+  Look {
+    counts: parse_counters(text) else fail io.error(path, :invalid),
+    cost: Counts { read_calls: 2, read_bytes: text.size },
   }
 }
 

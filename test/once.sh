@@ -1,42 +1,67 @@
 #!/bin/sh
-# However a job arranges its processes, each of its writes is counted once.
+# However a job arranges its processes, each of its reads and writes is counted once.
 set -e
 trap '[ $? = 0 ] || cat report' EXIT
 
-# It's the writes that are checked, since every program makes some reads of its own as it starts.
-expect_writes() {
-  wanted=$1
-  shift
-  for interval in 1ms 10ms 1h; do
-    "$PROGRAM" -i $interval -o report "$@"
-    grep -q "^  writes  $wanted calls averaging 1.0 B" report || { echo "$interval: $*"; return 1; }
-  done
-}
-
 # The python3 on the PATH may be a wrapper script, which makes writes of its own.
 python=$(python3 -c 'import sys; print(sys.executable)')
+
+# Every program makes some reads of its own as it starts. So this runs the job without the tool, and
+# prints the reads that Linux counted for it and its orphans, as a report would word them.
+reads_alone() {
+  "$python" -c '
+import ctypes, os, sys
+ctypes.CDLL(None).prctl(36, 1, 0, 0, 0)  # PR_SET_CHILD_SUBREAPER
+def inherited():
+    whole, own = (os.open(f"/proc/{who}/io", os.O_RDONLY) for who in ("self", "thread-self"))
+    first, second = os.read(whole, 999), os.read(own, 999)
+    whole, own = (text.split() for text in (first, second))
+    return int(whole[5]) + 1 - int(own[5]), int(whole[1]) + len(first) - int(own[1])
+before = inherited()
+os.posix_spawnp(sys.argv[1], sys.argv[1:], os.environ)
+try:
+    while os.wait():
+        pass
+except ChildProcessError:
+    calls, size = (now - then for now, then in zip(inherited(), before))
+tenths = (20 * size + calls) // (2 * calls)
+print(f"{calls:,} calls averaging", f"{tenths / 10} B" if tenths < 10240 else "")' "$@"
+}
+
+expect_counts() {
+  writes=$1
+  shift
+  reads=$(reads_alone "$@")
+  for interval in 1ms 10ms 1h; do
+    "$PROGRAM" -i $interval -o report "$@"
+    grep -q "^  reads   $reads" report && grep -q "^  writes  $writes calls averaging 1.0 B" report ||
+      { echo "$interval, not $reads and $writes writes: $*"; return 1; }
+  done
+}
 
 export WRITE='dd if=/dev/zero of=/dev/null bs=1 status=none'
 HUNDRED=$(seq 100)
 export HUNDRED
 
 # Three generations inherit the same counts.
-expect_writes 300,000 sh -c 'sh -c "sh -c \"\$WRITE count=300000; :\"; :"; :'
+expect_counts 300,000 sh -c 'sh -c "sh -c \"\$WRITE count=300000; :\"; :"; :'
 
 # Many children end at the same time, and most are never sampled.
-expect_writes 400,000 sh -c '
+expect_counts 400,000 sh -c '
   for _ in 1 2 3 4; do
     (for _ in $HUNDRED; do $WRITE count=1000; done) &
   done
   wait'
 
 # An orphan.
-expect_writes 200,000 sh -c '
+expect_counts 200,000 sh -c '
   (setsid $WRITE count=200000 5>&1 &) | cat
   sleep 0.5'
 
-# Threads come and go, and then one takes the main thread's place.
-expect_writes 250,000 "$python" -B -c '
+# Threads come and go, and then one takes the main thread's place. Without this limit, glibc makes
+# one more read, of the list of processors, in the runs in which enough threads happen to overlap.
+export MALLOC_ARENA_MAX=1
+expect_counts 250,000 "$python" -B -c '
 import os, threading
 sink = os.open("/dev/null", os.O_WRONLY)
 def write(calls):
@@ -55,3 +80,13 @@ threading.Thread(target=last).start()'
 # What a shell did before it became the tool isn't the job's.
 sh -c '$WRITE count=50000; exec "$PROGRAM" -o report $WRITE count=2000'
 grep -q '^  writes  2,000 calls' report
+reads=$(reads_alone $WRITE count=2000)
+grep -q "^  reads   $reads" report
+
+# A job that ends at once is counted too, though the tool's own reads are mixed in with it. With so
+# few calls, the average shows even a few bytes that are lost.
+reads=$(reads_alone $WRITE count=2)
+for interval in $(yes '1ms 10ms 1h' | head -10); do
+  "$PROGRAM" -i $interval -o report $WRITE count=2
+  grep -q "^  reads   $reads" report || { echo "$interval: not $reads"; exit 1; }
+done
