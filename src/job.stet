@@ -62,6 +62,20 @@ pub fn watch(command: exec.Command, interval: Duration, record: fn(Sample)) -> E
   claim before exec.start(started, _) { started == command }
   claim exec.start.calls.size <= 1
 
+  // Whatever fails, a job that was started is waited for, and the ending is the job's own.
+  claim after start(_) returned _ { Exec.has_ended returned true }
+  claim if succeeds {
+    match result {
+      :exited(code) => exec.wait_for_end returned :exited(code)
+      :killed(signal) => exec.wait_for_end returned :killed(signal)
+    }
+  }
+
+  // The job gets no signal but a SIGTERM or a SIGHUP that has just come to this program.
+  claim before Exec.signal(_, kind, to_group) {
+    kind is :term | :hup and not to_group and last sockets.SignalQueue.next returned some(kind)
+  }
+
   // Orphans would otherwise leave the tree, and take their counts with them.
   if Exec.adopt_orphans() is :failed(reason) { fail Failure.cannot_watch("{reason}") }
   var sampler = Sampler.new() catch e { fail Failure.cannot_watch("{e}") }

@@ -72,6 +72,29 @@ kill -TERM $!
 expect_exit 143 wait $!
 grep -q 'The job ran' stopped
 
+# If sampling fails partway, here for want of descriptors, the job still runs to its end. There's no
+# report, even if sampling could have gone on later, since it would have a hole in it.
+cat >starve.sh <<'END'
+echo begun
+limit=$(prlimit --pid $PPID --nofile --output SOFT --noheadings --raw)
+prlimit --pid $PPID --nofile=3:
+sleep 1
+prlimit --pid $PPID --nofile=$limit:
+cat
+END
+echo finished | expect_exit 125 timeout 60 "$PROGRAM" --out holed sh starve.sh >output
+[ "$(xargs <output)" = 'begun finished' ]
+grep -q "can't watch the job: .*too many files" report
+[ ! -e holed ]
+
+# And SIGTERM still reaches it.
+"$PROGRAM" sh -c '. ./starve.sh; sleep 60 & trap "kill $!; : >told" TERM; : >armed; wait' \
+  2>unwatched >output &
+wait_for armed
+kill -TERM $!
+expect_exit 125 wait $!
+[ -e told ]
+
 # A process that the job leaves behind is neither waited for nor killed.
 expect_exit 0 "$PROGRAM" sh -c '(timeout 30 sh -c "until [ -e go ]; do sleep 0.1; done"; : >done) &'
 [ ! -e done ]
