@@ -4,9 +4,9 @@ import io
 import sockets
 import tasks
 import unix
-import ./counts { Counts }
-import ./ledger { Charge, Ledger }
+import ./audit { Audit }
 import ./procfs { Procfs }
+import ./profile { Profile }
 import ./sample { ProcessId, Reading, take_sample }
 import ./watcher { Snapshot }
 
@@ -14,24 +14,14 @@ pub type Ending = exited(Int) | killed(Int)
 
 pub type Failure = not_found | not_started(Text) | cannot_watch(Text)
 
-pub data Sample {
-  time: Duration,  // since the job started
-  processes: List<(Reading, Charge)>,
-  unsampled: Counts = Counts {},  // What this program has inherited and hadn't yet charged.
-}
-
-type Sampler { ledger: Ledger, began: MonotonicTime, bystanders: Set<ProcessId> = Set() }
-
-// A shell that becomes this program by exec leaves it counts, and perhaps children, that aren't the
-// job's. A first sample sets those aside.
-fn Sampler.new() -> Sampler {
+// Takes a first sample, before the job starts.
+fn begin_audit() -> Audit {
   pid = Process.pid()
   procfs.check_support(pid)
   var system = Procfs { own_pid: pid }
   status = system.status(pid) else fail io.error("/proc/{pid}", :missing)
-  var ledger = Ledger.new(ProcessId { pid, start_time: status.start_time })
-  _ = ledger.record(read_processes(ledger.processes()))
-  Sampler { bystanders: Set.of(ledger.processes()), ledger, began: Clock.monotonic() }
+  id = ProcessId { pid, start_time: status.start_time }
+  Audit.new(id, read_processes([id]))
 }
 
 // The first reading is this program's, whose counters are changed by being read.
@@ -46,18 +36,12 @@ fn read_processes(known: [ProcessId]) -> List<Reading> {
   readings
 }
 
-fn Sampler.next(edit self) -> Sample {
-  readings = read_processes(@ledger.processes())
-  charges = @ledger.record(readings)
-  var processes = List<(Reading, Charge)>()
-  for at, reading in take readings {
-    if not @bystanders.has(reading.id) { processes.push((reading, charges[at])) }
-  }
-
-  Sample { time: Clock.monotonic() - @began, processes, unsampled: charges[0].inherited }
+fn add_sample(edit audit: Audit, began: MonotonicTime) {
+  readings = read_processes(audit.processes())
+  audit.add(Clock.monotonic() - began, readings)
 }
 
-pub fn watch(command: exec.Command, interval: Duration, record: fn(Sample)) -> Ending {
+pub fn watch(command: exec.Command, interval: Duration) -> (Ending, Profile) {
   // Nothing is started but the job.
   claim before exec.start(started, _) { started == command }
   claim exec.start.calls.size <= 1
@@ -65,7 +49,7 @@ pub fn watch(command: exec.Command, interval: Duration, record: fn(Sample)) -> E
   // Whatever fails, a job that was started is waited for, and the ending is the job's own.
   claim after start(_) returned _ { Exec.has_ended returned true }
   claim if succeeds {
-    match result {
+    match result.0 {
       :exited(code) => exec.wait_for_end returned :exited(code)
       :killed(signal) => exec.wait_for_end returned :killed(signal)
     }
@@ -78,7 +62,8 @@ pub fn watch(command: exec.Command, interval: Duration, record: fn(Sample)) -> E
 
   // Orphans would otherwise leave the tree, and take their counts with them.
   if Exec.adopt_orphans() is :failed(reason) { fail Failure.cannot_watch("{reason}") }
-  var sampler = Sampler.new() catch e { fail Failure.cannot_watch("{e}") }
+  var audit = begin_audit() catch e { fail Failure.cannot_watch("{e}") }
+  began = Clock.monotonic()
 
   sockets.receive_signals([:int, :quit, :term, :hup], signals => {
     child = start(command)
@@ -90,12 +75,12 @@ pub fn watch(command: exec.Command, interval: Duration, record: fn(Sample)) -> E
       ending = if Exec.has_ended(child) { reap(child) } else { none }
       while Exec.reap() is :exited(_, _) | :killed(_, _) {}
       if trouble is none {
-        record(sampler.next()) catch e { trouble = e }
+        add_sample(edit audit, began) catch e { trouble = e }
       }
 
       if ending is some(ended) {
         if trouble is some(e) { fail Failure.cannot_watch("{e}") }
-        return ended
+        return (ended, audit.profile)
       }
     }
   })

@@ -1,4 +1,3 @@
-import random
 import ./model { Event, Model, watcher, work_of }
 import ./sample { take_sample }
 
@@ -89,30 +88,8 @@ test "a thread that can't be read for a moment is charged once" {
   check_charged_once(script)
 }
 
-// Generated lists are mostly too short to grow a deep tree and then tear it down mid-sample.
 test "every call of a long, busy job is charged once" (seed: u32) {
-  var rng = random.new(u64(seed)), script = List<Event>()
-  calm = rng.below(4)
-  for _ in 0..300 {
-    // A calmer job lasts for more samples.
-    for _ in 0..calm { script.push(:pause(rng.below(6))) }
-    (a, b): (model.Pick, model.Pick) = (rng.below(6), rng.below(6))
-    script.push(match rng.below(40) {
-      0..=5 => :fork(a)
-      6..=15 => :work(a, b)
-      16..=17 => :start_thread(a)
-      18 => :end_thread(a, b)
-      19 => :exec(a, b)
-      20..=22 => :exit(max(a, 1))
-      23..=26 => :reap(a)
-      27 => :become_subreaper(a)
-      28 => :toggle_denied(a)
-      29 => :skip_a_child
-      else => :pause(b)
-    })
-  }
-
-  check_charged_once(script)
+  check_charged_once(model.busy_script(seed))
 }
 
 test "a child and its parent that both reuse a pid within one sample are charged once" {

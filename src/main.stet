@@ -5,7 +5,6 @@ import io
 import system
 import ./job
 import ./prices
-import ./profile { Profile }
 import ./report { report }
 
 // Runs a job, and reports the steps that waste effort on tiny reads and writes or on rereading.
@@ -72,8 +71,7 @@ fn main() -> u8 {
   }
 
   command = exec.any_program(options.program.setting(), options.arguments.texts())
-  var profile = Profile.new()
-  ending = job.watch(command, options.interval, sample => profile.add(sample)) catch failure {
+  (ending, profile) = job.watch(command, options.interval) catch failure {
     return match failure {
       :not_found => complain(not_found, "{options.program.text()}: no such program")
       :not_started(reason) => complain(not_started, "{options.program.text()}: {reason}")

@@ -1,5 +1,6 @@
 // A model of how Linux keeps its counters, written from wait(2), proc(5) and ptrace(2)'s account of
 // exec. It plays a script of events in between the questions that it's asked.
+import random
 import ./counts { Counts }
 import ./kernel { Counters, Kernel, OpenFiles, Status }
 import ./sample { ProcessId }
@@ -21,6 +22,32 @@ pub type Event =
   | toggle_denied(Pick)
   | skip_a_child  // The next list of children leaves one out.
   | pause(Pick)   // The job stands still for this many questions.
+
+// Generated lists are mostly too short to grow a deep tree and then tear it down mid-sample.
+pub fn busy_script(seed: u32) -> List<Event> {
+  var rng = random.new(u64(seed)), script = List<Event>()
+  calm = rng.below(4)
+  for _ in 0..300 {
+    // A calmer job lasts for more samples.
+    for _ in 0..calm { script.push(:pause(rng.below(6))) }
+    (a, b): (Pick, Pick) = (rng.below(6), rng.below(6))
+    script.push(match rng.below(40) {
+      0..=5 => :fork(a)
+      6..=15 => :work(a, b)
+      16..=17 => :start_thread(a)
+      18 => :end_thread(a, b)
+      19 => :exec(a, b)
+      20..=22 => :exit(max(a, 1))
+      23..=26 => :reap(a)
+      27 => :become_subreaper(a)
+      28 => :toggle_denied(a)
+      29 => :skip_a_child
+      else => :pause(b)
+    })
+  }
+
+  script
+}
 
 data Process {
   pid: Int,

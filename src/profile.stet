@@ -1,11 +1,16 @@
 // Gathers the job's samples into steps.
 import ./counts { Count, Counts, Direction, Measure }
-import ./job { Sample }
 import ./kernel { OpenFiles }
 import ./ledger { Charge }
 import ./offsets { Activity, Shift, Sightings, moves }
 import ./sample { ProcessId, Reading }
 import ./stretches { Span, Stretch, Track }
+
+pub data Sample {
+  time: Duration,  // since the job started
+  processes: List<(Reading, Charge)>,
+  unsampled: Counts = Counts {},  // What the watcher has inherited and hadn't yet charged.
+}
 
 pub type StepName =
   | program(Text)

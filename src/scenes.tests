@@ -1,10 +1,9 @@
 // Helpers that make up samples, for the tests of all that comes after the ledger.
 import system { FileTime }
 import ./counts { Count, Counts }
-import ./job { Sample }
 import ./kernel { Access, Descriptor, File, FileId, OpenFiles, Status, Version }
 import ./ledger { Charge }
-import ./profile { Profile }
+import ./profile { Profile, Sample }
 import ./sample { ProcessId, Reading }
 
 // One process in one sample.

@@ -1,0 +1,64 @@
+// Jobs on the model kernel, followed all the way to the steps and totals that a report shows.
+import ./counts { Counts }
+import ./model { Event, Model, watcher, work_of }
+import ./profile { StepName }
+import ./sample { take_sample }
+
+data Watched { system: Model, audit: Audit }
+
+// The model's first child is the job.
+fn watched(script: [Event] = []) -> Watched {
+  var before = Model.new()
+  alone = take_sample(edit before, [watcher])[..1]
+  Watched { system: Model.new(script), audit: Audit.new(watcher, alone) }
+}
+
+fn Watched.sample(edit self) {
+  @audit.add(1s * (@audit.profile.samples + 1), take_sample(edit @system, @audit.processes()))
+}
+
+// Takes a sample after each list of events, and returns the steps that were charged anything.
+fn Watched.play(edit self, scenes: [List<Event>]) -> List<(StepName, Counts)> {
+  for events in scenes {
+    @system.apply(events)
+    @sample()
+  }
+
+  @audit.profile.steps().map(step => (step.name, step.total())).filter(it => it.1 != Counts {})
+}
+
+test "what three generations inherit is in one step each" {
+  var job = watched()
+  steps = job.play([
+    [:fork(0), :exec(1, 0), :fork(1), :work(2, 0), :work(2, 0), :work(2, 0), :work(2, 0)],
+    [:work(2, 0), :work(2, 0), :exit(2), :reap(0)],
+    [:exit(1), :reap(0)],
+    [:work(0, 0), :exit(0), :reap(0)],
+  ])
+
+  expect steps
+    == [(:last_moments, work_of(1)), (:program("0"), work_of(4)), (:children_of("1"), work_of(2))]
+}
+
+fn check_steps(script: [Event]) {
+  var job = watched(script)
+  while not job.system.is_done() {
+    job.sample()
+    expect job.audit.profile.total().beyond(work_of(job.system.works)) == Counts {}
+  }
+
+  job.system.finish()
+  var in_steps = Counts {}
+  for (_, counts) in job.play([[]]) { in_steps = in_steps.plus(counts) }
+  expect in_steps == job.audit.profile.total()
+  expect in_steps.beyond(work_of(job.system.works)) == Counts {}
+  if not job.system.has_dropped_counts { expect in_steps == work_of(job.system.works) }
+}
+
+test "the steps add up to what the job did, whenever things happen" (script: List<Event>) {
+  check_steps(script)
+}
+
+test "the steps of a long, busy job add up to what it did" (seed: u32) {
+  check_steps(model.busy_script(seed))
+}
