@@ -40,6 +40,20 @@ test "what three generations inherit is in one step each" {
     == [(:last_moments, work_of(1)), (:program("0"), work_of(4)), (:children_of("1"), work_of(2))]
 }
 
+test "a child that the watcher had before the job isn't the job's, and nor are its descendants" {
+  var system = Model.new()
+  system.apply([:work(0, 0)])
+  var job = Watched { audit: Audit.new(watcher, take_sample(edit system, [watcher])), system }
+  job.system.start_child()
+  steps = job.play([
+    [:work(0, 0), :work(1, 0), :fork(0), :fork(2), :work(2, 0), :work(3, 0)],
+    [:exit(2), :reap(0), :work(2, 0), :fork(2), :work(3, 0), :work(1, 0)],
+  ])
+
+  expect steps == [(:program("0"), work_of(2))]
+  expect job.audit.profile.still_running == 1
+}
+
 fn check_steps(script: [Event]) {
   var job = watched(script)
   while not job.system.is_done() {

@@ -73,7 +73,7 @@ pub fn watch(command: exec.Command, interval: Duration) -> (Ending, Profile) {
     loop {
       pause(child, signals, interval)
       ending = if Exec.has_ended(child) { reap(child) } else { none }
-      while Exec.reap() is :exited(_, _) | :killed(_, _) {}
+      reap_orphans(audit.bystander_pids())
       if trouble is none {
         add_sample(edit audit, began) catch e { trouble = e }
       }
@@ -122,5 +122,14 @@ fn reap(child: exec.Child) -> Ending {
     :exited(code) => :exited(code)
     :killed(signal) => :killed(signal)
     :gone | :timed_out => panic("the job has ended, and nothing else waits for it")
+  }
+}
+
+// Reaping a bystander would add its last moments to the job's. An orphan that can't be had now is
+// still there to be sampled, and is tried again the next time.
+fn reap_orphans(bystanders: [Int]) {
+  :ok(pids) = Exec.unreaped() else return
+  for pid in pids {
+    if not bystanders.has(pid) and Exec.take_adopted(pid) is :ok(orphan) { _ = reap(orphan) }
   }
 }

@@ -96,6 +96,9 @@ pub fn Model.new(script: [Event] = []) -> Model {
   model
 }
 
+// The watcher starts another child, which is then the last to be picked.
+pub fn Model.start_child(edit self) { @fork(0) }
+
 pub fn Model.is_done(self) -> Bool { @script.is_empty() }
 
 pub fn Model.pids(self) -> List<Int> { @processes.map(process => process.pid) }

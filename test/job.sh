@@ -100,3 +100,15 @@ expect_exit 0 "$PROGRAM" sh -c '(timeout 30 sh -c "until [ -e go ]; do sleep 0.1
 [ ! -e done ]
 : >go
 wait_for done
+
+# Nor is one whose group's leader was an orphan, which the tool reaped.
+rm go done
+cat >daemon.sh <<'END'
+(timeout --foreground 30 sh -c 'until [ -e go ]; do sleep 0.1; done'; : >done) &
+echo $$ >leader
+END
+expect_exit 0 timeout 60 "$PROGRAM" sh -c '
+  (setsid sh -c "sleep 0.1; exec sh daemon.sh" &)
+  until [ -s leader ] && [ ! -e /proc/$(cat leader) ]; do sleep 0.1; done'
+: >go
+wait_for done

@@ -83,6 +83,16 @@ grep -q '^  writes  2,000 calls' report
 reads=$(reads_alone $WRITE count=2000)
 grep -q "^  reads   $reads" report
 
+# Nor is what the shell's other children do meanwhile, though they and their children end first.
+for interval in 1ms 10ms 1h; do
+  rm -f pipe
+  mkfifo pipe
+  job='exec <pipe; read line; sleep 0.2; exec $WRITE count=2000' interval=$interval sh -c '
+    (exec >pipe; $WRITE count=100000; :) &
+    exec "$PROGRAM" -i $interval -o report sh -c "$job"'
+  grep -q '^  writes  2,000 calls' report
+done
+
 # A job that ends at once is counted too, though the tool's own reads are mixed in with it. With so
 # few calls, the average shows even a few bytes that are lost.
 reads=$(reads_alone $WRITE count=2)
