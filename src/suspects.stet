@@ -49,6 +49,7 @@ pub type Suspects {
   resting: Map<FileId, Count> = Map(),      // the calls while it last stood still, until it moves
   beside_blocks: Transfers = Transfers {},  // the rest of each sample that moved whole blocks
   last_glimpsed: Map<FileId, File> = Map(),
+  // A sparse file can grow by any amount, and all that matters is whether this passes a limit.
   glimpsed_growth: Count = 0,
 }
 
@@ -111,13 +112,14 @@ fn Suspects.note_rests(edit self, calls: Count, moves: [Move], open: OpenFiles) 
 fn Suspects.note_glimpses(edit self, open: OpenFiles) {
   just_opened = open.regular.values().filter(it => it.is_appending and it.offset == 0)
   for file in open.glimpsed + just_opened.map(it => it.file) {
-    @glimpsed_growth += file.growth_since(@last_glimpsed.get(file.id) else file)
+    growth = file.growth_since(@last_glimpsed.get(file.id) else file)
+    @glimpsed_growth = @glimpsed_growth.saturating_add(growth)
     @last_glimpsed[file.id] = file
   }
 }
 
 pub fn Suspects.merge(edit self, other: Suspects) {
-  @glimpsed_growth += other.glimpsed_growth
+  @glimpsed_growth = @glimpsed_growth.saturating_add(other.glimpsed_growth)
   for _, suspect in other.by_file { @absorb(suspect.file, suspect.evidence) }
 }
 

@@ -1,0 +1,55 @@
+// A job can give a sparse file any size, and seek anywhere in it, at no cost.
+import ./counts { Count }
+import ./kernel { Access, Descriptor }
+import ./prices { Prices }
+import ./report { report }
+import ./scenes { Seen, at, profile_of, reads, writes }
+
+type Place = start | near | far | last
+
+table offset(place: Place) -> Count {
+  :start => 0
+  :near  => 5000
+  :far   => 1 << 62
+  :last  => Int.max_value()
+}
+
+data Open {
+  is_first: Bool,
+  offset: Place,
+  size: Place,
+  access: Access,
+  is_appending: Bool,
+  is_glimpsed: Bool,
+}
+
+fn Open.descriptor(self) -> Descriptor {
+  file = if @is_first { 1 } else { 2 }
+  Descriptor { ..at(offset(@offset), file, offset(@size), @access), is_appending: @is_appending }
+}
+
+fn check_reported(samples: [List<Open>], each_of: Count) {
+  own = reads(2000, each_of, kernel_ms: 900).plus(writes(2000, each_of))
+  scene = List.filled_by(2 * samples.size, n => {
+    open = samples[n % samples.size]
+    List.filled(1, Seen {
+      pid: 2 + n / samples.size,
+      own,
+      open: open.filter(it => not it.is_glimpsed).map(it => it.descriptor()),
+      glimpsed: open.filter(it => it.is_glimpsed).map(it => it.descriptor().file),
+    })
+  })
+
+  text = report(profile_of(scene), Prices { read_ns: 300, write_ns: 400, mebibyte_ns: 9_000_000 })
+  expect text.contains("({scene.size.with_noun("sample", "samples")})")
+}
+
+test "there's a report, whatever the job's offsets and sizes" (samples: List<List<Open>>) {
+  check_reported(samples, each(1, 1 << 16))
+}
+
+test "there's a report when one file goes back and forth between two extremes" (a: Open, b: Open) {
+  length = each(1, 10)
+  turns = [a, b, a, b].flat_map(open => List.filled(length, List.filled(1, open)))
+  check_reported(turns, each(1, 1 << 16))
+}
