@@ -36,18 +36,46 @@ fn read_processes(known: [ProcessId]) -> List<Reading> {
   readings
 }
 
-fn add_sample(edit audit: Audit, began: MonotonicTime) {
-  readings = read_processes(audit.processes())
-  audit.add(Clock.monotonic() - began, readings)
-}
-
 pub fn watch(command: exec.Command, interval: Duration) -> (Ending, Profile) {
   // Nothing is started but the job.
   claim before exec.start(started, _) { started == command }
   claim exec.start.calls.size <= 1
 
-  // Whatever fails, a job that was started is waited for, and the ending is the job's own.
+  // Whatever fails, a job that was started is waited for.
   claim after start(_) returned _ { Exec.has_ended returned true }
+
+  // The job gets no signal but those that `pause` passes on.
+  claim never uses Exec.signal except [pause]
+
+  // Orphans would otherwise leave the tree, and take their counts with them.
+  if Exec.adopt_orphans() is :failed(reason) { fail Failure.cannot_watch("{reason}") }
+  audit = begin_audit() catch e { fail Failure.cannot_watch("{e}") }
+  began = Clock.monotonic()
+
+  sockets.receive_signals([:int, :quit, :term, :hup], signals => {
+    child = start(command)
+
+    // The job would be killed if this program ended. So if sampling fails, or even panics, it's
+    // still waited for.
+    tasks.isolated(() => sample_to_end(child, signals, interval, audit, began)) catch e {
+      while not Exec.has_ended(child) {
+        pause(child, signals, interval)
+        reap_orphans([])
+      }
+
+      fail Failure.cannot_watch("{e}")
+    }
+  })
+}
+
+fn sample_to_end(
+  child: exec.Child,
+  signals: sockets.SignalQueue,
+  interval: Duration,
+  take audit: Audit,
+  began: MonotonicTime,
+) -> (Ending, Profile) {
+  // The ending is the job's own.
   claim if succeeds {
     match result.0 {
       :exited(code) => exec.wait_for_end returned :exited(code)
@@ -55,35 +83,14 @@ pub fn watch(command: exec.Command, interval: Duration) -> (Ending, Profile) {
     }
   }
 
-  // The job gets no signal but a SIGTERM or a SIGHUP that has just come to this program.
-  claim before Exec.signal(_, kind, to_group) {
-    kind is :term | :hup and not to_group and last sockets.SignalQueue.next returned some(kind)
+  loop {
+    pause(child, signals, interval)
+    ending = if Exec.has_ended(child) { reap(child) } else { none }
+    reap_orphans(audit.bystander_pids())
+    readings = read_processes(audit.processes())
+    audit.add(Clock.monotonic() - began, readings)
+    if ending is some(ended) { return (ended, audit.profile) }
   }
-
-  // Orphans would otherwise leave the tree, and take their counts with them.
-  if Exec.adopt_orphans() is :failed(reason) { fail Failure.cannot_watch("{reason}") }
-  var audit = begin_audit() catch e { fail Failure.cannot_watch("{e}") }
-  began = Clock.monotonic()
-
-  sockets.receive_signals([:int, :quit, :term, :hup], signals => {
-    child = start(command)
-
-    // If sampling fails, the job still runs to its end.
-    var trouble: io.Error? = none
-    loop {
-      pause(child, signals, interval)
-      ending = if Exec.has_ended(child) { reap(child) } else { none }
-      reap_orphans(audit.bystander_pids())
-      if trouble is none {
-        add_sample(edit audit, began) catch e { trouble = e }
-      }
-
-      if ending is some(ended) {
-        if trouble is some(e) { fail Failure.cannot_watch("{e}") }
-        return (ended, audit.profile)
-      }
-    }
-  })
 }
 
 fn start(command: exec.Command) -> exec.Child {
@@ -108,6 +115,11 @@ fn start(command: exec.Command) -> exec.Child {
 // Waits for the next sample's time, or for the job to end. The terminal sends Ctrl-C and Ctrl-\ to
 // the job itself, so those only have to be survived.
 fn pause(child: exec.Child, signals: sockets.SignalQueue, interval: Duration) {
+  // Only a SIGTERM or a SIGHUP that has just come is passed on, and to the job alone.
+  claim before Exec.signal(_, kind, to_group) {
+    kind is :term | :hup and not to_group and last sockets.SignalQueue.next returned some(kind)
+  }
+
   (signal, _) =
     tasks.race(() => signals.next(wait: interval), () => Exec.wait_without_reaping(child))
   if signal is some(kind)

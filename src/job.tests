@@ -56,6 +56,14 @@ test "if sampling fails partway, the job still runs to its end" {
   expect Clock.monotonic() - began == 10.5s and Exec.signals.is_empty()
 }
 
+test "if sampling panics, the job still runs to its end" {
+  sim.allow_panics(1)
+  began = Clock.monotonic()
+  overflowing = counters.replace("rchar: 0", "rchar: {Int.max_value()}")
+  expect watch_job_until(each(0..=10), "io", overflowing) fails :cannot_watch(_)
+  expect Clock.monotonic() - began == 10.5s and Exec.signals.is_empty()
+}
+
 test "if sampling can't begin, the job isn't started" {
   Fs.denied = ["{own}/{each("stat", "io", "task/4242/io", "task/4242/children")}"]
   expect watch_job() fails :cannot_watch(_)
