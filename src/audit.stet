@@ -1,4 +1,5 @@
 // Takes each sample through the ledger and into the job's profile.
+import ./counts { Counts, Measure }
 import ./ledger { Charge, Ledger }
 import ./profile { Profile, Sample }
 import ./sample { ProcessId, Reading }
@@ -8,10 +9,13 @@ pub type Audit {
   bystanders: Set<ProcessId>,  // the processes that aren't the job's, apart from the watcher
   pub readonly profile: Profile = Profile.new(),
 }
+  claim every m: Measure { @profile.charged(m) <= @ledger.charged(m) }
 
 // A shell that becomes this program by exec leaves it counts, and perhaps children, that aren't the
 // job's. This takes a sample from before the job starts, and sets those aside.
 pub fn Audit.new(watcher: ProcessId, readings: [Reading]) -> Audit {
+  claim every m: Measure { result.profile.charged(m) == 0 }
+
   var ledger = Ledger.new(watcher)
   _ = ledger.record(readings)
   Audit { bystanders: Set.of(ledger.processes()[1..]), ledger }
@@ -22,16 +26,84 @@ pub fn Audit.processes(self) -> List<ProcessId> { @ledger.processes() }
 
 pub fn Audit.bystander_pids(self) -> List<Int> { @bystanders.map(id => id.pid) }
 
+// The job's part of a sample's first `count` charges. That's what the watcher inherits, and all
+// that the others are charged, unless they're bystanders.
+spec fn jobs_part(
+  count: Int,
+  readings: [Reading],
+  charges: [Charge],
+  bystanders: Set<ProcessId>,
+  m: Measure,
+) -> Int {
+  at = count - 1
+  if at < 0 or at >= readings.size or at >= charges.size { return 0 }
+  if at == 0 { return charges[at].inherited.of(m) }
+  jobs_part(at, readings, charges, bystanders, m)
+    + if bystanders.has(readings[at].id) {
+      0
+    } else {
+      charges[at].own.of(m) + charges[at].inherited.of(m)
+    }
+}
+
 // Takes a sample of `processes()`.
 pub fn Audit.add(edit self, time: Duration, take readings: List<Reading>) {
-  charges = @ledger.record(readings)
-  @bystanders = with_descendants(@bystanders, readings)
-  var processes = List<(Reading, Charge)>()
-  for at, reading in take readings {
-    if at > 0 and not @bystanders.has(reading.id) { processes.push((reading, charges[at])) }
+  // The steps gain exactly the charges that are the job's.
+  claim any Ledger.record(_, _) returned charges {
+    every m: Measure {
+      @profile.charged(m) - (old self).profile.charged(m)
+        == jobs_part(charges.size, old readings, charges, @bystanders, m)
+    }
   }
 
-  @profile.add(Sample { time, processes, unsampled: charges[0].inherited })
+  // Nothing is charged twice: beyond what threads were just seen to do themselves, the steps gain
+  // only what the counters show over all that had been charged before.
+  claim any Ledger.record(_, _) returned charges {
+    every m: Measure {
+      @profile.charged(m) - (old self).profile.charged(m)
+        <= max(charges.sum(it => it.own.of(m)), @ledger.shown(m) - (old self).ledger.charged(m))
+    }
+  }
+
+  charges = @ledger.record(readings)
+  @bystanders = with_descendants(@bystanders, readings)
+  @profile.add(jobs_sample(time, readings, charges, @bystanders))
+}
+
+fn jobs_sample(
+  time: Duration,
+  take readings: List<Reading>,
+  charges: [Charge],
+  bystanders: Set<ProcessId>,
+) -> Sample {
+  require readings.size == charges.size
+  claim every m: Measure {
+    result.charged(m) == jobs_part(charges.size, old readings, charges, bystanders, m)
+  }
+
+  claim every m: Measure {
+    result.charged(m) <= charges.sum(it => it.own.of(m) + it.inherited.of(m))
+  }
+
+  var sample = Sample { time, processes: [] }
+  for at, reading in take readings {
+    invariant at > 0 or sample.unsampled == Counts {}
+    invariant every m: Measure {
+      sample.charged(m) == jobs_part(at, old readings, charges, bystanders, m)
+    }
+
+    invariant every m: Measure {
+      sample.charged(m) <= charges[..at].sum(it => it.own.of(m) + it.inherited.of(m))
+    }
+
+    if at == 0 {
+      sample.unsampled = charges[at].inherited
+    } else if not bystanders.has(reading.id) {
+      sample.processes.push((reading, charges[at]))
+    }
+  }
+
+  sample
 }
 
 // Leaves out those that have gone. In a sample, each process comes after its parent.

@@ -37,8 +37,14 @@ spec fn shown(accounts: [Account], m: Measure) -> Int {
   accounts.sum(account => account.tally.own.of(m) + account.tally.inherited.of(m))
 }
 
+pub spec fn Ledger.charged(self, m: Measure) -> Int { charged(@accounts, m) }
+
+pub spec fn Ledger.shown(self, m: Measure) -> Int { shown(@accounts, m) }
+
 // Takes a sample of `processes()`, and returns a charge for each of its readings.
 pub fn Ledger.record(edit self, readings: [Reading]) -> List<Charge> {
+  claim result.size == readings.size
+
   // No charge is forgotten, even once its process has finished.
   claim every m: Measure {
     charged(@accounts, m)

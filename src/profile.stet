@@ -12,18 +12,24 @@ pub data Sample {
   unsampled: Counts = Counts {},  // What the watcher has inherited and hadn't yet charged.
 }
 
+pub spec fn Sample.charged(self, m: Measure) -> Int {
+  @processes.sum(it => it.1.own.of(m) + it.1.inherited.of(m)) + @unsampled.of(m)
+}
+
 pub type StepName =
   | program(Text)
   | children_of(Text)  // what a program's children did after their last sample, or before any
   | last_moments       // the same, for the job's first process and for orphans
 
 // One process, for as long as it runs one program.
-pub data Run {
-  step: StepName,
-  counts: Counts = Counts {},
+pub type Run {
+  pub readonly step: StepName,
+  pub readonly counts: Counts = Counts {},
   reads: Track = Track.new(),
   writes: Track = Track.new(),
 }
+  // Each of its calls and bytes is in exactly one stretch.
+  claim @reads.holds(@counts.transfers(:reading)) and @writes.holds(@counts.transfers(:writing))
 
 pub data Step { name: StepName, runs: List<Run> }
 
@@ -48,10 +54,19 @@ pub type Profile {
 
 pub fn Profile.new() -> Profile { Profile {} }
 
+// All that's been charged to any step.
+pub spec fn Profile.charged(self, m: Measure) -> Int { @runs.sum(run => run.counts.of(m)) }
+
 pub fn Profile.add(edit self, sample: Sample) {
+  // Each charge is added to the steps exactly once.
+  claim every m: Measure { @charged(m) == (old self).charged(m) + sample.charged(m) }
+
   span = Span { from: @elapsed, to: sample.time }
   var processes = List<Followed>(), activities = List<Activity>()
-  for (reading, charge) in sample.processes {
+  for at, (reading, charge) in sample.processes {
+    invariant processes.size == at
+    invariant every m: Measure { @charged(m) == (old self).charged(m) }
+
     process = @follow(reading)
     shifts = process.sightings.shifts(reading.open)
     pid = reading.id.pid
@@ -61,6 +76,12 @@ pub fn Profile.add(edit self, sample: Sample) {
 
   var followed = Map<ProcessId, Followed>()
   for at, one in take processes {
+    invariant every m: Measure {
+      @charged(m)
+        == (old self).charged(m)
+          + sample.processes[..at].sum(it => it.1.own.of(m) + it.1.inherited.of(m))
+    }
+
     var process = one
     (reading, charge) = sample.processes[at]
     @charge(edit process, span, reading, charge, activities[at].own_shifts(activities))
@@ -77,6 +98,8 @@ pub fn Profile.add(edit self, sample: Sample) {
 
 // Begins a run if the process is new, or has become another program.
 fn Profile.follow(edit self, reading: Reading) -> Followed {
+  claim every m: Measure { @charged(m) == (old self).charged(m) }
+
   named = program_name(reading.command)
   var process = @followed.swap_remove(reading.id) else {
     program = named else reading.status.name
@@ -108,6 +131,10 @@ fn Profile.charge(
   charge: Charge,
   shifts: [Shift],
 ) {
+  claim every m: Measure {
+    @charged(m) == (old self).charged(m) + charge.own.of(m) + charge.inherited.of(m)
+  }
+
   has_reaped = reading.status.children_faults != process.children_faults
   var own = charge.own
   if has_reaped or process.had_reaped {
@@ -131,6 +158,8 @@ fn Run.add(
   shifts: [Shift] = [],
   open: OpenFiles = OpenFiles {},
 ) {
+  claim every m: Measure { @counts.of(m) == (old @counts).of(m) + counts.of(m) }
+
   @counts = @counts.plus(counts)
   @reads.add(span, counts.transfers(:reading), moves(shifts, :reading, counts.read_bytes), open)
   @writes.add(span, counts.transfers(:writing), moves(shifts, :writing, counts.write_bytes), open)
@@ -157,14 +186,34 @@ fn program_name(command: [Text]) -> Text? {
   }
 }
 
-pub fn Profile.total(self) -> Counts { total_of(@runs) }
+pub fn Profile.total(self) -> Counts {
+  claim every m: Measure { result.of(m) == @charged(m) }
+
+  total_of(@runs)
+}
 
 pub fn Profile.unsampled(self) -> Counts {
   total_of(@runs.filter(run => run.step is not :program(_)))
 }
 
 pub fn Profile.steps(self) -> List<Step> {
-  @runs.group_by(run => run.step).map((name, runs) => Step { name, runs })
+  // The steps add up to the total, and none comes twice.
+  claim every m: Measure {
+    result.sum(step => step.runs.sum(run => run.counts.of(m))) == @charged(m)
+  }
+
+  claim every i in 0..result.size {
+    every j in 0..i { result[i].name != result[j].name }
+  }
+
+  by_name = @runs.group_by(run => run.step)
+  prove every m: Measure {
+    by_name.entry_list().sum(entry => entry.value.sum(run => run.counts.of(m))) == @charged(m)
+  } by {
+    sum_by_groups(@runs, run => run.step, by_name, run => run.counts.of(m))
+  }
+
+  by_name.map((name, runs) => Step { name, runs })
 }
 
 pub fn Step.total(self) -> Counts {
@@ -180,6 +229,12 @@ fn total_of(runs: [Run]) -> Counts {
 }
 
 pub fn Step.stretches(self, direction: Direction) -> List<Stretch> {
+  // Each of the step's calls and bytes is in exactly one of these.
+  claim result.sum(it => it.transfers.calls)
+    == @runs.sum(it => it.counts.transfers(direction).calls)
+  claim result.sum(it => it.transfers.bytes)
+    == @runs.sum(it => it.counts.transfers(direction).bytes)
+
   @runs.flat_map(run => match direction {
     :reading => run.reads.stretches
     :writing => run.writes.stretches

@@ -32,6 +32,12 @@ pub data Offender {
 
 pub fn Offender.saving_us(self) -> Count { @findings.sum(finding => finding.saving_us) }
 
+spec fn is_within(waste: Waste, step: Step) -> Bool {
+  :tiny(tiny) = waste else return true
+  tiny.transfers.calls <= step.runs.sum(run => run.counts.transfers(tiny.direction).calls)
+    and tiny.transfers.bytes <= step.runs.sum(run => run.counts.transfers(tiny.direction).bytes)
+}
+
 // Returns the steps that waste something, with the largest saving first.
 pub fn rank(steps: [Step], prices: Prices) -> List<Offender> {
   claim every offender in result {
@@ -43,6 +49,13 @@ pub fn rank(steps: [Step], prices: Prices) -> List<Offender> {
   claim result.sum(offender => offender.findings.sum(finding => finding.saving_us))
     <= 1000 * steps.sum(step => step.total().kernel_ms)
   claim every i in 1..result.size { result[i - 1].saving_us() >= result[i].saving_us() }
+
+  // A finding of tiny calls has no more calls or bytes than its step was charged.
+  claim every offender in result {
+    any step in steps {
+      step.name == offender.name and every it in offender.findings { is_within(it.waste, step) }
+    }
+  }
 
   var offenders = List<Offender>()
   for step in steps {
@@ -56,6 +69,7 @@ pub fn rank(steps: [Step], prices: Prices) -> List<Offender> {
 fn assess(step: Step, prices: Prices) -> Offender {
   claim result.name == step.name and result.kernel_ms == step.total().kernel_ms
   claim result.findings.sum(finding => finding.saving_us) <= 1000 * result.kernel_ms
+  claim every it in result.findings { is_within(it.waste, step) }
 
   kernel_ms = step.total().kernel_ms
   estimates =
@@ -70,19 +84,11 @@ fn assess(step: Step, prices: Prices) -> Offender {
 }
 
 fn wastes(step: Step, prices: Prices) -> List<Waste> {
+  claim every waste in result { is_within(waste, step) }
+
   var found = List<Waste>()
   for direction in Direction.all {
-    stretches = step.stretches(direction).filter(stretch => is_tiny(stretch.transfers))
-    var transfers = Transfers {}, suspects = Suspects.new()
-    for stretch in stretches {
-      transfers = transfers.plus(stretch.transfers)
-      suspects.merge(stretch.suspects)
-    }
-
-    if transfers.calls >= max(least_tiny_calls, least_tiny_calls_per_run * step.runs.size) {
-      files = suspects.involved(direction, transfers)
-      found.push(:tiny(Tiny { direction, transfers, stretches, files }))
-    }
+    if tiny_calls(step, direction) is some(tiny) { found.push(:tiny(tiny)) }
   }
 
   for rereading in rereadings(step.stretches(:reading), prices) {
@@ -90,6 +96,26 @@ fn wastes(step: Step, prices: Prices) -> List<Waste> {
   }
 
   found
+}
+
+fn tiny_calls(step: Step, direction: Direction) -> Tiny? {
+  claim if result is some(tiny) { is_within(:tiny(tiny), step) }
+
+  stretches = step.stretches(direction).filter(stretch => is_tiny(stretch.transfers))
+  var transfers = Transfers {}, suspects = Suspects.new()
+  for at, stretch in stretches {
+    invariant transfers.calls == stretches[..at].sum(it => it.transfers.calls)
+    invariant transfers.bytes == stretches[..at].sum(it => it.transfers.bytes)
+
+    transfers = transfers.plus(stretch.transfers)
+    suspects.merge(stretch.suspects)
+  }
+
+  if transfers.calls < max(least_tiny_calls, least_tiny_calls_per_run * step.runs.size) {
+    return none
+  }
+
+  Tiny { direction, transfers, stretches, files: suspects.involved(direction, transfers) }
 }
 
 fn estimate_us(waste: Waste, prices: Prices) -> Count {
@@ -114,6 +140,9 @@ fn needless_calls(transfers: Transfers) -> Count {
 // If the savings add up to more than the limit, shrinks them all in proportion.
 fn scaled_to_fit(findings: [Finding], limit_us: Count) -> List<Finding> {
   claim result.sum(finding => finding.saving_us) <= limit_us
+  claim every it in result {
+    any finding in findings { identical(it.waste, finding.waste) }
+  }
 
   total = findings.sum(finding => finding.saving_us)
   if total <= limit_us { return copy findings }

@@ -36,6 +36,11 @@ pub type Track { pub readonly stretches: List<Stretch> = [] }
 
 pub fn Track.new() -> Track { Track {} }
 
+pub spec fn Track.holds(self, transfers: Transfers) -> Bool {
+  @stretches.sum(it => it.transfers.calls) == transfers.calls
+    and @stretches.sum(it => it.transfers.bytes) == transfers.bytes
+}
+
 spec fn tiny_calls(stretches: [Stretch]) -> Int {
   stretches.sum(it => if it.transfers.bytes < 1024 * it.transfers.calls {
     it.transfers.calls

@@ -14,6 +14,17 @@ pub fn Tally.new() -> Tally { Tally {} }
 pub fn Tally.update(edit self, reading: Reading) {
   claim every m: counts.Measure { @own.of(m) >= (old self).own.of(m) }
 
+  // What's inherited only rises as far as Linux has just shown, with its own work taken off.
+  claim every m: counts.Measure {
+    if @inherited.of(m) != (old self).inherited.of(m) {
+      if m == :kernel_ms {
+        @inherited.of(m) == reading.status.children_kernel_ms
+      } else {
+        reading.whole is some(whole) and @own.of(m) + @inherited.of(m) == whole.of(m)
+      }
+    }
+  }
+
   worked = @work_of_threads(reading)
   @own = Counts { ..@own.plus(worked), kernel_ms: max(@own.kernel_ms, reading.status.kernel_ms) }
 
