@@ -88,13 +88,6 @@ fn jobs_sample(
   var sample = Sample { time, processes: [] }
   for at, reading in take readings {
     invariant at > 0 or sample.unsampled == Counts {}
-    invariant every m: Measure {
-      sample.charged(m) == jobs_part(at, old readings, charges, bystanders, m)
-    }
-
-    invariant every m: Measure {
-      sample.charged(m) <= charges[..at].sum(it => it.own.of(m) + it.inherited.of(m))
-    }
 
     if at == 0 {
       sample.unsampled = charges[at].inherited

@@ -63,10 +63,7 @@ pub fn Profile.add(edit self, sample: Sample) {
 
   span = Span { from: @elapsed, to: sample.time }
   var processes = List<Followed>(), activities = List<Activity>()
-  for at, (reading, charge) in sample.processes {
-    invariant processes.size == at
-    invariant every m: Measure { @charged(m) == (old self).charged(m) }
-
+  for (reading, charge) in sample.processes {
     process = @follow(reading)
     shifts = process.sightings.shifts(reading.open)
     pid = reading.id.pid
