@@ -25,6 +25,11 @@ pub data Version { size: Count, modified: FileTime }
 // A regular file. It has no path once it has been deleted.
 pub data File { id: FileId, path: Text?, version: Version }
 
+// All that a report says to identify a file.
+pub data FileName { id: FileId, path: Text? }
+
+pub spec fn File.name(self) -> FileName { FileName { id: @id, path: @path } }
+
 pub fn File.growth_since(self, earlier: File) -> Count {
   max(@version.size - earlier.version.size, 0)
 }

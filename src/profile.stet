@@ -1,10 +1,10 @@
 // Gathers the job's samples into steps.
 import ./counts { Count, Counts, Direction, Measure }
-import ./kernel { OpenFiles }
+import ./kernel { FileName, OpenFiles }
 import ./ledger { Charge }
 import ./offsets { Activity, Shift, Sightings, moves }
 import ./sample { ProcessId, Reading }
-import ./stretches { Span, Stretch, Track }
+import ./stretches { Span, Stretch, Track, can_name }
 
 pub data Sample {
   time: Duration,  // since the job started
@@ -31,7 +31,15 @@ pub type Run {
   // Each of its calls and bytes is in exactly one stretch.
   claim @reads.holds(@counts.transfers(:reading)) and @writes.holds(@counts.transfers(:writing))
 
+spec fn Run.can_name(self, direction: Direction, name: FileName) -> Bool {
+  can_name(if direction == :reading { @reads.stretches } else { @writes.stretches }, name)
+}
+
 pub data Step { name: StepName, runs: List<Run> }
+
+pub spec fn Step.can_name(self, direction: Direction, name: FileName) -> Bool {
+  any run in @runs { run.can_name(direction, name) }
+}
 
 // What has to be remembered about a process from one sample to the next.
 data Followed {
@@ -231,6 +239,10 @@ pub fn Step.stretches(self, direction: Direction) -> List<Stretch> {
     == @runs.sum(it => it.counts.transfers(direction).calls)
   claim result.sum(it => it.transfers.bytes)
     == @runs.sum(it => it.counts.transfers(direction).bytes)
+
+  claim every name: FileName {
+    if can_name(result, name) { @can_name(direction, name) }
+  }
 
   @runs.flat_map(run => match direction {
     :reading => run.reads.stretches

@@ -1,9 +1,9 @@
 // Finds the data that a step read more than once.
 import ./counts { Count, Transfers }
-import ./kernel { File }
+import ./kernel { File, FileName }
 import ./prices { Prices }
 import ./shares { Share, Shares }
-import ./stretches { Span, Stretch, is_tiny }
+import ./stretches { Span, Stretch, can_name, is_tiny }
 
 const least_repeated_bytes = 1 << 20
 
@@ -15,8 +15,19 @@ pub data Rereading {
 
 // Takes all of one step's stretches of reads.
 pub fn rereadings(stretches: [Stretch], prices: Prices) -> List<Rereading> {
+  claim every rereading in result {
+    if rereading.file is some(file) { can_name(stretches, file.name()) }
+  }
+
   var shares = Shares.new()
-  for stretch in stretches { shares.merge(stretch.shares) }
+  for stretch in stretches {
+    invariant every name: FileName {
+      if shares.has(name) { can_name(stretches, name) }
+    }
+
+    shares.merge(stretch.shares)
+  }
+
   var found = shares.all().filter_map(share => rereading_of(share, stretches))
   named = found.filter_map(rereading => shares.of(try rereading.file?.id))
 
@@ -48,7 +59,8 @@ fn rereading_of(share: Share, stretches: [Stretch]) -> Rereading? {
   // A file is never said to be reread unless its offset began two passes and more was read from it
   // than it holds.
   claim if result is some(rereading) {
-    share.passes() >= 2
+    rereading.file == share.file
+      and share.passes() >= 2
       and not share.has_changed
       and 0
         < rereading.repeated.bytes

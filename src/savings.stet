@@ -1,10 +1,10 @@
 // Finds the waste in each step, puts a price on it, and ranks the steps.
 import ./counts { Count, Direction, Transfers }
-import ./kernel { File }
+import ./kernel { File, FileName }
 import ./prices { Prices, buffer_bytes }
 import ./profile { Step, StepName }
 import ./rereading { Rereading, rereadings }
-import ./stretches { Stretch, is_tiny }
+import ./stretches { Stretch, can_name, is_tiny }
 import ./suspects { Suspects }
 
 // Any program makes some tiny calls as it starts, and no buffer of its own would spare it those.
@@ -32,9 +32,24 @@ pub data Offender {
 
 pub fn Offender.saving_us(self) -> Count { @findings.sum(finding => finding.saving_us) }
 
+// Whether the finding names this file, for calls in this direction.
+pub spec fn Waste.names(self, direction: Direction, name: FileName) -> Bool {
+  match self {
+    :tiny(tiny) => direction == tiny.direction and any file in tiny.files { file.name() == name }
+    :rereading(it) => direction == :reading and it.file is some(file) and file.name() == name
+  }
+}
+
+// It names only the step's own files, and has no more tiny calls or bytes than the step was
+// charged.
 spec fn is_within(waste: Waste, step: Step) -> Bool {
-  :tiny(tiny) = waste else return true
-  tiny.transfers.calls <= step.runs.sum(run => run.counts.transfers(tiny.direction).calls)
+  has_own_files = every direction: Direction, name: FileName {
+    if waste.names(direction, name) { step.can_name(direction, name) }
+  }
+
+  :tiny(tiny) = waste else return has_own_files
+  has_own_files
+    and tiny.transfers.calls <= step.runs.sum(run => run.counts.transfers(tiny.direction).calls)
     and tiny.transfers.bytes <= step.runs.sum(run => run.counts.transfers(tiny.direction).bytes)
 }
 
@@ -50,7 +65,6 @@ pub fn rank(steps: [Step], prices: Prices) -> List<Offender> {
     <= 1000 * steps.sum(step => step.total().kernel_ms)
   claim every i in 1..result.size { result[i - 1].saving_us() >= result[i].saving_us() }
 
-  // A finding of tiny calls has no more calls or bytes than its step was charged.
   claim every offender in result {
     any step in steps {
       step.name == offender.name and every it in offender.findings { is_within(it.waste, step) }
@@ -106,6 +120,9 @@ fn tiny_calls(step: Step, direction: Direction) -> Tiny? {
   for at, stretch in stretches {
     invariant transfers.calls == stretches[..at].sum(it => it.transfers.calls)
     invariant transfers.bytes == stretches[..at].sum(it => it.transfers.bytes)
+    invariant every name: FileName {
+      if suspects.has(name) { step.can_name(direction, name) }
+    }
 
     transfers = transfers.plus(stretch.transfers)
     suspects.merge(stretch.suspects)

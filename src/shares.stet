@@ -4,8 +4,8 @@
 // shows only a sliver of the bytes. So a file that's seen to do that is also given the transfers
 // that no offset accounted for while it was going on.
 import ./counts { Count, Transfers }
-import ./kernel { File, FileId }
-import ./offsets { Move }
+import ./kernel { File, FileId, FileName }
+import ./offsets { Move, is_among }
 
 // By chance, a busy file's offset may be in the same place for this many samples running.
 const longest_lull = 20
@@ -25,11 +25,20 @@ pub data Share {
 data Lull { after: List<FileId> = [], samples: Size = 0, transfers: Transfers = Transfers {} }
 
 pub type Shares { by_file: Map<FileId, Share> = Map(), lull: Lull = Lull {} }
+  claim every id, share in @by_file { share.file.id == id }
+
+pub spec fn Shares.has(self, name: FileName) -> Bool {
+  @by_file.get(name.id) is some(share) and share.file.name() == name
+}
 
 pub fn Shares.new() -> Shares { Shares {} }
 
 // Adds one sample. A file's part of the calls is taken to be its part of the bytes.
 pub fn Shares.add(edit self, transfers: Transfers, moves: [Move]) {
+  claim every name: FileName {
+    if @has(name) { (old self).has(name) or is_among(name, moves) }
+  }
+
   if moves.is_empty() {
     @lull.samples += 1
     @lull.transfers = @lull.transfers.plus(transfers)
@@ -55,10 +64,18 @@ pub fn Shares.add(edit self, transfers: Transfers, moves: [Move]) {
 }
 
 pub fn Shares.merge(edit self, other: Shares) {
+  claim every name: FileName {
+    if @has(name) { (old self).has(name) or other.has(name) }
+  }
+
   for _, share in other.by_file { @absorb(share) }
 }
 
 fn Shares.absorb(edit self, later: Share) {
+  claim every name: FileName {
+    if @has(name) { (old self).has(name) or name == later.file.name() }
+  }
+
   edit share = @by_file.get(later.file.id) else {
     @by_file[later.file.id] = later
     return
@@ -75,7 +92,11 @@ fn Shares.absorb(edit self, later: Share) {
   if later.file.path is not none { share.file.path = later.file.path }
 }
 
-pub fn Shares.all(self) -> List<Share> { @by_file.values() }
+pub fn Shares.all(self) -> List<Share> {
+  claim every share in result { @has(share.file.name()) }
+
+  @by_file.values()
+}
 
 pub fn Shares.of(self, id: FileId) -> read Share? { @by_file.get(id) }
 

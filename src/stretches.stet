@@ -1,8 +1,8 @@
 // Joins one process's samples into stretches of tiny transfers and stretches of larger ones.
 import ./census { Census }
 import ./counts { Transfers }
-import ./kernel { OpenFiles }
-import ./offsets { Move }
+import ./kernel { FileName, OpenFiles }
+import ./offsets { Move, is_among }
 import ./pace { Pace }
 import ./shares { Shares }
 import ./suspects { Suspects }
@@ -29,6 +29,11 @@ pub data Stretch {
   suspects: Suspects = Suspects.new(),  // only in a tiny stretch
   census: Census = Census.new(),
   pace: Pace = Pace.new(),
+}
+
+// Whether a finding that's made from these could name the file.
+pub spec fn can_name(stretches: [Stretch], name: FileName) -> Bool {
+  any stretch in stretches { stretch.shares.has(name) or stretch.suspects.has(name) }
 }
 
 // A process's reads or its writes. It keeps only totals, and never a sample's own average.
@@ -65,6 +70,11 @@ pub fn Track.add(
   // Large transfers never add to the tiny stretches, nor tiny ones to the others.
   claim tiny_calls(@stretches)
     == tiny_calls(old @stretches) + if is_tiny(transfers) { transfers.calls } else { 0 }
+
+  // Nothing but a move lets a file be named.
+  claim every name: FileName {
+    if can_name(@stretches, name) { can_name(old @stretches, name) or is_among(name, moves) }
+  }
 
   if transfers == Transfers {} { return }
   if not (@stretches.last() is some(last) and is_tiny(last.transfers) == is_tiny(transfers)) {

@@ -3,8 +3,8 @@
 // Linux counts calls by the process, and an offset only shows bytes. So a file's part of a sample's
 // calls is taken to be its part of the bytes, unless there's a sign that it had far fewer.
 import ./counts { Count, Direction, Transfers }
-import ./kernel { Descriptor, File, FileId, OpenFiles }
-import ./offsets { Move }
+import ./kernel { Descriptor, File, FileId, FileName, OpenFiles }
+import ./offsets { Move, is_among }
 
 // What the samples have shown of one file.
 data Evidence {
@@ -52,11 +52,20 @@ pub type Suspects {
   // A sparse file can grow by any amount, and all that matters is whether this passes a limit.
   glimpsed_growth: Count = 0,
 }
+  claim every id, suspect in @by_file { suspect.file.id == id }
+
+pub spec fn Suspects.has(self, name: FileName) -> Bool {
+  @by_file.get(name.id) is some(suspect) and suspect.file.name() == name
+}
 
 pub fn Suspects.new() -> Suspects { Suspects {} }
 
 // Adds one sample.
 pub fn Suspects.add(edit self, transfers: Transfers, moves: [Move], open: OpenFiles) {
+  claim every name: FileName {
+    if @has(name) { (old self).has(name) or is_among(name, moves) }
+  }
+
   (unbuffered, their_moves) = @without_buffers(transfers, moves)
   if unbuffered.bytes > 0 { @share_out(unbuffered, their_moves) }
   @note_rests(transfers.calls, moves, open)
@@ -78,6 +87,10 @@ fn Suspects.without_buffers(
 }
 
 fn Suspects.share_out(edit self, transfers: Transfers, moves: [Move]) {
+  claim every name: FileName {
+    if @has(name) { (old self).has(name) or is_among(name, moves) }
+  }
+
   unexplained = transfers.bytes - moves.sum(move => move.bytes)
   for move in moves {
     (then, now) = (move.shift.then, move.shift.now)
@@ -119,11 +132,19 @@ fn Suspects.note_glimpses(edit self, open: OpenFiles) {
 }
 
 pub fn Suspects.merge(edit self, other: Suspects) {
+  claim every name: FileName {
+    if @has(name) { (old self).has(name) or other.has(name) }
+  }
+
   @glimpsed_growth = @glimpsed_growth.saturating_add(other.glimpsed_growth)
   for _, suspect in other.by_file { @absorb(suspect.file, suspect.evidence) }
 }
 
 fn Suspects.absorb(edit self, file: File, evidence: Evidence) {
+  claim every name: FileName {
+    if @has(name) { (old self).has(name) or name == file.name() }
+  }
+
   edit suspect = @by_file.get_or_insert(file.id, Suspect { file })
   suspect.evidence = suspect.evidence.plus(evidence)
 
@@ -135,6 +156,8 @@ data Estimate { file: File, calls: Count }
 
 // Returns the files that many of these calls probably went to, the busiest first.
 pub fn Suspects.involved(self, direction: Direction, transfers: Transfers) -> List<File> {
+  claim every file in result { @has(file.name()) }
+
   has_rival = @glimpsed_growth > transfers.bytes / 10
   estimates = @by_file.map((_, it) => Estimate {
     file: it.file,
