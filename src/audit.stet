@@ -15,6 +15,7 @@ pub type Audit {
 // job's. This takes a sample from before the job starts, and sets those aside.
 pub fn Audit.new(watcher: ProcessId, readings: [Reading]) -> Audit {
   claim every m: Measure { result.profile.charged(m) == 0 }
+  claim result.profile.history.is_empty()
 
   var ledger = Ledger.new(watcher)
   _ = ledger.record(readings)
@@ -46,6 +47,12 @@ spec fn jobs_part(
     }
 }
 
+spec fn is_drawn_from(sample: Sample, readings: [Reading]) -> Bool {
+  every it in sample.processes {
+    any reading in readings { identical(it.0, reading) }
+  }
+}
+
 // Takes a sample of `processes()`.
 pub fn Audit.add(edit self, time: Duration, take readings: List<Reading>) {
   // The steps gain exactly the charges that are the job's.
@@ -65,6 +72,11 @@ pub fn Audit.add(edit self, time: Duration, take readings: List<Reading>) {
     }
   }
 
+  // The history that a named file is held against has nothing in it but what was read.
+  claim @profile.history.last() is some(sample)
+    and identical(@profile.history, (old self).profile.history + [sample])
+    and is_drawn_from(sample, old readings)
+
   charges = @ledger.record(readings)
   @bystanders = with_descendants(@bystanders, readings)
   @profile.add(jobs_sample(time, readings, charges, @bystanders))
@@ -77,6 +89,7 @@ fn jobs_sample(
   bystanders: Set<ProcessId>,
 ) -> Sample {
   require readings.size == charges.size
+  claim is_drawn_from(result, old readings)
   claim every m: Measure {
     result.charged(m) == jobs_part(charges.size, old readings, charges, bystanders, m)
   }

@@ -17,6 +17,11 @@ pub type Sightings {
   last_shifted: Map<FileId, Size> = Map(),  // in which sample, on any descriptor
   samples: Size = 0,
 }
+  claim every key, sighting in @last { sighting.descriptor.file.id == key.1 }
+
+pub spec fn Sightings.has(self, number: Int, descriptor: Descriptor) -> Bool {
+  @last.get((number, descriptor.file.id))?.descriptor == descriptor
+}
 
 pub fn Sightings.new() -> Sightings { Sightings {} }
 
@@ -26,9 +31,9 @@ pub fn Sightings.new() -> Sightings { Sightings {} }
 // last shift is out of date: it would show the same bytes again, and look like another pass.
 pub fn Sightings.shifts(self, open: OpenFiles) -> List<Shift> {
   claim every shift in result {
-    shift.then.offset != shift.now.offset and any number, now in open.regular {
-      now == shift.now and @last.get((number, now.file.id))?.descriptor == shift.then
-    }
+    shift.then.file.id == shift.now.file.id
+      and shift.then.offset != shift.now.offset
+      and any number, now in open.regular { now == shift.now and @has(number, shift.then) }
   }
 
   var shifts = List<Shift>()
@@ -46,6 +51,12 @@ pub fn Sightings.shifts(self, open: OpenFiles) -> List<Shift> {
 
 // `reads` is what the process read in this sample.
 pub fn Sightings.add(edit self, open: OpenFiles, reads: Transfers) {
+  claim every number: Int, descriptor: Descriptor {
+    if @has(number, descriptor) {
+      (old self).has(number, descriptor) or open.regular.get(number) == descriptor
+    }
+  }
+
   @samples += 1
   for shift in @shifts(open) { @last_shifted[shift.now.file.id] = @samples }
   for number, now in open.regular {
@@ -70,6 +81,8 @@ pub data Activity { pid: Int, program: Text, counts: Counts, shifts: List<Shift>
 // Processes that inherit a descriptor share its offset, and all see it move. So this leaves out the
 // shifts that count for another process.
 pub fn Activity.own_shifts(self, everyone: [Activity]) -> List<Shift> {
+  claim every shift in result { @shifts.has(shift) }
+
   @shifts.filter(shift => not Direction.all.any(direction => {
     shift.can_carry(direction)
       and (@is_another_steps(shift, direction, everyone) or @is_a_peers(shift, direction, everyone))
@@ -128,7 +141,7 @@ pub spec fn is_among(name: FileName, moves: [Move]) -> Bool {
 
 // The descriptor is open in this direction, its offset hasn't gone far beyond the bytes, and if
 // those were written, the file has changed.
-spec fn supports(shift: Shift, direction: Direction, bytes: Int) -> Bool {
+pub spec fn supports(shift: Shift, direction: Direction, bytes: Int) -> Bool {
   forbidden: Access = if direction == :reading { :write_only } else { :read_only }
   shift.now.access != forbidden
     and shift.now.offset - shift.then.offset <= 2 * bytes + 1

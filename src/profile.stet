@@ -1,8 +1,9 @@
 // Gathers the job's samples into steps.
 import ./counts { Count, Counts, Direction, Measure }
-import ./kernel { FileName, OpenFiles }
+import ./evidence { fits, has_shifted, is_running, was_moved, was_seen }
+import ./kernel { Descriptor, FileName, OpenFiles }
 import ./ledger { Charge }
-import ./offsets { Activity, Shift, Sightings, moves }
+import ./offsets { Activity, Shift, Sightings, moves, supports }
 import ./sample { ProcessId, Reading }
 import ./stretches { Span, Stretch, Track, can_name }
 
@@ -58,6 +59,31 @@ pub type Profile {
   pub readonly still_running: Size = 0,
   pub readonly elapsed: Duration = 0s,
   pub readonly samples: Size = 0,
+  pub readonly history: ProofOnly<List<Sample>> = proof_only([]),
+}
+  // No run can name a file whose offset the samples didn't show its step to move.
+  claim every run in @runs {
+    every direction: Direction, name: FileName {
+      if run.can_name(direction, name) { was_moved(@history, run.step, direction, name) }
+    }
+  }
+
+  claim every id, process in @followed { process.is_true_to(@runs, @history, id) }
+
+// Its run is its program's, and each of its sightings is one of this process in that program.
+spec fn Followed.is_true_to(self, runs: [Run], history: [Sample], id: ProcessId) -> Bool {
+  @own_run < runs.size
+    and runs[@own_run].step == :program(@program)
+    and every number: Int, descriptor: Descriptor {
+      if @sightings.has(number, descriptor) {
+        was_seen(history, id, :program(@program), number, descriptor)
+      }
+    }
+}
+
+// Runs are only ever added, and never change their step.
+spec fn keeps_steps(before: [Run], after: [Run]) -> Bool {
+  before.size <= after.size and every at in 0..before.size { after[at].step == before[at].step }
 }
 
 pub fn Profile.new() -> Profile { Profile {} }
@@ -68,10 +94,24 @@ pub spec fn Profile.charged(self, m: Measure) -> Int { @runs.sum(run => run.coun
 pub fn Profile.add(edit self, sample: Sample) {
   // Each charge is added to the steps exactly once.
   claim every m: Measure { @charged(m) == (old self).charged(m) + sample.charged(m) }
+  claim identical(@history, old @history + [sample])
 
   span = Span { from: @elapsed, to: sample.time }
   var processes = List<Followed>(), activities = List<Activity>()
-  for (reading, charge) in sample.processes {
+  for at, (reading, charge) in sample.processes {
+    invariant processes.size == at and activities.size == at
+    invariant identical(@history, old @history)
+    invariant every i in 0..at {
+      processes[i].is_true_to(@runs, @history, sample.processes[i].0.id)
+        and is_running(sample.processes[i].0, :program(processes[i].program))
+    }
+
+    invariant every i in 0..at {
+      every shift in activities[i].shifts {
+        has_shifted(@history, sample.processes[i].0, :program(processes[i].program), shift)
+      }
+    }
+
     process = @follow(reading)
     shifts = process.sightings.shifts(reading.open)
     pid = reading.id.pid
@@ -79,8 +119,15 @@ pub fn Profile.add(edit self, sample: Sample) {
     processes.push(process)
   }
 
+  spec earlier = @history
+  spec begun = @runs
+  spec listed = processes
+  @history = proof_only(@history + [sample])
   var followed = Map<ProcessId, Followed>()
   for at, one in take processes {
+    invariant identical(@history, earlier + [sample])
+    invariant keeps_steps(begun, @runs)
+    invariant every id, process in followed { process.is_true_to(@runs, @history, id) }
     invariant every m: Measure {
       @charged(m)
         == (old self).charged(m)
@@ -104,6 +151,9 @@ pub fn Profile.add(edit self, sample: Sample) {
 // Begins a run if the process is new, or has become another program.
 fn Profile.follow(edit self, reading: Reading) -> Followed {
   claim every m: Measure { @charged(m) == (old self).charged(m) }
+  claim identical(@history, old @history) and keeps_steps(old @runs, @runs)
+  claim result.is_true_to(@runs, @history, reading.id)
+  claim is_running(reading, :program(result.program))
 
   named = program_name(reading.command)
   var process = @followed.swap_remove(reading.id) else {
@@ -136,6 +186,21 @@ fn Profile.charge(
   charge: Charge,
   shifts: [Shift],
 ) {
+  proved require process.is_true_to(@runs, @history, reading.id)
+  proved require every number, descriptor in reading.open.regular {
+    was_seen(@history, reading.id, :program(process.program), number, descriptor)
+  }
+
+  proved require every shift in shifts {
+    every direction: Direction {
+      if fits(shift, direction, charge) {
+        was_moved(@history, :program(process.program), direction, shift.now.file.name())
+      }
+    }
+  }
+
+  claim identical(@history, old @history) and keeps_steps(old @runs, @runs)
+  claim process.is_true_to(@runs, @history, reading.id)
   claim every m: Measure {
     @charged(m) == (old self).charged(m) + charge.own.of(m) + charge.inherited.of(m)
   }
@@ -164,6 +229,15 @@ fn Run.add(
   open: OpenFiles = OpenFiles {},
 ) {
   claim every m: Measure { @counts.of(m) == (old @counts).of(m) + counts.of(m) }
+  claim @step == old @step
+  claim every direction: Direction, name: FileName {
+    if @can_name(direction, name) and not (old self).can_name(direction, name) {
+      counts.transfers(direction).bytes > 0 and any shift in shifts {
+        shift.now.file.name() == name
+          and supports(shift, direction, counts.transfers(direction).bytes)
+      }
+    }
+  }
 
   @counts = @counts.plus(counts)
   @reads.add(span, counts.transfers(:reading), moves(shifts, :reading, counts.read_bytes), open)
@@ -176,7 +250,7 @@ const interpreters: List<Text> = [
 ]
 
 // An interpreter goes by its script too, since two scripts are two things to mend.
-fn program_name(command: [Text]) -> Text? {
+pub fn program_name(command: [Text]) -> Text? {
   path = try command.first()
   program = path.cut_last('/').1 else path
   is_interpreter = interpreters.any(name => {
@@ -209,6 +283,12 @@ pub fn Profile.steps(self) -> List<Step> {
 
   claim every i in 0..result.size {
     every j in 0..i { result[i].name != result[j].name }
+  }
+
+  claim every step in result {
+    every direction: Direction, name: FileName {
+      if step.can_name(direction, name) { was_moved(@history, step.name, direction, name) }
+    }
   }
 
   by_name = @runs.group_by(run => run.step)

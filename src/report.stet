@@ -1,7 +1,8 @@
 // Words the findings for a person.
 import printf
-import ./counts { Count, Transfers }
-import ./kernel { File }
+import ./counts { Count, Direction, Transfers }
+import ./evidence { was_moved }
+import ./kernel { File, FileName }
 import ./prices { Prices }
 import ./profile { Profile, StepName }
 import ./rereading { Rereading }
@@ -15,6 +16,19 @@ const longest_name = 60
 const unnamed = "no file's offset accounts for these"
 
 pub fn report(profile: Profile, prices: Prices) -> Text {
+  // Each file that's listed under a step was seen to be moved by that step, in that direction.
+  claim before offender_lines(_, offender) {
+    every finding in offender.findings {
+      every direction: Direction, name: FileName {
+        if finding.waste.names(direction, name) {
+          was_moved(profile.history, offender.name, direction, name)
+        }
+      }
+    }
+  }
+
+  claim never uses file_name except [offender_lines]
+
   total = profile.total()
   offenders = worth_listing(savings.rank(profile.steps(), prices))
   var lines: List<Text> = [
@@ -44,6 +58,13 @@ fn worth_listing(offenders: [Offender]) -> List<Offender> {
 }
 
 fn offender_lines(place: Int, offender: Offender) -> List<Text> {
+  // It lists no file but those that its findings name.
+  claim before file_name(file) {
+    any finding in offender.findings {
+      finding.waste.names(:reading, file.name()) or finding.waste.names(:writing, file.name())
+    }
+  }
+
   runs = if offender.runs > 1 and offender.name is :program(_) {
     " ({offender.runs.with_commas()} processes)"
   } else {
