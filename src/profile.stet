@@ -59,6 +59,7 @@ pub type Profile {
   pub readonly still_running: Size = 0,
   pub readonly elapsed: Duration = 0s,
   pub readonly samples: Size = 0,
+  // Every sample so far. A running program keeps none of them.
   pub readonly history: ProofOnly<List<Sample>> = proof_only([]),
 }
   // No run can name a file whose offset the samples didn't show its step to move.
@@ -119,13 +120,11 @@ pub fn Profile.add(edit self, sample: Sample) {
     processes.push(process)
   }
 
-  spec earlier = @history
   spec begun = @runs
-  spec listed = processes
   @history = proof_only(@history + [sample])
   var followed = Map<ProcessId, Followed>()
   for at, one in take processes {
-    invariant identical(@history, earlier + [sample])
+    invariant identical(@history, old @history + [sample])
     invariant keeps_steps(begun, @runs)
     invariant every id, process in followed { process.is_true_to(@runs, @history, id) }
     invariant every m: Measure {
