@@ -1,3 +1,4 @@
+import ./profile { Sample }
 import ./scenes { Seen, at, profile_of, reads, writes }
 
 const machine = Prices { read_ns: 300, write_ns: 400, mebibyte_ns: 90_000 }
@@ -131,4 +132,37 @@ test "unsampled work is listed unless it's a sliver of the whole" {
 
   long = Seen { pid: 3, own: reads(500_000, 1, kernel_ms: 900) }
   expect not report(profile_of([[tail, long]]), machine).contains("unsampled")
+}
+
+test "what only shows as the job ends is in the totals, and in one step" {
+  var profile = Profile.new()
+  profile.add(Sample { time: 1s, processes: [], unsampled: reads(5000, 1, kernel_ms: 10) })
+  text = report(profile, machine)
+  expect text.contains("  reads   5,000 calls averaging 1.0 B\n") and not text.contains("\n2. ")
+  expect text.contains("1. unsampled work as the job or its orphans ended: ")
+}
+
+test "rereading that no offset shows names no file, though one is open" {
+  seen: List<Seen> = [Seen { own: reads(20_000, 1 << 20, kernel_ms: 1000), open: [at(0)] }]
+  text = report(profile_of(List.filled(20, seen)), machine)
+  expect text.contains("0.00 to 20.00 s: far more than its open files hold\n     {unnamed}\n")
+  expect not text.contains("/books")
+}
+
+test "a long list of files is cut to the busiest" {
+  open = List.filled_by(5, file => at(1800 + 100 * file, file: file))
+  expect report(profile_of(Seen { own: reads(10_000, 1), open }.from_start()), machine).contains(
+    "from /books/4\n     probably from /books/3\n     probably from /books/2\n     and 2 more files"
+  )
+}
+
+fn printed_us(us: Int) -> Int {
+  [number, unit] = time(us).words().list() else panic("a time is a number and a unit")
+  digits = number.replace(".", "").to_int() else panic("that's not a number")
+  digits * if unit == "s" { 10_000 } else if unit == "ms" { 1000 } else { 1 }
+}
+
+test "a saving is never printed as more than it is, or than its kernel time" (a: u32, b: u32) {
+  (saving, kernel) = (Int(min(a, b)), Int(max(a, b)))
+  expect saving / 2 <= printed_us(saving) <= min(saving, printed_us(kernel))
 }

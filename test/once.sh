@@ -34,7 +34,8 @@ expect_counts() {
   reads=$(reads_alone "$@")
   for interval in 1ms 10ms 1h; do
     "$PROGRAM" -i $interval -o report "$@"
-    grep -q "^  reads   $reads" report && grep -q "^  writes  $writes calls averaging 1.0 B" report ||
+    grep -q "^  reads   $reads" report &&
+      grep -q "^  writes  $writes calls averaging 1.0 B" report ||
       { echo "$interval, not $reads and $writes writes: $*"; return 1; }
   done
 }
