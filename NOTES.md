@@ -7,6 +7,8 @@
 - **Which comes first, rule 7 or rule 8, where samples can't tell?** A small file whose offset jumps
   about in every sample is named, though a log that's begun again that often looks the same.
   README.md lists such cases.
+- **Whose exit code is it when sampling fails?** Here it's the tool's 125, though rule 6 says that a
+  job keeps its own. A script would otherwise have no sign that there's no report.
 
 ## Rules that must always hold
 1. What a finished child did is never charged twice, though Linux adds it to its parent's counts.
@@ -42,6 +44,9 @@
   killed, and the report says so.
 - SIGTERM and SIGHUP are passed on to the job. SIGINT and SIGQUIT aren't, since a terminal sends them
   to the job itself.
-- If sampling fails, the job still runs to its end, and then there's an error in place of a report.
+- If sampling fails or panics, the job still runs to its end, and then there's an error in place of
+  a report. But if the tool itself is killed, as by SIGKILL, the job's first process is too.
+- A shell that becomes the tool by `exec` may leave it other children. They and their descendants
+  aren't the job's, except for one that's orphaned before any sample sees it, which looks the same.
 - Linux discards the counts of a child whose parent ignores SIGCHLD. Such a job's unsampled work
   comes out too low.

@@ -83,14 +83,24 @@ in front of it, as in `fewbytes env STET_ROOT="$STET_ROOT" make`.
 ## What's proved and what's tested
 Proved:
 - No charge is forgotten when its process finishes, and inherited counts are charged only as far as
-  the counters show more than all that's been charged already.
+  the counters show more than all that's been charged already. What a process is taken to have
+  inherited only rises to what Linux has just shown for it, less its own work.
+- That carries on to the report's figures. With each sample, the totals gain exactly the job's
+  charges. Beyond what threads were just seen to do themselves, that's never more than the counters
+  show over all earlier charges. The steps add up to the totals, no step comes twice, a step's
+  stretches add up to its calls and bytes, and a finding of tiny calls has no more than its step.
+  Which step a charge goes to, and which processes are the job's, are only tested.
 - A process's stretches gain exactly each sample's calls and bytes, and an average is total bytes
   over total calls, to the nearest tenth. A sample that averages 1 KiB or more is never tiny.
 - No step's saving exceeds the kernel time charged to it, nor does their sum exceed the steps'
   total, and the largest saving comes first.
-- A sample is evidence for a file only if one of its descriptors was last seen on that file at
-  another offset, allows that direction, and hasn't gone far beyond the bytes that were transferred.
-  For writes, the file has to have changed too.
+- Each file that the report lists under a step, for tiny calls or for rereading, was seen to move.
+  Two samples had one process of that step with one descriptor on that file at different offsets,
+  and the later one had it by the name that's listed. In that one, the process transferred bytes in
+  the finding's direction, the descriptor allowed that, and it hadn't gone forward by more than
+  twice those bytes, plus one. For writes, the file had changed too. This starts from what was read
+  from /proc. It doesn't show who moved the offset, nor that a file that should be named is, nor
+  which step a process is in while Linux shows no command for it.
 - A named file is said to be reread only if two passes were counted for it, it wasn't seen to
   change, and it had more bytes put down to it than it holds.
 - Given an estimate of each file's tiny calls, the files that are chosen for naming each have over a
@@ -100,14 +110,18 @@ Proved:
   from the command line, with exactly its ARGUMENTs, from the tool's own folder and with its PATH.
   That's a proof about this code. The runtime's own limit is `may run anything`, since a narrower one
   refuses jobs in the places that the tool may write to.
+- Once the job has started, the tool doesn't finish watching until it has ended, even if sampling
+  fails. It passes on no signal but a SIGTERM or a SIGHUP that it has just received.
 
 Only tested:
 - That a job's charges add up to exactly what it did. That depends on how the counters are read, and
   is tried on a model kernel that forks, execs, reaps and reuses pids in the middle of a sample, and
-  on real processes.
-- Reading /proc, sorting charges into steps, keeping each run's sightings, setting aside other
-  processes' moves, counting passes, estimating each file's calls, rereading that names no file and
-  its 8 samples, the prices, and the wording of the report.
+  on real processes, whose reads and writes are held against Linux's own counts. It leaves out what
+  Linux discards when a parent ignores SIGCHLD, and what the job's leftover processes do later.
+- That a panic in sampling leaves the job running, and that no offset or file size causes one.
+- Reading /proc, allowing for the tool's own reads, naming steps, setting aside other processes'
+  moves, counting passes, estimating each file's calls, rereading that names no file and its 8
+  samples, the prices, and the wording of the report, including how its figures are printed.
 - That the command line is split into options, PROGRAM and ARGUMENTs as it was typed.
 - That the job runs wherever its program is, and keeps its input, output, variables and exit code.
 
