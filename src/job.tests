@@ -57,6 +57,7 @@ test "if sampling fails partway, the job still runs to its end" {
 }
 
 test "if sampling panics, the job still runs to its end" {
+  run_as_written()  // Linux could never count this high. It's only here to cause a panic.
   sim.allow_panics(1)
   began = Clock.monotonic()
   overflowing = counters.replace("rchar: 0", "rchar: {Int.max_value()}")
