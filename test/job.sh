@@ -72,6 +72,16 @@ kill -TERM $!
 expect_exit 143 wait $!
 grep -q 'The job ran' stopped
 
+# A job that handles SIGUSR1 carries on after it, whether it's sent to the tool or to their group.
+for target in '$PPID' 0; do
+  expect_exit 3 setsid --wait "$PROGRAM" sh -c "
+    trap 'told=3' USR1
+    kill -USR1 $target
+    for _ in \$(seq 300); do [ -n \"\$told\" ] || sleep 0.1; done
+    exit \$told"
+  grep -q 'The job ran' report
+done
+
 # If sampling fails partway, here for want of descriptors, the job still runs to its end. There's no
 # report, even if sampling could have gone on later, since it would have a hole in it.
 cat >starve.sh <<'END'
