@@ -77,3 +77,15 @@ test "SIGTERM is passed on to the job, even once sampling has failed" {
   expect watch_job_until(1, "stat", "garbled") fails :cannot_watch(_)
   expect Clock.monotonic() - began == 5.2s and Exec.signals == [:term]
 }
+
+// By signal(7), these only stop a process or continue it, or do nothing.
+const harmless: List<unix.SignalKind> = [:chld, :cont, :tstp, :urg, :winch]
+
+test "every signal that would end this program is caught, and reaches the job if it's the job's" {
+  kind = each(unix.SignalKind.all.filter(it => it.can_be_received and not harmless.has(it)))
+  Signals.after(5.2s, kind)
+  Exec.register("convert", Script { steps: [:sleep(10.5s)], code: 3, ignores_signals: true })
+  expect watch(exec.any_program("convert", []), 1s).0 == :exited(3)
+  expect Signals.scheduled.is_empty() and Signals.timed.is_empty()
+  expect Exec.signals == if kind is :int | :quit | :xcpu { [] } else { [kind] }
+}
