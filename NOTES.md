@@ -42,8 +42,9 @@
 - Unsampled work isn't listed if it would save less than a twentieth of the whole.
 - Watching ends when the job's first process does. What it leaves running is neither waited for nor
   killed, and the report says so.
-- SIGTERM and SIGHUP are passed on to the job. SIGINT and SIGQUIT aren't, since a terminal sends them
-  to the job itself.
+- A signal that would end the tool, such as SIGTERM or SIGUSR1, is passed on to the job instead. So
+  the job gets it twice if it's sent to their whole group. SIGINT and SIGQUIT aren't passed on, since
+  a terminal sends them to the job itself, and nor is SIGXCPU, which is about the tool's own time.
 - If sampling fails or panics, the job still runs to its end, and then there's an error in place of
   a report. But if the tool itself is killed, as by SIGKILL, the job's first process is too.
 - A shell that becomes the tool by `exec` may leave it other children. They and their descendants

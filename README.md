@@ -111,7 +111,7 @@ Proved:
   That's a proof about this code. The runtime's own limit is `may run anything`, since a narrower one
   refuses jobs in the places that the tool may write to.
 - Once the job has started, the tool doesn't finish watching until it has ended, even if sampling
-  fails. It passes on no signal but a SIGTERM or a SIGHUP that it has just received.
+  fails. It passes on no signal but one that it has just received, and never a SIGINT or a SIGQUIT.
 
 Only tested:
 - That a job's charges add up to exactly what it did. That depends on how the counters are read, and

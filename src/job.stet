@@ -14,6 +14,11 @@ pub type Ending = exited(Int) | killed(Int)
 
 pub type Failure = not_found | not_started(Text) | cannot_watch(Text)
 
+// If a signal ended this program, the job would be killed too. So each that could is caught.
+const caught: List<unix.SignalKind> = unix.SignalKind.all.filter(kind => {
+  kind.can_be_received and kind is not :chld | :cont | :tstp | :urg | :winch
+})
+
 // Takes a first sample, before the job starts.
 fn begin_audit() -> Audit {
   pid = Process.pid()
@@ -52,7 +57,7 @@ pub fn watch(command: exec.Command, interval: Duration) -> (Ending, Profile) {
   audit = begin_audit() catch e { fail Failure.cannot_watch("{e}") }
   began = Clock.monotonic()
 
-  sockets.receive_signals([:int, :quit, :term, :hup], signals => {
+  sockets.receive_signals(caught, signals => {
     child = start(command)
 
     // The job would be killed if this program ended. So if sampling fails, or even panics, it's
@@ -113,17 +118,17 @@ fn start(command: exec.Command) -> exec.Child {
 }
 
 // Waits for the next sample's time, or for the job to end. The terminal sends Ctrl-C and Ctrl-\ to
-// the job itself, so those only have to be survived.
+// the job itself, and SIGXCPU is about this program's own time, so those only have to be survived.
 fn pause(child: exec.Child, signals: sockets.SignalQueue, interval: Duration) {
-  // Only a SIGTERM or a SIGHUP that has just come is passed on, and to the job alone.
+  // Only a signal that has just come is passed on, and to the job alone. Ctrl-C never comes twice.
   claim before Exec.signal(_, kind, to_group) {
-    kind is :term | :hup and not to_group and last sockets.SignalQueue.next returned some(kind)
+    kind is not :int | :quit and not to_group and last sockets.SignalQueue.next returned some(kind)
   }
 
   (signal, _) =
     tasks.race(() => signals.next(wait: interval), () => Exec.wait_without_reaping(child))
   if signal is some(kind)
-      and kind is :term | :hup
+      and kind is not :int | :quit | :xcpu
       and Exec.signal(child, kind, false) is :failed(reason) {
     Log.line("fewbytes: couldn't pass a signal on to the job: {reason}")
   }
