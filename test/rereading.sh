@@ -59,6 +59,16 @@ truncate -s 300M archive
 "$PROGRAM" -i 2ms -o report dd if=archive of=/dev/null bs=8k status=none
 lacks 'Rereading'
 
+# One pass over each of some volumes that have the same size and date, and on most disks one inode.
+"$PROGRAM" -i 2ms -o report sh -c '
+  for volume in 1 2 3; do
+    truncate -s 50M volume$volume
+    touch -d 2020-01-01 volume$volume
+    sha256sum volume$volume
+    rm volume$volume
+  done >/dev/null'
+lacks 'Rereading'
+
 # One pass in tiny reads, and then one over another file that's too quick for any sample to catch.
 seq 200000 >manuscript.txt
 head -c 8000000 /dev/zero >cover.bin

@@ -86,6 +86,15 @@ END
 spares_log 'perl buffered.pl >night.log'
 has "probably to $here/book.html\$"
 
+# It's created just after the busy file is deleted, and so on most disks it gets that one's inode.
+cat >scratch.pl <<'END'
+open WORK, ">work.tmp" or die; syswrite WORK, "x" for 1 .. 1000000; close WORK; unlink "work.tmp";
+open LOG, ">night.log" or die;
+for (1 .. 5) { syswrite LOG, "done\n"; select undef, undef, undef, 0.03 }
+END
+spares_log 'perl scratch.pl'
+has "probably to $here/work.tmp\$"
+
 # The same for reads.
 cat >compare.pl <<'END'
 open LOG, "night.log" or die; open TEXT, "manuscript.txt" or die;
