@@ -166,3 +166,34 @@ test "a saving is never printed as more than it is, or than its kernel time" (a:
   (saving, kernel) = (Int(min(a, b)), Int(max(a, b)))
   expect saving / 2 <= printed_us(saving) <= min(saving, printed_us(kernel))
 }
+
+// A file that's created, worked on and deleted. Each of its samples has these hundreds of calls,
+// which go round and round it.
+data Temporary { is_written: Bool, is_tiny: Bool, is_new_process: Bool, samples: List<u8> }
+
+fn report_on(files: [Temporary], inode: Int?) -> Text {
+  var samples = List<List<Seen>>(), pid = 2
+  for number, file in files {
+    if file.is_new_process { pid += 1 }
+    each_of = if file.is_tiny { 10 } else { 10_000 }
+    var done = 0
+    for hundreds in file.samples {
+      done += 100 * Int(hundreds) * each_of
+      (own, descriptor) = if file.is_written {
+        (writes(100 * Int(hundreds), each_of), at(done, number, done, :write_only, inode: inode))
+      } else {
+        (reads(100 * Int(hundreds), each_of), at(done % (9 << 20), number, 9 << 20, inode: inode))
+      }
+
+      samples.push([Seen { pid, own, open: [descriptor] }])
+    }
+  }
+
+  report(profile_of(samples), machine)
+}
+
+test "the report is the same whether or not files get one another's inodes" (
+  files: List<Temporary>,
+) {
+  expect report_on(files, inode: 7) == report_on(files, inode: none)
+}

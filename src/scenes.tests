@@ -34,8 +34,9 @@ pub fn at(
   size: Count = 1 << 20,
   access: Access = :read_only,
   modified: Int = 0,
+  inode: Int? = none,
 ) -> Descriptor {
-  id = FileId { device: 1, inode: file }
+  id = FileId { device: 1, inode: inode else file }
   version = Version { size, modified: FileTime.from_seconds(modified) }
   Descriptor { file: File { id, path: "/books/{file}", version }, access, offset }
 }
