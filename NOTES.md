@@ -33,6 +33,8 @@
 - A file is named for writes only if its size or its time of change is seen to differ too.
 - Rereading is reported only if it comes to 1 MiB and to half the data's size. It's looked for within
   a step, so two programs that each read a file once aren't rereading.
+- A file goes by its inode and its name together. So one that's renamed, deleted while it's open or
+  reached by another hard link counts as another file from then on.
 - A file that changes while a step reads it is never said to be reread.
 - Rereading that no offset shows is reported without a file. That's only done if the process has no
   pipe, socket or device to read from, and it spent about 8 samples' time on the reads.

@@ -96,7 +96,7 @@ Proved:
   total, and the largest saving comes first.
 - Each file that the report lists under a step, for tiny calls or for rereading, was seen to move.
   Two samples had one process of that step with one descriptor on that file at different offsets,
-  and the later one had it by the name that's listed. In that one, the process transferred bytes in
+  and both had it by the name that's listed. In the later one, the process transferred bytes in
   the finding's direction, the descriptor allowed that, and it hadn't gone forward by more than
   twice those bytes, plus one. For writes, the file had changed too. This starts from what was read
   from /proc. It doesn't show who moved the offset, nor that a file that should be named is, nor

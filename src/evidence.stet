@@ -1,7 +1,7 @@
 // What the samples must have shown before a file may be named. This is only for claims. It's worded
 // in what was read from Linux, and in none of the bookkeeping that it checks.
 import ./counts { Direction }
-import ./kernel { Descriptor, FileName }
+import ./kernel { Descriptor, FileId }
 import ./ledger { Charge }
 import ./offsets { Shift, supports }
 import ./profile { Sample, StepName, program_name }
@@ -45,17 +45,12 @@ pub spec fn fits(shift: Shift, direction: Direction, charge: Charge) -> Bool {
 }
 
 // One of the step's processes was seen to move this file's offset, in a way that fits its calls.
-pub spec fn was_moved(
-  samples: [Sample],
-  step: StepName,
-  direction: Direction,
-  name: FileName,
-) -> Bool {
+pub spec fn was_moved(samples: [Sample], step: StepName, direction: Direction, id: FileId) -> Bool {
   latest = samples.last() else return false
   earlier = samples[..samples.size - 1]
-  was_moved(earlier, step, direction, name) or any it in latest.processes {
+  was_moved(earlier, step, direction, id) or any it in latest.processes {
     any shift: Shift {
-      shift.now.file.name() == name
+      shift.now.file.id == id
         and has_shifted(earlier, it.0, step, shift)
         and fits(shift, direction, it.1)
     }

@@ -17,18 +17,15 @@ pub data Status {
 // The kernel time in these is always 0, since that's in the Status.
 pub type Counters = counted(Counts) | denied | gone
 
-pub data FileId { device: Int, inode: Int }
+// An inode is used again as soon as its file is deleted, so a file goes by its path too. It has
+// none once it has been deleted.
+pub data FileId { device: Int, inode: Int, path: Text? }
 
 // If two of these are equal, the file is taken to hold the same data.
 pub data Version { size: Count, modified: FileTime }
 
-// A regular file. It has no path once it has been deleted.
-pub data File { id: FileId, path: Text?, version: Version }
-
-// All that a report says to identify a file.
-pub data FileName { id: FileId, path: Text? }
-
-pub spec fn File.name(self) -> FileName { FileName { id: @id, path: @path } }
+// A regular file.
+pub data File { id: FileId, version: Version }
 
 pub fn File.growth_since(self, earlier: File) -> Count {
   max(@version.size - earlier.version.size, 0)

@@ -1,6 +1,6 @@
 // Works out which files a process's calls went to, from how its offsets moved between two samples.
 import ./counts { Count, Counts, Direction, Transfers }
-import ./kernel { Access, Descriptor, FileId, FileName, OpenFiles }
+import ./kernel { Access, Descriptor, FileId, OpenFiles }
 
 // Two sightings of one descriptor. One alone shows nothing, since the descriptor may have been
 // inherited or duplicated with its offset already there.
@@ -135,8 +135,8 @@ fn Shift.is_like(self, other: Shift) -> Bool {
 // A shift that fits the calls, and how many of the sample's bytes it accounts for.
 pub data Move { shift: Shift, bytes: Count }
 
-pub spec fn is_among(name: FileName, moves: [Move]) -> Bool {
-  any move in moves { move.shift.now.file.name() == name }
+pub spec fn is_among(id: FileId, moves: [Move]) -> Bool {
+  any move in moves { move.shift.now.file.id == id }
 }
 
 // The descriptor is open in this direction, its offset hasn't gone far beyond the bytes, and if

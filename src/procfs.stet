@@ -158,8 +158,7 @@ fn read_descriptor(pid: Int, number: Int) -> Opened {
 
 fn file_of(stat: system.Stat, path: Text?) -> File? {
   File {
-    id: FileId { device: stat.device, inode: stat.inode },
-    path,
+    id: FileId { device: stat.device, inode: stat.inode, path },
     version: Version { size: try Count.of(stat.size), modified: stat.modified },
   }
 }

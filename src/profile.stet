@@ -1,7 +1,7 @@
 // Gathers the job's samples into steps.
 import ./counts { Count, Counts, Direction, Measure }
 import ./evidence { fits, has_shifted, is_running, was_moved, was_seen }
-import ./kernel { Descriptor, FileName, OpenFiles }
+import ./kernel { Descriptor, FileId, OpenFiles }
 import ./ledger { Charge }
 import ./offsets { Activity, Shift, Sightings, moves, supports }
 import ./sample { ProcessId, Reading }
@@ -32,14 +32,14 @@ pub type Run {
   // Each of its calls and bytes is in exactly one stretch.
   claim @reads.holds(@counts.transfers(:reading)) and @writes.holds(@counts.transfers(:writing))
 
-spec fn Run.can_name(self, direction: Direction, name: FileName) -> Bool {
-  can_name(if direction == :reading { @reads.stretches } else { @writes.stretches }, name)
+spec fn Run.can_name(self, direction: Direction, id: FileId) -> Bool {
+  can_name(if direction == :reading { @reads.stretches } else { @writes.stretches }, id)
 }
 
 pub data Step { name: StepName, runs: List<Run> }
 
-pub spec fn Step.can_name(self, direction: Direction, name: FileName) -> Bool {
-  any run in @runs { run.can_name(direction, name) }
+pub spec fn Step.can_name(self, direction: Direction, id: FileId) -> Bool {
+  any run in @runs { run.can_name(direction, id) }
 }
 
 // What has to be remembered about a process from one sample to the next.
@@ -64,8 +64,8 @@ pub type Profile {
 }
   // No run can name a file whose offset the samples didn't show its step to move.
   claim every run in @runs {
-    every direction: Direction, name: FileName {
-      if run.can_name(direction, name) { was_moved(@history, run.step, direction, name) }
+    every direction: Direction, id: FileId {
+      if run.can_name(direction, id) { was_moved(@history, run.step, direction, id) }
     }
   }
 
@@ -193,7 +193,7 @@ fn Profile.charge(
   proved require every shift in shifts {
     every direction: Direction {
       if fits(shift, direction, charge) {
-        was_moved(@history, :program(process.program), direction, shift.now.file.name())
+        was_moved(@history, :program(process.program), direction, shift.now.file.id)
       }
     }
   }
@@ -229,11 +229,10 @@ fn Run.add(
 ) {
   claim every m: Measure { @counts.of(m) == (old @counts).of(m) + counts.of(m) }
   claim @step == old @step
-  claim every direction: Direction, name: FileName {
-    if @can_name(direction, name) and not (old self).can_name(direction, name) {
+  claim every direction: Direction, id: FileId {
+    if @can_name(direction, id) and not (old self).can_name(direction, id) {
       counts.transfers(direction).bytes > 0 and any shift in shifts {
-        shift.now.file.name() == name
-          and supports(shift, direction, counts.transfers(direction).bytes)
+        shift.now.file.id == id and supports(shift, direction, counts.transfers(direction).bytes)
       }
     }
   }
@@ -285,8 +284,8 @@ pub fn Profile.steps(self) -> List<Step> {
   }
 
   claim every step in result {
-    every direction: Direction, name: FileName {
-      if step.can_name(direction, name) { was_moved(@history, step.name, direction, name) }
+    every direction: Direction, id: FileId {
+      if step.can_name(direction, id) { was_moved(@history, step.name, direction, id) }
     }
   }
 
@@ -319,8 +318,8 @@ pub fn Step.stretches(self, direction: Direction) -> List<Stretch> {
   claim result.sum(it => it.transfers.bytes)
     == @runs.sum(it => it.counts.transfers(direction).bytes)
 
-  claim every name: FileName {
-    if can_name(result, name) { @can_name(direction, name) }
+  claim every id: FileId {
+    if can_name(result, id) { @can_name(direction, id) }
   }
 
   @runs.flat_map(run => match direction {

@@ -2,7 +2,7 @@
 import printf
 import ./counts { Count, Direction, Transfers }
 import ./evidence { was_moved }
-import ./kernel { File, FileName }
+import ./kernel { File, FileId }
 import ./prices { Prices }
 import ./profile { Profile, StepName }
 import ./rereading { Rereading }
@@ -19,9 +19,9 @@ pub fn report(profile: Profile, prices: Prices) -> Text {
   // Each file that's listed under a step was seen to be moved by that step, in that direction.
   claim before offender_lines(_, offender) {
     every finding in offender.findings {
-      every direction: Direction, name: FileName {
-        if finding.waste.names(direction, name) {
-          was_moved(profile.history, offender.name, direction, name)
+      every direction: Direction, id: FileId {
+        if finding.waste.names(direction, id) {
+          was_moved(profile.history, offender.name, direction, id)
         }
       }
     }
@@ -61,7 +61,7 @@ fn offender_lines(place: Int, offender: Offender) -> List<Text> {
   // It lists no file but those that its findings name.
   claim before file_name(file) {
     any finding in offender.findings {
-      finding.waste.names(:reading, file.name()) or finding.waste.names(:writing, file.name())
+      finding.waste.names(:reading, file.id) or finding.waste.names(:writing, file.id)
     }
   }
 
@@ -170,7 +170,7 @@ fn title(name: StepName) -> Text {
   }
 }
 
-fn file_name(file: File) -> Text { file.path else "a deleted file (inode {file.id.inode})" }
+fn file_name(file: File) -> Text { file.id.path else "a deleted file (inode {file.id.inode})" }
 
 // A script that's given on the command line can be pages long.
 fn shortened(program: Str) -> Text {

@@ -1,6 +1,6 @@
 // Finds the data that a step read more than once.
 import ./counts { Count, Transfers }
-import ./kernel { File, FileName }
+import ./kernel { File, FileId }
 import ./prices { Prices }
 import ./shares { Share, Shares }
 import ./stretches { Span, Stretch, can_name, is_tiny }
@@ -16,13 +16,13 @@ pub data Rereading {
 // Takes all of one step's stretches of reads.
 pub fn rereadings(stretches: [Stretch], prices: Prices) -> List<Rereading> {
   claim every rereading in result {
-    if rereading.file is some(file) { can_name(stretches, file.name()) }
+    if rereading.file is some(file) { can_name(stretches, file.id) }
   }
 
   var shares = Shares.new()
   for stretch in stretches {
-    invariant every name: FileName {
-      if shares.has(name) { can_name(stretches, name) }
+    invariant every id: FileId {
+      if shares.has(id) { can_name(stretches, id) }
     }
 
     shares.merge(stretch.shares)

@@ -1,6 +1,6 @@
 // Finds the waste in each step, puts a price on it, and ranks the steps.
 import ./counts { Count, Direction, Transfers }
-import ./kernel { File, FileName }
+import ./kernel { File, FileId }
 import ./prices { Prices, buffer_bytes }
 import ./profile { Step, StepName }
 import ./rereading { Rereading, rereadings }
@@ -33,18 +33,18 @@ pub data Offender {
 pub fn Offender.saving_us(self) -> Count { @findings.sum(finding => finding.saving_us) }
 
 // Whether the finding names this file, for calls in this direction.
-pub spec fn Waste.names(self, direction: Direction, name: FileName) -> Bool {
+pub spec fn Waste.names(self, direction: Direction, id: FileId) -> Bool {
   match self {
-    :tiny(tiny) => direction == tiny.direction and any file in tiny.files { file.name() == name }
-    :rereading(it) => direction == :reading and it.file is some(file) and file.name() == name
+    :tiny(tiny) => direction == tiny.direction and any file in tiny.files { file.id == id }
+    :rereading(it) => direction == :reading and it.file is some(file) and file.id == id
   }
 }
 
 // It names only the step's own files, and has no more tiny calls or bytes than the step was
 // charged.
 spec fn is_within(waste: Waste, step: Step) -> Bool {
-  has_own_files = every direction: Direction, name: FileName {
-    if waste.names(direction, name) { step.can_name(direction, name) }
+  has_own_files = every direction: Direction, id: FileId {
+    if waste.names(direction, id) { step.can_name(direction, id) }
   }
 
   :tiny(tiny) = waste else return has_own_files
@@ -120,8 +120,8 @@ fn tiny_calls(step: Step, direction: Direction) -> Tiny? {
   for at, stretch in stretches {
     invariant transfers.calls == stretches[..at].sum(it => it.transfers.calls)
     invariant transfers.bytes == stretches[..at].sum(it => it.transfers.bytes)
-    invariant every name: FileName {
-      if suspects.has(name) { step.can_name(direction, name) }
+    invariant every id: FileId {
+      if suspects.has(id) { step.can_name(direction, id) }
     }
 
     transfers = transfers.plus(stretch.transfers)

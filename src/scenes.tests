@@ -36,9 +36,9 @@ pub fn at(
   modified: Int = 0,
   inode: Int? = none,
 ) -> Descriptor {
-  id = FileId { device: 1, inode: inode else file }
+  id = FileId { device: 1, inode: inode else file, path: "/books/{file}" }
   version = Version { size, modified: FileTime.from_seconds(modified) }
-  Descriptor { file: File { id, path: "/books/{file}", version }, access, offset }
+  Descriptor { file: File { id, version }, access, offset }
 }
 
 pub fn opened(descriptors: [Descriptor]) -> OpenFiles {

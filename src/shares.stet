@@ -4,7 +4,7 @@
 // shows only a sliver of the bytes. So a file that's seen to do that is also given the transfers
 // that no offset accounted for while it was going on.
 import ./counts { Count, Transfers }
-import ./kernel { File, FileId, FileName }
+import ./kernel { File, FileId }
 import ./offsets { Move, is_among }
 
 // By chance, a busy file's offset may be in the same place for this many samples running.
@@ -27,16 +27,14 @@ data Lull { after: List<FileId> = [], samples: Size = 0, transfers: Transfers = 
 pub type Shares { by_file: Map<FileId, Share> = Map(), lull: Lull = Lull {} }
   claim every id, share in @by_file { share.file.id == id }
 
-pub spec fn Shares.has(self, name: FileName) -> Bool {
-  @by_file.get(name.id) is some(share) and share.file.name() == name
-}
+pub spec fn Shares.has(self, id: FileId) -> Bool { @by_file.has(id) }
 
 pub fn Shares.new() -> Shares { Shares {} }
 
 // Adds one sample. A file's part of the calls is taken to be its part of the bytes.
 pub fn Shares.add(edit self, transfers: Transfers, moves: [Move]) {
-  claim every name: FileName {
-    if @has(name) { (old self).has(name) or is_among(name, moves) }
+  claim every id: FileId {
+    if @has(id) { (old self).has(id) or is_among(id, moves) }
   }
 
   if moves.is_empty() {
@@ -64,16 +62,16 @@ pub fn Shares.add(edit self, transfers: Transfers, moves: [Move]) {
 }
 
 pub fn Shares.merge(edit self, other: Shares) {
-  claim every name: FileName {
-    if @has(name) { (old self).has(name) or other.has(name) }
+  claim every id: FileId {
+    if @has(id) { (old self).has(id) or other.has(id) }
   }
 
   for _, share in other.by_file { @absorb(share) }
 }
 
 fn Shares.absorb(edit self, later: Share) {
-  claim every name: FileName {
-    if @has(name) { (old self).has(name) or name == later.file.name() }
+  claim every id: FileId {
+    if @has(id) { (old self).has(id) or id == later.file.id }
   }
 
   edit share = @by_file.get(later.file.id) else {
@@ -87,13 +85,10 @@ fn Shares.absorb(edit self, later: Share) {
   share.returns += later.returns + if later.first_offset < share.last_offset { 1 } else { 0 }
   share.last_offset = later.last_offset
   if later.has_changed or later.file.version != share.file.version { share.has_changed = true }
-
-  // An inode is used again once its file is deleted, so the latest name is the best one.
-  if later.file.path is not none { share.file.path = later.file.path }
 }
 
 pub fn Shares.all(self) -> List<Share> {
-  claim every share in result { @has(share.file.name()) }
+  claim every share in result { @has(share.file.id) }
 
   @by_file.values()
 }

@@ -1,7 +1,7 @@
 // Joins one process's samples into stretches of tiny transfers and stretches of larger ones.
 import ./census { Census }
 import ./counts { Transfers }
-import ./kernel { FileName, OpenFiles }
+import ./kernel { FileId, OpenFiles }
 import ./offsets { Move, is_among }
 import ./pace { Pace }
 import ./shares { Shares }
@@ -32,8 +32,8 @@ pub data Stretch {
 }
 
 // Whether a finding that's made from these could name the file.
-pub spec fn can_name(stretches: [Stretch], name: FileName) -> Bool {
-  any stretch in stretches { stretch.shares.has(name) or stretch.suspects.has(name) }
+pub spec fn can_name(stretches: [Stretch], id: FileId) -> Bool {
+  any stretch in stretches { stretch.shares.has(id) or stretch.suspects.has(id) }
 }
 
 // A process's reads or its writes. It keeps only totals, and never a sample's own average.
@@ -72,8 +72,8 @@ pub fn Track.add(
     == tiny_calls(old @stretches) + if is_tiny(transfers) { transfers.calls } else { 0 }
 
   // Nothing but a move lets a file be named.
-  claim every name: FileName {
-    if can_name(@stretches, name) { can_name(old @stretches, name) or is_among(name, moves) }
+  claim every id: FileId {
+    if can_name(@stretches, id) { can_name(old @stretches, id) or is_among(id, moves) }
   }
 
   if transfers == Transfers {} { return }

@@ -3,7 +3,7 @@
 // Linux counts calls by the process, and an offset only shows bytes. So a file's part of a sample's
 // calls is taken to be its part of the bytes, unless there's a sign that it had far fewer.
 import ./counts { Count, Direction, Transfers }
-import ./kernel { Descriptor, File, FileId, FileName, OpenFiles }
+import ./kernel { Descriptor, File, FileId, OpenFiles }
 import ./offsets { Move, is_among }
 
 // What the samples have shown of one file.
@@ -54,16 +54,14 @@ pub type Suspects {
 }
   claim every id, suspect in @by_file { suspect.file.id == id }
 
-pub spec fn Suspects.has(self, name: FileName) -> Bool {
-  @by_file.get(name.id) is some(suspect) and suspect.file.name() == name
-}
+pub spec fn Suspects.has(self, id: FileId) -> Bool { @by_file.has(id) }
 
 pub fn Suspects.new() -> Suspects { Suspects {} }
 
 // Adds one sample.
 pub fn Suspects.add(edit self, transfers: Transfers, moves: [Move], open: OpenFiles) {
-  claim every name: FileName {
-    if @has(name) { (old self).has(name) or is_among(name, moves) }
+  claim every id: FileId {
+    if @has(id) { (old self).has(id) or is_among(id, moves) }
   }
 
   (unbuffered, their_moves) = @without_buffers(transfers, moves)
@@ -87,8 +85,8 @@ fn Suspects.without_buffers(
 }
 
 fn Suspects.share_out(edit self, transfers: Transfers, moves: [Move]) {
-  claim every name: FileName {
-    if @has(name) { (old self).has(name) or is_among(name, moves) }
+  claim every id: FileId {
+    if @has(id) { (old self).has(id) or is_among(id, moves) }
   }
 
   unexplained = transfers.bytes - moves.sum(move => move.bytes)
@@ -125,15 +123,16 @@ fn Suspects.note_rests(edit self, calls: Count, moves: [Move], open: OpenFiles) 
 fn Suspects.note_glimpses(edit self, open: OpenFiles) {
   just_opened = open.regular.values().filter(it => it.is_appending and it.offset == 0)
   for file in open.glimpsed + just_opened.map(it => it.file) {
-    growth = file.growth_since(@last_glimpsed.get(file.id) else file)
+    id = FileId { ..file.id, path: none }  // A glimpse is too brief for a path.
+    growth = file.growth_since(@last_glimpsed.get(id) else file)
     @glimpsed_growth = @glimpsed_growth.saturating_add(growth)
-    @last_glimpsed[file.id] = file
+    @last_glimpsed[id] = file
   }
 }
 
 pub fn Suspects.merge(edit self, other: Suspects) {
-  claim every name: FileName {
-    if @has(name) { (old self).has(name) or other.has(name) }
+  claim every id: FileId {
+    if @has(id) { (old self).has(id) or other.has(id) }
   }
 
   @glimpsed_growth = @glimpsed_growth.saturating_add(other.glimpsed_growth)
@@ -141,22 +140,19 @@ pub fn Suspects.merge(edit self, other: Suspects) {
 }
 
 fn Suspects.absorb(edit self, file: File, evidence: Evidence) {
-  claim every name: FileName {
-    if @has(name) { (old self).has(name) or name == file.name() }
+  claim every id: FileId {
+    if @has(id) { (old self).has(id) or id == file.id }
   }
 
   edit suspect = @by_file.get_or_insert(file.id, Suspect { file })
   suspect.evidence = suspect.evidence.plus(evidence)
-
-  // An inode is used again once its file is deleted, so the latest name is the best one.
-  if file.path is not none { suspect.file.path = file.path }
 }
 
 data Estimate { file: File, calls: Count }
 
 // Returns the files that many of these calls probably went to, the busiest first.
 pub fn Suspects.involved(self, direction: Direction, transfers: Transfers) -> List<File> {
-  claim every file in result { @has(file.name()) }
+  claim every file in result { @has(file.id) }
 
   has_rival = @glimpsed_growth > transfers.bytes / 10
   estimates = @by_file.map((_, it) => Estimate {

@@ -86,15 +86,6 @@ END
 spares_log 'perl buffered.pl >night.log'
 has "probably to $here/book.html\$"
 
-# It's created just after the busy file is deleted, and so on most disks it gets that one's inode.
-cat >scratch.pl <<'END'
-open WORK, ">work.tmp" or die; syswrite WORK, "x" for 1 .. 1000000; close WORK; unlink "work.tmp";
-open LOG, ">night.log" or die;
-for (1 .. 5) { syswrite LOG, "done\n"; select undef, undef, undef, 0.03 }
-END
-spares_log 'perl scratch.pl'
-has "probably to $here/work.tmp\$"
-
 # The same for reads.
 cat >compare.pl <<'END'
 open LOG, "night.log" or die; open TEXT, "manuscript.txt" or die;
@@ -103,6 +94,15 @@ END
 "$PROGRAM" -o report perl compare.pl
 has "probably from $here/manuscript.txt\$"
 lacks 'probably.*night.log'
+
+# On most disks, a log that's created just after the busy file is deleted gets that one's inode.
+cat >scratch.pl <<'END'
+open WORK, ">work.tmp" or die; syswrite WORK, "x" for 1 .. 1000000; close WORK; unlink "work.tmp";
+open LOG, ">night.log" or die;
+for (1 .. 5) { syswrite LOG, "done\n"; select undef, undef, undef, 0.03 }
+END
+spares_log 'perl scratch.pl'
+has "probably to $here/work.tmp\$"
 
 # A small file that's gone through many times in each sample is still named.
 "$PROGRAM" -o report perl -e 'open BOOK, "+>book.html" or die;
