@@ -59,6 +59,18 @@ truncate -s 300M archive
 "$PROGRAM" -i 2ms -o report dd if=archive of=/dev/null bs=8k status=none
 lacks 'Rereading'
 
+# Two scripts make one pass each, and their interpreter has an option with a value.
+echo 'open BOOK, "archive" or die; 1 while sysread BOOK, $piece, 1100' | tee count.pl >index.pl
+"$PROGRAM" -i 2ms -o report sh -c 'perl -I . count.pl; perl -I . index.pl'
+lacks 'Rereading'
+
+# One script makes every pass, though that value differs each time.
+seq 2000000 >lines
+echo '{ total += length($0) }' >chapter.awk
+"$PROGRAM" -i 2ms -o report sh -c 'for n in 1 2 3 4 5; do awk -v n=$n -f chapter.awk lines; done'
+has '\. awk -f chapter.awk (5 processes)'
+has "probably from $here/lines\$"
+
 # One pass over each of some volumes that have the same size and date, and on most disks one inode.
 "$PROGRAM" -i 2ms -o report sh -c '
   for volume in 1 2 3; do
