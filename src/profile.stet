@@ -6,6 +6,7 @@ import ./ledger { Charge }
 import ./offsets { Activity, Shift, Sightings, moves, supports }
 import ./sample { ProcessId, Reading }
 import ./stretches { Span, Stretch, Track, can_name }
+import ./commands
 
 pub data Sample {
   time: Duration,  // since the job started
@@ -154,7 +155,7 @@ fn Profile.follow(edit self, reading: Reading) -> Followed {
   claim result.is_true_to(@runs, @history, reading.id)
   claim is_running(reading, :program(result.program))
 
-  named = program_name(reading.command)
+  named = commands.program_name(reading.command)
   var process = @followed.swap_remove(reading.id) else {
     program = named else reading.status.name
     return Followed { own_run: @begin_run(:program(program)), program }
@@ -240,27 +241,6 @@ fn Run.add(
   @counts = @counts.plus(counts)
   @reads.add(span, counts.transfers(:reading), moves(shifts, :reading, counts.read_bytes), open)
   @writes.add(span, counts.transfers(:writing), moves(shifts, :writing, counts.write_bytes), open)
-}
-
-const interpreters: List<Text> = [
-  "awk", "bash", "dash", "gawk", "java", "ksh", "lua", "mawk", "node", "perl", "php", "python",
-  "ruby", "sh", "tclsh", "zsh",
-]
-
-// An interpreter goes by its script too, since two scripts are two things to mend.
-pub fn program_name(command: [Text]) -> Text? {
-  path = try command.first()
-  program = path.cut_last('/').1 else path
-  is_interpreter = interpreters.any(name => {
-    program.strip_prefix(name) is some(version) and version.bytes.all(c => c.is_digit() or c == '.')
-  })
-
-  arguments = command[1..]
-  if is_interpreter and arguments.find_where(word => not word.starts_with("-")) is some(script) {
-    "{program} {arguments[..script + 1].join(" ")}"
-  } else {
-    program
-  }
 }
 
 pub fn Profile.total(self) -> Counts {

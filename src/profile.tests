@@ -5,12 +5,6 @@ fn reads_by_step(samples: [List<Seen>]) -> List<(StepName, Int)> {
   steps.map(step => (step.name, step.total().read_calls))
 }
 
-expect program_name(["/usr/bin/grep", "-c", "word"]) == "grep"
-expect program_name(["/usr/bin/python3.11", "-u", "split.py", "book"]) == "python3.11 -u split.py"
-expect program_name(["sha256sum", "book"]) == "sha256sum"
-expect program_name(["sh"]) == "sh"
-expect program_name([]) is none
-
 test "the runs of one program are one step, and two scripts are two" {
   expect reads_by_step([
     [Seen { command: "grep a", own: reads(1, 1) }],
