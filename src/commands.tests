@@ -47,3 +47,12 @@ test "a step goes by its script, whatever the options' values and the arguments"
     expect a.step(usage) != Use { ..a, script: b.script }.step(usage)
   }
 }
+
+expect program_name(["awk", "-v", "n=1", "-f", "count.awk", "book"]) == "awk -f count.awk"
+expect program_name(["python3", "-W"]) == "python3"
+expect program_name(["perl", "-e"]) == "perl -e"
+
+test "any command line has a name" (arguments: List<Text>) {
+  program = each("sh", "awk", "java", "perl")
+  expect program_name([program] + arguments) is some(name) and name.starts_with(program)
+}

@@ -1,17 +1,17 @@
 // What the samples must have shown before a file may be named. This is only for claims. It's worded
 // in what was read from Linux, and in none of the bookkeeping that it checks.
+import ./commands { program_name }
 import ./counts { Direction }
 import ./kernel { Descriptor, FileId }
 import ./ledger { Charge }
 import ./offsets { Shift, supports }
 import ./profile { Sample, StepName }
 import ./sample { ProcessId, Reading }
-import ./commands
 
 // A process has no command while it's exiting, and is then taken to be what it was.
 pub spec fn is_running(reading: Reading, step: StepName) -> Bool {
   :program(program) = step else return false
-  if commands.program_name(reading.command) returns some(named) { named == program }
+  if program_name(reading.command) returns some(named) { named == program }
 }
 
 // One of the samples had this process in this step, with this descriptor under this number.

@@ -1,4 +1,5 @@
 // Gathers the job's samples into steps.
+import ./commands { program_name }
 import ./counts { Count, Counts, Direction, Measure }
 import ./evidence { fits, has_shifted, is_running, was_moved, was_seen }
 import ./kernel { Descriptor, FileId, OpenFiles }
@@ -6,7 +7,6 @@ import ./ledger { Charge }
 import ./offsets { Activity, Shift, Sightings, moves, supports }
 import ./sample { ProcessId, Reading }
 import ./stretches { Span, Stretch, Track, can_name }
-import ./commands
 
 pub data Sample {
   time: Duration,  // since the job started
@@ -155,7 +155,7 @@ fn Profile.follow(edit self, reading: Reading) -> Followed {
   claim result.is_true_to(@runs, @history, reading.id)
   claim is_running(reading, :program(result.program))
 
-  named = commands.program_name(reading.command)
+  named = program_name(reading.command)
   var process = @followed.swap_remove(reading.id) else {
     program = named else reading.status.name
     return Followed { own_run: @begin_run(:program(program)), program }
