@@ -40,6 +40,19 @@ lacks "$here/manuscript"
 "$PROGRAM" -o report sh -c 'exec >gone; rm gone; dd if=manuscript bs=1 status=none'
 has 'probably to a deleted file'
 
+# A script that shows its progress in its title is still one step, until it becomes another.
+cat >titled.pl <<'END'
+open BOOK, "manuscript" or die;
+select undef, undef, undef, 0.2;
+while (sysread BOOK, $byte, 1) { $0 = "convert: byte $done" unless ++$done % 10 }
+exec "perl", "next.pl";
+END
+echo 'open PROOF, ">proof" or die; syswrite PROOF, "x" for 1 .. 500000' >next.pl
+"$PROGRAM" -o report perl titled.pl
+lacks 'convert: byte'
+grep -A3 '\. perl titled.pl: ' report | grep -q "probably from $here/manuscript\$"
+grep -A9 '\. perl next.pl: ' report | grep -q "probably to $here/proof\$"
+
 # The same copy with a buffer is no offense.
 "$PROGRAM" -o report dd if=manuscript of=proof bs=64k status=none
 has 'No tiny transfers or rereading'
