@@ -4,6 +4,9 @@ import io
 import system { FileTime }
 import ./counts { Count, Counts }
 
+// Where a program was loaded. An exec changes this, but a new title doesn't.
+pub data Image { code_start: u64, code_end: u64, stack_start: u64 }
+
 pub data Status {
   name: Text,
   parent: Int,

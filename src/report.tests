@@ -197,3 +197,27 @@ test "the report is the same whether or not files get one another's inodes" (
 ) {
   expect report_on(files, inode: 7) == report_on(files, inode: none)
 }
+
+type Program = sed | tr
+
+// One sample of a process that works through a file. It may have called exec first.
+data Stage { exec: Program?, title: Text?, hundreds: u8 }
+
+fn report_with_titles(stages: [Stage], has_titles: Bool) -> Text {
+  var samples = List<List<Seen>>(), program = "sed", image: u64 = 0, done = 0
+  for stage in stages {
+    if stage.exec is some(next) { (program, image) = (next.name, image + 1) }
+    is_settled = stage.exec is none and not samples.is_empty()
+    command = if has_titles and is_settled { stage.title else program } else { program }
+    own = reads(100 * Int(stage.hundreds), 1, kernel_ms: 10)
+    done += own.read_bytes
+    samples.push([Seen { command, image, own, open: [at(done)] }])
+  }
+
+  report(profile_of(samples), machine)
+}
+
+test "the report is the same whatever titles a program gives itself" (stages: List<Stage>) {
+  expect report_with_titles(stages, has_titles: true)
+    == report_with_titles(stages, has_titles: false)
+}

@@ -1,7 +1,7 @@
 // Takes one sample of a tree of processes. The job doesn't stand still for it, so the order of the
 // questions here is what keeps a call from being seen in two places.
 import ./counts { Counts }
-import ./kernel { Kernel, OpenFiles, Status }
+import ./kernel { Image, Kernel, OpenFiles, Status }
 
 pub data ProcessId { pid: Int, start_time: Int }
 
@@ -9,6 +9,7 @@ pub data Reading {
   id: ProcessId,
   status: Status,
   command: List<Text> = [],
+  image: Image? = none,  // the one that had that command, if that's known
   open: OpenFiles = OpenFiles {},
   threads: Map<Int, Counts> = Map(),
   // This is none unless every thread was read too, since the two are only useful side by side.

@@ -1,7 +1,7 @@
 // Helpers that make up samples, for the tests of all that comes after the ledger.
 import system { FileTime }
 import ./counts { Count, Counts }
-import ./kernel { Access, Descriptor, File, FileId, OpenFiles, Status, Version }
+import ./kernel { Access, Descriptor, File, FileId, Image, OpenFiles, Status, Version }
 import ./ledger { Charge }
 import ./profile { Profile, Sample }
 import ./sample { ProcessId, Reading }
@@ -9,6 +9,7 @@ import ./sample { ProcessId, Reading }
 // One process in one sample.
 pub data Seen {
   command: Text = "convert",
+  image: u64? = none,
   pid: Int = 2,
   own: Counts = Counts {},
   inherited: Counts = Counts {},
@@ -63,6 +64,7 @@ fn Seen.process(self) -> (Reading, Charge) {
       children_faults: @children_faults,
     },
     command: @command.words().map(word => copy word),
+    image: @image.map(place => Image { code_start: place, code_end: place, stack_start: place }),
     open: OpenFiles { ..opened(@open), glimpsed: @glimpsed, has_stream: @has_stream },
     is_denied: @is_denied,
   }
