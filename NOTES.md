@@ -25,6 +25,8 @@
 ## Other rules that a user would notice
 - A step is all the runs of one program, or of one script if the program is one of the interpreters
   in src/commands.stet. Options that are listed there as settings, such as `awk -v`, don't split it.
+- A process that changes its title stays in its step. If it does so before any sample has seen its
+  command line, the step goes by the title that's first seen.
 - Tiny is under 1 KiB a call on average. The buffer that would replace such calls is 64 KiB.
 - The tool starts the job, as `time` does. It doesn't attach to one that's already running.
 - A step has a tiny finding only with 1,000 such calls, and 100 for each of its processes.

@@ -2,16 +2,32 @@
 // in what was read from Linux, and in none of the bookkeeping that it checks.
 import ./commands { program_name }
 import ./counts { Direction }
-import ./kernel { Descriptor, FileId }
+import ./kernel { Descriptor, FileId, Image }
 import ./ledger { Charge }
 import ./offsets { Shift, supports }
 import ./profile { Sample, StepName }
 import ./sample { ProcessId, Reading }
 
-// A process has no command while it's exiting, and is then taken to be what it was.
-pub spec fn is_running(reading: Reading, step: StepName) -> Bool {
+// One of the samples had this process with this image, and with this program's command.
+pub spec fn was_loaded(samples: [Sample], process: ProcessId, image: Image, program: Text) -> Bool {
+  any sample in samples {
+    any it in sample.processes {
+      it.0.id == process
+        and it.0.image == image
+        and (if program_name(it.0.command) returns named { named == program })
+    }
+  }
+}
+
+// A process stays in its step if it only changes its title. It has no command while it's exiting,
+// and is then taken to be what it was.
+pub spec fn is_running(samples: [Sample], reading: Reading, step: StepName) -> Bool {
+  opaque
   :program(program) = step else return false
-  if program_name(reading.command) returns some(named) { named == program }
+  if program_name(reading.command) returns some(named) {
+    named == program
+      or (reading.image is some(image) and was_loaded(samples, reading.id, image, program))
+  }
 }
 
 // One of the samples had this process in this step, with this descriptor under this number.
@@ -24,14 +40,16 @@ pub spec fn was_seen(
 ) -> Bool {
   any sample in samples {
     any it in sample.processes {
-      it.0.id == process and is_running(it.0, step) and it.0.open.regular.get(number) == descriptor
+      it.0.id == process
+        and is_running(samples, it.0, step)
+        and it.0.open.regular.get(number) == descriptor
     }
   }
 }
 
 // The process has a descriptor that an earlier sample had on the same file at another offset.
 pub spec fn has_shifted(earlier: [Sample], reading: Reading, step: StepName, shift: Shift) -> Bool {
-  is_running(reading, step)
+  is_running(earlier, reading, step)
     and shift.then.file.id == shift.now.file.id
     and shift.then.offset != shift.now.offset
     and any number, now in reading.open.regular {

@@ -12,6 +12,7 @@ pub data Status {
   parent: Int,
   start_time: Int,  // With the pid, this tells a process from a later one that has the same pid.
   is_exiting: Bool = false,
+  image: Image? = none,  // Linux hides it from other users, and there's none partway through exec.
   kernel_ms: Count = 0,
   children_kernel_ms: Count = 0,
   children_faults: Count = 0,  // This rises whenever the process reaps a child.
@@ -63,7 +64,7 @@ pub trait Kernel {
   // May leave out a child while others are exiting.
   children(edit self, pid: Int, thread: Int) -> List<Int> fails io.Error
 
-  // Is empty while the process is exiting.
+  // Is empty while the process is exiting. A program can put a title of its own in its place.
   command(edit self, pid: Int) -> List<Text> fails io.Error
 
   open_files(edit self, pid: Int) -> OpenFiles fails io.Error

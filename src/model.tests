@@ -2,7 +2,7 @@
 // exec. It plays a script of events in between the questions that it's asked.
 import random
 import ./counts { Counts }
-import ./kernel { Counters, Kernel, OpenFiles, Status }
+import ./kernel { Counters, Image, Kernel, OpenFiles, Status }
 import ./sample { ProcessId }
 import ./scenes
 
@@ -228,7 +228,11 @@ fn Process.shows(self, counts: Counts) -> Counters {
 }
 
 pub Model is Kernel {
-  fn status(edit self, pid: Int) -> Status? { @ask(pid)?.status }
+  fn status(edit self, pid: Int) -> Status? {
+    process = try @ask(pid)
+    place = u64(process.execs)
+    Status { ..process.status, image: Image { code_start: place, code_end: 0, stack_start: 0 } }
+  }
 
   fn whole_counters(edit self, pid: Int) -> Counters {
     process = @ask(pid) else return :gone
@@ -252,7 +256,7 @@ pub Model is Kernel {
     children
   }
 
-  // A process's programs are numbered, and each has a file open at the offset of its own number.
+  // A process's programs are numbered. Each is loaded at its number, and has a file open there too.
   fn command(edit self, pid: Int) -> List<Text> {
     process = @ask(pid) else return []
     ["{process.execs}"]

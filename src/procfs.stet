@@ -2,7 +2,9 @@
 import io
 import system
 import ./counts { Count, Counts }
-import ./kernel { Access, Counters, Descriptor, File, FileId, Kernel, OpenFiles, Status, Version }
+import ./kernel {
+  Access, Counters, Descriptor, File, FileId, Image, Kernel, OpenFiles, Status, Version,
+}
 import ./watcher { Look, OwnCounters }
 
 pub data Procfs { own_pid: Int }
@@ -216,6 +218,7 @@ fn parse_counters(text: [u8]) -> Counts? {
 fn parse_status(text: [u8]) -> (u8, Status)? {
   (head, some(tail)) = text.cut_last(')') else return none
   (_, some(name)) = head.cut('(') else return none
+  fields = tail.words().list()
   [
     [state],
     parent,
@@ -238,18 +241,32 @@ fn parse_status(text: [u8]) -> (u8, Status)? {
     _,
     start,
     ..,
-  ] = tail.words().list() else return none
+  ] = fields else return none
   status = Status {
     name: name.utf8_lossy(),
     parent: try parse_count(parent),
     start_time: try parse_count(start),
     is_exiting: ((try parse_count(flags)) & exiting_flag) != 0,
+    image: parse_image(fields),
     kernel_ms: try parse_ticks(own),
     children_kernel_ms: try parse_ticks(children),
     children_faults: try parse_count(faults),
   }
 
   (state, status)
+}
+
+// Takes the fields after the name, of which proc(5) calls the first (3). It shows 0 or 1 for an
+// address that it can't give.
+fn parse_image(fields: [[u8]]) -> Image? {
+  [code_start, code_end, stack_start] = try fields.slice(26 - 3, 29 - 3) else return none
+  image = Image {
+    code_start: try code_start.to_u64(),
+    code_end: try code_end.to_u64(),
+    stack_start: try stack_start.to_u64(),
+  }
+
+  if image.code_start > 1 { image } else { none }
 }
 
 fn parse_ticks(digits: [u8]) -> Count? {

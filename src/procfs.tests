@@ -14,6 +14,14 @@ test "reads a status" {
   expect parse_status(zombie) == ('Z', expected)
 }
 
+test "reads where a program was loaded, unless Linux doesn't show it" {
+  head = "9653 (cat) R 9643 9643 1429 0 -1 4194304 101 0 0 0 0 0 0 0 20 0 1 0 34170 3133440 385 -1"
+  expect parse_status("{head} 4096 8192 65536 0 0\n")?.1.image
+    == Image { code_start: 4096, code_end: 8192, stack_start: 65536 }
+  expect parse_status("{head} {each("1 1 0", "0 0 0")} 0 0\n") is some((_, hidden))
+    and hidden.image is none
+}
+
 test "a process's name can't pass for its other fields" (name: Text) {
   for hostile in [name, "a) R 1 (b"] {
     text = "7 ({hostile}) S 3 7 7 0 -1 4194304 1 2 3 4 5 6 7 8 20 0 1 0 99 0 0\n"

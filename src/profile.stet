@@ -1,8 +1,8 @@
 // Gathers the job's samples into steps.
 import ./commands { program_name }
 import ./counts { Count, Counts, Direction, Measure }
-import ./evidence { fits, has_shifted, is_running, was_moved, was_seen }
-import ./kernel { Descriptor, FileId, OpenFiles }
+import ./evidence { fits, has_shifted, is_running, was_loaded, was_moved, was_seen }
+import ./kernel { Descriptor, FileId, Image, OpenFiles }
 import ./ledger { Charge }
 import ./offsets { Activity, Shift, Sightings, moves, supports }
 import ./sample { ProcessId, Reading }
@@ -46,6 +46,7 @@ pub spec fn Step.can_name(self, direction: Direction, id: FileId) -> Bool {
 // What has to be remembered about a process from one sample to the next.
 data Followed {
   program: Text,
+  image: Image? = none,  // the latest that was seen with that program's command
   own_run: Size,
   children_run: Size? = none,
   children_faults: Count = 0,
@@ -76,6 +77,7 @@ pub type Profile {
 spec fn Followed.is_true_to(self, runs: [Run], history: [Sample], id: ProcessId) -> Bool {
   @own_run < runs.size
     and runs[@own_run].step == :program(@program)
+    and (if @image is some(image) { was_loaded(history, id, image, @program) })
     and every number: Int, descriptor: Descriptor {
       if @sightings.has(number, descriptor) {
         was_seen(history, id, :program(@program), number, descriptor)
@@ -105,7 +107,7 @@ pub fn Profile.add(edit self, sample: Sample) {
     invariant identical(@history, old @history)
     invariant every i in 0..at {
       processes[i].is_true_to(@runs, @history, sample.processes[i].0.id)
-        and is_running(sample.processes[i].0, :program(processes[i].program))
+        and is_running(@history, sample.processes[i].0, :program(processes[i].program))
     }
 
     invariant every i in 0..at {
@@ -148,12 +150,13 @@ pub fn Profile.add(edit self, sample: Sample) {
   @samples += 1
 }
 
-// Begins a run if the process is new, or has become another program.
+// Begins a run if the process is new, or has become another program. Without an exec, a new command
+// is only a title.
 fn Profile.follow(edit self, reading: Reading) -> Followed {
   claim every m: Measure { @charged(m) == (old self).charged(m) }
   claim identical(@history, old @history) and keeps_steps(old @runs, @runs)
   claim result.is_true_to(@runs, @history, reading.id)
-  claim is_running(reading, :program(result.program))
+  claim is_running(@history, reading, :program(result.program))
 
   named = program_name(reading.command)
   var process = @followed.swap_remove(reading.id) else {
@@ -161,7 +164,9 @@ fn Profile.follow(edit self, reading: Reading) -> Followed {
     return Followed { own_run: @begin_run(:program(program)), program }
   }
 
-  if named is some(program) and program != process.program {
+  is_same_image = process.image is not none and process.image == reading.image
+  if named is some(program) and program != process.program and not is_same_image {
+    process.image = none
     process.own_run = @begin_run(:program(program))
     process.children_run = none
     process.program = program
@@ -187,6 +192,12 @@ fn Profile.charge(
   shifts: [Shift],
 ) {
   proved require process.is_true_to(@runs, @history, reading.id)
+  proved require if reading.image is some(image) {
+    if program_name(reading.command) returns some(named) {
+      was_loaded(@history, reading.id, image, named)
+    }
+  }
+
   proved require every number, descriptor in reading.open.regular {
     was_seen(@history, reading.id, :program(process.program), number, descriptor)
   }
@@ -217,6 +228,7 @@ fn Profile.charge(
 
   @runs[process.own_run].add(span, own, shifts, reading.open)
   process.sightings.add(reading.open, own.transfers(:reading))
+  if program_name(reading.command) == process.program { process.image = reading.image }
   process.children_faults = reading.status.children_faults
   process.had_reaped = has_reaped
 }

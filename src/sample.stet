@@ -60,19 +60,25 @@ fn read_process<K: Kernel>(edit system: K, id: ProcessId, edit listed: Deque<Int
     for child in system.children(id.pid, thread) { listed.push_back(child) }
   }
 
-  // If it calls exec meanwhile, there's no telling which program the offsets belong to.
+  var image = system.status(id.pid)?.image
   command = system.command(id.pid)
   var open = system.open_files(id.pid)
-  if system.command(id.pid) != command { open.regular.clear() }
 
   // The status comes last, to show that all of the above was about this same, unreaped process.
   status = try system.status(id.pid)
   if status.start_time != id.start_time { return none }
 
+  // If it called exec meanwhile, there's no telling which program had the command or the offsets.
+  if status.image != image {
+    image = none
+    open.regular.clear()
+  }
+
   has_every_thread = threads.size == thread_ids.size
   Reading {
     id,
     command,
+    image,
     open,
     threads,
     whole: if whole is :counted(counts) and has_every_thread { counts } else { none },
