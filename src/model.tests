@@ -14,6 +14,7 @@ pub type Event =
   | work(Pick, Pick)  // One of the process's threads makes some calls.
   | start_thread(Pick)
   | end_thread(Pick, Pick)
+  | end_main_thread(Pick)  // It stays as a zombie, with its counters, until the others have ended.
   | exec(Pick, Pick)
   | exit(Pick)
   | reap(Pick)
@@ -57,6 +58,7 @@ data Process {
   is_subreaper: Bool = false,
   ignores_children: Bool = false,
   is_denied: Bool = false,
+  has_main_thread: Bool = true,
   execs: Size = 0,
 }
 
@@ -196,10 +198,15 @@ fn Model.apply_one(edit self, event: Event) {
         process.departed = process.departed.plus(counts)
       }
     }
+    :end_main_thread(pick) => {
+      edit process = @processes[@pick(pick) else return]
+      if process.threads.size > 1 { process.has_main_thread = false }
+    }
     :exec(pick, thread_pick) => {
       edit process = @processes[@pick(pick) else return]
       process.end_threads_but(process.thread(thread_pick))
       process.threads = Map.of_pairs([(process.pid, process.threads.values()[0])])
+      process.has_main_thread = true
       process.execs += 1
     }
     :exit(pick) => @exit(@pick(pick) else return)
@@ -230,6 +237,7 @@ fn Process.shows(self, counts: Counts) -> Counters {
 pub Model is Kernel {
   fn status(edit self, pid: Int) -> Status? {
     process = try @ask(pid)
+    if not process.has_main_thread { return Status { ..process.status, is_exiting: true } }
     place = u64(process.execs)
     Status { ..process.status, image: Image { code_start: place, code_end: 0, stack_start: 0 } }
   }
@@ -259,11 +267,13 @@ pub Model is Kernel {
   // A process's programs are numbered. Each is loaded at its number, and has a file open there too.
   fn command(edit self, pid: Int) -> List<Text> {
     process = @ask(pid) else return []
+    if not process.has_main_thread { return [] }
     ["{process.execs}"]
   }
 
   fn open_files(edit self, pid: Int) -> OpenFiles {
     process = @ask(pid) else return OpenFiles {}
+    if not process.has_main_thread { return OpenFiles {} }
     scenes.opened([scenes.at(process.execs)])
   }
 }

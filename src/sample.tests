@@ -54,3 +54,13 @@ test "a child comes after its parent, even if both take their pids in the middle
   (parent, child) = (ProcessId { pid: 3, start_time: 4 }, ProcessId { pid: 4, start_time: 5 })
   if found.find(child) is some(at) { expect found[..at].has(parent) }
 }
+
+test "a process's command and files are read as long as it has a thread" (script: List<Event>) {
+  var system = Model.new()
+  system.apply(script)
+  for reading in take_sample(edit system, [watcher]) {
+    if reading.threads.size > 1 {
+      expect not reading.command.is_empty() and not reading.open.regular.is_empty()
+    }
+  }
+}
