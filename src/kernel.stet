@@ -64,8 +64,8 @@ pub trait Kernel {
   // May leave out a child while others are exiting.
   children(edit self, pid: Int, thread: Int) -> List<Int> fails io.Error
 
-  // Is empty while the process is exiting. A program can put a title of its own in its place.
-  command(edit self, pid: Int) -> List<Text> fails io.Error
-
-  open_files(edit self, pid: Int) -> OpenFiles fails io.Error
+  // These two ask one of the process's threads, and are empty if that one is exiting. A program can
+  // put a title of its own in place of its command.
+  command(edit self, pid: Int, thread: Int) -> List<Text> fails io.Error
+  open_files(edit self, pid: Int, thread: Int) -> OpenFiles fails io.Error
 }

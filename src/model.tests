@@ -265,15 +265,15 @@ pub Model is Kernel {
   }
 
   // A process's programs are numbered. Each is loaded at its number, and has a file open there too.
-  fn command(edit self, pid: Int) -> List<Text> {
+  fn command(edit self, pid: Int, thread: Int) -> List<Text> {
     process = @ask(pid) else return []
-    if not process.has_main_thread { return [] }
+    if thread == pid and not process.has_main_thread { return [] }
     ["{process.execs}"]
   }
 
-  fn open_files(edit self, pid: Int) -> OpenFiles {
+  fn open_files(edit self, pid: Int, thread: Int) -> OpenFiles {
     process = @ask(pid) else return OpenFiles {}
-    if not process.has_main_thread { return OpenFiles {} }
+    if thread == pid and not process.has_main_thread { return OpenFiles {} }
     scenes.opened([scenes.at(process.execs)])
   }
 }

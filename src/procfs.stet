@@ -40,19 +40,19 @@ pub Procfs is Kernel {
     text.words().filter_map(word => word.to_int())
   }
 
-  fn command(edit self, pid: Int) -> List<Text> {
-    :found(text) = look(() => io.read("/proc/{pid}/cmdline")) else return []
+  fn command(edit self, pid: Int, thread: Int) -> List<Text> {
+    :found(text) = look(() => io.read("/proc/{pid}/task/{thread}/cmdline")) else return []
     parse_command(text)
   }
 
-  fn open_files(edit self, pid: Int) -> OpenFiles {
+  fn open_files(edit self, pid: Int, thread: Int) -> OpenFiles {
     var open = OpenFiles {}
     if pid == @own_pid { return open }  // Its own files are never the job's.
-    for number in list_numbers("/proc/{pid}/fd") {
+    for number in list_numbers("/proc/{pid}/task/{thread}/fd") {
       for _ in 0..looks {
         // One that was just closed, or is on a mount that has gone stale, is no evidence either
         // way.
-        match (read_descriptor(pid, number) catch _ { continue }) {
+        match (read_descriptor(pid, thread, number) catch _ { continue }) {
           :regular(descriptor) => open.regular[number] = descriptor
           :glimpsed(file) => {
             open.glimpsed.push(file)
@@ -136,11 +136,11 @@ type Opened = regular(Descriptor) | glimpsed(File) | stream | other
 
 // The file itself is never read. A shell can give the number to another file and back between any
 // two of these calls, so the offset and the name each have to show whose they are.
-fn read_descriptor(pid: Int, number: Int) -> Opened {
-  name: Path = "/proc/{pid}/fd/{number}"
+fn read_descriptor(pid: Int, thread: Int, number: Int) -> Opened {
+  name: Path = "/proc/{pid}/task/{thread}/fd/{number}"
   link = name.any_links()
   before = io.stat(link) else fail io.error(link, :missing)
-  info = io.read("/proc/{pid}/fdinfo/{number}")
+  info = io.read("/proc/{pid}/task/{thread}/fdinfo/{number}")
   (access, offset, is_appending) = parse_position(info) else return :other
   if before.kind != :file {
     if access == :write_only or before.kind == :folder { return :other }

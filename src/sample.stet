@@ -60,9 +60,11 @@ fn read_process<K: Kernel>(edit system: K, id: ProcessId, edit listed: Deque<Int
     for child in system.children(id.pid, thread) { listed.push_back(child) }
   }
 
-  var image = system.status(id.pid)?.image
-  command = system.command(id.pid)
-  var open = system.open_files(id.pid)
+  // The main thread may end before the others, which then have the command and the files.
+  earlier = try system.status(id.pid)
+  asked = if earlier.is_exiting { thread_ids.get(1) else id.pid } else { id.pid }
+  command = system.command(id.pid, asked)
+  var open = system.open_files(id.pid, asked), image = earlier.image
 
   // The status comes last, to show that all of the above was about this same, unreaped process.
   status = try system.status(id.pid)
