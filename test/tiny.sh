@@ -40,6 +40,13 @@ lacks "$here/manuscript"
 "$PROGRAM" -o report sh -c 'exec >gone; rm gone; dd if=manuscript bs=1 status=none'
 has 'probably to a deleted file'
 
+# A merge works through 20 parts of one file side by side, with a descriptor for each.
+"$PROGRAM" -i 2ms -o report perl -e '
+  for (0 .. 19) { open $parts[$_], "manuscript" or die; sysseek $parts[$_], 50000 * $_, 0 }
+  for (1 .. 50000) { sysread $_, $byte, 1 for @parts }'
+has "probably from $here/manuscript\$"
+lacks Rereading
+
 # A script that shows its progress in its title is still one step, until it becomes another.
 cat >titled.pl <<'END'
 open BOOK, "manuscript" or die;
