@@ -132,6 +132,26 @@ test "a file that a step's processes each work through, side by side, is named" 
   expect named(samples) == [1]
 }
 
+type Copies = Int where 1 <= it <= 3
+
+// Each part has an offset of its own, which is on one descriptor or several.
+test "a file that's worked through in parts is named if they have the calls between them" (
+  direction: Direction,
+  parts: Workers,
+  copies: Copies,
+) {
+  percent = each(5, 60)
+  samples = List.filled_by(5, n => {
+    open = List.filled_by(parts * copies, number => {
+      reached(direction, 100_000 * (number % parts) + 100 * percent * n)
+    })
+
+    List.filled(1, Seen { own: calls(direction, 1000 * parts, 10), open })
+  })
+
+  expect named(samples) == if percent == 60 { [log] } else { [] }
+}
+
 // A descriptor that `>>` has opened on a file of this size. It's at 0 until it has written.
 fn appending(size: Count, has_written: Bool, file: Int = log) -> Descriptor {
   offset = if has_written { size } else { 0 }
