@@ -148,7 +148,8 @@ pub spec fn supports(shift: Shift, direction: Direction, bytes: Int) -> Bool {
     and (direction == :reading or shift.now.file.version != shift.then.file.version)
 }
 
-// Returns at most one move for each file. `bytes` is what the process moved in that direction.
+// Returns at most one move for each file, with the first of its shifts and the bytes of them all.
+// `bytes` is what the process moved in that direction.
 pub fn moves(shifts: [Shift], direction: Direction, bytes: Count) -> List<Move> {
   claim result.sum(move => move.bytes) <= bytes
   claim if bytes == 0 { result.is_empty() }
@@ -156,10 +157,10 @@ pub fn moves(shifts: [Shift], direction: Direction, bytes: Count) -> List<Move> 
     shifts.has(move.shift) and supports(move.shift, direction, bytes)
   }
 
-  var found = List<Move>(), unexplained = bytes
+  var found = List<Move>(), counted = List<Shift>(), unexplained = bytes
   for shift in shifts {
     // Standard output and standard error often share one offset.
-    if found.any(move => move.shift.now.file.id == shift.now.file.id) { continue }
+    if counted.any(other => shift.overlaps(other)) { continue }
     distance = shift.travel(direction, bytes) else continue
     var explained = min(distance, unexplained)
 
@@ -169,10 +170,23 @@ pub fn moves(shifts: [Shift], direction: Direction, bytes: Count) -> List<Move> 
     }
 
     unexplained -= explained
-    found.push(Move { shift, bytes: explained })
+    counted.push(shift)
+    match found.find_where(move => move.shift.now.file.id == shift.now.file.id) {
+      some(at) => found[at].bytes += explained
+      none => found.push(Move { shift, bytes: explained })
+    }
   }
 
   found
+}
+
+// Whether they may have passed over the same bytes. One that went back may have passed over any.
+fn Shift.overlaps(self, other: Shift) -> Bool {
+  @now.file.id == other.now.file.id and not (@is_before(other) or other.is_before(self))
+}
+
+fn Shift.is_before(self, other: Shift) -> Bool {
+  @then.offset < @now.offset <= other.then.offset < other.now.offset
 }
 
 // Returns how far the calls carried the offset, or none if it gives no sign of them. An offset that
