@@ -111,6 +111,17 @@ has "probably to $here/work.tmp\$"
 grep -A2 'Tiny writes' report | grep -q "probably to $here/book.html\$"
 grep -A2 'Tiny reads' report | grep -q "probably from $here/book.html\$"
 
+# A file that's read through, and corrected here and there, has the reads and not the writes.
+cp manuscript.txt draft.txt
+"$PROGRAM" -o report perl -e 'open DRAFT, "+<draft.txt" or die; open BOOK, ">book.html" or die;
+  while (sysread DRAFT, $byte, 1) {
+    syswrite BOOK, $byte;
+    unless (++$done % 2000) { sysseek DRAFT, -1, 1; syswrite DRAFT, $byte }
+  }'
+lacks "probably to $here/draft.txt"
+has "probably from $here/draft.txt\$"
+has "probably to $here/book.html\$"
+
 # A log that really gets the writes is named.
 cat >check.sh <<'END'
 n=0
