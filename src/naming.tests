@@ -7,12 +7,12 @@ import ./scenes { Seen, at, profile_of, reads, writes }
 
 const log = 1
 
-// Returns the inodes of the files that are named for tiny calls.
-fn named(samples: [List<Seen>]) -> List<Int> {
+// Returns the inodes of the files that are named for tiny calls, or for those in one direction.
+fn named(samples: [List<Seen>], only: Direction? = none) -> List<Int> {
   offenders = rank(profile_of(samples).steps(), Prices { read_ns: 1, write_ns: 1, mebibyte_ns: 1 })
   offenders.flat_map(offender => offender.findings).flat_map(finding => match finding.waste {
-    :tiny(tiny) => tiny.files.map(file => file.id.inode)
-    :rereading(_) => []
+    :tiny(tiny) if only is none or only == tiny.direction => tiny.files.map(file => file.id.inode)
+    else => []
   })
 }
 
@@ -150,6 +150,33 @@ test "a file that's worked through in parts is named if they have the calls betw
   })
 
   expect named(samples) == if percent == 60 { [log] } else { [] }
+}
+
+type Corrections = Int where 0 <= it <= 10
+
+// In each sample, 1,000 calls go one way on a draft that's open both ways and keeps its size, and
+// a few correct it. Another file may have 1,000 calls the other way.
+test "a file that's changed in place is named for the calls that moved it, and for no others" (
+  direction: Direction,
+  corrections: [Corrections; 10],
+  has_other_file: Bool,
+  is_draft_first: Bool,
+) {
+  opposite: Direction = if direction == :reading { :writing } else { :reading }
+  samples = List.filled_by(10, n => {
+    modified = corrections[..n + 1].sum() + if direction == :writing { n } else { 0 }
+    var own = calls(direction, 1000, 10).plus(writes(corrections[n], 10))
+    var open: List<Descriptor> = [at(10_000 * n, access: :read_write, modified: modified)]
+    if has_other_file {
+      own = own.plus(calls(opposite, 1000, 10))
+      open.insert(if is_draft_first { 1 } else { 0 }, reached(opposite, 10_000 * n, 2))
+    }
+
+    List.filled(1, Seen { own, open })
+  })
+
+  expect named(samples, only: direction) == [1]
+  expect named(samples, only: opposite) == if has_other_file { [2] } else { [] }
 }
 
 // A descriptor that `>>` has opened on a file of this size. It's at 0 until it has written.
