@@ -148,20 +148,57 @@ pub spec fn supports(shift: Shift, direction: Direction, bytes: Int) -> Bool {
     and (direction == :reading or shift.now.file.version != shift.then.file.version)
 }
 
-// Returns at most one move for each file, with the first of its shifts and the bytes of them all.
-// `bytes` is what the process moved in that direction.
-pub fn moves(shifts: [Shift], direction: Direction, bytes: Count) -> List<Move> {
+// Returns at most one move for each file. `counts` is what the process did in the sample.
+pub fn moves(shifts: [Shift], direction: Direction, counts: Counts) -> List<Move> {
+  spec bytes = counts.transfers(direction).bytes
   claim result.sum(move => move.bytes) <= bytes
   claim if bytes == 0 { result.is_empty() }
   claim every move in result {
     shifts.has(move.shift) and supports(move.shift, direction, bytes)
   }
 
+  // A few corrections change a file as much as rewriting it does. So if it's changed in place, it
+  // was read if only the reads have enough bytes left over for its shift.
+  (spare_reads, spare_writes) = (spare(shifts, :reading, counts), spare(shifts, :writing, counts))
+  carried = shifts.filter(shift => {
+    if shift.is_in_place() and not fits(shift.length(), spare_writes) {
+      direction == :reading and fits(shift.length(), spare_reads)
+    } else {
+      shift.can_carry(direction)
+    }
+  })
+
+  share_out(carried, counts.transfers(direction).bytes, direction)
+}
+
+// It went forward in a file that's open both ways, and that changed but kept its size.
+fn Shift.is_in_place(self) -> Bool {
+  (before, after) = (@then.file.version, @now.file.version)
+  @now.access == :read_write
+    and @now.offset > @then.offset
+    and before != after
+    and before.size == after.size
+}
+
+// Returns the bytes that the shifts whose direction is plain don't account for.
+fn spare(shifts: [Shift], direction: Direction, counts: Counts) -> Count {
+  bytes = counts.transfers(direction).bytes
+  plain = shifts.filter(shift => shift.can_carry(direction) and not shift.is_in_place())
+  bytes - share_out(plain, bytes, direction).sum(move => move.bytes)
+}
+
+// A file's move has the first of its shifts, and the bytes of them all.
+fn share_out(shifts: [Shift], bytes: Count, direction: Direction) -> List<Move> {
+  claim result.sum(move => move.bytes) <= bytes
+  claim every move in result {
+    shifts.has(move.shift) and move.shift.travel(bytes) is not none
+  }
+
   var found = List<Move>(), counted = List<Shift>(), unexplained = bytes
   for shift in shifts {
     // Standard output and standard error often share one offset.
     if counted.any(other => shift.overlaps(other)) { continue }
-    distance = shift.travel(direction, bytes) else continue
+    distance = shift.travel(bytes) else continue
     var explained = min(distance, unexplained)
 
     // An appending offset leaps over what the file held already.
@@ -191,9 +228,9 @@ fn Shift.is_before(self, other: Shift) -> Bool {
 
 // Returns how far the calls carried the offset, or none if it gives no sign of them. An offset that
 // went back shows that the file is in use, even where it doesn't show how much.
-fn Shift.travel(self, direction: Direction, bytes: Count) -> Count? {
+fn Shift.travel(self, bytes: Count) -> Count? {
   (from, to) = (@then.offset, @now.offset)
-  if bytes == 0 or not @can_carry(direction) { return none }
+  if bytes == 0 { return none }
   if to > from {
     return if fits(to - from, bytes) { to - from } else { none }
   }

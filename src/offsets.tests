@@ -1,6 +1,6 @@
 import ./scenes { at, opened }
 
-// Returns each move as its file's inode and its bytes.
+// Returns each move as its file's inode and its bytes. The process read and wrote `bytes` alike.
 fn moved(
   before: [Descriptor],
   after: [Descriptor],
@@ -9,7 +9,8 @@ fn moved(
 ) -> List<(Int, Int)> {
   var sightings = Sightings.new()
   sightings.add(opened(before), Transfers {})
-  found = moves(sightings.shifts(opened(after)), direction, bytes)
+  counts = Counts { read_bytes: bytes, write_bytes: bytes }
+  found = moves(sightings.shifts(opened(after)), direction, counts)
   found.map(move => (move.shift.now.file.id.inode, Int(move.bytes)))
 }
 

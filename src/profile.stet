@@ -251,8 +251,8 @@ fn Run.add(
   }
 
   @counts = @counts.plus(counts)
-  @reads.add(span, counts.transfers(:reading), moves(shifts, :reading, counts.read_bytes), open)
-  @writes.add(span, counts.transfers(:writing), moves(shifts, :writing, counts.write_bytes), open)
+  @reads.add(span, counts.transfers(:reading), moves(shifts, :reading, counts), open)
+  @writes.add(span, counts.transfers(:writing), moves(shifts, :writing, counts), open)
 }
 
 pub fn Profile.total(self) -> Counts {
