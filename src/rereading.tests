@@ -192,3 +192,12 @@ test "two passes that an offset shows don't hide the many that it doesn't" {
     List.filled_by(20, n => Seen { own: busy, open: [in_ten(if n % 10 == 5 { 10 } else { 0 })] })
   expect findings(samples) == [(1, 10), (none, 2000 - 20 - 10)]
 }
+
+test "rereading is found beside a sparse file of nearly the largest size" {
+  sparse = at(0, file: 2, size: Int.max_value() - each(0..=40) * mebibyte)
+  samples = List.filled_by(20, n => {
+    Seen { own: busy, open: [in_ten(if n % 10 == 5 { 10 } else { 0 }), sparse] }
+  })
+
+  expect findings(samples) == [(1, 10)]
+}
