@@ -101,7 +101,7 @@ fn beyond_supply(stretch: Stretch, claimed: Count, prices: Prices) -> Transfers?
   chances = stretch.census.samples.mul_div(busy_us, length_us, :floor) else never
   supply = try stretch.census.supply(chances)
   sustained = stretch.pace.sustained()
-  if not sustained.stays_beyond(supply + claimed) { return none }
+  if not sustained.stays_beyond(supply.saturating_add(claimed)) { return none }
   bytes = try excess(sustained.bytes - claimed, supply)
   calls = stretch.transfers.part(bytes, stretch.transfers.bytes).calls
   Transfers { calls: if is_tiny(stretch.transfers) { 0 } else { calls }, bytes }
