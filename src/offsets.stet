@@ -194,10 +194,11 @@ fn share_out(shifts: [Shift], bytes: Count, direction: Direction) -> List<Move> 
     shifts.has(move.shift) and move.shift.travel(bytes) is not none
   }
 
-  var found = List<Move>(), counted = List<Shift>(), unexplained = bytes
+  var found = List<Move>(), counted = Map<FileId, List<Shift>>(), unexplained = bytes
   for shift in shifts {
     // Standard output and standard error often share one offset.
-    if counted.any(other => shift.overlaps(other)) { continue }
+    edit earlier = counted.get_or_insert(shift.now.file.id, [])
+    if not earlier.all(it => it.is_before(shift) or shift.is_before(it)) { continue }
     distance = shift.travel(bytes) else continue
     var explained = min(distance, unexplained)
 
@@ -207,21 +208,21 @@ fn share_out(shifts: [Shift], bytes: Count, direction: Direction) -> List<Move> 
     }
 
     unexplained -= explained
-    counted.push(shift)
-    match found.find_where(move => move.shift.now.file.id == shift.now.file.id) {
-      some(at) => found[at].bytes += explained
-      none => found.push(Move { shift, bytes: explained })
+    if earlier.is_empty() {
+      found.push(Move { shift, bytes: explained })
+    } else {
+      at = found.find_where(move => move.shift.now.file.id == shift.now.file.id)
+        else panic("a file's first shift made its move")
+      found[at].bytes += explained
     }
+
+    earlier.push(shift)
   }
 
   found
 }
 
-// Whether they may have passed over the same bytes. One that went back may have passed over any.
-fn Shift.overlaps(self, other: Shift) -> Bool {
-  @now.file.id == other.now.file.id and not (@is_before(other) or other.is_before(self))
-}
-
+// Both went forward, over different bytes. One that went back may have passed over any.
 fn Shift.is_before(self, other: Shift) -> Bool {
   @then.offset < @now.offset <= other.then.offset < other.now.offset
 }
