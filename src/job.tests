@@ -82,6 +82,7 @@ test "SIGTERM is passed on to the job, even once sampling has failed" {
 const harmless: List<unix.SignalKind> = [:chld, :cont, :tstp, :urg, :winch]
 
 test "every signal that would end this program is caught, and reaches the job if it's the job's" {
+  run_as_written()  // Damage would have this program read 8 EiB before its job starts.
   kind = each(unix.SignalKind.all.filter(it => it.can_be_received and not harmless.has(it)))
   Signals.after(5.2s, kind)
   Exec.register("convert", Script { steps: [:sleep(10.5s)], code: 3, ignores_signals: true })
