@@ -1,6 +1,11 @@
 # Notes
 
 ## Open questions about the spec
+- **Should rereading be reported where it could be one pass out of order?** An offset that jumps
+  about is taken for quick passes, and is given the bytes that no other offset shows. So a step that
+  reads a book's chapters once each in another order, and also reads a pipe or many other files, is
+  said to reread the book, against rule 5. Samples can't tell the two apart. The other choice is to
+  miss quick passes in any step that has something else to read.
 - **Is the tenth asked of each file, or of the named files together?** Here a book's chapters are
   still named if they have over a tenth between them, and each has over a hundredth. That's only
   done where no one file has a tenth.
@@ -9,6 +14,11 @@
   README.md lists such cases.
 - **Whose exit code is it when sampling fails?** Here it's the tool's 125, though rule 6 says that a
   job keeps its own. A script would otherwise have no sign that there's no report.
+- **Should the job outlive a tool that's killed?** Here SIGKILL of the tool kills the job's first
+  process, as it would have without the tool. Under `time`, the job would run on.
+- **Should unsampled work have to make 100 tiny calls a process?** Its processes can't be counted, so
+  here it only needs the 1,000. A loop of brief programs is then listed for the reads that each makes
+  as it starts, which no buffer would save.
 
 ## Rules that must always hold
 1. What a finished child did is never charged twice, though Linux adds it to its parent's counts.
@@ -34,6 +44,8 @@
 - Files are named for tiny calls only if they account for over a tenth of those calls, for reads and
   writes, however the job redirects its files. A sliver is a hundredth or less.
 - A file is named for writes only if its size or its time of change is seen to differ too.
+- A move of a file that's open both ways counts for writes if the file changed, and otherwise for
+  reads. But if it kept its size, and only the reads have the bytes for the move, it's theirs.
 - Rereading is reported only if it comes to 1 MiB and to half the data's size. It's looked for within
   a step, so two programs that each read a file once aren't rereading.
 - A file goes by its inode and its name together. So one that's renamed, deleted while it's open or
@@ -50,6 +62,7 @@
 - A signal that would end the tool, such as SIGTERM or SIGUSR1, is passed on to the job instead. So
   the job gets it twice if it's sent to their whole group. SIGINT and SIGQUIT aren't passed on, since
   a terminal sends them to the job itself, and nor is SIGXCPU, which is about the tool's own time.
+- The job starts with no signal blocked, and with SIGPIPE, SIGCHLD and SIGXFSZ no longer ignored.
 - If sampling fails or panics, the job still runs to its end, and then there's an error in place of
   a report. But if the tool itself is killed, as by SIGKILL, the job's first process is too.
 - A shell that becomes the tool by `exec` may leave it other children. They and their descendants

@@ -66,19 +66,23 @@ in front of it, as in `fewbytes env STET_ROOT="$STET_ROOT" make`.
   or just after a sample in which it stood still. Samples can still be misled:
   - A file with few calls can be named if it's used in over half of the samples, and either takes
     much of the bytes in odd sizes, as Python's buffered text does, or keeps going back to its
-    start. So can one that dozens of a step's processes read through one shared offset.
+    start. So can one that dozens of a step's processes read through one shared offset, and one
+    that's read and now and then corrected in place, while as much is written to a pipe or a device.
   - A file with most of the calls can be missed if it has under a tenth of the bytes, if three or
     more processes share its offset and its calls, or if it's only ever caught between batches of
-    whole blocks, beside other traffic. So, now and then, is one that each call reads whole.
+    whole blocks, beside other traffic. So, now and then, is one that each call reads whole. Ten or
+    more descriptors that go over the same bytes in step are taken for one, so their file is missed
+    too, and a file that's rewritten as it's read is named for its writes alone.
 - **A file that's opened for each line, as by `>>`, is seldom named.** It's gone before its offset
   can be read, so the report says that no file's offset accounts for the calls.
 - **Rereading that names no file is reported only if the excess goes on through 8 samples in a
   row.** Samples can't tell what a shorter burst read, so it never counts, however often it comes.
   A steady run of files that no sample catches open can still look like rereading of one that is.
 - **Only the `read` and `write` families are counted,** and not `mmap`, `send`, `recv` or io_uring.
-- **Linux counts bytes by the process and not by the file.** So a process that races through one
-  file while it also reads a pipe is said to reread more than it does. And reading many small files
-  once each looks like tiny reads, though no buffer would help.
+- **Linux counts bytes by the process and not by the file.** So a process that jumps about in one
+  file, while it also reads a pipe or many other files, is said to reread more than it does. That's
+  so even if it reads each byte once, backward or out of order. And reading many small files once
+  each looks like tiny reads, though no buffer would help.
 
 ## What's proved and what's tested
 Proved:
@@ -96,13 +100,15 @@ Proved:
   total, and the largest saving comes first.
 - Each file that the report lists under a step, for tiny calls or for rereading, was seen to move.
   Two samples had one process of that step with one descriptor on that file at different offsets,
-  and both had it by the name that's listed. In the later one, the process transferred bytes in
-  the finding's direction, the descriptor allowed that, and it hadn't gone forward by more than
-  twice those bytes, plus one. For writes, the file had changed too. This starts from what was read
-  from /proc. It doesn't show who moved the offset, nor that a file that should be named is, nor
-  which step a process is in while Linux shows no command for it.
+  and both had it by the name that's listed. In the later one, the process transferred bytes in the
+  finding's direction, the descriptor allowed that, and it hadn't gone forward by more than twice
+  those bytes, plus one. For writes, the file had changed too. This starts from what was read from
+  /proc. It doesn't show who moved the offset, that the file had more than a few of the calls, or
+  that a file that should be named is. Nor does it show that two scripts are two steps, or which
+  step a process is in while Linux shows no command for it.
 - A named file is said to be reread only if two passes were counted for it, it wasn't seen to
-  change, and it had more bytes put down to it than it holds.
+  change, and it had more bytes put down to it than it holds. The passes and the bytes are
+  estimates, so it isn't proved that data that's read once is never called rereading.
 - Given an estimate of each file's tiny calls, the files that are chosen for naming each have over a
   hundredth of the calls, and over a tenth together. Any that has over a tenth is chosen, and then
   none with less is. Making the estimates is only tested.
@@ -112,6 +118,7 @@ Proved:
   refuses jobs in the places that the tool may write to.
 - Once the job has started, the tool doesn't finish watching until it has ended, even if sampling
   fails. It passes on no signal but one that it has just received, and never a SIGINT or a SIGQUIT.
+  That it survives the signals that it can catch is only tested.
 
 Only tested:
 - That a job's charges add up to exactly what it did. That depends on how the counters are read, and
