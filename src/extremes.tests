@@ -53,3 +53,11 @@ test "there's a report when one file goes back and forth between two extremes" (
   turns = [a, b, a, b].flat_map(open => List.filled(length, List.filled(1, open)))
   check_reported(turns, each(1, 1 << 16))
 }
+
+// Writing to /dev/null costs nothing, so a job can do this much in 15 seconds.
+test "there's a report of 500 PB in calls of the largest size" {
+  own = writes(230_000_000, 0x7fff_f000)
+  prices = Prices { read_ns: 300, write_ns: 400, mebibyte_ns: 90_000 }
+  expect report(profile_of([[Seen { own }]]), prices)
+    .contains("writes  230,000,000 calls averaging 2.0 GiB")
+}
