@@ -61,3 +61,11 @@ test "there's a report of 500 PB in calls of the largest size" {
   expect report(profile_of([[Seen { own }]]), prices)
     .contains("writes  230,000,000 calls averaging 2.0 GiB")
 }
+
+type CallSize = Int where 0 <= it <= 0x7fff_f000  // Linux moves no more than this in one call.
+
+test "there's a report, however much the calls moved" (calls: u32, each_of: CallSize) {
+  own = reads(calls, each_of).plus(writes(calls, each_of))
+  prices = Prices { read_ns: 300, write_ns: 400, mebibyte_ns: 90_000 }
+  expect report(profile_of([[Seen { own }]]), prices).contains("(1 sample)")
+}
