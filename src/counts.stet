@@ -92,5 +92,5 @@ pub fn Transfers.average_tenths(self) -> Count {
   require @calls > 0
   claim 2 * (result * @calls - 10 * @bytes).abs() <= @calls
 
-  (20 * @bytes + @calls) / (2 * @calls)
+  Int((20 * i128(@bytes) + @calls) / (2 * i128(@calls)))
 }
