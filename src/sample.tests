@@ -42,7 +42,7 @@ test "the offsets in a reading are its own program's, wherever in the sample an 
   var system = Model.new(List.filled(each(0..30), Event.pause(1)) + [Event.exec(0, 0)])
   for reading in take_sample(edit system, [watcher]) {
     expect reading.open.regular.all((_, it) => reading.command == ["{it.offset}"])
-    if reading.image is some(image) { expect reading.command == ["{image.code_start}"] }
+    expect reading.command == if reading.image is some(it) { ["{it.code_start}"] } else { [] }
   }
 }
 
