@@ -63,8 +63,8 @@ fn read_process<K: Kernel>(edit system: K, id: ProcessId, edit listed: Deque<Int
   // The main thread may end before the others, which then have the command and the files.
   earlier = try system.status(id.pid)
   asked = if earlier.is_exiting { thread_ids.get(1) else id.pid } else { id.pid }
-  command = system.command(id.pid, asked)
-  var open = system.open_files(id.pid, asked), image = earlier.image
+  var command = system.command(id.pid, asked), image = earlier.image
+  var open = system.open_files(id.pid, asked)
 
   // The status comes last, to show that all of the above was about this same, unreaped process.
   status = try system.status(id.pid)
@@ -73,6 +73,7 @@ fn read_process<K: Kernel>(edit system: K, id: ProcessId, edit listed: Deque<Int
   // If it called exec meanwhile, there's no telling which program had the command or the offsets.
   if status.image != image {
     image = none
+    command.clear()
     open.regular.clear()
   }
 
