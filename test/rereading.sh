@@ -99,3 +99,34 @@ subprocess.run(sys.argv[1:], check=True)  # This closes any inherited pipe, whic
   has "probably from $here/manuscript.txt\$"
   lacks 'Rereading'
 done
+
+# A book's chapters are read once each, out of order, beside artwork from a pipe or from many files.
+# Each chapter is read in this many pieces, with a pause after each.
+head -c 4194304 /dev/zero >book
+for plate in $(seq 0 63); do truncate -s 4M plate$plate; done
+cat >order.pl <<'END'
+($artwork, $pieces) = @ARGV;
+open BOOK, "book" or die;
+open ART, "head -c 268435456 /dev/zero |" or die if $artwork eq "pipe";
+for $n (0 .. 63) {
+  sysseek BOOK, ($n * 37 % 64) * 65536, 0;
+  open ART, "plate$n" or die if $artwork eq "files";
+  read ART, $plate, 4194304;
+  close ART if $artwork eq "files";
+  for (1 .. $pieces) { sysread BOOK, $piece, 65536 / $pieces; select undef, undef, undef, 0.004 }
+}
+END
+for how in 'pipe 1' 'files 1' 'pipe 8'; do
+  "$PROGRAM" -i 2ms -o report perl order.pl $how </dev/null
+  lacks 'Rereading'
+  has '^   Possible rereading: '
+  has 'out of order'
+  has "probably from $here/book\$"
+done
+
+# Passes that the samples follow are certain.
+"$PROGRAM" -o report perl -e '
+  open BOOK, "book" or die;
+  for (1 .. 4) { sysseek BOOK, 0, 0; select undef, undef, undef, 0.005 while sysread BOOK, $_, 65536 }'
+has '^   Rereading: '
+lacks 'out of order'
