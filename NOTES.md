@@ -1,11 +1,10 @@
 # Notes
 
 ## Open questions about the spec
-- **Should rereading be reported where it could be one pass out of order?** An offset that jumps
-  about is taken for quick passes, and is given the bytes that no other offset shows. So a step that
-  reads a book's chapters once each in another order, and also reads a pipe or many other files, is
-  said to reread the book, against rule 5. Samples can't tell the two apart. The other choice is to
-  miss quick passes in any step that has something else to read.
+- **Is it enough that rule 5 stops at what samples can see?** One pass that keeps skipping a little
+  way forward, such as the odd chapters and then the even ones, creeps just as two passes do. Beside
+  enough other reads, it's still headed "Rereading". The other choice is to be sure of no passes in
+  a step that has something else to read, and the owner asked to keep those that samples follow.
 - **Is the tenth asked of each file, or of the named files together?** Here a book's chapters are
   still named if they have over a tenth between them, and each has over a hundredth. That's only
   done where no one file has a tenth.
@@ -25,7 +24,9 @@
 2. An average is total bytes over total calls, however long or short the samples were.
 3. No step is said to save more than the kernel time that was measured for it.
 4. A file is never named for a step that didn't move its offset in a way that fits its calls.
-5. Data that's read once is never called rereading, and large transfers aren't called tiny.
+5. Data that's read once is never stated to be reread, within the limits that README.md gives, and
+   large transfers aren't called tiny. Rereading that rests on an offset that jumps about is never
+   stated as certain.
 6. Watching a job doesn't change it: it runs wherever its program is, and keeps its input, its output
    and its exit code.
 7. A file that had only a sliver of a step's tiny calls is never named for them.
@@ -48,6 +49,9 @@
   reads. But if it kept its size, and only the reads have the bytes for the move, it's theirs.
 - Rereading is reported only if it comes to 1 MiB and to half the data's size. It's looked for within
   a step, so two programs that each read a file once aren't rereading.
+- An offset creeps where it goes on by at most a quarter of its file between two sightings. A named
+  file's rereading is certain only if creeping comes to one and a half times its size, and to half
+  of the offset's range for each pass, and if three or more passes have over about 4 moves each.
 - A file goes by its inode and its name together. So one that's renamed, deleted while it's open or
   reached by another hard link counts as another file from then on.
 - A file that changes while a step reads it is never said to be reread.

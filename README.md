@@ -27,9 +27,10 @@ Here's its report on a conversion with two wasteful steps:
          probably to /agency/book.html
 
     2. python3 index.py: could save about 110 ms of its 260 ms of kernel time
-       Rereading: 1.1 GiB that had been read before (save 110 ms)
+       Possible rereading: 1.1 GiB that had been read before (save 110 ms)
          0.93 to 2.38 s: about 297 passes over 3.9 MiB
          probably from /agency/book.html
+         a single pass out of order, beside other reads, would look the same
 
 | Option | |
 |-|-|
@@ -75,14 +76,19 @@ in front of it, as in `fewbytes env STET_ROOT="$STET_ROOT" make`.
     too, and a file that's rewritten as it's read is named for its writes alone.
 - **A file that's opened for each line, as by `>>`, is seldom named.** It's gone before its offset
   can be read, so the report says that no file's offset accounts for the calls.
+- **"Possible rereading" means that the file's offset jumped about,** and wasn't seen to creep
+  forward through each pass. Passes that last only a few samples look like that. So does one pass
+  backward or out of order, beside a pipe or many other files, and samples can't tell the two apart.
+  The figures are those for real passes, and a shorter `--interval` may let the samples follow them.
+  A skip forward of up to a quarter of the file looks like creeping. So one pass that mostly skips
+  like that, such as the odd chapters and then the even ones, can still be headed "Rereading".
 - **Rereading that names no file is reported only if the excess goes on through 8 samples in a
   row.** Samples can't tell what a shorter burst read, so it never counts, however often it comes.
   A steady run of files that no sample catches open can still look like rereading of one that is.
 - **Only the `read` and `write` families are counted,** and not `mmap`, `send`, `recv` or io_uring.
 - **Linux counts bytes by the process and not by the file.** So a process that jumps about in one
-  file, while it also reads a pipe or many other files, is said to reread more than it does. That's
-  so even if it reads each byte once, backward or out of order. And reading many small files once
-  each looks like tiny reads, though no buffer would help.
+  file, while it also reads a pipe or many other files, is said to reread more than it does. And
+  reading many small files once each looks like tiny reads, though no buffer would help.
 
 ## What's proved and what's tested
 Proved:
@@ -107,8 +113,10 @@ Proved:
   that a file that should be named is. Nor does it show that two scripts are two steps, or which
   step a process is in while Linux shows no command for it.
 - A named file is said to be reread only if two passes were counted for it, it wasn't seen to
-  change, and it had more bytes put down to it than it holds. The passes and the bytes are
-  estimates, so it isn't proved that data that's read once is never called rereading.
+  change, and it had more bytes put down to it than it holds. That's only taken as certain if all
+  the bytes come from its offset's moves, and those counted as creeping come to one and a half times
+  its size. The passes, the bytes and the creeping are estimates, so it's only tested that one pass
+  isn't called rereading, and that an offset that jumps about makes it "Possible rereading".
 - Given an estimate of each file's tiny calls, the files that are chosen for naming each have over a
   hundredth of the calls, and over a tenth together. Any that has over a tenth is chosen, and then
   none with less is. Making the estimates is only tested.

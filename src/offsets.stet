@@ -135,6 +135,16 @@ fn Shift.is_like(self, other: Shift) -> Bool {
 // A shift that fits the calls, and how many of the sample's bytes it accounts for.
 pub data Move { shift: Shift, bytes: Count }
 
+// Returns its bytes and its head start's, where they took the offset on by a quarter of the file at
+// most, perhaps round by the end. Anything more is a jump.
+pub fn Move.crept(self) -> Count {
+  (from, to, size) = (@shift.then.offset, @shift.now.offset, @shift.now.file.version.size)
+  step = size / 4
+  is_creeping = if to > from { to - from <= step } else { max(size - from, 0) <= step - to }
+  if not is_creeping { return 0 }
+  @bytes + if @shift.head_start.bytes <= step { @shift.head_start.bytes } else { 0 }
+}
+
 pub spec fn is_among(id: FileId, moves: [Move]) -> Bool {
   any move in moves { move.shift.now.file.id == id }
 }

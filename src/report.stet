@@ -124,15 +124,20 @@ fn tiny_lines(tiny: Tiny) -> (Text, List<Text>) {
 }
 
 fn rereading_lines(rereading: Rereading) -> (Text, List<Text>) {
-  summary = "Rereading: {size(rereading.repeated.bytes)} that had been read before"
+  heading = if rereading.may_be_one_pass { "Possible rereading" } else { "Rereading" }
+  summary = "{heading}: {size(rereading.repeated.bytes)} that had been read before"
   file = rereading.file
     else return (summary, ["{during(rereading.span)}: far more than its open files hold", unnamed])
 
   passes = (1.0 + F64(rereading.repeated.bytes) / F64(file.version.size)).to_fixed(0)
-  details: List<Text> = [
+  var details: List<Text> = [
     "{during(rereading.span)}: about {passes} passes over {size(file.version.size)}",
     "probably from {file_name(file)}",
   ]
+
+  if rereading.may_be_one_pass {
+    details.push("a single pass out of order, beside other reads, would look the same")
+  }
 
   (summary, details)
 }

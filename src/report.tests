@@ -95,9 +95,10 @@ test "rereading is told apart from the tiny reads before it" {
 
   expect report(profile_of(tiny + passes), machine).contains("""
     1. convert: could save about 48 ms of its 500 ms of kernel time
-       Rereading: 499.0 MiB that had been read before (save 47 ms)
+       Possible rereading: 499.0 MiB that had been read before (save 47 ms)
          3.00 to 8.00 s: about 500 passes over 1.0 MiB
          probably from /books/1
+         a single pass out of order, beside other reads, would look the same
        Tiny reads: 5,000 calls averaging 1.0 B (save 1 ms)
          1.00 to 2.00 s: 5,000 calls averaging 1.0 B
          probably from /books/2
@@ -108,7 +109,7 @@ test "a step that rereads many files is cut to its largest findings" {
   open = List.filled_by(7, file => at(1 << 20, file: file))
   samples = [2, 3].flat_map(pid => Seen { pid, own: reads(7, 1 << 20), open }.from_start())
   text = report(profile_of(samples), machine)
-  expect text.count("Rereading") == 5 and text.contains("and 2 smaller findings")
+  expect text.count("Possible rereading") == 5 and text.contains("and 2 smaller findings")
 }
 
 test "it's said when much of the kernel time can't be put down to a program" {
@@ -147,6 +148,7 @@ test "rereading that no offset shows names no file, though one is open" {
   text = report(profile_of(List.filled(20, seen)), machine)
   expect text.contains("0.00 to 20.00 s: far more than its open files hold\n     {unnamed}\n")
   expect not text.contains("/books")
+  expect text.contains("\n   Rereading: ") and not text.contains("out of order")
 }
 
 test "a long list of files is cut to the busiest" {

@@ -10,7 +10,8 @@ const least_repeated_bytes = 1 << 20
 pub data Rereading {
   file: File?,  // This is none if no offset shows which file it was.
   span: Span,
-  repeated: Transfers,  // This leaves out tiny calls, which are a finding of their own.
+  repeated: Transfers,            // This leaves out tiny calls, which are a finding of their own.
+  may_be_one_pass: Bool = false,  // One pass out of order, beside other reads, would look the same.
 }
 
 // Takes all of one step's stretches of reads.
@@ -67,6 +68,12 @@ fn rereading_of(share: Share, stretches: [Stretch]) -> Rereading? {
         <= share.shown.bytes + share.nearby.bytes - share.file.version.size
   }
 
+  // It's only certain if none of its bytes are guessed, and creeping alone went beyond the size.
+  claim if result is some(rereading) and not rereading.may_be_one_pass {
+    rereading.repeated.bytes == share.shown.bytes - share.file.version.size
+      and share.crept >= share.file.version.size * 3 / 2
+  }
+
   // A file that changes holds new data, and so does one in /proc, whose size is given as 0.
   size = share.file.version.size
   if share.passes() < 2 or share.has_changed or size == 0 { return none }
@@ -83,6 +90,7 @@ fn rereading_of(share: Share, stretches: [Stretch]) -> Rereading? {
     file: share.file,
     span: span else panic("the share came from these stretches"),
     repeated: Transfers { calls: large.part(bytes, share.likely().bytes).calls, bytes },
+    may_be_one_pass: not share.is_followed(),
   }
 }
 

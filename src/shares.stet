@@ -14,9 +14,12 @@ pub data Share {
   file: File,
   shown: Transfers = Transfers {},   // what its offset accounted for
   nearby: Transfers = Transfers {},  // what no offset accounted for, while this one was moving
+  crept: Count = 0,                  // the shown bytes that its offset went over in small steps
   moves: Size = 0,
   first_offset: Count,
   last_offset: Count,
+  lowest_offset: Count,  // These two are the range that its moves ended in.
+  highest_offset: Count,
   returns: Size = 0,  // how often its offset was seen further back than before
   has_changed: Bool = false,
 }
@@ -53,9 +56,12 @@ pub fn Shares.add(edit self, transfers: Transfers, moves: [Move]) {
       file: now.file,
       shown: transfers.part(move.bytes, transfers.bytes).plus(move.shift.head_start),
       nearby: nearby.part(1, moves.size),
+      crept: move.crept(),
       moves: 1,
       first_offset: then.offset,
       last_offset: now.offset,
+      lowest_offset: now.offset,
+      highest_offset: now.offset,
       returns: if now.offset < then.offset { 1 } else { 0 },
     })
   }
@@ -81,9 +87,12 @@ fn Shares.absorb(edit self, later: Share) {
 
   share.shown = share.shown.plus(later.shown)
   share.nearby = share.nearby.plus(later.nearby)
+  share.crept += later.crept
   share.moves += later.moves
   share.returns += later.returns + if later.first_offset < share.last_offset { 1 } else { 0 }
   share.last_offset = later.last_offset
+  share.lowest_offset = min(share.lowest_offset, later.lowest_offset)
+  share.highest_offset = max(share.highest_offset, later.highest_offset)
   if later.has_changed or later.file.version != share.file.version { share.has_changed = true }
 }
 
@@ -106,4 +115,13 @@ pub fn Share.is_racing(self) -> Bool { @passes() >= 3 and @passes() >= @moves / 
 
 pub fn Share.likely(self) -> Transfers {
   if @is_racing() { @shown.plus(@nearby) } else { @shown }
+}
+
+// A jump may be a seek, and its bytes another file's. So passes are only taken as seen if the
+// offset crept half again as far as the file goes, and over half of its own range for each of them.
+pub fn Share.is_followed(self) -> Bool {
+  size = @file.version.size
+  not @is_racing()
+    and @crept - size >= size / 2
+    and @crept / max(@passes(), 1) >= (@highest_offset - @lowest_offset) / 2
 }

@@ -39,8 +39,8 @@ def seconds(text):
 # The steps are ranked, and each has its own kind of waste and its own files.
 steps = re.split(r"\n\d+\. ", report)[1:]
 copying = steps[0]
-indexing = next(step for step in steps if "index.py:" in step and "Rereading" in step)
-assert copying.startswith("dd: ") and "Rereading" not in copying
+indexing = next(step for step in steps if "index.py:" in step and "rereading:" in step.lower())
+assert copying.startswith("dd: ") and "rereading:" not in copying.lower()
 assert f"probably from {os.getcwd()}/manuscript" in copying
 assert f"probably to {os.getcwd()}/copy" in copying
 assert f"probably from {os.getcwd()}/manuscript" in indexing

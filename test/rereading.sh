@@ -17,7 +17,7 @@ for _ in range(1000):
     os.lseek(book, 0, os.SEEK_SET)
     while os.read(book, 8192):
         pass'
-has 'Rereading: '
+has 'Possible rereading: '
 has 'passes over 3.8 MiB'
 has "probably from $here/manuscript\$"
 passes=$(sed -n 's/.*about \([0-9]*\) passes.*/\1/p' report)
@@ -51,18 +51,18 @@ has 'far more than its open files hold'
 
 # As much is read from a pipe, with the manuscript open but idle.
 "$PROGRAM" -o report sh -c 'head -c 2000000000 /dev/zero | cat 5<manuscript >/dev/null'
-lacks 'Rereading'
+lacks '[Rr]ereading:'
 lacks "$here/manuscript"
 
 # One pass over a large file.
 truncate -s 300M archive
 "$PROGRAM" -i 2ms -o report dd if=archive of=/dev/null bs=8k status=none
-lacks 'Rereading'
+lacks '[Rr]ereading:'
 
 # Two scripts make one pass each, and their interpreter has an option with a value.
 echo 'open BOOK, "archive" or die; 1 while sysread BOOK, $piece, 1100' | tee count.pl >index.pl
 "$PROGRAM" -i 2ms -o report sh -c 'perl -I . count.pl; perl -I . index.pl'
-lacks 'Rereading'
+lacks '[Rr]ereading:'
 
 # One script makes every pass, though that value differs each time.
 seq 2000000 >lines
@@ -79,7 +79,7 @@ has "probably from $here/lines\$"
     sha256sum volume$volume
     rm volume$volume
   done >/dev/null'
-lacks 'Rereading'
+lacks '[Rr]ereading:'
 
 # One pass in tiny reads, and then one over another file that's too quick for any sample to catch.
 seq 200000 >manuscript.txt
@@ -97,7 +97,7 @@ subprocess.run(sys.argv[1:], check=True)  # This closes any inherited pipe, whic
 ' "$PROGRAM" -o report sh -c 'perl once.pl </dev/null' >size 2>&1
   [ "$(cat size)" = 8000000 ]
   has "probably from $here/manuscript.txt\$"
-  lacks 'Rereading'
+  lacks '[Rr]ereading:'
 done
 
 # A book's chapters are read once each, out of order, beside artwork from a pipe or from many files.

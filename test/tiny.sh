@@ -45,7 +45,7 @@ has 'probably to a deleted file'
   for (0 .. 19) { open $parts[$_], "manuscript" or die; sysseek $parts[$_], 50000 * $_, 0 }
   for (1 .. 50000) { sysread $_, $byte, 1 for @parts }'
 has "probably from $here/manuscript\$"
-lacks Rereading
+lacks '[Rr]ereading:'
 
 # A script that shows its progress in its title is still one step, until it becomes another.
 cat >titled.pl <<'END'
