@@ -32,6 +32,8 @@
 7. A file that had only a sliver of a step's tiny calls is never named for them.
 8. A file that one step alone keeps open, and works through with most of its tiny calls, is named.
 9. The tool starts only the program that the user named, with the user's arguments.
+10. A change between tiny and large calls costs a few hundred bytes of memory at most, and nothing for
+    each open file. Saving memory loses no call and no byte from any total.
 
 ## Other rules that a user would notice
 - A step is all the runs of one program, or of one script if the program is one of the interpreters
@@ -57,6 +59,9 @@
 - A file that changes while a step reads it is never said to be reread.
 - Rereading that no offset shows is reported without a file. That's only done if the process has no
   pipe, socket or device to read from, and it spent about 8 samples' time on the reads.
+- Such rereading leaves out the bytes of the files that are named for it. That's worked out file by
+  file for a process's latest 16 such stretches. In earlier ones, files that had fared alike go
+  together, so its figure can be off if one of them only later turns out to be reread, or changes.
 - A sample with no reads ends a run of 8, unless it may be the middle of one long call, at up to
   2 ms for each MiB.
 - A tiny call that also rereads is priced once, as a tiny call.

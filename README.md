@@ -47,6 +47,10 @@ The job gets the tool's environment, except for the variables whose names begin 
 as `STET_ROOT`. Of those, only `STET_TREAT_AS_PRIVATE` is passed on. To give the job one, put `env`
 in front of it, as in `fewbytes env STET_ROOT="$STET_ROOT" make`.
 
+A minute of a job that changes between tiny and large calls every 30 ms takes about 6 MB of memory.
+That grows by a few hundred bytes at most for each change, however many files are open. It also grows
+by a few kB for each process that's sampled, and with the files that each is seen to use.
+
 ## Reading a report
 - **Savings are kernel time,** added up over all cores. What a program does between its calls isn't
   in them. "Up to all" means that the prices promised more than was measured, so the saving was cut.
@@ -133,6 +137,7 @@ Only tested:
   is tried on a model kernel that forks, execs, reaps and reuses pids in the middle of a sample, and
   on real processes, whose reads and writes are held against Linux's own counts. It leaves out what
   Linux discards when a parent ignores SIGCHLD, and what the job's leftover processes do later.
+- How much memory it takes.
 - That a panic in sampling leaves the job running, and that no offset or file size causes one.
 - Reading /proc, allowing for the tool's own reads, naming steps, setting aside other processes'
   moves, counting passes, estimating each file's calls, rereading that names no file and its 8

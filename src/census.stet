@@ -11,7 +11,7 @@ const least_chances = 8
 data Sighted { version: Version, times: Size = 0 }
 
 pub type Census {
-  pub readonly samples: Size = 0,
+  samples: Size = 0,
   files: Map<FileId, Sighted> = Map(),
   has_endless_source: Bool = false,  // one that could give any amount of new data
 }
@@ -34,15 +34,27 @@ pub fn Census.add(edit self, open: OpenFiles) {
   }
 }
 
-// Returns how much data the process had to read from, or none if there may have been more.
-// `chances` is how many samples must have caught it in the middle of a read, with that read's file
-// open. If those kept finding new files, there were probably others that they missed.
-pub fn Census.supply(self, chances: Count) -> Count? {
-  if @has_endless_source or chances < least_chances { return none }
+// How much data the process was seen to have to read from, and how well the samples covered it.
+pub data Stock { bytes: Count, samples: Size, sightings: Count, files_seen_once: Size }
+
+// Returns none if there may have been any amount more.
+pub fn Census.stock(self) -> Stock? {
+  if @has_endless_source { return none }
   files = @files.values()
-  if files.count(file => file.times == 1) > chances / least_chances { return none }
-  if files.sum(file => file.times) < chances / 2 { return none }
-  var total: Count = 0
-  for file in files { total = try total.checked_add(file.version.size) }
-  total
+  var bytes: Count = 0
+  for file in files { bytes = try bytes.checked_add(file.version.size) }
+  Stock {
+    bytes,
+    samples: @samples,
+    sightings: files.sum(file => file.times),
+    files_seen_once: files.count(file => file.times == 1),
+  }
+}
+
+// `chances` is how many samples must have caught the process in the middle of a read, with that
+// read's file open. If those kept finding new files, there were probably others that they missed.
+pub fn Stock.is_complete(self, chances: Count) -> Bool {
+  chances >= least_chances
+    and @files_seen_once <= chances / least_chances
+    and @sightings >= chances / 2
 }

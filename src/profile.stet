@@ -1,4 +1,5 @@
 // Gathers the job's samples into steps.
+import ./clues { Clues }
 import ./commands { program_name }
 import ./counts { Count, Counts, Direction, Measure }
 import ./evidence { fits, has_shifted, is_running, was_loaded, was_moved, was_seen }
@@ -6,7 +7,7 @@ import ./kernel { Descriptor, FileId, Image, OpenFiles }
 import ./ledger { Charge }
 import ./offsets { Activity, Shift, Sightings, moves, supports }
 import ./sample { ProcessId, Reading }
-import ./stretches { Span, Stretch, Track, can_name }
+import ./stretches { Span, Stretch, Track }
 
 pub data Sample {
   time: Duration,  // since the job started
@@ -27,14 +28,14 @@ pub type StepName =
 pub type Run {
   pub readonly step: StepName,
   pub readonly counts: Counts = Counts {},
-  reads: Track = Track.new(),
-  writes: Track = Track.new(),
+  reads: Track = Track.new(:reading),
+  writes: Track = Track.new(:writing),
 }
   // Each of its calls and bytes is in exactly one stretch.
   claim @reads.holds(@counts.transfers(:reading)) and @writes.holds(@counts.transfers(:writing))
 
 spec fn Run.can_name(self, direction: Direction, id: FileId) -> Bool {
-  can_name(if direction == :reading { @reads.stretches } else { @writes.stretches }, id)
+  if direction == :reading { @reads.can_name(id) } else { @writes.can_name(id) }
 }
 
 pub data Step { name: StepName, runs: List<Run> }
@@ -123,6 +124,9 @@ pub fn Profile.add(edit self, sample: Sample) {
     processes.push(process)
   }
 
+  // Those that are left weren't in this sample.
+  for _, process in replace(edit @followed, Map()) { @end_runs(process) }
+
   spec begun = @runs
   @history = proof_only(@history + [sample])
   var followed = Map<ProcessId, Followed>()
@@ -166,6 +170,7 @@ fn Profile.follow(edit self, reading: Reading) -> Followed {
 
   is_same_image = process.image is not none and process.image == reading.image
   if named is some(program) and program != process.program and not is_same_image {
+    @end_runs(process)
     process.image = none
     process.own_run = @begin_run(:program(program))
     process.children_run = none
@@ -179,6 +184,14 @@ fn Profile.follow(edit self, reading: Reading) -> Followed {
 fn Profile.begin_run(edit self, take step: StepName) -> Size {
   @runs.push(Run { step })
   @runs.size - 1
+}
+
+fn Profile.end_runs(edit self, process: Followed) {
+  claim every m: Measure { @charged(m) == (old self).charged(m) }
+  claim identical(@history, old @history) and keeps_steps(old @runs, @runs)
+
+  @runs[process.own_run].end()
+  if process.children_run is some(at) { @runs[at].end() }
 }
 
 // What a process inherits without reaping a child is from its own threads. A child's counts can
@@ -255,6 +268,16 @@ fn Run.add(
   @writes.add(span, counts.transfers(:writing), moves(shifts, :writing, counts), open)
 }
 
+fn Run.end(edit self) {
+  claim @step == old @step and @counts == old @counts
+  claim every direction: Direction, id: FileId {
+    if @can_name(direction, id) { (old self).can_name(direction, id) }
+  }
+
+  @reads.end()
+  @writes.end()
+}
+
 pub fn Profile.total(self) -> Counts {
   claim every m: Measure { result.of(m) == @charged(m) }
 
@@ -310,12 +333,28 @@ pub fn Step.stretches(self, direction: Direction) -> List<Stretch> {
   claim result.sum(it => it.transfers.bytes)
     == @runs.sum(it => it.counts.transfers(direction).bytes)
 
-  claim every id: FileId {
-    if can_name(result, id) { @can_name(direction, id) }
-  }
-
   @runs.flat_map(run => match direction {
     :reading => run.reads.stretches
     :writing => run.writes.stretches
   })
+}
+
+pub fn Step.clues(self, direction: Direction) -> Clues {
+  claim every id: FileId {
+    if result.can_name(id) { @can_name(direction, id) }
+  }
+
+  var clues = Clues {}
+  for run in @runs {
+    invariant every id: FileId {
+      if clues.can_name(id) { @can_name(direction, id) }
+    }
+
+    clues.merge(match direction {
+      :reading => run.reads.clues()
+      :writing => run.writes.clues()
+    })
+  }
+
+  clues
 }

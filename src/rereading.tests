@@ -1,3 +1,4 @@
+import ./counts { Count }
 import ./kernel { Descriptor }
 import ./scenes { Seen, at, profile_of, reads }
 
@@ -11,7 +12,7 @@ const machine = Prices { read_ns: 0, write_ns: 0, mebibyte_ns: 10_000_000 }
 fn findings(samples: [Seen]) -> List<(Int?, Int)> {
   first = samples.first() else return []
   steps = profile_of(first.from_start() + samples[1..].chunks(1).map(seen => copy seen)).steps()
-  found = steps.flat_map(step => rereadings(step.stretches(:reading), machine))
+  found = steps.flat_map(step => rereadings(step.clues(:reading), machine))
   found.map(it => (it.file?.id.inode, (it.repeated.bytes + mebibyte / 2) / mebibyte))
 }
 

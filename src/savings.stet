@@ -4,8 +4,7 @@ import ./kernel { File, FileId }
 import ./prices { Prices, buffer_bytes }
 import ./profile { Step, StepName }
 import ./rereading { Rereading, rereadings }
-import ./stretches { Stretch, can_name, is_tiny }
-import ./suspects { Suspects }
+import ./stretches { Stretch, is_tiny }
 
 // Any program makes some tiny calls as it starts, and no buffer of its own would spare it those.
 const least_tiny_calls = 1000
@@ -105,9 +104,7 @@ fn wastes(step: Step, prices: Prices) -> List<Waste> {
     if tiny_calls(step, direction) is some(tiny) { found.push(:tiny(tiny)) }
   }
 
-  for rereading in rereadings(step.stretches(:reading), prices) {
-    found.push(:rereading(rereading))
-  }
+  for rereading in rereadings(step.clues(:reading), prices) { found.push(:rereading(rereading)) }
 
   found
 }
@@ -116,23 +113,20 @@ fn tiny_calls(step: Step, direction: Direction) -> Tiny? {
   claim if result is some(tiny) { is_within(:tiny(tiny), step) }
 
   stretches = step.stretches(direction).filter(stretch => is_tiny(stretch.transfers))
-  var transfers = Transfers {}, suspects = Suspects.new()
+  var transfers = Transfers {}
   for at, stretch in stretches {
     invariant transfers.calls == stretches[..at].sum(it => it.transfers.calls)
     invariant transfers.bytes == stretches[..at].sum(it => it.transfers.bytes)
-    invariant every id: FileId {
-      if suspects.has(id) { step.can_name(direction, id) }
-    }
 
     transfers = transfers.plus(stretch.transfers)
-    suspects.merge(stretch.suspects)
   }
 
   if transfers.calls < max(least_tiny_calls, least_tiny_calls_per_run * step.runs.size) {
     return none
   }
 
-  Tiny { direction, transfers, stretches, files: suspects.involved(direction, transfers) }
+  files = step.clues(direction).suspects.involved(direction, transfers)
+  Tiny { direction, transfers, stretches, files }
 }
 
 fn estimate_us(waste: Waste, prices: Prices) -> Count {

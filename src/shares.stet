@@ -6,12 +6,16 @@
 import ./counts { Count, Transfers }
 import ./kernel { File, FileId }
 import ./offsets { Move, is_among }
+import ./stretches { Span, Stretch, is_tiny }
+
+const least_repeated_bytes = 1 << 20
 
 // By chance, a busy file's offset may be in the same place for this many samples running.
 const longest_lull = 20
 
 pub data Share {
   file: File,
+  span: Span,
   shown: Transfers = Transfers {},   // what its offset accounted for
   nearby: Transfers = Transfers {},  // what no offset accounted for, while this one was moving
   crept: Count = 0,                  // the shown bytes that its offset went over in small steps
@@ -35,7 +39,7 @@ pub spec fn Shares.has(self, id: FileId) -> Bool { @by_file.has(id) }
 pub fn Shares.new() -> Shares { Shares {} }
 
 // Adds one sample. A file's part of the calls is taken to be its part of the bytes.
-pub fn Shares.add(edit self, transfers: Transfers, moves: [Move]) {
+pub fn Shares.add(edit self, span: Span, transfers: Transfers, moves: [Move]) {
   claim every id: FileId {
     if @has(id) { (old self).has(id) or is_among(id, moves) }
   }
@@ -54,6 +58,7 @@ pub fn Shares.add(edit self, transfers: Transfers, moves: [Move]) {
     nearby = if has_resumed { unexplained.plus(lull.transfers) } else { unexplained }
     @absorb(Share {
       file: now.file,
+      span,
       shown: transfers.part(move.bytes, transfers.bytes).plus(move.shift.head_start),
       nearby: nearby.part(1, moves.size),
       crept: move.crept(),
@@ -64,6 +69,17 @@ pub fn Shares.add(edit self, transfers: Transfers, moves: [Move]) {
       highest_offset: now.offset,
       returns: if now.offset < then.offset { 1 } else { 0 },
     })
+  }
+}
+
+// Gives each share the whole stretch's span. Tiny calls are a finding of their own, so only their
+// bytes are kept.
+pub fn Shares.end(edit self, stretch: Stretch) {
+  claim every id: FileId { @has(id) == (old self).has(id) }
+
+  for _, edit share in @by_file {
+    share.span = stretch.span
+    if is_tiny(stretch.transfers) { (share.shown.calls, share.nearby.calls) = (0, 0) }
   }
 }
 
@@ -85,6 +101,7 @@ fn Shares.absorb(edit self, later: Share) {
     return
   }
 
+  share.span = share.span.joined(later.span)
   share.shown = share.shown.plus(later.shown)
   share.nearby = share.nearby.plus(later.nearby)
   share.crept += later.crept
@@ -115,6 +132,20 @@ pub fn Share.is_racing(self) -> Bool { @passes() >= 3 and @passes() >= @moves / 
 
 pub fn Share.likely(self) -> Transfers {
   if @is_racing() { @shown.plus(@nearby) } else { @shown }
+}
+
+// Returns none unless the file is taken to be reread.
+pub fn Share.repeated_bytes(self) -> Count? {
+  // A file that changes holds new data, and so does one in /proc, whose size is given as 0.
+  size = @file.version.size
+  if @passes() < 2 or @has_changed or size == 0 { return none }
+  excess(@likely().bytes, size)
+}
+
+// Data only goes so far, so whatever was read beyond its size was read before. This returns none
+// unless that's enough to matter.
+pub fn excess(bytes: Count, size: Count) -> Count? {
+  if bytes - size >= max(least_repeated_bytes, size / 2) { bytes - size } else { none }
 }
 
 // A jump may be a seek, and its bytes another file's. So passes are only taken as seen if the

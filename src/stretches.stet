@@ -1,11 +1,8 @@
 // Joins one process's samples into stretches of tiny transfers and stretches of larger ones.
-import ./census { Census }
-import ./counts { Transfers }
+import ./clues { Clues, Notes }
+import ./counts { Direction, Transfers }
 import ./kernel { FileId, OpenFiles }
 import ./offsets { Move, is_among }
-import ./pace { Pace }
-import ./shares { Shares }
-import ./suspects { Suspects }
 
 const tiny_bytes = 1024
 
@@ -22,24 +19,23 @@ pub fn Span.joined(self, other: Span) -> Span {
   Span { from: min(@from, other.from), to: max(@to, other.to) }
 }
 
-pub data Stretch {
-  span: Span,
-  transfers: Transfers = Transfers {},
-  shares: Shares = Shares.new(),
-  suspects: Suspects = Suspects.new(),  // only in a tiny stretch
-  census: Census = Census.new(),
-  pace: Pace = Pace.new(),
-}
-
-// Whether a finding that's made from these could name the file.
-pub spec fn can_name(stretches: [Stretch], id: FileId) -> Bool {
-  any stretch in stretches { stretch.shares.has(id) or stretch.suspects.has(id) }
-}
+// One is kept for every change between tiny and large transfers, so it holds nothing about files.
+pub data Stretch { span: Span, transfers: Transfers = Transfers {} }
 
 // A process's reads or its writes. It keeps only totals, and never a sample's own average.
-pub type Track { pub readonly stretches: List<Stretch> = [] }
+pub type Track {
+  direction: Direction,
+  pub readonly stretches: List<Stretch> = [],
+  notes: Box<Notes>? = none,  // on the last stretch, until it ends
+  ended: Clues = Clues {},
+}
 
-pub fn Track.new() -> Track { Track {} }
+pub fn Track.new(direction: Direction) -> Track { Track { direction } }
+
+// Whether a finding that's made from it could name the file.
+pub spec fn Track.can_name(self, id: FileId) -> Bool {
+  @ended.can_name(id) or (@notes is some(notes) and notes.value.can_name(id))
+}
 
 pub spec fn Track.holds(self, transfers: Transfers) -> Bool {
   @stretches.sum(it => it.transfers.calls) == transfers.calls
@@ -73,19 +69,40 @@ pub fn Track.add(
 
   // Nothing but a move lets a file be named.
   claim every id: FileId {
-    if can_name(@stretches, id) { can_name(old @stretches, id) or is_among(id, moves) }
+    if @can_name(id) { (old self).can_name(id) or is_among(id, moves) }
   }
 
   if transfers == Transfers {} { return }
-  if not (@stretches.last() is some(last) and is_tiny(last.transfers) == is_tiny(transfers)) {
+  if @stretches.last() is some(last) and is_tiny(last.transfers) != is_tiny(transfers) { @end() }
+  if @notes is none {
     @stretches.push(Stretch { span })
+    @notes = Box.of(Notes.new())
   }
 
   edit stretch = @stretches[@stretches.size - 1]
-  stretch.pace.add(span.from - stretch.span.to, transfers)
+  edit notes = @notes else never
+  notes.value.add(@direction, span, span.from - stretch.span.to, transfers, moves, open)
   stretch.span.to = span.to
   stretch.transfers = stretch.transfers.plus(transfers)
-  stretch.shares.add(transfers, moves)
-  if is_tiny(transfers) { stretch.suspects.add(transfers, moves, open) }
-  stretch.census.add(open)
+}
+
+// Ends the stretch that's under way, if there is one.
+pub fn Track.end(edit self) {
+  claim identical(@stretches, old @stretches) and @notes is none
+  claim every id: FileId {
+    if @can_name(id) { (old self).can_name(id) }
+  }
+
+  notes = @notes.take() else return
+  @ended.add(@stretches.last() else panic("the notes are on a stretch"), notes.value)
+}
+
+pub fn Track.clues(self) -> Clues {
+  claim every id: FileId {
+    if result.can_name(id) { @can_name(id) }
+  }
+
+  var track = copy self
+  track.end()
+  track.ended
 }

@@ -1,6 +1,6 @@
 // Each sample is (calls, bytes), and takes one second.
 fn track_of(samples: [(Size, Size)]) -> Track {
-  var track = Track.new()
+  var track = Track.new(:reading)
   for at, (calls, bytes) in samples {
     track.add(Span { from: 1s * at, to: 1s * (at + 1) }, Transfers { calls, bytes })
   }
