@@ -1,0 +1,24 @@
+#!/bin/sh
+# Linux discards the counts of a child whose parent ignores SIGCHLD, and the report says so.
+set -e
+trap '[ $? = 0 ] || cat report' EXIT
+
+cat >split.pl <<'END'
+$SIG{CHLD} = $ARGV[0] eq "handle" ? sub {} : $ARGV[0];
+$SIG{$_} = "IGNORE" for qw(STKFLT CONT);  # These are its neighbors in the mask.
+select undef, undef, undef, 0.1;
+for (1 .. 100) { if (!fork) { open OUT, ">>out"; syswrite OUT, "x" for 1 .. 2000; exit } wait }
+END
+
+# The children inherit the setting, and some are only caught as they exit, with no command.
+for interval in 1ms 1ms 1ms 10ms; do
+  "$PROGRAM" -i $interval -o report sh -c 'perl split.pl IGNORE; true'
+  [ "$(grep -c SIGCHLD report)" = 1 ]
+  grep -q '^perl split.pl .*SIGCHLD.* may be missing' report
+done
+
+for setting in DEFAULT handle; do
+  "$PROGRAM" -o report perl split.pl $setting
+  grep -q '^  writes  200,000 calls' report
+  [ "$(grep -c SIGCHLD report)" = 0 ]
+done
