@@ -1,7 +1,9 @@
 // Jobs on the model kernel, followed all the way to the steps and totals that a report shows.
 import ./counts { Counts }
 import ./model { Event, Model, watcher, work_of }
+import ./prices { Prices }
 import ./profile { StepName }
+import ./report { report }
 import ./sample { take_sample }
 
 data Watched { system: Model, audit: Audit }
@@ -75,4 +77,18 @@ test "the steps add up to what the job did, whenever things happen" (script: Lis
 
 test "the steps of a long, busy job add up to what it did" (seed: u32) {
   check_steps(model.busy_script(seed))
+}
+
+test "each step that a sample finds ignoring SIGCHLD has one warning, and no other step has any" (
+  scenes: List<List<Event>>,
+) {
+  var job = watched(), ignoring = Set<Text>()
+  for events in scenes {
+    _ = job.play([events])
+    ignoring.extend(job.system.ignoring())
+  }
+
+  text = report(job.audit.profile, Prices { read_ns: 300, write_ns: 400, mebibyte_ns: 90_000 })
+  warned = text.lines().filter(line => line.contains("SIGCHLD")).map(line => copy line.cut(' ').0)
+  expect warned.sorted() == ignoring.keys().sorted()
 }
