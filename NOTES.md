@@ -34,6 +34,7 @@
 9. The tool starts only the program that the user named, with the user's arguments.
 10. A change between tiny and large calls costs a few hundred bytes of memory at most, and nothing for
     each open file. Saving memory loses no call and no byte from any total.
+11. A step that's seen to ignore SIGCHLD always gets its warning, in one line, and no other step does.
 
 ## Other rules that a user would notice
 - A step is all the runs of one program, or of one script if the program is one of the interpreters
@@ -76,5 +77,6 @@
   a report. But if the tool itself is killed, as by SIGKILL, the job's first process is too.
 - A shell that becomes the tool by `exec` may leave it other children. They and their descendants
   aren't the job's, except for one that's orphaned before any sample sees it, which looks the same.
-- Linux discards the counts of a child whose parent ignores SIGCHLD. Such a job's unsampled work
-  comes out too low.
+- A program that inherits an ignored SIGCHLD has its own warning, whether or not it has children.
+- A process that's only caught as it exits has no command, and goes by a short name such as `perl`.
+  If a step with that short name is warned of SIGCHLD, as `perl split.pl` is, one line does for both.

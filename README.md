@@ -89,6 +89,10 @@ by a few kB for each process that's sampled, and with the files that each is see
 - **Rereading that names no file is reported only if the excess goes on through 8 samples in a
   row.** Samples can't tell what a shorter burst read, so it never counts, however often it comes.
   A steady run of files that no sample catches open can still look like rereading of one that is.
+- **Linux discards a child's counts if its parent ignores SIGCHLD,** so the totals have only what the
+  samples caught. The closing remarks name each step that a sample found ignoring it. Work can still
+  go missing with no warning if a parent is too brief to be sampled, if it only ignores the signal
+  between two samples, or if it uses `SA_NOCLDWAIT`, which /proc doesn't show.
 - **Only the `read` and `write` families are counted,** and not `mmap`, `send`, `recv` or io_uring.
 - **Linux counts bytes by the process and not by the file.** So a process that jumps about in one
   file, while it also reads a pipe or many other files, is said to reread more than it does. And
@@ -137,7 +141,7 @@ Only tested:
   is tried on a model kernel that forks, execs, reaps and reuses pids in the middle of a sample, and
   on real processes, whose reads and writes are held against Linux's own counts. It leaves out what
   Linux discards when a parent ignores SIGCHLD, and what the job's leftover processes do later.
-- How much memory it takes.
+- How much memory it takes, and that each step that's seen to ignore SIGCHLD gets its warning.
 - That a panic in sampling leaves the job running, and that no offset or file size causes one.
 - Reading /proc, allowing for the tool's own reads, naming steps, setting aside other processes'
   moves, counting passes, estimating each file's calls, rereading that names no file and its 8

@@ -6,11 +6,12 @@ import system { Disks, FakeDisk }
 import unix { FakeProcess }
 
 const own = "/proc/4242"
+const status = "4242 (fewbytes) R 1 1 1 0 -1 0 0 0 0 0 0 0 0 0 20 0 1 0 99 0 0 0 0 0 0 0 0 0 0 0\n"
 const counters = "rchar: 0\nwchar: 0\nsyscr: 0\nsyscw: 0\n"
 
 fn disk_with_proc() -> FakeDisk {
   var disk = FakeDisk.new()
-  disk.write_file("{own}/stat", "4242 (fewbytes) R 1 1 1 0 -1 0 0 0 0 0 0 0 0 0 20 0 1 0 99 0 0\n")
+  disk.write_file("{own}/stat", status)
   disk.write_file("{own}/io", counters)
   disk.write_file("{own}/task/4242/io", counters)
   disk.write_file("{own}/task/4242/children", "")

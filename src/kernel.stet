@@ -12,6 +12,7 @@ pub data Status {
   parent: Int,
   start_time: Int,  // With the pid, this tells a process from a later one that has the same pid.
   is_exiting: Bool = false,
+  ignores_sigchld: Bool = false,
   image: Image? = none,  // Linux hides it from other users, and there's none partway through exec.
   kernel_ms: Count = 0,
   children_kernel_ms: Count = 0,

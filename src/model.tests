@@ -56,7 +56,6 @@ data Process {
   threads: Map<Int, Counts>,
   departed: Counts = Counts {},
   is_subreaper: Bool = false,
-  ignores_children: Bool = false,
   is_denied: Bool = false,
   has_main_thread: Bool = true,
   execs: Size = 0,
@@ -107,7 +106,7 @@ pub fn Model.pids(self) -> List<Int> { @processes.map(process => process.pid) }
 
 // The commands of the processes that ignore SIGCHLD.
 pub fn Model.ignoring(self) -> List<Text> {
-  @processes.filter(process => process.ignores_children).map(process => "{process.execs}")
+  @processes.filter(process => process.status.ignores_sigchld).map(process => "{process.execs}")
 }
 
 // Ends and reaps whatever is left of the job.
@@ -164,7 +163,7 @@ fn Model.exit(edit self, at: Int) {
 
   @processes[at].end_threads_but(pid)
   @processes[at].status.is_exiting = true
-  if @processes[@parent_of(at)].ignores_children {
+  if @processes[@parent_of(at)].status.ignores_sigchld {
     _ = @processes.remove(at)
     @has_dropped_counts = true
   }
@@ -217,7 +216,7 @@ fn Model.apply_one(edit self, event: Event) {
     :exit(pick) => @exit(@pick(pick) else return)
     :reap(pick) => @reap(@pick(pick, is_zombie: true) else return)
     :become_subreaper(pick) => @processes[@pick(pick) else return].is_subreaper = true
-    :ignore_children(pick) => @processes[@pick(pick) else return].ignores_children = true
+    :ignore_children(pick) => @processes[@pick(pick) else return].status.ignores_sigchld = true
     :toggle_denied(pick) => {
       edit process = @processes[@pick(pick) else return]
       process.is_denied = not process.is_denied

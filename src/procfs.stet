@@ -1,6 +1,7 @@
 // Answers the Kernel's questions from /proc. The formats are in proc(5).
 import io
 import system
+import unix
 import ./counts { Count, Counts }
 import ./kernel {
   Access, Counters, Descriptor, File, FileId, Image, Kernel, OpenFiles, Status, Version,
@@ -247,6 +248,7 @@ fn parse_status(text: [u8]) -> (u8, Status)? {
     parent: try parse_count(parent),
     start_time: try parse_count(start),
     is_exiting: ((try parse_count(flags)) & exiting_flag) != 0,
+    ignores_sigchld: try parse_ignores_sigchld(fields),
     image: parse_image(fields),
     kernel_ms: try parse_ticks(own),
     children_kernel_ms: try parse_ticks(children),
@@ -267,6 +269,12 @@ fn parse_image(fields: [[u8]]) -> Image? {
   }
 
   if image.code_start > 1 { image } else { none }
+}
+
+// Takes the same fields. The lowest bit of this mask is signal 1.
+fn parse_ignores_sigchld(fields: [[u8]]) -> Bool? {
+  ignored = try (try fields.get(33 - 3)).to_u64()
+  ((ignored >> (unix.SignalKind.chld.number - 1)) & 1) == 1
 }
 
 fn parse_ticks(digits: [u8]) -> Count? {

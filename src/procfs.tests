@@ -1,4 +1,4 @@
-const zombie = "2325 (sh) Z 2322 2314 1421 0 -1 4227084 66 77 0 1 5 6 7 8 20 0 1 0 36189 0 0\n"
+const zombie = "2325 (sh) Z 2322 2314 1421 0 -1 4227084 66 77 0 1 5 6 7 8 20 0 1 0 36189 0 0 -1 0 0 0 0 0 0 0 0\n"
 
 test "reads a status" {
   expected = Status {
@@ -16,15 +16,22 @@ test "reads a status" {
 
 test "reads where a program was loaded, unless Linux doesn't show it" {
   head = "9653 (cat) R 9643 9643 1429 0 -1 4194304 101 0 0 0 0 0 0 0 20 0 1 0 34170 3133440 385 -1"
-  expect parse_status("{head} 4096 8192 65536 0 0\n")?.1.image
+  expect parse_status("{head} 4096 8192 65536 0 0 0 0 0\n")?.1.image
     == Image { code_start: 4096, code_end: 8192, stack_start: 65536 }
-  expect parse_status("{head} {each("1 1 0", "0 0 0")} 0 0\n") is some((_, hidden))
+  expect parse_status("{head} {each("1 1 0", "0 0 0")} 0 0 0 0 0\n") is some((_, hidden))
     and hidden.image is none
+}
+
+test "reads whether SIGCHLD is ignored, and not whether it's pending, blocked or caught" {
+  head = "7 (perl) S 3 7 7 0 -1 4194304 1 2 3 4 5 6 7 8 20 0 1 0 99 0 0 -1 0 0 0 0 0"
+  signal = each(1..=31)
+  status = parse_status("{head} 65536 65536 {1 << (signal - 1)} 65536 0\n")?.1
+  expect status?.ignores_sigchld == (signal == 17)
 }
 
 test "a process's name can't pass for its other fields" (name: Text) {
   for hostile in [name, "a) R 1 (b"] {
-    text = "7 ({hostile}) S 3 7 7 0 -1 4194304 1 2 3 4 5 6 7 8 20 0 1 0 99 0 0\n"
+    text = "7 ({hostile}) S 3 7 7 0 -1 4194304 1 2 3 4 5 6 7 8 20 0 1 0 99 0 0 -1 0 0 0 0 0 0 0 0\n"
     (state, status) = parse_status(text) else panic("it wasn't read")
     expect state == 'S' and status.name == hostile and status.parent == 3 and not status.is_exiting
   }

@@ -3,6 +3,7 @@ import ./clues { Clues }
 import ./commands { program_name }
 import ./counts { Count, Counts, Direction, Measure }
 import ./evidence { fits, has_shifted, is_running, was_loaded, was_moved, was_seen }
+import ./ignorers { Ignorers }
 import ./kernel { Descriptor, FileId, Image, OpenFiles }
 import ./ledger { Charge }
 import ./offsets { Activity, Shift, Sightings, moves, supports }
@@ -59,6 +60,7 @@ pub type Profile {
   runs: List<Run> = [Run { step: :last_moments }],
   followed: Map<ProcessId, Followed> = Map(),
   pub readonly denied: Set<Text> = Set(),  // the programs whose counters couldn't be read
+  pub readonly ignorers: Ignorers = Ignorers.new(),
   pub readonly still_running: Size = 0,
   pub readonly elapsed: Duration = 0s,
   pub readonly samples: Size = 0,
@@ -144,6 +146,7 @@ pub fn Profile.add(edit self, sample: Sample) {
     (reading, charge) = sample.processes[at]
     @charge(edit process, span, reading, charge, activities[at].own_shifts(activities))
     if reading.is_denied { @denied.add(process.program) }
+    @ignorers.add(process.program, reading)
     followed[reading.id] = process
   }
 

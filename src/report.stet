@@ -158,6 +158,10 @@ fn caveats(profile: Profile) -> List<Text> {
     lines.push("Linux wouldn't show the counts of {shortened(program)} while it ran.")
   }
 
+  for program in profile.ignorers.programs() {
+    lines.push("{shortened(program)} ignored SIGCHLD, so its children's work may be missing.")
+  }
+
   if profile.still_running > 0 {
     processes = profile.still_running.with_noun("process", "processes")
     lines.push("The job left {processes} running, whose later work isn't counted.")

@@ -120,6 +120,25 @@ test "it's said when much of the kernel time can't be put down to a program" {
   expect not report(profile_of([[brief, long]]), machine).contains("only showed")
 }
 
+fn warnings(samples: [List<Seen>]) -> List<Text> {
+  lines = report(profile_of(samples), machine).lines().map(line => copy line)
+  lines.filter(line => line.contains("SIGCHLD"))
+}
+
+test "a script that ignores SIGCHLD has one warning, even if its children are caught as they exit" {
+  script = Seen { command: "perl split.pl", short_name: "perl", ignores_sigchld: true }
+  both: List<Seen> = [script, Seen { ..script, pid: 3, command: each("", "perl split.pl") }]
+  expect warnings(each(both, both.reversed()).map(seen => [seen]) + [[Seen { pid: 4 }]])
+    == ["perl split.pl ignored SIGCHLD, so its children's work may be missing."]
+}
+
+test "a step has its warning even if it's only seen to ignore SIGCHLD as it exits" {
+  script = Seen { command: "perl split.pl", short_name: "perl" }
+  exiting = Seen { ..script, command: "", ignores_sigchld: true }
+  expect warnings([[script], [exiting]]).map(line => line.starts_with("perl split.pl ")) == [true]
+  expect warnings([[exiting]]).map(line => line.starts_with("perl ignored ")) == [true]
+}
+
 test "no saving is claimed for a step that showed no kernel time" {
   text = report(profile_of([[Seen { own: reads(5000, 1) }]]), machine)
   expect text.contains("1. convert: too brief to show any kernel time")

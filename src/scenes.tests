@@ -18,6 +18,8 @@ pub data Seen {
   has_stream: Bool = false,
   children_faults: Count = 0,
   is_denied: Bool = false,
+  short_name: Text = "short-name",
+  ignores_sigchld: Bool = false,
 }
 
 pub fn reads(calls: Count, each_of: Count, kernel_ms: Count = 0) -> Counts {
@@ -58,9 +60,10 @@ fn Seen.process(self) -> (Reading, Charge) {
   reading = Reading {
     id: ProcessId { pid: @pid, start_time: 0 },
     status: Status {
-      name: "short-name",
+      name: @short_name,
       parent: 1,
       start_time: 0,
+      ignores_sigchld: @ignores_sigchld,
       children_faults: @children_faults,
     },
     command: @command.words().map(word => copy word),
