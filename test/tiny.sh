@@ -63,3 +63,7 @@ grep -A9 '\. perl next.pl: ' report | grep -q "probably to $here/proof\$"
 # The same copy with a buffer is no offense.
 "$PROGRAM" -o report dd if=manuscript of=proof bs=64k status=none
 has 'No tiny transfers or rereading'
+
+# A loop of brief programs is listed, with a word on the reads that each makes as it starts.
+"$PROGRAM" -o report sh -c 'for _ in $(seq 2000); do /bin/true; done'
+grep -A7 '\. unsampled work by the children of sh' report | grep -q '^     .*as it starts'
