@@ -162,6 +162,32 @@ test "what only shows as the job ends is in the totals, and in one step" {
   expect text.contains("1. unsampled work as the job or its orphans ended: ")
 }
 
+type Doer = program | its_children | last_moments
+
+test "the tiny reads of unsampled work may be those of starting, and no other calls may" {
+  (doer, each_of) = (each(Doer.all), each(1, 1 << 16))
+  (read_calls, write_calls) = (each(0, 5000), each(0, 5000, 50_000))
+  work = reads(read_calls, each_of, kernel_ms: 900).plus(writes(write_calls, 1))
+  var profile = match doer {
+    :program => profile_of([[Seen { own: work }]])
+    :its_children => profile_of([[Seen { inherited: work, children_faults: 1 }]])
+    :last_moments => Profile.new()
+  }
+
+  if doer == :last_moments {
+    profile.add(Sample { time: 1s, processes: [], unsampled: work })
+  }
+
+  var heading = "", noted = List<Text>()
+  for line in report(profile, machine).lines() {
+    if not line.starts_with("     ") { heading = line.cut(':').0 }
+    if line.contains("as it starts") { noted.push(heading) }
+  }
+
+  has_note = doer != :program and read_calls > 0 and each_of == 1
+  expect noted == if has_note { ["   Tiny reads"] } else { [] }
+}
+
 test "rereading that no offset shows names no file, though one is open" {
   seen: List<Seen> = [Seen { own: reads(20_000, 1 << 20, kernel_ms: 1000), open: [at(0)] }]
   text = report(profile_of(List.filled(20, seen)), machine)
