@@ -15,9 +15,6 @@
   job keeps its own. A script would otherwise have no sign that there's no report.
 - **Should the job outlive a tool that's killed?** Here SIGKILL of the tool kills the job's first
   process, as it would have without the tool. Under `time`, the job would run on.
-- **Should unsampled work have to make 100 tiny calls a process?** Its processes can't be counted, so
-  here it only needs the 1,000. A loop of brief programs is then listed for the reads that each makes
-  as it starts, which no buffer would save.
 
 ## Rules that must always hold
 1. What a finished child did is never charged twice, though Linux adds it to its parent's counts.
@@ -43,7 +40,8 @@
   command line, the step goes by the title that's first seen.
 - Tiny is under 1 KiB a call on average. The buffer that would replace such calls is 64 KiB.
 - The tool starts the job, as `time` does. It doesn't attach to one that's already running.
-- A step has a tiny finding only with 1,000 such calls, and 100 for each of its processes.
+- A step has a tiny finding only with 1,000 such calls, and 100 for each of its processes. Unsampled
+  processes can't be counted, so a loop of brief programs is listed even if they only start.
 - A pause doesn't end a stretch. Within one sample, tiny and large transfers can't be told apart.
 - Files are named for tiny calls only if they account for over a tenth of those calls, for reads and
   writes, however the job redirects its files. A sliver is a hundredth or less.

@@ -57,7 +57,8 @@ by a few kB for each process that's sampled, and with the files that each is see
 - **Prices come from a cached regular file,** by calls that name their own offset. Those cost
   somewhat more than a plain `read`, and pipes and network disks have other prices.
 - **"Unsampled work"** is what processes did after their last sample, or in a life too short for
-  one. It's counted, but can't be put down to a program or a file.
+  one. It's counted, but can't be put down to a program or a file. Its tiny reads may be those that
+  each program makes as it starts, which no buffer would save, and the report says so.
 - **A file is named only if one run of the step was seen with it at two different offsets,** on the
   same descriptor. One sighting can't show that an offset moved, so a file that each process has for
   less than two samples isn't named, nor found to be reread. A shorter `--interval` helps.

@@ -81,7 +81,10 @@ fn offender_lines(place: Int, offender: Offender) -> List<Text> {
   }
 
   var lines: List<Text> = ["", "{place}. {title(offender.name)}{runs}: {saving}"]
-  lines.append(offender.findings.first_items(listed_findings).flat_map(finding_lines))
+  for finding in offender.findings.first_items(listed_findings) {
+    lines.append(finding_lines(offender.name, finding))
+  }
+
   more = offender.findings.size - listed_findings
   if more > 0 {
     lines.push("   and {more.with_noun("smaller finding", "smaller findings")}")
@@ -90,9 +93,9 @@ fn offender_lines(place: Int, offender: Offender) -> List<Text> {
   lines
 }
 
-fn finding_lines(finding: Finding) -> List<Text> {
+fn finding_lines(step: StepName, finding: Finding) -> List<Text> {
   (summary, details) = match finding.waste {
-    :tiny(tiny) => tiny_lines(tiny)
+    :tiny(tiny) => tiny_lines(step, tiny)
     :rereading(rereading) => rereading_lines(rereading)
   }
 
@@ -101,7 +104,7 @@ fn finding_lines(finding: Finding) -> List<Text> {
   lines
 }
 
-fn tiny_lines(tiny: Tiny) -> (Text, List<Text>) {
+fn tiny_lines(step: StepName, tiny: Tiny) -> (Text, List<Text>) {
   largest = tiny.stretches.sorted_by(stretch => -stretch.transfers.calls).first_items(listed)
   var details = largest
     .sorted_by(stretch => stretch.span.from)
@@ -120,6 +123,14 @@ fn tiny_lines(tiny: Tiny) -> (Text, List<Text>) {
   }
 
   if tiny.files.is_empty() { details.push(unnamed) }
+
+  // Unsampled processes can't be counted, so their startup reads can't be allowed for.
+  if tiny.direction == :reading and step is not :program(_) {
+    details.push(
+      "these may be the reads that each program makes as it starts, which no buffer would save"
+    )
+  }
+
   ("Tiny {tiny.direction.noun}s: {amount(tiny.transfers)}", details)
 }
 
