@@ -87,6 +87,8 @@ by a few kB for each process that's sampled, and with the files that each is see
   The figures are those for real passes, and a shorter `--interval` may let the samples follow them.
   A skip forward of up to a quarter of the file looks like creeping. So one pass that mostly skips
   like that, such as the odd chapters and then the even ones, can still be headed "Rereading".
+- **Quick passes can be missed or undercounted if they're all over in about ten samples,** since the
+  offset has to be seen to go back a few times.
 - **Rereading that names no file is reported only if the excess goes on through 8 samples in a
   row.** Samples can't tell what a shorter burst read, so it never counts, however often it comes.
   A steady run of files that no sample catches open can still look like rereading of one that is.

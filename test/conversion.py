@@ -14,7 +14,7 @@ times >times
 """
 
 INDEX = """
-for word in range(300):
+for word in range(1500):
     with open("manuscript", "rb") as book:
         while book.read(16384):
             pass
