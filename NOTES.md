@@ -5,16 +5,6 @@
   way forward, such as the odd chapters and then the even ones, creeps just as two passes do. Beside
   enough other reads, it's still headed "Rereading". The other choice is to be sure of no passes in
   a step that has something else to read, and the owner asked to keep those that samples follow.
-- **Is the tenth asked of each file, or of the named files together?** Here a book's chapters are
-  still named if they have over a tenth between them, and each has over a hundredth. That's only
-  done where no one file has a tenth.
-- **Which comes first, rule 7 or rule 8, where samples can't tell?** A small file whose offset jumps
-  about in every sample is named, though a log that's begun again that often looks the same.
-  README.md lists such cases.
-- **Whose exit code is it when sampling fails?** Here it's the tool's 125, though rule 6 says that a
-  job keeps its own. A script would otherwise have no sign that there's no report.
-- **Should the job outlive a tool that's killed?** Here SIGKILL of the tool kills the job's first
-  process, as it would have without the tool. Under `time`, the job would run on.
 
 ## Rules that must always hold
 1. What a finished child did is never charged twice, though Linux adds it to its parent's counts.
@@ -25,8 +15,10 @@
    large transfers aren't called tiny. Rereading that rests on an offset that jumps about is never
    stated as certain.
 6. Watching a job doesn't change it: it runs wherever its program is, and keeps its input, its output
-   and its exit code.
-7. A file that had only a sliver of a step's tiny calls is never named for them.
+   and its exit code. But if sampling fails, the tool exits with 125.
+7. A file that had only a sliver of a step's tiny calls is never named for them. That goes by the
+   estimate, whose limits README.md gives. Where samples can't tell a busy file from a sliver, the
+   file is named.
 8. A file that one step alone keeps open, and works through with most of its tiny calls, is named.
 9. The tool starts only the program that the user named, with the user's arguments.
 10. A change between tiny and large calls costs a few hundred bytes of memory at most, and nothing for
@@ -44,7 +36,8 @@
   processes can't be counted, so a loop of brief programs is listed even if they only start.
 - A pause doesn't end a stretch. Within one sample, tiny and large transfers can't be told apart.
 - Files are named for tiny calls only if they account for over a tenth of those calls, for reads and
-  writes, however the job redirects its files. A sliver is a hundredth or less.
+  writes, however the job redirects its files. A sliver is a hundredth or less. Where no one file
+  has a tenth, it's asked of the named files together, with over a hundredth each.
 - A file is named for writes only if its size or its time of change is seen to differ too.
 - A move of a file that's open both ways counts for writes if the file changed, and otherwise for
   reads. But if it kept its size, and only the reads have the bytes for the move, it's theirs.
@@ -52,7 +45,7 @@
   a step, so two programs that each read a file once aren't rereading.
 - An offset creeps where it goes on by at most a quarter of its file between two sightings. A named
   file's rereading is certain only if creeping comes to one and a half times its size, and to half
-  of the offset's range for each pass, and if three or more passes have over about 4 moves each.
+  of the offset's range for each pass. Three or more passes also need over about 4 moves each.
 - A file goes by its inode and its name together. So one that's renamed, deleted while it's open or
   reached by another hard link counts as another file from then on.
 - A file that changes while a step reads it is never said to be reread.
@@ -72,7 +65,8 @@
   a terminal sends them to the job itself, and nor is SIGXCPU, which is about the tool's own time.
 - The job starts with no signal blocked, and with SIGPIPE, SIGCHLD and SIGXFSZ no longer ignored.
 - If sampling fails or panics, the job still runs to its end, and then there's an error in place of
-  a report. But if the tool itself is killed, as by SIGKILL, the job's first process is too.
+  a report.
+- SIGKILL of the tool kills the job's first process.
 - A shell that becomes the tool by `exec` may leave it other children. They and their descendants
   aren't the job's, except for one that's orphaned before any sample sees it, which looks the same.
 - A program that inherits an ignored SIGCHLD has its own warning, whether or not it has children.

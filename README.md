@@ -79,6 +79,7 @@ by a few kB for each process that's sampled, and with the files that each is see
     whole blocks, beside other traffic. So, now and then, is one that each call reads whole. Ten or
     more descriptors that go over the same bytes in step are taken for one, so their file is missed
     too, and a file that's rewritten as it's read is named for its writes alone.
+- **A file whose path is over 4,096 bytes is never named.**
 - **A file that's opened for each line, as by `>>`, is seldom named.** It's gone before its offset
   can be read, so the report says that no file's offset accounts for the calls.
 - **"Possible rereading" means that the file's offset jumped about,** and wasn't seen to creep
