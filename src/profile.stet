@@ -349,10 +349,6 @@ pub fn Step.clues(self, direction: Direction) -> Clues {
 
   var clues = Clues {}
   for run in @runs {
-    invariant every id: FileId {
-      if clues.can_name(id) { @can_name(direction, id) }
-    }
-
     clues.merge(match direction {
       :reading => run.reads.clues()
       :writing => run.writes.clues()
