@@ -125,10 +125,10 @@ Proved:
   that a file that should be named is. Nor does it show that two scripts are two steps, or which
   step a process is in while Linux shows no command for it.
 - A named file is said to be reread only if two passes were counted for it, it wasn't seen to
-  change, and it had more bytes put down to it than it holds. That's only taken as certain if all
-  the bytes come from its offset's moves, and those counted as creeping come to one and a half times
-  its size. The passes, the bytes and the creeping are estimates, so it's only tested that one pass
-  isn't called rereading, and that an offset that jumps about makes it "Possible rereading".
+  change, and it had more bytes put down to it than it holds. That's only taken as certain if its
+  offset accounted for all those bytes, and the ones counted as creeping come to one and a half
+  times its size. The passes, the bytes and the creeping are estimates. So it's only tested that one
+  pass isn't called rereading, and that an offset that jumps about is headed "Possible rereading".
 - Given an estimate of each file's tiny calls, the files that are chosen for naming each have over a
   hundredth of the calls, and over a tenth together. Any that has over a tenth is chosen, and then
   none with less is. Making the estimates is only tested.
