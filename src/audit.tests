@@ -4,7 +4,7 @@ import ./model { Event, Model, watcher, work_of }
 import ./prices { Prices }
 import ./profile { StepName }
 import ./report { report }
-import ./sample { take_sample }
+import ./sample { ProcessId, take_sample }
 
 data Watched { system: Model, audit: Audit }
 
@@ -79,16 +79,49 @@ test "the steps of a long, busy job add up to what it did" (seed: u32) {
   check_steps(model.busy_script(seed))
 }
 
+fn Watched.warned(self) -> List<Text> {
+  text = report(@audit.profile, Prices { read_ns: 300, write_ns: 400, mebibyte_ns: 90_000 })
+  text.lines().filter(line => line.contains("SIGCHLD")).map(line => copy line.cut(' ').0)
+}
+
 test "each step that a sample finds ignoring SIGCHLD has one warning, and no other step has any" (
   scenes: List<List<Event>>,
 ) {
-  var job = watched(), ignoring = Set<Text>()
-  for events in scenes {
-    _ = job.play([events])
-    ignoring.extend(job.system.ignoring())
+  // A process goes by its latest command, or by its short name if it has never shown one.
+  var job = watched(), commands = Map<ProcessId, Text>()
+  var by_command = Set<Text>(), their_short_names = Set<Text>(), by_short_name = Set<Text>()
+  for at, events in scenes {
+    job.system.apply(events)
+    readings = take_sample(edit job.system, job.audit.processes())
+    job.audit.add(1s * (at + 1), readings)
+    for reading in readings {
+      if reading.command is [command] { commands[reading.id] = command }
+      if not reading.status.ignores_sigchld { continue }
+      if commands.get(reading.id) is some(command) {
+        by_command.add(command)
+        their_short_names.add(reading.status.name)
+      } else {
+        by_short_name.add(reading.status.name)
+      }
+    }
   }
 
-  text = report(job.audit.profile, Prices { read_ns: 300, write_ns: 400, mebibyte_ns: 90_000 })
-  warned = text.lines().filter(line => line.contains("SIGCHLD")).map(line => copy line.cut(' ').0)
-  expect warned.sorted() == ignoring.keys().sorted()
+  warned = Set.of(job.warned())
+  expect warned.size == job.warned().size
+  expect warned.difference(by_short_name) == by_command
+  expect warned.has_all(by_short_name.difference(their_short_names))
+}
+
+test "a process that a list of children skips has its warning once a sample finds it" {
+  var job = watched()
+  _ = job.play([[:skip_a_child, :ignore_children(0)]])
+  expect job.warned().is_empty()
+  _ = job.play([[]])
+  expect job.warned() == ["0"]
+}
+
+test "a process that's first seen with no command is warned of by its short name" {
+  var job = watched()
+  _ = job.play([[:start_thread(0), :ignore_children(0), :end_main_thread(0), :exit(0)]])
+  expect job.warned() == ["p2"]
 }

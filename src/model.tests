@@ -104,11 +104,6 @@ pub fn Model.is_done(self) -> Bool { @script.is_empty() }
 
 pub fn Model.pids(self) -> List<Int> { @processes.map(process => process.pid) }
 
-// The commands of the processes that ignore SIGCHLD.
-pub fn Model.ignoring(self) -> List<Text> {
-  @processes.filter(process => process.status.ignores_sigchld).map(process => "{process.execs}")
-}
-
 // Ends and reaps whatever is left of the job.
 pub fn Model.finish(edit self) {
   while @processes.size > 1 { @apply([:exit(0), :reap(0)]) }
