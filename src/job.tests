@@ -48,6 +48,7 @@ test "a job is sampled until it ends, and then once more" {
 }
 
 test "if sampling fails partway, the job still runs to its end" {
+  run_as_written()  // Damage would have this program read 8 EiB before its job starts.
   began = Clock.monotonic()
   expect watch_job_until(
     each(0..=10),
