@@ -1,10 +1,7 @@
 # Notes
 
 ## Open questions about the spec
-- **Is it enough that rule 5 stops at what samples can see?** One pass that keeps skipping a little
-  way forward, such as the odd chapters and then the even ones, creeps just as two passes do. Beside
-  enough other reads, it's still headed "Rereading". The other choice is to be sure of no passes in
-  a step that has something else to read, and the owner asked to keep those that samples follow.
+None.
 
 ## Rules that must always hold
 1. What a finished child did is never charged twice, though Linux adds it to its parent's counts.
@@ -13,17 +10,21 @@
 4. A file is never named for a step that didn't move its offset in a way that fits its calls.
 5. Data that's read once is never stated to be reread, within the limits that README.md gives, and
    large transfers aren't called tiny. Rereading that rests on an offset that jumps about is never
-   stated as certain.
+   stated as certain. The owner has agreed that this rule stops at what samples can see.
 6. Watching a job doesn't change it: it runs wherever its program is, and keeps its input, its output
    and its exit code. But if sampling fails, the tool exits with 125.
 7. A file that had only a sliver of a step's tiny calls is never named for them. That goes by the
    estimate, whose limits README.md gives. Where samples can't tell a busy file from a sliver, the
    file is named.
 8. A file that one step alone keeps open, and works through with most of its tiny calls, is named.
-9. The tool starts only the program that the user named, with the user's arguments.
+9. The tool starts only the program that the user named, with the user's arguments. With `--pid`, it
+   starts nothing.
 10. A change between tiny and large calls costs a few hundred bytes of memory at most, and nothing for
     each open file. Saving memory loses no call and no byte from any total.
 11. A step that's seen to ignore SIGCHLD always gets its warning, in one line, and no other step does.
+12. Nothing that a job did before the watch began is ever counted, even when Linux adds it to a
+    parent's counts later.
+13. A job that was already running gets no signal from the tool, and outlives it.
 
 ## Other rules that a user would notice
 - A step is all the runs of one program, or of one script if the program is one of the interpreters
@@ -31,7 +32,6 @@
 - A process that changes its title stays in its step. If it does so before any sample has seen its
   command line, the step goes by the title that's first seen.
 - Tiny is under 1 KiB a call on average. The buffer that would replace such calls is 64 KiB.
-- The tool starts the job, as `time` does. It doesn't attach to one that's already running.
 - A step has a tiny finding only with 1,000 such calls, and 100 for each of its processes. Unsampled
   processes can't be counted, so a loop of brief programs is listed even if they only start.
 - A pause doesn't end a stretch. Within one sample, tiny and large transfers can't be told apart.
@@ -60,6 +60,11 @@
 - Unsampled work isn't listed if it would save less than a twentieth of the whole.
 - Watching ends when the job's first process does. What it leaves running is neither waited for nor
   killed, and the report says so.
+- A program that inherits an ignored SIGCHLD has its own warning, whether or not it has children.
+- A process that's only caught as it exits has no command, and goes by a short name such as `perl`.
+  If a step with that short name is warned of SIGCHLD, as `perl split.pl` is, one line does for both.
+
+### For a job that the tool starts
 - A signal that would end the tool, such as SIGTERM or SIGUSR1, is passed on to the job instead. So
   the job gets it twice if it's sent to their whole group. SIGINT and SIGQUIT aren't passed on, since
   a terminal sends them to the job itself, and nor is SIGXCPU, which is about the tool's own time.
@@ -69,6 +74,20 @@
 - SIGKILL of the tool kills the job's first process.
 - A shell that becomes the tool by `exec` may leave it other children. They and their descendants
   aren't the job's, except for one that's orphaned before any sample sees it, which looks the same.
-- A program that inherits an ignored SIGCHLD has its own warning, whether or not it has children.
-- A process that's only caught as it exits has no command, and goes by a short name such as `perl`.
-  If a step with that short name is warned of SIGCHLD, as `perl split.pl` is, one line does for both.
+
+### For a job that was already running
+- The job is the named process and its descendants, apart from the tool. One that a sample has seen
+  stays in the job if its parent ends.
+- A process has ended once all of its threads have, whether or not it's reaped. That's looked for
+  every 10 ms, however long the interval.
+- Ctrl-C, SIGTERM and SIGHUP end the watch, and can't then cut the report short. Under `nohup`,
+  SIGHUP stays ignored. Any other signal does to the tool what it does to any program.
+- The refusals with 2, 127 and 125 come in that order, and before any trouble with `--scratch`.
+- A watch opens with three samples, one straight after another, and takes more like that while it's
+  unsure what a process has inherited. Those aren't in the report's count of samples.
+- When a process whose earlier counts weren't read is reaped, all that its ancestors inherit in that
+  sample and the next is left out. So is all that's inherited in the opening samples. Their own work
+  still counts.
+- A step has one closing remark if any of its work, or its children's, is left out for being
+  possibly older than the watch.
+- Linux shows kernel time in ticks of 10 ms, so a process's earlier time is rounded up to the next.
