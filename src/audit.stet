@@ -1,6 +1,6 @@
 // Takes each sample through the ledger and into the job's profile.
 import ./counts { Counts, Measure }
-import ./ledger { Charge, Ledger }
+import ./ledger { Charge, Ledger, outside }
 import ./profile { Profile, Sample }
 import ./sample { ProcessId, Reading }
 
@@ -21,6 +21,9 @@ pub fn Audit.new(watcher: ProcessId, readings: [Reading]) -> Audit {
   _ = ledger.record(readings)
   Audit { bystanders: Set.of(ledger.processes()[1..]), ledger }
 }
+
+// For a job that was already running. Its samples go to `add_since`.
+pub fn Audit.of_running_job() -> Audit { Audit { ledger: Ledger.new(outside), bystanders: Set() } }
 
 // The watcher comes first.
 pub fn Audit.processes(self) -> List<ProcessId> { @ledger.processes() }
@@ -81,6 +84,17 @@ pub fn Audit.add(edit self, time: Duration, take readings: List<Reading>) {
   @bystanders = with_descendants(@bystanders, readings)
   @profile.add(jobs_sample(time, readings, charges, @bystanders))
 }
+
+// Takes a sample of a job that was already running, and counts only what it has done since the
+// watch began. `start_time` is the least that a process has if it started after that.
+pub fn Audit.add_since(edit self, start_time: Int, time: Duration, take readings: List<Reading>) {
+  first = @ledger.set_aside(start_time, readings)
+  readings.insert(0, first)
+  @add(time, readings)
+}
+
+// Whether the next sample should be taken at once, since new work is being left out until then.
+pub fn Audit.is_settling(self) -> Bool { @ledger.is_settling() }
 
 fn jobs_sample(
   time: Duration,

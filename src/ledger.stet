@@ -4,7 +4,10 @@
 // were charged while the child ran. The rest are news: the child's last moments, and children that
 // came and went between two samples. So a finished process leaves its parent a credit for what it
 // was charged, and a parent is charged only for what it inherits beyond its credit.
+part outset
+
 import ./counts { Counts, Measure }
+import ./kernel { Status }
 import ./sample { ProcessId, Reading }
 import ./tally { Tally }
 
@@ -16,6 +19,7 @@ data Account {
   parent: Int,
   tally: Tally = Tally.new(),
   credit: Counts = Counts {},  // The part of what it inherits that has been charged already.
+  past: Past = Past {},        // This is only kept for a job that was already running.
 }
 
 // The first account is the watcher's, which outlives the others.

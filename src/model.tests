@@ -63,12 +63,17 @@ data Process {
 
 pub const watcher = ProcessId { pid: 1, start_time: 0 }
 
+// Which processes obey `exit`. The last two spare the watcher's first child.
+pub type Exits = anyone | descendants | childless_descendants
+
 pub type Model {
   processes: List<Process>,
   script: Deque<Event> = Deque(),
   pause: Int = 0,
   clock: Int = 0,
   skips_a_child: Bool = false,
+  pub shows_zombies: Bool = false,  // as it does to root
+  pub exits: Exits = :anyone,
   pub readonly works: Int = 0,
   pub readonly has_dropped_counts: Bool = false,
 }
@@ -93,9 +98,16 @@ fn new_process(pid: Int, parent: Int, start_time: Int) -> Process {
 pub fn Model.new(script: [Event] = []) -> Model {
   var model = Model { processes: [Process { ..new_process(1, 0, 0), is_subreaper: true }] }
   model.fork(0)
-  for event in script { model.script.push_back(event) }
+  model.queue(script)
   model
 }
+
+pub fn Model.queue(edit self, script: [Event]) {
+  for event in script { @script.push_back(event) }
+}
+
+// No process that there has been so far has a start time as late as this.
+pub fn Model.next_start_time(self) -> Int { @clock + 1 }
 
 // The watcher starts another child, which is then the last to be picked.
 pub fn Model.start_child(edit self) { @fork(0) }
@@ -149,6 +161,11 @@ fn Model.parent_of(self, at: Int) -> Int {
 }
 
 fn Model.exit(edit self, at: Int) {
+  has_children = @processes.any(it => it.status.parent == @processes[at].pid)
+  if (@exits != :anyone and at == 1) or (@exits == :childless_descendants and has_children) {
+    return
+  }
+
   var heir = @parent_of(at)
   while not @processes[heir].is_subreaper { heir = @parent_of(heir) }
   (pid, heir_pid) = (@processes[at].pid, @processes[heir].pid)
@@ -229,8 +246,9 @@ fn Model.ask(edit self, pid: Int) -> Process? {
 }
 
 // Like any user but root, the watcher may not read a zombie's counters.
-fn Process.shows(self, counts: Counts) -> Counters {
-  if @is_denied or @status.is_exiting { :denied } else { :counted(counts) }
+fn Model.shows(self, process: Process, counts: Counts) -> Counters {
+  is_hidden = process.is_denied or (process.status.is_exiting and not @shows_zombies)
+  if is_hidden { :denied } else { :counted(counts) }
 }
 
 pub Model is Kernel {
@@ -243,12 +261,12 @@ pub Model is Kernel {
 
   fn whole_counters(edit self, pid: Int) -> Counters {
     process = @ask(pid) else return :gone
-    process.shows(process.whole())
+    @shows(process, process.whole())
   }
 
   fn thread_counters(edit self, pid: Int, thread: Int) -> Counters {
     process = @ask(pid) else return :gone
-    process.shows(process.threads.get(thread) else return :gone)
+    @shows(process, process.threads.get(thread) else return :gone)
   }
 
   fn threads(edit self, pid: Int) -> List<Int> {

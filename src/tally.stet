@@ -1,6 +1,6 @@
 // Splits one process's counters into what its threads were seen to do and what it has inherited
 // from children and threads that have ended.
-import ./counts { Counts }
+import ./counts { Count, Counts }
 import ./sample { Reading }
 
 pub type Tally {
@@ -9,7 +9,8 @@ pub type Tally {
   threads: Map<Int, Counts> = Map(),
 }
 
-pub fn Tally.new() -> Tally { Tally {} }
+// `kernel_ms` is the time that the process had used before it was watched.
+pub fn Tally.new(kernel_ms: Count = 0) -> Tally { Tally { own: Counts { kernel_ms } } }
 
 pub fn Tally.update(edit self, reading: Reading) {
   claim every m: counts.Measure { @own.of(m) >= (old self).own.of(m) }
@@ -36,6 +37,20 @@ pub fn Tally.update(edit self, reading: Reading) {
   // A thread that's missing from a partial reading may still be there.
   if reading.whole is not none { @threads.clear() }
   for thread, counts in reading.threads { @threads[thread] = counts }
+}
+
+// Takes in all that each thread that's new to it has done, so that `update` won't find that again.
+// The main thread may have been replaced by a new one, unless another has lived on to rule out
+// exec.
+pub fn Tally.set_aside(edit self, reading: Reading) {
+  main = reading.id.pid
+  has_survivor = reading.threads.any((thread, _) => thread != main and @threads.has(thread))
+  for thread, counts in reading.threads {
+    if @threads.has(thread) and (thread != main or has_survivor) { continue }
+    before = if thread == main { @main_thread_baseline(reading) } else { Counts {} }
+    @own = @own.plus(counts.beyond(before))
+    @threads[thread] = counts
+  }
 }
 
 fn Tally.work_of_threads(self, reading: Reading) -> Counts {

@@ -1,0 +1,141 @@
+// Jobs on the model kernel that have been running for some time when the watch begins. The model's
+// first process stands for init, and its first child is the one that's named.
+import random
+import ./audit { Audit }
+import ./counts { Counts }
+import ./model { Event, Exits, Model, busy_script, work_of }
+import ./sample { ProcessId, take_sample }
+
+const named = ProcessId { pid: 2, start_time: 1 }
+
+data Watch { system: Model, audit: Audit, start_time: Int, earlier_works: Int }
+
+fn watch_after(history: [Event], is_root: Bool = true, exits: Exits = :descendants) -> Watch {
+  var system = Model.new()
+  (system.shows_zombies, system.exits) = (is_root, exits)
+  system.apply(history)
+  Watch {
+    audit: Audit.of_running_job(),
+    start_time: system.next_start_time(),
+    earlier_works: system.works,
+    system,
+  }
+}
+
+// Takes a sample, and any more that have to follow it at once.
+fn Watch.sample(edit self) {
+  loop {
+    samples = @audit.profile.samples
+    known: List<ProcessId> = if samples == 0 { [named] } else { copy @audit.processes()[1..] }
+    @audit.add_since(@start_time, 1s * (samples + 1), take_sample(edit @system, known))
+    if not @audit.is_settling() { return }
+  }
+}
+
+// Takes a sample at the start and after each list of events, and returns the calls and bytes.
+fn Watch.play(edit self, scenes: [List<Event>]) -> Counts {
+  @sample()
+  for events in scenes {
+    @system.apply(events)
+    @sample()
+  }
+
+  Counts { ..@audit.profile.total(), kernel_ms: 0 }
+}
+
+fn calls_of(works: Int) -> Counts { Counts { ..work_of(works), kernel_ms: 0 } }
+
+fn work(process: model.Pick, times: Size) -> List<Event> { List.filled(times, :work(process, 0)) }
+
+test "a process is charged only for what it does during the watch" {
+  var watch = watch_after(work(0, 50) + [:start_thread(0), :work(0, 1), :end_thread(0, 1)])
+  expect watch.play([work(0, 2)]) == calls_of(2)
+}
+
+test "a child's earlier work isn't charged when it's reaped, even if it had already ended" {
+  var watch = watch_after([Event.fork(0), :fork(0)] + work(1, 20) + work(2, 30) + [:exit(2)])
+  expect watch.play([
+    work(1, 2) + [:exit(1), :reap(0), :reap(0)],
+    [Event.fork(0)] + work(1, 3) + [:exit(1), :reap(0)],
+  ]) == calls_of(5)
+}
+
+test "a child that's reaped as the watch begins leaves nothing, whenever that falls" {
+  var watch = watch_after([Event.fork(0), :fork(1)] + work(2, 9) + [:exit(2)], each(true, false))
+  watch.system.apply(List.filled(each(0, 1), :skip_a_child))
+  watch.system.queue(List.filled(each(0..70), Event.pause(1)) + [:reap(0)])
+  watch.system.queue(List.filled(each(0, 9, 18, 27), Event.pause(1)) + [:exit(1), :reap(0)])
+  while not watch.system.is_done() { watch.sample() }
+  expect watch.play([[]]) == calls_of(0) and watch.audit.profile.total().kernel_ms == 0
+}
+
+test "a hidden child's counts are left out, but not its parent's own, nor a later child's" {
+  var watch = watch_after([Event.fork(0), :toggle_denied(1)] + work(1, 20))
+  expect watch.play([
+    work(1, 7) + [:exit(1), :reap(0)] + work(0, 2),
+    [Event.fork(0)] + work(1, 3) + [:exit(1), :reap(0)],
+  ]) == calls_of(5)
+}
+
+test "a hidden child counts from when Linux first shows it" {
+  var watch = watch_after([Event.fork(0), :toggle_denied(1)] + work(1, 20))
+  expect watch.play([work(1, 7) + [:toggle_denied(1)], work(1, 2) + [:exit(1), :reap(0)]])
+    == calls_of(2)
+}
+
+// A list that leaves out the same child again and again, for no cause, is just like one from before
+// that child was born. No program could tell, and Linux only skips one as another is reaped.
+fn with_one_skip(script: [Event]) -> List<Event> {
+  first = script.find(:skip_a_child) else return copy script
+  script[..=first] + script[first..].filter(event => event is not :skip_a_child)
+}
+
+// Plays the script in between the questions, and checks after each sample.
+fn Watch.run(edit self, script: [Event]) {
+  @system.queue(with_one_skip(script))
+  var spare_samples = 3
+  while spare_samples > 0 {
+    if @system.is_done() { spare_samples -= 1 }
+    @sample()
+    expect @audit.profile.total().beyond(work_of(@system.works - @earlier_works)) == Counts {}
+    if not @audit.processes().has(named) { return }
+  }
+}
+
+// A tree of processes with threads and zombies, each of which has done some work.
+fn history(seed: u32) -> List<Event> {
+  var rng = random.new(u64(seed))
+  busy_script(seed).first_items(rng.below(200)).filter(it => it is not :skip_a_child | :pause(_))
+}
+
+// New work could cover for earlier work that was counted, so some jobs do none.
+fn idle_if(is_idle: Bool, script: [Event]) -> List<Event> {
+  script.filter(event => not is_idle or event is not :work(_, _))
+}
+
+test "nothing earlier is counted, whenever things happen" (
+  before: List<Event>,
+  script: List<Event>,
+  is_root: Bool,
+  is_idle: Bool,
+  exits: Exits,
+) {
+  var watch = watch_after(before.filter(it => it is not :skip_a_child), is_root, exits)
+  watch.run(idle_if(is_idle, script))
+}
+
+test "nothing earlier is counted in a long, busy job" (past: u32, seed: u32, is_root: Bool) {
+  var watch = watch_after(history(past), is_root)
+  watch.run(idle_if(each(true, false), busy_script(seed)))
+}
+
+test "all that's done in the watch is counted, if Linux hides and discards none of it" (
+  past: u32,
+  seed: u32,
+) {
+  before = history(past).filter(it => it is not :toggle_denied(_))
+  var watch = watch_after(before, exits: :childless_descendants)
+  watch.sample()
+  watch.run(busy_script(seed).filter(it => it is not :toggle_denied(_)))
+  expect watch.play([]) == calls_of(watch.system.works - watch.earlier_works)
+}

@@ -1,0 +1,111 @@
+// Keeps what a job did before the watch began out of the ledger's charges.
+//
+// Earlier work is treated as if it had been charged already, so that it's never charged, whoever
+// inherits it. That takes a reading of the process that did it. If one is reaped with no such
+// reading, there's no telling how much of what its ancestors then inherit is new.
+part of ledger
+
+// Stands in the watcher's account, for the processes outside the job that reap its orphans.
+pub const outside = ProcessId { pid: 0, start_time: 0 }
+
+// As processes end, a list of children can miss one of the others. That one can then be reaped in
+// the next sample, just after its parent is read. So its counts may only show in the third.
+const settling_samples = 3
+
+// What's known of a process's past.
+data Past {
+  is_old: Bool = false,       // It was there before the watch.
+  is_unread: Bool = false,    // It's old, and no sample has had all of its counters.
+  doubts: Size = 0,           // for how many more readings what it inherits may be earlier work
+  is_settling: Bool = false,  // It can be read, so those needn't be long in coming.
+  // The nearest of its ancestors that's left, even if it has since been adopted by another.
+  forebear: ProcessId = outside,
+  status: Status? = none,  // in the last sample
+}
+
+// Takes a sample of the job, before `record` does. `start_time` is the least that a process has if
+// it started during the watch. Returns a reading for `outside`, to go in front of the others.
+pub fn Ledger.set_aside(edit self, start_time: Int, readings: [Reading]) -> Reading {
+  places = Map.of_pairs(List.filled_by(readings.size, at => (readings[at].id, at)))
+  open_accounts(edit @accounts, start_time, readings)
+  spread_doubt(edit @accounts, readings, places)
+  var heirs = Map<ProcessId, ProcessId>()  // by each process that has finished
+  for at in 1..@accounts.size {
+    edit account = @accounts[at]
+    account.past.forebear = heirs.get(account.past.forebear) else account.past.forebear
+    place = places.get(account.id) else {
+      heirs[account.id] = account.past.forebear
+      continue
+    }
+
+    account.set_aside(readings[place])
+  }
+
+  Reading { id: outside, status: Status { name: "", parent: 0, start_time: 0 } }
+}
+
+// Whether some doubt is only waiting for more samples.
+pub fn Ledger.is_settling(self) -> Bool { @accounts.any(account => account.past.is_settling) }
+
+fn open_accounts(edit accounts: List<Account>, start_time: Int, readings: [Reading]) {
+  known = Set.of(accounts.map(account => account.id))
+  by_pid = Map.of(readings, reading => (reading.id.pid, reading.id))
+  for reading in readings {
+    if known.has(reading.id) { continue }
+    (id, parent) = (reading.id, reading.status.parent)
+    var account = Account { id, parent, past: Past { forebear: by_pid.get(parent) else outside } }
+    if id.start_time < start_time {
+      account.tally = Tally.new(reading.status.kernel_ms)
+      account.past = Past {
+        ..account.past,
+        is_old: true,
+        is_unread: true,
+        doubts: settling_samples,
+      }
+    }
+
+    accounts.push(account)
+  }
+}
+
+// Any ancestor may adopt a process and reap it, so a doubt spreads to them all. It lasts until the
+// old processes below them have stood still for long enough.
+fn spread_doubt(edit accounts: List<Account>, readings: [Reading], places: Map<ProcessId, Int>) {
+  var doubted = Set<ProcessId>(), stirred = Set<ProcessId>()
+  for at in reverse 1..accounts.size {
+    id = accounts[at].id
+    edit past = accounts[at].past
+    if doubted.has(id) { past.doubts = max(past.doubts, 1) }
+    if stirred.has(id) and past.doubts > 0 { past.doubts = settling_samples }
+
+    // For as long as its counts stay hidden in it, they're no other process's concern.
+    place = places.get(id)
+    is_hidden = place is some(it) and readings[it].whole is none
+    if doubted.has(id) or (past.doubts > 0 and not is_hidden) { doubted.add(past.forebear) }
+    is_as_it_was = place is some(it) and readings[it].status.is_exiting == past.status?.is_exiting
+    if stirred.has(id) or (past.is_old and not is_as_it_was) { stirred.add(past.forebear) }
+  }
+}
+
+fn Account.set_aside(edit self, reading: Reading) {
+  if @past.is_unread { @tally.set_aside(reading) }
+  has_no_doubtful_counts = not @past.is_unread and reading.status.children_faults == 0
+  if @past.doubts > 0 and not has_no_doubtful_counts { @credit = @most_inherited(reading) }
+
+  is_read = reading.whole is not none or has_no_doubtful_counts
+  if is_read {
+    @past.is_unread = false
+    if @past.doubts > 0 { @past.doubts -= 1 }
+  }
+
+  @past.is_settling = is_read and @past.doubts > 0
+  @past.status = reading.status
+}
+
+// A tally falls short by what the threads do while they're read. This takes their work from the
+// sample before, so it errs the other way. With no whole reading, the credit can't be judged.
+fn Account.most_inherited(self, reading: Reading) -> Counts {
+  kernel_ms = reading.status.children_kernel_ms
+  whole = reading.whole else return @credit.at_least(Counts { kernel_ms })
+  Counts { ..whole.beyond(@tally.own), kernel_ms }.at_least(@tally.inherited)
+}
