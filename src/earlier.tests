@@ -47,6 +47,11 @@ fn calls_of(works: Int) -> Counts { Counts { ..work_of(works), kernel_ms: 0 } }
 
 fn work(process: model.Pick, times: Size) -> List<Event> { List.filled(times, :work(process, 0)) }
 
+// The named process has a child that no sample sees.
+fn brief_child(pick: model.Pick, works: Size) -> List<Event> {
+  [Event.fork(0)] + work(pick, works) + [:exit(pick), :reap(0)]
+}
+
 test "a process is charged only for what it does during the watch" {
   var watch = watch_after(work(0, 50) + [:start_thread(0), :work(0, 1), :end_thread(0, 1)])
   expect watch.play([work(0, 2)]) == calls_of(2)
@@ -54,10 +59,7 @@ test "a process is charged only for what it does during the watch" {
 
 test "a child's earlier work isn't charged when it's reaped, even if it had already ended" {
   var watch = watch_after([Event.fork(0), :fork(0)] + work(1, 20) + work(2, 30) + [:exit(2)])
-  expect watch.play([
-    work(1, 2) + [:exit(1), :reap(0), :reap(0)],
-    [Event.fork(0)] + work(1, 3) + [:exit(1), :reap(0)],
-  ]) == calls_of(5)
+  expect watch.play([work(1, 2) + [:exit(1), :reap(0), :reap(0)], brief_child(1, 3)]) == calls_of(5)
 }
 
 test "a child that's reaped as the watch begins leaves nothing, whenever that falls" {
@@ -71,10 +73,8 @@ test "a child that's reaped as the watch begins leaves nothing, whenever that fa
 
 test "a hidden child's counts are left out, but not its parent's own, nor a later child's" {
   var watch = watch_after([Event.fork(0), :toggle_denied(1)] + work(1, 20))
-  expect watch.play([
-    work(1, 7) + [:exit(1), :reap(0)] + work(0, 2),
-    [Event.fork(0)] + work(1, 3) + [:exit(1), :reap(0)],
-  ]) == calls_of(5)
+  expect watch.play([work(1, 7) + [:exit(1), :reap(0)] + work(0, 2), brief_child(1, 3)])
+    == calls_of(5)
 }
 
 test "a hidden child counts from when Linux first shows it" {
@@ -83,16 +83,38 @@ test "a hidden child counts from when Linux first shows it" {
     == calls_of(2)
 }
 
-// A list that leaves out the same child again and again, for no cause, is just like one from before
-// that child was born. No program could tell, and Linux only skips one as another is reaped.
-fn with_one_skip(script: [Event]) -> List<Event> {
-  first = script.find(:skip_a_child) else return copy script
-  script[..=first] + script[first..].filter(event => event is not :skip_a_child)
+test "an orphan stays in the job, and takes nothing from the others' counts as it ends" {
+  var watch = watch_after([Event.fork(0), :fork(1)] + work(2, 50))
+  expect watch.play([
+    [:exit(1), :reap(0)],
+    work(1, 2),
+    [Event.exit(1), :reap(0)] + brief_child(1, 3),
+  ]) == calls_of(5)
+}
+
+test "an orphan that ends before it's seen to be one doesn't hide later work" {
+  var watch = watch_after([Event.fork(0), :fork(1)] + work(2, 50) + [:exit(2)])
+  expect watch.play([[:exit(1), :reap(1), :reap(0)], [], brief_child(1, 3)]) == calls_of(3)
+}
+
+test "nor is its earlier work charged to an ancestor that adopts it" {
+  line: List<Event> = [:become_subreaper(0), :fork(0), :fork(1), :fork(2)]
+  var watch = watch_after(line + work(3, 50) + [:exit(3)])
+  expect watch.play([[:exit(2), :reap(1), :reap(0)], [], [], brief_child(2, 3)]) == calls_of(3)
+}
+
+test "a child whose counts Linux discards doesn't hide another branch's later work" {
+  var watch = watch_after([Event.fork(0), :ignore_children(1), :fork(1)] + work(2, 50))
+  expect watch.play([[:exit(2)], [], [], brief_child(2, 3)]) == calls_of(3)
 }
 
 // Plays the script in between the questions, and checks after each sample.
+//
+// Linux only skips a child as another is reaped, which the model doesn't know. A list that skips an
+// unseen child for no cause is just like one from before that child was born, so no program could
+// tell. That's only let happen in the watch's first list, if the history ends with a skip pending.
 fn Watch.run(edit self, script: [Event]) {
-  @system.queue(with_one_skip(script))
+  @system.queue(script.filter(event => event is not :skip_a_child))
   var spare_samples = 3
   while spare_samples > 0 {
     if @system.is_done() { spare_samples -= 1 }
@@ -105,7 +127,7 @@ fn Watch.run(edit self, script: [Event]) {
 // A tree of processes with threads and zombies, each of which has done some work.
 fn history(seed: u32) -> List<Event> {
   var rng = random.new(u64(seed))
-  busy_script(seed).first_items(rng.below(200)).filter(it => it is not :skip_a_child | :pause(_))
+  busy_script(seed).first_items(rng.below(200)).filter(event => event is not :pause(_))
 }
 
 // New work could cover for earlier work that was counted, so some jobs do none.
@@ -120,7 +142,7 @@ test "nothing earlier is counted, whenever things happen" (
   is_idle: Bool,
   exits: Exits,
 ) {
-  var watch = watch_after(before.filter(it => it is not :skip_a_child), is_root, exits)
+  var watch = watch_after(before, is_root, exits)
   watch.run(idle_if(is_idle, script))
 }
 

@@ -29,19 +29,13 @@ pub fn Ledger.set_aside(edit self, start_time: Int, readings: [Reading]) -> Read
   places = Map.of_pairs(List.filled_by(readings.size, at => (readings[at].id, at)))
   open_accounts(edit @accounts, start_time, readings)
   spread_doubt(edit @accounts, readings, places)
-  var heirs = Map<ProcessId, ProcessId>()  // by each process that has finished
-  for at in 1..@accounts.size {
-    edit account = @accounts[at]
-    account.past.forebear = heirs.get(account.past.forebear) else account.past.forebear
-    place = places.get(account.id) else {
-      heirs[account.id] = account.past.forebear
-      continue
-    }
+  revise_credits(edit @accounts, readings, places)
+  close_finished(edit @accounts, Set.of(places.keys()))
 
-    account.set_aside(readings[place])
-  }
-
-  Reading { id: outside, status: Status { name: "", parent: 0, start_time: 0 } }
+  // What has left the job will never show in it, and its credit mustn't stand against other work.
+  whole = @accounts[0].credit
+  status = Status { name: "", parent: 0, start_time: 0, children_kernel_ms: whole.kernel_ms }
+  Reading { id: outside, status, whole }
 }
 
 // Whether some doubt is only waiting for more samples.
@@ -87,10 +81,40 @@ fn spread_doubt(edit accounts: List<Account>, readings: [Reading], places: Map<P
   }
 }
 
+// An orphan can end and be reaped before any sample sees that it's one, so its credit may be with a
+// process that never inherits from it. What a process turns out not to have goes to its forebear,
+// which is judged in the next sample, and so in the end to `outside`.
+fn revise_credits(edit accounts: List<Account>, readings: [Reading], places: Map<ProcessId, Int>) {
+  var heirs = Map.of_pairs([(outside, 0)])  // each process's own account, or else its forebear's
+  for at in 1..accounts.size {
+    id = accounts[at].id
+    forebear = heirs.get(accounts[at].past.forebear) else panic("a forebear has an earlier account")
+    accounts[at].past.forebear = accounts[forebear].id
+
+    // If it's in doubt then so are its ancestors, whose credits have been replaced too.
+    place = places.get(id)
+    heir = if place is not none and accounts[at].past.doubts > 0 { 0 } else { forebear }
+    before = accounts[at].credit
+    if place is some(it) {
+      accounts[at].set_aside(readings[it])
+    } else {
+      accounts[at].credit = before.at_most(accounts[at].tally.inherited)
+    }
+
+    accounts[heir].credit = accounts[heir].credit.plus(before.beyond(accounts[at].credit))
+    heirs[id] = if place is none { forebear } else { at }
+  }
+}
+
 fn Account.set_aside(edit self, reading: Reading) {
   if @past.is_unread { @tally.set_aside(reading) }
   has_no_doubtful_counts = not @past.is_unread and reading.status.children_faults == 0
-  if @past.doubts > 0 and not has_no_doubtful_counts { @credit = @most_inherited(reading) }
+  most = @most_inherited(reading)
+  @credit = if @past.doubts > 0 and not has_no_doubtful_counts {
+    most
+  } else {
+    @credit.at_most(most)
+  }
 
   is_read = reading.whole is not none or has_no_doubtful_counts
   if is_read {
