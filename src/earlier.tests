@@ -8,11 +8,14 @@ import ./sample { ProcessId, take_sample }
 
 const named = ProcessId { pid: 2, start_time: 1 }
 
+const ms_per_work = 3  // This is less than Linux can show.
+
 data Watch { system: Model, audit: Audit, start_time: Int, earlier_works: Int }
 
 fn watch_after(history: [Event], is_root: Bool = true, exits: Exits = :descendants) -> Watch {
   var system = Model.new()
   (system.shows_zombies, system.exits) = (is_root, exits)
+  system.ms_per_work = ms_per_work
   system.apply(history)
   Watch {
     audit: Audit.of_running_job(),
@@ -71,6 +74,19 @@ test "a child that's reaped as the watch begins leaves nothing, whenever that fa
   expect watch.play([[]]) == calls_of(0) and watch.audit.profile.total().kernel_ms == 0
 }
 
+test "earlier kernel time that was too little to show doesn't add up in the parent" {
+  children = List.filled(40, [Event.fork(0)] + work(1, 3) + [:exit(1)]).flat_map(it => it)
+  var watch = watch_after(children)
+  _ = watch.play([List.filled(40, :reap(0)), []])
+  expect watch.audit.profile.total() == Counts {}
+}
+
+test "rounding the earlier kernel time up costs a process a tick at most" {
+  var watch = watch_after(work(0, each(0..10)))
+  _ = watch.play([work(0, 100)])
+  expect 290 <= watch.audit.profile.total().kernel_ms <= 300
+}
+
 test "a hidden child's counts are left out, but not its parent's own, nor a later child's" {
   var watch = watch_after([Event.fork(0), :toggle_denied(1)] + work(1, 20))
   expect watch.play([work(1, 7) + [:exit(1), :reap(0)] + work(0, 2), brief_child(1, 3)])
@@ -119,7 +135,9 @@ fn Watch.run(edit self, script: [Event]) {
   while spare_samples > 0 {
     if @system.is_done() { spare_samples -= 1 }
     @sample()
-    expect @audit.profile.total().beyond(work_of(@system.works - @earlier_works)) == Counts {}
+    works = @system.works - @earlier_works
+    done = Counts { ..work_of(works), kernel_ms: ms_per_work * works }
+    expect @audit.profile.total().beyond(done) == Counts {}
     if not @audit.processes().has(named) { return }
   }
 }

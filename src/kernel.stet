@@ -4,6 +4,9 @@ import io
 import system { FileTime }
 import ./counts { Count, Counts }
 
+// Linux rounds a process's times down to these. It fixes USER_HZ at 100, whatever its timer's rate.
+pub const ms_per_tick = 10
+
 // Where a program was loaded. An exec changes this, but a new title doesn't.
 pub data Image { code_start: u64, code_end: u64, stack_start: u64 }
 

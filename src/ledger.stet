@@ -7,7 +7,7 @@
 part outset
 
 import ./counts { Counts, Measure }
-import ./kernel { Status }
+import ./kernel { Status, ms_per_tick }
 import ./sample { ProcessId, Reading }
 import ./tally { Tally }
 

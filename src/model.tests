@@ -73,6 +73,7 @@ pub type Model {
   clock: Int = 0,
   skips_a_child: Bool = false,
   pub shows_zombies: Bool = false,  // as it does to root
+  pub ms_per_work: Size = 10,       // of kernel time, which is only shown in whole ticks
   pub exits: Exits = :anyone,
   pub readonly works: Int = 0,
   pub readonly has_dropped_counts: Bool = false,
@@ -200,7 +201,7 @@ fn Model.apply_one(edit self, event: Event) {
       thread = process.thread(thread_pick)
       before = process.threads.get(thread) else panic("it was picked from these")
       process.threads[thread] = before.plus(Counts { ..work_of(1), kernel_ms: 0 })
-      process.status.kernel_ms += work_of(1).kernel_ms
+      process.status.kernel_ms += @ms_per_work
     }
     :start_thread(pick) => {
       at = @pick(pick) else return
@@ -254,9 +255,15 @@ fn Model.shows(self, process: Process, counts: Counts) -> Counters {
 pub Model is Kernel {
   fn status(edit self, pid: Int) -> Status? {
     process = try @ask(pid)
-    if not process.has_main_thread { return Status { ..process.status, is_exiting: true } }
+    status = Status {
+      ..process.status,
+      kernel_ms: process.status.kernel_ms / 10 * 10,
+      children_kernel_ms: process.status.children_kernel_ms / 10 * 10,
+    }
+
+    if not process.has_main_thread { return Status { ..status, is_exiting: true } }
     place = u64(process.execs)
-    Status { ..process.status, image: Image { code_start: place, code_end: 0, stack_start: 0 } }
+    Status { ..status, image: Image { code_start: place, code_end: 0, stack_start: 0 } }
   }
 
   fn whole_counters(edit self, pid: Int) -> Counters {

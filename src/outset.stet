@@ -49,7 +49,8 @@ fn open_accounts(edit accounts: List<Account>, start_time: Int, readings: [Readi
     (id, parent) = (reading.id, reading.status.parent)
     var account = Account { id, parent, past: Past { forebear: by_pid.get(parent) else outside } }
     if id.start_time < start_time {
-      account.tally = Tally.new(reading.status.kernel_ms)
+      // What Linux rounds off would otherwise show later, and add up in a parent of many.
+      account.tally = Tally.new(reading.status.kernel_ms + ms_per_tick)
       account.past = Past {
         ..account.past,
         is_old: true,
@@ -129,7 +130,8 @@ fn Account.set_aside(edit self, reading: Reading) {
 // A tally falls short by what the threads do while they're read. This takes their work from the
 // sample before, so it errs the other way. With no whole reading, the credit can't be judged.
 fn Account.most_inherited(self, reading: Reading) -> Counts {
-  kernel_ms = reading.status.children_kernel_ms
+  rounded_off = if reading.status.children_faults > 0 { ms_per_tick } else { 0 }
+  kernel_ms = reading.status.children_kernel_ms + rounded_off
   whole = reading.whole else return @credit.at_least(Counts { kernel_ms })
   Counts { ..whole.beyond(@tally.own), kernel_ms }.at_least(@tally.inherited)
 }

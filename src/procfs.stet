@@ -5,12 +5,12 @@ import unix
 import ./counts { Count, Counts }
 import ./kernel {
   Access, Counters, Descriptor, File, FileId, Image, Kernel, OpenFiles, Status, Version,
+  ms_per_tick,
 }
 import ./watcher { Look, OwnCounters }
 
 pub data Procfs { own_pid: Int }
 
-const ms_per_tick = 10      // Linux fixes USER_HZ at 100, whatever its own timer's rate.
 const exiting_flag = 4      // PF_EXITING
 const append_flag = 0o2000  // O_APPEND
 
