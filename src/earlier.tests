@@ -164,6 +164,20 @@ test "nothing earlier is counted, whenever things happen" (
   watch.run(idle_if(is_idle, script))
 }
 
+test "an unread thread's earlier work isn't counted when it takes the main one's place" {
+  var watch = watch_after([:start_thread(0), :work(0, 1)])
+  watch.run([
+    :pause(4),
+    :exec(0, 1),
+    :pause(5),
+    :start_thread(0),
+    :pause(3),
+    :toggle_denied(0),
+    :pause(1),
+    :toggle_denied(0),
+  ])
+}
+
 test "nothing earlier is counted in a long, busy job" (past: u32, seed: u32, is_root: Bool) {
   var watch = watch_after(history(past), is_root)
   watch.run(idle_if(each(true, false), busy_script(seed)))

@@ -45,6 +45,7 @@ pub fn Tally.update(edit self, reading: Reading) {
 pub fn Tally.set_aside(edit self, reading: Reading) {
   main = reading.id.pid
   has_survivor = reading.threads.any((thread, _) => thread != main and @threads.has(thread))
+  if not has_survivor and not reading.threads.has(main) { _ = @threads.swap_remove(main) }
   for thread, counts in reading.threads {
     if @threads.has(thread) and (thread != main or has_survivor) { continue }
     before = if thread == main { @main_thread_baseline(reading) } else { Counts {} }
