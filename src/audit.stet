@@ -88,9 +88,10 @@ pub fn Audit.add(edit self, time: Duration, take readings: List<Reading>) {
 // Takes a sample of a job that was already running, and counts only what it has done since the
 // watch began. `start_time` is the least that a process has if it started after that.
 pub fn Audit.add_since(edit self, start_time: Int, time: Duration, take readings: List<Reading>) {
-  first = @ledger.set_aside(start_time, readings)
-  readings.insert(0, first)
+  aside = @ledger.set_aside(start_time, readings)
+  readings.insert(0, aside.outside)
   @add(time, readings)
+  @profile.note_left_out(aside.left_out)
 }
 
 // Whether the next sample should be taken at once, since new work is being left out until then.

@@ -4,6 +4,8 @@ import random
 import ./audit { Audit }
 import ./counts { Counts }
 import ./model { Event, Exits, Model, busy_script, work_of }
+import ./prices { Prices }
+import ./report { report }
 import ./sample { ProcessId, take_sample }
 
 const named = ProcessId { pid: 2, start_time: 1 }
@@ -46,6 +48,12 @@ fn Watch.play(edit self, scenes: [List<Event>]) -> Counts {
   Counts { ..@audit.profile.total(), kernel_ms: 0 }
 }
 
+// The steps that the report says have work left out. A model's program is its number of execs.
+fn Watch.left_out(self) -> List<Text> {
+  text = report(@audit.profile, Prices { read_ns: 300, write_ns: 400, mebibyte_ns: 90_000 })
+  text.lines().filter_map(line => line.strip_prefix("Some work by ")).map(it => copy it.cut(' ').0)
+}
+
 fn calls_of(works: Int) -> Counts { Counts { ..work_of(works), kernel_ms: 0 } }
 
 fn work(process: model.Pick, times: Size) -> List<Event> { List.filled(times, :work(process, 0)) }
@@ -63,6 +71,7 @@ test "a process is charged only for what it does during the watch" {
 test "a child's earlier work isn't charged when it's reaped, even if it had already ended" {
   var watch = watch_after([Event.fork(0), :fork(0)] + work(1, 20) + work(2, 30) + [:exit(2)])
   expect watch.play([work(1, 2) + [:exit(1), :reap(0), :reap(0)], brief_child(1, 3)]) == calls_of(5)
+  expect watch.left_out().is_empty()
 }
 
 test "a child that's reaped as the watch begins leaves nothing, whenever that falls" {
@@ -88,15 +97,27 @@ test "rounding the earlier kernel time up costs a process a tick at most" {
 }
 
 test "a hidden child's counts are left out, but not its parent's own, nor a later child's" {
-  var watch = watch_after([Event.fork(0), :toggle_denied(1)] + work(1, 20))
+  var watch = watch_after([Event.fork(0), :exec(1, 0), :toggle_denied(1)] + work(1, 20))
   expect watch.play([work(1, 7) + [:exit(1), :reap(0)] + work(0, 2), brief_child(1, 3)])
     == calls_of(5)
+  expect watch.left_out() == ["1", "0"]
+}
+
+test "a zombie's counts are hidden from any user but root, and it's named" {
+  var watch = watch_after([Event.fork(0), :exec(1, 0)] + work(1, 20) + [:exit(1)], is_root: false)
+  expect watch.play([[:reap(0)]]) == calls_of(0) and watch.left_out() == ["1", "0"]
+}
+
+test "an old process that the first sample misses counts from the next, and is named" {
+  var watch = watch_after([Event.fork(0), :exec(1, 0), :skip_a_child] + work(1, 20))
+  expect watch.play([work(1, 2)]) == calls_of(2) and watch.left_out() == ["1"]
 }
 
 test "a hidden child counts from when Linux first shows it" {
-  var watch = watch_after([Event.fork(0), :toggle_denied(1)] + work(1, 20))
+  var watch = watch_after([Event.fork(0), :exec(1, 0), :toggle_denied(1)] + work(1, 20))
   expect watch.play([work(1, 7) + [:toggle_denied(1)], work(1, 2) + [:exit(1), :reap(0)]])
     == calls_of(2)
+  expect watch.left_out() == ["1"]
 }
 
 test "an orphan stays in the job, and takes nothing from the others' counts as it ends" {
@@ -192,4 +213,25 @@ test "all that's done in the watch is counted, if Linux hides and discards none 
   watch.sample()
   watch.run(busy_script(seed).filter(it => it is not :toggle_denied(_)))
   expect watch.play([]) == calls_of(watch.system.works - watch.earlier_works)
+
+  // A child that the first list skips is named, since it could have worked until it was found.
+  if not before.has(:skip_a_child) { expect watch.left_out().is_empty() }
+}
+
+test "once the watch has opened, no work is left out unless a step is named" (
+  past: u32,
+  seed: u32,
+  is_root: Bool,
+) {
+  before = history(past).filter(it => it is not :toggle_denied(_))
+  var watch = watch_after(before, is_root, :childless_descendants)
+  watch.system.queue(busy_script(seed).filter(it => it is not :toggle_denied(_) | :skip_a_child))
+
+  // Work in the opening samples may have come before its process was read. And as much as a parent
+  // does between two of them may be taken for what it had inherited.
+  watch.sample()
+  opened_at = watch.system.works
+  watch.run([])
+  counted = watch.play([List.filled(100, :reap(0))])
+  if watch.left_out().is_empty() { expect counted.read_calls >= watch.system.works - opened_at }
 }

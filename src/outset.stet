@@ -23,19 +23,31 @@ data Past {
   status: Status? = none,  // in the last sample
 }
 
+pub data SetAside {
+  outside: Reading,          // This has to go in front of the sample's readings.
+  left_out: Set<ProcessId>,  // Some of their counts may have been new, but that can't be told.
+}
+
 // Takes a sample of the job, before `record` does. `start_time` is the least that a process has if
-// it started during the watch. Returns a reading for `outside`, to go in front of the others.
-pub fn Ledger.set_aside(edit self, start_time: Int, readings: [Reading]) -> Reading {
+// it started during the watch.
+pub fn Ledger.set_aside(edit self, start_time: Int, readings: [Reading]) -> SetAside {
+  is_first = @accounts.size == 1
   places = Map.of_pairs(List.filled_by(readings.size, at => (readings[at].id, at)))
   open_accounts(edit @accounts, start_time, readings)
   spread_doubt(edit @accounts, readings, places)
+  var left_out = Set<ProcessId>()
+  for account in @accounts {
+    place = places.get(account.id) else continue
+    if account.past.hides_new_work(readings[place], is_first) { left_out.add(account.id) }
+  }
+
   revise_credits(edit @accounts, readings, places)
   close_finished(edit @accounts, Set.of(places.keys()))
 
   // What has left the job will never show in it, and its credit mustn't stand against other work.
   whole = @accounts[0].credit
   status = Status { name: "", parent: 0, start_time: 0, children_kernel_ms: whole.kernel_ms }
-  Reading { id: outside, status, whole }
+  SetAside { outside: Reading { id: outside, status, whole }, left_out }
 }
 
 // Whether some doubt is only waiting for more samples.
@@ -80,6 +92,13 @@ fn spread_doubt(edit accounts: List<Account>, readings: [Reading], places: Map<P
     is_as_it_was = place is some(it) and readings[it].status.is_exiting == past.status?.is_exiting
     if stirred.has(id) or (past.is_old and not is_as_it_was) { stirred.add(past.forebear) }
   }
+}
+
+// An old process loses nothing if the watch's first sample reads all of it, and it reaps nothing
+// while it's in doubt.
+fn Past.hides_new_work(self, reading: Reading, is_first: Bool) -> Bool {
+  if @is_unread { return not is_first or reading.whole is none }
+  @doubts > 0 and reading.status.children_faults != @status?.children_faults
 }
 
 // An orphan can end and be reaped before any sample sees that it's one, so its credit may be with a

@@ -11,7 +11,7 @@ import ./sample { ProcessId, Reading }
 import ./stretches { Span, Stretch, Track }
 
 pub data Sample {
-  time: Duration,  // since the job started
+  time: Duration,  // since the watch began
   processes: List<(Reading, Charge)>,
   unsampled: Counts = Counts {},  // What the watcher has inherited and hadn't yet charged.
 }
@@ -59,7 +59,8 @@ data Followed {
 pub type Profile {
   runs: List<Run> = [Run { step: :last_moments }],
   followed: Map<ProcessId, Followed> = Map(),
-  pub readonly denied: Set<Text> = Set(),  // the programs whose counters couldn't be read
+  pub readonly denied: Set<Text> = Set(),    // the programs whose counters couldn't be read
+  pub readonly left_out: Set<Text> = Set(),  // those with work that may be older than the watch
   pub readonly ignorers: Ignorers = Ignorers.new(),
   pub readonly still_running: Size = 0,
   pub readonly elapsed: Duration = 0s,
@@ -155,6 +156,13 @@ pub fn Profile.add(edit self, sample: Sample) {
   @still_running = sample.processes.count(((reading, _)) => not reading.status.is_exiting)
   @elapsed = sample.time
   @samples += 1
+}
+
+// Takes processes from the last sample.
+pub fn Profile.note_left_out(edit self, processes: Set<ProcessId>) {
+  for id, process in @followed {
+    if processes.has(id) { @left_out.add(process.program) }
+  }
 }
 
 // Begins a run if the process is new, or has become another program. Without an exec, a new command

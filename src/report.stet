@@ -15,7 +15,10 @@ const least_unsampled_ms = 100
 const longest_name = 60
 const unnamed = "no file's offset accounts for these"
 
-pub fn report(profile: Profile, prices: Prices) -> Text {
+// The watch of a job that was already running. `samples` leaves out those that were taken early.
+pub data Visit { pid: Int, has_ended: Bool, samples: Size }
+
+pub fn report(profile: Profile, prices: Prices, visit: Visit? = none) -> Text {
   // Each file that's listed under a step was seen to be moved by that step, in that direction.
   claim before offender_lines(_, offender) {
     every finding in offender.findings {
@@ -31,9 +34,11 @@ pub fn report(profile: Profile, prices: Prices) -> Text {
 
   total = profile.total()
   offenders = worth_listing(savings.rank(profile.steps(), prices))
+  subject: Text = if visit is some(it) { "Process {it.pid} was watched" } else { "The job ran" }
+  samples = visit?.samples else profile.samples
   var lines: List<Text> = [
-    "The job ran for {time(profile.elapsed.micros())} and used {time(total.kernel_ms * 1000)} of "
-      + "kernel time ({profile.samples.with_noun("sample", "samples")}).",
+    "{subject} for {time(profile.elapsed.micros())} and used {time(total.kernel_ms * 1000)} of "
+      + "kernel time ({samples.with_noun("sample", "samples")}).",
     "  reads   {amount(total.transfers(:reading))}",
     "  writes  {amount(total.transfers(:writing))}",
     "On this machine a read costs {prices.read_ns} ns, a write {prices.write_ns} ns, "
@@ -47,7 +52,7 @@ pub fn report(profile: Profile, prices: Prices) -> Text {
   ]
 
   for at, offender in offenders { lines.append(offender_lines(at + 1, offender)) }
-  lines.append(caveats(profile))
+  lines.append(caveats(profile, visit))
   lines.map(line => printf.replace_control_chars(line) + "\n").join("")
 }
 
@@ -153,7 +158,7 @@ fn rereading_lines(rereading: Rereading) -> (Text, List<Text>) {
   (summary, details)
 }
 
-fn caveats(profile: Profile) -> List<Text> {
+fn caveats(profile: Profile, visit: Visit?) -> List<Text> {
   var lines = List<Text>()
 
   // The kernel reports its time in ticks of 10 ms, so a brief process shows none while it lasts.
@@ -169,11 +174,27 @@ fn caveats(profile: Profile) -> List<Text> {
     lines.push("Linux wouldn't show the counts of {shortened(program)} while it ran.")
   }
 
+  for program in profile.left_out {
+    lines.push(
+      "Some work by {shortened(program)} or its children is left out, as it may predate the watch."
+    )
+  }
+
   for program in profile.ignorers.programs() {
     lines.push("{shortened(program)} ignored SIGCHLD, so its children's work may be missing.")
   }
 
-  if profile.still_running > 0 {
+  if visit is some(it) {
+    lines.push(
+      if it.has_ended {
+        "Process {it.pid} has ended, and its last moments may be missing."
+      } else {
+        "Process {it.pid} is still running, and its later work isn't counted."
+      }
+    )
+  }
+
+  if profile.still_running > 0 and visit?.has_ended != false {
     processes = profile.still_running.with_noun("process", "processes")
     lines.push("The job left {processes} running, whose later work isn't counted.")
   }

@@ -268,3 +268,26 @@ test "the report is the same whatever titles a program gives itself" (stages: Li
   expect report_with_titles(stages, has_titles: true)
     == report_with_titles(stages, has_titles: false)
 }
+
+test "a job that was already running, and still is" {
+  profile = profile_of([[Seen {}], [Seen { own: reads(50, 1 << 16, kernel_ms: 980) }]])
+  expect report(profile, machine, Visit { pid: 4312, has_ended: false, samples: 178 }) == """
+    Process 4312 was watched for 2.00 s and used 980 ms of kernel time (178 samples).
+      reads   50 calls averaging 64.0 KiB
+      writes  none
+    On this machine a read costs 300 ns, a write 400 ns, and reading a MiB 90 µs.
+
+    No tiny transfers or rereading to speak of were found.
+
+    Process 4312 is still running, and its later work isn't counted.
+
+    """
+}
+
+test "a job that was already running, and ended in the watch" {
+  visit = Visit { pid: 4312, has_ended: true, samples: 1 }
+  ended = "found.\n\nProcess 4312 has ended, and its last moments may be missing.\n"
+  expect report(profile_of([[]]), machine, visit).ends_with(ended)
+  expect report(profile_of([[Seen {}]]), machine, visit)
+    .ends_with(ended + "The job left 1 process running, whose later work isn't counted.\n")
+}

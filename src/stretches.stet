@@ -12,7 +12,7 @@ pub fn is_tiny(transfers: Transfers) -> Bool {
   transfers.bytes / tiny_bytes < transfers.calls
 }
 
-// Times since the job started.
+// Times since the watch began.
 pub data Span { from: Duration, to: Duration }
 
 pub fn Span.joined(self, other: Span) -> Span {
