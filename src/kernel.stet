@@ -14,13 +14,16 @@ pub data Status {
   name: Text,
   parent: Int,
   start_time: Int,  // With the pid, this tells a process from a later one that has the same pid.
-  is_exiting: Bool = false,
+  is_exiting: Bool = false,  // This is about the main thread.
+  threads: Count = 1,  // The main one is counted until the process is reaped.
   ignores_sigchld: Bool = false,
   image: Image? = none,  // Linux hides it from other users, and there's none partway through exec.
   kernel_ms: Count = 0,
   children_kernel_ms: Count = 0,
   children_faults: Count = 0,  // This rises whenever the process reaps a child.
 }
+
+pub fn Status.has_ended(self) -> Bool { @is_exiting and @threads <= 1 }
 
 // The kernel time in these is always 0, since that's in the Status.
 pub type Counters = counted(Counts) | denied | gone

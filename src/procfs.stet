@@ -103,6 +103,16 @@ pub fn check_support(own_pid: Int) {
   _ = io.read("/proc/{own_pid}/task/{own_pid}/children")
 }
 
+// A thread has a folder in /proc too, though it isn't listed there.
+pub fn is_process(pid: Int) -> Bool {
+  path: Path = "/proc/{pid}/status"
+  match look(() => io.read(path)) {
+    :found(text) => (field(text, "Tgid") else fail io.error(path, :invalid)).to_int() == pid
+    :denied => fail io.error(path, :denied)
+    :gone => false
+  }
+}
+
 type Answer<T> = found(T) | denied | gone
 
 // A process that ends between an open and a read gives an error that looks like any other, so a
@@ -238,7 +248,7 @@ fn parse_status(text: [u8]) -> (u8, Status)? {
     children,
     _,
     _,
-    _,
+    threads,
     _,
     start,
     ..,
@@ -248,6 +258,7 @@ fn parse_status(text: [u8]) -> (u8, Status)? {
     parent: try parse_count(parent),
     start_time: try parse_count(start),
     is_exiting: ((try parse_count(flags)) & exiting_flag) != 0,
+    threads: try parse_count(threads),
     ignores_sigchld: try parse_ignores_sigchld(fields),
     image: parse_image(fields),
     kernel_ms: try parse_ticks(own),

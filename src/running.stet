@@ -1,0 +1,121 @@
+// Samples a job that's already running, and leaves it alone.
+import sockets
+import tasks
+import unix
+import ./audit { Audit }
+import ./kernel { ms_per_tick }
+import ./procfs { Procfs }
+import ./profile { Profile }
+import ./report { Visit }
+import ./sample { ProcessId, take_sample }
+
+pub type Failure = no_such_process | cannot_watch(Text)
+
+// Each of these ends the watch.
+pub const caught: List<unix.SignalKind> = [:int, :term, :hup]
+
+// Only a parent is told when a process ends, so this has to keep looking.
+const look_interval = 10ms
+
+// Fails unless the pid is that of another process, which hasn't ended and can be watched.
+pub fn find(pid: Int) -> ProcessId {
+  found = identify(pid) catch e { fail Failure.cannot_watch("{e}") }
+  (id, is_denied) = found else fail Failure.no_such_process
+  if is_denied {
+    fail Failure.cannot_watch("Linux won't show you the counts of process {pid}")
+  }
+
+  id
+}
+
+// Also returns whether its counters are denied.
+fn identify(pid: Int) -> (ProcessId, Bool)? {
+  own_pid = Process.pid()
+  if pid == own_pid or not procfs.is_process(pid) { return none }
+
+  // The counters come first, since they're also denied once it has ended.
+  var system = Procfs { own_pid }
+  counters = system.whole_counters(pid)
+  status = try system.status(pid)
+  if status.has_ended() { return none }
+  procfs.check_support(own_pid)
+  (ProcessId { pid, start_time: status.start_time }, counters is :denied)
+}
+
+// `signals` has to be catching `caught`.
+pub fn watch(
+  id: ProcessId,
+  signals: sockets.SignalQueue,
+  interval: Duration,
+  limit: Duration,
+) -> (Visit, Profile) {
+  tasks.isolated(() => sample_to_end(id, signals, interval, limit)) catch e {
+    fail Failure.cannot_watch("{e}")
+  }
+}
+
+fn sample_to_end(
+  id: ProcessId,
+  signals: sockets.SignalQueue,
+  interval: Duration,
+  limit: Duration,
+) -> (Visit, Profile) {
+  start = await_tick()
+  var audit = Audit.of_running_job(), samples = 0
+  sample(edit audit, [id], start)
+  loop {
+    is_early = audit.is_settling()
+    left = limit - (Clock.monotonic() - start.time)
+    wait = if is_early { 0s } else { interval }
+    woken = pause(id, signals, min(wait, left))
+    sample(edit audit, copy audit.processes()[1..], start)
+
+    // A process can seem to have gone for an instant, as one of its threads calls exec.
+    is_stopping = woken == :signal or (woken == :time and left <= wait)
+    is_over = (is_stopping or woken == :ended) and has_ended(id)
+    if is_stopping or is_over {
+      return (Visit { pid: id.pid, has_ended: is_over, samples: samples + 1 }, audit.profile)
+    }
+
+    if not is_early { samples += 1 }
+  }
+}
+
+// When the watch began, and the same in the ticks that a process's start time is given in.
+data Start { time: MonotonicTime, tick: Int }
+
+// A start time can only show which side of a tick a process was born on, so a watch begins on one.
+fn await_tick() -> Start {
+  now = Clock.monotonic()
+  us = Process.read_clock(:since_boot) / 1000
+  tick = us / (1000 * ms_per_tick) + 1
+  wait = 1us * (tick * 1000 * ms_per_tick - us)
+  _ = tasks.sleep(wait)
+  Start { time: now + wait, tick }
+}
+
+// This program is among the descendants if it's watching the shell that runs it.
+fn sample(edit audit: Audit, known: [ProcessId], start: Start) {
+  var system = Procfs { own_pid: Process.pid() }
+  var readings = take_sample(edit system, known)
+  readings.retain(reading => reading.id.pid != system.own_pid)
+  audit.add_since(start.tick, Clock.monotonic() - start.time, readings)
+}
+
+type Woken = time | signal | ended
+
+fn pause(id: ProcessId, signals: sockets.SignalQueue, wait: Duration) -> Woken {
+  until = Clock.monotonic() + wait
+  loop {
+    left = max(until - Clock.monotonic(), 0s)
+    if signals.next(wait: min(left, look_interval)) is not none { return :signal }
+    if has_ended(id) { return :ended }
+    if left <= look_interval { return :time }
+  }
+}
+
+fn has_ended(id: ProcessId) -> Bool {
+  var system = Procfs { own_pid: Process.pid() }
+  status = system.status(id.pid) else return true
+  status.start_time != id.start_time or status.has_ended()
+}
