@@ -8,7 +8,9 @@ limits src/main.stet
   // The links in /proc/PID/fd lead to the job's files, wherever those are. Only their names and
   // sizes are read.
   may read anything
-  may edit $--scratch, $TMPDIR, /tmp, $--out
+  // A limit can only name --out or --scratch if the command line is one type, and std/cli has no
+  // type for a PROGRAM that's optional and ends the options. So claims in src/main.stet do that job.
+  may edit anything
   only src/main may use exec.any_program
   only src/job may use programs
   // The command line that those claims speak of is the real one.

@@ -1,29 +1,65 @@
 // fewbytes [OPTIONS] PROGRAM [ARGUMENT...]
+// fewbytes [OPTIONS] --pid PID [--for TIME]
 import cli
 import exec
 import io
+import sockets
 import system
 import ./job
-import ./prices
+import ./prices { Prices }
 import ./report { report }
+import ./running
 
-// Runs a job, and reports the steps that waste effort on tiny reads and writes or on rereading.
+// Runs a job, or watches one that's running, and reports the steps that waste effort on tiny reads
+// and writes or on rereading.
 data Options {
-  interval: Interval = 10ms,  // the time between samples
-  scratch: cli.File?,         // the folder to measure prices in, in place of $TMPDIR
-  out: cli.File?,             // where to write the report, in place of standard error
+  interval: Interval = usual_interval,  // the time between samples
+  scratch: cli.File?,  // the folder to measure prices in, in place of $TMPDIR
+  out: cli.File?,  // where to write the report, in place of standard error
+  pid: Pid?,  // a running process to watch, with its descendants, in place of a PROGRAM
+  limit: Interval?,  // how long to watch that process for, at most
   program: cli.Setting,
   arguments: cli.Rest,
 }
 
+const usual_interval = 10ms
+
 type Interval = Duration where it > 0s, "has to be more than 0"
+
+// This is text, since a number that's too large for an Int is only one that no process has.
+type Pid = Text where is_above_zero(it), "has to be a whole number above 0"
+
+fn is_above_zero(number: Str) -> Bool {
+  digits = number.trim_prefix("+").bytes
+  digits.all(c => c.is_digit()) and digits.any(c => c != '0')
+}
 
 Options is cli.Cli {
   interval as "-i --interval",
   scratch as "--scratch FOLDER",
   out as "-o --out FILE",
+  pid as "-p --pid PID",
+  limit as "--for TIME",
   program as "PROGRAM",
   arguments as "ARGUMENT"
+}
+
+// The same, with no PROGRAM. An operand that has a Rest after it can't be optional, so a command
+// line that lacks one is read again as this.
+data PidOptions {
+  interval: Interval = usual_interval,
+  scratch: cli.File?,
+  out: cli.File?,
+  pid: Pid?,
+  limit: Interval?,
+}
+
+PidOptions is cli.Cli {
+  interval as "-i --interval",
+  scratch as "--scratch FOLDER",
+  out as "-o --out FILE",
+  pid as "-p --pid PID",
+  limit as "--for TIME"
 }
 
 // All that's ever started is the program on the command line, with the arguments that follow it.
@@ -46,6 +82,19 @@ claim before exec.start(_, how) {
 claim before exec.start(_, _) { not exec.start called }
 claim never uses Exec.spawn except [exec.start]
 
+// A job that was already running is left alone: with --pid, nothing is started or signaled.
+claim before exec.start(_, _) {
+  any cli.read<Options>(_, _, _, _, _) returned options { options.pid is none }
+}
+
+// All that's ever written is the report, to --out, and scratch files that have no name.
+claim never uses files except [files.read, io.save_or_print, prices.measure, exec.start]
+
+claim before io.save_or_print(out, _) {
+  (any cli.read<Options>(_, _, _, _, _) returned options { identical(out, options.out?.path()) })
+    or any cli.read<PidOptions>(_, _, _, _, _) returned it { identical(out, it.out?.path()) }
+}
+
 // These are the codes that `env` and `timeout` use, since the lower ones are the job's.
 const own_failure: u8 = 125
 const not_started: u8 = 126
@@ -63,13 +112,13 @@ fn exit_code(ending: job.Ending) -> u8 {
 }
 
 fn main() -> u8 {
-  options = cli.read<Options>("fewbytes") catch e { return cli.report(e) }
-
-  // This comes first, so that neither it nor the job slows the other.
-  measured = prices.measure(options.scratch?.path() else io.temp_folder()) catch e {
-    return complain(own_failure, "can't measure the price of a call: {e}")
+  options = cli.read<Options>("fewbytes") catch e {
+    return if e.reason is :too_few { without_program(e) } else { cli.report(e) }
   }
 
+  if options.pid is not none { return refuse("--pid can't be given with a PROGRAM") }
+  if options.limit is not none { return refuse("--for needs --pid") }
+  measured = measure(options.scratch?.path()) else return own_failure
   command = exec.any_program(options.program.setting(), options.arguments.texts())
   (ending, profile) = job.watch(command, options.interval) catch failure {
     return match failure {
@@ -79,16 +128,59 @@ fn main() -> u8 {
     }
   }
 
-  // Standard output is the job's.
   text = report(profile, measured)
-  if options.out is some(file) {
-    io.save_or_print(file.path(), add => add(text)) catch e {
+  if deliver(options.out?.path(), text) { exit_code(ending) } else { own_failure }
+}
+
+fn refuse(message: LogLine) -> u8 { cli.report(cli.invalid("fewbytes", message)) }
+
+// `no_program` is the error to give if there's no --pid either.
+fn without_program(no_program: cli.Error) -> u8 {
+  claim never uses programs
+  claim never uses Exec
+  claim never uses ProcessControl
+
+  options = cli.read<PidOptions>("fewbytes") catch e { return cli.report(e) }
+  pid = options.pid
+    else return if options.limit is none {
+      cli.report(no_program)
+    } else {
+      refuse("--for needs --pid")
+    }
+
+  // The signal that ends the watch often comes twice, so they stay caught for the report.
+  sockets.receive_signals(running.caught, signals => {
+    id = running.find(pid.to_int() else fail running.Failure.no_such_process)
+    measured = measure(options.scratch?.path()) else return own_failure
+    (visit, profile) = running.watch(id, signals, options.interval, options.limit else forever)
+    if deliver(options.out?.path(), report(profile, measured, visit)) { 0 } else { own_failure }
+  }) catch failure {
+    match failure {
+      :no_such_process => complain(not_found, "{pid}: no such process")
+      :cannot_watch(reason) => complain(own_failure, "can't watch the job: {reason}")
+    }
+  }
+}
+
+// This comes before the watch, so that neither slows the other. If it fails, it says why.
+fn measure(scratch: Path?) -> Prices? {
+  prices.measure(scratch else io.temp_folder()) catch e {
+    _ = complain(own_failure, "can't measure the price of a call: {e}")
+    return none
+  }
+}
+
+// Returns false if the report couldn't go where it was asked for. Standard output is the job's.
+fn deliver(out: Path?, text: Str) -> Bool {
+  if out is some(path) {
+    io.save_or_print(path, add => add(text)) catch e {
       io.print_error(text.trim_end())
-      return complain(own_failure, "can't save the report: {e}")
+      _ = complain(own_failure, "can't save the report: {e}")
+      return false
     }
   } else {
     io.print_error(text.trim_end())
   }
 
-  exit_code(ending)
+  true
 }

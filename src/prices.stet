@@ -25,6 +25,9 @@ const bulk_calls = (bulk_mebibytes << 20) / buffer_bytes
 data Round { tiny_reads_ns: Count, tiny_writes_ns: Count, bulk_reads_ns: Count }
 
 pub fn measure(folder: Path) -> Prices {
+  // It opens no file but those that it makes, which have no name.
+  claim never uses files except [files.read, file_changes.create_unnamed, io.File.write_at]
+
   tiny = file_changes.create_unnamed(folder)
   bulk = file_changes.create_unnamed(folder)
   var byte = List.filled(1, u8('x')), buffer = List.filled(buffer_bytes, u8('x'))

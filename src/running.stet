@@ -110,7 +110,7 @@ fn pause(id: ProcessId, signals: sockets.SignalQueue, wait: Duration) -> Woken {
     left = max(until - Clock.monotonic(), 0s)
     if signals.next(wait: min(left, look_interval)) is not none { return :signal }
     if has_ended(id) { return :ended }
-    if left <= look_interval { return :time }
+    if Clock.monotonic() >= until { return :time }
   }
 }
 
