@@ -95,6 +95,16 @@ claim before io.save_or_print(out, _) {
     or any cli.read<PidOptions>(_, _, _, _, _) returned it { identical(out, it.out?.path()) }
 }
 
+claim before prices.measure(folder) {
+  (any io.temp_folder returned usual { identical(folder, usual) })
+    or (any cli.read<Options>(_, _, _, _, _) returned it {
+      it.scratch is some(f) and identical(folder, f.path())
+    })
+    or any cli.read<PidOptions>(_, _, _, _, _) returned it {
+      it.scratch is some(f) and identical(folder, f.path())
+    }
+}
+
 // These are the codes that `env` and `timeout` use, since the lower ones are the job's.
 const own_failure: u8 = 125
 const not_started: u8 = 126

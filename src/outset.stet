@@ -31,6 +31,9 @@ pub data SetAside {
 // Takes a sample of the job, before `record` does. `start_time` is the least that a process has if
 // it started during the watch.
 pub fn Ledger.set_aside(edit self, start_time: Int, readings: [Reading]) -> SetAside {
+  // No charge is forgotten, even if its credit goes to `outside`.
+  claim every m: Measure { @charged(m) >= (old self).charged(m) }
+
   is_first = @accounts.size == 1
   places = Map.of_pairs(List.filled_by(readings.size, at => (readings[at].id, at)))
   open_accounts(edit @accounts, start_time, readings)
@@ -54,6 +57,9 @@ pub fn Ledger.set_aside(edit self, start_time: Int, readings: [Reading]) -> SetA
 pub fn Ledger.is_settling(self) -> Bool { @accounts.any(account => account.past.is_settling) }
 
 fn open_accounts(edit accounts: List<Account>, start_time: Int, readings: [Reading]) {
+  claim every m: Measure { charged(accounts, m) >= charged(old accounts, m) }
+  claim accounts.size >= old accounts.size
+
   known = Set.of(accounts.map(account => account.id))
   by_pid = Map.of(readings, reading => (reading.id.pid, reading.id))
   for reading in readings {
@@ -78,6 +84,9 @@ fn open_accounts(edit accounts: List<Account>, start_time: Int, readings: [Readi
 // Any ancestor may adopt a process and reap it, so a doubt spreads to them all. It lasts until the
 // old processes below them have stood still for long enough.
 fn spread_doubt(edit accounts: List<Account>, readings: [Reading], places: Map<ProcessId, Int>) {
+  claim every m: Measure { charged(accounts, m) == charged(old accounts, m) }
+  claim accounts.size == old accounts.size
+
   var doubted = Set<ProcessId>(), stirred = Set<ProcessId>()
   for at in reverse 1..accounts.size {
     id = accounts[at].id
@@ -105,6 +114,9 @@ fn Past.hides_new_work(self, reading: Reading, is_first: Bool) -> Bool {
 // process that never inherits from it. What a process turns out not to have goes to its forebear,
 // which is judged in the next sample, and so in the end to `outside`.
 fn revise_credits(edit accounts: List<Account>, readings: [Reading], places: Map<ProcessId, Int>) {
+  claim every m: Measure { charged(accounts, m) >= charged(old accounts, m) }
+  claim accounts.size == old accounts.size
+
   var heirs = Map.of_pairs([(outside, 0)])  // each process's own account, or else its forebear's
   for at in 1..accounts.size {
     id = accounts[at].id
@@ -127,6 +139,18 @@ fn revise_credits(edit accounts: List<Account>, readings: [Reading], places: Map
 }
 
 fn Account.set_aside(edit self, reading: Reading) {
+  claim every m: Measure { @tally.own.of(m) >= (old self).tally.own.of(m) }
+
+  // While a process is in doubt, all that Linux has just shown it to inherit is set aside. Only one
+  // that has been read before, and has never reaped a child, is let off.
+  claim if old @past.doubts > 0 and (old @past.is_unread or reading.status.children_faults > 0) {
+    @credit.kernel_ms >= reading.status.children_kernel_ms and every m: Measure {
+      if m != :kernel_ms and reading.whole is some(whole) {
+        @tally.own.of(m) + @credit.of(m) >= whole.of(m)
+      }
+    }
+  }
+
   if @past.is_unread { @tally.set_aside(reading) }
   has_no_doubtful_counts = not @past.is_unread and reading.status.children_faults == 0
   most = @most_inherited(reading)

@@ -96,6 +96,12 @@ fn await_tick() -> Start {
 
 // This program is among the descendants if it's watching the shell that runs it.
 fn sample(edit audit: Audit, known: [ProcessId], start: Start) {
+  claim before Audit.add_since(_, _, _, sampled) {
+    any Process.pid returned own {
+      every reading in sampled { reading.id.pid != own }
+    }
+  }
+
   var system = Procfs { own_pid: Process.pid() }
   var readings = take_sample(edit system, known)
   readings.retain(reading => reading.id.pid != system.own_pid)

@@ -43,6 +43,8 @@ pub fn Tally.update(edit self, reading: Reading) {
 // The main thread may have been replaced by a new one, unless another has lived on to rule out
 // exec.
 pub fn Tally.set_aside(edit self, reading: Reading) {
+  claim every m: counts.Measure { @own.of(m) >= (old self).own.of(m) }
+
   main = reading.id.pid
   has_survivor = reading.threads.any((thread, _) => thread != main and @threads.has(thread))
   if not has_survivor and not reading.threads.has(main) { _ = @threads.swap_remove(main) }
