@@ -1,8 +1,8 @@
 # A Few Bytes at a Time
 
-`fewbytes` runs a job on Linux, finds the steps that waste effort on tiny reads and writes or on
-rereading, and estimates what buffering would save on this machine. It samples /proc, so the job
-isn't traced or changed, and it doesn't call for root.
+`fewbytes` runs a job on Linux, or watches one that's already running. It finds the steps that waste
+effort on tiny reads and writes or on rereading, and estimates what buffering would save on this
+machine. It samples /proc, so the job isn't traced or changed, and it doesn't call for root.
 
 Build it with `stet release -o out/fewbytes`, and put it in front of any command:
 
@@ -37,11 +37,13 @@ Here's its report on a conversion with two wasteful steps:
 | `-i`, `--interval TIME` | The time between samples, 10ms by default. At that rate, watching a small job takes about a tenth of one core. |
 | `--scratch FOLDER` | Where to measure the price of a call, in place of $TMPDIR. Choose a folder on the job's own disk. The job's own folder will do. |
 | `-o`, `--out FILE` | Where to write the report, in place of standard error. |
+| `-p`, `--pid PID` | A running process to watch, in place of a command to run. |
+| `--for TIME` | How long to watch that process for, at most. |
 
-It exits with the job's code, or 128 plus the signal that killed the job. Its own codes are 2 for a
-wrong option, 125 if it couldn't do its work, 126 if the job couldn't be started and 127 if there's
-no such program. Ctrl-C stops the job and still gives a report. A script with no `#!` line gives 126,
-so add one, or put its shell in front of it.
+When it runs a job, it exits with the job's code, or 128 plus the signal that killed the job. Its
+own codes are 2 for a wrong option, 125 if it couldn't do its work, 126 if the job couldn't be started
+and 127 if there's no such program. Ctrl-C stops the job and still gives a report. A script with no
+`#!` line gives 126, so add one, or put its shell in front of it.
 
 The job gets the tool's environment, except for the variables whose names begin with `STET_`, such
 as `STET_ROOT`. Of those, only `STET_TREAT_AS_PRIVATE` is passed on. To give the job one, put `env`
@@ -50,6 +52,54 @@ in front of it, as in `fewbytes env STET_ROOT="$STET_ROOT" make`.
 A minute of a job that changes between tiny and large calls every 30 ms takes about 6 MB of memory.
 That grows by a few hundred bytes at most for each change, however many files are open. It also grows
 by a few kB for each process that's sampled, and with the files that each is seen to use.
+
+## Watching a job that's already running
+    $ out/fewbytes --pid 4312 --for 2s
+    Process 4312 was watched for 2.00 s and used 1.75 s of kernel time (189 samples).
+      reads   2,931,611 calls averaging 1.0 B
+      writes  2,931,611 calls averaging 1.0 B
+    On this machine a read costs 380 ns, a write 507 ns, and reading a MiB 141 µs.
+
+    Buffering could save about 1.74 s in all.
+
+    1. dd: could save up to all 1.75 s of its kernel time
+       Tiny writes: 2,931,611 calls averaging 1.0 B (save 1.00 s)
+         0.00 to 2.00 s: 2,931,611 calls averaging 1.0 B
+         probably to /agency/proof.txt
+       Tiny reads: 2,931,611 calls averaging 1.0 B (save 749 ms)
+         0.00 to 2.00 s: 2,931,611 calls averaging 1.0 B
+         probably from /agency/manuscript.txt
+
+    Process 4312 is still running, and its later work isn't counted.
+
+The job is that process and its descendants, apart from the tool. It's sent no signal, and only what
+it does during the watch counts. Watching ends when that process does, when TIME has passed, or at
+Ctrl-C, SIGTERM or SIGHUP. A sample that's under way is finished first, and one of 3,000 processes
+takes about 0.4 s.
+
+It then exits with 0, whatever the job's code. It exits with 2 for a wrong option, and with 127 if
+the number is no process's, an ended one's, only a thread's or the tool's own. It exits with 125 if
+Linux won't show you the process's counts, or if the tool couldn't do its work.
+
+The tool isn't this job's parent, so more can go unseen than in one that it starts:
+- **The process's last moments.** Once it's reaped, what it did or inherited since the last sample
+  is gone. That can be a whole `--interval`.
+- **An orphan that no sample caught,** such as a daemon that had left its parent before the watch.
+  One that was caught stays in the job, but its last moments are lost too.
+- **A child's last moments, if it still isn't reaped when the watch ends,** unless you're root.
+- **Work that may be older than the watch.** Linux hides the counts of a setuid program, and of a
+  child that has ended, from all but root. If one was there at the start, all that its ancestors
+  inherit as it's reaped is left out. So is what's inherited in the watch's first few samples, which
+  are taken in quick succession, and for longer if the job's old processes keep ending. The closing
+  remarks name those steps. Without a remark, a process that has had children can still lose as much
+  unsampled work as it does itself in those first samples.
+- **Unsampled work just after a child's counts have gone astray,** as when an orphan ends before any
+  sample has seen that it's one. For a few samples, that's taken for the child's counts arriving.
+- **Up to 10 ms of kernel time for each process that was there at the start,** and as much for its
+  children. Linux shows no finer, so the earlier time is rounded up.
+
+Linux can't list a job's processes at one instant. So earlier work could still be counted if its
+process slipped past two samples in a row, as others ended, and was then reaped without being seen.
 
 ## Reading a report
 - **Savings are kernel time,** added up over all cores. What a program does between its calls isn't
@@ -136,7 +186,14 @@ Proved:
   from the command line, with exactly its ARGUMENTs, from the tool's own folder and with its PATH.
   That's a proof about this code. The runtime's own limit is `may run anything`, since a narrower one
   refuses jobs in the places that the tool may write to.
-- Once the job has started, the tool doesn't finish watching until it has ended, even if sampling
+- The whole tool writes no file but the one given to `--out`, and scratch files with no name in the
+  folder given to `--scratch` or the temporary one. That too is a proof about this code. The runtime's
+  limit is `may edit anything`, since it can't follow options whose PROGRAM is optional.
+- With `--pid`, the tool starts nothing and sends no signal, and its own process is in no sample that's
+  counted. While it's in doubt about a process that has reaped a child, or that it hasn't yet read in
+  full, all that Linux shows that process to have inherited is taken as charged already. No charge is
+  forgotten in doing so. Which processes are in doubt, and for how long, is only tested.
+- Once it has started a job, the tool doesn't finish watching until it has ended, even if sampling
   fails. It passes on no signal but one that it has just received, and never a SIGINT or a SIGQUIT.
   That it survives the signals that it can catch is only tested.
 
@@ -145,6 +202,10 @@ Only tested:
   is tried on a model kernel that forks, execs, reaps and reuses pids in the middle of a sample, and
   on real processes, whose reads and writes are held against Linux's own counts. It leaves out what
   Linux discards when a parent ignores SIGCHLD, and what the job's leftover processes do later.
+- That nothing from before a watch is counted, that nothing later is lost beyond the limits above, and
+  that a step is named when its work is left out. That's tried on the same model and on real processes.
+  The model's lists only skip a child at the start of a watch.
+- When a watch by `--pid` ends or is refused, and that the job outlives the tool, even after SIGKILL.
 - How much memory it takes, and that each step that's seen to ignore SIGCHLD gets its warning.
 - That a panic in sampling leaves the job running, and that no offset or file size causes one.
 - Reading /proc, allowing for the tool's own reads, naming steps, setting aside other processes'
@@ -153,4 +214,5 @@ Only tested:
 - That the command line is split into options, PROGRAM and ARGUMENTs as it was typed.
 - That the job runs wherever its program is, and keeps its input, output, variables and exit code.
 
-The real processes were all run as root. What Linux hides from other users is only tried on the model.
+The real processes were all run as root. What Linux hides from other users is only tried on the model,
+and for `--pid` by a root that has given up the right to trace.
