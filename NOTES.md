@@ -2,8 +2,9 @@
 
 ## Open questions about the spec
 - **Is it enough that rule 12 stops at what /proc can show?** A process that's missed by two samples
-  in a row, as others end, and is then reaped unseen, looks just like one that was born in the watch.
-  The other choice is to leave out all that a job inherits for as long as its children keep ending.
+  in a row, as others end, and is then reaped unseen, looks just like one that was born in the
+  watch. The other choice is to leave out all that a job inherits for as long as its children keep
+  ending.
 
 ## Rules that must always hold
 1. What a finished child did is never charged twice, though Linux adds it to its parent's counts.
@@ -90,6 +91,6 @@
 - When a process whose earlier counts weren't read is reaped, all that its ancestors inherit in that
   sample and the next two is left out. So is all that's inherited in the opening samples. Either
   lasts until no old descendant has ended or turned up for two samples. Their own work still counts.
-- A step has one closing remark that work is left out if one of its old processes couldn't be read in
-  full in the first sample, or reaped a child while what it inherited was being left out.
+- A step has one closing remark that work is left out if one of its old processes couldn't be read
+  in full in the first sample, or reaped a child while what it inherited was being left out.
 - Linux shows kernel time in ticks of 10 ms, so a process's earlier time is rounded up to the next.

@@ -41,9 +41,9 @@ Here's its report on a conversion with two wasteful steps:
 | `--for TIME` | How long to watch that process for, at most. |
 
 When it runs a job, it exits with the job's code, or 128 plus the signal that killed the job. Its
-own codes are 2 for a wrong option, 125 if it couldn't do its work, 126 if the job couldn't be started
-and 127 if there's no such program. Ctrl-C stops the job and still gives a report. A script with no
-`#!` line gives 126, so add one, or put its shell in front of it.
+own codes are 2 for a wrong option, 125 if it couldn't do its work, 126 if the job couldn't be
+started and 127 if there's no such program. Ctrl-C stops the job and still gives a report. A script
+with no `#!` line gives 126, so add one, or put its shell in front of it.
 
 The job gets the tool's environment, except for the variables whose names begin with `STET_`, such
 as `STET_ROOT`. Of those, only `STET_TREAT_AS_PRIVATE` is passed on. To give the job one, put `env`
@@ -187,12 +187,12 @@ Proved:
   That's a proof about this code. The runtime's own limit is `may run anything`, since a narrower one
   refuses jobs in the places that the tool may write to.
 - The whole tool writes no file but the one given to `--out`, and scratch files with no name in the
-  folder given to `--scratch` or the temporary one. That too is a proof about this code. The runtime's
-  limit is `may edit anything`, since it can't follow options whose PROGRAM is optional.
-- With `--pid`, the tool starts nothing and sends no signal, and its own process is in no sample that's
-  counted. While it's in doubt about a process that has reaped a child, or that it hasn't yet read in
-  full, all that Linux shows that process to have inherited is taken as charged already. No charge is
-  forgotten in doing so. Which processes are in doubt, and for how long, is only tested.
+  folder given to `--scratch` or the temporary one. That too is a proof about this code. The
+  runtime's limit is `may edit anything`, since it can't follow options whose PROGRAM is optional.
+- With `--pid`, the tool starts nothing and sends no signal, and its own process is in no sample
+  that's counted. While it's in doubt about a process that has reaped a child, or that it hasn't yet
+  read in full, all that Linux shows that process to have inherited is taken as charged already. No
+  charge is forgotten in doing so. Which processes are in doubt, and for how long, is only tested.
 - Once it has started a job, the tool doesn't finish watching until it has ended, even if sampling
   fails. It passes on no signal but one that it has just received, and never a SIGINT or a SIGQUIT.
   That it survives the signals that it can catch is only tested.
@@ -202,10 +202,11 @@ Only tested:
   is tried on a model kernel that forks, execs, reaps and reuses pids in the middle of a sample, and
   on real processes, whose reads and writes are held against Linux's own counts. It leaves out what
   Linux discards when a parent ignores SIGCHLD, and what the job's leftover processes do later.
-- That nothing from before a watch is counted, that nothing later is lost beyond the limits above, and
-  that a step is named when its work is left out. That's tried on the same model and on real processes.
-  The model's lists only skip a child at the start of a watch.
-- When a watch by `--pid` ends or is refused, and that the job outlives the tool, even after SIGKILL.
+- That nothing from before a watch is counted, that nothing later is lost beyond the limits above,
+  and that a step is named when its work is left out. That's tried on the same model and on real
+  processes. The model's lists only skip a child at the start of a watch.
+- When a watch by `--pid` ends or is refused, and that the job outlives the tool, even after
+  SIGKILL.
 - How much memory it takes, and that each step that's seen to ignore SIGCHLD gets its warning.
 - That a panic in sampling leaves the job running, and that no offset or file size causes one.
 - Reading /proc, allowing for the tool's own reads, naming steps, setting aside other processes'
@@ -214,5 +215,5 @@ Only tested:
 - That the command line is split into options, PROGRAM and ARGUMENTs as it was typed.
 - That the job runs wherever its program is, and keeps its input, output, variables and exit code.
 
-The real processes were all run as root. What Linux hides from other users is only tried on the model,
-and for `--pid` by a root that has given up the right to trace.
+The real processes were all run as root. What Linux hides from other users is only tried on the
+model, and for `--pid` by a root that has given up the right to trace.
