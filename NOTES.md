@@ -1,10 +1,8 @@
 # Notes
 
 ## Open questions about the spec
-- **Is it enough that rule 12 stops at what /proc can show?** A process that's missed by two samples
-  in a row, as others end, and is then reaped unseen, looks just like one that was born in the
-  watch. The other choice is to leave out all that a job inherits for as long as its children keep
-  ending.
+- **Should a number that's given twice be refused?** The ticket doesn't say. It's taken as if it
+  were given once, in its first place, so `-p 7 -p 7` gives the same report as `-p 7`.
 
 ## Rules that must always hold
 1. What a finished child did is never charged twice, though Linux adds it to its parent's counts.
@@ -26,8 +24,11 @@
     each open file. Saving memory loses no call and no byte from any total.
 11. A step that's seen to ignore SIGCHLD always gets its warning, in one line, and no other step does.
 12. Nothing that a job did before the watch began is ever counted, even when Linux adds it to a
-    parent's counts later.
+    parent's counts later. The owner has agreed that this rule stops at what Linux can show, with
+    the limit that README.md gives.
 13. A job that was already running gets no signal from the tool, and outlives it.
+14. Short of TIME, a signal or a failure, watching never ends while a named process is running.
+15. The tool writes no file but the report and its scratch files, each where the user asked.
 
 ## Other rules that a user would notice
 - A step is all the runs of one program, or of one script if the program is one of the interpreters
@@ -79,13 +80,17 @@
   aren't the job's, except for one that's orphaned before any sample sees it, which looks the same.
 
 ### For a job that was already running
-- The job is the named process and its descendants, apart from the tool. One that a sample has seen
-  stays in the job if its parent ends.
+- The job is the named processes and their descendants, apart from the tool. One that a sample has
+  seen stays in the job if its parent ends.
+- A named process may descend from another, in either order. It's counted once, and still has its
+  own place in the first line and its own closing line.
+- The line about processes left running comes only once all the named ones have ended.
 - A process has ended once all of its threads have, whether or not it's reaped. That's looked for
-  every 10 ms, however long the interval.
+  every 10 ms, however long the interval. Only the last named one's end brings a sample forward.
 - Ctrl-C, SIGTERM and SIGHUP end the watch, and can't then cut the report short. Under `nohup`,
   SIGHUP stays ignored. Any other signal does to the tool what it does to any program.
-- The refusals with 2, 127 and 125 come in that order, and before any trouble with `--scratch`.
+- The refusals with 2, 127 and 125 come in that order over all the numbers, and before any trouble
+  with `--scratch`. The message for 127 or 125 gives the first number that fails that way.
 - A watch opens with three samples, one straight after another, and takes more like that while it's
   unsure what a process has inherited. Those aren't in the report's count of samples.
 - When a process whose earlier counts weren't read is reaped, all that its ancestors inherit in that
