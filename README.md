@@ -186,9 +186,12 @@ Proved:
   from the command line, with exactly its ARGUMENTs, from the tool's own folder and with its PATH.
   That's a proof about this code. The runtime's own limit is `may run anything`, since a narrower one
   refuses jobs in the places that the tool may write to.
-- The whole tool writes no file but the one given to `--out`, and scratch files with no name in the
-  folder given to `--scratch` or the temporary one. That too is a proof about this code. The
-  runtime's limit is `may edit anything`, since it can't follow options whose PROGRAM is optional.
+- The whole tool writes no file but the one given to `--out` and its scratch files. Each of those is
+  made in the folder given to `--scratch`, or in the temporary one only if none is given, and no
+  file is opened for the job's input or output. That too is a proof about this code. It trusts the
+  library's calls that save the report and make a file with no name, each of which uses a temporary
+  name in that same folder for a moment. The runtime's limit is `may edit anything`, since it can't
+  follow options whose PROGRAM is optional.
 - With `--pid`, the tool starts nothing and sends no signal, and its own process is in no sample
   that's counted. While it's in doubt about a process that has reaped a child, or that it hasn't yet
   read in full, all that Linux shows that process to have inherited is taken as charged already. No

@@ -15,3 +15,7 @@ limits src/main.stet
   only src/job may use programs
   // The command line that those claims speak of is the real one.
   nobody may use Env.implement
+  // They trust three of std's calls with files, so no code of ours may answer a port inside those.
+  nobody may use Fs.implement, Disk.implement, FileInfo.implement, FileControl.implement
+  nobody may use Exec.implement, Process.implement, Random.implement, Tasks.implement
+  nobody may use Stdout.implement, Log.implement, Clock.implement, Timer.implement

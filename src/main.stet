@@ -2,6 +2,7 @@
 // fewbytes [OPTIONS] --pid PID [--for TIME]
 import cli
 import exec
+import file_changes
 import io
 import sockets
 import system
@@ -95,14 +96,23 @@ claim before io.save_or_print(out, _) {
     or any cli.read<PidOptions>(_, _, _, _, _) returned it { identical(out, it.out?.path()) }
 }
 
-claim before prices.measure(folder) {
-  (any io.temp_folder returned usual { identical(folder, usual) })
-    or (any cli.read<Options>(_, _, _, _, _) returned it {
-      it.scratch is some(f) and identical(folder, f.path())
-    })
-    or any cli.read<PidOptions>(_, _, _, _, _) returned it {
-      it.scratch is some(f) and identical(folder, f.path())
-    }
+// Each scratch file is in --scratch. The temporary folder will only do if there's no such option.
+claim before file_changes.create_unnamed(folder) {
+  (any cli.read<Options>(_, _, _, _, _) returned it { is_for_scratch(folder, it.scratch) })
+    or any cli.read<PidOptions>(_, _, _, _, _) returned it { is_for_scratch(folder, it.scratch) }
+}
+
+spec fn is_for_scratch(folder: Path, scratch: cli.File?) -> Bool {
+  if scratch is some(chosen) {
+    identical(folder, chosen.path())
+  } else {
+    any io.temp_folder returned usual { identical(folder, usual) }
+  }
+}
+
+// Starting the job opens no file for it.
+claim before exec.start(_, how) {
+  how.input is :inherit and how.output is :inherit and how.error is :inherit
 }
 
 // These are the codes that `env` and `timeout` use, since the lower ones are the job's.

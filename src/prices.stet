@@ -27,6 +27,9 @@ data Round { tiny_reads_ns: Count, tiny_writes_ns: Count, bulk_reads_ns: Count }
 pub fn measure(folder: Path) -> Prices {
   // It opens no file but those that it makes, which have no name.
   claim never uses files except [files.read, file_changes.create_unnamed, io.File.write_at]
+  claim before io.File.write_at(file, _, _) {
+    any file_changes.create_unnamed returned made { identical(file, made) }
+  }
 
   tiny = file_changes.create_unnamed(folder)
   bulk = file_changes.create_unnamed(folder)

@@ -15,7 +15,7 @@ expect_converted "$PROGRAM" --scratch . ./convert.sh
 grep -q 'kernel time' errors
 [ "$(ls -A | xargs)" = 'convert.sh errors' ]
 
-# Each place after `may edit` in package.stet, and below it, however the program is named.
+# Each place that a scratch file may be in, and below it, however the program is named.
 shared=$(mktemp -d /tmp/fewbytes-test.XXXXXX)
 trap 'rm -r "$shared"' EXIT
 here=$(pwd)
