@@ -1,24 +1,36 @@
 // Jobs on the model kernel that have been running for some time when the watch begins. The model's
-// first process stands for init, and its first child is the one that's named.
+// first process stands for init, and its first child is the one that's named, unless a test names
+// others.
 import random
 import ./audit { Audit }
 import ./counts { Counts }
+import ./lineage { in_descent }
 import ./model { Event, Exits, Model, busy_script, work_of }
 import ./prices { Prices }
 import ./report { report }
 import ./sample { ProcessId, take_sample }
 
-const named = ProcessId { pid: 2, start_time: 1 }
+const first_child = ProcessId { pid: 2, start_time: 1 }
 
 const ms_per_work = 3  // This is less than Linux can show.
 
-data Watch { system: Model, audit: Audit, start_time: Int, earlier_works: Int }
+data Watch {
+  system: Model,
+  audit: Audit,
+  start_time: Int,
+  earlier_works: Int,
+  named: List<ProcessId> = [first_child],
+}
 
 fn watch_after(history: [Event], is_root: Bool = true, exits: Exits = :descendants) -> Watch {
   var system = Model.new()
   (system.shows_zombies, system.exits) = (is_root, exits)
   system.ms_per_work = ms_per_work
   system.apply(history)
+  watch_of(system)
+}
+
+fn watch_of(take system: Model) -> Watch {
   Watch {
     audit: Audit.of_running_job(),
     start_time: system.next_start_time(),
@@ -27,11 +39,21 @@ fn watch_after(history: [Event], is_root: Bool = true, exits: Exits = :descendan
   }
 }
 
+// The tests of one process count the questions from its first sample's.
+fn Watch.first_known(edit self) -> List<ProcessId> {
+  if @named.size == 1 { @named } else { in_descent(edit @system, @named) }
+}
+
 // Takes a sample, and any more that have to follow it at once.
 fn Watch.sample(edit self) {
   loop {
     samples = @audit.profile.samples
-    known: List<ProcessId> = if samples == 0 { [named] } else { copy @audit.processes()[1..] }
+    known: List<ProcessId> = if samples == 0 {
+      @first_known()
+    } else {
+      copy @audit.processes()[1..]
+    }
+
     @audit.add_since(@start_time, 1s * (samples + 1), take_sample(edit @system, known))
     if not @audit.is_settling() { return }
   }
@@ -159,7 +181,7 @@ fn Watch.run(edit self, script: [Event]) {
     works = @system.works - @earlier_works
     done = Counts { ..work_of(works), kernel_ms: ms_per_work * works }
     expect @audit.profile.total().beyond(done) == Counts {}
-    if not @audit.processes().has(named) { return }
+    if not @audit.processes().any(id => @named.has(id)) { return }
   }
 }
 
@@ -234,4 +256,72 @@ test "once the watch has opened, no work is left out unless a step is named" (
   watch.run([])
   counted = watch.play([List.filled(100, :reap(0))])
   if watch.left_out().is_empty() { expect counted.read_calls >= watch.system.works - opened_at }
+}
+
+// Names these processes, in this order.
+fn Watch.name(edit self, pids: [Int]) {
+  @named = []
+  for pid in pids {
+    status = @system.status(pid) else panic("there's no such process")
+    @named.push(ProcessId { pid, start_time: status.start_time })
+  }
+}
+
+// Before the history, init has three children.
+fn side_by_side(history: [Event], is_root: Bool = true) -> Watch {
+  var system = Model.new()
+  (system.shows_zombies, system.ms_per_work) = (is_root, ms_per_work)
+  for _ in 0..2 { system.start_child() }
+  system.apply(history)
+  watch_of(system)
+}
+
+test "named processes are counted together, and not their sibling, even once one has ended" {
+  var watch = side_by_side(work(0, 50) + work(1, 50) + work(2, 50))
+  watch.name(each([2, 4], [4, 2]))
+  expect watch.play([
+    work(0, 2) + work(1, 30) + work(2, 3),
+    [Event.exit(2), :reap(0)] + brief_child(2, 4),
+  ]) == calls_of(9)
+  expect watch.left_out().is_empty()
+}
+
+test "a named descendant of another is counted once, in either order, even if a list skips it" {
+  var watch = watch_after([Event.fork(0), :fork(1)] + work(1, 20) + work(2, 50))
+  watch.system.apply(List.filled(each(0, 1), :skip_a_child))
+  watch.name(each<List<Int>>([2, 4], [4, 2], [4, 3, 2], [3, 2]))
+  expect watch.play([work(2, 2), work(2, 3) + [:exit(2), :reap(0)], [:exit(1), :reap(0)]])
+    == calls_of(5)
+}
+
+// Any of the model's processes but init.
+fn Watch.pids_at(self, picks: [u8]) -> List<Int> {
+  pids = @system.pids()
+  picks.map(pick => pids[1 + Int(pick) % (pids.size - 1)])
+}
+
+test "nothing earlier is counted, whichever processes are named" (
+  past: u32,
+  seed: u32,
+  is_root: Bool,
+  picks: [u8; 3],
+) {
+  var watch = side_by_side(history(past), is_root)
+  watch.system.start_child()  // The others may all have ended.
+  watch.start_time = watch.system.next_start_time()
+  watch.name(watch.pids_at(picks))
+  watch.run(idle_if(each(true, false), busy_script(seed)))
+}
+
+test "naming some of a job's descendants as well loses none of its work" (
+  past: u32,
+  seed: u32,
+  picks: [u8; 3],
+) {
+  before = history(past).filter(it => it is not :toggle_denied(_))
+  var watch = watch_after(before, exits: :childless_descendants)
+  watch.name(watch.pids_at(picks) + [first_child.pid])
+  watch.sample()
+  watch.run(busy_script(seed).filter(it => it is not :toggle_denied(_)))
+  expect watch.play([]) == calls_of(watch.system.works - watch.earlier_works)
 }
