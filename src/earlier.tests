@@ -325,3 +325,17 @@ test "naming some of a job's descendants as well loses none of its work" (
   watch.run(busy_script(seed).filter(it => it is not :toggle_denied(_)))
   expect watch.play([]) == calls_of(watch.system.works - watch.earlier_works)
 }
+
+test "a process in the job may take the pid of a named one's parent, in the first sample" {
+  var watch = side_by_side([Event.fork(2)] + work(3, 50))
+  watch.name([5, 2])
+  watch.run(List.filled(each(0..60), Event.pause(1)) + [:exit(2), :reap(0), :fork(0)])
+}
+
+test "a drawn job in which that happened" {
+  var watch = side_by_side(history(1), is_root: false)
+  watch.system.start_child()
+  watch.start_time = watch.system.next_start_time()
+  watch.name([5, 2, 2])
+  watch.run(idle_if(true, busy_script(4)))
+}

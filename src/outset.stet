@@ -61,10 +61,13 @@ fn open_accounts(edit accounts: List<Account>, start_time: Int, readings: [Readi
   claim accounts.size >= old accounts.size
 
   known = Set.of(accounts.map(account => account.id))
-  by_pid = Map.of(readings, reading => (reading.id.pid, reading.id))
+
+  // A parent is read before its child. One that's read later has only taken the parent's pid.
+  var by_pid = Map<Int, ProcessId>()
   for reading in readings {
-    if known.has(reading.id) { continue }
     (id, parent) = (reading.id, reading.status.parent)
+    by_pid[id.pid] = id
+    if known.has(id) { continue }
     var account = Account { id, parent, past: Past { forebear: by_pid.get(parent) else outside } }
     if id.start_time < start_time {
       // What Linux rounds off would otherwise show later, and add up in a parent of many.
