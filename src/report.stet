@@ -16,7 +16,12 @@ const longest_name = 60
 const unnamed = "no file's offset accounts for these"
 
 // The watch of a job that was already running. `samples` leaves out those that were taken early.
-pub data Visit { pid: Int, has_ended: Bool, samples: Size }
+pub data Visit { named: List<Named>, samples: Size }
+
+// A process that the user named, as the watch left it.
+pub data Named { pid: Int, has_ended: Bool }
+
+pub fn Visit.is_over(self) -> Bool { @named.all(process => process.has_ended) }
 
 pub fn report(profile: Profile, prices: Prices, visit: Visit? = none) -> Text {
   // Each file that's listed under a step was seen to be moved by that step, in that direction.
@@ -34,7 +39,7 @@ pub fn report(profile: Profile, prices: Prices, visit: Visit? = none) -> Text {
 
   total = profile.total()
   offenders = worth_listing(savings.rank(profile.steps(), prices))
-  subject: Text = if visit is some(it) { "Process {it.pid} was watched" } else { "The job ran" }
+  subject: Text = if visit is some(it) { watched(it.named) } else { "The job ran" }
   samples = visit?.samples else profile.samples
   var lines: List<Text> = [
     "{subject} for {time(profile.elapsed.micros())} and used {time(total.kernel_ms * 1000)} of "
@@ -54,6 +59,11 @@ pub fn report(profile: Profile, prices: Prices, visit: Visit? = none) -> Text {
   for at, offender in offenders { lines.append(offender_lines(at + 1, offender)) }
   lines.append(caveats(profile, visit))
   lines.map(line => printf.replace_control_chars(line) + "\n").join("")
+}
+
+fn watched(named: [Named]) -> Text {
+  pids = named.map(process => "{process.pid}").join(", ")
+  if named.size == 1 { "Process {pids} was watched" } else { "Processes {pids} were watched" }
 }
 
 // Every wasteful step leaves a sliver of unsampled work as it ends, which tells the reader nothing.
@@ -185,16 +195,18 @@ fn caveats(profile: Profile, visit: Visit?) -> List<Text> {
   }
 
   if visit is some(it) {
-    lines.push(
-      if it.has_ended {
-        "Process {it.pid} has ended, and its last moments may be missing."
-      } else {
-        "Process {it.pid} is still running, and its later work isn't counted."
-      }
-    )
+    for process in it.named {
+      lines.push(
+        if process.has_ended {
+          "Process {process.pid} has ended, and its last moments may be missing."
+        } else {
+          "Process {process.pid} is still running, and its later work isn't counted."
+        }
+      )
+    }
   }
 
-  if profile.still_running > 0 and visit?.has_ended != false {
+  if profile.still_running > 0 and visit?.is_over() != false {
     processes = profile.still_running.with_noun("process", "processes")
     lines.push("The job left {processes} running, whose later work isn't counted.")
   }

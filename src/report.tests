@@ -271,7 +271,8 @@ test "the report is the same whatever titles a program gives itself" (stages: Li
 
 test "a job that was already running, and still is" {
   profile = profile_of([[Seen {}], [Seen { own: reads(50, 1 << 16, kernel_ms: 980) }]])
-  expect report(profile, machine, Visit { pid: 4312, has_ended: false, samples: 178 }) == """
+  visit = Visit { named: [Named { pid: 4312, has_ended: false }], samples: 178 }
+  expect report(profile, machine, visit) == """
     Process 4312 was watched for 2.00 s and used 980 ms of kernel time (178 samples).
       reads   50 calls averaging 64.0 KiB
       writes  none
@@ -285,9 +286,33 @@ test "a job that was already running, and still is" {
 }
 
 test "a job that was already running, and ended in the watch" {
-  visit = Visit { pid: 4312, has_ended: true, samples: 1 }
+  visit = Visit { named: [Named { pid: 4312, has_ended: true }], samples: 1 }
   ended = "found.\n\nProcess 4312 has ended, and its last moments may be missing.\n"
   expect report(profile_of([[]]), machine, visit).ends_with(ended)
   expect report(profile_of([[Seen {}]]), machine, visit)
     .ends_with(ended + "The job left 1 process running, whose later work isn't counted.\n")
+}
+
+test "several named processes are listed in the order given, each with its closing line" {
+  profile = profile_of([[Seen {}], [Seen { own: reads(50, 1 << 16, kernel_ms: 980) }]])
+  named = [Named { pid: 4313, has_ended: true }, Named { pid: 4312, has_ended: false }]
+  expect report(profile, machine, Visit { named, samples: 178 }) == """
+    Processes 4313, 4312 were watched for 2.00 s and used 980 ms of kernel time (178 samples).
+      reads   50 calls averaging 64.0 KiB
+      writes  none
+    On this machine a read costs 300 ns, a write 400 ns, and reading a MiB 90 µs.
+
+    No tiny transfers or rereading to speak of were found.
+
+    Process 4313 has ended, and its last moments may be missing.
+    Process 4312 is still running, and its later work isn't counted.
+
+    """
+}
+
+test "what's left running is only counted once all the named processes have ended" {
+  ended = [each(true, false), each(true, false), each(true, false)]
+  named = List.filled_by(3, at => Named { pid: 4312 + at, has_ended: ended[at] })
+  text = report(profile_of([[Seen {}]]), machine, Visit { named, samples: 1 })
+  expect text.contains("The job left 1 process running") == (ended == [true, true, true])
 }

@@ -6,7 +6,7 @@ import ./audit { Audit }
 import ./kernel { ms_per_tick }
 import ./procfs { Procfs }
 import ./profile { Profile }
-import ./report { Visit }
+import ./report { Named, Visit }
 import ./sample { ProcessId, take_sample }
 
 pub type Failure = no_such_process | cannot_watch(Text)
@@ -74,7 +74,8 @@ fn sample_to_end(
     is_stopping = woken == :signal or (woken == :time and left <= wait)
     is_over = (is_stopping or woken == :ended) and has_ended(id)
     if is_stopping or is_over {
-      return (Visit { pid: id.pid, has_ended: is_over, samples: samples + 1 }, audit.profile)
+      named: List<Named> = [Named { pid: id.pid, has_ended: is_over }]
+      return (Visit { named, samples: samples + 1 }, audit.profile)
     }
 
     if not is_early { samples += 1 }

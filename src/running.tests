@@ -54,7 +54,8 @@ fn watch_job(
 test "a watch ends when its time has passed, however long the interval" {
   (interval, samples) = each((1h, 1), (1s, 3), (500ms, 5))
   (visit, profile) = watch_job(interval, 2.5s)
-  expect visit == Visit { pid: job, has_ended: false, samples } and profile.elapsed == 2.5s
+  expect visit == Visit { named: [Named { pid: job, has_ended: false }], samples }
+  expect profile.elapsed == 2.5s
 }
 
 test "Ctrl-C, SIGTERM or SIGHUP ends it, with a last sample" {
@@ -62,18 +63,18 @@ test "Ctrl-C, SIGTERM or SIGHUP ends it, with a last sample" {
   Signals.after(1.51s, each(unix.SignalKind.int, :term, :hup))
   changes: List<(Text, Text)> = [("io", counters(9005)), ("task/{job}/io", counters(9005))]
   (visit, profile) = watch_job(1h, delay: 1s, changes: changes)
-  expect not visit.has_ended and profile.elapsed == 1.5s and profile.total().write_calls == 5
+  expect not visit.is_over() and profile.elapsed == 1.5s and profile.total().write_calls == 5
 }
 
 test "it ends as the process does, whether that's left a zombie or its pid is used again" {
   ended = each(stat(job, is_exiting: true), stat(job, start_time: 50))
   (visit, profile) = watch_job(1h, delay: 505ms, changes: [("stat", ended)])
-  expect visit.has_ended and profile.elapsed == 500ms
+  expect visit.is_over() and profile.elapsed == 500ms
 }
 
 test "a process hasn't ended just because its main thread has" {
   (visit, profile) = watch_job(1h, 2s, changes: [("stat", stat(job, is_exiting: true, threads: 2))])
-  expect not visit.has_ended and profile.elapsed == 2s
+  expect not visit.is_over() and profile.elapsed == 2s
 }
 
 test "if sampling fails, so does the watch, at once" {
