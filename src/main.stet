@@ -1,5 +1,5 @@
 // fewbytes [OPTIONS] PROGRAM [ARGUMENT...]
-// fewbytes [OPTIONS] --pid PID [--for TIME]
+// fewbytes [OPTIONS] --pid PID [--pid PID...] [--for TIME]
 import cli
 import exec
 import file_changes
@@ -17,8 +17,8 @@ data Options {
   interval: Interval = usual_interval,  // the time between samples
   scratch: cli.File?,  // the folder to measure prices in, in place of $TMPDIR
   out: cli.File?,  // where to write the report, in place of standard error
-  pid: Pid?,  // a running process to watch, with its descendants, in place of a PROGRAM
-  limit: Interval?,  // how long to watch that process for, at most
+  pids: List<Pid>,  // a running process to watch, with its descendants, in place of a PROGRAM
+  limit: Interval?,  // how long to watch those processes for, at most
   program: cli.Setting,
   arguments: cli.Rest,
 }
@@ -39,7 +39,7 @@ Options is cli.Cli {
   interval as "-i --interval",
   scratch as "--scratch FOLDER",
   out as "-o --out FILE",
-  pid as "-p --pid PID",
+  pids as "-p --pid PID",
   limit as "--for TIME",
   program as "PROGRAM",
   arguments as "ARGUMENT"
@@ -51,7 +51,7 @@ data PidOptions {
   interval: Interval = usual_interval,
   scratch: cli.File?,
   out: cli.File?,
-  pid: Pid?,
+  pids: List<Pid>,
   limit: Interval?,
 }
 
@@ -59,7 +59,7 @@ PidOptions is cli.Cli {
   interval as "-i --interval",
   scratch as "--scratch FOLDER",
   out as "-o --out FILE",
-  pid as "-p --pid PID",
+  pids as "-p --pid PID",
   limit as "--for TIME"
 }
 
@@ -85,7 +85,7 @@ claim never uses Exec.spawn except [exec.start]
 
 // A job that was already running is left alone: with --pid, nothing is started or signaled.
 claim before exec.start(_, _) {
-  any cli.read<Options>(_, _, _, _, _) returned options { options.pid is none }
+  any cli.read<Options>(_, _, _, _, _) returned options { options.pids.is_empty() }
 }
 
 // All that's ever written is the report, to --out, and scratch files that have no name.
@@ -136,7 +136,7 @@ fn main() -> u8 {
     return if e.reason is :too_few { without_program(e) } else { cli.report(e) }
   }
 
-  if options.pid is not none { return refuse("--pid can't be given with a PROGRAM") }
+  if not options.pids.is_empty() { return refuse("--pid can't be given with a PROGRAM") }
   if options.limit is not none { return refuse("--for needs --pid") }
   measured = measure(options.scratch?.path()) else return own_failure
   command = exec.any_program(options.program.setting(), options.arguments.texts())
@@ -161,22 +161,19 @@ fn without_program(no_program: cli.Error) -> u8 {
   claim never uses ProcessControl
 
   options = cli.read<PidOptions>("fewbytes") catch e { return cli.report(e) }
-  pid = options.pid
-    else return if options.limit is none {
-      cli.report(no_program)
-    } else {
-      refuse("--for needs --pid")
-    }
+  if options.pids.is_empty() {
+    return if options.limit is none { cli.report(no_program) } else { refuse("--for needs --pid") }
+  }
 
   // The signal that ends the watch often comes twice, so they stay caught for the report.
   sockets.receive_signals(running.caught, signals => {
-    id = running.find(pid.to_int() else fail running.Failure.no_such_process)
+    named = running.find_all(options.pids)
     measured = measure(options.scratch?.path()) else return own_failure
-    (visit, profile) = running.watch(id, signals, options.interval, options.limit else forever)
+    (visit, profile) = running.watch(named, signals, options.interval, options.limit else forever)
     if deliver(options.out?.path(), report(profile, measured, visit)) { 0 } else { own_failure }
   }) catch failure {
     match failure {
-      :no_such_process => complain(not_found, "{pid}: no such process")
+      :no_such_process(pid) => complain(not_found, "{pid}: no such process")
       :cannot_watch(reason) => complain(own_failure, "can't watch the job: {reason}")
     }
   }

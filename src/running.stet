@@ -4,12 +4,13 @@ import tasks
 import unix
 import ./audit { Audit }
 import ./kernel { ms_per_tick }
+import ./lineage { in_descent }
 import ./procfs { Procfs }
 import ./profile { Profile }
 import ./report { Named, Visit }
 import ./sample { ProcessId, take_sample }
 
-pub type Failure = no_such_process | cannot_watch(Text)
+pub type Failure = no_such_process(Text) | cannot_watch(Text)
 
 // Each of these ends the watch.
 pub const caught: List<unix.SignalKind> = [:int, :term, :hup]
@@ -17,10 +18,28 @@ pub const caught: List<unix.SignalKind> = [:int, :term, :hup]
 // Only a parent is told when a process ends, so this has to keep looking.
 const look_interval = 10ms
 
-// Fails unless the pid is that of another process, which hasn't ended and can be watched.
-pub fn find(pid: Int) -> ProcessId {
+// Takes the numbers as they were typed, and returns each process once, in that order. It fails for
+// the first number that's no process's, or else for the first that can't be watched.
+pub fn find_all(numbers: [Text]) -> List<ProcessId> {
+  var named = Set<ProcessId>(), refusal: Text? = none
+  for number in numbers {
+    id = find(number) catch :cannot_watch(reason) {
+      if refusal is none { refusal = reason }
+      continue
+    }
+
+    named.add(id)
+  }
+
+  if refusal is some(reason) { fail Failure.cannot_watch(reason) }
+  named.keys()
+}
+
+// Fails unless the number is that of another process, which hasn't ended and can be watched.
+fn find(number: Str) -> ProcessId {
+  pid = number.to_int() else fail Failure.no_such_process(number)
   found = identify(pid) catch e { fail Failure.cannot_watch("{e}") }
-  (id, is_denied) = found else fail Failure.no_such_process
+  (id, is_denied) = found else fail Failure.no_such_process(number)
   if is_denied {
     fail Failure.cannot_watch("Linux won't show you the counts of process {pid}")
   }
@@ -44,38 +63,39 @@ fn identify(pid: Int) -> (ProcessId, Bool)? {
 
 // `signals` has to be catching `caught`.
 pub fn watch(
-  id: ProcessId,
+  named: [ProcessId],
   signals: sockets.SignalQueue,
   interval: Duration,
   limit: Duration,
 ) -> (Visit, Profile) {
-  tasks.isolated(() => sample_to_end(id, signals, interval, limit)) catch e {
+  tasks.isolated(() => sample_to_end(named, signals, interval, limit)) catch e {
     fail Failure.cannot_watch("{e}")
   }
 }
 
 fn sample_to_end(
-  id: ProcessId,
+  named: [ProcessId],
   signals: sockets.SignalQueue,
   interval: Duration,
   limit: Duration,
 ) -> (Visit, Profile) {
+  var system = Procfs { own_pid: Process.pid() }
+  first_known = in_descent(edit system, named)
   start = await_tick()
   var audit = Audit.of_running_job(), samples = 0
-  sample(edit audit, [id], start)
+  sample(edit audit, first_known, start)
   loop {
     is_early = audit.is_settling()
     left = limit - (Clock.monotonic() - start.time)
     wait = if is_early { 0s } else { interval }
-    woken = pause(id, signals, min(wait, left))
+    woken = pause(named, signals, min(wait, left))
     sample(edit audit, copy audit.processes()[1..], start)
 
     // A process can seem to have gone for an instant, as one of its threads calls exec.
     is_stopping = woken == :signal or (woken == :time and left <= wait)
-    is_over = (is_stopping or woken == :ended) and has_ended(id)
-    if is_stopping or is_over {
-      named: List<Named> = [Named { pid: id.pid, has_ended: is_over }]
-      return (Visit { named, samples: samples + 1 }, audit.profile)
+    if is_stopping or woken == :ended {
+      visit = Visit { named: look_at(named), samples: samples + 1 }
+      if is_stopping or visit.is_over() { return (visit, audit.profile) }
     }
 
     if not is_early { samples += 1 }
@@ -111,14 +131,20 @@ fn sample(edit audit: Audit, known: [ProcessId], start: Start) {
 
 type Woken = time | signal | ended
 
-fn pause(id: ProcessId, signals: sockets.SignalQueue, wait: Duration) -> Woken {
+fn pause(named: [ProcessId], signals: sockets.SignalQueue, wait: Duration) -> Woken {
   until = Clock.monotonic() + wait
   loop {
     left = max(until - Clock.monotonic(), 0s)
     if signals.next(wait: min(left, look_interval)) is not none { return :signal }
-    if has_ended(id) { return :ended }
+    if have_ended(named) { return :ended }
     if Clock.monotonic() >= until { return :time }
   }
+}
+
+fn have_ended(named: [ProcessId]) -> Bool { named.all(id => has_ended(id)) }
+
+fn look_at(named: [ProcessId]) -> List<Named> {
+  named.map(id => Named { pid: id.pid, has_ended: has_ended(id) })
 }
 
 fn has_ended(id: ProcessId) -> Bool {

@@ -1,10 +1,12 @@
-// The job is one process in a fake machine's /proc.
+// The job is in a fake machine's /proc.
 import sim
 import sockets { FakeSignals }
 import system { Disks, FakeDisk }
 import unix { FakeProcess }
 
 const job = 4312
+const second = 4400
+const third = 4500
 
 fn stat(pid: Int, is_exiting: Bool = false, threads: Int = 1, start_time: Int = 0) -> Text {
   flags = if is_exiting { 4 } else { 0 }
@@ -14,10 +16,16 @@ fn stat(pid: Int, is_exiting: Bool = false, threads: Int = 1, start_time: Int = 
 
 fn counters(writes: Int) -> Text { "rchar: 0\nwchar: {writes}\nsyscr: 0\nsyscw: {writes}\n" }
 
-// It has this program, the job, and a thread of the job's.
+// It has this program, the job, a thread of the job's, and two more processes beside it.
 fn disk_with_proc() -> FakeDisk {
   var disk = FakeDisk.new()
-  for (pid, leader) in [(4242, 4242), (job, job), (job + 1, job)] {
+  for (pid, leader) in [
+    (4242, 4242),
+    (job, job),
+    (job + 1, job),
+    (second, second),
+    (third, third),
+  ] {
     disk.write_file("/proc/{pid}/stat", stat(pid))
     disk.write_file("/proc/{pid}/status", "Name:\tconvert\nTgid:\t{leader}\nPid:\t{pid}\n")
     disk.write_file("/proc/{pid}/io", counters(9000))
@@ -40,9 +48,9 @@ fn watch_job(
 ) -> (Visit, Profile) {
   sim.set_max_delay(0ms)  // The fakes take no time, so that the times here are exact.
   sockets.receive_signals(caught, signals => {
-    id = find(job)
+    named = find_all(["{job}"])
     tasks.all(
-      () => watch(id, signals, interval, limit),
+      () => watch(named, signals, interval, limit),
       () => {
         _ = tasks.sleep(delay)
         for (file, text) in changes { Fs.write_file("/proc/{job}/{file}", text) }
@@ -85,12 +93,82 @@ test "if sampling fails, so does the watch, at once" {
 }
 
 test "no process, a thread and this program are all no such process" {
-  expect find(each(77, job + 1, 4242)) fails :no_such_process
+  number = "{each(77, job + 1, 4242)}"
+  expect find(number) fails :no_such_process(number)
 }
 
 test "so is one that has ended, even though its counts are denied" {
   Fs.denied = ["/proc/{job}/io"]
-  expect find(job) fails :cannot_watch("Linux won't show you the counts of process 4312")
+  expect find("{job}") fails :cannot_watch("Linux won't show you the counts of process 4312")
   Fs.write_file("/proc/{job}/stat", stat(job, is_exiting: true))
-  expect find(job) fails :no_such_process
+  expect find("{job}") fails :no_such_process("4312")
+}
+
+test "a missing process is refused before a hidden one, and the first of each kind is the one given" {
+  Fs.denied = ["/proc/{second}/io", "/proc/{third}/io"]
+  huge = "99999999999999999999"
+  expect find_all(["4400", "4312", "78", huge, "77"]) fails :no_such_process("78")
+  expect find_all(["4400", huge, "77"]) fails :no_such_process(huge)
+  expect find_all(["4312", "4500", "4400"]) fails :cannot_watch(
+    "Linux won't show you the counts of process 4500"
+  )
+}
+
+test "a number that's given twice keeps its first place, however it's spelled" {
+  expect find_all(["4400", "4312", "+4400", "04312"]).map(id => id.pid) == [second, job]
+}
+
+// Watches all three. Each makes 5 writes and ends, that long into the watch, unless it's `forever`.
+fn watch_three(lives: [Duration], interval: Duration, limit: Duration) -> (Visit, Profile) {
+  run_as_written()  // Damage would change the counts.
+  sim.set_max_delay(0ms)
+  pids: List<Int> = [third, job, second]
+  sockets.receive_signals(caught, signals => {
+    named = find_all(pids.map(pid => "{pid}"))
+    tasks.all(
+      () => watch(named, signals, interval, limit),
+      () => tasks.map([0, 1, 2], at => {
+        if lives[at] == forever { return }
+        _ = tasks.sleep(5ms + lives[at])
+        pid = pids[at]
+        Fs.write_file("/proc/{pid}/io", counters(9005))
+        Fs.write_file("/proc/{pid}/task/{pid}/io", counters(9005))
+        Fs.write_file("/proc/{pid}/stat", stat(pid, is_exiting: true))
+      }),
+    ).0
+  })
+}
+
+test "a watch lasts until the last named process has ended, or else until its time has passed" {
+  lives = List.filled_by(3, _ => each(100ms, 300ms, forever))
+  (visit, profile) = watch_three(lives, each(40ms, 1h), 500ms)
+  expect profile.elapsed == min(lives.max() else panic("there are three"), 500ms)
+  expect visit.named.map(it => it.pid) == [third, job, second]
+  expect visit.named.map(it => it.has_ended) == lives.map(life => life != forever)
+  expect profile.total().write_calls == 5 * lives.count(life => life != forever)
+}
+
+test "a signal ends it while some are still running" {
+  Signals.after(210ms, :term)
+  (visit, profile) = watch_three([100ms, forever, 100ms], 1h, forever)
+  expect profile.elapsed == 200ms and visit.named.map(it => it.has_ended) == [true, false, true]
+}
+
+test "a process that only seemed to have ended is still waited for" {
+  run_as_written()
+  sim.set_max_delay(0ms)
+  (visit, profile) = sockets.receive_signals(caught, signals => {
+    named = find_all(["{job}", "{second}"])
+    tasks.all(
+      () => watch(named, signals, 1h, 1s),
+      () => {
+        for (pid, is_exiting) in [(job, true), (job, false), (second, true)] {
+          _ = tasks.sleep(105ms)
+          Fs.write_file("/proc/{pid}/stat", stat(pid, is_exiting))
+        }
+      },
+    ).0
+  })
+
+  expect profile.elapsed == 1s and visit.named.map(it => it.has_ended) == [false, true]
 }
