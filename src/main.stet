@@ -88,6 +88,15 @@ claim before exec.start(_, _) {
   any cli.read<Options>(_, _, _, _, _) returned options { options.pids.is_empty() }
 }
 
+// A watch is of every number that was given, and has no limit on its time but --for.
+claim before running.watch(named, _, _, limit) {
+  any cli.read<PidOptions>(_, _, _, _, _) returned options {
+    limit == (options.limit else forever) and every number in options.pids {
+      any id in named { number.to_int() == id.pid }
+    }
+  }
+}
+
 // All that's ever written is the report, to --out, and scratch files that have no name.
 claim never uses files except [files.read, io.save_or_print, prices.measure, exec.start]
 

@@ -21,8 +21,18 @@ const look_interval = 10ms
 // Takes the numbers as they were typed, and returns each process once, in that order. It fails for
 // the first number that's no process's, or else for the first that can't be watched.
 pub fn find_all(numbers: [Text]) -> List<ProcessId> {
+  claim if succeeds {
+    every number in numbers {
+      any id in result { number.to_int() == id.pid }
+    }
+  }
+
   var named = Set<ProcessId>(), refusal: Text? = none
-  for number in numbers {
+  for at, number in numbers {
+    invariant refusal is not none or every done in numbers[..at] {
+      any id in named { done.to_int() == id.pid }
+    }
+
     id = find(number) catch :cannot_watch(reason) {
       if refusal is none { refusal = reason }
       continue
@@ -37,6 +47,8 @@ pub fn find_all(numbers: [Text]) -> List<ProcessId> {
 
 // Fails unless the number is that of another process, which hasn't ended and can be watched.
 fn find(number: Str) -> ProcessId {
+  claim if succeeds { number.to_int() == result.pid }
+
   pid = number.to_int() else fail Failure.no_such_process(number)
   found = identify(pid) catch e { fail Failure.cannot_watch("{e}") }
   (id, is_denied) = found else fail Failure.no_such_process(number)
@@ -61,6 +73,18 @@ fn identify(pid: Int) -> (ProcessId, Bool)? {
   (ProcessId { pid, start_time: status.start_time }, counters is :denied)
 }
 
+// A watch only ends once a signal has come, it has waited out all the time that it had left, or
+// each named process has been seen to end.
+spec fn may_end(named: [ProcessId], limit: Duration) -> Bool {
+  sockets.SignalQueue.next returned some(_)
+    or (any await_tick returned start {
+      any Clock.monotonic returned now {
+        any pause(_, _, wait) returned :time { wait >= limit - (now - start.time) }
+      }
+    })
+    or every id in named { has_ended(id) returned true }
+}
+
 // `signals` has to be catching `caught`.
 pub fn watch(
   named: [ProcessId],
@@ -68,6 +92,8 @@ pub fn watch(
   interval: Duration,
   limit: Duration,
 ) -> (Visit, Profile) {
+  claim if succeeds { may_end(named, limit) }
+
   tasks.isolated(() => sample_to_end(named, signals, interval, limit)) catch e {
     fail Failure.cannot_watch("{e}")
   }
@@ -79,6 +105,8 @@ fn sample_to_end(
   interval: Duration,
   limit: Duration,
 ) -> (Visit, Profile) {
+  claim if succeeds { may_end(named, limit) }
+
   var system = Procfs { own_pid: Process.pid() }
   first_known = in_descent(edit system, named)
   start = await_tick()
@@ -132,6 +160,13 @@ fn sample(edit audit: Audit, known: [ProcessId], start: Start) {
 type Woken = time | signal | ended
 
 fn pause(named: [ProcessId], signals: sockets.SignalQueue, wait: Duration) -> Woken {
+  claim if succeeds and result == :signal { sockets.SignalQueue.next returned some(_) }
+  claim if succeeds and result == :time {
+    any Clock.monotonic returned first {
+      any Clock.monotonic returned now { now >= first + wait }
+    }
+  }
+
   until = Clock.monotonic() + wait
   loop {
     left = max(until - Clock.monotonic(), 0s)
@@ -144,10 +179,28 @@ fn pause(named: [ProcessId], signals: sockets.SignalQueue, wait: Duration) -> Wo
 fn have_ended(named: [ProcessId]) -> Bool { named.all(id => has_ended(id)) }
 
 fn look_at(named: [ProcessId]) -> List<Named> {
+  claim if succeeds {
+    result.size == named.size and every at in 0..named.size {
+      not result[at].has_ended or has_ended(named[at]) returned true
+    }
+  }
+
   named.map(id => Named { pid: id.pid, has_ended: has_ended(id) })
 }
 
 fn has_ended(id: ProcessId) -> Bool {
+  // It's gone, another process has its pid, or its last thread is exiting.
+  claim if succeeds and result {
+    any Procfs.status(_, pid) returned seen {
+      pid == id.pid
+        and if seen is some(it) {
+          it.start_time != id.start_time or (it.is_exiting and it.threads <= 1)
+        } else {
+          true
+        }
+    }
+  }
+
   var system = Procfs { own_pid: Process.pid() }
   status = system.status(id.pid) else return true
   status.start_time != id.start_time or status.has_ended()
