@@ -80,8 +80,7 @@
   aren't the job's, except for one that's orphaned before any sample sees it, which looks the same.
 
 ### For a job that was already running
-- The job is the named processes and their descendants, apart from the tool. One that a sample has
-  seen stays in the job if its parent ends.
+- A process that a sample has seen stays in the job if its parent ends, even if that was named.
 - A named process may descend from another, in either order. It's counted once, and still has its
   own place in the first line and its own closing line.
 - The line about processes left running comes only once all the named ones have ended.

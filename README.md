@@ -37,8 +37,8 @@ Here's its report on a conversion with two wasteful steps:
 | `-i`, `--interval TIME` | The time between samples, 10ms by default. At that rate, watching a small job takes about a tenth of one core. |
 | `--scratch FOLDER` | Where to measure the price of a call, in place of $TMPDIR. Choose a folder on the job's own disk. The job's own folder will do. |
 | `-o`, `--out FILE` | Where to write the report, in place of standard error. |
-| `-p`, `--pid PID` | A running process to watch, in place of a command to run. |
-| `--for TIME` | How long to watch that process for, at most. |
+| `-p`, `--pid PID` | A running process to watch, in place of a command to run. Give it more than once to watch several together. |
+| `--for TIME` | How long to watch those processes for, at most. |
 
 When it runs a job, it exits with the job's code, or 128 plus the signal that killed the job. Its
 own codes are 2 for a wrong option, 125 if it couldn't do its work, 126 if the job couldn't be
@@ -81,9 +81,20 @@ It then exits with 0, whatever the job's code. It exits with 2 for a wrong optio
 the number is no process's, an ended one's, only a thread's or the tool's own. It exits with 125 if
 Linux won't show you the process's counts, or if the tool couldn't do its work.
 
+To watch several processes together, such as those of a pipeline, name each of them:
+
+    $ out/fewbytes -p 4312 -p 4313 --for 2s
+    Processes 4312, 4313 were watched for 2.00 s and used 980 ms of kernel time (178 samples).
+    ...
+    Process 4312 has ended, and its last moments may be missing.
+    Process 4313 is still running, and its later work isn't counted.
+
+The job is then all of them and their descendants, in one report, and watching goes on until they've
+all ended, unless TIME or a signal comes first. If any number is refused, nothing is watched.
+
 The tool isn't this job's parent, so more can go unseen than in one that it starts:
-- **The process's last moments.** Once it's reaped, what it did or inherited since the last sample
-  is gone. That can be a whole `--interval`.
+- **A named process's last moments.** Once it's reaped outside the job, what it did or inherited
+  since the last sample is gone. That can be a whole `--interval`.
 - **An orphan that no sample caught,** such as a daemon that had left its parent before the watch.
   One that was caught stays in the job, but its last moments are lost too.
 - **A child's last moments, if it still isn't reaped when the watch ends,** unless you're root.
@@ -100,6 +111,9 @@ The tool isn't this job's parent, so more can go unseen than in one that it star
 
 Linux can't list a job's processes at one instant. So earlier work could still be counted if its
 process slipped past two samples in a row, as others ended, and was then reaped without being seen.
+It could also be counted if a container's first process adopts an orphan that didn't descend from
+it, or if a process that /proc hides stands between two named ones. Where /proc is mounted with
+`hidepid`, a named process that turns into another user's looks as if it had ended.
 
 ## Reading a report
 - **Savings are kernel time,** added up over all cores. What a program does between its calls isn't
@@ -196,6 +210,11 @@ Proved:
   that's counted. While it's in doubt about a process that has reaped a child, or that it hasn't yet
   read in full, all that Linux shows that process to have inherited is taken as charged already. No
   charge is forgotten in doing so. Which processes are in doubt, and for how long, is only tested.
+- A watch by `--pid` only gives its report once a signal has come, it has waited out all that was
+  left of TIME, or the process of every number that was given has been seen to end. That means that
+  /proc showed it gone, its pid taken by another, or its last thread exiting. That the watch does
+  end then, and that a process that only seemed gone for an instant is looked at again, is only
+  tested.
 - Once it has started a job, the tool doesn't finish watching until it has ended, even if sampling
   fails. It passes on no signal but one that it has just received, and never a SIGINT or a SIGQUIT.
   That it survives the signals that it can catch is only tested.
@@ -208,8 +227,9 @@ Only tested:
 - That nothing from before a watch is counted, that nothing later is lost beyond the limits above,
   and that a step is named when its work is left out. That's tried on the same model and on real
   processes. The model's lists only skip a child at the start of a watch.
-- When a watch by `--pid` ends or is refused, and that the job outlives the tool, even after
-  SIGKILL.
+- That a named process that descends from another is counted once, in whichever order they're given.
+- How soon a watch by `--pid` ends, when it's refused, and that the job outlives the tool, even
+  after SIGKILL.
 - How much memory it takes, and that each step that's seen to ignore SIGCHLD gets its warning.
 - That a panic in sampling leaves the job running, and that no offset or file size causes one.
 - Reading /proc, allowing for the tool's own reads, naming steps, setting aside other processes'
