@@ -167,74 +167,79 @@ it, or if a process that /proc hides stands between two named ones. Where /proc 
   reading many small files once each looks like tiny reads, though no buffer would help.
 
 ## What's proved and what's tested
-Proved:
-- No charge is forgotten when its process finishes, and inherited counts are charged only as far as
-  the counters show more than all that's been charged already. What a process is taken to have
-  inherited only rises to what Linux has just shown for it, less its own work.
-- That carries on to the report's figures. With each sample, the totals gain exactly the job's
-  charges. Beyond what threads were just seen to do themselves, that's never more than the counters
-  show over all earlier charges. The steps add up to the totals, no step comes twice, a step's
-  stretches add up to its calls and bytes, and a finding of tiny calls has no more than its step.
-  Which step a charge goes to, and which processes are the job's, are only tested.
-- A process's stretches gain exactly each sample's calls and bytes, and an average is total bytes
-  over total calls, to the nearest tenth. A sample that averages 1 KiB or more is never tiny.
-- No step's saving exceeds the kernel time charged to it, nor does their sum exceed the steps'
-  total, and the largest saving comes first.
-- Each file that the report lists under a step, for tiny calls or for rereading, was seen to move.
-  Two samples had one process of that step with one descriptor on that file at different offsets,
-  and both had it by the name that's listed. In the later one, the process transferred bytes in the
-  finding's direction, the descriptor allowed that, and it hadn't gone forward by more than twice
-  those bytes, plus one. For writes, the file had changed too. This starts from what was read from
-  /proc. It doesn't show who moved the offset, that the file had more than a few of the calls, or
-  that a file that should be named is. Nor does it show that two scripts are two steps, or which
-  step a process is in while Linux shows no command for it.
-- A named file is said to be reread only if two passes were counted for it, it wasn't seen to
-  change, and it had more bytes put down to it than it holds. That's only taken as certain if its
-  offset accounted for all those bytes, and the ones counted as creeping come to one and a half
-  times its size. The passes, the bytes and the creeping are estimates. So it's only tested that one
-  pass isn't called rereading, and that an offset that jumps about is headed "Possible rereading".
-- Given an estimate of each file's tiny calls, the files that are chosen for naming each have over a
-  hundredth of the calls, and over a tenth together. Any that has over a tenth is chosen, and then
-  none with less is. Making the estimates is only tested.
-- The whole tool starts a program at most once, and by no other route. It's the PROGRAM that was read
-  from the command line, with exactly its ARGUMENTs, from the tool's own folder and with its PATH.
-  That's a proof about this code. The runtime's own limit is `may run anything`, since a narrower one
-  refuses jobs in the places that the tool may write to.
-- The whole tool writes no file but the one given to `--out` and its scratch files. Each of those is
-  made in the folder given to `--scratch`, or in the temporary one only if none is given, and no
-  file is opened for the job's input or output. That too is a proof about this code. It trusts the
-  library's calls that save the report and make a file with no name, each of which uses a temporary
-  name in that same folder for a moment. The runtime's limit is `may edit anything`, since it can't
-  follow options whose PROGRAM is optional.
-- With `--pid`, the tool starts nothing and sends no signal, and its own process is in no sample
-  that's counted. While it's in doubt about a process that has reaped a child, or that it hasn't yet
-  read in full, all that Linux shows that process to have inherited is taken as charged already. No
-  charge is forgotten in doing so. Which processes are in doubt, and for how long, is only tested.
-- A watch by `--pid` only gives its report once a signal has come, it has waited out all that was
-  left of TIME, or the process of every number that was given has been seen to end. That means that
-  /proc showed it gone, its pid taken by another, or its last thread exiting. That the watch does
-  end then, and that a process that only seemed gone for an instant is looked at again, is only
-  tested.
-- Once it has started a job, the tool doesn't finish watching until it has ended, even if sampling
-  fails. It passes on no signal but one that it has just received, and never a SIGINT or a SIGQUIT.
-  That it survives the signals that it can catch is only tested.
+The proofs start from what was read from /proc, and stop before the report is worded. They limit
+what it may say. None shows that waste is found, or that an estimate is close. REVIEWS.md lists the
+known faults, which are in the parts that are only tested.
+
+Proved of the counts:
+- **A finished child's work isn't counted again when its parent inherits it.** What's inherited is
+  only counted as far as Linux's counts, over the whole job, exceed all that's been counted already.
+  Working out how much a process did itself, and that it has finished, is only tested.
+- **The figures add up.** Each call that's counted for the job is in the totals once. The steps add
+  up to the totals, no step comes twice, and a step's stretches add up to its calls and bytes. A
+  finding of tiny calls has no more than its step.
+- **An average is total bytes over total calls,** to the nearest tenth.
+- **A process's sample that averages 1 KiB or more never joins a tiny stretch.** That a finding of
+  tiny calls takes only those stretches is only tested.
+- **No step's saving exceeds the kernel time counted for it,** nor does their sum exceed the steps'
+  total. The largest saving comes first.
+
+Proved of the files that are named:
+- **Each file that's listed under a step was seen to move.** Two samples found one of the step's
+  descriptors on that file, under that name, at different offsets. In the later one, the process
+  or its finished children had read or written, as the finding says, and the descriptor allowed
+  that. The offset hadn't gone forward by more than twice those bytes, plus one, and for writes the
+  file had changed. This doesn't show who moved the offset.
+- **A file is only said to be reread if it's estimated to have had two passes,** more bytes read
+  than it holds, and no change. It's only "Rereading", and not "Possible rereading", if its offset
+  accounts for all those bytes, and is estimated to have crept over one and a half times its size.
+  The estimates are only tested, so it isn't proved that data that's read once is never called
+  rereading.
+- **Files that are named for tiny calls are estimated to have over a hundredth of them each,** and
+  over a tenth together. Any that has over a tenth is chosen, and then none with less is. These
+  estimates are only tested too.
+
+Proved of what the tool does:
+- **It starts one program at most:** your PROGRAM, with exactly its ARGUMENTs, from the tool's own
+  folder and with its PATH.
+- **It writes no file but the one given to `--out` and its scratch files.** Those are made in the
+  folder given to `--scratch`, or in the temporary one if none is given. The proof trusts the
+  library's calls that make these files, each of which uses a temporary name in the same folder for
+  a moment.
+- **It waits for a job that it started to end,** even if sampling fails. It passes on no signal but
+  one that it has just received, and never a SIGINT or a SIGQUIT.
+- **With `--pid`, it starts nothing, sends no signal, and leaves its own process out of the
+  samples.**
+- **A watch by `--pid` gives no report until a signal comes, TIME is up, or each named process has
+  been seen to end.** A process has ended if /proc shows it gone, its last thread exiting, or
+  another start time for its pid. Noting the right start time, and looking again at a process that
+  only seemed gone for an instant, are only tested.
+
+What it starts and where it writes are proved of its code, and aren't checked again as it runs. Its
+limits in package.stet are `may run anything` and `may edit anything`, since narrower ones would
+refuse some jobs or can't name its options.
 
 Only tested:
-- That a job's charges add up to exactly what it did. That depends on how the counters are read, and
-  is tried on a model kernel that forks, execs, reaps and reuses pids in the middle of a sample, and
-  on real processes, whose reads and writes are held against Linux's own counts. It leaves out what
-  Linux discards when a parent ignores SIGCHLD, and what the job's leftover processes do later.
+- That a job's counts add up to exactly what it did. That's tried on a model kernel that forks,
+  execs, reaps and reuses pids in the middle of a sample, and on real processes, whose reads and
+  writes are held against Linux's own counts. What the job's leftover processes do later is left
+  out. Once Linux has discarded a child's counts, the tests only check that the totals aren't too
+  high, and other steps' work can then go missing too.
+- Which processes are the job's, and which step their work is put down to.
 - That nothing from before a watch is counted, that nothing later is lost beyond the limits above,
   and that a step is named when its work is left out. That's tried on the same model and on real
-  processes. The model's lists only skip a child at the start of a watch.
+  processes. The model's lists of children only skip one at the start of a watch. One part is
+  proved: the function that sets aside what a process may have inherited from before the watch sets
+  aside all that Linux shows. When it's used, and for how long, isn't.
 - That a named process that descends from another is counted once, in whichever order they're given.
-- How soon a watch by `--pid` ends, when it's refused, and that the job outlives the tool, even
-  after SIGKILL.
+- That a watch by `--pid` does end, and how soon. Also which numbers are refused, and that the job
+  outlives the tool, even after SIGKILL.
+- That the tool survives the signals that it catches. It doesn't catch SIGABRT or a fault such as
+  SIGSEGV. Like SIGKILL, those end it, and the first process of a job that it started.
 - How much memory it takes, and that each step that's seen to ignore SIGCHLD gets its warning.
 - That a panic in sampling leaves the job running, and that no offset or file size causes one.
-- Reading /proc, allowing for the tool's own reads, naming steps, setting aside other processes'
-  moves, counting passes, estimating each file's calls, rereading that names no file and its 8
-  samples, the prices, and the wording of the report, including how its figures are printed.
+- Reading /proc, allowing for the tool's own reads, setting aside other processes' moves, rereading
+  that names no file, the prices, and the wording of the report, including how figures are printed.
 - That the command line is split into options, PROGRAM and ARGUMENTs as it was typed.
 - That the job runs wherever its program is, and keeps its input, output, variables and exit code.
 
