@@ -116,3 +116,112 @@ run `fewbytes flock job.lock bash br.sh </dev/null`.
   signal that would end the tool is passed on, and excepts only SIGKILL and three others.
 - **A report that can't be written to standard error is lost quietly.** With `2>/dev/full`, the tool
   exits with the job's 0. If `--out` can't be written, it says so.
+
+## 2027-01-09, of 4326484
+
+This second review looked where the first didn't, and found seven more bugs, numbered on from its
+own. The code is the same, so bugs 1 to 7 still stand. I ran the built program as root.
+
+These went right: odd and huge values of each option, and options after PROGRAM; the job's limits,
+umask, ignored signals and closed output; real-time signals; a PATH that's unset or has decoys;
+`--out` over a private file; 200 s with no sample; a script that's written and then run, 20,000
+times; tiny calls by Java, Node and `split`; passes by `awk`, parallel workers and threads; and no
+false finding for `zip`, `tar`, `xz`, `zstd`, `bzip2` or `sqlite3`.
+
+### Bugs, worst first
+The inputs use `seq 4000000 >ms.txt` (29.5 MiB) and `seq 600000 >book.txt` (3.9 MiB).
+
+**8. Watching makes a correct job fail: a lock or a port that it has closed is still taken.**
+
+    # log.py, run as: fewbytes python3 log.py
+    import fcntl
+    for n in range(300000):
+        with open('index.txt', 'a') as index:
+            fcntl.flock(index, fcntl.LOCK_EX | fcntl.LOCK_NB)
+            index.write(f'{n}\n')
+
+- Right: it writes 300,000 lines and exits with 0, as it did in 30 runs of 30 without the tool.
+  Nothing else uses the file. Rule 6 and README.md say that watching doesn't change a job.
+- Seen, in 10 runs of 10: it dies of `BlockingIOError` and exits with 1, after 1,714 to 74,221 lines.
+- `--pid` brought it down too, in 10 runs of 10, and the tool exited with 0. That also breaks rule
+  13, by which a job that was already running outlives the tool.
+- A loop of 300,000 `with socket.socket() as s: s.bind(('127.0.0.1', 28731))` dies of "Address
+  already in use", in 5 runs of 5. Without the tool, it never did in 5.
+
+**9. Different data that passes through one working file is called "Rereading", as a certainty.**
+
+    mkdir scans; for i in $(seq 8); do head -c 4M /dev/urandom >scans/p$i.raw; done
+    tar cf scans.tar scans; rm -r scans; tar xf scans.tar   # They now have one time, to the second.
+    fewbytes sh -c 'for f in scans/*.raw; do cp -p $f page.raw; gzip <page.raw >$f.gz; done'
+
+- Right: no rereading, as with a plain `cp`. gzip reads eight different scans once each (rule 5),
+  and NOTES.md says that a file that changes is never said to be reread.
+- Seen, in 5 runs of 5: "Rereading: 26.7 MiB that had been read before" or near it, "about 8 passes
+  over 4.0 MiB", "probably from page.raw".
+
+**10. Input from a terminal device is called "Rereading", as a certainty.**
+
+    # take.sh
+    while read l; do [ "$l" = end ] && break; done
+    # feed.py, run as: python3 feed.py
+    import pty, subprocess, tty
+    m, s = pty.openpty(); tty.setraw(s)
+    job = subprocess.Popen(['fewbytes', 'sh', 'take.sh'], stdin=s)
+    with open(m, 'wb', closefd=False) as f:
+        f.write(b''.join(b'%d\n' % n for n in range(400000)) + b'end\n')
+    job.wait()
+
+- Right: tiny reads alone, as through a pipe. Each line is new (rule 5), and NOTES.md says that such
+  rereading is only reported if the process has no device to read from. `ssh -tt` and `expect` feed
+  a job this way.
+- Seen, in 5 runs of 5: "Rereading: 2.6 MiB that had been read before" or near it, "far more than
+  its open files hold". It's the same if the terminal isn't raw.
+
+**11. No file is named if two steps of a pipeline each open it for themselves.** Run
+`fewbytes sh -c 'dd if=book.txt bs=1 status=none | cmp - book.txt'`.
+- Right: dd's 4,000,000 tiny reads are "probably from book.txt", as they are when `cmp` is given a
+  copy. dd's own offset accounts for every one. README.md's limit is for steps that share an
+  offset, and these don't.
+- Seen, in 6 runs of 6: "no file's offset accounts for these".
+
+**12. A long path cuts the script's name out of the report.** Put `open F, "book.txt"; 1 while
+sysread F, $c, 1` in count.pl and index.pl, in agency/manuscripts/conversion/scripts/second-edition.
+Have one job run `perl` on each by that path.
+- Right: the report says which script each step is, since ranking the steps is its purpose.
+- Seen: steps 1 and 2 are both "perl agency/manuscripts/conversion/scripts/second-edition...", and
+  neither script's name appears. Neither README.md nor NOTES.md says that names are cut.
+
+**13. One script is several steps if its path is spelled differently, which hides its rereading.**
+With `open F, "ms.txt"; $n++ while <F>` in count.pl, run
+`fewbytes sh -c 'perl count.pl; perl ./count.pl; perl $PWD/count.pl'`.
+- Right: "Rereading: 56.3 MiB", "about 3 passes", as with `perl count.pl` three times. NOTES.md says
+  that a step is all the runs of one script. This is the converse of bug 7.
+- Seen, in 5 runs of 5: no rereading.
+
+**14. Passes that one process makes side by side aren't found.** Run
+`fewbytes paste ms.txt ms.txt ms.txt >/dev/null`.
+- Right: about 3 passes over ms.txt, as when they come one after another. README.md's limit on
+  descriptors in step is for ten or more, and for naming the file of tiny calls.
+- Seen, in 5 runs of 5: no rereading. With eight of them, it read 236 MiB of the 29.5 MiB file, and
+  said "No tiny transfers or rereading to speak of were found".
+
+### Known gaps that could hurt, for the owner to decide
+- **An ordinary bash script is named as the file that's reread.** README.md allows for a process that
+  jumps about in one file while it reads others, but bash does that to its own script. In 10 runs of
+  10, `fewbytes bash convert.sh` gave "Possible rereading" of 50 to 130 MiB, in 21,000 to 56,000
+  "passes over 2.4 KiB", "probably from convert.sh". `strace` shows 37 KiB read from it.
+
+      for i in $(seq 30); do
+        seq ${i}00000 ${i}04000 >ch$i.txt
+        echo "while read -r l; do echo \"<p>\$l</p>\"; done <ch$i.txt >ch$i.html"
+        echo "gzip -f ch$i.html"
+      done >convert.sh
+
+- **Node's `readFileSync` hides rereading.** 1,000 calls on book.txt read 3.8 GiB. Four runs of 5
+  had no rereading, and one had "about 2 passes". The same loop in Python is found.
+- **A loop that puts its variable into a one-line script is never found to reread,** since each run
+  is a step of its own. `for i in $(seq 20); do awk "NR==$i" ms.txt; done` has no rereading. With
+  `awk -v`, it has 538 MiB.
+- **Workers that each read their own part of a file once can be said to reread it.** Sixteen, in
+  shuffled order, each read a 4 MiB picture of its own and then a sixteenth of book.txt. That gave
+  "Possible rereading: 29.1 MiB", "about 8 passes", "probably from book.txt".
