@@ -1,0 +1,66 @@
+#!/bin/sh
+# With --counts-only, jobs that a look at their open files would bring down.
+set -e
+trap '[ $? = 0 ] || cat report; : >go' EXIT
+
+lines() { [ "$(grep -c -- "$2" report)" = "$1" ] || { echo "not $1 of: $2"; exit 1; }; }
+
+names_no_file() {
+  lines 0 'probably\|offset\|ereading:'
+  [ "$(tail -n 1 report)" = \
+    "Open files weren't looked at, so no file is named and rereading wasn't looked for." ]
+}
+
+# Measuring the prices makes 37,504 calls, and the rest are samples.
+is_sampling() { awk '/^sysc/ { calls += $2 } END { exit calls < 38000 }' "/proc/$1/io"; }
+
+# It fails if a lock that it has just given up is still taken.
+cat >log.pl <<'END'
+use Fcntl ":flock";
+select undef, undef, undef, 0.01 until -e "go" or time > $^T + 30;
+for (1 .. 200000) {
+  open my $index, ">>", "index.txt" or die;
+  flock $index, LOCK_EX | LOCK_NB or exit 1;
+  syswrite $index, "line\n";
+  close $index;
+}
+END
+
+: >go
+"$PROGRAM" --counts-only -i 1ms -o report perl log.pl </dev/null
+[ "$(wc -l <index.txt)" = 200000 ]
+lines 1 '^  writes  200,000 calls averaging 5.0 B$'
+lines 1 '^1\. perl log.pl: '
+lines 1 'Tiny writes:'
+names_no_file
+
+# The same job is already running.
+rm go index.txt
+perl log.pl </dev/null & job=$!
+"$PROGRAM" --counts-only -i 1ms -o report --pid $job & watch=$!
+until is_sampling $watch; do sleep 0.05; done
+: >go
+wait $job
+wait $watch
+[ "$(wc -l <index.txt)" = 200000 ]
+lines 1 'Tiny writes:'
+names_no_file
+
+# A port that has just been closed is free again.
+"$PROGRAM" --counts-only -i 1ms -o report python3 -c '
+import socket
+with socket.socket() as probe:
+    probe.bind(("127.0.0.1", 0))
+    address = probe.getsockname()
+for _ in range(100000):
+    with socket.socket() as again:
+        again.bind(address)'
+
+# Rereading isn't looked for.
+seq 1000000 >ms.txt
+"$PROGRAM" --counts-only -o report perl -e '
+  for (1 .. 8) { open BOOK, "ms.txt" or die; $n++ while <BOOK> }' </dev/null
+lines 1 '^No tiny transfers to speak of were found\.$'
+names_no_file
+
+"$PROGRAM" --help | grep -q -- '--counts-only .*lock.*port'
