@@ -8,6 +8,7 @@ import sockets
 import system
 import ./job
 import ./prices { Prices }
+import ./procfs { Procfs }
 import ./report { report }
 import ./running
 
@@ -19,6 +20,8 @@ data Options {
   out: cli.File?,  // where to write the report, in place of standard error
   pids: List<Pid>,  // a running process to watch, with its descendants, in place of a PROGRAM
   limit: Interval?,  // how long to watch those processes for, at most
+  // don't look at open files. Use it if the job closes a lock or a port and needs it again at once
+  counts_only: Bool,
   program: cli.Setting,
   arguments: cli.Rest,
 }
@@ -53,6 +56,7 @@ data PidOptions {
   out: cli.File?,
   pids: List<Pid>,
   limit: Interval?,
+  counts_only: Bool,
 }
 
 PidOptions is cli.Cli {
@@ -96,6 +100,14 @@ claim before running.watch(named, _, _, limit) {
     }
   }
 }
+
+// With --counts-only, no process is asked what it has open.
+claim before Procfs.open_files(_, _, _) {
+  (any cli.read<Options>(_, _, _, _, _) returned options { not options.counts_only })
+    or any cli.read<PidOptions>(_, _, _, _, _) returned it { not it.counts_only }
+}
+
+claim never uses procfs.read_descriptor except [Procfs.open_files]
 
 // All that's ever written is the report, to --out, and scratch files that have no name.
 claim never uses files except [files.read, io.save_or_print, prices.measure, exec.start]

@@ -1,7 +1,7 @@
 #!/bin/sh
 # With --counts-only, jobs that a look at their open files would bring down.
 set -e
-trap '[ $? = 0 ] || cat report; : >go' EXIT
+trap '[ $? = 0 ] || cat report; touch go stop' EXIT
 
 lines() { [ "$(grep -c -- "$2" report)" = "$1" ] || { echo "not $1 of: $2"; exit 1; }; }
 
@@ -64,3 +64,18 @@ lines 1 '^No tiny transfers to speak of were found\.$'
 names_no_file
 
 "$PROGRAM" --help | grep -q -- '--counts-only .*lock.*port'
+
+# Of each process's folder in /proc, the tool names only the parts that hold no descriptor or link.
+strace -o calls true || { echo "strace can't be used" >"$SKIP_FILE"; exit 0; }
+looks_at_counts_only() {
+  strace -f -e trace=%file -o calls "$PROGRAM" --counts-only -o report "$@"
+  sed -n 's|/\./|/|g; s|.*"/proc/[0-9][0-9]*/\(task/[0-9]*/\)\{0,1\}\([^"]*\)".*|\2|p' calls >parts
+  grep -qx cmdline parts
+  ! grep -vx -e stat -e status -e io -e task -e children -e cmdline parts
+}
+
+looks_at_counts_only sh -c 'exec <ms.txt; sleep 0.2 | cat'
+perl -e 'select undef, undef, undef, 0.01 until -e "stop" or time > $^T + 30' <ms.txt &
+looks_at_counts_only --pid $! --for 200ms
+: >stop
+wait
