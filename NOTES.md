@@ -1,8 +1,7 @@
 # Notes
 
 ## Open questions about the spec
-- **Should a number that's given twice be refused?** The ticket doesn't say. It's taken as if it
-  were given once, in its first place, so `-p 7 -p 7` gives the same report as `-p 7`.
+None.
 
 ## Rules that must always hold
 1. What a finished child did is never charged twice, though Linux adds it to its parent's counts.
@@ -13,7 +12,9 @@
    large transfers aren't called tiny. Rereading that rests on an offset that jumps about is never
    stated as certain. The owner has agreed that this rule stops at what samples can see.
 6. Watching a job doesn't change it: it runs wherever its program is, and keeps its input, its output
-   and its exit code. But if sampling fails, the tool exits with 125.
+   and its exit code. But if sampling fails, the tool exits with 125. And without
+   `--counts-only`, a lock or a port that the job has just closed can stay taken for a moment, which
+   can make the job fail.
 7. A file that had only a sliver of a step's tiny calls is never named for them. That goes by the
    estimate, whose limits README.md gives. Where samples can't tell a busy file from a sliver, the
    file is named.
@@ -26,9 +27,11 @@
 12. Nothing that a job did before the watch began is ever counted, even when Linux adds it to a
     parent's counts later. The owner has agreed that this rule stops at what Linux can show, with
     the limit that README.md gives.
-13. A job that was already running gets no signal from the tool, and outlives it.
+13. A job that was already running gets no signal from the tool, and outlives it. That has rule
+    6's limit: without `--counts-only`, it can fail on a lock or a port that it has just closed.
 14. Short of TIME, a signal or a failure, watching never ends while a named process is running.
 15. The tool writes no file but the report and its scratch files, each where the user asked.
+16. With `--counts-only`, the tool never touches a file or socket that the job has open.
 
 ## Other rules that a user would notice
 - A step is all the runs of one program, or of one script if the program is one of the interpreters
@@ -81,6 +84,7 @@
 
 ### For a job that was already running
 - A process that a sample has seen stays in the job if its parent ends, even if that was named.
+- A number that's given twice counts once, in its first place.
 - A named process may descend from another, in either order. It's counted once, and still has its
   own place in the first line and its own closing line.
 - The line about processes left running comes only once all the named ones have ended.

@@ -2,7 +2,11 @@
 
 `fewbytes` runs a job on Linux, or watches one that's already running. It finds the steps that waste
 effort on tiny reads and writes or on rereading, and estimates what buffering would save on this
-machine. It samples /proc, so the job isn't traced or changed, and it doesn't call for root.
+machine. It samples /proc, so the job isn't traced, and it doesn't call for root.
+
+The job isn't changed, with one limit: **a lock or a port that it has just closed can stay taken for
+a moment,** since Linux holds a file open while the tool looks at it. So a job that takes one again
+without waiting can fail, with `--pid` too. Watch such a job with `--counts-only`.
 
 Build it with `stet release -o out/fewbytes`, and put it in front of any command:
 
@@ -39,6 +43,7 @@ Here's its report on a conversion with two wasteful steps:
 | `-o`, `--out FILE` | Where to write the report, in place of standard error. |
 | `-p`, `--pid PID` | A running process to watch, in place of a command to run. Give it more than once to watch several together. |
 | `--for TIME` | How long to watch those processes for, at most. |
+| `--counts-only` | Never look at the job's open files. Totals, steps, tiny findings and their savings are as usual, but no file is named and rereading isn't looked for. |
 
 When it runs a job, it exits with the job's code, or 128 plus the signal that killed the job. Its
 own codes are 2 for a wrong option, 125 if it couldn't do its work, 126 if the job couldn't be
@@ -206,6 +211,8 @@ Proved of what the tool does:
   folder given to `--scratch`, or in the temporary one if none is given. The proof trusts the
   library's calls that make these files, each of which uses a temporary name in the same folder for
   a moment.
+- **With `--counts-only`, it never calls its code that lists or reads a process's descriptors.** That
+  the rest of it touches none of the job's files or sockets is only tested, by tracing its calls.
 - **It waits for a job that it started to end,** even if sampling fails. It passes on no signal but
   one that it has just received, and never a SIGINT or a SIGQUIT.
 - **With `--pid`, it starts nothing, sends no signal, and leaves its own process out of the

@@ -7,7 +7,7 @@ import unix
 import ./audit { Audit }
 import ./procfs { Procfs }
 import ./profile { Profile }
-import ./sample { ProcessId, Reading, take_sample }
+import ./sample { ProcessId, Reading, Scope, take_sample }
 import ./watcher { Snapshot }
 
 pub type Ending = exited(Int) | killed(Int)
@@ -20,31 +20,35 @@ const caught: List<unix.SignalKind> = unix.SignalKind.all.filter(kind => {
 })
 
 // Takes a first sample, before the job starts.
-fn begin_audit() -> Audit {
+fn begin_audit(scope: Scope) -> Audit {
   pid = Process.pid()
   procfs.check_support(pid)
   var system = Procfs { own_pid: pid }
   status = system.status(pid) else fail io.error("/proc/{pid}", :missing)
   id = ProcessId { pid, start_time: status.start_time }
-  Audit.new(id, read_processes([id]))
+  Audit.new(id, read_processes([id], scope))
 }
 
 // The first reading is this program's, whose counters are changed by being read.
-fn read_processes(known: [ProcessId]) -> List<Reading> {
+fn read_processes(known: [ProcessId], scope: Scope) -> List<Reading> {
+  claim if scope == :counts_only { Procfs.open_files never called }
+
   pid = known[0].pid
   var system = Procfs { own_pid: pid }, own = procfs.Own { pid }
   Snapshot { whole, threads } = watcher.snapshot(edit own)
-  var readings = take_sample(edit system, known)
+  var readings = take_sample(edit system, known, scope)
   if readings.first()?.id != known[0] { fail io.error("/proc/{pid}", :missing) }
   readings[0].whole = whole
   readings[0].threads = threads
   readings
 }
 
-pub fn watch(command: exec.Command, interval: Duration) -> (Ending, Profile) {
+pub fn watch(command: exec.Command, interval: Duration, scope: Scope) -> (Ending, Profile) {
   // Nothing is started but the job.
   claim before exec.start(started, _) { started == command }
   claim exec.start.calls.size <= 1
+
+  claim if scope == :counts_only { Procfs.open_files never called }
 
   // Whatever fails, a job that was started is waited for.
   claim after start(_) returned _ { Exec.has_ended returned true }
@@ -54,7 +58,7 @@ pub fn watch(command: exec.Command, interval: Duration) -> (Ending, Profile) {
 
   // Orphans would otherwise leave the tree, and take their counts with them.
   if Exec.adopt_orphans() is :failed(reason) { fail Failure.cannot_watch("{reason}") }
-  audit = begin_audit() catch e { fail Failure.cannot_watch("{e}") }
+  audit = begin_audit(scope) catch e { fail Failure.cannot_watch("{e}") }
   began = Clock.monotonic()
 
   sockets.receive_signals(caught, signals => {
@@ -62,7 +66,7 @@ pub fn watch(command: exec.Command, interval: Duration) -> (Ending, Profile) {
 
     // The job would be killed if this program ended. So if sampling fails, or even panics, it's
     // still waited for.
-    tasks.isolated(() => sample_to_end(child, signals, interval, audit, began)) catch e {
+    tasks.isolated(() => sample_to_end(child, signals, interval, scope, audit, began)) catch e {
       while not Exec.has_ended(child) {
         pause(child, signals, interval)
         reap_orphans([])
@@ -77,9 +81,12 @@ fn sample_to_end(
   child: exec.Child,
   signals: sockets.SignalQueue,
   interval: Duration,
+  scope: Scope,
   take audit: Audit,
   began: MonotonicTime,
 ) -> (Ending, Profile) {
+  claim if scope == :counts_only { Procfs.open_files never called }
+
   // The ending is the job's own.
   claim if succeeds {
     match result.0 {
@@ -92,7 +99,7 @@ fn sample_to_end(
     pause(child, signals, interval)
     ending = if Exec.has_ended(child) { reap(child) } else { none }
     reap_orphans(audit.bystander_pids())
-    readings = read_processes(audit.processes())
+    readings = read_processes(audit.processes(), scope)
     audit.add(Clock.monotonic() - began, readings)
     if ending is some(ended) { return (ended, audit.profile) }
   }

@@ -26,7 +26,7 @@ with Process = FakeProcess.new(), Signals = FakeSignals.new()
 fn watch_job() -> (Ending, Profile) {
   sim.set_max_delay(0ms)  // The fakes take no time, so that the times here are exact.
   Exec.register("convert", Script { steps: [:sleep(10.5s)], code: 3 })
-  watch(exec.any_program("convert", []), 1s)
+  watch(exec.any_program("convert", []), 1s, :counts_and_files)
 }
 
 // Does the same, and has one of the files in /proc hold this text after so many samples.
@@ -88,7 +88,7 @@ test "every signal that would end this program is caught, and reaches the job if
   kind = each(unix.SignalKind.all.filter(it => it.can_be_received and not harmless.has(it)))
   Signals.after(5.2s, kind)
   Exec.register("convert", Script { steps: [:sleep(10.5s)], code: 3, ignores_signals: true })
-  expect watch(exec.any_program("convert", []), 1s).0 == :exited(3)
+  expect watch(exec.any_program("convert", []), 1s, :counts_and_files).0 == :exited(3)
   expect Signals.scheduled.is_empty() and Signals.timed.is_empty()
   expect Exec.signals == if kind is :int | :quit | :xcpu { [] } else { [kind] }
 }

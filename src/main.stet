@@ -11,6 +11,7 @@ import ./prices { Prices }
 import ./procfs { Procfs }
 import ./report { report }
 import ./running
+import ./sample { Scope }
 
 // Runs a job, or watches one that's running, and reports the steps that waste effort on tiny reads
 // and writes or on rereading.
@@ -93,7 +94,7 @@ claim before exec.start(_, _) {
 }
 
 // A watch is of every number that was given, and has no limit on its time but --for.
-claim before running.watch(named, _, _, limit) {
+claim before running.watch(named, _, _, limit, _) {
   any cli.read<PidOptions>(_, _, _, _, _) returned options {
     limit == (options.limit else forever) and every number in options.pids {
       any id in named { number.to_int() == id.pid }
@@ -161,7 +162,8 @@ fn main() -> u8 {
   if options.limit is not none { return refuse("--for needs --pid") }
   measured = measure(options.scratch?.path()) else return own_failure
   command = exec.any_program(options.program.setting(), options.arguments.texts())
-  (ending, profile) = job.watch(command, options.interval) catch failure {
+  scope = scope_of(options.counts_only)
+  (ending, profile) = job.watch(command, options.interval, scope) catch failure {
     return match failure {
       :not_found => complain(not_found, "{options.program.text()}: no such program")
       :not_started(reason) => complain(not_started, "{options.program.text()}: {reason}")
@@ -169,8 +171,12 @@ fn main() -> u8 {
     }
   }
 
-  text = report(profile, measured)
+  text = report(profile, measured, scope: scope)
   if deliver(options.out?.path(), text) { exit_code(ending) } else { own_failure }
+}
+
+fn scope_of(counts_only: Bool) -> Scope {
+  if counts_only { :counts_only } else { :counts_and_files }
 }
 
 fn refuse(message: LogLine) -> u8 { cli.report(cli.invalid("fewbytes", message)) }
@@ -190,8 +196,10 @@ fn without_program(no_program: cli.Error) -> u8 {
   sockets.receive_signals(running.caught, signals => {
     named = running.find_all(options.pids)
     measured = measure(options.scratch?.path()) else return own_failure
-    (visit, profile) = running.watch(named, signals, options.interval, options.limit else forever)
-    if deliver(options.out?.path(), report(profile, measured, visit)) { 0 } else { own_failure }
+    (limit, scope) = (options.limit else forever, scope_of(options.counts_only))
+    (visit, profile) = running.watch(named, signals, options.interval, limit, scope)
+    text = report(profile, measured, visit, scope)
+    if deliver(options.out?.path(), text) { 0 } else { own_failure }
   }) catch failure {
     match failure {
       :no_such_process(pid) => complain(not_found, "{pid}: no such process")

@@ -6,6 +6,7 @@ import ./kernel { File, FileId }
 import ./prices { Prices }
 import ./profile { Profile, StepName }
 import ./rereading { Rereading }
+import ./sample { Scope }
 import ./savings { Finding, Offender, Tiny }
 import ./stretches { Span }
 
@@ -23,9 +24,14 @@ pub data Named { pid: Int, has_ended: Bool }
 
 pub fn Visit.is_over(self) -> Bool { @named.all(process => process.has_ended) }
 
-pub fn report(profile: Profile, prices: Prices, visit: Visit? = none) -> Text {
+pub fn report(
+  profile: Profile,
+  prices: Prices,
+  visit: Visit? = none,
+  scope: Scope = :counts_and_files,
+) -> Text {
   // Each file that's listed under a step was seen to be moved by that step, in that direction.
-  claim before offender_lines(_, offender) {
+  claim before offender_lines(_, offender, _) {
     every finding in offender.findings {
       every direction: Direction, id: FileId {
         if finding.waste.names(direction, id) {
@@ -49,15 +55,17 @@ pub fn report(profile: Profile, prices: Prices, visit: Visit? = none) -> Text {
     "On this machine a read costs {prices.read_ns} ns, a write {prices.write_ns} ns, "
       + "and reading a MiB {time(prices.mebibyte_ns / 1000)}.",
     "",
-    if offenders.is_empty() {
-      "No tiny transfers or rereading to speak of were found."
-    } else {
+    if not offenders.is_empty() {
       "Buffering could save about {time(offenders.sum(offender => offender.saving_us()))} in all."
+    } else if scope == :counts_only {
+      "No tiny transfers to speak of were found."
+    } else {
+      "No tiny transfers or rereading to speak of were found."
     },
   ]
 
-  for at, offender in offenders { lines.append(offender_lines(at + 1, offender)) }
-  lines.append(caveats(profile, visit))
+  for at, offender in offenders { lines.append(offender_lines(at + 1, offender, scope)) }
+  lines.append(caveats(profile, visit, scope))
   lines.map(line => printf.replace_control_chars(line) + "\n").join("")
 }
 
@@ -72,7 +80,7 @@ fn worth_listing(offenders: [Offender]) -> List<Offender> {
   offenders.filter(offender => offender.name is :program(_) or offender.saving_us() >= sliver_us)
 }
 
-fn offender_lines(place: Int, offender: Offender) -> List<Text> {
+fn offender_lines(place: Int, offender: Offender, scope: Scope) -> List<Text> {
   // It lists no file but those that its findings name.
   claim before file_name(file) {
     any finding in offender.findings {
@@ -97,7 +105,7 @@ fn offender_lines(place: Int, offender: Offender) -> List<Text> {
 
   var lines: List<Text> = ["", "{place}. {title(offender.name)}{runs}: {saving}"]
   for finding in offender.findings.first_items(listed_findings) {
-    lines.append(finding_lines(offender.name, finding))
+    lines.append(finding_lines(offender.name, finding, scope))
   }
 
   more = offender.findings.size - listed_findings
@@ -108,9 +116,9 @@ fn offender_lines(place: Int, offender: Offender) -> List<Text> {
   lines
 }
 
-fn finding_lines(step: StepName, finding: Finding) -> List<Text> {
+fn finding_lines(step: StepName, finding: Finding, scope: Scope) -> List<Text> {
   (summary, details) = match finding.waste {
-    :tiny(tiny) => tiny_lines(step, tiny)
+    :tiny(tiny) => tiny_lines(step, tiny, scope)
     :rereading(rereading) => rereading_lines(rereading)
   }
 
@@ -119,7 +127,7 @@ fn finding_lines(step: StepName, finding: Finding) -> List<Text> {
   lines
 }
 
-fn tiny_lines(step: StepName, tiny: Tiny) -> (Text, List<Text>) {
+fn tiny_lines(step: StepName, tiny: Tiny, scope: Scope) -> (Text, List<Text>) {
   largest = tiny.stretches.sorted_by(stretch => -stretch.transfers.calls).first_items(listed)
   var details = largest
     .sorted_by(stretch => stretch.span.from)
@@ -137,7 +145,7 @@ fn tiny_lines(step: StepName, tiny: Tiny) -> (Text, List<Text>) {
     details.push("and {(tiny.files.size - listed).with_noun("more file", "more files")}")
   }
 
-  if tiny.files.is_empty() { details.push(unnamed) }
+  if tiny.files.is_empty() and scope != :counts_only { details.push(unnamed) }
 
   // Unsampled processes can't be counted, so their startup reads can't be allowed for.
   if tiny.direction == :reading and step is not :program(_) {
@@ -168,7 +176,7 @@ fn rereading_lines(rereading: Rereading) -> (Text, List<Text>) {
   (summary, details)
 }
 
-fn caveats(profile: Profile, visit: Visit?) -> List<Text> {
+fn caveats(profile: Profile, visit: Visit?, scope: Scope) -> List<Text> {
   var lines = List<Text>()
 
   // The kernel reports its time in ticks of 10 ms, so a brief process shows none while it lasts.
@@ -209,6 +217,10 @@ fn caveats(profile: Profile, visit: Visit?) -> List<Text> {
   if profile.still_running > 0 and visit?.is_over() != false {
     processes = profile.still_running.with_noun("process", "processes")
     lines.push("The job left {processes} running, whose later work isn't counted.")
+  }
+
+  if scope == :counts_only {
+    lines.push("Open files weren't looked at, so no file is named and rereading wasn't looked for.")
   }
 
   if not lines.is_empty() { lines.insert(0, "") }

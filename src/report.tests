@@ -316,3 +316,32 @@ test "what's left running is only counted once all the named processes have ende
   text = report(profile_of([[Seen {}]]), machine, Visit { named, samples: 1 })
   expect text.contains("The job left 1 process running") == (ended == [true, true, true])
 }
+
+const not_looked_at =
+  "Open files weren't looked at, so no file is named and rereading wasn't looked for.\n"
+
+test "a watch of counts only that finds nothing says so, and ends with what it didn't look at" {
+  visit = Visit { named: [Named { pid: 4312, has_ended: false }], samples: 1 }
+  expect report(profile_of([[Seen {}]]), machine, visit, :counts_only).ends_with(
+    "\n\nNo tiny transfers to speak of were found.\n\n"
+      + "Process 4312 is still running, and its later work isn't counted.\n{not_looked_at}"
+  )
+}
+
+// A process reads at one pace for some samples.
+data Spell { pid: u8, samples: u8, calls: u16, is_tiny: Bool }
+
+test "counts alone give the usual findings, and no word of files, offsets or rereading" (
+  spells: List<Spell>,
+) {
+  profile = profile_of(spells.flat_map(spell => {
+    own = reads(spell.calls, if spell.is_tiny { 1 } else { 1 << 20 }, kernel_ms: 900)
+    List.filled(Int(spell.samples), List.filled(1, Seen { pid: spell.pid, own }))
+  }))
+
+  text = report(profile, machine, scope: :counts_only).strip_suffix(not_looked_at)
+    else panic("that's the last line")
+  expect ["probably", "offset", "ereading"].all(word => not text.contains(word))
+  usual = report(profile, machine).replace("     {unnamed}\n", "").replace(" or rereading", "")
+  expect text.trim_end() == usual.trim_end()
+}

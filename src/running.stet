@@ -8,7 +8,7 @@ import ./lineage { in_descent }
 import ./procfs { Procfs }
 import ./profile { Profile }
 import ./report { Named, Visit }
-import ./sample { ProcessId, take_sample }
+import ./sample { ProcessId, Scope, take_sample }
 
 pub type Failure = no_such_process(Text) | cannot_watch(Text)
 
@@ -91,10 +91,12 @@ pub fn watch(
   signals: sockets.SignalQueue,
   interval: Duration,
   limit: Duration,
+  scope: Scope,
 ) -> (Visit, Profile) {
   claim if succeeds { may_end(named, limit) }
+  claim if scope == :counts_only { Procfs.open_files never called }
 
-  tasks.isolated(() => sample_to_end(named, signals, interval, limit)) catch e {
+  tasks.isolated(() => sample_to_end(named, signals, interval, limit, scope)) catch e {
     fail Failure.cannot_watch("{e}")
   }
 }
@@ -104,20 +106,22 @@ fn sample_to_end(
   signals: sockets.SignalQueue,
   interval: Duration,
   limit: Duration,
+  scope: Scope,
 ) -> (Visit, Profile) {
   claim if succeeds { may_end(named, limit) }
+  claim if scope == :counts_only { Procfs.open_files never called }
 
   var system = Procfs { own_pid: Process.pid() }
   first_known = in_descent(edit system, named)
   start = await_tick()
   var audit = Audit.of_running_job(), samples = 0
-  sample(edit audit, first_known, start)
+  sample(edit audit, first_known, start, scope)
   loop {
     is_early = audit.is_settling()
     left = limit - (Clock.monotonic() - start.time)
     wait = if is_early { 0s } else { interval }
     woken = pause(named, signals, min(wait, left))
-    sample(edit audit, copy audit.processes()[1..], start)
+    sample(edit audit, copy audit.processes()[1..], start, scope)
 
     // A process can seem to have gone for an instant, as one of its threads calls exec.
     is_stopping = woken == :signal or (woken == :time and left <= wait)
@@ -144,7 +148,7 @@ fn await_tick() -> Start {
 }
 
 // This program is among the descendants if it's watching the shell that runs it.
-fn sample(edit audit: Audit, known: [ProcessId], start: Start) {
+fn sample(edit audit: Audit, known: [ProcessId], start: Start, scope: Scope) {
   claim before Audit.add_since(_, _, _, sampled) {
     any Process.pid returned own {
       every reading in sampled { reading.id.pid != own }
@@ -152,7 +156,7 @@ fn sample(edit audit: Audit, known: [ProcessId], start: Start) {
   }
 
   var system = Procfs { own_pid: Process.pid() }
-  var readings = take_sample(edit system, known)
+  var readings = take_sample(edit system, known, scope)
   readings.retain(reading => reading.id.pid != system.own_pid)
   audit.add_since(start.tick, Clock.monotonic() - start.time, readings)
 }

@@ -50,7 +50,7 @@ fn watch_job(
   sockets.receive_signals(caught, signals => {
     named = find_all(["{job}"])
     tasks.all(
-      () => watch(named, signals, interval, limit),
+      () => watch(named, signals, interval, limit, :counts_and_files),
       () => {
         _ = tasks.sleep(delay)
         for (file, text) in changes { Fs.write_file("/proc/{job}/{file}", text) }
@@ -126,7 +126,7 @@ fn watch_three(lives: [Duration], interval: Duration, limit: Duration) -> (Visit
   sockets.receive_signals(caught, signals => {
     named = find_all(pids.map(pid => "{pid}"))
     tasks.all(
-      () => watch(named, signals, interval, limit),
+      () => watch(named, signals, interval, limit, :counts_and_files),
       () => tasks.map([0, 1, 2], at => {
         if lives[at] == forever { return }
         _ = tasks.sleep(5ms + lives[at])
@@ -160,7 +160,7 @@ test "a process that only seemed to have ended is still waited for" {
   (visit, profile) = sockets.receive_signals(caught, signals => {
     named = find_all(["{job}", "{second}"])
     tasks.all(
-      () => watch(named, signals, 1h, 1s),
+      () => watch(named, signals, 1h, 1s, :counts_and_files),
       () => {
         for (pid, is_exiting) in [(job, true), (job, false), (second, true)] {
           _ = tasks.sleep(105ms)

@@ -17,16 +17,24 @@ pub data Reading {
   is_denied: Bool = false,
 }
 
+// Linux holds a file open for a moment while another process looks at its descriptor, or even lists
+// it. So a lock or a port that the job closes just then is still taken.
+pub type Scope = counts_and_files | counts_only
+
 // Reads the `known` processes that still exist, in their order, and then their new descendants.
 //
 // Counts only ever move up the tree, and each process comes after its ancestors. So a child that's
 // reaped partway through may be missed until the next sample, but it's never seen both by itself
 // and in its parent. The known processes are asked for by name, because a list of children can skip
 // one, which would then look finished.
-pub fn take_sample<K: Kernel>(edit system: K, known: [ProcessId]) -> List<Reading> {
+pub fn take_sample<K: Kernel>(
+  edit system: K,
+  known: [ProcessId],
+  scope: Scope = :counts_and_files,
+) -> List<Reading> {
   var readings = List<Reading>(), start_times = Map<Int, Int>(), listed = Deque<Int>()
   for id in known {
-    reading = read_process(edit system, id, edit listed) else continue
+    reading = read_process(edit system, id, scope, edit listed) else continue
     start_times[id.pid] = id.start_time
     readings.push(reading)
   }
@@ -39,7 +47,7 @@ pub fn take_sample<K: Kernel>(edit system: K, known: [ProcessId]) -> List<Readin
     parent_start_time = start_times.get(status.parent) else continue
     if system.status(status.parent)?.start_time != parent_start_time { continue }
     id = ProcessId { pid, start_time: status.start_time }
-    reading = read_process(edit system, id, edit listed) else continue
+    reading = read_process(edit system, id, scope, edit listed) else continue
     start_times[pid] = id.start_time
     readings.push(reading)
   }
@@ -48,7 +56,12 @@ pub fn take_sample<K: Kernel>(edit system: K, known: [ProcessId]) -> List<Readin
 }
 
 // Adds the process's children to `listed`. Returns none if it has been reaped.
-fn read_process<K: Kernel>(edit system: K, id: ProcessId, edit listed: Deque<Int>) -> Reading? {
+fn read_process<K: Kernel>(
+  edit system: K,
+  id: ProcessId,
+  scope: Scope,
+  edit listed: Deque<Int>,
+) -> Reading? {
   // The whole comes before the threads, so that what it has beyond them is never their later work.
   whole = system.whole_counters(id.pid)
 
@@ -64,7 +77,7 @@ fn read_process<K: Kernel>(edit system: K, id: ProcessId, edit listed: Deque<Int
   earlier = try system.status(id.pid)
   asked = if earlier.is_exiting { thread_ids.get(1) else id.pid } else { id.pid }
   var command = system.command(id.pid, asked), image = earlier.image
-  var open = system.open_files(id.pid, asked)
+  var open = if scope == :counts_only { OpenFiles {} } else { system.open_files(id.pid, asked) }
 
   // The status comes last, to show that all of the above was about this same, unreaped process.
   status = try system.status(id.pid)

@@ -64,3 +64,11 @@ test "a process's command and files are read as long as it has a thread" (script
     }
   }
 }
+
+test "a sample of counts only is the usual one without its open files" (script: List<Event>) {
+  var system = Model.new()
+  system.apply(script)
+  var twin = copy system
+  usual = take_sample(edit twin, [watcher]).map(it => Reading { ..it, open: OpenFiles {} })
+  expect take_sample(edit system, [watcher], :counts_only) == usual
+}
