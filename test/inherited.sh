@@ -1,0 +1,40 @@
+#!/bin/sh
+# Real processes that inherit a file, and others that each open it for themselves.
+set -e
+trap '[ $? = 0 ] || cat report' EXIT
+here=$(pwd -P)
+
+has() { grep -q -- "$1" report || { echo "missing: $1"; return 1; }; }
+lacks() { if grep -q -- "$1" report; then echo "unwanted: $1"; return 1; fi; }
+
+seq 4000000 >ms.txt
+
+# The parent reads the file once, and hands its lines to two workers.
+cat >pool.py <<'END'
+import multiprocessing
+with open('ms.txt') as book, multiprocessing.Pool(2) as pool:
+    print(sum(pool.imap(len, book, 2000)))
+END
+[ "$("$PROGRAM" -o report python3 pool.py </dev/null)" = 30888896 ]
+lacks '[Rr]ereading:'
+
+# Only the first of these reads it.
+"$PROGRAM" -o report sh -c 'exec 3<ms.txt; sed s/1/a/ <&3 | sed s/2/b/ | sed s/3/c/ >out.txt' </dev/null
+lacks '[Rr]ereading:'
+
+# Workers that each open it and read it through do reread it.
+seq 1000000 >ms.txt
+cat >workers.pl <<'END'
+for $worker (0 .. 2) {
+  next if fork;
+  select undef, undef, undef, 0.25 * $worker;
+  open BOOK, "ms.txt" or die;
+  select undef, undef, undef, 0.01 while sysread BOOK, $piece, 65536;
+  exit;
+}
+1 while wait > 0;
+END
+"$PROGRAM" -o report perl workers.pl </dev/null
+has '^   Rereading: '
+has 'about 3 passes'
+has "probably from $here/ms.txt\$"
