@@ -32,6 +32,7 @@ None.
 14. Short of TIME, a signal or a failure, watching never ends while a named process is running.
 15. The tool writes no file but the report and its scratch files, each where the user asked.
 16. With `--counts-only`, the tool never touches a file or socket that the job has open.
+17. One pass in order is never rereading, however many processes inherit the file.
 
 ## Other rules that a user would notice
 - A step is all the runs of one program, or of one script if the program is one of the interpreters

@@ -1,14 +1,20 @@
 // Works out which files a process's calls went to, from how its offsets moved between two samples.
 import ./counts { Count, Counts, Direction, Transfers }
 import ./kernel { Access, Descriptor, FileId, OpenFiles }
+import ./trails { Trails }
 
 // Two sightings of one descriptor. One alone shows nothing, since the descriptor may have been
 // inherited or duplicated with its offset already there.
-pub data Shift { then: Descriptor, now: Descriptor, head_start: Transfers = Transfers {} }
+pub data Shift {
+  then: Descriptor,
+  now: Descriptor,
+  head_start: Transfers = Transfers {},
+  lap: Size = 0,
+}
 
 // `head_start` is the reads that may have brought a new descriptor to where it was first seen.
-// They're held back until it's seen to move.
-data Sighting { descriptor: Descriptor, sample: Size, head_start: Transfers }
+// They're held back until it's seen to move. So is `lap`, its place in the step's trail.
+data Sighting { descriptor: Descriptor, sample: Size, head_start: Transfers, lap: Size = 0 }
 
 // Where one run's descriptors were last seen, by their numbers and files. Closed ones are kept,
 // since a loop that opens a file again and again is only now and then caught with it.
@@ -42,15 +48,15 @@ pub fn Sightings.shifts(self, open: OpenFiles) -> List<Shift> {
     shifted = @last_shifted.get(now.file.id)
     if last.descriptor.offset != now.offset and last.sample >= (shifted else 0) {
       head_start = if shifted is none { last.head_start } else { Transfers {} }
-      shifts.push(Shift { then: last.descriptor, now, head_start })
+      shifts.push(Shift { then: last.descriptor, now, head_start, lap: last.lap })
     }
   }
 
   shifts
 }
 
-// `reads` is what the process read in this sample.
-pub fn Sightings.add(edit self, open: OpenFiles, reads: Transfers) {
+// `reads` is what the process read in this sample. `trails` mustn't yet have these shifts.
+pub fn Sightings.add(edit self, open: OpenFiles, reads: Transfers, trails: Trails = Trails.new()) {
   claim every number: Int, descriptor: Descriptor {
     if @has(number, descriptor) {
       (old self).has(number, descriptor) or open.regular.get(number) == descriptor
@@ -64,6 +70,7 @@ pub fn Sightings.add(edit self, open: OpenFiles, reads: Transfers) {
     edit last = @last.get_or_insert((number, now.file.id), first)
     last.descriptor = now
     last.sample = @samples
+    last.lap = trails.lap_of(now)
   }
 }
 
@@ -249,6 +256,13 @@ fn Shift.travel(self, bytes: Count) -> Count? {
   to_the_end = max(@now.file.version.size - from, 0)
   around = to_the_end.checked_add(to)
   if around is some(distance) and fits(distance, bytes) { distance } else { 0 }
+}
+
+// Returns the most that it could account for, with its head start. If it went forward, that may be
+// the reads of another process that shares it.
+pub fn Shift.most_bytes(self, bytes: Count) -> Count {
+  distance = if @now.offset > @then.offset { @length() } else { @travel(bytes) else 0 }
+  distance.saturating_add(@head_start.bytes)
 }
 
 // An offset is read a moment after the counters, so it may be a little ahead of them. One that's

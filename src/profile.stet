@@ -9,6 +9,7 @@ import ./ledger { Charge }
 import ./offsets { Activity, Shift, Sightings, moves, supports }
 import ./sample { ProcessId, Reading }
 import ./stretches { Span, Stretch, Track }
+import ./trails { Trails }
 
 pub data Sample {
   time: Duration,  // since the watch began
@@ -39,7 +40,7 @@ spec fn Run.can_name(self, direction: Direction, id: FileId) -> Bool {
   if direction == :reading { @reads.can_name(id) } else { @writes.can_name(id) }
 }
 
-pub data Step { name: StepName, runs: List<Run> }
+pub data Step { name: StepName, runs: List<Run>, trails: Trails }
 
 pub spec fn Step.can_name(self, direction: Direction, id: FileId) -> Bool {
   any run in @runs { run.can_name(direction, id) }
@@ -59,6 +60,7 @@ data Followed {
 pub type Profile {
   runs: List<Run> = [Run { step: :last_moments }],
   followed: Map<ProcessId, Followed> = Map(),
+  trails: Map<StepName, Trails> = Map(),
   pub readonly denied: Set<Text> = Set(),    // the programs whose counters couldn't be read
   pub readonly left_out: Set<Text> = Set(),  // those with work that may be older than the watch
   pub readonly ignorers: Ignorers = Ignorers.new(),
@@ -251,7 +253,9 @@ fn Profile.charge(
   }
 
   @runs[process.own_run].add(span, own, shifts, reading.open)
-  process.sightings.add(reading.open, own.transfers(:reading))
+  edit trails = @trails.get_or_insert(:program(process.program), Trails.new())
+  process.sightings.add(reading.open, own.transfers(:reading), trails)
+  trails.add(shifts, own.read_bytes)
   if program_name(reading.command) == process.program { process.image = reading.image }
   process.children_faults = reading.status.children_faults
   process.had_reaped = has_reaped
@@ -322,7 +326,7 @@ pub fn Profile.steps(self) -> List<Step> {
     sum_by_groups(@runs, run => run.step, by_name, run => run.counts.of(m))
   }
 
-  by_name.map((name, runs) => Step { name, runs })
+  by_name.map((name, runs) => Step { name, runs, trails: @trails.get(name) else Trails.new() })
 }
 
 pub fn Step.total(self) -> Counts {
@@ -363,5 +367,6 @@ pub fn Step.clues(self, direction: Direction) -> Clues {
     })
   }
 
+  clues.shares.hold_to(@trails)
   clues
 }

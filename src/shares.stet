@@ -7,6 +7,7 @@ import ./counts { Count, Transfers }
 import ./kernel { File, FileId }
 import ./offsets { Move, is_among }
 import ./stretches { Span, Stretch, is_tiny }
+import ./trails { Trails }
 
 const least_repeated_bytes = 1 << 20
 
@@ -111,6 +112,24 @@ fn Shares.absorb(edit self, later: Share) {
   share.lowest_offset = min(share.lowest_offset, later.lowest_offset)
   share.highest_offset = max(share.highest_offset, later.highest_offset)
   if later.has_changed or later.file.version != share.file.version { share.has_changed = true }
+}
+
+// Takes out what a step's shares have more than once, because its processes share an offset.
+pub fn Shares.hold_to(edit self, trails: Trails) {
+  claim every id: FileId { @has(id) == (old self).has(id) }
+
+  for id, edit share in @by_file {
+    trail = trails.of(id) else panic("each move of a step's is in its trails")
+    if share.shown.bytes > trail.bytes {
+      share.shown = share.shown.part(trail.bytes, share.shown.bytes)
+    }
+
+    share.crept = min(share.crept, trail.bytes)
+    if share.returns > trail.returns {
+      share.moves = share.moves * trail.returns / share.returns
+      share.returns = trail.returns
+    }
+  }
 }
 
 pub fn Shares.all(self) -> List<Share> {
