@@ -1,4 +1,5 @@
 // Jobs on the model kernel, followed all the way to the steps and totals that a report shows.
+import random
 import ./counts { Counts }
 import ./model { Event, Model, watcher, work_of }
 import ./prices { Prices }
@@ -124,4 +125,47 @@ test "a process that's first seen with no command is warned of by its short name
   var job = watched()
   _ = job.play([[:start_thread(0), :ignore_children(0), :end_main_thread(0), :exit(0)]])
   expect job.warned() == ["p2"]
+}
+
+type Worker = thread | child | grandchild
+
+// The job starts one of these, which makes its calls and ends.
+fn Worker.life(self, works: Size) -> List<Event> {
+  match self {
+    :thread => [Event.start_thread(0)] + List.filled(works, :work(0, 1)) + [:end_thread(0, 1)]
+    :child => [Event.fork(0), :exec(1, 0)] + List.filled(works, :work(1, 0)) + [:exit(1), :reap(0)]
+    :grandchild => [Event.fork(0), :exec(1, 0), :fork(1), :exec(2, 0)]
+      + List.filled(works, :work(2, 0))
+      + [:exit(2), :reap(0), :exit(1), :reap(0)]
+  }
+}
+
+type Few = Int where 0 <= it <= 1
+
+// In each round, the job has a brief thread and a brief child. One of them does nearly all the
+// work, and the main thread may do some too. A sample comes anywhere in every third round.
+test "brief threads' calls are mostly the program's, and brief children's are mostly not" (
+  are_threads_busy: Bool,
+  is_grandchild: Bool,
+  by_other: Few,
+  is_main_busy: Bool,
+  seed: u32,
+) {
+  (rounds, by_busy, by_main) = (90, 30, if is_main_busy { 10 } else { 0 })
+  (by_thread, by_child) = if are_threads_busy { (by_busy, by_other) } else { (by_other, by_busy) }
+  child: Worker = if is_grandchild { :grandchild } else { :child }
+  round = Worker.thread.life(by_thread) + child.life(by_child) + List.filled(by_main, :work(0, 0))
+  var rng = random.new(u64(seed)), job = watched()
+  for _ in 0..rounds / 3 {
+    at = rng.below(round.size)
+    job.system.apply(round + round + round[..at])
+    job.sample()
+    job.system.apply(round[at..])
+  }
+
+  steps = job.play([[]])
+  expect job.audit.profile.total() == work_of(job.system.works)
+  own = steps.sum(((name, counts)) => if name == :program("0") { counts.write_calls } else { 0 })
+  error = own - work_of(rounds * (by_thread + by_main)).write_calls
+  expect error.abs() < work_of(rounds * by_busy).write_calls / 2
 }
