@@ -33,6 +33,7 @@ None.
 15. The tool writes no file but the report and its scratch files, each where the user asked.
 16. With `--counts-only`, the tool never touches a file or socket that the job has open.
 17. One pass in order is never rereading, however many processes inherit the file.
+18. Whichever step gets a call, the totals stay the same.
 
 ## Other rules that a user would notice
 - A step is all the runs of one program, or of one script if the program is one of the interpreters
@@ -65,6 +66,8 @@ None.
 - A sample with no reads ends a run of 8, unless it may be the middle of one long call, at up to
   2 ms for each MiB.
 - A tiny call that also rereads is priced once, as a tiny call.
+- In telling finished threads' calls from finished children's, what was caught of each counts for an
+  eighth less after every sample that had such calls to place. A tie goes to the children.
 - Unsampled work isn't listed if it would save less than a twentieth of the whole.
 - Watching ends when the job's first process does. What it leaves running is neither waited for nor
   killed, and the report says so.

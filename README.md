@@ -128,6 +128,11 @@ it, or if a process that /proc hides stands between two named ones. Where /proc 
 - **"Unsampled work"** is what processes did after their last sample, or in a life too short for
   one. It's counted, but can't be put down to a program or a file. Its tiny reads may be those that
   each program makes as it starts, which no buffer would save, and the report says so.
+- **Linux doesn't tell a finished thread's calls from a finished child's.** So while a program's
+  children are ending, those calls go to whichever of the two the samples have lately caught making
+  more of them, for reads and writes separately. That's the children until a thread has been caught.
+  If both are busy, one gets the other's unsampled calls too, and when they change places it can take
+  a few dozen samples to follow. The totals are the same either way.
 - **A file is named only if one run of the step was seen with it at two different offsets,** on the
   same descriptor. One sighting can't show that an offset moved, so a file that each process has for
   less than two samples isn't named, nor found to be reread. A shorter `--interval` helps.

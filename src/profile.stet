@@ -2,6 +2,7 @@
 import ./clues { Clues }
 import ./commands { program_name }
 import ./counts { Count, Counts, Direction, Measure }
+import ./departures { Departures }
 import ./evidence { fits, has_shifted, is_running, was_loaded, was_moved, was_seen }
 import ./ignorers { Ignorers }
 import ./kernel { Descriptor, FileId, Image, OpenFiles }
@@ -54,6 +55,9 @@ data Followed {
   children_run: Size? = none,
   children_faults: Count = 0,
   had_reaped: Bool = false,
+  parent: Int = 0,
+  latest: Counts = Counts {},  // what it was charged in the last sample, and since it began to exit
+  departures: Departures = Departures.new(),
   sightings: Sightings = Sightings.new(),
 }
 
@@ -130,7 +134,9 @@ pub fn Profile.add(edit self, sample: Sample) {
   }
 
   // Those that are left weren't in this sample.
-  for _, process in replace(edit @followed, Map()) { @end_runs(process) }
+  finished = replace(edit @followed, Map())
+  for _, process in finished { @end_runs(process) }
+  by_heir = latest_by_heir(finished)
 
   spec begun = @runs
   @history = proof_only(@history + [sample])
@@ -147,6 +153,7 @@ pub fn Profile.add(edit self, sample: Sample) {
 
     var process = one
     (reading, charge) = sample.processes[at]
+    if by_heir.get(reading.id.pid) is some(latest) { process.departures.note_children(latest) }
     @charge(edit process, span, reading, charge, activities[at].own_shifts(activities))
     if reading.is_denied { @denied.add(process.program) }
     @ignorers.add(process.program, reading)
@@ -158,6 +165,20 @@ pub fn Profile.add(edit self, sample: Sample) {
   @still_running = sample.processes.count(((reading, _)) => not reading.status.is_exiting)
   @elapsed = sample.time
   @samples += 1
+}
+
+// Adds up what these finished processes last did, by the pid of the nearest ancestor that's left.
+fn latest_by_heir(finished: Map<ProcessId, Followed>) -> Map<Int, Counts> {
+  parents = Map.of_pairs(finished.map((id, process) => (id.pid, process.parent)))
+  var by_heir = Map<Int, Counts>()
+  for _, process in finished {
+    // A pid that's used again could lead round in a circle.
+    var heir = process.parent
+    for _ in 0..parents.size { heir = parents.get(heir) else break }
+    by_heir[heir] = process.latest.plus(by_heir.get(heir) else Counts {})
+  }
+
+  by_heir
 }
 
 // Takes processes from the last sample.
@@ -207,8 +228,8 @@ fn Profile.end_runs(edit self, process: Followed) {
   if process.children_run is some(at) { @runs[at].end() }
 }
 
-// What a process inherits without reaping a child is from its own threads. A child's counts can
-// show one sample after its reaping does.
+// What a process inherits without reaping a child is from its own threads, and otherwise it may be
+// from either. A child's counts can show one sample after its reaping does.
 fn Profile.charge(
   edit self,
   edit process: Followed,
@@ -243,13 +264,18 @@ fn Profile.charge(
   }
 
   has_reaped = reading.status.children_faults != process.children_faults
-  var own = charge.own
+  process.departures.note_threads(reading)
+  var by_threads = charge.inherited
   if has_reaped or process.had_reaped {
+    by_threads = process.departures.threads_part(charge.inherited)
     children_run = process.children_run else @begin_run(:children_of(process.program))
     process.children_run = children_run
-    @runs[children_run].add(span, charge.inherited)
-  } else {
-    own = own.plus(charge.inherited)
+    @runs[children_run].add(span, charge.inherited.beyond(by_threads))
+  }
+
+  own = charge.own.plus(by_threads)
+  prove every m: Measure {
+    @charged(m) + own.of(m) == (old self).charged(m) + charge.own.of(m) + charge.inherited.of(m)
   }
 
   @runs[process.own_run].add(span, own, shifts, reading.open)
@@ -259,6 +285,9 @@ fn Profile.charge(
   if program_name(reading.command) == process.program { process.image = reading.image }
   process.children_faults = reading.status.children_faults
   process.had_reaped = has_reaped
+  process.parent = reading.status.parent
+  if not reading.status.is_exiting { process.latest = Counts {} }
+  process.latest = process.latest.plus(charge.own).plus(charge.inherited)
 }
 
 fn Run.add(
