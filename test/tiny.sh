@@ -67,3 +67,15 @@ has 'No tiny transfers or rereading'
 # A loop of brief programs is listed, with a word on the reads that each makes as it starts.
 "$PROGRAM" -o report sh -c 'for _ in $(seq 2000); do /bin/true; done'
 grep -A7 '\. unsampled work by the children of sh' report | grep -q '^     .*as it starts'
+
+# Two scripts in a deep folder each have their whole path, and a script's text is cut.
+folder=agency/manuscripts/conversion/scripts/second-edition
+mkdir -p $folder
+seq 150000 >book.txt
+echo 'open BOOK, "book.txt" or die; 1 while sysread BOOK, $letter, 1' |
+  tee $folder/count.pl >$folder/index.pl
+"$PROGRAM" -o report sh -c "perl $folder/count.pl; perl $folder/index.pl
+  perl -e 'open BOOK, q(book.txt) or die; 1 while sysread BOOK, \$letter, 1'" </dev/null
+has "^[0-9]\. perl $folder/count.pl: "
+has "^[0-9]\. perl $folder/index.pl: "
+has '^[0-9]\. perl -e open BOOK, q(book.txt) or die; 1 while sysread BO\.\.\.: '
