@@ -1,4 +1,5 @@
 import ./profile { Sample }
+import ./sample { ProcessId }
 import ./scenes { Seen, at, profile_of, reads, writes }
 
 const machine = Prices { read_ns: 300, write_ns: 400, mebibyte_ns: 90_000 }
@@ -344,4 +345,71 @@ test "counts alone give the usual findings, and no word of files, offsets or rer
   expect ["probably", "offset", "ereading"].all(word => not text.contains(word))
   usual = report(profile, machine).replace("     {unnamed}\n", "").replace(" or rereading", "")
   expect text.trim_end() == usual.trim_end()
+}
+
+// Ways to give a script, from each interpreter's manual.
+const by_path: List<Text> = [
+  "awk -f SCRIPT",
+  "mawk -fSCRIPT",
+  "gawk --file=SCRIPT",
+  "gawk -f SCRIPT -f main.awk",
+  "bash SCRIPT",
+  "sh -eu -- SCRIPT",
+  "java -jar SCRIPT",
+  "lua SCRIPT",
+  "node SCRIPT",
+  "perl -w -Mfeature SCRIPT",
+  "php -f SCRIPT",
+  "python3 -u SCRIPT",
+  "ruby SCRIPT",
+  "tclsh SCRIPT",
+]
+
+const by_text: List<Text> = [
+  "awk SCRIPT",
+  "gawk -e SCRIPT",
+  "gawk --source=SCRIPT",
+  "sh -c SCRIPT",
+  "bash -ce SCRIPT",
+  "bash --norc -c -x SCRIPT",
+  "lua -e SCRIPT",
+  "node -pe SCRIPT",
+  "node --print SCRIPT",
+  "node --eval SCRIPT",
+  "perl -laneSCRIPT",
+  "perl -E SCRIPT",
+  "php -r SCRIPT",
+  "php -R SCRIPT",
+  "python3 -uc SCRIPT",
+  "ruby -e SCRIPT",
+]
+
+// The step has findings of its own and of its children's, and all three closing remarks.
+fn report_naming(command: Text) -> Text {
+  work = reads(5000, 1, kernel_ms: 10)
+  var profile = profile_of([
+    [
+      Seen {
+        command,
+        own: work,
+        inherited: work,
+        children_faults: 1,
+        is_denied: true,
+        ignores_sigchld: true,
+      },
+    ],
+  ])
+
+  profile.note_left_out(Set.of([ProcessId { pid: 2, start_time: 0 }]))
+  report(profile, machine)
+}
+
+test "a script's path is whole wherever its step is named, and a script's text is cut" (
+  folders: u8,
+) {
+  usage = each(by_path + by_text)
+  command = usage.replace("SCRIPT", "{"book/".repeat(folders)}count")
+  is_whole = by_path.has(usage) or command.size <= 60
+  name = if is_whole { command } else { "{command.first_bytes(57)}..." }
+  expect report_naming(command).count(name) == 5
 }
