@@ -38,6 +38,8 @@ None.
 ## Other rules that a user would notice
 - A step is all the runs of one program, or of one script if the program is one of the interpreters
   in src/commands.stet. Options that are listed there as settings, such as `awk -v`, don't split it.
+- A step's name is cut to 60 bytes, unless it goes by a script's path, a module or a Java class.
+  That's shown whole, wherever the report names the step.
 - A process that changes its title stays in its step. If it does so before any sample has seen its
   command line, the step goes by the title that's first seen.
 - Tiny is under 1 KiB a call on average. The buffer that would replace such calls is 64 KiB.

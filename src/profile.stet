@@ -1,6 +1,6 @@
 // Gathers the job's samples into steps.
 import ./clues { Clues }
-import ./commands { program_name }
+import ./commands { has_script_path, program_name }
 import ./counts { Count, Counts, Direction, Measure }
 import ./departures { Departures }
 import ./evidence { fits, has_shifted, is_running, was_loaded, was_moved, was_seen }
@@ -67,6 +67,7 @@ pub type Profile {
   trails: Map<StepName, Trails> = Map(),
   pub readonly denied: Set<Text> = Set(),    // the programs whose counters couldn't be read
   pub readonly left_out: Set<Text> = Set(),  // those with work that may be older than the watch
+  pub readonly by_path: Set<Text> = Set(),   // those that go by a script's path
   pub readonly ignorers: Ignorers = Ignorers.new(),
   pub readonly still_running: Size = 0,
   pub readonly elapsed: Duration = 0s,
@@ -199,12 +200,14 @@ fn Profile.follow(edit self, reading: Reading) -> Followed {
   named = program_name(reading.command)
   var process = @followed.swap_remove(reading.id) else {
     program = named else reading.status.name
+    if has_script_path(reading.command) { @by_path.add(program) }
     return Followed { own_run: @begin_run(:program(program)), program }
   }
 
   is_same_image = process.image is not none and process.image == reading.image
   if named is some(program) and program != process.program and not is_same_image {
     @end_runs(process)
+    if has_script_path(reading.command) { @by_path.add(program) }
     process.image = none
     process.own_run = @begin_run(:program(program))
     process.children_run = none

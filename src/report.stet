@@ -64,7 +64,10 @@ pub fn report(
     },
   ]
 
-  for at, offender in offenders { lines.append(offender_lines(at + 1, offender, scope)) }
+  for at, offender in offenders {
+    lines.append(offender_lines("{at + 1}. {title(profile, offender.name)}", offender, scope))
+  }
+
   lines.append(caveats(profile, visit, scope))
   lines.map(line => printf.replace_control_chars(line) + "\n").join("")
 }
@@ -80,7 +83,7 @@ fn worth_listing(offenders: [Offender]) -> List<Offender> {
   offenders.filter(offender => offender.name is :program(_) or offender.saving_us() >= sliver_us)
 }
 
-fn offender_lines(place: Int, offender: Offender, scope: Scope) -> List<Text> {
+fn offender_lines(heading: Str, offender: Offender, scope: Scope) -> List<Text> {
   // It lists no file but those that its findings name.
   claim before file_name(file) {
     any finding in offender.findings {
@@ -103,7 +106,7 @@ fn offender_lines(place: Int, offender: Offender, scope: Scope) -> List<Text> {
     "could save about {time(offender.saving_us())} of its {kernel_time} of kernel time"
   }
 
-  var lines: List<Text> = ["", "{place}. {title(offender.name)}{runs}: {saving}"]
+  var lines: List<Text> = ["", "{heading}{runs}: {saving}"]
   for finding in offender.findings.first_items(listed_findings) {
     lines.append(finding_lines(offender.name, finding, scope))
   }
@@ -189,17 +192,16 @@ fn caveats(profile: Profile, visit: Visit?, scope: Scope) -> List<Text> {
   }
 
   for program in profile.denied {
-    lines.push("Linux wouldn't show the counts of {shortened(program)} while it ran.")
+    lines.push("Linux wouldn't show the counts of {label(profile, program)} while it ran.")
   }
 
   for program in profile.left_out {
-    lines.push(
-      "Some work by {shortened(program)} or its children is left out, as it may predate the watch."
-    )
+    name = label(profile, program)
+    lines.push("Some work by {name} or its children is left out, as it may predate the watch.")
   }
 
   for program in profile.ignorers.programs() {
-    lines.push("{shortened(program)} ignored SIGCHLD, so its children's work may be missing.")
+    lines.push("{label(profile, program)} ignored SIGCHLD, so its children's work may be missing.")
   }
 
   if visit is some(it) {
@@ -227,15 +229,19 @@ fn caveats(profile: Profile, visit: Visit?, scope: Scope) -> List<Text> {
   lines
 }
 
-fn title(name: StepName) -> Text {
+fn title(profile: Profile, name: StepName) -> Text {
   match name {
-    :program(program) => shortened(program)
-    :children_of(program) => "unsampled work by the children of {shortened(program)}"
+    :program(program) => label(profile, program)
+    :children_of(program) => "unsampled work by the children of {label(profile, program)}"
     :last_moments => "unsampled work as the job or its orphans ended"
   }
 }
 
 fn file_name(file: File) -> Text { file.id.path else "a deleted file (inode {file.id.inode})" }
+
+fn label(profile: Profile, program: Str) -> Text {
+  if profile.by_path.has(program) { program } else { shortened(program) }
+}
 
 // A script that's given on the command line can be pages long.
 fn shortened(program: Str) -> Text {
