@@ -14,6 +14,7 @@ pub data Seen {
   own: Counts = Counts {},
   inherited: Counts = Counts {},
   open: List<Descriptor> = [],
+  numbered: Map<Int, Descriptor> = Map(),  // more of them, where their numbers matter
   glimpsed: List<File> = [],
   has_stream: Bool = false,
   children_faults: Count = 0,
@@ -57,6 +58,8 @@ pub fn Seen.from_start(self) -> List<List<Seen>> {
 }
 
 fn Seen.process(self) -> (Reading, Charge) {
+  var open = OpenFiles { ..opened(@open), glimpsed: @glimpsed, has_stream: @has_stream }
+  for number, descriptor in @numbered { open.regular[number] = descriptor }
   reading = Reading {
     id: ProcessId { pid: @pid, start_time: 0 },
     status: Status {
@@ -68,7 +71,7 @@ fn Seen.process(self) -> (Reading, Charge) {
     },
     command: @command.words().map(word => copy word),
     image: @image.map(place => Image { code_start: place, code_end: place, stack_start: place }),
-    open: OpenFiles { ..opened(@open), glimpsed: @glimpsed, has_stream: @has_stream },
+    open,
     is_denied: @is_denied,
   }
 
