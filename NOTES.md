@@ -34,6 +34,7 @@ None.
 16. With `--counts-only`, the tool never touches a file or socket that the job has open.
 17. One pass in order is never rereading, however many processes inherit the file.
 18. Whichever step gets a call, the totals stay the same.
+19. A shell's own script is never named for that shell's rereading.
 
 ## Other rules that a user would notice
 - A step is all the runs of one program, or of one script if the program is one of the interpreters
@@ -60,6 +61,9 @@ None.
 - A file goes by its inode and its name together. So one that's renamed, deleted while it's open or
   reached by another hard link counts as another file from then on.
 - A file that changes while a step reads it is never said to be reread.
+- A shell's script is what it has open for reading on descriptor 255, or under the script's name on
+  one from 10 up. If it was given no script, it's the file on the lowest of those, or else its input
+  when it's first sampled. Another program that rereads the script still has it named.
 - Rereading that no offset shows is reported without a file. That's only done if the process has no
   pipe, socket or device to read from, and it spent about 8 samples' time on the reads.
 - Such rereading leaves out the bytes of the files that are named for it. That's worked out file by

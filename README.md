@@ -165,6 +165,9 @@ it, or if a process that /proc hides stands between two named ones. Where /proc 
 - **Processes that keep in step on one file are taken for one pass,** even if each opened it for
   itself, since they look just like processes that inherited it and share its offset. So workers'
   rereading is missed or undercounted while they stay within about a sample's reading of each other.
+- **A shell's own script is never named for rereading,** since a shell reads ahead in it and seeks
+  back. What the shell does reread may then go unfound. The script is known by its name, by the
+  descriptor that bash keeps it on, or as the input of a shell that was given no script.
 - **Quick passes can be missed or undercounted if they're all over in about ten samples,** since the
   offset has to be seen to go back a few times.
 - **Rereading that names no file is reported only if the excess goes on through 8 samples in a
@@ -246,7 +249,8 @@ Only tested:
   processes. The model's lists of children only skip one at the start of a watch. One part is
   proved: the function that sets aside what a process may have inherited from before the watch sets
   aside all that Linux shows. When it's used, and for how long, isn't.
-- That one pass in order isn't called rereading, however many processes inherit the file.
+- That one pass in order isn't called rereading, however many processes inherit the file, and
+  that a shell's own script is recognized.
 - That a named process that descends from another is counted once, in whichever order they're given.
 - That a watch by `--pid` does end, and how soon. Also which numbers are refused, and that the job
   outlives the tool, even after SIGKILL.

@@ -1,27 +1,34 @@
 // Names the step that a command line belongs to.
+import ./scripts { ShellScript }
 
 // An interpreter's names, and those of its options that take a value. Each is a list of words.
 data Interpreter {
   names: Text,
-  settings: Text = "",  // The value is this word's rest or the next word, and isn't the script.
-  scripts: Text = "",   // The same, but it's the script or its text.
-  suffixed: Text = "",  // The value can only be this word's rest.
-  texts: Text = "",     // With one of these, the command line has no path of a script.
-  is_operand_text: Bool = false,
+  settings: Text = "",      // The value is this word's rest or the next word, and isn't the script.
+  scripts: Text = "",       // The same, but it's the script or its text.
+  suffixed: Text = "",      // The value can only be this word's rest.
+  texts: Text = "",         // With one of these, the command line has the script's text.
+  inputs: Text = "",        // With one of these, the script comes on standard input.
+  operand: Source = :path,  // what the first operand is, with none of those
+}
+
+type Source = path | text | input
+
+const shells = Interpreter {
+  names: "bash dash ksh sh zsh",
+  settings: "-o -O --rcfile --init-file",
+  texts: "-c",
+  inputs: "-s",
 }
 
 const interpreters: List<Interpreter> = [
-  Interpreter {
-    names: "bash dash ksh sh zsh",
-    settings: "-o -O --rcfile --init-file",
-    texts: "-c -s",
-  },
+  shells,
   Interpreter {
     names: "awk gawk mawk",
     settings: "-F -v -W -i -l --assign --field-separator --include --load",
     scripts: "-f -e -E --file --source --exec",
     texts: "-e --source",
-    is_operand_text: true,
+    operand: :text,
   },
   Interpreter {
     names: "java",
@@ -63,12 +70,23 @@ pub fn program_name(command: [Text]) -> Text? {
 }
 
 // Whether its name has a script's path or a module's name in it, as opposed to a script's text.
-pub fn has_script_path(command: [Text]) -> Bool { script_of(command)?.is_text == false }
+pub fn has_script_path(command: [Text]) -> Bool { script_of(command)?.source == :path }
+
+// Returns none unless it's a shell that reads its script from a file or from its input.
+pub fn shell_script(command: [Text]) -> ShellScript? {
+  if not shells.is_called(last_name(try command.first())) { return none }
+  script = shells.script(command[1..]) else return :input
+  match script.source {
+    :path => :named(last_name(script.words.last() else panic("the path is the last word")))
+    :text => none
+    :input => :input
+  }
+}
 
 fn last_name(path: Str) -> Str { path.cut_last('/').1 else path }
 
 // `words` is the arguments as far as the script.
-data Script { words: List<Text>, is_text: Bool }
+data Script { words: List<Text>, source: Source }
 
 fn script_of(command: [Text]) -> Script? {
   program = last_name(try command.first())
@@ -83,21 +101,21 @@ fn Interpreter.is_called(self, program: Str) -> Bool {
 
 // Settings are left out, since a loop may give one script another each time.
 fn Interpreter.script(self, arguments: [Text]) -> Script? {
-  var kept = List<Text>(), is_text = false, at = 0
+  var kept = List<Text>(), source: Source? = none, at = 0
   loop {
     word = try arguments.get(at)
     if not word.starts_with("-") and not word.starts_with("+") {
-      return Script { words: kept + [word], is_text: is_text or @is_operand_text }
+      return Script { words: kept + [word], source: source else @operand }
     }
 
     option = @option(word)
-    if option.means_text { is_text = true }
+    source = option.source else source
     end = at + if option.takes_next { 2 } else { 1 }
     if option.role != :setting { kept.extend(arguments[at..min(end, arguments.size)]) }
 
     // A script can come in parts, as in `awk -f library -f script`.
     if option.role == :script and arguments.get(end) != word {
-      return Script { words: kept, is_text }
+      return Script { words: kept, source: source else :path }
     }
 
     at = end
@@ -106,26 +124,36 @@ fn Interpreter.script(self, arguments: [Text]) -> Script? {
 
 type Role = setting | script | other
 
-data Option { role: Role = :other, takes_next: Bool = false, means_text: Bool = false }
+data Option { role: Role = :other, takes_next: Bool = false, source: Source? = none }
 
 // A word is one option, or a run of letters that ends at the first to take a value.
 fn Interpreter.option(self, word: Str) -> Option {
   (name, value) = word.cut('=')
-  var means_text = @texts.words().has(name)
+  var source = @source_with(name)
   if @valued_option(name, has_value: value is not none) is some(option) {
-    return Option { ..option, means_text }
+    return Option { ..option, source }
   }
 
-  if word.starts_with("--") { return Option { means_text } }
+  if word.starts_with("--") { return Option { source } }
   for at in 1..word.size {
     letter = "-{Char(word[at])}"
-    if @texts.words().has(letter) { means_text = true }
+    source = @source_with(letter) else source
     if @valued_option(letter, has_value: at + 1 < word.size) is some(option) {
-      return Option { ..option, means_text }
+      return Option { ..option, source }
     }
   }
 
-  Option { means_text }
+  Option { source }
+}
+
+fn Interpreter.source_with(self, option: Str) -> Source? {
+  if @texts.words().has(option) {
+    :text
+  } else if @inputs.words().has(option) {
+    :input
+  } else {
+    none
+  }
 }
 
 fn Interpreter.valued_option(self, name: Str, has_value: Bool) -> Option? {

@@ -1,6 +1,6 @@
 // Gathers the job's samples into steps.
 import ./clues { Clues }
-import ./commands { has_script_path, program_name }
+import ./commands { has_script_path, program_name, shell_script }
 import ./counts { Count, Counts, Direction, Measure }
 import ./departures { Departures }
 import ./evidence { fits, has_shifted, is_running, was_loaded, was_moved, was_seen }
@@ -9,6 +9,7 @@ import ./kernel { Descriptor, FileId, Image, OpenFiles }
 import ./ledger { Charge }
 import ./offsets { Activity, Shift, Sightings, moves, supports }
 import ./sample { ProcessId, Reading }
+import ./scripts { ShellScript }
 import ./stretches { Span, Stretch, Track }
 import ./trails { Trails }
 
@@ -51,6 +52,7 @@ pub spec fn Step.can_name(self, direction: Direction, id: FileId) -> Bool {
 data Followed {
   program: Text,
   image: Image? = none,  // the latest that was seen with that program's command
+  script: ShellScript?,
   own_run: Size,
   children_run: Size? = none,
   children_faults: Count = 0,
@@ -201,7 +203,8 @@ fn Profile.follow(edit self, reading: Reading) -> Followed {
   var process = @followed.swap_remove(reading.id) else {
     program = named else reading.status.name
     if has_script_path(reading.command) { @by_path.add(program) }
-    return Followed { own_run: @begin_run(:program(program)), program }
+    script = shell_script(reading.command)
+    return Followed { own_run: @begin_run(:program(program)), program, script }
   }
 
   is_same_image = process.image is not none and process.image == reading.image
@@ -212,6 +215,7 @@ fn Profile.follow(edit self, reading: Reading) -> Followed {
     process.own_run = @begin_run(:program(program))
     process.children_run = none
     process.program = program
+    process.script = shell_script(reading.command)
     process.sightings = Sightings.new()  // What has moved since may be the old program's doing.
   }
 
@@ -285,6 +289,10 @@ fn Profile.charge(
   edit trails = @trails.get_or_insert(:program(process.program), Trails.new())
   process.sightings.add(reading.open, own.transfers(:reading), trails)
   trails.add(shifts, own.read_bytes)
+  if edit process.script is some(script) {
+    for id in script.find(reading.open) { trails.note_script(id) }
+  }
+
   if program_name(reading.command) == process.program { process.image = reading.image }
   process.children_faults = reading.status.children_faults
   process.had_reaped = has_reaped

@@ -43,6 +43,7 @@ fn rereading_of(share: Share) -> Rereading? {
     rereading.file == share.file
       and share.passes() >= 2
       and not share.has_changed
+      and not share.is_script
       and 0
         < rereading.repeated.bytes
         <= share.shown.bytes + share.nearby.bytes - share.file.version.size
