@@ -65,7 +65,8 @@ None.
   one from 10 up. If it was given no script, it's the file on the lowest of those, or else its input
   when it's first sampled. Another program that rereads the script still has it named.
 - Rereading that no offset shows is reported without a file. That's only done if the process has no
-  pipe, socket or device to read from, and it spent about 8 samples' time on the reads.
+  pipe, socket or device to read from, and it spent about 8 samples' time on the reads. Nor is
+  it done if those may include its children's, as when they're put down to its finished threads.
 - Such rereading leaves out the bytes of the files that are named for it. That's worked out file by
   file for a process's latest 16 such stretches. In earlier ones, files that had fared alike go
   together, so its figure can be off if one of them only later turns out to be reread, or changes.

@@ -272,9 +272,10 @@ fn Profile.charge(
 
   has_reaped = reading.status.children_faults != process.children_faults
   process.departures.note_threads(reading)
-  var by_threads = charge.inherited
+  var by_threads = charge.inherited, may_have_childrens_reads = false
   if has_reaped or process.had_reaped {
     by_threads = process.departures.threads_part(charge.inherited)
+    may_have_childrens_reads = by_threads.read_bytes > 0
     children_run = process.children_run else @begin_run(:children_of(process.program))
     process.children_run = children_run
     @runs[children_run].add(span, charge.inherited.beyond(by_threads))
@@ -285,7 +286,13 @@ fn Profile.charge(
     @charged(m) + own.of(m) == (old self).charged(m) + charge.own.of(m) + charge.inherited.of(m)
   }
 
-  @runs[process.own_run].add(span, own, shifts, reading.open)
+  // Like a pipe's, the children's reads may be of any amount of new data.
+  if may_have_childrens_reads {
+    @runs[process.own_run].add(span, own, shifts, OpenFiles { ..reading.open, has_stream: true })
+  } else {
+    @runs[process.own_run].add(span, own, shifts, reading.open)
+  }
+
   edit trails = @trails.get_or_insert(:program(process.program), Trails.new())
   process.sightings.add(reading.open, own.transfers(:reading), trails)
   trails.add(shifts, own.read_bytes)

@@ -202,3 +202,15 @@ test "rereading is found beside a sparse file of nearly the largest size" {
 
   expect findings(samples) == [(1, 10)]
 }
+
+test "what children read isn't rereading by a parent whose brief threads are given those calls" {
+  samples = List.filled_by(30, n => Seen {
+    own: reads(5, 1),
+    threads: Map.of_pairs([(100 + n, reads(5, 1))]),
+    inherited: busy,
+    children_faults: n + 1,
+    open: [in_ten(0)],
+  })
+
+  expect findings(samples) == []
+}

@@ -13,6 +13,7 @@ pub data Seen {
   pid: Int = 2,
   own: Counts = Counts {},
   inherited: Counts = Counts {},
+  threads: Map<Int, Counts> = Map(),
   open: List<Descriptor> = [],
   numbered: Map<Int, Descriptor> = Map(),  // more of them, where their numbers matter
   glimpsed: List<File> = [],
@@ -72,6 +73,8 @@ fn Seen.process(self) -> (Reading, Charge) {
     command: @command.words().map(word => copy word),
     image: @image.map(place => Image { code_start: place, code_end: place, stack_start: place }),
     open,
+    threads: @threads,
+    whole: @own.plus(@inherited),
     is_denied: @is_denied,
   }
 
