@@ -4,9 +4,10 @@
 effort on tiny reads and writes or on rereading, and estimates what buffering would save on this
 machine. It samples /proc, so the job isn't traced, and it doesn't call for root.
 
-The job isn't changed, with one limit: **a lock or a port that it has just closed can stay taken for
-a moment,** since Linux holds a file open while the tool looks at it. So a job that takes one again
-without waiting can fail, with `--pid` too. Watch such a job with `--counts-only`.
+The job isn't changed, except that **a lock or a port that it has just closed can stay taken for a
+moment,** since Linux holds a file open while the tool looks at it. So a job that takes one again
+without waiting can fail, with `--pid` too. Watch such a job with `--counts-only`. Even then, as
+under `timeout`, a descriptor that the job inherits from the tool stays open until the tool ends.
 
 Build it with `stet release -o out/fewbytes`, and put it in front of any command:
 
@@ -131,8 +132,8 @@ it, or if a process that /proc hides stands between two named ones. Where /proc 
 - **Linux doesn't tell a finished thread's calls from a finished child's.** So while a program's
   children are ending, those calls go to whichever of the two the samples have lately caught making
   more of them, for reads and writes separately. That's the children until a thread has been caught.
-  If both are busy, one gets the other's unsampled calls too, and when they change places it can take
-  a few dozen samples to follow. The totals are the same either way.
+  If both are busy, one gets the other's unsampled calls too, and when they change places it can
+  take a few dozen samples to follow. The totals are the same either way.
 - **A file is named only if one run of the step was seen with it at two different offsets,** on the
   same descriptor. One sighting can't show that an offset moved, so a file that each process has for
   less than two samples isn't named, nor found to be reread. A shorter `--interval` helps.
@@ -222,8 +223,9 @@ Proved of what the tool does:
   folder given to `--scratch`, or in the temporary one if none is given. The proof trusts the
   library's calls that make these files, each of which uses a temporary name in the same folder for
   a moment.
-- **With `--counts-only`, it never calls its code that lists or reads a process's descriptors.** That
-  the rest of it touches none of the job's files or sockets is only tested, by tracing its calls.
+- **With `--counts-only`, it never calls its code that lists or reads a process's descriptors.**
+  That the rest of it touches none of the job's files or sockets, and that the report then names no
+  file and no rereading, are only tested.
 - **It waits for a job that it started to end,** even if sampling fails. It passes on no signal but
   one that it has just received, and never a SIGINT or a SIGQUIT.
 - **With `--pid`, it starts nothing, sends no signal, and leaves its own process out of the

@@ -1,5 +1,8 @@
 # Reviews
 
+Since these were written, bugs 1, 2 and 12 and the second review's first gap have been fixed. Bug 8
+is now a limit that README.md gives, and `--counts-only` avoids it. The rest still stand.
+
 ## 2027-01-09, of 39ed0c3
 
 I ran the built program on real jobs, as root, and found seven bugs. I didn't try it as another
