@@ -1,10 +1,7 @@
 #!/bin/sh
 # Real jobs with brief threads and brief children, whose counts Linux puts in the same place.
 set -e
-trap '[ $? = 0 ] || cat report' EXIT
-here=$(pwd -P)
-
-has() { grep -q -- "$1" report || { echo "missing: $1"; return 1; }; }
+. "$(dirname "$0")/helpers.sh"
 
 # Each job makes 2,000,000 tiny writes, and the steps with this title have to have most of them.
 has_most() {
@@ -15,8 +12,7 @@ has_most() {
   has '^  writes  2,000,000 calls averaging 1.0 B$'
 }
 
-# The python3 on the PATH may be a wrapper script, which makes writes of its own.
-python=$(python3 -c 'import sys; print(sys.executable)')
+python=$(real_python)
 
 cat >th.py <<'END'
 import os, subprocess, threading

@@ -1,18 +1,13 @@
 #!/bin/sh
 # With --counts-only, jobs that a look at their open files would bring down.
 set -e
-trap '[ $? = 0 ] || cat report; touch go stop' EXIT
-
-lines() { [ "$(grep -c -- "$2" report)" = "$1" ] || { echo "not $1 of: $2"; exit 1; }; }
+. "$(dirname "$0")/helpers.sh"
 
 names_no_file() {
   lines 0 'probably\|offset\|ereading:'
   [ "$(tail -n 1 report)" = \
     "Open files weren't looked at, so no file is named and rereading wasn't looked for." ]
 }
-
-# Measuring the prices makes 37,504 calls, and the rest are samples.
-is_starting() { awk '/^sysc/ { calls += $2 } END { exit calls >= 38000 }' "/proc/$1/io"; }
 
 # Any other program that looks at a job's descriptors, such as a monitor, can bring these jobs down
 # too, in a few runs of a hundred. An ordinary watch does so every time.
@@ -21,7 +16,7 @@ survives() { "$@" || "$@" || "$@" || "$@" || "$@"; }
 # It fails if a lock that it has just given up is still taken.
 cat >log.pl <<'END'
 use Fcntl ":flock";
-select undef, undef, undef, 0.01 until -e "go" or time > $^T + 30;
+select undef, undef, undef, 0.01 until -e "go" or -e "stop" or time > $^T + 30;
 unlink "index.txt";
 for (1 .. 200000) {
   open my $index, ">>", "index.txt" or die;
@@ -44,7 +39,7 @@ watch_running() {
   rm go
   perl log.pl </dev/null & job=$!
   "$PROGRAM" --counts-only -i 1ms -o report --pid $job & watch=$!
-  while is_starting $watch; do sleep 0.05; done
+  await_first_samples $watch
   : >go
   wait $watch || exit 1
   wait $job

@@ -1,7 +1,7 @@
 #!/bin/sh
 # Linux discards the counts of a child whose parent ignores SIGCHLD, and the report says so.
 set -e
-trap '[ $? = 0 ] || cat report' EXIT
+. "$(dirname "$0")/helpers.sh"
 
 cat >split.pl <<'END'
 $SIG{CHLD} = $ARGV[0] eq "handle" ? sub {} : $ARGV[0];

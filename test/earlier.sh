@@ -1,27 +1,11 @@
 #!/bin/sh
 # Real jobs that have done much before the watch begins, of which nothing may be counted.
 set -e
-trap '[ $? = 0 ] || cat report; : >stop' EXIT
-
-await() {
-  for _ in $(seq 1200); do
-    "$@" && return
-    sleep 0.05
-  done
-  echo "never true: $*"
-  exit 1
-}
-
-lines() { [ "$(grep -c -- "$2" report)" = "$1" ] || { echo "not $1 of: $2"; exit 1; }; }
-
-# Measuring the prices makes 37,504 calls, and the rest are samples.
-has_sampled() { awk -v calls=$2 '/^sysc/ { calls -= $2 } END { exit calls > -37504 }' /proc/$1/io; }
+. "$(dirname "$0")/helpers.sh"
 
 # Earlier writes have 1 byte, and those in the watch have 10.
-cat >common.pl <<'END'
-sub pause { select undef, undef, undef, $_[0] }
-sub await { pause 0.01 until -e $_[0] or -e "stop" or time > $^T + 120 }
-sub mark { open my $mark, ">", $_[0] or die }
+echo "$perl_cues" >common.pl
+cat >>common.pl <<'END'
 sub earlier { syswrite OLD, "x" for 1 .. $_[0] }
 sub later { syswrite NEW, "ten bytes." for 1 .. $_[0] }
 sub child(&) { my $pid = fork; if (!$pid) { $_[0]->(); exit } $pid }
@@ -36,7 +20,7 @@ watch() {
   $confined perl job.pl </dev/null & job=$!
   await test -e ready
   $confined "$PROGRAM" -o report --pid $job & tool=$!
-  await has_sampled $tool "${1:-2000}"
+  await_first_samples $tool $1
   : >go
   await test -e done
   kill -TERM $tool
@@ -176,12 +160,8 @@ END
 lines 1 '^  writes  5,000 calls averaging 10.0 B'
 lines 1 '^Some work by secret .* is left out'
 
-rm ready go report
+rm ready go
 ./secret & job=$!
 await test -e ready
-code=0
-$confined "$PROGRAM" -o report --pid $job 2>errors || code=$?
+refuses "Linux won't show you the counts of process $job" 125 --pid $job
 : >go
-[ $code = 125 ]
-[ ! -e report ]
-grep -q "Linux won't show you the counts of process $job" errors

@@ -1,11 +1,7 @@
 #!/bin/sh
 # Real processes that inherit a file, and others that each open it for themselves.
 set -e
-trap '[ $? = 0 ] || cat report' EXIT
-here=$(pwd -P)
-
-has() { grep -q -- "$1" report || { echo "missing: $1"; return 1; }; }
-lacks() { if grep -q -- "$1" report; then echo "unwanted: $1"; return 1; fi; }
+. "$(dirname "$0")/helpers.sh"
 
 seq 4000000 >ms.txt
 

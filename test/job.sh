@@ -1,33 +1,17 @@
 #!/bin/sh
 # A watched job behaves as it would alone.
 set -e
-
-expect_exit() {
-  wanted=$1
-  shift
-  code=0
-  "$@" 2>report || code=$?
-  [ "$code" = "$wanted" ] || { echo "exit $code, not $wanted: $*"; cat report; exit 1; }
-}
-
-wait_for() {
-  for _ in $(seq 300); do
-    [ -e "$1" ] && return
-    sleep 0.1
-  done
-  echo "$1 never appeared"
-  exit 1
-}
+. "$(dirname "$0")/helpers.sh"
 
 # It keeps its input, output, arguments, environment and other descriptors.
-[ "$(echo manuscript | "$PROGRAM" cat 2>report)" = manuscript ]
-[ "$("$PROGRAM" printf '%s|' -i --help '' 'a b' 2>report)" = '-i|--help||a b|' ]
-[ "$("$PROGRAM" -- printf '%s|' -- -o '*' '$HOME' 2>report)" = '--|-o|*|$HOME|' ]
-[ "$("$PROGRAM" printf %s "$(printf '\377\nx')" 2>report)" = "$(printf '\377\nx')" ]
-[ "$(GENRE=crime "$PROGRAM" sh -c 'echo $GENRE' 2>report)" = crime ]
-[ "$(STET_GENRE=crime "$PROGRAM" sh -c 'echo ${STET_GENRE-unset}' 2>report)" = unset ]
-[ "$("$PROGRAM" env STET_GENRE=crime sh -c 'echo $STET_GENRE' 2>report)" = crime ]
-"$PROGRAM" sh -c 'echo extra >&7' 7>seven 2>report
+[ "$(echo manuscript | "$PROGRAM" cat 2>errors)" = manuscript ]
+[ "$("$PROGRAM" printf '%s|' -i --help '' 'a b' 2>errors)" = '-i|--help||a b|' ]
+[ "$("$PROGRAM" -- printf '%s|' -- -o '*' '$HOME' 2>errors)" = '--|-o|*|$HOME|' ]
+[ "$("$PROGRAM" printf %s "$(printf '\377\nx')" 2>errors)" = "$(printf '\377\nx')" ]
+[ "$(GENRE=crime "$PROGRAM" sh -c 'echo $GENRE' 2>errors)" = crime ]
+[ "$(STET_GENRE=crime "$PROGRAM" sh -c 'echo ${STET_GENRE-unset}' 2>errors)" = unset ]
+[ "$("$PROGRAM" env STET_GENRE=crime sh -c 'echo $STET_GENRE' 2>errors)" = crime ]
+"$PROGRAM" sh -c 'echo extra >&7' 7>seven 2>errors
 [ "$(cat seven)" = extra ]
 
 expect_exit 0 "$PROGRAM" true
@@ -42,10 +26,10 @@ expect_exit 2 "$PROGRAM" --interval 0s true
 printf 'echo converted\nexit 3\n' >plain.sh
 chmod +x plain.sh
 expect_exit 126 "$PROGRAM" ./plain.sh >output
-grep -q 'A script needs a #! line, or its shell in front of it' report
+grep -q 'A script needs a #! line, or its shell in front of it' errors
 [ ! -s output ]
 expect_exit 3 "$PROGRAM" sh ./plain.sh >output
-grep -q 'kernel time' report
+grep -q 'kernel time' errors
 [ "$(cat output)" = converted ]
 
 # No scratch file is left, and the job isn't started if none can be made.
@@ -58,16 +42,16 @@ expect_exit 125 "$PROGRAM" --scratch scratch touch started
 # A report that can't be saved isn't lost.
 expect_exit 0 "$PROGRAM" --out saved true
 grep -q 'The job ran' saved
-[ ! -s report ]
+[ ! -s errors ]
 expect_exit 125 "$PROGRAM" --out nowhere/saved true
-grep -q 'The job ran' report
+grep -q 'The job ran' errors
 
 # The end of the job is noticed at once, however long the interval.
 expect_exit 0 timeout 60 "$PROGRAM" --interval 1h sleep 0.1
 
 # SIGTERM reaches the job, and there's still a report.
 "$PROGRAM" sh -c ': >ready; exec sleep 60' 2>stopped &
-wait_for ready
+await test -e ready
 kill -TERM $!
 expect_exit 143 wait $!
 grep -q 'The job ran' stopped
@@ -79,7 +63,7 @@ for target in '$PPID' 0; do
     kill -USR1 $target
     for _ in \$(seq 300); do [ -n \"\$told\" ] || sleep 0.1; done
     exit \$told"
-  grep -q 'The job ran' report
+  grep -q 'The job ran' errors
 done
 
 # If sampling fails partway, here for want of descriptors, the job still runs to its end. There's no
@@ -94,13 +78,13 @@ cat
 END
 echo finished | expect_exit 125 timeout 60 "$PROGRAM" --out holed sh starve.sh >output
 [ "$(xargs <output)" = 'begun finished' ]
-grep -q "can't watch the job: .*too many files" report
+grep -q "can't watch the job: .*too many files" errors
 [ ! -e holed ]
 
 # And SIGTERM still reaches it.
 "$PROGRAM" sh -c '. ./starve.sh; sleep 60 & trap "kill $!; : >told" TERM; : >armed; wait' \
   2>unwatched >output &
-wait_for armed
+await test -e armed
 kill -TERM $!
 expect_exit 125 wait $!
 [ -e told ]
@@ -109,7 +93,7 @@ expect_exit 125 wait $!
 expect_exit 0 "$PROGRAM" sh -c '(timeout 30 sh -c "until [ -e go ]; do sleep 0.1; done"; : >done) &'
 [ ! -e done ]
 : >go
-wait_for done
+await test -e done
 
 # Nor is one whose group's leader was an orphan, which the tool reaped.
 rm go done
@@ -121,4 +105,4 @@ expect_exit 0 timeout 60 "$PROGRAM" sh -c '
   (setsid sh -c "sleep 0.1; exec sh daemon.sh" &)
   until [ -s leader ] && [ ! -e /proc/$(cat leader) ]; do sleep 0.1; done'
 : >go
-wait_for done
+await test -e done

@@ -1,11 +1,7 @@
 #!/bin/sh
 # Real jobs with a log, which is named only for a step that writes to it.
 set -e
-trap '[ $? = 0 ] || cat report' EXIT
-here=$(pwd -P)
-
-has() { grep -q -- "$1" report || { echo "missing: $1"; return 1; }; }
-lacks() { if grep -q -- "$1" report; then echo "unwanted: $1"; return 1; fi; }
+. "$(dirname "$0")/helpers.sh"
 
 cat >night.sh <<'END'
 seq 200000 >manuscript.txt

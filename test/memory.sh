@@ -1,7 +1,7 @@
 #!/bin/sh
 # Memory must not grow by every open file, each time that a job changes the size of its calls.
 set -e
-trap '[ $? = 0 ] || cat report' EXIT
+. "$(dirname "$0")/helpers.sh"
 
 cat >parts.pl <<'END'
 ($direction) = @ARGV;

@@ -1,10 +1,9 @@
 #!/bin/sh
 # However a job arranges its processes, each of its reads and writes is counted once.
 set -e
-trap '[ $? = 0 ] || cat report' EXIT
+. "$(dirname "$0")/helpers.sh"
 
-# The python3 on the PATH may be a wrapper script, which makes writes of its own.
-python=$(python3 -c 'import sys; print(sys.executable)')
+python=$(real_python)
 
 # Every program makes some reads of its own as it starts. So this runs the job without the tool, and
 # prints the reads that Linux counted for it and its orphans, as a report would word them.

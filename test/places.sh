@@ -1,6 +1,7 @@
 #!/bin/sh
 # A job runs wherever its program is, even in a place that the tool may write to.
 set -e
+. "$(dirname "$0")/helpers.sh"
 
 printf '#!/bin/sh\necho converted\nexit 3\n' >convert.sh
 chmod +x convert.sh
@@ -18,7 +19,6 @@ grep -q 'kernel time' errors
 # Each place that a scratch file may be in, and below it, however the program is named.
 shared=$(mktemp -d /tmp/fewbytes-test.XXXXXX)
 trap 'rm -r "$shared"' EXIT
-here=$(pwd)
 export TMPDIR="$here/temporary"
 mkdir "$TMPDIR"
 for folder in "$here/scratch" "$here/scratch/tools" "$TMPDIR" "$TMPDIR/tools" "$shared"; do
@@ -42,7 +42,5 @@ grep -q 'kernel time' report
 # What can't run by itself gets the same codes there as anywhere.
 : >scratch/notes
 for case in 126:notes 126:tools 127:missing; do
-  code=0
-  "$PROGRAM" --scratch scratch "scratch/${case#*:}" 2>errors || code=$?
-  [ "$code" = "${case%:*}" ] || { echo "exit $code: $case"; cat errors; exit 1; }
+  expect_exit "${case%:*}" "$PROGRAM" --scratch scratch "scratch/${case#*:}"
 done

@@ -1,11 +1,7 @@
 #!/bin/sh
 # Real processes that read the same data again, and others that only read a lot.
 set -e
-trap '[ $? = 0 ] || cat report' EXIT
-here=$(pwd -P)
-
-has() { grep -q -- "$1" report || { echo "missing: $1"; return 1; }; }
-lacks() { if grep -q -- "$1" report; then echo "unwanted: $1"; return 1; fi; }
+. "$(dirname "$0")/helpers.sh"
 
 head -c 4000000 /dev/urandom >manuscript
 

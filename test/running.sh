@@ -1,38 +1,9 @@
 #!/bin/sh
 # The watch of a job that's already running: how it's refused, how it ends, and that the job lives.
 set -e
-trap '[ $? = 0 ] || cat report; : >stop' EXIT
+. "$(dirname "$0")/helpers.sh"
 
-expect_exit() {
-  wanted=$1
-  shift
-  code=0
-  "$@" 2>errors || code=$?
-  [ "$code" = "$wanted" ] || { echo "exit $code, not $wanted: $*"; cat errors; exit 1; }
-}
-
-refuses() {
-  words=$1 wanted=$2
-  shift 2
-  rm -f report
-  expect_exit "$wanted" "$PROGRAM" -o report "$@" >output
-  grep -q -- "$words" errors && [ ! -e report ] && [ ! -s output ] || { cat errors; exit 1; }
-}
-
-await() {
-  for _ in $(seq 600); do
-    "$@" && return
-    sleep 0.05
-  done
-  echo "never true: $*"
-  exit 1
-}
-
-lines() { [ "$(grep -c -- "$2" report)" = "$1" ] || { echo "not $1 of: $2"; exit 1; }; }
 is_zombie() { grep -q '^State:.Z' "/proc/$1/status"; }
-
-# Measuring the prices makes 37,504 calls, and the rest are samples.
-is_sampling() { awk '/^sysc/ { calls += $2 } END { exit calls < 38000 }' "/proc/$1/io"; }
 
 # It notes any signal that it gets, and exits with 7 when it's told to.
 cat >job.pl <<'END'
@@ -76,7 +47,7 @@ for signal in INT TERM HUP KILL; do
 done
 for signal in INT TERM HUP KILL; do
   eval "tool=\$tool_$signal"
-  await is_sampling $tool
+  await_first_samples $tool
   kill -$signal $tool
   if [ $signal = KILL ]; then expect_exit 137 wait $tool; continue; fi
   expect_exit 0 wait $tool
@@ -86,7 +57,7 @@ done
 # If sampling fails, here for want of descriptors, the tool doesn't wait for the job.
 rm report
 "$PROGRAM" -o report -p $job 2>starved & tool=$!
-await is_sampling $tool
+await_first_samples $tool
 prlimit --pid $tool --nofile=3:
 expect_exit 125 wait $tool
 grep -q "can't watch the job: .*too many files" starved
@@ -94,7 +65,7 @@ grep -q "can't watch the job: .*too many files" starved
 
 # The tool's code isn't the job's.
 "$PROGRAM" -o report -p $job --for 60s & tool=$!
-await is_sampling $tool
+await_first_samples $tool
 : >stop
 expect_exit 0 wait $tool
 expect_exit 7 wait $job

@@ -1,10 +1,7 @@
 #!/bin/sh
 # Real shells, which jump about in their own scripts while they read other files.
 set -e
-trap '[ $? = 0 ] || cat report' EXIT
-here=$(pwd -P)
-
-lines() { [ "$(grep -c -- "$2" report)" = "$1" ] || { echo "not $1 of: $2"; exit 1; }; }
+. "$(dirname "$0")/helpers.sh"
 
 for i in $(seq 30); do
   seq ${i}00000 ${i}04000 >ch$i.txt

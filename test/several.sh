@@ -1,49 +1,23 @@
 #!/bin/sh
 # Several running processes in one watch.
 set -e
-trap '[ $? = 0 ] || cat report; : >stop' EXIT
+. "$(dirname "$0")/helpers.sh"
 
-await() {
-  for _ in $(seq 1200); do
-    "$@" && return
-    sleep 0.05
-  done
-  echo "never true: $*"
-  exit 1
-}
-
-lines() { [ "$(grep -c -- "$2" report)" = "$1" ] || { echo "not $1 of: $2"; exit 1; }; }
 running() { echo "Process $1 is still running, and its later work isn't counted."; }
 ended() { echo "Process $1 has ended, and its last moments may be missing."; }
 closes_with() { [ "$(grep -e '^Process ' -e '^The job left' report)" = "$(printf '%s\n' "$@")" ]; }
 
-refuses() {
-  words=$1 wanted=$2 code=0
-  shift 2
-  rm -f report
-  $confined "$PROGRAM" -o report "$@" >output 2>errors || code=$?
-  [ $code = "$wanted" ] && grep -q -- "$words" errors && [ ! -e report ] && [ ! -s output ] \
-    || { echo "exit $code: $*"; cat errors; exit 1; }
-}
-
-# Measuring the prices makes 37,504 calls, and the rest are samples.
-calls() { awk '/^sysc/ { calls += $2 } END { print calls }' /proc/$tool/io; }
-has_made() { [ "$(calls)" -ge $1 ]; }
-let_it_sample() { await has_made $(($(calls) + 2000)); }
-
 watch() {
   "$PROGRAM" -o report "$@" & tool=$!
-  await has_made 39504
+  await_first_samples $tool
 }
 
 interrupt() { kill -TERM $tool; wait $tool; }
 clear_up() { : >stop; wait; rm -f go later stop ./*.ready ./*.done ./*.pid; }
 
 script() { cat common.pl - >"$1"; }
-cat >common.pl <<'END'
-sub pause { select undef, undef, undef, $_[0] }
-sub await { pause 0.01 until -e $_[0] or -e "stop" or time > $^T + 120 }
-sub mark { open my $mark, ">", $_[0] or die }
+echo "$perl_cues" >common.pl
+cat >>common.pl <<'END'
 sub tell_pid { open my $file, ">", "$_[0].pid" or die; print $file "$$\n" }
 END
 
@@ -103,7 +77,7 @@ mark "$name.done"; await "$name.seen"; exit 7;
 END
 finish() {
   await test -e $1.done
-  let_it_sample
+  await_more_samples $tool
   : >$1.seen
   wait $2 || [ $? = 7 ]
 }
@@ -115,7 +89,7 @@ watch -p $a -p $b -p $c
 : >go
 finish a $a
 finish c $c
-let_it_sample
+await_more_samples $tool
 : >later
 finish b $b
 wait $tool
@@ -140,7 +114,7 @@ for ending in interrupt finish; do
   watch -p $a -p $b
   : >go
   wait $a
-  let_it_sample
+  await_more_samples $tool
   : >later
   for name in a b; do await test -e $name.done; done
   if [ $ending = interrupt ]; then

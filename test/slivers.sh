@@ -1,11 +1,7 @@
 #!/bin/sh
 # Real jobs in which one file has only a sliver of a step's tiny calls.
 set -e
-trap '[ $? = 0 ] || cat report' EXIT
-here=$(pwd -P)
-
-has() { grep -q -- "$1" report || { echo "missing: $1"; return 1; }; }
-lacks() { if grep -q -- "$1" report; then echo "unwanted: $1"; return 1; fi; }
+. "$(dirname "$0")/helpers.sh"
 
 # Runs a shell line, whose tiny writes have to be found and not put down to its log.
 spares_log() {

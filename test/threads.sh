@@ -1,10 +1,7 @@
 #!/bin/sh
 # Real jobs whose threads make the tiny calls.
 set -e
-trap '[ $? = 0 ] || cat report' EXIT
-here=$(pwd -P)
-
-has() { grep -q -- "$1" report || { echo "missing: $1"; return 1; }; }
+. "$(dirname "$0")/helpers.sh"
 
 cat >parts.c <<'END'
 #include <fcntl.h>
