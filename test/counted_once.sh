@@ -100,3 +100,22 @@ for interval in $(yes '1ms 10ms 1h' | head -10); do
   "$PROGRAM" -i $interval -o report $WRITE count=2
   grep -q "^  reads   $reads" report || { echo "$interval: not $reads"; exit 1; }
 done
+
+# A grandchild is reaped in the job, and another is orphaned, each with writes of its own size.
+cat >family.pl <<'END'
+open OUT, ">", "/dev/null" or die;
+sub put { syswrite OUT, "x" x $_[1] for 1 .. $_[0] }
+pipe DONE, HELD or die;
+if (!fork) {
+  if (!fork) { put 30000, 3; exit }
+  wait;
+  if (!fork) { select undef, undef, undef, 0.1; put 40000, 4; exit }
+  put 20000, 2; exit;
+}
+close HELD; wait; put 10000, 1;
+sysread DONE, $nothing, 1; select undef, undef, undef, 0.3;
+END
+for interval in 1ms 10ms 1h; do
+  "$PROGRAM" -i $interval -o report perl family.pl </dev/null
+  has '^  writes  100,000 calls averaging 3.0 B$'
+done

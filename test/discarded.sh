@@ -22,3 +22,24 @@ for setting in DEFAULT handle; do
   grep -q '^  writes  200,000 calls' report
   [ "$(grep -c SIGCHLD report)" = 0 ]
 done
+
+# The warning comes before the other closing remarks.
+cat >leave.pl <<'END'
+$SIG{CHLD} = "IGNORE";
+for (1, 2) {
+  next if fork;
+  close STDOUT; close STDERR;
+  select undef, undef, undef, 0.02 until -e "stop" or time > $^T + 30;
+  exit;
+}
+select undef, undef, undef, 0.4;
+exit 4;
+END
+expect_exit 4 "$PROGRAM" --counts-only -o report perl leave.pl </dev/null
+: >stop
+[ "$(tail -n 5 report)" = "No tiny transfers to speak of were found.
+
+perl leave.pl ignored SIGCHLD, so its children's work may be missing.
+The job left 2 processes running, whose later work isn't counted.
+Open files weren't looked at, so no file is named and rereading wasn't looked for." ]
+sleep 0.1  # for those two to see `stop`

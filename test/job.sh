@@ -22,6 +22,13 @@ expect_exit 127 "$PROGRAM" ./no-such-program
 expect_exit 2 "$PROGRAM"
 expect_exit 2 "$PROGRAM" --interval 0s true
 
+# The tool's own options are the job's once they follow it, and a job that's killed has its report.
+echo 'chapter one' | expect_exit 137 "$PROGRAM" \
+  sh -c 'cat; printf "%s|" "$@"; kill -KILL $$' sh --pid 1 --counts-only -o '' 'a b' >output
+[ "$(cat output)" = 'chapter one
+--pid|1|--counts-only|-o||a b|' ]
+grep -q 'kernel time' errors
+
 # A script with no #! line is refused, since there's no telling which shell it's for.
 printf 'echo converted\nexit 3\n' >plain.sh
 chmod +x plain.sh
@@ -37,6 +44,7 @@ mkdir scratch
 expect_exit 0 "$PROGRAM" --scratch scratch true
 rmdir scratch
 expect_exit 125 "$PROGRAM" --scratch scratch touch started
+grep -q "can't measure" errors
 [ ! -e started ]
 
 # A report that can't be saved isn't lost.
@@ -45,6 +53,9 @@ grep -q 'The job ran' saved
 [ ! -s errors ]
 expect_exit 125 "$PROGRAM" --out nowhere/saved true
 grep -q 'The job ran' errors
+expect_exit 125 "$PROGRAM" --out nowhere/saved sh -c 'exit 3'
+grep -q '^The job ran' errors
+grep -q "can't save" errors
 
 # The end of the job is noticed at once, however long the interval.
 expect_exit 0 timeout 60 "$PROGRAM" --interval 1h sleep 0.1

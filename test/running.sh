@@ -15,7 +15,9 @@ END
 
 refuses PROGRAM 2 --pid 4194304 echo started
 refuses --for 2 --for 1s echo started
-refuses --for 2 --for 1s
+refuses '--for needs --pid' 2 --for 1s
+refuses PROGRAM 2 --counts-only
+refuses --interval 2 -i 0s --pid $$
 for pid in 0 00 -1 1.5 1e3 x ''; do refuses --pid 2 --pid "$pid"; done
 for time in 0s -1s; do refuses --for 2 --pid 4194304 --for "$time"; done
 for pid in 4194304 99999999999999999999; do
@@ -23,6 +25,12 @@ for pid in 4194304 99999999999999999999; do
 done
 expect_exit 127 sh -c 'exec "$PROGRAM" --pid $$'
 [ "$("$PROGRAM" echo --pid 1 --for 1s 2>errors)" = '--pid 1 --for 1s' ]
+
+# It fails like the watch of a PROGRAM if there's no scratch file, or the report can't be saved.
+refuses "can't measure" 125 --scratch nowhere --pid $$ --for 100ms
+expect_exit 125 "$PROGRAM" -o nowhere/report --pid $$ --for 100ms
+grep -q "^Process $$ was watched" errors
+grep -q "can't save" errors
 
 # The tool is no part of the job, and the time is kept however long the interval.
 cat >alone.sh <<'END'

@@ -34,3 +34,21 @@ END
 has '^   Rereading: '
 has 'about 3 passes'
 has "probably from $here/ms.txt\$"
+
+# A parent's passes are counted once, though its child has the file too and reads as much.
+head -c 4194304 /dev/zero >book.txt
+cat >shared.pl <<'END'
+open BOOK, "book.txt" or die;
+pipe FROM, TO or die;
+if (!fork) { close TO; 1 while sysread FROM, $piece, 65536; exit }
+close FROM; select undef, undef, undef, 0.1;
+for (1 .. 3) {
+  sysseek BOOK, 0, 0;
+  while (sysread BOOK, $piece, 65536) { syswrite TO, $piece; select undef, undef, undef, 0.008 }
+}
+close TO; wait;
+END
+"$PROGRAM" -o report perl shared.pl </dev/null
+lines 1 '^   Rereading: '
+has 'about 3 passes over 4.0 MiB$'
+lines 1 "probably from $here/book.txt\$"

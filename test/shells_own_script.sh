@@ -18,8 +18,10 @@ lines 1 'Tiny writes:'
 ln -s convert.sh tonight
 "$PROGRAM" -o report bash tonight </dev/null
 lines 0 'probably from .*/convert.sh'
+lines 1 '^1\. bash tonight'
 "$PROGRAM" -o report bash <convert.sh
 lines 0 'probably from .*/convert.sh'
+lines 1 'Tiny writes:'
 
 # A file that the script does reread is still named.
 seq 200000 >list.txt

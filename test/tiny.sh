@@ -75,3 +75,38 @@ echo 'open BOOK, "book.txt" or die; 1 while sysread BOOK, $letter, 1' |
 has "^[0-9]\. perl $folder/count.pl: "
 has "^[0-9]\. perl $folder/index.pl: "
 has '^[0-9]\. perl -e open BOOK, q(book.txt) or die; 1 while sysread BO\.\.\.: '
+
+# A script that changes its title, and then becomes one in that folder, is two steps.
+cat >first.pl <<'END'
+open OUT, ">", "book.html" or die;
+select undef, undef, undef, 0.3;
+for (1 .. 50) { $0 = "chapter $_"; syswrite OUT, "four" for 1 .. 400; select undef, undef, undef, 0.01 }
+select undef, undef, undef, 0.3;
+exec "perl", "agency/manuscripts/conversion/scripts/second-edition/proofs.pl";
+END
+cat >$folder/proofs.pl <<'END'
+open OUT, ">", "proof.txt" or die;
+select undef, undef, undef, 0.3;
+for (1 .. 50) { syswrite OUT, "four" for 1 .. 400; select undef, undef, undef, 0.01 }
+select undef, undef, undef, 0.3;
+END
+"$PROGRAM" -o report perl first.pl </dev/null
+has '^  writes  40,000 calls averaging 4.0 B$'
+lines 2 '^[0-9]\. '
+has '^[0-9]\. perl first.pl: '
+has "^[0-9]\. perl $folder/proofs.pl: "
+lines 1 "probably to $here/book.html\$"
+lines 1 "probably to $here/proof.txt\$"
+
+# A finding takes 1,000 calls, of under 1 KiB each.
+echo 'open OUT, ">", "out.txt" or die; syswrite OUT, "x" x $ARGV[0] for 1 .. $ARGV[1]' >put.pl
+put() { "$PROGRAM" -i 1h -o report perl put.pl "$@" </dev/null; }
+put 1023 1000
+has '^  writes  1,000 calls averaging 1023.0 B$'
+lines 1 'Tiny writes:'
+put 1024 1000
+has '^  writes  1,000 calls averaging 1.0 KiB$'
+lacks 'Tiny writes:'
+put 1 999
+has '^  writes  999 calls averaging 1.0 B$'
+lacks 'Tiny writes:'
