@@ -18,9 +18,10 @@ pub type Census {
 
 pub fn Census.new() -> Census { Census {} }
 
-pub fn Census.add(edit self, open: OpenFiles) {
+// Children read from files of their own, which aren't among those that are open here.
+pub fn Census.add(edit self, open: OpenFiles, may_have_childrens_reads: Bool) {
   @samples += 1
-  if open.has_stream { @has_endless_source = true }
+  if open.has_stream or may_have_childrens_reads { @has_endless_source = true }
   var counted = Set<FileId>()
   for _, descriptor in open.regular {
     file = descriptor.file

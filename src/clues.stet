@@ -35,6 +35,7 @@ pub fn Notes.add(
   transfers: Transfers,
   moves: [Move],
   open: OpenFiles,
+  may_have_childrens_reads: Bool,
 ) {
   claim every id: FileId {
     if @can_name(id) { (old self).can_name(id) or is_among(id, moves) }
@@ -43,7 +44,7 @@ pub fn Notes.add(
   if is_tiny(transfers) { @suspects.add(transfers, moves, open) }
   if direction == :writing { return }
   @shares.add(span, transfers, moves)
-  @census.add(open)
+  @census.add(open, may_have_childrens_reads)
   @pace.add(gap, transfers)
 }
 

@@ -2,8 +2,8 @@
 import ./clues { Clues }
 import ./commands { has_script_path, program_name, shell_script }
 import ./counts { Count, Counts, Direction, Measure }
-import ./departures { Departures }
-import ./evidence { fits, has_shifted, is_running, was_loaded, was_moved, was_seen }
+import ./departures { Departures, Finished, Split }
+import ./evidence { has_shifted, is_running, was_loaded, was_moved, was_seen }
 import ./ignorers { Ignorers }
 import ./kernel { Descriptor, FileId, Image, OpenFiles }
 import ./ledger { Charge }
@@ -55,10 +55,6 @@ data Followed {
   script: ShellScript?,
   own_run: Size,
   children_run: Size? = none,
-  children_faults: Count = 0,
-  had_reaped: Bool = false,
-  parent: Int = 0,
-  latest: Counts = Counts {},  // what it was charged in the last sample, and since it began to exit
   departures: Departures = Departures.new(),
   sightings: Sightings = Sightings.new(),
 }
@@ -136,10 +132,8 @@ pub fn Profile.add(edit self, sample: Sample) {
     processes.push(process)
   }
 
-  // Those that are left weren't in this sample.
-  finished = replace(edit @followed, Map())
-  for _, process in finished { @end_runs(process) }
-  by_heir = latest_by_heir(finished)
+  // `follow` has taken out all that are in this sample.
+  finished = @end_followed()
 
   spec begun = @runs
   @history = proof_only(@history + [sample])
@@ -156,8 +150,8 @@ pub fn Profile.add(edit self, sample: Sample) {
 
     var process = one
     (reading, charge) = sample.processes[at]
-    if by_heir.get(reading.id.pid) is some(latest) { process.departures.note_children(latest) }
-    @charge(edit process, span, reading, charge, activities[at].own_shifts(activities))
+    split = process.departures.split(reading, charge, finished)
+    @charge(edit process, span, reading, split, activities[at].own_shifts(activities))
     if reading.is_denied { @denied.add(process.program) }
     @ignorers.add(process.program, reading)
     followed[reading.id] = process
@@ -170,18 +164,13 @@ pub fn Profile.add(edit self, sample: Sample) {
   @samples += 1
 }
 
-// Adds up what these finished processes last did, by the pid of the nearest ancestor that's left.
-fn latest_by_heir(finished: Map<ProcessId, Followed>) -> Map<Int, Counts> {
-  parents = Map.of_pairs(finished.map((id, process) => (id.pid, process.parent)))
-  var by_heir = Map<Int, Counts>()
-  for _, process in finished {
-    // A pid that's used again could lead round in a circle.
-    var heir = process.parent
-    for _ in 0..parents.size { heir = parents.get(heir) else break }
-    by_heir[heir] = process.latest.plus(by_heir.get(heir) else Counts {})
-  }
+fn Profile.end_followed(edit self) -> Finished {
+  claim every m: Measure { @charged(m) == (old self).charged(m) }
+  claim identical(@history, old @history) and keeps_steps(old @runs, @runs)
 
-  by_heir
+  processes = replace(edit @followed, Map())
+  for _, process in processes { @end_runs(process) }
+  Finished.of(processes.map((id, process) => (id.pid, process.departures)))
 }
 
 // Takes processes from the last sample.
@@ -235,14 +224,12 @@ fn Profile.end_runs(edit self, process: Followed) {
   if process.children_run is some(at) { @runs[at].end() }
 }
 
-// What a process inherits without reaping a child is from its own threads, and otherwise it may be
-// from either. A child's counts can show one sample after its reaping does.
 fn Profile.charge(
   edit self,
   edit process: Followed,
   span: Span,
   reading: Reading,
-  charge: Charge,
+  split: Split,
   shifts: [Shift],
 ) {
   proved require process.is_true_to(@runs, @history, reading.id)
@@ -258,7 +245,8 @@ fn Profile.charge(
 
   proved require every shift in shifts {
     every direction: Direction {
-      if fits(shift, direction, charge) {
+      bytes = split.own.transfers(direction).bytes
+      if bytes > 0 and supports(shift, direction, bytes) {
         was_moved(@history, :program(process.program), direction, shift.now.file.id)
       }
     }
@@ -266,33 +254,16 @@ fn Profile.charge(
 
   claim identical(@history, old @history) and keeps_steps(old @runs, @runs)
   claim process.is_true_to(@runs, @history, reading.id)
-  claim every m: Measure {
-    @charged(m) == (old self).charged(m) + charge.own.of(m) + charge.inherited.of(m)
-  }
+  claim every m: Measure { @charged(m) == (old self).charged(m) + split.total(m) }
 
-  has_reaped = reading.status.children_faults != process.children_faults
-  process.departures.note_threads(reading)
-  var by_threads = charge.inherited, may_have_childrens_reads = false
-  if has_reaped or process.had_reaped {
-    by_threads = process.departures.threads_part(charge.inherited)
-    may_have_childrens_reads = by_threads.read_bytes > 0
+  if split.children is some(counts) {
     children_run = process.children_run else @begin_run(:children_of(process.program))
     process.children_run = children_run
-    @runs[children_run].add(span, charge.inherited.beyond(by_threads))
+    @runs[children_run].add(span, counts)
   }
 
-  own = charge.own.plus(by_threads)
-  prove every m: Measure {
-    @charged(m) + own.of(m) == (old self).charged(m) + charge.own.of(m) + charge.inherited.of(m)
-  }
-
-  // Like a pipe's, the children's reads may be of any amount of new data.
-  if may_have_childrens_reads {
-    @runs[process.own_run].add(span, own, shifts, OpenFiles { ..reading.open, has_stream: true })
-  } else {
-    @runs[process.own_run].add(span, own, shifts, reading.open)
-  }
-
+  own = split.own
+  @runs[process.own_run].add(span, own, shifts, reading.open, split.may_have_childrens_reads)
   edit trails = @trails.get_or_insert(:program(process.program), Trails.new())
   process.sightings.add(reading.open, own.transfers(:reading), trails)
   trails.add(shifts, own.read_bytes)
@@ -301,11 +272,6 @@ fn Profile.charge(
   }
 
   if program_name(reading.command) == process.program { process.image = reading.image }
-  process.children_faults = reading.status.children_faults
-  process.had_reaped = has_reaped
-  process.parent = reading.status.parent
-  if not reading.status.is_exiting { process.latest = Counts {} }
-  process.latest = process.latest.plus(charge.own).plus(charge.inherited)
 }
 
 fn Run.add(
@@ -314,6 +280,7 @@ fn Run.add(
   counts: Counts,
   shifts: [Shift] = [],
   open: OpenFiles = OpenFiles {},
+  may_have_childrens_reads: Bool = false,
 ) {
   claim every m: Measure { @counts.of(m) == (old @counts).of(m) + counts.of(m) }
   claim @step == old @step
@@ -326,8 +293,9 @@ fn Run.add(
   }
 
   @counts = @counts.plus(counts)
-  @reads.add(span, counts.transfers(:reading), moves(shifts, :reading, counts), open)
-  @writes.add(span, counts.transfers(:writing), moves(shifts, :writing, counts), open)
+  (read_moves, write_moves) = (moves(shifts, :reading, counts), moves(shifts, :writing, counts))
+  @reads.add(span, counts.transfers(:reading), read_moves, open, may_have_childrens_reads)
+  @writes.add(span, counts.transfers(:writing), write_moves, open)
 }
 
 fn Run.end(edit self) {

@@ -57,6 +57,7 @@ pub fn Track.add(
   transfers: Transfers,
   moves: [Move] = [],
   open: OpenFiles = OpenFiles {},
+  may_have_childrens_reads: Bool = false,
 ) {
   claim @stretches.sum(it => it.transfers.calls)
     == (old @stretches).sum(it => it.transfers.calls) + transfers.calls
@@ -81,7 +82,8 @@ pub fn Track.add(
 
   edit stretch = @stretches[@stretches.size - 1]
   edit notes = @notes else never
-  notes.value.add(@direction, span, span.from - stretch.span.to, transfers, moves, open)
+  gap = span.from - stretch.span.to
+  notes.value.add(@direction, span, gap, transfers, moves, open, may_have_childrens_reads)
   stretch.span.to = span.to
   stretch.transfers = stretch.transfers.plus(transfers)
 }
