@@ -62,6 +62,22 @@ const interpreters: List<Interpreter> = [
   Interpreter { names: "tclsh", settings: "-encoding" },
 ]
 
+// What a command line says of the program that it runs.
+pub data Program {
+  name: Text,
+  is_by_path: Bool,  // Its name has a script's path or a module's name, and not a script's text.
+  script: ShellScript?,
+}
+
+// A process that's exiting has no command, and goes by the short name that Linux keeps for it.
+pub fn Program.of(command: [Text], short_name: Str) -> Program {
+  Program {
+    name: program_name(command) else short_name,
+    is_by_path: script_of(command)?.source == :path,
+    script: shell_script(command),
+  }
+}
+
 // An interpreter goes by its script too, since two scripts are two things to mend.
 pub fn program_name(command: [Text]) -> Text? {
   program = last_name(try command.first())
@@ -69,11 +85,8 @@ pub fn program_name(command: [Text]) -> Text? {
   "{program} {script.words.join(" ")}"
 }
 
-// Whether its name has a script's path or a module's name in it, as opposed to a script's text.
-pub fn has_script_path(command: [Text]) -> Bool { script_of(command)?.source == :path }
-
 // Returns none unless it's a shell that reads its script from a file or from its input.
-pub fn shell_script(command: [Text]) -> ShellScript? {
+fn shell_script(command: [Text]) -> ShellScript? {
   if not shells.is_called(last_name(try command.first())) { return none }
   script = shells.script(command[1..]) else return :input
   match script.source {

@@ -1,6 +1,6 @@
 // Gathers the job's samples into steps.
 import ./clues { Clues }
-import ./commands { has_script_path, program_name, shell_script }
+import ./commands { Program, program_name }
 import ./counts { Count, Counts, Direction, Measure }
 import ./departures { Departures, Finished, Split }
 import ./evidence { has_shifted, is_running, was_loaded, was_moved, was_seen }
@@ -9,7 +9,6 @@ import ./kernel { Descriptor, FileId, Image, OpenFiles }
 import ./ledger { Charge }
 import ./offsets { Activity, Shift, Sightings, moves, supports }
 import ./sample { ProcessId, Reading }
-import ./scripts { ShellScript }
 import ./stretches { Span, Stretch, Track }
 import ./trails { Trails }
 
@@ -48,24 +47,25 @@ pub spec fn Step.can_name(self, direction: Direction, id: FileId) -> Bool {
   any run in @runs { run.can_name(direction, id) }
 }
 
+// What's known of a program from all of its runs together.
+data Pooled { is_by_path: Bool = false, trails: Trails = Trails.new() }
+
 // What has to be remembered about a process from one sample to the next.
 data Followed {
-  program: Text,
+  program: Program,
   image: Image? = none,  // the latest that was seen with that program's command
-  script: ShellScript?,
   own_run: Size,
   children_run: Size? = none,
-  departures: Departures = Departures.new(),
+  departures: Departures,
   sightings: Sightings = Sightings.new(),
 }
 
 pub type Profile {
   runs: List<Run> = [Run { step: :last_moments }],
   followed: Map<ProcessId, Followed> = Map(),
-  trails: Map<StepName, Trails> = Map(),
+  programs: Map<Text, Pooled> = Map(),
   pub readonly denied: Set<Text> = Set(),    // the programs whose counters couldn't be read
   pub readonly left_out: Set<Text> = Set(),  // those with work that may be older than the watch
-  pub readonly by_path: Set<Text> = Set(),   // those that go by a script's path
   pub readonly ignorers: Ignorers = Ignorers.new(),
   pub readonly still_running: Size = 0,
   pub readonly elapsed: Duration = 0s,
@@ -82,15 +82,15 @@ pub type Profile {
 
   claim every id, process in @followed { process.is_true_to(@runs, @history, id) }
 
+fn Followed.step(self) -> StepName { :program(@program.name) }
+
 // Its run is its program's, and each of its sightings is one of this process in that program.
 spec fn Followed.is_true_to(self, runs: [Run], history: [Sample], id: ProcessId) -> Bool {
   @own_run < runs.size
-    and runs[@own_run].step == :program(@program)
-    and (if @image is some(image) { was_loaded(history, id, image, @program) })
+    and runs[@own_run].step == @step()
+    and (if @image is some(image) { was_loaded(history, id, image, @program.name) })
     and every number: Int, descriptor: Descriptor {
-      if @sightings.has(number, descriptor) {
-        was_seen(history, id, :program(@program), number, descriptor)
-      }
+      if @sightings.has(number, descriptor) { was_seen(history, id, @step(), number, descriptor) }
     }
 }
 
@@ -116,19 +116,19 @@ pub fn Profile.add(edit self, sample: Sample) {
     invariant identical(@history, old @history)
     invariant every i in 0..at {
       processes[i].is_true_to(@runs, @history, sample.processes[i].0.id)
-        and is_running(@history, sample.processes[i].0, :program(processes[i].program))
+        and is_running(@history, sample.processes[i].0, processes[i].step())
     }
 
     invariant every i in 0..at {
       every shift in activities[i].shifts {
-        has_shifted(@history, sample.processes[i].0, :program(processes[i].program), shift)
+        has_shifted(@history, sample.processes[i].0, processes[i].step(), shift)
       }
     }
 
     process = @follow(reading)
     shifts = process.sightings.shifts(reading.open)
     pid = reading.id.pid
-    activities.push(Activity { pid, program: process.program, counts: charge.own, shifts })
+    activities.push(Activity { pid, program: process.program.name, counts: charge.own, shifts })
     processes.push(process)
   }
 
@@ -152,8 +152,8 @@ pub fn Profile.add(edit self, sample: Sample) {
     (reading, charge) = sample.processes[at]
     split = process.departures.split(reading, charge, finished)
     @charge(edit process, span, reading, split, activities[at].own_shifts(activities))
-    if reading.is_denied { @denied.add(process.program) }
-    @ignorers.add(process.program, reading)
+    if reading.is_denied { @denied.add(process.program.name) }
+    @ignorers.add(process.program.name, reading)
     followed[reading.id] = process
   }
 
@@ -176,39 +176,36 @@ fn Profile.end_followed(edit self) -> Finished {
 // Takes processes from the last sample.
 pub fn Profile.note_left_out(edit self, processes: Set<ProcessId>) {
   for id, process in @followed {
-    if processes.has(id) { @left_out.add(process.program) }
+    if processes.has(id) { @left_out.add(process.program.name) }
   }
 }
 
-// Begins a run if the process is new, or has become another program. Without an exec, a new command
-// is only a title.
+// Begins a run if the process is new, or has become another program.
 fn Profile.follow(edit self, reading: Reading) -> Followed {
   claim every m: Measure { @charged(m) == (old self).charged(m) }
   claim identical(@history, old @history) and keeps_steps(old @runs, @runs)
   claim result.is_true_to(@runs, @history, reading.id)
-  claim is_running(@history, reading, :program(result.program))
+  claim is_running(@history, reading, result.step())
 
-  named = program_name(reading.command)
-  var process = @followed.swap_remove(reading.id) else {
-    program = named else reading.status.name
-    if has_script_path(reading.command) { @by_path.add(program) }
-    script = shell_script(reading.command)
-    return Followed { own_run: @begin_run(:program(program)), program, script }
-  }
+  process = @followed.swap_remove(reading.id) else return @begin_program(reading, Departures.new())
+  if not process.has_changed_program(reading) { return process }
 
-  is_same_image = process.image is not none and process.image == reading.image
-  if named is some(program) and program != process.program and not is_same_image {
-    @end_runs(process)
-    if has_script_path(reading.command) { @by_path.add(program) }
-    process.image = none
-    process.own_run = @begin_run(:program(program))
-    process.children_run = none
-    process.program = program
-    process.script = shell_script(reading.command)
-    process.sightings = Sightings.new()  // What has moved since may be the old program's doing.
-  }
+  // Its children outlast an exec. Its sightings don't, as a move may be the old program's doing.
+  @end_runs(process)
+  @begin_program(reading, process.departures)
+}
 
-  process
+// Without an exec, a new command is only a title.
+fn Followed.has_changed_program(self, reading: Reading) -> Bool {
+  is_same_image = @image is not none and @image == reading.image
+  program_name(reading.command) is some(name) and name != @program.name and not is_same_image
+}
+
+fn Profile.begin_program(edit self, reading: Reading, take departures: Departures) -> Followed {
+  program = Program.of(reading.command, reading.status.name)
+  edit pooled = @programs.get_or_insert(program.name, Pooled {})
+  if program.is_by_path { pooled.is_by_path = true }
+  Followed { own_run: @begin_run(:program(program.name)), program, departures }
 }
 
 fn Profile.begin_run(edit self, take step: StepName) -> Size {
@@ -240,14 +237,14 @@ fn Profile.charge(
   }
 
   proved require every number, descriptor in reading.open.regular {
-    was_seen(@history, reading.id, :program(process.program), number, descriptor)
+    was_seen(@history, reading.id, process.step(), number, descriptor)
   }
 
   proved require every shift in shifts {
     every direction: Direction {
       bytes = split.own.transfers(direction).bytes
       if bytes > 0 and supports(shift, direction, bytes) {
-        was_moved(@history, :program(process.program), direction, shift.now.file.id)
+        was_moved(@history, process.step(), direction, shift.now.file.id)
       }
     }
   }
@@ -257,21 +254,21 @@ fn Profile.charge(
   claim every m: Measure { @charged(m) == (old self).charged(m) + split.total(m) }
 
   if split.children is some(counts) {
-    children_run = process.children_run else @begin_run(:children_of(process.program))
+    children_run = process.children_run else @begin_run(:children_of(process.program.name))
     process.children_run = children_run
     @runs[children_run].add(span, counts)
   }
 
   own = split.own
   @runs[process.own_run].add(span, own, shifts, reading.open, split.may_have_childrens_reads)
-  edit trails = @trails.get_or_insert(:program(process.program), Trails.new())
+  edit trails = (@programs.get(process.program.name) else panic("its program was begun")).trails
   process.sightings.add(reading.open, own.transfers(:reading), trails)
   trails.add(shifts, own.read_bytes)
-  if edit process.script is some(script) {
+  if edit process.program.script is some(script) {
     for id in script.find(reading.open) { trails.note_script(id) }
   }
 
-  if program_name(reading.command) == process.program { process.image = reading.image }
+  if program_name(reading.command) == process.program.name { process.image = reading.image }
 }
 
 fn Run.add(
@@ -341,8 +338,16 @@ pub fn Profile.steps(self) -> List<Step> {
     sum_by_groups(@runs, run => run.step, by_name, run => run.counts.of(m))
   }
 
-  by_name.map((name, runs) => Step { name, runs, trails: @trails.get(name) else Trails.new() })
+  by_name.map((name, runs) => Step { name, runs, trails: @pooled(name).trails })
 }
+
+// Unsampled work has no program, and no files.
+fn Profile.pooled(self, step: StepName) -> Pooled {
+  :program(name) = step else return Pooled {}
+  @programs.get(name) else panic("each program with a run was begun")
+}
+
+pub fn Profile.is_by_path(self, program: Str) -> Bool { @programs.get(program)?.is_by_path == true }
 
 pub fn Step.total(self) -> Counts {
   claim every m: Measure { result.of(m) == @runs.sum(run => run.counts.of(m)) }

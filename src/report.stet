@@ -240,7 +240,7 @@ fn title(profile: Profile, name: StepName) -> Text {
 fn file_name(file: File) -> Text { file.id.path else "a deleted file (inode {file.id.inode})" }
 
 fn label(profile: Profile, program: Str) -> Text {
-  if profile.by_path.has(program) { program } else { shortened(program) }
+  if profile.is_by_path(program) { program } else { shortened(program) }
 }
 
 // A script that's given on the command line can be pages long.
