@@ -41,14 +41,18 @@ spec fn Run.can_name(self, direction: Direction, id: FileId) -> Bool {
   if direction == :reading { @reads.can_name(id) } else { @writes.can_name(id) }
 }
 
-pub data Step { name: StepName, runs: List<Run>, trails: Trails }
+pub data Step { name: StepName, runs: List<Run>, trails: Trails, scripts: Set<FileId> }
 
 pub spec fn Step.can_name(self, direction: Direction, id: FileId) -> Bool {
   any run in @runs { run.can_name(direction, id) }
 }
 
 // What's known of a program from all of its runs together.
-data Pooled { is_by_path: Bool = false, trails: Trails = Trails.new() }
+data Pooled {
+  is_by_path: Bool = false,
+  trails: Trails = Trails.new(),
+  scripts: Set<FileId> = Set(),  // the files that were its own script, if it's a shell
+}
 
 // What has to be remembered about a process from one sample to the next.
 data Followed {
@@ -261,11 +265,11 @@ fn Profile.charge(
 
   own = split.own
   @runs[process.own_run].add(span, own, shifts, reading.open, split.may_have_childrens_reads)
-  edit trails = (@programs.get(process.program.name) else panic("its program was begun")).trails
-  process.sightings.add(reading.open, own.transfers(:reading), trails)
-  trails.add(shifts, own.read_bytes)
+  edit pooled = @programs.get(process.program.name) else panic("its program was begun")
+  process.sightings.add(reading.open, own.transfers(:reading), pooled.trails)
+  pooled.trails.add(shifts, own.read_bytes)
   if edit process.program.script is some(script) {
-    for id in script.find(reading.open) { trails.note_script(id) }
+    pooled.scripts.extend(script.find(reading.open))
   }
 
   if program_name(reading.command) == process.program.name { process.image = reading.image }
@@ -338,7 +342,10 @@ pub fn Profile.steps(self) -> List<Step> {
     sum_by_groups(@runs, run => run.step, by_name, run => run.counts.of(m))
   }
 
-  by_name.map((name, runs) => Step { name, runs, trails: @pooled(name).trails })
+  by_name.map((name, runs) => {
+    pooled = @pooled(name)
+    Step { name, runs, trails: pooled.trails, scripts: pooled.scripts }
+  })
 }
 
 // Unsampled work has no program, and no files.

@@ -1,7 +1,7 @@
 // Finds the data that a step read more than once.
 import ./clues { Clues }
 import ./counts { Transfers }
-import ./kernel { File }
+import ./kernel { File, FileId }
 import ./prices { Prices }
 import ./shares { Share }
 import ./stretches { Span }
@@ -13,16 +13,18 @@ pub data Rereading {
   may_be_one_pass: Bool = false,  // One pass out of order, beside other reads, would look the same.
 }
 
-// Takes what all of one step's reads have shown.
-pub fn rereadings(clues: Clues, prices: Prices) -> List<Rereading> {
+// Takes what all of one step's reads have shown. If it's a shell, `scripts` is its own script.
+pub fn rereadings(clues: Clues, scripts: Set<FileId>, prices: Prices) -> List<Rereading> {
   claim every rereading in result {
-    if rereading.file is some(file) { clues.can_name(file.id) }
+    if rereading.file is some(file) { clues.can_name(file.id) and not scripts.has(file.id) }
   }
 
-  var found = clues.shares.all().filter_map(share => rereading_of(share))
+  shares = clues.shares.all().filter(share => not scripts.has(share.file.id))
+  var found = shares.filter_map(share => rereading_of(share))
+  named = Set.of(found.filter_map(rereading => rereading.file?.id))
   var unnamed: Rereading? = none
   for surplus in clues.surpluses {
-    repeated = surplus.unnamed(clues.shares, prices) else continue
+    repeated = surplus.unnamed(clues.shares, named, prices) else continue
     span = surplus.stretch.span
     so_far = unnamed else Rereading { file: none, span, repeated: Transfers {} }
     unnamed = Rereading {
@@ -43,7 +45,6 @@ fn rereading_of(share: Share) -> Rereading? {
     rereading.file == share.file
       and share.passes() >= 2
       and not share.has_changed
-      and not share.is_script
       and 0
         < rereading.repeated.bytes
         <= share.shown.bytes + share.nearby.bytes - share.file.version.size

@@ -12,7 +12,7 @@ const machine = Prices { read_ns: 0, write_ns: 0, mebibyte_ns: 10_000_000 }
 fn findings(samples: [Seen]) -> List<(Int?, Int)> {
   first = samples.first() else return []
   steps = profile_of(first.from_start() + samples[1..].chunks(1).map(seen => copy seen)).steps()
-  found = steps.flat_map(step => rereadings(step.clues(:reading), machine))
+  found = steps.flat_map(step => rereadings(step.clues(:reading), step.scripts, machine))
   found.map(it => (it.file?.id.inode, (it.repeated.bytes + mebibyte / 2) / mebibyte))
 }
 

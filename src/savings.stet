@@ -104,7 +104,9 @@ fn wastes(step: Step, prices: Prices) -> List<Waste> {
     if tiny_calls(step, direction) is some(tiny) { found.push(:tiny(tiny)) }
   }
 
-  for rereading in rereadings(step.clues(:reading), prices) { found.push(:rereading(rereading)) }
+  for rereading in rereadings(step.clues(:reading), step.scripts, prices) {
+    found.push(:rereading(rereading))
+  }
 
   found
 }

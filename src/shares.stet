@@ -27,7 +27,6 @@ pub data Share {
   highest_offset: Count,
   returns: Size = 0,  // how often its offset was seen further back than before
   has_changed: Bool = false,
-  is_script: Bool = false,  // It's the step's own shell script.
 }
 
 // The samples since any offset last moved, and whose offsets those were.
@@ -115,8 +114,7 @@ fn Shares.absorb(edit self, later: Share) {
   if later.has_changed or later.file.version != share.file.version { share.has_changed = true }
 }
 
-// Takes out what a step's shares have more than once, because its processes share an offset,
-// and marks its own shell script.
+// Takes out what a step's shares have more than once, because its processes share an offset.
 pub fn Shares.hold_to(edit self, trails: Trails) {
   claim every id: FileId { @has(id) == (old self).has(id) }
 
@@ -126,7 +124,6 @@ pub fn Shares.hold_to(edit self, trails: Trails) {
       share.shown = share.shown.part(trail.bytes, share.shown.bytes)
     }
 
-    share.is_script = trail.is_script
     share.crept = min(share.crept, trail.bytes)
     if share.returns > trail.returns {
       share.moves = share.moves * trail.returns / share.returns
@@ -156,11 +153,11 @@ pub fn Share.likely(self) -> Transfers {
   if @is_racing() { @shown.plus(@nearby) } else { @shown }
 }
 
-// Returns none unless the file is taken to be reread.
+// Returns none unless the file looks reread.
 pub fn Share.repeated_bytes(self) -> Count? {
   // A file that changes holds new data, and so does one in /proc, whose size is given as 0.
   size = @file.version.size
-  if @passes() < 2 or @has_changed or size == 0 or @is_script { return none }
+  if @passes() < 2 or @has_changed or size == 0 { return none }
   excess(@likely().bytes, size)
 }
 

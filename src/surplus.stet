@@ -45,20 +45,20 @@ pub fn Surplus.condense(edit self, so_far: Shares) {
   })
 }
 
-// Returns the bytes that are put down to files that the step is said to reread.
-fn Surplus.claimed(self, of_step: Shares) -> Count {
+// Returns the bytes that are put down to the `named` files.
+fn Surplus.claimed(self, of_step: Shares, named: Set<FileId>) -> Count {
   @parts.sum(part => {
+    if not named.has(part.id) { return 0 }
     share = of_step.of(part.id) else panic("the stretch's shares are among its step's")
-    if share.repeated_bytes() is none { return 0 }
     if share.is_racing() { part.shown + part.nearby } else { part.shown }
   })
 }
 
 // Returns what the stretch read beyond all the data that it had to read from, leaving out its
-// bursts and the bytes that another finding has claimed.
-pub fn Surplus.unnamed(self, of_step: Shares, prices: Prices) -> Transfers? {
+// bursts and the bytes of the files that are `named` for the step's rereading.
+pub fn Surplus.unnamed(self, of_step: Shares, named: Set<FileId>, prices: Prices) -> Transfers? {
   // Where offsets account for most of a stretch, the rest is only what they happened to miss.
-  (claimed, transfers) = (@claimed(of_step), @stretch.transfers)
+  (claimed, transfers) = (@claimed(of_step, named), @stretch.transfers)
   if claimed > transfers.bytes / 2 { return none }
 
   length_us = (@stretch.span.to - @stretch.span.from).micros()

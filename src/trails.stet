@@ -13,7 +13,6 @@ pub data Trail {
   // A sparse file's offset can move by any amount, and all that matters is whether this is less
   // than what was read.
   bytes: Count = 0,
-  is_script: Bool = false,  // It's the step's own shell script.
 }
 
 // `read_bytes` is what the process that saw the shift read meanwhile.
@@ -46,10 +45,6 @@ pub fn Trails.add(edit self, shifts: [Shift], read_bytes: Count) {
     if shift.now.access == :write_only { continue }
     @by_file.get_or_insert(shift.now.file.id, Trail {}).follow(shift, read_bytes)
   }
-}
-
-pub fn Trails.note_script(edit self, id: FileId) {
-  @by_file.get_or_insert(id, Trail {}).is_script = true
 }
 
 // Returns how many returns its file's trail will have had once this descriptor is seen to move. One
