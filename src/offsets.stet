@@ -75,7 +75,7 @@ pub fn Sightings.add(edit self, open: OpenFiles, reads: Transfers, trails: Trail
 }
 
 fn head_start(first: Descriptor, reads: Transfers) -> Transfers {
-  if first.access != :read_only or reads.bytes == 0 or not fits(first.offset, reads.bytes) {
+  if first.access != :read_only or reads.bytes == 0 or not is_in_reach(first.offset, reads.bytes) {
     return Transfers {}
   }
 
@@ -107,7 +107,7 @@ fn Activity.is_another_steps(
     if other.program != @program and other.saw(shift) { other.bytes(direction) } else { 0 }
   })
 
-  by_others > 0 and fits(shift.length(), by_others)
+  by_others > 0 and is_in_reach(shift.length(), by_others)
 }
 
 // Within a step, a shift counts once, for the busiest process that saw it. But shifts that jump
@@ -178,8 +178,8 @@ pub fn moves(shifts: [Shift], direction: Direction, counts: Counts) -> List<Move
   // was read if only the reads have enough bytes left over for its shift.
   (spare_reads, spare_writes) = (spare(shifts, :reading, counts), spare(shifts, :writing, counts))
   carried = shifts.filter(shift => {
-    if shift.is_in_place() and not fits(shift.length(), spare_writes) {
-      direction == :reading and fits(shift.length(), spare_reads)
+    if shift.is_in_place() and not is_in_reach(shift.length(), spare_writes) {
+      direction == :reading and is_in_reach(shift.length(), spare_reads)
     } else {
       shift.can_carry(direction)
     }
@@ -250,12 +250,12 @@ fn Shift.travel(self, bytes: Count) -> Count? {
   (from, to) = (@then.offset, @now.offset)
   if bytes == 0 { return none }
   if to > from {
-    return if fits(to - from, bytes) { to - from } else { none }
+    return if is_in_reach(to - from, bytes) { to - from } else { none }
   }
 
   to_the_end = max(@now.file.version.size - from, 0)
   around = to_the_end.checked_add(to)
-  if around is some(distance) and fits(distance, bytes) { distance } else { 0 }
+  if around is some(distance) and is_in_reach(distance, bytes) { distance } else { 0 }
 }
 
 // Returns the most that it could account for, with its head start. If it went forward, that may be
@@ -267,7 +267,7 @@ pub fn Shift.most_bytes(self, bytes: Count) -> Count {
 
 // An offset is read a moment after the counters, so it may be a little ahead of them. One that's
 // far ahead was moved by a seek, or by another process that shares it.
-fn fits(distance: Count, bytes: Count) -> Bool { distance / 2 <= bytes }
+fn is_in_reach(distance: Count, bytes: Count) -> Bool { distance / 2 <= bytes }
 
 // Writing changes a file. Where a descriptor allows both, it was otherwise reading.
 fn Shift.can_carry(self, direction: Direction) -> Bool {

@@ -7,7 +7,7 @@ import ./kernel { Descriptor, File, FileId, OpenFiles }
 import ./offsets { Move, is_among }
 
 // What the samples have shown of one file.
-data Evidence {
+data Signs {
   shown_calls: Count = 0,    // those that its offset accounted for
   nearby_calls: Count = 0,   // those that no offset accounted for, in the samples in which it moved
   calls_at_rest: Count = 0,  // those of each sample in which it last stood still before a move
@@ -15,8 +15,8 @@ data Evidence {
   rewinds: Size = 0,  // the moves that went back, other than to append
 }
 
-fn Evidence.plus(self, other: Evidence) -> Evidence {
-  Evidence {
+fn Signs.plus(self, other: Signs) -> Signs {
+  Signs {
     shown_calls: @shown_calls + other.shown_calls,
     nearby_calls: @nearby_calls + other.nearby_calls,
     calls_at_rest: @calls_at_rest + other.calls_at_rest,
@@ -28,7 +28,7 @@ fn Evidence.plus(self, other: Evidence) -> Evidence {
 // A small file can be gone through many times between two samples. Its offset then shows few of its
 // calls, and goes back about every second time. Writes leave more signs: such a file is hardly ever
 // seen unchanged, and there's no rival that grows by their bytes.
-fn Evidence.is_racing(self, direction: Direction, has_rival: Bool) -> Bool {
+fn Signs.earns_nearby_calls(self, direction: Direction, has_rival: Bool) -> Bool {
   @rewinds >= max(2, @moves / 4)
     and (direction == :reading or (@calls_at_rest <= @nearby_calls / 5 and not has_rival))
 }
@@ -36,12 +36,12 @@ fn Evidence.is_racing(self, direction: Direction, has_rival: Bool) -> Bool {
 // One call can move an offset as far as thousands do. So if the calls went on while a file stood
 // still, its next move hardly counts. Taking off only four fifths leaves a file that had over half
 // of the calls with over a tenth.
-fn Evidence.calls(self, direction: Direction, has_rival: Bool) -> Count {
-  calls = @shown_calls + if @is_racing(direction, has_rival) { @nearby_calls } else { 0 }
+fn Signs.calls(self, direction: Direction, has_rival: Bool) -> Count {
+  calls = @shown_calls + if @earns_nearby_calls(direction, has_rival) { @nearby_calls } else { 0 }
   max(calls - @calls_at_rest * 4 / 5, 0)
 }
 
-data Suspect { file: File, evidence: Evidence = Evidence {} }
+data Suspect { file: File, signs: Signs = Signs {} }
 
 pub type Suspects {
   by_file: Map<FileId, Suspect> = Map(),
@@ -97,7 +97,7 @@ fn Suspects.share_out(edit self, transfers: Transfers, moves: [Move]) {
 
     // Where a descriptor was first seen may be where another process left it.
     head_start = if calls_at_rest == 0 { min(move.shift.head_start.calls, calls) } else { 0 }
-    @absorb(now.file, Evidence {
+    @absorb(now.file, Signs {
       shown_calls: calls + head_start,
       nearby_calls: transfers.part(unexplained, transfers.bytes).calls / moves.size,
       calls_at_rest,
@@ -136,16 +136,16 @@ pub fn Suspects.merge(edit self, other: Suspects) {
   }
 
   @glimpsed_growth = @glimpsed_growth.saturating_add(other.glimpsed_growth)
-  for _, suspect in other.by_file { @absorb(suspect.file, suspect.evidence) }
+  for _, suspect in other.by_file { @absorb(suspect.file, suspect.signs) }
 }
 
-fn Suspects.absorb(edit self, file: File, evidence: Evidence) {
+fn Suspects.absorb(edit self, file: File, signs: Signs) {
   claim every id: FileId {
     if @has(id) { (old self).has(id) or id == file.id }
   }
 
   edit suspect = @by_file.get_or_insert(file.id, Suspect { file })
-  suspect.evidence = suspect.evidence.plus(evidence)
+  suspect.signs = suspect.signs.plus(signs)
 }
 
 data Estimate { file: File, calls: Count }
@@ -155,10 +155,8 @@ pub fn Suspects.involved(self, direction: Direction, transfers: Transfers) -> Li
   claim every file in result { @has(file.id) }
 
   has_rival = @glimpsed_growth > transfers.bytes / 10
-  estimates = @by_file.map((_, it) => Estimate {
-    file: it.file,
-    calls: it.evidence.calls(direction, has_rival),
-  })
+  estimates =
+    @by_file.map((_, it) => Estimate { file: it.file, calls: it.signs.calls(direction, has_rival) })
 
   worth_naming(estimates, transfers.calls).sorted_by(it => -it.calls).map(it => it.file)
 }
