@@ -5,7 +5,7 @@
 import ./census { Census }
 import ./counts { Direction, Transfers }
 import ./kernel { FileId, OpenFiles }
-import ./offsets { Move, is_among }
+import ./moves { Move, is_among }
 import ./pace { Pace }
 import ./shares { Shares }
 import ./stretches { Span, Stretch, is_tiny }

@@ -4,9 +4,10 @@ import ./commands { program_name }
 import ./counts { Direction }
 import ./kernel { Descriptor, FileId, Image }
 import ./ledger { Charge }
-import ./offsets { Shift, supports }
+import ./moves { supports }
 import ./profile { Sample, StepName }
 import ./sample { ProcessId, Reading }
+import ./shifts { Shift }
 
 // One of the samples had this process with this image, and with this program's command.
 pub spec fn was_loaded(samples: [Sample], process: ProcessId, image: Image, program: Text) -> Bool {

@@ -1,4 +1,5 @@
 // Gathers the job's samples into steps.
+import ./activity { Activity }
 import ./clues { Clues }
 import ./commands { Program, program_name }
 import ./counts { Count, Counts, Direction, Measure }
@@ -7,8 +8,10 @@ import ./evidence { has_shifted, is_running, was_loaded, was_moved, was_seen }
 import ./ignorers { Ignorers }
 import ./kernel { Descriptor, FileId, Image, OpenFiles }
 import ./ledger { Charge }
-import ./offsets { Activity, Shift, Sightings, moves, supports }
+import ./moves { moves, supports }
 import ./sample { ProcessId, Reading }
+import ./shifts { Shift }
+import ./sightings { Sightings }
 import ./stretches { Span, Stretch, Track }
 import ./trails { Trails }
 

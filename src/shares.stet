@@ -5,7 +5,7 @@
 // that no offset accounted for while it was going on.
 import ./counts { Count, Transfers }
 import ./kernel { File, FileId }
-import ./offsets { Move, is_among }
+import ./moves { Move, is_among }
 import ./stretches { Span, Stretch, is_tiny }
 import ./trails { Trails }
 

@@ -2,7 +2,7 @@
 import ./clues { Clues, Notes }
 import ./counts { Direction, Transfers }
 import ./kernel { FileId, OpenFiles }
-import ./offsets { Move, is_among }
+import ./moves { Move, is_among }
 
 const tiny_bytes = 1024
 

@@ -4,7 +4,7 @@
 // calls is taken to be its part of the bytes, unless there's a sign that it had far fewer.
 import ./counts { Count, Direction, Transfers }
 import ./kernel { Descriptor, File, FileId, OpenFiles }
-import ./offsets { Move, is_among }
+import ./moves { Move, is_among }
 
 // What the samples have shown of one file.
 data Signs {

@@ -5,7 +5,7 @@
 // when the offset does. So a trail shows the most that their shares of a file can come to.
 import ./counts { Count }
 import ./kernel { Descriptor, FileId }
-import ./offsets { Shift }
+import ./shifts { Shift }
 
 pub data Trail {
   offset: Count = 0,  // where its latest shift ended

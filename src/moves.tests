@@ -1,4 +1,7 @@
+import ./counts { Transfers }
+import ./kernel { Descriptor }
 import ./scenes { at, opened }
+import ./sightings { Sightings }
 
 // Returns each move as its file's inode and its bytes. The process read and wrote `bytes` alike.
 fn moved(
@@ -33,36 +36,6 @@ test "an offset that stands still or leaps ahead accounts for nothing" {
 test "a descriptor that's new, or new to its file, accounts for nothing yet" {
   expect moved([], [at(500)], 500).is_empty()
   expect moved([at(400)], [at(500, file: 2)], 500).is_empty()
-}
-
-test "a descriptor is compared with its last sighting, whatever its number held in between" {
-  var sightings = Sightings.new()
-  for descriptor in [at(50), at(100), at(7, file: 2)] {
-    sightings.add(opened([descriptor]), Transfers {})
-  }
-
-  expect sightings.shifts(opened([at(600)])) == [Shift { then: at(100), now: at(600) }]
-  expect sightings.shifts(opened([at(100)])).is_empty()
-}
-
-test "a move that one descriptor has shown isn't shown again by another" {
-  var sightings = Sightings.new()
-  sightings.add(opened([at(100), at(100)]), Transfers {})
-  sightings.add(opened([at(200)]), Transfers {})
-  expect sightings.shifts(opened([at(200), at(200)])).is_empty()
-  expect sightings.shifts(opened([at(300), at(300)])) == [Shift { then: at(200), now: at(300) }]
-}
-
-test "the reads up to a first sighting count once it's seen to move, if they fit" {
-  var sightings = Sightings.new()
-  reads = Transfers { calls: 50, bytes: 500 }
-  first = opened([at(100), at(90_000, file: 2), at(100, file: 3, access: :write_only)])
-  for _ in 0..2 { sightings.add(first, reads) }
-
-  second = opened([at(200), at(90_100, file: 2), at(200, file: 3, access: :write_only)])
-  expect sightings.shifts(second).map(shift => shift.head_start.calls) == [10, 0, 0]
-  sightings.add(second, reads)
-  expect sightings.shifts(opened([at(300)])).map(shift => shift.head_start.calls) == [0]
 }
 
 test "an offset that went back may have gone round by the end of the file" {
