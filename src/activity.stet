@@ -34,7 +34,7 @@ fn Activity.is_another_steps(
 // back may be separate passes that only happen to be alike, and so may reads that keep up with the
 // bytes.
 fn Activity.is_a_peers(self, shift: Shift, direction: Direction, everyone: [Activity]) -> Bool {
-  if shift.now.offset < shift.then.offset { return false }
+  if shift.is_rewind() { return false }
   if direction == :reading and shift.length() > @bytes(direction) / 2 { return false }
   everyone.any(other => {
     is_busier = (other.bytes(direction), other.pid) > (@bytes(direction), @pid)

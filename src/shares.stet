@@ -25,7 +25,7 @@ pub data Share {
   last_offset: Count,
   lowest_offset: Count,  // These two are the range that its moves ended in.
   highest_offset: Count,
-  returns: Size = 0,  // how often its offset was seen further back than before
+  rewinds: Size = 0,  // how often its offset was seen further back than before
   has_changed: Bool = false,
 }
 
@@ -68,7 +68,7 @@ pub fn Shares.add(edit self, span: Span, transfers: Transfers, moves: [Move]) {
       last_offset: now.offset,
       lowest_offset: now.offset,
       highest_offset: now.offset,
-      returns: if now.offset < then.offset { 1 } else { 0 },
+      rewinds: if move.shift.is_rewind() { 1 } else { 0 },
     })
   }
 }
@@ -107,7 +107,7 @@ fn Shares.absorb(edit self, later: Share) {
   share.nearby = share.nearby.plus(later.nearby)
   share.crept += later.crept
   share.moves += later.moves
-  share.returns += later.returns + if later.first_offset < share.last_offset { 1 } else { 0 }
+  share.rewinds += later.rewinds + if later.first_offset < share.last_offset { 1 } else { 0 }
   share.last_offset = later.last_offset
   share.lowest_offset = min(share.lowest_offset, later.lowest_offset)
   share.highest_offset = max(share.highest_offset, later.highest_offset)
@@ -125,9 +125,9 @@ pub fn Shares.hold_to(edit self, trails: Trails) {
     }
 
     share.crept = min(share.crept, trail.bytes)
-    if share.returns > trail.returns {
-      share.moves = share.moves * trail.returns / share.returns
-      share.returns = trail.returns
+    if share.rewinds > trail.rewinds {
+      share.moves = share.moves * trail.rewinds / share.rewinds
+      share.rewinds = trail.rewinds
     }
   }
 }
@@ -142,7 +142,7 @@ pub fn Shares.of(self, id: FileId) -> read Share? { @by_file.get(id) }
 
 // A pass is counted when it's first seen under way, so going back to 0 doesn't yet begin one.
 pub fn Share.passes(self) -> Count {
-  @returns + if @last_offset > 0 { 1 } else { 0 }
+  @rewinds + if @last_offset > 0 { 1 } else { 0 }
 }
 
 // An offset that's sampled at random in a quick loop goes back about every second time. One that

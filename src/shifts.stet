@@ -7,11 +7,14 @@ import ./kernel { Descriptor }
 pub data Shift {
   then: Descriptor,
   now: Descriptor,
-  head_start: Transfers = Transfers {},
-  lap: Size = 0,
+  head_start: Transfers = Transfers {},  // the reads that may have brought the offset to `then`
+  rewinds_due: Size = 0,                 // what `Trails.rewinds_due` gave for `then`
 }
 
 pub fn Shift.length(self) -> Count { (@now.offset - @then.offset).abs() }
+
+// The offset went back.
+pub fn Shift.is_rewind(self) -> Bool { @now.offset < @then.offset }
 
 const block_bytes = 4096  // Most libraries' buffers are a multiple of this.
 

@@ -5,8 +5,8 @@ import ./shifts { Shift, is_in_reach }
 import ./trails { Trails }
 
 // `head_start` is the reads that may have brought a new descriptor to where it was first seen.
-// They're held back until it's seen to move. So is `lap`, its place in the step's trail.
-data Sighting { descriptor: Descriptor, sample: Size, head_start: Transfers, lap: Size = 0 }
+// They're held back until it's seen to move. So is `rewinds_due`, its place in the step's trail.
+data Sighting { descriptor: Descriptor, sample: Size, head_start: Transfers, rewinds_due: Size = 0 }
 
 // Where one run's descriptors were last seen, by their numbers and files. Closed ones are kept,
 // since a loop that opens a file again and again is only now and then caught with it.
@@ -40,7 +40,7 @@ pub fn Sightings.shifts(self, open: OpenFiles) -> List<Shift> {
     shifted = @last_shifted.get(now.file.id)
     if last.descriptor.offset != now.offset and last.sample >= (shifted else 0) {
       head_start = if shifted is none { last.head_start } else { Transfers {} }
-      shifts.push(Shift { then: last.descriptor, now, head_start, lap: last.lap })
+      shifts.push(Shift { then: last.descriptor, now, head_start, rewinds_due: last.rewinds_due })
     }
   }
 
@@ -62,7 +62,7 @@ pub fn Sightings.add(edit self, open: OpenFiles, reads: Transfers, trails: Trail
     edit last = @last.get_or_insert((number, now.file.id), first)
     last.descriptor = now
     last.sample = @samples
-    last.lap = trails.lap_of(now)
+    last.rewinds_due = trails.rewinds_due(now)
   }
 }
 

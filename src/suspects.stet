@@ -91,7 +91,7 @@ fn Suspects.share_out(edit self, transfers: Transfers, moves: [Move]) {
 
   unexplained = transfers.bytes - moves.sum(move => move.bytes)
   for move in moves {
-    (then, now) = (move.shift.then, move.shift.now)
+    now = move.shift.now
     calls = min(transfers.part(move.bytes, transfers.bytes).calls, move.bytes)
     calls_at_rest = @resting.swap_remove(now.file.id) else 0
 
@@ -102,7 +102,7 @@ fn Suspects.share_out(edit self, transfers: Transfers, moves: [Move]) {
       nearby_calls: transfers.part(unexplained, transfers.bytes).calls / moves.size,
       calls_at_rest,
       moves: 1,
-      rewinds: if now.offset < then.offset and not now.is_appending { 1 } else { 0 },
+      rewinds: if move.shift.is_rewind() and not now.is_appending { 1 } else { 0 },
     })
   }
 }

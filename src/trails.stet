@@ -9,7 +9,7 @@ import ./shifts { Shift }
 
 pub data Trail {
   offset: Count = 0,  // where its latest shift ended
-  returns: Size = 0,  // how often an offset that moves was seen further back than that
+  rewinds: Size = 0,  // how often an offset that moves was seen further back than that
   // A sparse file's offset can move by any amount, and all that matters is whether this is less
   // than what was read.
   bytes: Count = 0,
@@ -18,17 +18,24 @@ pub data Trail {
 // `read_bytes` is what the process that saw the shift read meanwhile.
 fn Trail.follow(edit self, shift: Shift, read_bytes: Count) {
   // An offset that only goes forward makes one pass, whoever sees it.
-  claim if shift.lap <= old @returns and shift.now.offset >= old @offset {
-    @returns == old @returns and @bytes - old @bytes <= @offset - old @offset
+  claim if shift.rewinds_due <= old @rewinds and shift.now.offset >= old @offset {
+    @rewinds == old @rewinds and @bytes - old @bytes <= @offset - old @offset
   }
 
-  earlier_returns = @returns
-  if shift.lap > @returns { (@returns, @offset) = (@returns + 1, shift.then.offset) }
-  if shift.now.offset < @offset { @returns += 1 }
+  earlier_rewinds = @rewinds
+
+  // The descriptor was behind the trail when it was last seen, and no other has shown that rewind
+  // since. So another pass began from there, even if the shift has overtaken the trail by now.
+  if shift.rewinds_due > @rewinds { (@rewinds, @offset) = (@rewinds + 1, shift.then.offset) }
+
+  // It's behind now, so either it went back, or it's another offset that's going over the same
+  // bytes.
+  if shift.now.offset < @offset { @rewinds += 1 }
+
+  // On the same pass, a process that shares the offset has already added the bytes up to `@offset`.
   most = shift.most_bytes(read_bytes)
-  is_new_lap = @returns > earlier_returns
-  @bytes =
-    @bytes.saturating_add(if is_new_lap { most } else { min(most, shift.now.offset - @offset) })
+  added = if @rewinds > earlier_rewinds { most } else { min(most, shift.now.offset - @offset) }
+  @bytes = @bytes.saturating_add(added)
   @offset = shift.now.offset
 }
 
@@ -47,9 +54,9 @@ pub fn Trails.add(edit self, shifts: [Shift], read_bytes: Count) {
   }
 }
 
-// Returns how many returns its file's trail will have had once this descriptor is seen to move. One
-// that's behind begins a lap, but many that have just inherited it only begin one between them.
-pub fn Trails.lap_of(self, descriptor: Descriptor) -> Size {
+// Returns how many rewinds its file's trail will have had once this descriptor is seen to move. One
+// that's behind makes a rewind, but many that have just inherited it only make one between them.
+pub fn Trails.rewinds_due(self, descriptor: Descriptor) -> Size {
   trail = @of(descriptor.file.id) else return 0
-  trail.returns + if descriptor.offset < trail.offset { 1 } else { 0 }
+  trail.rewinds + if descriptor.offset < trail.offset { 1 } else { 0 }
 }
