@@ -2,6 +2,7 @@ import ./counts { Transfers }
 import ./kernel { Descriptor }
 import ./scenes { at, opened }
 import ./sightings { Sightings }
+import ./trails { Trails }
 
 // Returns each move as its file's inode and its bytes. The process read and wrote `bytes` alike.
 fn moved(
@@ -10,8 +11,8 @@ fn moved(
   bytes: Count,
   direction: Direction = :reading,
 ) -> List<(Int, Int)> {
-  var sightings = Sightings.new()
-  sightings.add(opened(before), Transfers {})
+  var sightings = Sightings.new(), trails = Trails.new()
+  sightings.add(opened(before), Transfers {}, [], edit trails)
   counts = Counts { read_bytes: bytes, write_bytes: bytes }
   found = moves(sightings.shifts(opened(after)), direction, counts)
   found.map(move => (move.shift.now.file.id.inode, Int(move.bytes)))

@@ -2,7 +2,7 @@
 import ./activity { Activity }
 import ./clues { Clues }
 import ./commands { Program, program_name }
-import ./counts { Count, Counts, Direction, Measure }
+import ./counts { Count, Counts, Direction, Measure, Transfers }
 import ./departures { Departures, Finished, Split }
 import ./evidence { has_shifted, is_running, was_loaded, was_moved, was_seen }
 import ./ignorers { Ignorers }
@@ -158,9 +158,9 @@ pub fn Profile.add(edit self, sample: Sample) {
     var process = one
     (reading, charge) = sample.processes[at]
     split = process.departures.split(reading, charge, finished)
-    @charge(edit process, span, reading, split, activities[at].own_shifts(activities))
-    if reading.is_denied { @denied.add(process.program.name) }
-    @ignorers.add(process.program.name, reading)
+    shifts = activities[at].own_shifts(activities)
+    @charge(edit process, span, split, shifts, reading.open)
+    @remember(edit process, reading, split.own.transfers(:reading), shifts)
     followed[reading.id] = process
   }
 
@@ -228,12 +228,44 @@ fn Profile.end_runs(edit self, process: Followed) {
   if process.children_run is some(at) { @runs[at].end() }
 }
 
+// Adds what a process did in one sample to its run, and what its children did to theirs.
 fn Profile.charge(
   edit self,
   edit process: Followed,
   span: Span,
-  reading: Reading,
   split: Split,
+  shifts: [Shift],
+  open: OpenFiles,
+) {
+  proved require process.own_run < @runs.size and @runs[process.own_run].step == process.step()
+  proved require every shift in shifts {
+    every direction: Direction {
+      bytes = split.own.transfers(direction).bytes
+      if bytes > 0 and supports(shift, direction, bytes) {
+        was_moved(@history, process.step(), direction, shift.now.file.id)
+      }
+    }
+  }
+
+  claim identical(@history, old @history) and keeps_steps(old @runs, @runs)
+  claim identical(process, Followed { ..old process, children_run: process.children_run })
+  claim every m: Measure { @charged(m) == (old self).charged(m) + split.total(m) }
+
+  if split.children is some(counts) {
+    children_run = process.children_run else @begin_run(:children_of(process.program.name))
+    process.children_run = children_run
+    @runs[children_run].add(span, counts)
+  }
+
+  @runs[process.own_run].add(span, split.own, shifts, open, split.may_have_childrens_reads)
+}
+
+// Keeps what a sample showed of a process, apart from its counts.
+fn Profile.remember(
+  edit self,
+  edit process: Followed,
+  reading: Reading,
+  reads: Transfers,
   shifts: [Shift],
 ) {
   proved require process.is_true_to(@runs, @history, reading.id)
@@ -247,35 +279,17 @@ fn Profile.charge(
     was_seen(@history, reading.id, process.step(), number, descriptor)
   }
 
-  proved require every shift in shifts {
-    every direction: Direction {
-      bytes = split.own.transfers(direction).bytes
-      if bytes > 0 and supports(shift, direction, bytes) {
-        was_moved(@history, process.step(), direction, shift.now.file.id)
-      }
-    }
-  }
-
-  claim identical(@history, old @history) and keeps_steps(old @runs, @runs)
+  claim identical(@history, old @history) and identical(@runs, old @runs)
   claim process.is_true_to(@runs, @history, reading.id)
-  claim every m: Measure { @charged(m) == (old self).charged(m) + split.total(m) }
 
-  if split.children is some(counts) {
-    children_run = process.children_run else @begin_run(:children_of(process.program.name))
-    process.children_run = children_run
-    @runs[children_run].add(span, counts)
-  }
+  edit program = process.program
+  if program_name(reading.command) == program.name { process.image = reading.image }
+  if reading.is_denied { @denied.add(program.name) }
+  @ignorers.add(program.name, reading)
 
-  own = split.own
-  @runs[process.own_run].add(span, own, shifts, reading.open, split.may_have_childrens_reads)
-  edit pooled = @programs.get(process.program.name) else panic("its program was begun")
-  process.sightings.add(reading.open, own.transfers(:reading), pooled.trails)
-  pooled.trails.add(shifts, own.read_bytes)
-  if edit process.program.script is some(script) {
-    pooled.scripts.extend(script.find(reading.open))
-  }
-
-  if program_name(reading.command) == process.program.name { process.image = reading.image }
+  edit pooled = @programs.get(program.name) else panic("its program was begun")
+  process.sightings.add(reading.open, reads, shifts, edit pooled.trails)
+  if edit program.script is some(script) { pooled.scripts.extend(script.find(reading.open)) }
 }
 
 fn Run.add(

@@ -47,8 +47,15 @@ pub fn Sightings.shifts(self, open: OpenFiles) -> List<Shift> {
   shifts
 }
 
-// `reads` is what the process read in this sample. `trails` mustn't yet have these shifts.
-pub fn Sightings.add(edit self, open: OpenFiles, reads: Transfers, trails: Trails = Trails.new()) {
+// Adds one sample to these, and to the trails of the process's step. `reads` is what the process
+// read in it, and `own_shifts` is those of its shifts that don't count for another process.
+pub fn Sightings.add(
+  edit self,
+  open: OpenFiles,
+  reads: Transfers,
+  own_shifts: [Shift],
+  edit trails: Trails,
+) {
   claim every number: Int, descriptor: Descriptor {
     if @has(number, descriptor) {
       (old self).has(number, descriptor) or open.regular.get(number) == descriptor
@@ -64,6 +71,9 @@ pub fn Sightings.add(edit self, open: OpenFiles, reads: Transfers, trails: Trail
     last.sample = @samples
     last.rewinds_due = trails.rewinds_due(now)
   }
+
+  // This comes last, since a sighting's place is in the trail as the process found it.
+  trails.add(own_shifts, reads.bytes)
 }
 
 fn head_start(first: Descriptor, reads: Transfers) -> Transfers {
