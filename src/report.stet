@@ -9,20 +9,13 @@ import ./rereading { Rereading }
 import ./sample { Scope }
 import ./savings { Finding, Offender, Tiny }
 import ./stretches { Span }
+import ./visit { Named, Visit }
 
 const listed = 3  // A longer list is cut to its largest items.
 const listed_findings = 5
 const least_unsampled_ms = 100
 const longest_name = 60
 const unnamed = "no file's offset accounts for these"
-
-// The watch of a job that was already running. `samples` leaves out those that were taken early.
-pub data Visit { named: List<Named>, samples: Size }
-
-// A process that the user named, as the watch left it.
-pub data Named { pid: Int, has_ended: Bool }
-
-pub fn Visit.is_over(self) -> Bool { @named.all(process => process.has_ended) }
 
 pub fn report(
   profile: Profile,
@@ -204,29 +197,38 @@ fn caveats(profile: Profile, visit: Visit?, scope: Scope) -> List<Text> {
     lines.push("{label(profile, program)} ignored SIGCHLD, so its children's work may be missing.")
   }
 
-  if visit is some(it) {
-    for process in it.named {
-      lines.push(
-        if process.has_ended {
-          "Process {process.pid} has ended, and its last moments may be missing."
-        } else {
-          "Process {process.pid} is still running, and its later work isn't counted."
-        }
-      )
-    }
-  }
-
-  if profile.still_running > 0 and visit?.is_over() != false {
-    processes = profile.still_running.with_noun("process", "processes")
-    lines.push("The job left {processes} running, whose later work isn't counted.")
-  }
-
+  lines.append(left_running(profile, visit))
   if scope == :counts_only {
     lines.push("Open files weren't looked at, so no file is named and rereading wasn't looked for.")
   }
 
   if not lines.is_empty() { lines.insert(0, "") }
   lines
+}
+
+fn left_running(profile: Profile, visit: Visit?) -> List<Text> {
+  var lines = List<Text>()
+  if visit is some(it) {
+    lines = it.named.map(process => closing_line(process))
+
+    // A job that's still going hasn't left anything behind.
+    if not it.is_over() { return lines }
+  }
+
+  if profile.still_running > 0 {
+    processes = profile.still_running.with_noun("process", "processes")
+    lines.push("The job left {processes} running, whose later work isn't counted.")
+  }
+
+  lines
+}
+
+fn closing_line(process: Named) -> Text {
+  if process.has_ended {
+    "Process {process.pid} has ended, and its last moments may be missing."
+  } else {
+    "Process {process.pid} is still running, and its later work isn't counted."
+  }
 }
 
 fn title(profile: Profile, name: StepName) -> Text {

@@ -7,8 +7,8 @@ import ./kernel { ms_per_tick }
 import ./lineage { in_descent }
 import ./procfs { Procfs }
 import ./profile { Profile }
-import ./report { Named, Visit }
 import ./sample { ProcessId, Scope, take_sample }
+import ./visit { Named, Visit }
 
 pub type Failure = no_such_process(Text) | cannot_watch(Text)
 
