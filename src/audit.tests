@@ -12,12 +12,13 @@ data Watched { system: Model, audit: Audit }
 // The model's first child is the job.
 fn watched(script: [Event] = []) -> Watched {
   var before = Model.new()
-  alone = take_sample(edit before, [watcher])[..1]
+  alone = take_sample(edit before, [watcher], :counts_and_files)[..1]
   Watched { system: Model.new(script), audit: Audit.new(watcher, alone) }
 }
 
 fn Watched.sample(edit self) {
-  @audit.add(1s * (@audit.profile.samples + 1), take_sample(edit @system, @audit.processes()))
+  readings = take_sample(edit @system, @audit.processes(), :counts_and_files)
+  @audit.add(1s * (@audit.profile.samples + 1), readings)
 }
 
 // Takes a sample after each list of events, and returns the steps that were charged anything.
@@ -46,7 +47,8 @@ test "what three generations inherit is in one step each" {
 test "a child that the watcher had before the job isn't the job's, and nor are its descendants" {
   var system = Model.new()
   system.apply([:work(0, 0)])
-  var job = Watched { audit: Audit.new(watcher, take_sample(edit system, [watcher])), system }
+  readings = take_sample(edit system, [watcher], :counts_and_files)
+  var job = Watched { audit: Audit.new(watcher, readings), system }
   job.system.start_child()
   steps = job.play([
     [:work(0, 0), :work(1, 0), :fork(0), :fork(2), :work(2, 0), :work(3, 0)],
@@ -93,7 +95,7 @@ test "each step that a sample finds ignoring SIGCHLD has one warning, and no oth
   var by_command = Set<Text>(), their_short_names = Set<Text>(), by_short_name = Set<Text>()
   for at, events in scenes {
     job.system.apply(events)
-    readings = take_sample(edit job.system, job.audit.processes())
+    readings = take_sample(edit job.system, job.audit.processes(), :counts_and_files)
     job.audit.add(1s * (at + 1), readings)
     for reading in readings {
       if reading.command is [command] { commands[reading.id] = command }

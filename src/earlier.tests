@@ -54,7 +54,8 @@ fn Watch.sample(edit self) {
       copy @audit.processes()[1..]
     }
 
-    @audit.add_since(@start_time, 1s * (samples + 1), take_sample(edit @system, known))
+    readings = take_sample(edit @system, known, :counts_and_files)
+    @audit.add_since(@start_time, 1s * (samples + 1), readings)
     if not @audit.is_settling() { return }
   }
 }

@@ -4,7 +4,7 @@ import ./sample { take_sample }
 data Run { system: Model, ledger: Ledger = Ledger.new(watcher), total: Counts = Counts {} }
 
 fn Run.sample(edit self) -> List<Charge> {
-  charges = @ledger.record(take_sample(edit @system, @ledger.processes()))
+  charges = @ledger.record(take_sample(edit @system, @ledger.processes(), :counts_and_files))
   for charge in charges { @total = @total.plus(charge.own).plus(charge.inherited) }
   charges
 }

@@ -27,11 +27,7 @@ pub type Scope = counts_and_files | counts_only
 // reaped partway through may be missed until the next sample, but it's never seen both by itself
 // and in its parent. The known processes are asked for by name, because a list of children can skip
 // one, which would then look finished.
-pub fn take_sample<K: Kernel>(
-  edit system: K,
-  known: [ProcessId],
-  scope: Scope = :counts_and_files,
-) -> List<Reading> {
+pub fn take_sample<K: Kernel>(edit system: K, known: [ProcessId], scope: Scope) -> List<Reading> {
   var readings = List<Reading>(), start_times = Map<Int, Int>(), listed = Deque<Int>()
   for id in known {
     reading = read_process(edit system, id, scope, edit listed) else continue
