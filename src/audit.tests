@@ -2,10 +2,10 @@
 import random
 import ./counts { Counts }
 import ./model { Event, Model, watcher, work_of }
-import ./prices { Prices }
 import ./profile { StepName }
 import ./report { report }
 import ./sample { ProcessId, take_sample }
+import ./scenes { usual_prices }
 
 data Watched { system: Model, audit: Audit }
 
@@ -83,7 +83,7 @@ test "the steps of a long, busy job add up to what it did" (seed: u32) {
 }
 
 fn Watched.warned(self) -> List<Text> {
-  text = report(@audit.profile, Prices { read_ns: 300, write_ns: 400, mebibyte_ns: 90_000 })
+  text = report(@audit.profile, usual_prices)
   text.lines().filter(line => line.contains("SIGCHLD")).map(line => copy line.cut(' ').0)
 }
 

@@ -6,9 +6,9 @@ import ./audit { Audit }
 import ./counts { Counts }
 import ./lineage { in_descent }
 import ./model { Event, Exits, Model, busy_script, work_of }
-import ./prices { Prices }
 import ./report { report }
 import ./sample { ProcessId, take_sample }
+import ./scenes { usual_prices }
 
 const first_child = ProcessId { pid: 2, start_time: 1 }
 
@@ -73,7 +73,7 @@ fn Watch.play(edit self, scenes: [List<Event>]) -> Counts {
 
 // The steps that the report says have work left out. A model's program is its number of execs.
 fn Watch.left_out(self) -> List<Text> {
-  text = report(@audit.profile, Prices { read_ns: 300, write_ns: 400, mebibyte_ns: 90_000 })
+  text = report(@audit.profile, usual_prices)
   text.lines().filter_map(line => line.strip_prefix("Some work by ")).map(it => copy it.cut(' ').0)
 }
 

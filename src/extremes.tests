@@ -3,7 +3,7 @@ import ./counts { Count }
 import ./kernel { Access, Descriptor }
 import ./prices { Prices }
 import ./report { report }
-import ./scenes { Seen, at, profile_of, reads, writes }
+import ./scenes { Seen, at, profile_of, reads, usual_prices, writes }
 
 type Place = start | near | far | last
 
@@ -32,15 +32,15 @@ fn check_reported(samples: [List<Open>], each_of: Count) {
   own = reads(2000, each_of, kernel_ms: 900).plus(writes(2000, each_of))
   scene = List.filled_by(2 * samples.size, n => {
     open = samples[n % samples.size]
-    List.filled(1, Seen {
+    Seen {
       pid: 2 + n / samples.size,
       own,
       open: open.filter(it => not it.is_glimpsed).map(it => it.descriptor()),
       glimpsed: open.filter(it => it.is_glimpsed).map(it => it.descriptor().file),
-    })
+    }.alone()
   })
 
-  text = report(profile_of(scene), Prices { read_ns: 300, write_ns: 400, mebibyte_ns: 9_000_000 })
+  text = report(profile_of(scene), Prices { ..usual_prices, mebibyte_ns: 9_000_000 })
   expect text.contains("({scene.size.with_noun("sample", "samples")})")
 }
 
@@ -57,8 +57,7 @@ test "there's a report when one file goes back and forth between two extremes" (
 // Writing to /dev/null costs nothing, so a job can do this much in 15 seconds.
 test "there's a report of 500 PB in calls of the largest size" {
   own = writes(230_000_000, 0x7fff_f000)
-  prices = Prices { read_ns: 300, write_ns: 400, mebibyte_ns: 90_000 }
-  expect report(profile_of([[Seen { own }]]), prices)
+  expect report(profile_of([[Seen { own }]]), usual_prices)
     .contains("writes  230,000,000 calls averaging 2.0 GiB")
 }
 
@@ -66,6 +65,5 @@ type CallSize = Int where 0 <= it <= 0x7fff_f000  // Linux moves no more than th
 
 test "there's a report, however much the calls moved" (calls: u32, each_of: CallSize) {
   own = reads(calls, each_of).plus(writes(calls, each_of))
-  prices = Prices { read_ns: 300, write_ns: 400, mebibyte_ns: 90_000 }
-  expect report(profile_of([[Seen { own }]]), prices).contains("(1 sample)")
+  expect report(profile_of([[Seen { own }]]), usual_prices).contains("(1 sample)")
 }

@@ -4,7 +4,7 @@ import ./counts { Count, Direction }
 import ./kernel { Descriptor }
 import ./prices { Prices }
 import ./report { report }
-import ./scenes { Seen, at, profile_of, reads, writes }
+import ./scenes { Seen, at, profile_of, reads, usual_prices, writes }
 
 const mebibyte = 1 << 20
 
@@ -42,7 +42,7 @@ fn Job.samples(self, rounds: Size, files: Size) -> List<Seen> {
 }
 
 fn memory_after(samples: [Seen]) -> Int {
-  profile = profile_of(samples.chunks(1).map(seen => copy seen))
+  profile = profile_of(samples.map(seen => seen.alone()))
   bytes.memory_size(profile) else panic("a profile can be measured")
 }
 
@@ -60,13 +60,13 @@ test "a process that has ended costs nothing for the files that it only had open
 }
 
 fn report_on(samples: [Seen]) -> Text {
-  profile = profile_of(samples.chunks(1).map(seen => copy seen))
-  report(profile, Prices { read_ns: 300, write_ns: 400, mebibyte_ns: 1_000_000 })
+  profile = profile_of(samples.map(seen => seen.alone()))
+  report(profile, Prices { ..usual_prices, mebibyte_ns: 1_000_000 })
 }
 
 test "every call and byte is in the totals, however often the size changes" (job: Job) {
   samples = job.samples(20, 8)
-  profile = profile_of(samples.chunks(1).map(seen => copy seen))
+  profile = profile_of(samples.map(seen => seen.alone()))
   stretches = profile.steps().flat_map(step => step.stretches(job.direction))
   expect stretches.size == 40 and stretches.sum(it => it.transfers.calls) == 2000 * samples.size
   expect stretches.sum(it => it.transfers.bytes) == 20 * 2000 * (100 + job.length * mebibyte)

@@ -34,8 +34,7 @@ test "a progress log isn't named when the shell has it on several descriptors" {
   samples = List.filled_by(80, n => {
     progress = reached(:writing, 11 * (n / 4))
     open = if n % 2 == 0 { [idle, idle, progress] } else { [progress, idle, progress] }
-    seen: List<Seen> = [Seen { own: writes(2500, 13), open: copy open }]
-    seen
+    Seen { own: writes(2500, 13), open: copy open }.alone()
   })
 
   expect named(samples).is_empty()
@@ -92,7 +91,7 @@ test "a file with a tenth of the calls at most isn't named, however many process
 
   // Without a shared offset, they take turns, and each begins the file again.
   if not is_shared {
-    samples = samples.flat_map(seen => seen).sorted_by(one => one.pid).map(one => [one])
+    samples = samples.flat_map(seen => seen).sorted_by(one => one.pid).map(one => one.alone())
   }
 
   expect named(samples).is_empty()
@@ -146,7 +145,7 @@ test "a file that's worked through in parts is named if they have the calls betw
       reached(direction, 100_000 * (number % parts) + 100 * percent * n)
     })
 
-    List.filled(1, Seen { own: calls(direction, 1000 * parts, 10), open })
+    Seen { own: calls(direction, 1000 * parts, 10), open }.alone()
   })
 
   expect named(samples) == if percent == 60 { [log] } else { [] }
@@ -172,7 +171,7 @@ test "a file that's changed in place is named for the calls that moved it, and f
       open.insert(if is_draft_first { 1 } else { 0 }, reached(opposite, 10_000 * n, 2))
     }
 
-    List.filled(1, Seen { own, open })
+    Seen { own, open }.alone()
   })
 
   expect named(samples, only: direction) == [1]
@@ -201,8 +200,7 @@ test "a file that's appended to isn't named for more than it gained, however oft
 test "a file that's kept open for appending, and gets the writes, is named" (first_size: u32) {
   samples = List.filled_by(3, n => {
     open: List<Descriptor> = [appending(Int(first_size) + 10_000 * n, has_written: n > 0)]
-    seen: List<Seen> = [Seen { own: writes(1000, 10), open }]
-    seen
+    Seen { own: writes(1000, 10), open }.alone()
   })
 
   expect named(samples) == [1]
@@ -255,8 +253,7 @@ test "tiny calls that happen to come in whole blocks still get their file named"
   samples = List.filled_by(10, n => {
     own = calls(direction, 4096, each_of).plus(calls(direction, 1, 40))
     open: List<Descriptor> = [reached(direction, 40 * n), reached(direction, 4096 * each_of * n, 2)]
-    seen: List<Seen> = [Seen { own, open }]
-    seen
+    Seen { own, open }.alone()
   })
 
   expect named(samples) == [2]
@@ -292,7 +289,7 @@ test "a log that's often begun again isn't named while a file that's only glimps
       if is_caught_open { seen.open.push(book) } else { seen.glimpsed.push(book.file) }
     }
 
-    List.filled(1, seen)
+    seen.alone()
   })
 
   expect named(samples).is_empty()
@@ -303,7 +300,7 @@ test "a log that's begun again isn't named if the writes often go on without it"
 ) {
   samples = List.filled_by(30, n => {
     size = log_sizes[if n % 3 == 2 { n - 1 } else { n }]
-    List.filled(1, Seen { own: writes(1000, 10), open: [reached(:writing, size)] })
+    Seen { own: writes(1000, 10), open: [reached(:writing, size)] }.alone()
   })
 
   expect named(samples).is_empty()
@@ -312,7 +309,7 @@ test "a log that's begun again isn't named if the writes often go on without it"
 test "a small file that's read again and again is named, though another grows meanwhile" {
   samples = List.filled_by(20, n => {
     book = appending(50_000 * n, has_written: false, file: 3).file
-    List.filled(1, Seen { own: reads(50_000, 1), open: [racing(:reading, n)], glimpsed: [book] })
+    Seen { own: reads(50_000, 1), open: [racing(:reading, n)], glimpsed: [book] }.alone()
   })
 
   expect named(samples) == [2]

@@ -2,9 +2,8 @@
 import random
 import ./counts { Count }
 import ./kernel { Descriptor }
-import ./prices { Prices }
 import ./report { report }
-import ./scenes { Seen, at, profile_of, reads }
+import ./scenes { Seen, at, profile_of, reads, usual_prices }
 
 const book_bytes = 12 << 20
 
@@ -34,9 +33,7 @@ fn Reader.report(self, ranges: [Range], pieces: Size) -> Text {
   report_of(samples)
 }
 
-fn report_of(samples: [List<Seen>]) -> Text {
-  report(profile_of(samples), Prices { read_ns: 300, write_ns: 400, mebibyte_ns: 90_000 })
-}
+fn report_of(samples: [List<Seen>]) -> Text { report(profile_of(samples), usual_prices) }
 
 type Pieces = Int where 1 <= it <= 12
 

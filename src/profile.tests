@@ -26,17 +26,13 @@ test "what's inherited is the children's after a reaping, and otherwise the proc
 
 test "each charge goes to exactly one step" (charges: List<(Bool, Bool, u8, u8, u8)>) {
   samples = charges.map(((is_first, is_sed, own, inherited, children_faults)) => {
-    seen: List<Seen> = [
-      Seen {
-        command: if is_sed { "sed" } else { "tr" },
-        pid: if is_first { 2 } else { 3 },
-        own: reads(own, 1),
-        inherited: reads(inherited, 1),
-        children_faults,
-      },
-    ]
-
-    seen
+    Seen {
+      command: if is_sed { "sed" } else { "tr" },
+      pid: if is_first { 2 } else { 3 },
+      own: reads(own, 1),
+      inherited: reads(inherited, 1),
+      children_faults,
+    }.alone()
   })
 
   expect reads_by_step(samples).sum(step => step.1) == charges.sum(it => Int(it.2) + it.3)

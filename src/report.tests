@@ -1,12 +1,10 @@
 import ./profile { Sample }
 import ./sample { ProcessId }
-import ./scenes { Seen, at, profile_of, reads, writes }
-
-const machine = Prices { read_ns: 300, write_ns: 400, mebibyte_ns: 90_000 }
+import ./scenes { Seen, at, profile_of, reads, usual_prices, writes }
 
 test "a job with nothing to mend" {
   profile = profile_of([[Seen { own: reads(50, 1 << 16, kernel_ms: 10) }], []])
-  expect report(profile, machine) == """
+  expect report(profile, usual_prices) == """
     The job ran for 2.00 s and used 10 ms of kernel time (2 samples).
       reads   50 calls averaging 64.0 KiB
       writes  none
@@ -38,7 +36,7 @@ test "a job with two wasteful steps" {
     [Seen { command: "sudo", pid: 4, is_denied: true }],
   ])
 
-  expect report(profile, machine) == """
+  expect report(profile, usual_prices) == """
     The job ran for 5.00 s and used 2.05 s of kernel time (5 samples).
       reads   4,000,010 calls averaging 1.7 B
       writes  200,000 calls averaging 72.0 B
@@ -64,18 +62,16 @@ test "a job with two wasteful steps" {
 }
 
 test "a long list of stretches is cut to the largest" {
-  samples = [1000, 5000, 2000, 4000, 3000].map(calls => {
-    seen: List<Seen> = [Seen { pid: calls, own: reads(calls, 1) }]
-    seen
-  })
+  samples =
+    [1000, 5000, 2000, 4000, 3000].map(calls => Seen { pid: calls, own: reads(calls, 1) }.alone())
 
-  text = report(profile_of(samples), machine)
+  text = report(profile_of(samples), usual_prices)
   expect text.contains("convert (5 processes)") and text.contains("and 2 more stretches")
   expect text.contains("5,000 calls") and not text.contains("2,000 calls")
 }
 
 test "a program's name can't take over the terminal" {
-  text = report(profile_of([[Seen { command: "a\u{1b}[2J", own: reads(5000, 1) }]]), machine)
+  text = report(profile_of([[Seen { command: "a\u{1b}[2J", own: reads(5000, 1) }]]), usual_prices)
   expect text.contains("1. a\u{fffd}[2J:")
 }
 
@@ -83,10 +79,9 @@ expect shortened("sh for x\n  do") == "sh for x do"
 expect shortened("é".repeat(40)) == "é".repeat(28) + "..."
 
 test "rereading is told apart from the tiny reads before it" {
-  passes = [700_000, 300_000, 900_000, 100_000, 50_000].map(offset => {
-    seen: List<Seen> = [Seen { own: reads(1600, 1 << 16, kernel_ms: 100), open: [at(offset)] }]
-    seen
-  })
+  passes = [700_000, 300_000, 900_000, 100_000, 50_000].map(
+    offset => Seen { own: reads(1600, 1 << 16, kernel_ms: 100), open: [at(offset)] }.alone()
+  )
 
   tiny: List<List<Seen>> = [
     [Seen { open: [at(0, file: 2)] }],
@@ -94,7 +89,7 @@ test "rereading is told apart from the tiny reads before it" {
     [Seen { open: [at(0)] }],
   ]
 
-  expect report(profile_of(tiny + passes), machine).contains("""
+  expect report(profile_of(tiny + passes), usual_prices).contains("""
     1. convert: could save about 48 ms of its 500 ms of kernel time
        Possible rereading: 499.0 MiB that had been read before (save 47 ms)
          3.00 to 8.00 s: about 500 passes over 1.0 MiB
@@ -109,27 +104,28 @@ test "rereading is told apart from the tiny reads before it" {
 test "a step that rereads many files is cut to its largest findings" {
   open = List.filled_by(7, file => at(1 << 20, file: file))
   samples = [2, 3].flat_map(pid => Seen { pid, own: reads(7, 1 << 20), open }.from_start())
-  text = report(profile_of(samples), machine)
+  text = report(profile_of(samples), usual_prices)
   expect text.count("Possible rereading") == 5 and text.contains("and 2 smaller findings")
 }
 
 test "it's said when much of the kernel time can't be put down to a program" {
   brief = Seen { inherited: reads(10, 1 << 20, kernel_ms: 500), children_faults: 1 }
-  expect report(profile_of([[brief]]), machine).contains("500 ms of the kernel time only showed")
+  expect report(profile_of([[brief]]), usual_prices)
+    .contains("500 ms of the kernel time only showed")
 
   long = Seen { pid: 3, own: reads(10, 1 << 20, kernel_ms: 5000) }
-  expect not report(profile_of([[brief, long]]), machine).contains("only showed")
+  expect not report(profile_of([[brief, long]]), usual_prices).contains("only showed")
 }
 
 fn warnings(samples: [List<Seen>]) -> List<Text> {
-  lines = report(profile_of(samples), machine).lines().map(line => copy line)
+  lines = report(profile_of(samples), usual_prices).lines().map(line => copy line)
   lines.filter(line => line.contains("SIGCHLD"))
 }
 
 test "a script that ignores SIGCHLD has one warning, even if its children are caught as they exit" {
   script = Seen { command: "perl split.pl", short_name: "perl", ignores_sigchld: true }
   both: List<Seen> = [script, Seen { ..script, pid: 3, command: each("", "perl split.pl") }]
-  expect warnings(each(both, both.reversed()).map(seen => [seen]) + [[Seen { pid: 4 }]])
+  expect warnings(each(both, both.reversed()).map(seen => seen.alone()) + [[Seen { pid: 4 }]])
     == ["perl split.pl ignored SIGCHLD, so its children's work may be missing."]
 }
 
@@ -141,24 +137,24 @@ test "a step has its warning even if it's only seen to ignore SIGCHLD as it exit
 }
 
 test "no saving is claimed for a step that showed no kernel time" {
-  text = report(profile_of([[Seen { own: reads(5000, 1) }]]), machine)
+  text = report(profile_of([[Seen { own: reads(5000, 1) }]]), usual_prices)
   expect text.contains("1. convert: too brief to show any kernel time")
     and text.contains("(save 0 ms)")
 }
 
 test "unsampled work is listed unless it's a sliver of the whole" {
   tail = Seen { inherited: reads(5000, 1, kernel_ms: 10), children_faults: 1 }
-  expect report(profile_of([[tail]]), machine)
+  expect report(profile_of([[tail]]), usual_prices)
     .contains("1. unsampled work by the children of convert")
 
   long = Seen { pid: 3, own: reads(500_000, 1, kernel_ms: 900) }
-  expect not report(profile_of([[tail, long]]), machine).contains("unsampled")
+  expect not report(profile_of([[tail, long]]), usual_prices).contains("unsampled")
 }
 
 test "what only shows as the job ends is in the totals, and in one step" {
   var profile = Profile.new()
   profile.add(Sample { time: 1s, processes: [], unsampled: reads(5000, 1, kernel_ms: 10) })
-  text = report(profile, machine)
+  text = report(profile, usual_prices)
   expect text.contains("  reads   5,000 calls averaging 1.0 B\n") and not text.contains("\n2. ")
   expect text.contains("1. unsampled work as the job or its orphans ended: ")
 }
@@ -180,7 +176,7 @@ test "the tiny reads of unsampled work may be those of starting, and no other ca
   }
 
   var heading = "", noted = List<Text>()
-  for line in report(profile, machine).lines() {
+  for line in report(profile, usual_prices).lines() {
     if not line.starts_with("     ") { heading = line.cut(':').0 }
     if line.contains("as it starts") { noted.push(heading) }
   }
@@ -190,8 +186,8 @@ test "the tiny reads of unsampled work may be those of starting, and no other ca
 }
 
 test "rereading that no offset shows names no file, though one is open" {
-  seen: List<Seen> = [Seen { own: reads(20_000, 1 << 20, kernel_ms: 1000), open: [at(0)] }]
-  text = report(profile_of(List.filled(20, seen)), machine)
+  seen = Seen { own: reads(20_000, 1 << 20, kernel_ms: 1000), open: [at(0)] }
+  text = report(profile_of(List.filled(20, seen.alone())), usual_prices)
   expect text.contains("0.00 to 20.00 s: far more than its open files hold\n     {unnamed}\n")
   expect not text.contains("/books")
   expect text.contains("\n   Rereading: ") and not text.contains("out of order")
@@ -199,9 +195,10 @@ test "rereading that no offset shows names no file, though one is open" {
 
 test "a long list of files is cut to the busiest" {
   open = List.filled_by(5, file => at(1800 + 100 * file, file: file))
-  expect report(profile_of(Seen { own: reads(10_000, 1), open }.from_start()), machine).contains(
-    "from /books/4\n     probably from /books/3\n     probably from /books/2\n     and 2 more files"
-  )
+  expect report(profile_of(Seen { own: reads(10_000, 1), open }.from_start()), usual_prices)
+    .contains(
+      "from /books/4\n     probably from /books/3\n     probably from /books/2\n     and 2 more files"
+    )
 }
 
 fn printed_us(us: Int) -> Int {
@@ -237,7 +234,7 @@ fn report_on(files: [Temporary], inode: Int?) -> Text {
     }
   }
 
-  report(profile_of(samples), machine)
+  report(profile_of(samples), usual_prices)
 }
 
 test "the report is the same whether or not files get one another's inodes" (
@@ -262,7 +259,7 @@ fn report_with_titles(stages: [Stage], has_titles: Bool) -> Text {
     samples.push([Seen { command, image, own, open: [at(done)] }])
   }
 
-  report(profile_of(samples), machine)
+  report(profile_of(samples), usual_prices)
 }
 
 test "the report is the same whatever titles a program gives itself" (stages: List<Stage>) {
@@ -273,7 +270,7 @@ test "the report is the same whatever titles a program gives itself" (stages: Li
 test "a job that was already running, and still is" {
   profile = profile_of([[Seen {}], [Seen { own: reads(50, 1 << 16, kernel_ms: 980) }]])
   visit = Visit { named: [Named { pid: 4312, has_ended: false }], samples: 178 }
-  expect report(profile, machine, visit) == """
+  expect report(profile, usual_prices, visit) == """
     Process 4312 was watched for 2.00 s and used 980 ms of kernel time (178 samples).
       reads   50 calls averaging 64.0 KiB
       writes  none
@@ -289,15 +286,15 @@ test "a job that was already running, and still is" {
 test "a job that was already running, and ended in the watch" {
   visit = Visit { named: [Named { pid: 4312, has_ended: true }], samples: 1 }
   ended = "found.\n\nProcess 4312 has ended, and its last moments may be missing.\n"
-  expect report(profile_of([[]]), machine, visit).ends_with(ended)
-  expect report(profile_of([[Seen {}]]), machine, visit)
+  expect report(profile_of([[]]), usual_prices, visit).ends_with(ended)
+  expect report(profile_of([[Seen {}]]), usual_prices, visit)
     .ends_with(ended + "The job left 1 process running, whose later work isn't counted.\n")
 }
 
 test "several named processes are listed in the order given, each with its closing line" {
   profile = profile_of([[Seen {}], [Seen { own: reads(50, 1 << 16, kernel_ms: 980) }]])
   named = [Named { pid: 4313, has_ended: true }, Named { pid: 4312, has_ended: false }]
-  expect report(profile, machine, Visit { named, samples: 178 }) == """
+  expect report(profile, usual_prices, Visit { named, samples: 178 }) == """
     Processes 4313, 4312 were watched for 2.00 s and used 980 ms of kernel time (178 samples).
       reads   50 calls averaging 64.0 KiB
       writes  none
@@ -314,7 +311,7 @@ test "several named processes are listed in the order given, each with its closi
 test "what's left running is only counted once all the named processes have ended" {
   ended = [each(true, false), each(true, false), each(true, false)]
   named = List.filled_by(3, at => Named { pid: 4312 + at, has_ended: ended[at] })
-  text = report(profile_of([[Seen {}]]), machine, Visit { named, samples: 1 })
+  text = report(profile_of([[Seen {}]]), usual_prices, Visit { named, samples: 1 })
   expect text.contains("The job left 1 process running") == (ended == [true, true, true])
 }
 
@@ -323,7 +320,7 @@ const not_looked_at =
 
 test "a watch of counts only that finds nothing says so, and ends with what it didn't look at" {
   visit = Visit { named: [Named { pid: 4312, has_ended: false }], samples: 1 }
-  expect report(profile_of([[Seen {}]]), machine, visit, :counts_only).ends_with(
+  expect report(profile_of([[Seen {}]]), usual_prices, visit, :counts_only).ends_with(
     "\n\nNo tiny transfers to speak of were found.\n\n"
       + "Process 4312 is still running, and its later work isn't counted.\n{not_looked_at}"
   )
@@ -337,13 +334,13 @@ test "counts alone give the usual findings, and no word of files, offsets or rer
 ) {
   profile = profile_of(spells.flat_map(spell => {
     own = reads(spell.calls, if spell.is_tiny { 1 } else { 1 << 20 }, kernel_ms: 900)
-    List.filled(Int(spell.samples), List.filled(1, Seen { pid: spell.pid, own }))
+    List.filled(Int(spell.samples), Seen { pid: spell.pid, own }.alone())
   }))
 
-  text = report(profile, machine, scope: :counts_only).strip_suffix(not_looked_at)
+  text = report(profile, usual_prices, scope: :counts_only).strip_suffix(not_looked_at)
     else panic("that's the last line")
   expect ["probably", "offset", "ereading"].all(word => not text.contains(word))
-  usual = report(profile, machine).replace("     {unnamed}\n", "").replace(" or rereading", "")
+  usual = report(profile, usual_prices).replace("     {unnamed}\n", "").replace(" or rereading", "")
   expect text.trim_end() == usual.trim_end()
 }
 
@@ -401,7 +398,7 @@ fn report_naming(command: Text) -> Text {
   ])
 
   profile.note_left_out(Set.of([ProcessId { pid: 2, start_time: 0 }]))
-  report(profile, machine)
+  report(profile, usual_prices)
 }
 
 test "a script's path is whole wherever its step is named, and a script's text is cut" (

@@ -11,7 +11,7 @@ const machine = Prices { read_ns: 0, write_ns: 0, mebibyte_ns: 10_000_000 }
 // first seen with its files just opened.
 fn findings(samples: [Seen]) -> List<(Int?, Int)> {
   first = samples.first() else return []
-  steps = profile_of(first.from_start() + samples[1..].chunks(1).map(seen => copy seen)).steps()
+  steps = profile_of(first.from_start() + samples[1..].map(seen => seen.alone())).steps()
   found = steps.flat_map(step => rereadings(step.clues(:reading), step.scripts, machine))
   found.map(it => (it.file?.id.inode, (it.repeated.bytes + mebibyte / 2) / mebibyte))
 }

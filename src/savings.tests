@@ -86,8 +86,7 @@ test "a log that the shell keeps moving to another descriptor isn't named" {
   log = at(19, size: 19, access: :write_only)
   samples = List.filled_by(40, n => {
     open: List<Descriptor> = if n % 2 == 0 { [log] } else { [at(0, file: 2), log] }
-    seen: List<Seen> = [Seen { own: writes(1000, 13), open }]
-    seen
+    Seen { own: writes(1000, 13), open }.alone()
   })
 
   expect named(samples).is_empty()
@@ -95,10 +94,8 @@ test "a log that the shell keeps moving to another descriptor isn't named" {
 
 test "a log that brief processes inherit isn't named" {
   log = at(18_893, size: 18_893, access: :write_only)
-  samples = List.filled_by(40, run => {
-    seen: List<Seen> = [Seen { pid: 2 + run, own: writes(20_000, 1), open: [log] }]
-    seen
-  })
+  samples =
+    List.filled_by(40, run => Seen { pid: 2 + run, own: writes(20_000, 1), open: [log] }.alone())
 
   expect named(samples).is_empty()
 }
@@ -129,10 +126,8 @@ test "a file whose offset stands still isn't named, however a step came by it" (
 
 // A shell that opens the log again for one command has it at 0 for that long.
 test "a file that never changes isn't named for writes" (offsets: List<u8>, access: Access) {
-  samples = offsets.map(offset => {
-    seen: List<Seen> = [Seen { own: writes(1000, 1), open: [at(offset, access: access)] }]
-    seen
-  })
+  samples =
+    offsets.map(offset => Seen { own: writes(1000, 1), open: [at(offset, access: access)] }.alone())
 
   expect named(samples).is_empty()
 }

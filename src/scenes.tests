@@ -3,8 +3,11 @@ import system { FileTime }
 import ./counts { Count, Counts }
 import ./kernel { Access, Descriptor, File, FileId, Image, OpenFiles, Status, Version }
 import ./ledger { Charge }
+import ./prices { Prices }
 import ./profile { Profile, Sample }
 import ./sample { ProcessId, Reading }
+
+pub const usual_prices = Prices { read_ns: 300, write_ns: 400, mebibyte_ns: 90_000 }
 
 // One process in one sample.
 pub data Seen {
@@ -51,6 +54,9 @@ pub fn opened(descriptors: [Descriptor]) -> OpenFiles {
   for number, descriptor in descriptors { open.regular[number] = descriptor }
   open
 }
+
+// A sample of just this process.
+pub fn Seen.alone(self) -> List<Seen> { [self] }
 
 // Two samples: one of the process when it had only just opened its files, and then this one.
 pub fn Seen.from_start(self) -> List<List<Seen>> {

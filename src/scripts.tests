@@ -1,7 +1,6 @@
 // Programs that keep going back in one file, and whether it's named for rereading.
-import ./prices { Prices }
 import ./report { report }
-import ./scenes { Seen, at, profile_of, reads }
+import ./scenes { Seen, at, profile_of, reads, usual_prices }
 
 // /books/1 is on this descriptor, at each of the offsets in turn, while much else is read. It's on
 // standard input as well, if `is_input_too`.
@@ -11,11 +10,10 @@ fn is_named(command: Text, number: Int, offsets: [u16], is_input_too: Bool = fal
     script = at(offset, size: 1 << 16)
     var numbered = Map.of_pairs([(number, script)])
     if is_input_too { numbered[0] = script }
-    List.filled(1, Seen { command, own: reads(10_000, 4096), numbered })
+    Seen { command, own: reads(10_000, 4096), numbered }.alone()
   })
 
-  prices = Prices { read_ns: 300, write_ns: 400, mebibyte_ns: 90_000 }
-  report(profile_of(samples), prices).contains("probably from /books/1")
+  report(profile_of(samples), usual_prices).contains("probably from /books/1")
 }
 
 // bash keeps its script on 255, and other shells on 10 or just above.
