@@ -333,10 +333,22 @@ test "a process in the job may take the pid of a named one's parent, in the firs
   watch.run(List.filled(each(0..60), Event.pause(1)) + [:exit(2), :reap(0), :fork(0)])
 }
 
-test "a drawn job in which that happened" {
+// 5 is read as a child of 4, which is outside the job. That ends, and a descendant of 2 takes its
+// pid in time for the same sample. The new 4 mustn't be taken for 5's parent.
+test "so may one in a busy job, whose zombies are hidden" {
   var watch = side_by_side(history(1), is_root: false)
   watch.system.start_child()
   watch.start_time = watch.system.next_start_time()
   watch.name([5, 2, 2])
-  watch.run(idle_if(true, busy_script(4)))
+  script = idle_if(true, busy_script(4)).filter(event => event is not :skip_a_child)
+
+  // The seeds are only of use for as long as they lead to that moment.
+  var rehearsal = copy watch
+  rehearsal.system.queue(script)
+  known = rehearsal.first_known()
+  first = take_sample(edit rehearsal.system, known, :counts_and_files)
+  expect first[0].id.pid == 5 and first[0].status.parent == 4
+  expect first.any(reading => reading.id.pid == 4 and reading.id.start_time >= watch.start_time)
+
+  watch.run(script)
 }

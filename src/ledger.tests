@@ -92,49 +92,21 @@ test "every call of a long, busy job is charged once" (seed: u32) {
   check_charged_once(model.busy_script(seed))
 }
 
+// A sample has listed 4 as a child of 2 when both are replaced. If the new 4 were taken for the old
+// 2's child, it would be read before its own parent from then on, and be seen in both as it's
+// reaped.
 test "a child and its parent that both reuse a pid within one sample are charged once" {
-  check_charged_once([
-    :pause(2),
-    :pause(4),
-    :fork(0),
-    :fork(0),
-    :pause(5),
-    :pause(3),
-    :fork(0),
-    :exit(2),
-    :reap(0),
-    :exit(0),
-    :pause(4),
-    :reap(0),
-    :fork(0),
-    :pause(2),
-    :pause(2),
-    :exit(0),
-    :fork(1),
-    :pause(4),
-    :fork(0),
-    :fork(0),
-    :exit(0),
-    :exit(2),
-    :pause(5),
-    :reap(0),
-    :exit(2),
-    :work(5, 0),
-    :reap(0),
-    :pause(2),
-    :pause(1),
-    :pause(5),
-    :pause(1),
-    :fork(0),
-    :pause(5),
-    :fork(0),
-    :pause(5),
-    :pause(2),
-    :pause(3),
-    :exit(5),
-    :pause(4),
-    :pause(4),
-    :pause(4),
-    :reap(0),
-  ])
+  (until_replaced, until_reaped) = (each(0..40), each(0..50))
+  has_two_children: List<Event> = [:fork(0), :fork(0)]
+  both_end: List<Event> = [:exit(2), :reap(0), :exit(0), :reap(0)]
+  others_take_their_pids: List<Event> = [:fork(0), :fork(1), :work(2, 0)]
+  new_child_is_reaped: List<Event> = [:exit(2), :reap(0)]
+  check_charged_once(
+    has_two_children
+      + List.filled(until_replaced, Event.pause(1))
+      + both_end
+      + others_take_their_pids
+      + List.filled(until_reaped, Event.pause(1))
+      + new_child_is_reaped
+  )
 }
