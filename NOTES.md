@@ -21,7 +21,7 @@ Each of these stops at what Linux and the samples can show. README.md gives thos
 7. Watching a job doesn't change it. One that the tool starts runs wherever its program is, and keeps
    its input, its output and its exit code. One that was already running gets no signal from the
    tool, and outlives it. With `--counts-only`, the tool never touches a file or socket that the job
-   has open. There are three exceptions:
+   has open. The main exceptions are these:
    - Without `--counts-only`, a lock or a port that the job has just closed can stay taken for a
      moment. That can make either kind of job fail.
    - A job that leaves the tool's process group, as `timeout` does, loses a terminal's input and
@@ -46,32 +46,26 @@ Each of these stops at what Linux and the samples can show. README.md gives thos
   That's shown whole, wherever the report names the step.
 - A process that changes its title stays in its step. If it does so before any sample has seen its
   command line, the step goes by the title that's first seen.
-- Tiny is under 1 KiB a call on average. The buffer that would replace such calls is 64 KiB.
 - A step has a tiny finding only with 1,000 such calls, and 100 for each of its processes. Unsampled
   processes can't be counted, so a loop of brief programs is listed even if they only start.
-- A pause doesn't end a stretch. Within one sample, tiny and large transfers can't be told apart.
+- A pause doesn't end a stretch.
 - A sliver of a step's tiny calls is a hundredth or less. The parts that a file needs in order to be
   named are the same for reads and writes, however the job redirects its files.
 - A file is named for writes only if its size or its time of change is seen to differ too.
 - A move of a file that's open both ways counts for writes if the file changed, and otherwise for
   reads. But if it kept its size, and only the reads have the bytes for the move, it's theirs.
-- Rereading is reported only if it comes to 1 MiB and to half the data's size. It's looked for within
-  a step, so two steps that each read a file once aren't rereading.
+- Rereading is reported only if it comes to 1 MiB and to half the data's size.
 - An offset creeps where it goes on by at most a quarter of its file between two sightings. A named
   file's rereading is certain only if creeping comes to one and a half times its size, and to half
   of the offset's range for each pass. Three or more passes also need over about 4 moves each.
 - A file goes by its inode and its name together. So one that's renamed, deleted while it's open or
   reached by another hard link counts as another file from then on.
-- A file isn't said to be reread if its size or its time of change is seen to differ while a step
-  reads it.
 - A shell's script is what it has open for reading on descriptor 255, or under the script's name on
   one from 10 up. If it was given no script, it's the file on the lowest of those, or else its input
   when it's first sampled. Another program that rereads the script still has it named.
-- Rereading that no offset shows is reported without a file. That's only done if the process spent
-  about 8 samples' time on the reads, and has nothing open for reading that could give any amount of
-  new data. That means a pipe, a socket, a file that's empty or changes, or a device other than a
-  terminal or /dev/null. Nor is it done if the reads may include its children's, as when those are
-  put down to its finished threads.
+- Rereading that no offset shows is only reported if the process spent about 8 samples' time on the
+  reads. Nor is it reported if those may include its children's, as when they're put down to its
+  finished threads.
 - Such rereading leaves out the bytes of the files that are named for it. That's worked out file by
   file for a process's latest 16 such stretches. In earlier ones, files that had fared alike go
   together, so its figure can be off if one of them only later turns out to be reread, or changes.
@@ -81,17 +75,17 @@ Each of these stops at what Linux and the samples can show. README.md gives thos
 - In telling finished threads' calls from finished children's, what was caught of each counts for an
   eighth less after every sample that had such calls to place. A tie goes to the children.
 - Unsampled work isn't listed if it would save less than a twentieth of the whole.
-- Watching ends when the job's first process does. What it leaves running is neither waited for nor
-  killed, and the report says so.
 - A program that inherits an ignored SIGCHLD has its own warning, whether or not it has children.
 - A process that's only caught as it exits has no command, and goes by a short name such as `perl`.
   If a step with that short name is warned of SIGCHLD, as `perl split.pl` is, one line does for both.
 
 ### For a job that the tool starts
+- Watching ends when the job's first process does. What it leaves running is neither waited for nor
+  killed, and the report says so.
 - A signal that would end the tool, such as SIGTERM or SIGUSR1, is passed on to the job instead. So
   the job gets it twice if it's sent to their whole group. SIGINT and SIGQUIT aren't passed on, since
   a terminal sends them to the job itself, and nor is SIGXCPU, which is about the tool's own time.
-  SIGKILL, SIGABRT and the signals for faults aren't caught, and kill the job's first process too.
+  Nor are those that README.md says kill the tool, such as SIGKILL and SIGABRT.
 - The job starts with no signal blocked, and with SIGPIPE, SIGCHLD and SIGXFSZ no longer ignored.
 - If sampling fails or panics, the job still runs to its end, and then there's an error in place of
   a report.
