@@ -52,7 +52,7 @@ pub spec fn Step.can_name(self, direction: Direction, id: FileId) -> Bool {
 
 // What's known of a program from all of its runs together.
 data Pooled {
-  is_by_path: Bool = false,
+  is_by_path: Bool = false,  // for any of the command lines that gave its name
   trails: Trails = Trails.new(),
   scripts: Set<FileId> = Set(),  // the files that were its own script, if it's a shell
 }
